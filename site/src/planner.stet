@@ -1,0 +1,104 @@
+// The planner gives out chairs. It takes requests in order of priority, and gives each the earliest
+// gap that the ones before it have left. It never moves a slot that it has given, which is why a
+// later customer can fill a gap and can't delay anyone.
+
+// Minutes on the shop's wall clock, counted from a midnight.
+pub type Minute = Int
+
+// Something that takes up a barber's time, with the id of its card or its break.
+pub type Job = cut(id: Int) | rest(id: Int)
+
+// A barber who could do a job, and how long they'd take.
+pub data Choice { barber: Int, minutes: Int } where minutes > 0
+
+// A job that can't start before `ready`. If two choices could start together, the first one wins.
+pub data Request { job: Job, ready: Minute, choices: List<Choice> }
+
+// The barber is busy from `start`, and free again at `end`.
+pub data Slot { job: Job, barber: Int, start: Minute, end: Minute }
+
+pub spec fn is_clear_of(slot: Slot, barber: Int, start: Int, end: Int) -> Bool {
+  slot.barber != barber or slot.end <= start or end <= slot.start
+}
+
+pub spec fn fits(choice: Choice, start: Int, taken: [Slot]) -> Bool {
+  every slot in taken {
+    is_clear_of(slot, choice.barber, start, start + choice.minutes)
+  }
+}
+
+// Whether the slot gives the request one of its own choices, once it's ready.
+pub spec fn answers(slot: Slot, request: Request) -> Bool {
+  slot.job == request.job and slot.start >= request.ready and any choice in request.choices {
+    slot.barber == choice.barber and slot.end == slot.start + choice.minutes
+  }
+}
+
+pub spec fn has_no_clash(slots: [Slot]) -> Bool {
+  every later in 0..slots.size {
+    every earlier in slots[..later] {
+      is_clear_of(earlier, slots[later].barber, slots[later].start, slots[later].end)
+    }
+  }
+}
+
+fn earliest_start(choice: Choice, ready: Minute, taken: [Slot]) -> Minute {
+  claim result >= ready and fits(choice, result, taken)
+  claim every start in ready..result { not fits(choice, start, taken) }
+
+  var start = ready
+  loop {
+    decreases taken.count(slot => slot.end > start)
+
+    clash = taken.first_where(slot => {
+      slot.barber == choice.barber and slot.start < start + choice.minutes and start < slot.end
+    }) else return start
+
+    start = clash.end
+  }
+}
+
+// Returns none if the request has no choices.
+pub fn best_slot(request: Request, taken: [Slot]) -> Slot? {
+  claim (result is none) == request.choices.is_empty()
+  claim if result is some(slot) { answers(slot, request) }
+  claim if result is some(slot) {
+    every other in taken { is_clear_of(other, slot.barber, slot.start, slot.end) }
+  }
+
+  // The wait isn't padded, since none of the choices could have started sooner.
+  claim if result is some(slot) {
+    every choice in request.choices {
+      every start in request.ready..slot.start { not fits(choice, start, taken) }
+    }
+  }
+
+  var best: Slot? = none
+  for choice in request.choices {
+    start = earliest_start(choice, request.ready, taken)
+    if best is some(slot) and slot.start <= start { continue }
+    best = Slot { job: request.job, barber: choice.barber, start, end: start + choice.minutes }
+  }
+
+  best
+}
+
+// Returns a slot for each request that has a choice, in the order of the requests.
+pub fn plan(requests: [Request]) -> List<Slot> {
+  claim terminates
+  claim has_no_clash(result)
+  claim every slot in result {
+    any request in requests { answers(slot, request) }
+  }
+
+  claim every request in requests {
+    request.choices.is_empty() or any slot in result { answers(slot, request) }
+  }
+
+  var slots = List<Slot>()
+  for request in requests {
+    if best_slot(request, slots) is some(slot) { slots.push(slot) }
+  }
+
+  slots
+}
