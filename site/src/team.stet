@@ -1,0 +1,70 @@
+// The barbers, the services that they offer, and the pace that the board has learned for each.
+import json { Json }
+import ./planner { Choice }
+
+// A barber's pace follows this many of their latest cuts of each service.
+pub const timings_kept = 6
+
+pub type Name = Text where 1 <= it.size <= 120
+pub type Length = Int where 1 <= it <= 240, "Enter from 1 to 240 minutes."
+
+// `minutes` is the time on the menu, which stands until a barber has been timed.
+pub data Service is Json { key id: Int, name: Name, minutes: Length }
+
+// `timings` has the latest times for each service's id, oldest first.
+pub data Barber is Json {
+  key id: Int,
+  name: Name,
+  offers: List<Int>,
+  is_in: Bool = true,
+  timings: Map<Int, List<Length>> = Map(),
+}
+
+pub data Team is Json { barbers: List<Barber> = [], services: List<Service> = [] }
+
+pub fn Barber.can_do(self, service: Int) -> Bool { @is_in and @offers.has(service) }
+
+pub fn Barber.times_for(self, service: Int) -> List<Length> { @timings.get(service) else [] }
+
+// The median of the menu's time and the barber's own, so that one odd cut can't skew every quote.
+pub fn Barber.pace(self, service: Service) -> Length {
+  claim if @times_for(service.id).is_empty() { result == service.minutes }
+
+  var times = @times_for(service.id)
+  times.push(service.minutes)
+  times.sort()
+  (times[(times.size - 1) / 2] + times[times.size / 2] + 1) / 2
+}
+
+// A time under a third of the barber's pace, or over three times it, is most likely a card that was
+// moved by mistake or forgotten in the chair. It teaches nothing.
+pub fn Barber.learn(edit self, service: Service, took: Int) {
+  claim identical(self, Barber { ..old self, timings: @timings })
+
+  minutes = Length.of(took) else return
+  pace = @pace(service)
+  if minutes * 3 < pace or minutes > pace * 3 { return }
+  edit times = @timings.get_or_insert(service.id, [])
+  times.push(minutes)
+  if times.size > timings_kept { _ = times.remove(0) }
+}
+
+pub fn Team.barber(self, id: Int) -> read Barber? { @barbers.first_where(it => it.id == id) }
+
+pub fn Team.service(self, id: Int) -> read Service? { @services.first_where(it => it.id == id) }
+
+// Whether this barber is in today, and offers this service.
+pub fn Team.can_do(self, barber: Int, service: Int) -> Bool {
+  @barbers.any(it => it.id == barber and it.can_do(service))
+}
+
+// The barbers who could serve a customer, each at their own pace. A `wanted` of none means anyone.
+pub fn Team.choices(self, service_id: Int, wanted: Int?) -> List<Choice> {
+  claim every choice in result { @can_do(choice.barber, service_id) }
+  claim every choice in result { wanted is none or wanted == choice.barber }
+
+  service = @service(service_id) else return []
+  @barbers
+    .filter(barber => barber.can_do(service_id) and (wanted is none or wanted == barber.id))
+    .map(barber => Choice { barber: barber.id, minutes: barber.pace(service) })
+}
