@@ -1,0 +1,55 @@
+// One customer's card, and how long their place is held.
+import json { Json }
+import ./planner { Minute }
+import ./team { Name }
+
+// An appointment is held for this many minutes after its time.
+pub const appointment_grace = 10
+
+// What a customer asks for. A `wanted` of none takes anyone, and a walk-in has no `appointment`.
+pub data Order is Json {
+  name: Name,
+  service: Int,
+  wanted: Int? = none,
+  appointment: Minute? = none,
+}
+
+pub type Stage =
+  | booked
+  | waiting
+  | stepped_out(back_by: Minute)
+  | in_chair(barber: Int, since: Minute)
+  | done(barber: Int, since: Minute, until: Minute)
+
+pub Stage is Json
+
+// `quoted` is the time at which a walk-in was told that they'd sit down.
+pub data Card is Json { key id: Int, order: Order, stage: Stage, quoted: Minute? = none }
+
+// Whether they've yet to sit down.
+pub fn Card.is_pending(self) -> Bool { @stage is :booked | :waiting | :stepped_out(_) }
+
+// The barber whose chair they're in.
+pub fn Card.chair(self) -> Int? {
+  if @stage is :in_chair(barber, _) { barber } else { none }
+}
+
+// The last minute for which the place of someone who isn't in the shop is held.
+pub fn Card.held_until(self) -> Minute? {
+  booked_until = @order.appointment.map(at => at + appointment_grace)
+  match @stage {
+    :booked => booked_until
+    :stepped_out(back_by) => max(back_by, booked_until else back_by)
+    else => none
+  }
+}
+
+pub fn Card.has_lost_place(self, now: Minute) -> Bool {
+  claim if @stage is :waiting { not result }
+  claim if @stage is :stepped_out(back_by) and now <= back_by { not result }
+  claim if @stage is :stepped_out(back_by) and @order.appointment is none {
+    result == (now > back_by)
+  }
+
+  @held_until() is some(last) and now > last
+}

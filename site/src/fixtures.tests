@@ -1,0 +1,28 @@
+// A small shop for the tests of the rules. Al does both services, and Bo only does haircuts.
+import ./card { Order }
+import ./planner { Minute }
+import ./shop { Shop }
+import ./team { Barber, Service, Team }
+
+pub const al = 1
+pub const bo = 2
+pub const haircut = 1
+pub const trim = 2
+
+pub fn small_shop() -> Shop {
+  Shop(Team {
+    services: [
+      Service { id: haircut, name: "Haircut", minutes: 30 },
+      Service { id: trim, name: "Trim", minutes: 10 },
+    ],
+    barbers: [
+      Barber { id: al, name: "Al", offers: [haircut, trim] },
+      Barber { id: bo, name: "Bo", offers: [haircut] },
+    ],
+  })
+}
+
+// Adds a card at minute 0, and returns its id.
+pub fn join(edit shop: Shop, service: Int, wanted: Int? = none, booked: Minute? = none) -> Int {
+  shop.add(Order { name: "Pat", service, wanted, appointment: booked }, 0)
+}

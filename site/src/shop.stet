@@ -1,0 +1,163 @@
+// Everything that the board knows, and the only ways in which it can change.
+import json { Json }
+import ./card { Card, Order }
+import ./planner { Minute }
+import ./team { Length, Team }
+
+// A break is due at `at`. Once it has started, `at` is when it did.
+pub data Break is Json { key id: Int, barber: Int, at: Minute, minutes: Length, has_started: Bool }
+
+pub table Refusal | reason: Str {
+  gone            | "That's no longer on the board."
+  not_offered     | "No barber who's in today matches that card."
+  chair_taken     | "That barber already has someone in the chair."
+  already_seated  | "That customer has already sat down."
+  not_seated      | "Only someone who's in the chair can be done."
+  already_done    | "That cut is done. Use Undo if it was a mistake."
+  time_passed     | "That time has already passed."
+}
+
+// The order of `cards` is the order of the line.
+pub type Shop {
+  pub readonly team: Team,
+  pub readonly cards: List<Card> = [],
+  pub readonly breaks: List<Break> = [],
+  next_id: Int = 1,
+}
+  claim every card in @cards { card.id < @next_id }
+  // allow(slow-guard): The board holds one day's cards.
+  claim every i, a in @cards {
+    every j, b in @cards { i == j or a.id != b.id }
+  }
+  // No chair has two customers in it.
+  // allow(slow-guard): The board holds one day's cards.
+  claim every i, a in @cards {
+    every j, b in @cards { i == j or a.chair() is none or a.chair() != b.chair() }
+  }
+  // Whoever is in a chair is with a barber who's in today, and offers their service.
+  claim every card in @cards {
+    if card.chair() is some(barber) { @team.can_do(barber, card.order.service) }
+  }
+
+pub Shop is Json
+
+pub fn Shop.new(team: Team) -> Shop { Shop { team } }
+
+pub fn Shop.card(self, id: Int) -> read Card? { @cards.first_where(card => card.id == id) }
+
+pub fn Shop.customer_of(self, barber: Int) -> read Card? {
+  @cards.first_where(card => card.chair() == barber)
+}
+
+fn Shop.position(self, id: Int) -> Size {
+  @cards.find_where(card => card.id == id) else fail Refusal.gone
+}
+
+spec fn line(cards: [Card]) -> [Int] { cards.map(card => card.id) }
+
+spec fn is_held(cards: [Card], id: Int, now: Minute) -> Bool {
+  every card in cards { card.id != id or not card.has_lost_place(now) }
+}
+
+// Adds a card at the end of the line, and returns its id.
+pub fn Shop.add(edit self, order: Order, now: Minute) -> ignorable Int {
+  claim if succeeds { line(@cards) == line(old @cards) + [result] }
+
+  if @team.choices(order.service, order.wanted).is_empty() { fail Refusal.not_offered }
+  if order.appointment is some(at) and at < now { fail Refusal.time_passed }
+  stage: card.Stage = if order.appointment is none { :waiting } else { :booked }
+  @cards.push(Card { id: @next_id, order, stage })
+  @next_id += 1
+  @next_id - 1
+}
+
+// Someone who has lost their place starts again, as a walk-in at the end of the line. Returns the
+// card's position afterward.
+fn Shop.rejoin_if_late(edit self, at: Size, now: Minute) -> Size {
+  if not @cards[at].has_lost_place(now) { return at }
+  late = @cards.remove(at)
+  @cards.push(Card {
+    id: late.id,
+    order: Order { ..late.order, appointment: none },
+    stage: :waiting,
+  })
+
+  @cards.size - 1
+}
+
+// Moves a card to Waiting, when a customer comes back, checks in, or was seated by mistake.
+pub fn Shop.wait(edit self, id: Int, now: Minute) {
+  claim if is_held(old @cards, id, now) { line(@cards) == line(old @cards) }
+  claim if succeeds and not is_held(old @cards, id, now) { @cards.last()?.id == id }
+
+  at = @position(id)
+  if @cards[at].stage is :done(..) { fail Refusal.already_done }
+  place = @rejoin_if_late(at, now)
+  @cards[place].stage = :waiting
+}
+
+// Holds a customer's place until `back_by`. If they're out already, this agrees on a new time.
+pub fn Shop.step_out(edit self, id: Int, back_by: Minute, now: Minute) {
+  claim if is_held(old @cards, id, now) { line(@cards) == line(old @cards) }
+  claim if succeeds {
+    any card in @cards { card.id == id and card.stage == :stepped_out(back_by) }
+  }
+
+  at = @position(id)
+  if not @cards[at].is_pending() { fail Refusal.already_seated }
+  if back_by < now { fail Refusal.time_passed }
+  place = @rejoin_if_late(at, now)
+  @cards[place].stage = :stepped_out(back_by)
+}
+
+// Seats a customer with any barber who can serve them, which ends that barber's break.
+pub fn Shop.seat(edit self, id: Int, barber: Int, now: Minute) {
+  at = @position(id)
+  if not @cards[at].is_pending() { fail Refusal.already_seated }
+  if not @team.can_do(barber, @cards[at].order.service) { fail Refusal.not_offered }
+  if @customer_of(barber) is not none { fail Refusal.chair_taken }
+  place = @rejoin_if_late(at, now)
+  @cards[place].stage = :in_chair(barber, now)
+  @breaks.retain(it => not (it.barber == barber and it.is_running(now)))
+}
+
+// Frees the chair, and learns from how long the cut took.
+pub fn Shop.finish(edit self, id: Int, now: Minute) {
+  at = @position(id)
+  :in_chair(barber, since) = @cards[at].stage else fail Refusal.not_seated
+  @cards[at].stage = :done(barber, since, max(since, now))
+  service = copy @team.service(@cards[at].order.service) else return
+  if edit @team.barbers.first_where(it => it.id == barber) is some(timed) {
+    timed.learn(service, now - since)
+  }
+}
+
+pub fn Shop.remove(edit self, id: Int) { _ = @cards.remove(@position(id)) }
+
+pub fn Break.is_running(self, now: Minute) -> Bool { @has_started and now < @at + @minutes }
+
+pub fn Shop.plan_break(
+  edit self,
+  barber: Int,
+  at: Minute,
+  minutes: Length,
+  now: Minute,
+) -> ignorable Int {
+  if @team.barber(barber) is none { fail Refusal.gone }
+  if at < now { fail Refusal.time_passed }
+  @breaks.push(Break { id: @next_id, barber, at, minutes, has_started: false })
+  @next_id += 1
+  @next_id - 1
+}
+
+// A break runs for its whole length, however late it starts.
+pub fn Shop.start_break(edit self, id: Int, now: Minute) {
+  at = @breaks.find_where(it => it.id == id and not it.has_started) else fail Refusal.gone
+  barber = @breaks[at].barber
+  if @customer_of(barber) is not none { fail Refusal.chair_taken }
+  @breaks[at] = Break { ..@breaks[at], at: now, has_started: true }
+  @breaks.retain(it => it.id == id or it.barber != barber or not it.has_started)
+}
+
+// Cancels a break, or ends it early.
+pub fn Shop.drop_break(edit self, id: Int) { @breaks.retain(it => it.id != id) }
