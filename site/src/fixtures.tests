@@ -23,6 +23,11 @@ pub fn small_shop() -> Shop {
 }
 
 // Adds a card at minute 0, and returns its id.
-pub fn join(edit shop: Shop, service: Int, wanted: Int? = none, booked: Minute? = none) -> Int {
+pub fn join(
+  edit shop: Shop,
+  service: Int,
+  wanted: Int? = none,
+  booked: Minute? = none,
+) -> ignorable Int {
   shop.add(Order { name: "Pat", service, wanted, appointment: booked }, 0)
 }

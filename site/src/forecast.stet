@@ -1,0 +1,109 @@
+// Plays the queue forward. What's under way is planned first, then appointments and breaks by their
+// times, and then the walk-ins in the order of the line.
+import ./card { Card }
+import ./planner { Choice, Minute, Request, Slot, has_no_clash, plan }
+import ./shop { Break, Shop }
+import ./team { Team }
+
+// A cut that has run over is expected to take this many more minutes.
+const overrun = 3
+
+// Whether the card is waiting for a chair, and hasn't lost its place.
+pub fn is_in_line(card: Card, now: Minute) -> Bool {
+  card.is_pending() and not card.has_lost_place(now)
+}
+
+// The earliest time at which they could sit down.
+fn ready_at(card: Card, now: Minute) -> Minute {
+  here = if card.stage is :stepped_out(back_by) { max(now, back_by) } else { now }
+  max(here, card.order.appointment else here)
+}
+
+pub fn request_for(card: Card, team: Team, now: Minute) -> Request {
+  choices = team.choices(card.order.service, card.order.wanted)
+  Request { job: :cut(card.id), ready: ready_at(card, now), choices }
+}
+
+fn cut_under_way(card: Card, team: Team, now: Minute) -> Request? {
+  :in_chair(barber, since) = card.stage else return none
+  choices = team.choices(card.order.service, barber).map(choice => {
+    left = since + choice.minutes - now
+    Choice { barber, minutes: if left > 0 { left } else { overrun } }
+  })
+
+  Request { job: :cut(card.id), ready: now, choices }
+}
+
+fn break_under_way(rest: Break, now: Minute) -> Request? {
+  if not rest.is_running(now) { return none }
+  choice = Choice { barber: rest.barber, minutes: rest.at + rest.minutes - now }
+  Request { job: :rest(rest.id), ready: now, choices: [choice] }
+}
+
+fn appointment(card: Card, team: Team, now: Minute) -> (Minute, Request)? {
+  if not is_in_line(card, now) { return none }
+  (try card.order.appointment, request_for(card, team, now))
+}
+
+fn coming_break(rest: Break, now: Minute) -> (Minute, Request)? {
+  if rest.has_started { return none }
+  choice = Choice { barber: rest.barber, minutes: rest.minutes }
+  (rest.at, Request { job: :rest(rest.id), ready: max(now, rest.at), choices: [choice] })
+}
+
+fn walk_in(card: Card, team: Team, now: Minute) -> Request? {
+  if card.order.appointment is not none or not is_in_line(card, now) { return none }
+  request_for(card, team, now)
+}
+
+fn diary(cards: [Card], breaks: [Break], team: Team, now: Minute) -> List<Request> {
+  var entries = cards.filter_map(card => appointment(card, team, now))
+  entries.append(breaks.filter_map(rest => coming_break(rest, now)))
+  entries.sort_by(entry => entry.0)
+  entries.map(entry => entry.1)
+}
+
+fn requests(shop: Shop, now: Minute) -> List<Request> {
+  shop.cards.filter_map(card => cut_under_way(card, shop.team, now))
+    + shop.breaks.filter_map(rest => break_under_way(rest, now))
+    + diary(shop.cards, shop.breaks, shop.team, now)
+    + shop.cards.filter_map(card => walk_in(card, shop.team, now))
+}
+
+// Returns everything that the barbers have yet to do, in order of priority.
+pub fn forecast(shop: Shop, now: Minute) -> List<Slot> {
+  // No barber is planned for two things at once.
+  claim has_no_clash(result)
+
+  // No barber is planned for a service that they don't offer, or on a day off.
+  claim every slot in result {
+    every card in shop.cards {
+      if slot.job == :cut(card.id) { shop.team.can_do(slot.barber, card.order.service) }
+    }
+  }
+
+  // Nobody is planned with a barber they didn't ask for, while they're out, or before their
+  // appointment.
+  claim every slot in result {
+    every card in shop.cards {
+      if slot.job == :cut(card.id) and card.is_pending() { suits(slot, card) }
+    }
+  }
+
+  // Everyone who has a place gets a time, as long as a barber can serve them.
+  claim every card in shop.cards {
+    if is_in_line(card, now) and not request_for(card, shop.team, now).choices.is_empty() {
+      any slot in result { slot.job == :cut(card.id) and slot.start >= now }
+    }
+  }
+
+  plan(requests(shop, now))
+}
+
+spec fn suits(slot: Slot, card: Card) -> Bool {
+  (if card.order.wanted is some(barber) { slot.barber == barber })
+    and (if card.stage is :stepped_out(back_by) { slot.start >= back_by })
+    and (if card.order.appointment is some(at) { slot.start >= at })
+}
+
+pub fn slot_of(slots: [Slot], id: Int) -> Slot? { slots.first_where(slot => slot.job == :cut(id)) }

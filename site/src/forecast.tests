@@ -1,0 +1,65 @@
+import ./fixtures { al, bo, haircut, join, small_shop, trim }
+
+// The barber and the start for each card, in the order of the line.
+fn starts(shop: Shop, now: Minute) -> List<(Int, Minute)?> {
+  slots = forecast(shop, now)
+  shop.cards.map(card => slot_of(slots, card.id).map(slot => (slot.barber, slot.start)))
+}
+
+test "someone who'll take anyone passes those who are waiting for one barber" {
+  var shop = small_shop()
+  for wanted in [some(al), al, none, none] { join(edit shop, haircut, wanted: wanted) }
+  expect starts(shop, 0) == [(al, 0), (al, 30), (bo, 0), (bo, 30)]
+}
+
+test "a cut that's under way counts for what's left of it, or three minutes once it has run over" {
+  var shop = small_shop()
+  shop.seat(join(edit shop, haircut), al, 0)
+  join(edit shop, trim)
+  expect starts(shop, 29)[1] == (al, 30)
+  expect starts(shop, 30)[1] == (al, 33)
+  expect starts(shop, 50)[1] == (al, 53)
+}
+
+test "walk-ins are planned around an appointment, and a short one fills the gap" {
+  var shop = small_shop()
+  join(edit shop, haircut, wanted: al)
+  join(edit shop, trim)
+  join(edit shop, haircut, wanted: al, booked: 20)
+  expect starts(shop, 0) == [(al, 50), (al, 0), (al, 20)]
+}
+
+test "a late cut pushes back the appointment and then the break, in that order" {
+  var shop = small_shop()
+  shop.plan_break(al, 40, 15, 0)
+  shop.seat(join(edit shop, haircut), al, 0)
+  join(edit shop, haircut, wanted: al, booked: 20)
+  join(edit shop, trim)
+  expect starts(shop, 0) == [(al, 0), (al, 30), (al, 75)]
+}
+
+test "a break that has started ends by itself" {
+  var shop = small_shop()
+  shop.start_break(shop.plan_break(al, 0, 15, 0), 5)
+  join(edit shop, trim)
+  expect starts(shop, 10) == [(al, 20)]
+  expect starts(shop, 25) == [(al, 25)]
+}
+
+test "the chair is kept for someone who's out, until their time has passed" {
+  var shop = small_shop()
+  shop.step_out(join(edit shop, haircut, wanted: al), 20, 0)
+  join(edit shop, haircut, wanted: al)
+  expect starts(shop, 0) == [(al, 20), (al, 50)]
+  expect starts(shop, 20) == [(al, 20), (al, 50)]
+  expect starts(shop, 21) == [none, (al, 21)]
+}
+
+test "a missed appointment frees the chair, but one who has checked in keeps it" {
+  var shop = small_shop()
+  join(edit shop, trim)
+  booked = join(edit shop, haircut, wanted: al, booked: 0)
+  expect starts(shop, 11) == [(al, 11), none]
+  shop.wait(booked, 10)
+  expect starts(shop, 11) == [(al, 41), (al, 11)]
+}
