@@ -49,6 +49,10 @@ pub fn Shop.customer_of(self, barber: Int) -> read Card? {
   @cards.first_where(card => card.chair() == barber)
 }
 
+pub fn Shop.running_break(self, barber: Int, now: Minute) -> read Break? {
+  @breaks.first_where(it => it.barber == barber and it.is_running(now))
+}
+
 fn Shop.position(self, id: Int) -> Size {
   @cards.find_where(card => card.id == id) else fail Refusal.gone
 }
@@ -69,6 +73,22 @@ pub fn Shop.add(edit self, order: Order, now: Minute) -> ignorable Int {
   @cards.push(Card { id: @next_id, order, stage })
   @next_id += 1
   @next_id - 1
+}
+
+// Changes what a customer is asking for, and keeps their place.
+pub fn Shop.amend(edit self, id: Int, order: Order, now: Minute) {
+  claim line(@cards) == line(old @cards)
+
+  at = @position(id)
+  earlier = copy @cards[at].order
+  if not @cards[at].is_pending() { fail Refusal.already_seated }
+  if @team.choices(order.service, order.wanted).is_empty() { fail Refusal.not_offered }
+  if (order.appointment is none) != (earlier.appointment is none) { fail Refusal.gone }
+  if order.appointment is some(time) and earlier.appointment != time and time < now {
+    fail Refusal.time_passed
+  }
+
+  @cards[at].order = order
 }
 
 // Someone who has lost their place starts again, as a walk-in at the end of the line. Returns the
