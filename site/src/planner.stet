@@ -58,34 +58,68 @@ fn earliest_start(choice: Choice, ready: Minute, taken: [Slot]) -> Minute {
   }
 }
 
+// Whether this is the slot of the choice at `index`, and the best that the first `count` choices
+// allow. None of them fits any sooner, and none that's listed earlier fits at the same time.
+pub spec fn is_earliest(
+  slot: Slot,
+  index: Int,
+  count: Int,
+  request: Request,
+  taken: [Slot],
+) -> Bool {
+  0 <= index < count <= request.choices.size
+    and slot.job == request.job
+    and slot.barber == request.choices[index].barber
+    and slot.end == slot.start + request.choices[index].minutes
+    and slot.start >= request.ready
+    and fits(request.choices[index], slot.start, taken)
+    and (every choice in request.choices[..index] { not fits(choice, slot.start, taken) })
+    and every choice in request.choices[..count] {
+      every start in request.ready..slot.start { not fits(choice, start, taken) }
+    }
+}
+
+pub spec fn is_best(slot: Slot, request: Request, taken: [Slot]) -> Bool {
+  count = request.choices.size
+  any index in 0..count { is_earliest(slot, index, count, request, taken) }
+}
+
 // Returns none if the request has no choices.
 pub fn best_slot(request: Request, taken: [Slot]) -> Slot? {
   claim (result is none) == request.choices.is_empty()
-  claim if result is some(slot) { answers(slot, request) }
-  claim if result is some(slot) {
-    every other in taken { is_clear_of(other, slot.barber, slot.start, slot.end) }
-  }
-
-  // The wait isn't padded, since none of the choices could have started sooner.
-  claim if result is some(slot) {
-    every choice in request.choices {
-      every start in request.ready..slot.start { not fits(choice, start, taken) }
-    }
-  }
+  claim if result is some(slot) { is_best(slot, request, taken) }
 
   var best: Slot? = none
-  for choice in request.choices {
+  spec var chosen = 0
+  for at, choice in request.choices {
+    invariant (best is none) == (at == 0)
+    invariant if best is some(slot) { is_earliest(slot, chosen, at, request, taken) }
+
     start = earliest_start(choice, request.ready, taken)
     if best is some(slot) and slot.start <= start { continue }
     best = Slot { job: request.job, barber: choice.barber, start, end: start + choice.minutes }
+    spec chosen = at
   }
 
   best
 }
 
+// Whether each request that has a choice has the best slot that the ones before it have left.
+pub spec fn is_plan(slots: [Slot], requests: [Request]) -> Bool {
+  decreases requests.size
+
+  request = requests.last() else return slots.is_empty()
+  earlier = requests[..requests.size - 1]
+  if request.choices.is_empty() { return is_plan(slots, earlier) }
+  slot = slots.last() else return false
+  taken = slots[..slots.size - 1]
+  is_best(slot, request, taken) and is_plan(taken, earlier)
+}
+
 // Returns a slot for each request that has a choice, in the order of the requests.
 pub fn plan(requests: [Request]) -> List<Slot> {
   claim terminates
+  claim is_plan(result, requests)
   claim has_no_clash(result)
   claim every slot in result {
     any request in requests { answers(slot, request) }
