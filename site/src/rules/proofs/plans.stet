@@ -1,6 +1,6 @@
 // The proof that a walk-in can take the gap that was planned for them, ahead of their turn, without
 // changing the slot of anyone ahead. None of this file runs.
-import ./planner { Request, Slot, is_best, is_clear_of, is_plan }
+import ../planner { Request, Slot, is_best, is_clear_of, is_plan }
 
 // Whether `more` has just the slots of `slots`, and `extra`.
 spec fn adds(more: [Slot], slots: [Slot], extra: Slot) -> Bool {
