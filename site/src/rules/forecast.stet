@@ -1,9 +1,11 @@
 // Plays the queue forward. What's under way is planned first, then appointments and breaks by their
 // times, and then the walk-ins in the order of the line.
 import ./card { Card }
-import ./planner { Choice, Minute, Request, Slot, has_no_clash, plan }
+import ./planner { Choice, Minute, Request, Slot, has_no_clash, is_plan, plan }
 import ./shop { Break, Shop }
 import ./team { Team }
+
+part proofs/suggestions
 
 // A cut that has run over is expected to take this many more minutes.
 const overrun = 3
@@ -56,22 +58,48 @@ fn walk_in(card: Card, team: Team, now: Minute) -> Request? {
   request_for(card, team, now)
 }
 
-fn diary(cards: [Card], breaks: [Break], team: Team, now: Minute) -> List<Request> {
-  var entries = cards.filter_map(card => appointment(card, team, now))
-  entries.append(breaks.filter_map(rest => coming_break(rest, now)))
-  entries.sort_by(entry => entry.0)
-  entries.map(entry => entry.1)
+fn by_time(entries: [(Minute, Request)]) -> List<Request> {
+  claim every request in result {
+    any entry in entries { identical(entry.1, request) }
+  }
+
+  claim every entry in entries {
+    any request in result { identical(entry.1, request) }
+  }
+
+  entries.sorted_by(entry => entry.0).map(entry => entry.1)
 }
 
-fn requests(shop: Shop, now: Minute) -> List<Request> {
-  shop.cards.filter_map(card => cut_under_way(card, shop.team, now))
-    + shop.breaks.filter_map(rest => break_under_way(rest, now))
-    + diary(shop.cards, shop.breaks, shop.team, now)
-    + shop.cards.filter_map(card => walk_in(card, shop.team, now))
+fn requests(cards: [Card], breaks: [Break], team: Team, now: Minute) -> List<Request> {
+  claim every request in result {
+    request.job is :rest(_) or any card in cards { is_for(request, card, team, now) }
+  }
+
+  claim every card in cards {
+    if is_in_line(card, now) {
+      any request in result { request == request_for(card, team, now) }
+    }
+  }
+
+  diary = cards.filter_map(card => appointment(card, team, now))
+    + breaks.filter_map(rest => coming_break(rest, now))
+  cards.filter_map(card => cut_under_way(card, team, now))
+    + breaks.filter_map(rest => break_under_way(rest, now))
+    + by_time(diary)
+    + cards.filter_map(card => walk_in(card, team, now))
+}
+
+spec fn is_for(request: Request, card: Card, team: Team, now: Minute) -> Bool {
+  request.job == :cut(card.id)
+    and (every choice in request.choices { team.can_do(choice.barber, card.order.service) })
+    and if card.is_pending() { request == request_for(card, team, now) }
 }
 
 // Returns everything that the barbers have yet to do, in order of priority.
 pub fn forecast(shop: Shop, now: Minute) -> List<Slot> {
+  // Each job has the earliest slot that those ahead of it have left.
+  claim is_plan(result, requests(shop.cards, shop.breaks, shop.team, now))
+
   // No barber is planned for two things at once.
   claim has_no_clash(result)
 
@@ -97,7 +125,7 @@ pub fn forecast(shop: Shop, now: Minute) -> List<Slot> {
     }
   }
 
-  plan(requests(shop, now))
+  plan(requests(shop.cards, shop.breaks, shop.team, now))
 }
 
 spec fn suits(slot: Slot, card: Card) -> Bool {

@@ -29,6 +29,10 @@ pub type Shop {
   claim every i, a in @cards {
     every j, b in @cards { i == j or a.id != b.id }
   }
+  // allow(slow-guard): A shop has a handful of barbers.
+  claim every i, a in @team.barbers {
+    every j, b in @team.barbers { i == j or a.id != b.id }
+  }
   // No chair has two customers in it.
   // allow(slow-guard): The board holds one day's cards.
   claim every i, a in @cards {
@@ -41,7 +45,13 @@ pub type Shop {
 
 pub Shop is Json
 
-pub fn Shop.new(team: Team) -> Shop { Shop { team } }
+pub fn Shop.new(team: Team) -> Shop {
+  require every i, a in team.barbers {
+    every j, b in team.barbers { i == j or a.id != b.id }
+  }
+
+  Shop { team }
+}
 
 pub fn Shop.card(self, id: Int) -> read Card? { @cards.first_where(card => card.id == id) }
 
@@ -132,13 +142,31 @@ pub fn Shop.step_out(edit self, id: Int, back_by: Minute, now: Minute) {
 
 // Seats a customer with any barber who can serve them, which ends that barber's break.
 pub fn Shop.seat(edit self, id: Int, barber: Int, now: Minute) {
+  claim succeeds
+    == (old @customer_of(barber) is none and any card in old @cards {
+      card.id == id and card.is_pending() and @team.can_do(barber, card.order.service)
+    })
+
+  claim if old @running_break(barber, now) is none { identical(@breaks, old @breaks) }
+  claim identical(@team, old @team)
+  claim every at, card in old @cards {
+    if succeeds and card.id == id and card.stage is :waiting {
+      identical(
+        @cards,
+        (old @cards)[..at]
+          + [Card { ..card, stage: :in_chair(barber, now) }]
+          + (old @cards)[at + 1..],
+      )
+    }
+  }
+
   at = @position(id)
   if not @cards[at].is_pending() { fail Refusal.already_seated }
   if not @team.can_do(barber, @cards[at].order.service) { fail Refusal.not_offered }
   if @customer_of(barber) is not none { fail Refusal.chair_taken }
   place = @rejoin_if_late(at, now)
   @cards[place].stage = :in_chair(barber, now)
-  @breaks.retain(it => not (it.barber == barber and it.is_running(now)))
+  if @running_break(barber, now)?.id is some(ended) { @drop_break(ended) }
 }
 
 // Frees the chair, and learns from how long the cut took.

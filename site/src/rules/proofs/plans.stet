@@ -78,9 +78,10 @@ proof fn plan_size(slots: [Slot], requests: [Request]) {
 pub spec fn pins(request: Request, slot: Slot) -> Bool {
   request.job == slot.job
     and request.ready == slot.start
-    and request.choices.size == 1
-    and request.choices[0].barber == slot.barber
-    and request.choices[0].minutes == slot.end - slot.start
+    and not request.choices.is_empty()
+    and every choice in request.choices {
+      choice.barber == slot.barber and choice.minutes == slot.end - slot.start
+    }
 }
 
 // If `gap` is free in a plan, a request for it can jump ahead of `passed`, which keep their slots.
@@ -111,5 +112,30 @@ pub proof fn gap_can_go_first(
     }
   } else {
     plans_agree(slots, all_but_last(more), first)
+  }
+}
+
+// The request after `first` has the slot that follows theirs, which is the best that they've left.
+pub proof fn slot_after(slots: [Slot], first: [Request], request: Request, later: [Request]) {
+  require is_plan(slots, first + [request] + later) and not request.choices.is_empty()
+  claim slot_count(first) < slots.size and is_plan(slots[..slot_count(first)], first)
+  claim is_best(slots[slot_count(first)], request, slots[..slot_count(first)])
+
+  plan_begins(slots, first + [request], later)
+  prove slot_count(first + [request]) == slot_count(first) + 1
+  prove all_but_last(first + [request]) == first
+}
+
+// Every slot of a plan is for the job of one of its requests.
+pub proof fn jobs_come_from_requests(slots: [Slot], requests: [Request]) {
+  require is_plan(slots, requests)
+  decreases requests.size
+  claim every slot in slots {
+    any request in requests { request.job == slot.job }
+  }
+
+  if requests.last() is some(request) {
+    rest = if request.choices.is_empty() { slots } else { all_but_last(slots) }
+    jobs_come_from_requests(rest, all_but_last(requests))
   }
 }

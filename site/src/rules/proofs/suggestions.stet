@@ -1,0 +1,117 @@
+part of forecast
+
+// The proof that seating a suggested walk-in delays nobody who's ahead of them in the forecast.
+import ../advice { suggested_barber }
+import ../planner { answers }
+import ./plans {
+  gap_can_go_first, jobs_come_from_requests, pins, plan_begins, slot_after, slot_count,
+}
+
+// Follows the suggestion for the walk-in at `place`, makes the forecast again, and says whether
+// every slot that came before theirs is still in it. The page never calls this.
+pub fn suggestion_delays_nobody_ahead(shop: Shop, place: Size, now: Minute) -> ProofOnly<Bool> {
+  require place < shop.cards.size and shop.cards[place].order.appointment is none
+  claim succeeds and result
+
+  card = shop.cards[place]
+  slots = forecast(shop, now)
+  barber = suggested_barber(shop, card, slots, now) else return proof_only(true)
+  prove shop.team.can_do(barber, card.order.service)
+  var after = copy shop
+  after.seat(card.id, barber, now)
+  again = forecast(after, now)
+  turn = slots.find_where(slot => slot.job == :cut(card.id)) else return proof_only(false)
+
+  proof seating_keeps_slots_ahead(shop, after, place, now, slots, again, turn)
+  proof_only(every slot in slots[..turn] { again.has(slot) })
+}
+
+spec fn seated(card: Card, barber: Int, now: Minute) -> Card {
+  Card { ..card, stage: :in_chair(barber, now) }
+}
+
+// Seating a walk-in takes their request from the line, and puts one for the same slot among the
+// cuts that are under way. No other request changes.
+proof fn seating_keeps_slots_ahead(
+  shop: Shop,
+  after: Shop,
+  place: Size,
+  now: Minute,
+  slots: [Slot],
+  again: [Slot],
+  turn: Size,
+) {
+  require place < shop.cards.size and turn < slots.size
+  require shop.cards[place].stage is :waiting and shop.cards[place].order.appointment is none
+  require slots[turn].job == :cut(shop.cards[place].id) and slots[turn].start == now
+  require every slot in slots[..turn] { slot.job != slots[turn].job }
+  require not request_for(shop.cards[place], shop.team, now).choices.is_empty()
+  require identical(after.breaks, shop.breaks) and identical(after.team, shop.team)
+  require identical(
+    after.cards,
+    shop.cards[..place]
+      + [seated(shop.cards[place], slots[turn].barber, now)]
+      + shop.cards[place + 1..],
+  )
+  require is_plan(slots, requests(shop.cards, shop.breaks, shop.team, now))
+  require is_plan(again, requests(after.cards, after.breaks, after.team, now))
+  claim every slot in slots[..turn] { again.has(slot) }
+
+  (card, team, gap) = (shop.cards[place], shop.team, slots[turn])
+  (ahead, behind) = (shop.cards[..place], shop.cards[place + 1..])
+  prove identical(shop.cards, ahead + [card] + behind)
+  sitting = seated(card, gap.barber, now)
+  first = ahead.filter_map(it => cut_under_way(it, team, now))
+  diary = shop.cards.filter_map(it => appointment(it, team, now))
+    + shop.breaks.filter_map(it => coming_break(it, now))
+  passed = behind.filter_map(it => cut_under_way(it, team, now))
+    + shop.breaks.filter_map(it => break_under_way(it, now))
+    + by_time(diary)
+    + ahead.filter_map(it => walk_in(it, team, now))
+  later = behind.filter_map(it => walk_in(it, team, now))
+  own = request_for(card, team, now)
+  pinned = cut_under_way(sitting, team, now) else own
+  around(ahead, card, behind, it => cut_under_way(it, team, now))
+  around(ahead, sitting, behind, it => cut_under_way(it, team, now))
+  around(ahead, card, behind, it => appointment(it, team, now))
+  around(ahead, sitting, behind, it => appointment(it, team, now))
+  around(ahead, card, behind, it => walk_in(it, team, now))
+  around(ahead, sitting, behind, it => walk_in(it, team, now))
+  prove is_plan(slots, first + passed + [own] + later)
+  prove is_plan(again, first + [pinned] + passed + later)
+
+  count = slot_count(first + passed)
+  slot_after(slots, first + passed, own, later)
+  jobs_come_from_requests(slots[..count], first + passed)
+  prove every request in first { request.job != gap.job }
+  prove every request in by_time(diary) { request.job != gap.job }
+  prove every request in passed { request.job != gap.job }
+  prove turn == count
+  same_slot_in_the_chair(shop, card, gap, now)
+  plan_begins(again, first + [pinned] + passed, later)
+  gap_can_go_first(
+    first,
+    passed,
+    pinned,
+    gap,
+    slots[..turn],
+    again[..slot_count(first + [pinned] + passed)],
+  )
+}
+
+// Once they're in the chair, a customer takes just the time that was planned for them.
+proof fn same_slot_in_the_chair(shop: Shop, card: Card, slot: Slot, now: Minute) {
+  require answers(slot, request_for(card, shop.team, now)) and slot.start == now
+  claim cut_under_way(seated(card, slot.barber, now), shop.team, now) is some(request)
+    and pins(request, slot)
+}
+
+proof fn around<T: Exact, U: Exact>(ahead: [T], item: T, behind: [T], f: fn(T) -> U?) {
+  decreases behind.size
+  claim identical(
+    (ahead + [item] + behind).filter_map(f),
+    ahead.filter_map(f)
+      + (if f(item) is some(value) { [value] } else { [] })
+      + behind.filter_map(f),
+  )
+}
