@@ -49,6 +49,16 @@ pub fn quote(shop: Shop, service: Int, wanted: Int?, slots: [Slot], now: Minute)
   best_slot(request_for(newcomer, shop.team, now), slots)
 }
 
+// Notes the time that the board is giving each new walk-in, to compare with what happens.
+pub fn record_quotes(edit shop: Shop, now: Minute) {
+  slots = forecast(shop, now)
+  for card in shop.cards.filter(it => it.is_pending() and it.order.appointment is none) {
+    if card.quoted is none and slot_of(slots, card.id) is some(slot) {
+      shop.set_quote(card.id, slot.start)
+    }
+  }
+}
+
 // Everyone who's yet to sit down in `after`, and would do so later than in `before`.
 pub fn delays(before: Shop, after: Shop, now: Minute) -> List<Delay> {
   (old_slots, new_slots) = (forecast(before, now), forecast(after, now))

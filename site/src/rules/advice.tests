@@ -39,6 +39,21 @@ test "accepting anyone is offered only when it's sooner" {
   expect offers.map(offer => offer.map(it => (it.barber, it.start))) == [none, (bo, 0), none]
 }
 
+test "a quote stands until the customer asks for something else" {
+  var shop = small_shop()
+  join(edit shop, haircut, wanted: al)
+  id = join(edit shop, haircut, wanted: al)
+  record_quotes(edit shop, 0)
+  record_quotes(edit shop, 5)
+  expect shop.cards[1].quoted == 30
+  shop.amend(id, Order { name: "Pat", service: haircut }, 5)
+  record_quotes(edit shop, 5)
+  expect shop.cards[1].quoted == 5
+  shop.step_out(id, 45, 5)
+  record_quotes(edit shop, 5)
+  expect shop.cards[1].quoted == 45
+}
+
 type Few = Int where 0 <= it <= 7
 type Pair = Int where 1 <= it <= 2
 type Minutes = Int where 1 <= it <= 40

@@ -99,6 +99,11 @@ pub fn Shop.amend(edit self, id: Int, order: Order, now: Minute) {
   }
 
   @cards[at].order = order
+  if (order.service, order.wanted) != (earlier.service, earlier.wanted) { @cards[at].quoted = none }
+}
+
+pub fn Shop.set_quote(edit self, id: Int, start: Minute) {
+  if edit @cards.first_where(card => card.id == id) is some(card) { card.quoted = start }
 }
 
 // Someone who has lost their place starts again, as a walk-in at the end of the line. Returns the
@@ -138,6 +143,9 @@ pub fn Shop.step_out(edit self, id: Int, back_by: Minute, now: Minute) {
   if back_by < now { fail Refusal.time_passed }
   place = @rejoin_if_late(at, now)
   @cards[place].stage = :stepped_out(back_by)
+
+  // It isn't the quote's fault if they choose to stay out beyond it.
+  if @cards[place].quoted is some(start) and start < back_by { @cards[place].quoted = none }
 }
 
 // Seats a customer with any barber who can serve them, which ends that barber's break.
