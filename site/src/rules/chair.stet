@@ -1,0 +1,44 @@
+// What's happening at one barber's chair, and what they should do next.
+import ./advice { suggested_barber }
+import ./card { Card }
+import ./planner { Minute, Slot }
+import ./shop { Shop }
+
+pub type Chair =
+  | cutting(card: Card)
+  | resting(id: Int, until: Minute)
+  | ready_for(card: Card)
+  | break_due(id: Int)
+  // It's this customer's turn, but they aren't in the shop.
+  | held_for(card: Card, until: Minute)
+  | free(until: Minute?)
+
+pub fn chair_of(shop: Shop, barber: Int, slots: [Slot], now: Minute) -> Chair {
+  claim if result is :ready_for(card) { suggested_barber(shop, card, slots, now) == barber }
+
+  if shop.customer_of(barber) is some(card) { return :cutting(card) }
+  if shop.running_break(barber, now) is some(rest) {
+    return :resting(rest.id, rest.at + rest.minutes)
+  }
+
+  if shop.cards.first_where(it => suggested_barber(shop, it, slots, now) == barber) is some(card) {
+    return :ready_for(card)
+  }
+
+  next =
+    slots.filter(slot => slot.barber == barber).min_by(slot => slot.start) else return :free(none)
+  if next.start > now { return :free(next.start) }
+  match next.job {
+    :rest(id) => :break_due(id)
+    :cut(id) => {
+      card = shop.card(id) else panic("the forecast only has the shop's cards")
+      :held_for(card, card.held_until() else now)
+    }
+  }
+}
+
+// How long a cut has left at its barber's pace, which is negative once it has run over.
+pub fn minutes_left(shop: Shop, card: Card, now: Minute) -> Int? {
+  :in_chair(barber, since) = card.stage else return none
+  since + (try shop.team.choices(card.order.service, barber).first()).minutes - now
+}
