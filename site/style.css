@@ -58,3 +58,16 @@ button.go {
 button.go:hover {
   filter: brightness(1.12);
 }
+
+/* These are extra/sortable's rows, which are the board's cards. */
+.sortable-row {
+  position: relative;
+  gap: 0;
+  overflow: hidden;
+  padding: 0.55rem 0.7rem 0.55rem 0.25rem;
+}
+
+.sortable-handle {
+  width: 1.6rem;
+  min-width: 1.6rem;
+}

@@ -1,6 +1,7 @@
 import widgets/toasts
 import widgets/tooltips
 import ./desk
+import ./views/board { Board }
 import ./views/outlook { Outlook }
 import ./wording { clock }
 
@@ -11,7 +12,7 @@ view Page() {
       <time class="clock">{clock(desk.now)}</time>
       <button on.click={desk.skip_ahead(5)}>"+5 min"</button>
     </header>
-    <main><Outlook/></main>
+    <main><Outlook/><Board/></main>
     <toasts.ToastList/>
     <tooltips.Tooltips/>
   </div>

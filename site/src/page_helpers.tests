@@ -13,3 +13,13 @@ pub fn lane(tab: BrowserTab, barber: Str) -> List<Text> {
 pub fn skip_ahead(tab: BrowserTab, minutes: Int) {
   for _ in 0..minutes / 5 { tab.click("+5 min") }
 }
+
+// The names in a column, which is given by its class.
+pub fn names_in(tab: BrowserTab, column: Str) -> List<Text> {
+  tab.texts(css(".column.{column} h3"))
+}
+
+// The lines of a customer's card, apart from its name and its buttons.
+pub fn ticket(tab: BrowserTab, name: Str) -> List<Text> {
+  tab.texts(css(".ticket[aria-label='{name}'] :is(.figure, p, .offer)"))
+}

@@ -4,7 +4,6 @@ import ../desk
 import ../rules/chair { Chair, chair_of }
 import ../rules/team { Barber }
 import ../wording { clock, tint }
-import ./move_button { MoveButton }
 
 pub view Chairs(barbers: [Barber]) {
   <ul class="chairs" aria-label="Chairs">
@@ -33,25 +32,25 @@ fn describe(chair: Chair) -> Text {
 
 view NextMove(barber: Barber, chair: Chair) {
   match chair {
-    :cutting(card) => <MoveButton
-      class="next"
+    :cutting(card) => <button
+      class="small next"
       aria-label="Done with {card.order.name}"
-      on.press={desk.finish(card.id)}
+      on.click={desk.finish(card.id)}
     >
       "Done"
-    </MoveButton>
-    :ready_for(card) => <MoveButton class="next go" on.press={desk.seat(card.id, barber.id)}>
+    </button>
+    :ready_for(card) => <button class="small next go" on.click={desk.seat(card.id, barber.id)}>
       <span>"Seat {card.order.name}"</span>
-    </MoveButton>
-    :break_due(id) => <MoveButton
-      class="next go"
-      on.press={desk.change(it => it.start_break(id, desk.now))}
+    </button>
+    :break_due(id) => <button
+      class="small next go"
+      on.click={desk.change(it => it.start_break(id, desk.now))}
     >
       "Start break"
-    </MoveButton>
-    :resting(id, _) => <MoveButton class="next" on.press={desk.change(it => it.drop_break(id))}>
+    </button>
+    :resting(id, _) => <button class="small next" on.click={desk.change(it => it.drop_break(id))}>
       "End break"
-    </MoveButton>
+    </button>
     else => {}
   }
 }

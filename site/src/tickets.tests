@@ -1,0 +1,67 @@
+import test_tabs { css, open_tab }
+import ./page_helpers { lane, names_in, skip_ahead, ticket }
+
+with test_tabs
+
+test "each card is in its column, in order" {
+  tab = open_tab("/")
+  expect names_in(tab, "waiting") == ["Ben", "Jay", "Omar", "Sam", "Theo"]
+  expect names_in(tab, "stepped_out") == ["Tom"]
+  expect names_in(tab, "booked") == ["Mr. Okafor", "Felix"]
+  expect names_in(tab, "in_chair") == ["Andre", "Luis"]
+  expect names_in(tab, "done") == ["Ravi", "Walt", "Nico"]
+  expect tab.texts(css(".count")) == ["5", "1", "2", "2", "3"]
+}
+
+test "a waiting card has a time to be back, and what accepting anyone would save" {
+  expect ticket(open_tab("/"), "Ben") == [
+    "in 14 min",
+    "Haircut, wants Marco",
+    "Marco at 10:54 AM Be back by 10:50 AM",
+    "Take anyone: 9 min sooner, with Dee",
+  ]
+}
+
+test "accepting anyone gives the time that was offered, and keeps the place" {
+  tab = open_tab("/")
+  tab.click("Take anyone: 45 min sooner, with Dee")
+  expect ticket(tab, "Omar")
+    == ["in 35 min", "Haircut, takes anyone", "Dee at 11:15 AM Be back by 11:15 AM"]
+  expect names_in(tab, "waiting") == ["Ben", "Jay", "Omar", "Sam", "Theo"]
+}
+
+test "a walk-in who's suggested out of turn says whom they pass" {
+  expect ticket(open_tab("/"), "Sam").last()
+    == "Goes before Tom, Ben, Jay, and Omar, and delays nobody."
+}
+
+test "a cut that runs over says so, and so do the cards that it holds up" {
+  tab = open_tab("/")
+  expect ticket(tab, "Luis") == ["5 min left", "Skin fade with Dee"]
+  expect tab.attribute(css(".ticket[aria-label=Luis] progress"), "max") == "30"
+  skip_ahead(tab, 10)
+  expect ticket(tab, "Luis")[0] == "5 min over"
+  expect ticket(tab, "Jay")[2..]
+    == ["Dee at 10:53 AM Be back by 10:50 AM", "8 min later than quoted"]
+}
+
+test "someone who's out is planned until their time, and then isn't" {
+  tab = open_tab("/")
+  skip_ahead(tab, 15)
+  expect ticket(tab, "Tom").last() == "Yusuf at 10:55 AM Due back by 10:55 AM"
+  skip_ahead(tab, 5)
+  expect ticket(tab, "Tom").last() == "Held until 10:55 AM. They'll rejoin at the end of the line."
+  expect not lane(tab, "Yusuf").any(block => block.starts_with("Tom"))
+}
+
+test "the done column compares each wait with its quote" {
+  tab = open_tab("/")
+  expect ticket(tab, "Walt") == ["Took 30 min", "Haircut with Marco", "Sat down 1 min late"]
+  skip_ahead(tab, 15)
+  tab.click(css(".chairs [aria-label='Done with Luis']"))
+  tab.click(css(".chairs button", text: "Seat Jay"))
+  skip_ahead(tab, 30)
+  tab.click(css(".chairs [aria-label='Done with Jay']"))
+  expect ticket(tab, "Jay").last() == "Sat down 10 min late"
+  expect tab.texts(css(".honesty b")) == ["4 of 5"]
+}

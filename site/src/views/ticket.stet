@@ -1,0 +1,121 @@
+// One customer's card on the board.
+import icons { Icon }
+import locale
+import ../desk
+import ../rules/advice { passed_by, sooner_with_anyone, suggested_barber, time_to_be_back }
+import ../rules/card { Card, Order }
+import ../rules/chair { minutes_left }
+import ../rules/columns { quote_error }
+import ../rules/forecast { slot_of }
+import ../rules/planner { Slot }
+import ../wording { barber_name, clock, length, service_name, tint }
+
+pub view Ticket(card: Card) {
+  live slot = slot_of(desk.slots, card.id)
+  live barber = if card.stage is :done(who, ..) { some(who) } else { @slot?.barber }
+
+  <article class="ticket tint-{tint(desk.shop, @barber)}" aria-label={card.order.name}>
+    <header>
+      <h3>{card.order.name}</h3>
+      <span class="figure">{figure(card, @slot)}</span>
+    </header>
+    <p class="order">{order_line(card)}</p>
+    if card.is_pending() { <Prospects card={card} slot={@slot}/> } else { <Cut card={card}/> }
+  </article>
+}
+
+// The number in the card's corner: the wait, what's left of the cut, or how long it took.
+fn figure(card: Card, slot: Slot?) -> Text {
+  if card.stage is :done(_, since, until) { return "Took {length(until - since)}" }
+  if minutes_left(desk.shop, card, desk.now) is some(left) {
+    if left == 0 { return "Finishing" }
+    return if left > 0 { "{length(left)} left" } else { "{length(-left)} over" }
+  }
+
+  start = slot?.start else return ""
+  if start == desk.now { "Now" } else { "in {length(start - desk.now)}" }
+}
+
+fn order_line(card: Card) -> Text {
+  service = service_name(desk.shop, card.order.service)
+  if card.stage is :in_chair(barber, _) | :done(barber, ..) {
+    return "{service} with {barber_name(desk.shop, barber)}"
+  }
+
+  if card.order.appointment is some(at) { return "{service}, booked for {clock(at)}" }
+  wanted = card.order.wanted else return "{service}, takes anyone"
+  "{service}, wants {barber_name(desk.shop, wanted)}"
+}
+
+view Prospects(card: Card, slot: Slot?) {
+  if slot is some(planned) {
+    <p class="plan">
+      <span class="chair">
+        "{barber_name(desk.shop, planned.barber)} at {clock(planned.start)}"
+      </span>
+      if return_line(card, planned) is some(line) { " " <b>{line}</b> }
+    </p>
+    <Notes card={card} slot={planned}/>
+  } else if card.has_lost_place(desk.now) {
+    <p class="alarm">
+      "Held until {clock(card.held_until() else desk.now)}. They'll rejoin at the end of the line."
+    </p>
+  } else {
+    <p class="alarm">"No barber who's in matches this card. Edit it to get a time."</p>
+  }
+}
+
+fn return_line(card: Card, slot: Slot) -> Text? {
+  match card.stage {
+    :waiting if slot.start > desk.now => "Be back by {clock(time_to_be_back(slot, desk.now))}"
+    :stepped_out(back_by) => "Due back by {clock(back_by)}"
+    :booked if slot.start == desk.now => "Held until {clock(try card.held_until())}"
+    else => none
+  }
+}
+
+view Notes(card: Card, slot: Slot) {
+  live slip = slot.start - (card.order.appointment else card.quoted else slot.start)
+  live passed = passed_by(desk.shop, card, desk.slots).map(other => other.order.name)
+
+  if @slip > columns.quote_tolerance {
+    promise = if card.order.appointment is none { "quoted" } else { "booked" }
+    <p class="alarm">"{length(@slip)} later than {promise}"</p>
+  }
+  if suggested_barber(desk.shop, card, desk.slots, desk.now) is not none
+      and not @passed.is_empty() {
+    <p class="fair">"Goes before {names(@passed)}, and delays nobody."</p>
+  }
+  if sooner_with_anyone(desk.shop, card, desk.slots, desk.now) is some(offer) {
+    <button class="small offer" on.click={take_anyone(card)}>
+      <Icon name={icons.zap}/>
+      "Take anyone: {length(slot.start - offer.start)} sooner, with {barber_name(desk.shop, offer.barber)}"
+    </button>
+  }
+}
+
+fn names(all: [Text]) -> Text {
+  if all.size <= 4 { locale.list(all) } else { "{all[..3].join(", ")} and {all.size - 3} others" }
+}
+
+fn take_anyone(card: Card) {
+  desk.change(it => it.amend(card.id, Order { ..card.order, wanted: none }, desk.now))
+}
+
+view Cut(card: Card) {
+  if card.stage is :in_chair(_, since) {
+    left = minutes_left(desk.shop, card, desk.now) else 0
+    <progress
+      aria-label="Progress of the cut"
+      max={desk.now - since + max(left, 0)}
+      value={desk.now - since}
+    ></progress>
+  } else if quote_error(card) is some(minutes) {
+    <p class="verdict" class.alarm={minutes > columns.quote_tolerance}>{verdict(minutes)}</p>
+  }
+}
+
+fn verdict(minutes: Int) -> Text {
+  if minutes == 0 { return "Sat down as quoted" }
+  if minutes < 0 { "Sat down {length(-minutes)} early" } else { "Sat down {length(minutes)} late" }
+}
