@@ -71,3 +71,47 @@ button.go:hover {
   width: 1.6rem;
   min-width: 1.6rem;
 }
+
+/* The dialogs share these. */
+.options {
+  display: grid;
+  gap: 0.4rem;
+}
+
+.option {
+  display: flex;
+  align-items: center;
+  gap: 0.7rem;
+  padding: 0.55rem 0.8rem;
+  border: 1px solid var(--border);
+  border-radius: 10px;
+  text-align: start;
+  cursor: pointer;
+}
+
+.option:hover {
+  background: var(--tint-soft);
+}
+
+.option:is(:disabled, :has(:disabled)) {
+  background: none;
+  opacity: 0.6;
+  cursor: not-allowed;
+}
+
+.option .words {
+  display: grid;
+  flex: 1;
+  overflow-wrap: anywhere;
+}
+
+.outcome {
+  min-height: 4.2em;
+  margin: 0;
+  padding: 0.6rem 0.8rem;
+  border-radius: 10px;
+  background: var(--paper);
+}
+
+.good-news { color: var(--go-ink) }
+.bad-news { color: var(--late-ink) }

@@ -1,6 +1,7 @@
 import widgets/toasts
 import widgets/tooltips
 import ./desk
+import ./dialogs/dialogs { Dialogs }
 import ./views/board { Board }
 import ./views/outlook { Outlook }
 import ./wording { clock }
@@ -13,6 +14,7 @@ view Page() {
       <button on.click={desk.skip_ahead(5)}>"+5 min"</button>
     </header>
     <main><Outlook/><Board/></main>
+    <Dialogs/>
     <toasts.ToastList/>
     <tooltips.Tooltips/>
   </div>

@@ -12,18 +12,31 @@ pub live shop: Shop = @saturday.shop
 pub live now: Minute = @saturday.now
 pub live slots = forecast(@shop, @now)
 
+pub type Outcome = allowed(Shop) | refused(Refusal)
+
+// What a move would do, without making it.
+pub fn preview(make_move: fn(edit Shop) fails Refusal) -> Outcome {
+  var changed = copy @shop
+  make_move(edit changed) catch refusal { return :refused(refusal) }
+  record_quotes(edit changed, @now)
+  :allowed(changed)
+}
+
 // Makes a move, or tells the person why it can't be made. Returns whether it was.
 pub fn change(make_move: fn(edit Shop) fails Refusal) -> ignorable Bool {
-  var changed = copy @shop
-  make_move(edit changed) catch refusal {
-    toasts.show(refusal.reason, kind: :warning)
-    return false
+  match preview(make_move) {
+    :allowed(changed) => {
+      @saturday.shop = changed
+      true
+    }
+    :refused(refusal) => {
+      refuse(refusal)
+      false
+    }
   }
-
-  record_quotes(edit changed, @now)
-  @saturday.shop = changed
-  true
 }
+
+pub fn refuse(refusal: Refusal) { toasts.show(refusal.reason, kind: :warning) }
 
 pub fn skip_ahead(minutes: Int) { @saturday.now += minutes }
 

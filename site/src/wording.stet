@@ -1,6 +1,7 @@
 // How times and names are put into words.
 import locale
 import time { TimeOfDay }
+import ./rules/advice { Delay }
 import ./rules/planner { Minute }
 import ./rules/shop { Shop }
 
@@ -9,6 +10,16 @@ pub const minutes_a_day = 24 * 60
 pub fn time_of_day(at: Minute) -> TimeOfDay {
   TimeOfDay.from_ms_since_midnight(at.floor_mod(minutes_a_day) * 60_000)
 }
+
+// A time that has passed today is read as tomorrow's only if that's near, as it is just before
+// midnight. Otherwise it's a slip, and stays in the past so that it's refused.
+pub fn coming(time: TimeOfDay, now: Minute) -> Minute {
+  today = now - now.floor_mod(minutes_a_day) + time.hour * 60 + time.minute
+  if today + minutes_a_day - now <= 4 * 60 { today + minutes_a_day } else { today }
+}
+
+expect coming(time_of_day(10), 23 * 60) == minutes_a_day + 10
+expect coming(time_of_day(2 * 60), 15 * 60) == 2 * 60
 
 pub fn clock(at: Minute) -> Text { locale.time(time_of_day(at)) }
 
@@ -27,6 +38,19 @@ pub fn wait(minutes: Int) -> Text {
 pub fn barber_name(shop: Shop, id: Int) -> Text { shop.team.barber(id)?.name else "a barber" }
 
 pub fn service_name(shop: Shop, id: Int) -> Text { shop.team.service(id)?.name else "Service" }
+
+// Joins phrases as a sentence would, and counts the rest if there are more than four.
+pub fn short_list(items: [Text]) -> Text {
+  locale.list(
+    if items.size <= 4 { items[..] + [] } else { items[..3] + ["{items.size - 3} others"] }
+  )
+}
+
+pub fn delay_sentence(shop: Shop, delayed: [Delay]) -> Text {
+  if delayed.is_empty() { return "Delays nobody." }
+  phrases = delayed.filter_map(it => "{(try shop.card(it.id)).order.name} by {length(it.minutes)}")
+  "Delays {short_list(phrases)}."
+}
 
 // Each barber has one of the style sheet's six colors, by their place in the team.
 pub fn tint(shop: Shop, barber: Int?) -> Int {

@@ -1,12 +1,18 @@
 // The columns of cards.
 import extra/sortable
 import ../desk
+import ../prompts { move_card }
 import ../rules/columns { Column, cards_in, quote_record, quote_tolerance }
 import ./ticket { Ticket }
 
 pub view Board() {
   live lists = Column.all.map(column => cards_in(desk.shop, column))
-  live board = sortable.board(@lists, card => card.id, card => card.order.name)
+  live board = sortable.board(
+    @lists,
+    card => card.id,
+    card => card.order.name,
+    on.move: move_card(value.id, Column.all[value.to.list]),
+  )
 
   <div class="board">
     for index, column in Column.all key column {

@@ -39,6 +39,12 @@ p {
   white-space: nowrap;
 }
 
+.details {
+  display: flex;
+  align-items: center;
+  gap: 0.4rem;
+}
+
 .order,
 .verdict {
   color: var(--muted-foreground);

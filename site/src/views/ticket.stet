@@ -1,6 +1,5 @@
 // One customer's card on the board.
 import icons { Icon }
-import locale
 import ../desk
 import ../rules/advice { passed_by, sooner_with_anyone, suggested_barber, time_to_be_back }
 import ../rules/card { Card, Order }
@@ -8,7 +7,8 @@ import ../rules/chair { minutes_left }
 import ../rules/columns { quote_error }
 import ../rules/forecast { slot_of }
 import ../rules/planner { Slot }
-import ../wording { barber_name, clock, length, service_name, tint }
+import ../wording { barber_name, clock, length, service_name, short_list, tint }
+import ./card_actions { CardActions }
 
 pub view Ticket(card: Card) {
   live slot = slot_of(desk.slots, card.id)
@@ -19,7 +19,7 @@ pub view Ticket(card: Card) {
       <h3>{card.order.name}</h3>
       <span class="figure">{figure(card, @slot)}</span>
     </header>
-    <p class="order">{order_line(card)}</p>
+    <div class="details"><p class="order">{order_line(card)}</p><CardActions card={card}/></div>
     if card.is_pending() { <Prospects card={card} slot={@slot}/> } else { <Cut card={card}/> }
   </article>
 }
@@ -84,7 +84,7 @@ view Notes(card: Card, slot: Slot) {
   }
   if suggested_barber(desk.shop, card, desk.slots, desk.now) is not none
       and not @passed.is_empty() {
-    <p class="fair">"Goes before {names(@passed)}, and delays nobody."</p>
+    <p class="fair">"Goes before {short_list(@passed)}, and delays nobody."</p>
   }
   if sooner_with_anyone(desk.shop, card, desk.slots, desk.now) is some(offer) {
     <button class="small offer" on.click={take_anyone(card)}>
@@ -92,10 +92,6 @@ view Notes(card: Card, slot: Slot) {
       "Take anyone: {length(slot.start - offer.start)} sooner, with {barber_name(desk.shop, offer.barber)}"
     </button>
   }
-}
-
-fn names(all: [Text]) -> Text {
-  if all.size <= 4 { locale.list(all) } else { "{all[..3].join(", ")} and {all.size - 3} others" }
 }
 
 fn take_anyone(card: Card) {

@@ -1,0 +1,73 @@
+// Agrees on the time until which a customer's place is held.
+import time { TimeOfDay }
+import ../desk
+import ../prompts
+import ../rules/advice { delays, time_to_be_back }
+import ../rules/card { Card }
+import ../rules/forecast { forecast, slot_of }
+import ../rules/planner { Minute }
+import ../wording { barber_name, clock, coming, delay_sentence, time_of_day }
+
+// For someone whose turn is now, or who has none, the time starts out this many minutes away.
+const short_errand = 10
+
+fn first_offer(card: Card) -> Minute {
+  if card.stage is :stepped_out(back_by) and back_by > desk.now { return back_by }
+  slot = slot_of(desk.slots, card.id) else return desk.now + short_errand
+  if slot.start == desk.now { return desk.now + short_errand }
+  rounded = time_to_be_back(slot, desk.now)
+  if rounded > desk.now { rounded } else { slot.start }
+}
+
+pub view StepOutForm(card: Card) {
+  var entered: TimeOfDay? = time_of_day(first_offer(card))
+  live back_by = @entered.map(it => coming(it, desk.now))
+
+  fn hold_place() {
+    until = @back_by else return
+    if desk.change(it => it.step_out(card.id, until, desk.now)) { prompts.close() }
+  }
+
+  <form on.submit={hold_place()}>
+    <h2 id="prompt-title">"{card.order.name} is stepping out"</h2>
+    <label>
+      "Back by"
+      <input type="time" required autofocus value={edit @entered}/>
+    </label>
+    <div class="row">
+      for minutes in [10, 20, 30, 45] {
+        <button type="button" class="small" on.click={@entered = time_of_day(desk.now + minutes)}>
+          "In {minutes} min"
+        </button>
+      }
+    </div>
+    <p class="outcome" role="status">
+      if @back_by is some(until) { {outcome(card, until)} } else { "Enter a time." }
+    </p>
+    <footer>
+      <button type="button" on.click={prompts.close()}>"Cancel"</button>
+      <button class="primary">"Hold their place"</button>
+    </footer>
+  </form>
+}
+
+fn outcome(card: Card, back_by: Minute) -> Text {
+  after = match desk.preview(it => it.step_out(card.id, back_by, desk.now)) {
+    :allowed(shop) => shop
+    :refused(refusal) => return refusal.reason
+  }
+
+  place = if card.has_lost_place(desk.now) {
+    "A new place at the end of the line"
+  } else {
+    "Their place"
+  }
+
+  var words = "{place} is held until {clock(back_by)}."
+  if slot_of(forecast(after, desk.now), card.id) is some(slot) {
+    words.add(" They'd sit down at {clock(slot.start)} with {barber_name(after, slot.barber)}.")
+  }
+
+  others = delays(desk.shop, after, desk.now).filter(delay => delay.id != card.id)
+  if others.is_empty() { words } else { "{words} {delay_sentence(after, others)}" }
+}

@@ -1,0 +1,54 @@
+// Which dialog is open, and what it means to move a card to another column.
+import widgets/toasts
+import ./desk
+import ./rules/advice { is_free, suggested_barber }
+import ./rules/card { Card }
+import ./rules/columns { Column, column_of }
+import ./rules/shop { Refusal }
+
+pub type Prompt = seat(id: Int) | step_out(id: Int)
+
+pub var open: Prompt? = none
+
+pub fn show(prompt: Prompt) { @open = prompt }
+
+pub fn close() { @open = none }
+
+pub fn move_card(id: Int, to: Column) {
+  card = copy desk.shop.card(id) else return
+  if column_of(card) == to {
+    if to is :waiting {
+      toasts.show("The line keeps the order in which people came in.")
+    }
+
+    return
+  }
+
+  if card.stage is :done(..) { return desk.refuse(Refusal.already_done) }
+  match to {
+    :waiting => bring_in(card)
+    :stepped_out if card.is_pending() => show(:step_out(id))
+    :stepped_out => desk.refuse(Refusal.already_seated)
+    :booked => toasts.show("Only an appointment that hasn't arrived goes there.", kind: :warning)
+    :in_chair => seat(card)
+    :done => desk.finish(id)
+  }
+}
+
+fn bring_in(card: Card) {
+  is_late = card.has_lost_place(desk.now)
+  if desk.change(it => it.wait(card.id, desk.now)) and is_late {
+    toasts.show("{card.order.name} was late, and is now at the end of the line.")
+  }
+}
+
+// There's nothing to ask if the suggested barber is the one they want, or the only one who's free.
+fn seat(card: Card) {
+  free = desk.shop.team.choices(card.order.service, card.order.wanted)
+    .count(choice => { is_free(desk.shop, choice.barber, desk.now) })
+  if suggested_barber(desk.shop, card, desk.slots, desk.now) is some(barber) and free == 1 {
+    desk.seat(card.id, barber)
+  } else {
+    show(:seat(card.id))
+  }
+}
