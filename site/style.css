@@ -115,3 +115,39 @@ button.go:hover {
 
 .good-news { color: var(--go-ink) }
 .bad-news { color: var(--late-ink) }
+
+.option:has(:checked) {
+  border-color: var(--tint);
+  background: var(--tint-soft);
+}
+
+/* A radio button or a checkbox that's drawn as a pill. */
+.choice-chip {
+  position: relative;
+  display: inline-flex;
+  padding: 0.4rem 0.75rem;
+  border: 1px solid var(--input);
+  border-radius: 999px;
+  cursor: pointer;
+}
+
+.choice-chip input {
+  position: absolute;
+  inset: 0;
+  width: 100%;
+  height: 100%;
+  margin: 0;
+  opacity: 0;
+  cursor: pointer;
+}
+
+.choice-chip:has(:checked) {
+  border-color: var(--foreground);
+  background: var(--foreground);
+  color: var(--background);
+}
+
+.choice-chip:has(:focus-visible) {
+  outline: 2px solid var(--ring);
+  outline-offset: 2px;
+}

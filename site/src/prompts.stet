@@ -2,17 +2,30 @@
 import widgets/toasts
 import ./desk
 import ./rules/advice { is_free, suggested_barber }
-import ./rules/card { Card }
+import ./rules/card { Card, Order }
 import ./rules/columns { Column, column_of }
+import ./rules/planner { Minute }
 import ./rules/shop { Refusal }
 
-pub type Prompt = seat(id: Int) | step_out(id: Int)
+pub type Prompt = add(Order) | amend(id: Int) | seat(id: Int) | step_out(id: Int)
 
 pub var open: Prompt? = none
 
 pub fn show(prompt: Prompt) { @open = prompt }
 
 pub fn close() { @open = none }
+
+// Opens a new card, for the first service that's on offer unless one is given.
+pub fn add_card(service: Int? = none, appointment: Minute? = none) {
+  team = desk.shop.team
+  offered = team.services.first_where(it => not team.choices(it.id, none).is_empty())?.id
+  first =
+    service else offered else return toasts.show("Add a barber first, under Shop.", kind: :warning)
+  show(:add(Order { name: "New", service: first, appointment }))
+}
+
+// The time starts out on a quarter hour that's at least an hour away.
+pub fn book() { add_card(appointment: (desk.now + 60).ceil_div(15) * 15) }
 
 pub fn move_card(id: Int, to: Column) {
   card = copy desk.shop.card(id) else return

@@ -3,6 +3,7 @@ import widgets/dialog { Dialog }
 import ../desk
 import ../prompts
 import ../rules/card { Card }
+import ./order { OrderForm }
 import ./seat { SeatForm }
 import ./step_out { StepOutForm }
 
@@ -10,6 +11,10 @@ pub view Dialogs() {
   if prompts.open is some(prompt) {
     <Dialog aria-labelledby="prompt-title" key={prompt} on.close={prompts.close()}>
       match prompt {
+        :add(start) => <OrderForm start={start} editing={none}/>
+        :amend(id) => <WithCard id={id}>
+          view form(card) { <OrderForm start={card.order} editing={id}/> }
+        </WithCard>
         :seat(id) => <WithCard id={id}>
           view form(card) { <SeatForm card={card}/> }
         </WithCard>

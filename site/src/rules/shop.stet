@@ -14,6 +14,7 @@ pub table Refusal | reason: Str {
   already_seated  | "That customer has already sat down."
   not_seated      | "Only someone who's in the chair can be done."
   already_done    | "That cut is done. Use Undo if it was a mistake."
+  double_booked   | "That appointment doesn't fit the barber's day."
   time_passed     | "That time has already passed."
 }
 

@@ -50,6 +50,7 @@ view MoreMoves(card: Card) {
     <MenuItem on.click={prompts.show(:step_out(card.id))}>
       if card.stage is :stepped_out(_) { "Agree on a new time…" } else { "Step out…" }
     </MenuItem>
+    <MenuItem on.click={prompts.show(:amend(card.id))}>"Edit…"</MenuItem>
   } else {
     <MenuItem on.click={move_card(card.id, :waiting)}>"Back to waiting"</MenuItem>
   }

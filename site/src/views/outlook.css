@@ -34,6 +34,16 @@ h2 {
   margin: 0;
 }
 
+.quotes button {
+  border-radius: 999px;
+  background: var(--paper);
+  font-weight: 400;
+}
+
+.quotes button:hover {
+  background: var(--well);
+}
+
 .lanes {
   display: grid;
   grid-template-columns: 18rem minmax(0, 1fr);

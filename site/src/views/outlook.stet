@@ -1,5 +1,7 @@
 // The answer to "How long will it be?", and the forecast that it comes from.
+import icons { Icon }
 import ../desk
+import ../prompts
 import ../rules/advice { quote }
 import ../wording { wait }
 import ./chairs { Chairs }
@@ -14,9 +16,19 @@ pub view Outlook() {
       <ul class="quotes">
         for service in desk.shop.team.services {
           slot = quote(desk.shop, service.id, none, desk.slots, desk.now) else continue
-          <li>"{service.name} " <b>{wait(slot.start - desk.now)}</b></li>
+          <li>
+            <button class="small" on.click={prompts.add_card(service: service.id)}>
+              "{service.name} " <b>{wait(slot.start - desk.now)}</b>
+            </button>
+          </li>
         }
       </ul>
+      <div class="row end">
+        <button on.click={prompts.book()}><Icon name={icons.calendar_plus}/>"Book"</button>
+        <button class="primary" on.click={prompts.add_card()}>
+          <Icon name={icons.plus}/>"Add walk-in"
+        </button>
+      </div>
     </header>
     <div class="lanes">
       <Chairs barbers={@barbers}/>
