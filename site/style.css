@@ -73,6 +73,15 @@ button.go:hover {
 }
 
 /* The dialogs share these. */
+dialog:has(#prompt-title) {
+  width: 33rem;
+}
+
+#prompt-title {
+  font-size: 1.45rem;
+  overflow-wrap: anywhere;
+}
+
 .options {
   display: grid;
   gap: 0.4rem;
@@ -119,6 +128,12 @@ button.go:hover {
 .option:has(:checked) {
   border-color: var(--tint);
   background: var(--tint-soft);
+}
+
+.choice-chips {
+  display: flex;
+  flex-flow: row wrap;
+  gap: 0.4rem;
 }
 
 /* A radio button or a checkbox that's drawn as a pill. */

@@ -7,7 +7,12 @@ import ./rules/columns { Column, column_of }
 import ./rules/planner { Minute }
 import ./rules/shop { Refusal }
 
-pub type Prompt = add(Order) | amend(id: Int) | seat(id: Int) | step_out(id: Int)
+pub type Prompt =
+  | add(Order)
+  | amend(id: Int)
+  | seat(id: Int)
+  | step_out(id: Int)
+  | plan_break(barber: Int)
 
 pub var open: Prompt? = none
 
@@ -19,13 +24,21 @@ pub fn close() { @open = none }
 pub fn add_card(service: Int? = none, appointment: Minute? = none) {
   team = desk.shop.team
   offered = team.services.first_where(it => not team.choices(it.id, none).is_empty())?.id
-  first =
-    service else offered else return toasts.show("Add a barber first, under Shop.", kind: :warning)
+  first = service else offered else return ask_for_barber()
   show(:add(Order { name: "New", service: first, appointment }))
 }
 
 // The time starts out on a quarter hour that's at least an hour away.
 pub fn book() { add_card(appointment: (desk.now + 60).ceil_div(15) * 15) }
+
+pub fn plan_break() {
+  barber = desk.shop.team.barbers.first_where(it => it.is_in)?.id else return ask_for_barber()
+  show(:plan_break(barber))
+}
+
+fn ask_for_barber() {
+  toasts.show("No barber is in to do that. See the Shop tab.", kind: :warning)
+}
 
 pub fn move_card(id: Int, to: Column) {
   card = copy desk.shop.card(id) else return

@@ -3,6 +3,7 @@ import widgets/dialog { Dialog }
 import ../desk
 import ../prompts
 import ../rules/card { Card }
+import ./plan_break { BreakForm }
 import ./order { OrderForm }
 import ./seat { SeatForm }
 import ./step_out { StepOutForm }
@@ -15,6 +16,7 @@ pub view Dialogs() {
         :amend(id) => <WithCard id={id}>
           view form(card) { <OrderForm start={card.order} editing={id}/> }
         </WithCard>
+        :plan_break(barber) => <BreakForm first_barber={barber}/>
         :seat(id) => <WithCard id={id}>
           view form(card) { <SeatForm card={card}/> }
         </WithCard>

@@ -8,12 +8,6 @@
   min-width: 0;
 }
 
-.services {
-  display: flex;
-  flex-flow: row wrap;
-  gap: 0.4rem;
-}
-
 .option {
   padding-block: 0.45rem;
 }

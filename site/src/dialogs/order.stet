@@ -65,7 +65,7 @@ pub view OrderForm(start: Order, editing: Int?) {
         <label>"Time" <input type="time" required value={edit @entered}/></label>
       }
     </div>
-    <fieldset class="services">
+    <fieldset class="choice-chips">
       <legend>"Service"</legend>
       for option in desk.shop.team.services {
         <label class="choice-chip">

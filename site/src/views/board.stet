@@ -3,6 +3,7 @@ import extra/sortable
 import ../desk
 import ../prompts { move_card }
 import ../rules/columns { Column, cards_in, quote_record, quote_tolerance }
+import ./breaks { Breaks }
 import ./ticket { Ticket }
 
 pub view Board() {
@@ -18,7 +19,7 @@ pub view Board() {
     for index, column in Column.all key column {
       <section class="column {column.name}" aria-label={column.title}>
         <h2>{column.title} " " <span class="count">{@lists[index].size}</span></h2>
-        if column is :done { <Honesty/> }
+        if column is :done { <Honesty/> } else if column is :booked { <Breaks/> }
         <div class="pile">
           if @lists[index].is_empty() { <p class="hint">{column.when_empty}</p> }
           <sortable.Column class="cards" board={@board} index={index} label={column.title}>

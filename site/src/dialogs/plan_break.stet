@@ -1,0 +1,68 @@
+// Plans a barber's break, and shows first whom it would delay.
+import time { TimeOfDay }
+import ../desk
+import ../prompts
+import ../rules/advice { delays }
+import ../rules/forecast { forecast }
+import ../rules/planner { Minute }
+import ../rules/team { Length }
+import ../wording { clock, coming, delay_sentence, time_of_day }
+
+pub view BreakForm(first_barber: Int) {
+  var barber = first_barber
+  var is_at_once = true
+  var entered: TimeOfDay? = time_of_day((desk.now + 30).ceil_div(15) * 15)
+  var minutes: Length? = 15
+
+  live at = if @is_at_once { some(desk.now) } else { @entered.map(it => coming(it, desk.now)) }
+
+  fn save() {
+    (some(start), some(length)) = (@at, @minutes) else return
+    if desk.change(it => it.plan_break(@barber, start, length, desk.now)) { prompts.close() }
+  }
+
+  <form on.submit={save()}>
+    <h2 id="prompt-title">"Plan a break"</h2>
+    <fieldset class="choice-chips">
+      <legend>"Barber"</legend>
+      for option in desk.shop.team.barbers if option.is_in {
+        <label class="choice-chip">
+          <input
+            type="radio"
+            name="barber"
+            checked={@barber == option.id}
+            on.change={@barber = option.id}
+          />
+          {option.name}
+        </label>
+      }
+    </fieldset>
+    <label>
+      <input type="checkbox" role="switch" checked={edit @is_at_once}/>
+      "As soon as the chair is free"
+    </label>
+    if not @is_at_once {
+      <label>"Time" <input type="time" required value={edit @entered}/></label>
+    }
+    <label>"Minutes" <input inputmode="numeric" required value={edit @minutes}/></label>
+    <p class="outcome" role="status">
+      if (@at, @minutes) is (some(start), some(length)) {
+        {outcome(@barber, start, length)}
+      } else {
+        "Enter a time, and from 1 to 240 minutes."
+      }
+    </p>
+    <footer>
+      <button type="button" on.click={prompts.close()}>"Cancel"</button>
+      <button class="primary">"Plan the break"</button>
+    </footer>
+  </form>
+}
+
+fn outcome(barber: Int, at: Minute, minutes: Length) -> Text {
+  var after = copy desk.shop
+  id = after.plan_break(barber, at, minutes, desk.now) catch refusal { return refusal.reason }
+  slot = forecast(after, desk.now).first_where(it => it.job == :rest(id)) else return ""
+  delayed = delays(desk.shop, after, desk.now)
+  "It would run from {clock(slot.start)} to {clock(slot.end)}. {delay_sentence(after, delayed)}"
+}
