@@ -32,6 +32,18 @@ h1 {
   white-space: nowrap;
 }
 
+.history {
+  display: flex;
+}
+
+.history button {
+  color: inherit;
+}
+
+.history button:hover {
+  background: #ffffff22;
+}
+
 main {
   max-width: 110rem;
   margin-inline: auto;

@@ -1,0 +1,64 @@
+import test_tabs { css, open_tab, role }
+import ./page_helpers { chairs, lane, names_in, skip_ahead }
+
+with test_tabs
+
+test "the board and the learned pace outlast a reload" {
+  tab = open_tab("/")
+  tab.click("Seat: Sam")
+  skip_ahead(tab, 20)
+  tab.click("Done: Sam")
+  tab.reload()
+  expect tab.texts(css(".clock")) == ["11:00 AM"] and names_in(tab, "done")[0] == "Sam"
+
+  // Yusuf took 20 minutes over a trim that the menu has as 10, so his pace is now 15.
+  tab.click("More for Theo")
+  tab.click("Edit…")
+  tab.click(role(:radio, "Beard trim"))
+  tab.click("Save")
+  expect lane(tab, "Yusuf")[0] == "Theo, 11:00 AM to 11:15 AM"
+}
+
+test "undo takes back a move, and redo makes it again" {
+  tab = open_tab("/")
+  expect tab.is_disabled("Undo")
+  tab.click("Done: Andre")
+  tab.click("Undo")
+  expect chairs(tab)[0] == "With Andre" and tab.is_disabled("Undo")
+  tab.click("Redo")
+  expect names_in(tab, "done")[0] == "Andre"
+}
+
+test "the sample can be started over" {
+  tab = open_tab("/")
+  tab.click("Seat: Sam")
+  skip_ahead(tab, 10)
+  tab.click("Start over")
+  expect tab.texts(css(".clock")) == ["10:40 AM"] and chairs(tab)[2] == "Chair is free"
+}
+
+test "two windows share the board, and neither can undo the other's move" {
+  (desk, back_room) = (open_tab("/"), open_tab("/"))
+  desk.click("Done: Andre")
+  back_room.click("Done: Luis")
+  expect names_in(desk, "in_chair").is_empty() and desk.is_disabled("Undo")
+}
+
+test "a dialog gives way when another window seats its customer" {
+  (desk, back_room) = (open_tab("/"), open_tab("/"))
+  desk.click("More for Sam")
+  desk.click("Step out…")
+  back_room.click("Seat: Sam")
+  expect desk.is_visible("That customer is no longer waiting")
+}
+
+test "a window that missed a change catches up, and doesn't act on its old suggestion" {
+  (desk, other) = (open_tab("/"), open_tab("/", browser: "other"))
+  other.click("More for Theo")
+  other.click("Seat with…")
+  other.click(css(".option:enabled"))
+  desk.store(:local, "sample", other.stored(:local, "sample"), is_heard: false)
+  desk.click("Seat: Sam")
+  expect chairs(desk)[2] == "With Theo"
+  expect desk.is_visible("The board had changed in another window. Please look again.")
+}
