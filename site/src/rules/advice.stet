@@ -45,7 +45,13 @@ pub fn sooner_with_anyone(shop: Shop, card: Card, slots: [Slot], now: Minute) ->
 
 // The slot that a walk-in would get by joining the end of the line now.
 pub fn quote(shop: Shop, service: Int, wanted: Int?, slots: [Slot], now: Minute) -> Slot? {
-  newcomer = Card { id: 0, order: Order { name: "Next", service, wanted }, stage: :waiting }
+  newcomer = Card {
+    id: 0,
+    order: Order { name: "Next", service, wanted },
+    stage: :waiting,
+    added: now,
+  }
+
   best_slot(request_for(newcomer, shop.team, now), slots)
 }
 

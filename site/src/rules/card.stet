@@ -24,7 +24,13 @@ pub type Stage =
 pub Stage is Json
 
 // `quoted` is the time at which a walk-in was told that they'd sit down.
-pub data Card is Json { key id: Int, order: Order, stage: Stage, quoted: Minute? = none }
+pub data Card is Json {
+  key id: Int,
+  order: Order,
+  stage: Stage,
+  added: Minute,
+  quoted: Minute? = none,
+}
 
 // Whether they've yet to sit down.
 pub fn Card.is_pending(self) -> Bool { @stage is :booked | :waiting | :stepped_out(_) }

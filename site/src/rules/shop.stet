@@ -4,6 +4,8 @@ import ./card { Card, Order }
 import ./planner { Minute }
 import ./team { Length, Team }
 
+part setup
+
 // A break is due at `at`. Once it has started, `at` is when it did.
 pub data Break is Json { key id: Int, barber: Int, at: Minute, minutes: Length, has_started: Bool }
 
@@ -15,6 +17,9 @@ pub table Refusal | reason: Str {
   not_seated      | "Only someone who's in the chair can be done."
   already_done    | "That cut is done. Use Undo if it was a mistake."
   double_booked   | "That appointment doesn't fit the barber's day."
+  in_use          | "A customer on the board still needs that."
+  mid_cut         | "Finish the cut that's in the chair first."
+  name_taken      | "That name is taken."
   time_passed     | "That time has already passed."
 }
 
@@ -26,6 +31,7 @@ pub type Shop {
   next_id: Int = 1,
 }
   claim every card in @cards { card.id < @next_id }
+  claim every barber in @team.barbers { barber.id < @next_id }
   // allow(slow-guard): The board holds one day's cards.
   claim every i, a in @cards {
     every j, b in @cards { i == j or a.id != b.id }
@@ -51,7 +57,8 @@ pub fn Shop.new(team: Team) -> Shop {
     every j, b in team.barbers { i == j or a.id != b.id }
   }
 
-  Shop { team }
+  ids = team.barbers.map(it => it.id) + team.services.map(it => it.id)
+  Shop { team, next_id: (ids.max() else 0) + 1 }
 }
 
 pub fn Shop.card(self, id: Int) -> read Card? { @cards.first_where(card => card.id == id) }
@@ -81,7 +88,7 @@ pub fn Shop.add(edit self, order: Order, now: Minute) -> ignorable Int {
   if @team.choices(order.service, order.wanted).is_empty() { fail Refusal.not_offered }
   if order.appointment is some(at) and at < now { fail Refusal.time_passed }
   stage: card.Stage = if order.appointment is none { :waiting } else { :booked }
-  @cards.push(Card { id: @next_id, order, stage })
+  @cards.push(Card { id: @next_id, order, stage, added: now })
   @next_id += 1
   @next_id - 1
 }
@@ -116,6 +123,7 @@ fn Shop.rejoin_if_late(edit self, at: Size, now: Minute) -> Size {
     id: late.id,
     order: Order { ..late.order, appointment: none },
     stage: :waiting,
+    added: now,
   })
 
   @cards.size - 1

@@ -78,3 +78,44 @@ test "a break waits for the chair to empty, and then runs in full" {
   shop.start_break(lunch, 30)
   expect shop.breaks[0].is_running(44) and not shop.breaks[0].is_running(45)
 }
+
+test "a barber can't leave, or drop a service, in the middle of it" {
+  var shop = small_shop()
+  shop.seat(join(edit shop, trim), al, 0)
+  expect shop.set_in(al, false) fails Refusal.mid_cut
+  expect shop.set_offer(al, trim, false) fails Refusal.mid_cut
+  expect shop.remove_barber(al) fails Refusal.mid_cut
+  shop.set_offer(al, haircut, false)
+  expect shop.team.choices(haircut, none).map(it => it.barber) == [bo]
+}
+
+test "a barber or a service can't be removed while a customer is waiting for it" {
+  var shop = small_shop()
+  id = join(edit shop, haircut, wanted: bo)
+  expect shop.remove_barber(bo) fails Refusal.in_use
+  expect shop.remove_service(haircut) fails Refusal.in_use
+  shop.remove(id)
+  shop.remove_barber(bo)
+  shop.remove_service(haircut)
+  expect shop.team.barbers.size == 1 and shop.team.services.size == 1
+}
+
+test "two barbers, or two services, can't share a name" {
+  var shop = small_shop()
+  expect shop.add_barber("AL") fails Refusal.name_taken
+  expect shop.rename_barber(bo, "al") fails Refusal.name_taken
+  expect shop.add_service("trim", 5) fails Refusal.name_taken
+  shop.rename_barber(al, "AL")
+}
+
+test "a new day clears yesterday's cards, and not today's or those of a late night" {
+  (evening, midnight) = (23 * 60, 24 * 60)
+  var shop = small_shop()
+  shop.add(Order { name: "Late", service: trim }, evening)
+  expect not shop.has_leftovers(midnight + 30)
+  morning = midnight + 9 * 60
+  early = shop.add(Order { name: "Early", service: trim }, morning)
+  expect shop.has_leftovers(morning)
+  shop.clear_leftovers(morning)
+  expect ids(shop) == [early] and not shop.has_leftovers(morning)
+}

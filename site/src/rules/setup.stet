@@ -1,0 +1,95 @@
+part of shop
+
+// Changes to the barbers and the services, and clearing the board for a new day.
+import unicode
+import ./team { Barber, Name, Service }
+
+fn is_same_name(a: Str, b: Str) -> Bool { unicode.name_key(a) == unicode.name_key(b) }
+
+fn Shop.barber_position(self, id: Int) -> Size {
+  @team.barbers.find_where(it => it.id == id) else fail Refusal.gone
+}
+
+// A new barber starts out offering every service.
+pub fn Shop.add_barber(edit self, name: Name) {
+  if @team.barbers.any(it => is_same_name(it.name, name)) { fail Refusal.name_taken }
+  @team.barbers.push(Barber { id: @next_id, name, offers: @team.services.map(it => it.id) })
+  @next_id += 1
+}
+
+pub fn Shop.rename_barber(edit self, id: Int, name: Name) {
+  if @team.barbers.any(it => it.id != id and is_same_name(it.name, name)) {
+    fail Refusal.name_taken
+  }
+
+  at = @barber_position(id)
+  @team.barbers[at].name = name
+}
+
+// A barber who goes home takes their breaks with them. Their customers stay, and need a new barber.
+pub fn Shop.set_in(edit self, id: Int, is_in: Bool) {
+  at = @barber_position(id)
+  if not is_in and @customer_of(id) is not none { fail Refusal.mid_cut }
+  @team.barbers[at].is_in = is_in
+  if not is_in { @breaks.retain(it => it.barber != id) }
+}
+
+pub fn Shop.set_offer(edit self, id: Int, service: Int, is_offered: Bool) {
+  at = @barber_position(id)
+  if is_offered {
+    if not @team.barbers[at].offers.has(service) { @team.barbers[at].offers.push(service) }
+  } else {
+    if @customer_of(id)?.order.service == service { fail Refusal.mid_cut }
+    @team.barbers[at].offers.retain(it => it != service)
+  }
+}
+
+pub fn Shop.remove_barber(edit self, id: Int) {
+  at = @barber_position(id)
+  if @customer_of(id) is not none { fail Refusal.mid_cut }
+  if @cards.any(card => card.is_pending() and card.order.wanted == id) { fail Refusal.in_use }
+  _ = @team.barbers.remove(at)
+  @breaks.retain(it => it.barber != id)
+}
+
+// A new service starts out offered by every barber.
+pub fn Shop.add_service(edit self, name: Name, minutes: Length) {
+  if @team.services.any(it => is_same_name(it.name, name)) { fail Refusal.name_taken }
+  id = @next_id
+  @next_id += 1
+  @team.services.push(Service { id, name, minutes })
+  for edit barber in @team.barbers { barber.offers.push(id) }
+}
+
+pub fn Shop.amend_service(edit self, service: Service) {
+  if @team.services.any(it => it.id != service.id and is_same_name(it.name, service.name)) {
+    fail Refusal.name_taken
+  }
+
+  at = @team.services.find_where(it => it.id == service.id) else fail Refusal.gone
+  @team.services[at] = service
+}
+
+pub fn Shop.remove_service(edit self, id: Int) {
+  if @cards.any(card => card.order.service == id and card.stage is not :done(..)) {
+    fail Refusal.in_use
+  }
+
+  @team.services.retain(it => it.id != id)
+}
+
+// What was there before midnight is left over, unless it's so recent that the shop is still open.
+fn day_start(now: Minute) -> Minute { min(now - now.floor_mod(24 * 60), now - 6 * 60) }
+
+pub fn Shop.has_leftovers(self, now: Minute) -> Bool {
+  @cards.any(card => card.added < day_start(now))
+    or @breaks.any(it => not it.has_started and it.at < day_start(now))
+}
+
+// The barbers keep the pace that has been learned.
+pub fn Shop.clear_leftovers(edit self, now: Minute) {
+  claim identical(@team, old @team)
+
+  @cards.retain(card => card.added >= day_start(now))
+  @breaks.retain(it => it.at >= day_start(now))
+}
