@@ -1,51 +1,9 @@
-.masthead {
-  display: flex;
-  align-items: center;
-  gap: 0.5rem 1.25rem;
-  padding: 0.55rem 1.25rem;
-  background: var(--navy);
-  color: var(--cream);
-}
-
-h1 {
-  display: flex;
-  align-items: center;
-  gap: 0.7rem;
-  margin: 0;
-  font-size: 1.5rem;
-  white-space: nowrap;
-}
-
-.pole {
-  width: 0.95rem;
-  height: 2.3rem;
-  border-block: 4px solid #d8b765;
-  border-radius: 6px;
-  background: repeating-linear-gradient(-35deg, #d2382e 0 4px, white 4px 8px, #3d72c4 8px 12px, white 12px 16px) padding-box;
-}
-
-.clock {
-  margin-inline-start: auto;
-  font-family: var(--font-heading);
-  font-size: 1.5rem;
-  font-variant-numeric: tabular-nums;
-  white-space: nowrap;
-}
-
-.history {
-  display: flex;
-}
-
-.history button {
-  color: inherit;
-}
-
-.history button:hover {
-  background: #ffffff22;
-}
-
 main {
   max-width: 110rem;
   margin-inline: auto;
   padding: 0.9rem 1.25rem 2rem;
+}
+
+main :global([role="tabpanel"]) {
+  padding: 0;
 }

@@ -1,4 +1,5 @@
 // Which dialog is open, and what it means to move a card to another column.
+import unicode
 import widgets/toasts
 import ./desk
 import ./rules/advice { is_free, suggested_barber }
@@ -6,6 +7,7 @@ import ./rules/card { Card, Order }
 import ./rules/columns { Column, column_of }
 import ./rules/planner { Minute }
 import ./rules/shop { Refusal }
+import ./rules/team { Name }
 
 pub type Prompt =
   | add(Order)
@@ -38,6 +40,13 @@ pub fn plan_break() {
 
 fn ask_for_barber() {
   toasts.show("No barber is in to do that. See the Shop tab.", kind: :warning)
+}
+
+// Reads a name from a field, and says so if it's blank.
+pub fn read_name(text: Str) -> Name? {
+  name = Name.of(unicode.trim(text))
+  if name is none { toasts.show("Enter a name.", kind: :warning) }
+  name
 }
 
 pub fn move_card(id: Int, to: Column) {

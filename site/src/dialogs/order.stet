@@ -1,6 +1,5 @@
 // Adds a walk-in or an appointment, or edits one, with a quote beside each choice of barber.
 import time { TimeOfDay }
-import unicode
 import widgets/toasts
 import ../desk
 import ../prompts
@@ -8,7 +7,6 @@ import ../rules/advice { delays, time_to_be_back }
 import ../rules/card { Order }
 import ../rules/forecast { slot_of }
 import ../rules/intake { Trial, take_order, try_order }
-import ../rules/team { Name }
 import ../wording { barber_name, clock, coming, delay_sentence, length, time_of_day, tint, wait }
 
 // `start` has the fields' first values, and `editing` is the card's id unless it's a new one.
@@ -37,7 +35,7 @@ pub view OrderForm(start: Order, editing: Int?) {
   }
 
   fn save() {
-    valid = Name.of(unicode.trim(@name)) else return toasts.show("Enter a name.", kind: :warning)
+    valid = prompts.read_name(@name) else return
     order = Order { ..@draft, name: valid }
     if not @has_time or not desk.change(it => take_order(edit it, editing, order, desk.now)) {
       return
