@@ -1,10 +1,12 @@
 import widgets/tabs
 import widgets/toasts
 import widgets/tooltips
+import ./desk
 import ./dialogs/dialogs { Dialogs }
 import ./screens
 import ./views/board { Board }
 import ./views/masthead { Masthead }
+import ./views/notices { Notices }
 import ./views/outlook { Outlook }
 import ./views/sample_bar { SampleBar }
 import ./views/shop_setup { ShopSetup }
@@ -12,8 +14,9 @@ import ./views/shop_setup { ShopSetup }
 view Page() {
   <div class="page">
     <Masthead/>
-    <SampleBar/>
+    if desk.is_sample { <SampleBar/> }
     <main>
+      <Notices/>
       <tabs.Panel id="screens">
         match screens.current {
           :board => {

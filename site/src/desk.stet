@@ -1,4 +1,5 @@
 // The page's state. Every view reads the shop from here, and changes it through `change`.
+import locale
 import storage
 import extra/undo
 import widgets/toasts
@@ -7,6 +8,7 @@ import ./rules/forecast { forecast }
 import ./rules/planner { Minute }
 import ./rules/sample { Sample }
 import ./rules/shop { Refusal, Shop }
+import ./rules/team { Team }
 
 const undo_steps = 100
 
@@ -14,20 +16,61 @@ const undo_steps = 100
 var history = undo.History<Snapshot>.new(undo_steps)
 live saturday = storage.slot("sample", sample.saturday(), on.outside_change: @history.clear())
 
-pub live shop: Shop = @saturday.value.shop
-pub live now: Minute = @saturday.value.now
+live own_shop = storage.slot(
+  "shop",
+  Shop(Team { services: sample.usual_services() }),
+  on.outside_change: @history.clear(),
+)
+
+live shows_sample = storage.slot("shows-sample", true, on.outside_change: @history.clear())
+var real_time = read_clock()
+
+pub live is_sample: Bool = @shows_sample.value
+pub live is_unreadable = not @is_sample and @own_shop.is_unreadable
+pub live shop: Shop = if @is_sample { @saturday.value.shop } else { @own_shop.value }
+pub live now: Minute = if @is_sample { @saturday.value.now } else { @real_time }
 pub live slots = forecast(@shop, @now)
 pub live can_undo = @history.can_undo()
 pub live can_redo = @history.can_redo()
 
+fn read_clock() -> Minute {
+  moment = Clock.now()
+  (moment + (locale.utc_offset(moment) else 0s)).ms().floor_div(60_000)
+}
+
+// It looks every second, so that a device that has slept shows the right waits as soon as it wakes.
+task follow_clock {
+  run while not @is_sample
+
+  loop {
+    @real_time = read_clock()
+    await sleep(1s)
+  }
+}
+
+pub fn show_sample(is_wanted: Bool) {
+  @history.clear()
+  @shows_sample.set(is_wanted)
+}
+
+// Undo takes the sample's clock back too, but not the real one.
 data Snapshot { shop: Shop, now: Minute }
 
 fn snapshot() -> Snapshot { Snapshot { shop: @shop, now: @now } }
 
-fn store(next: Snapshot) { @saturday.set(Sample { shop: next.shop, now: next.now }) }
+fn store(next: Snapshot) {
+  if @is_sample {
+    @saturday.set(Sample { shop: next.shop, now: next.now })
+  } else {
+    @own_shop.set(next.shop)
+  }
+}
 
 // A window that's been asleep may have missed another's changes.
-fn catch_up() { @saturday.read_again() }
+fn catch_up() {
+  @saturday.read_again()
+  @own_shop.read_again()
+}
 
 fn commit(next: Snapshot) {
   if next == snapshot() { return }

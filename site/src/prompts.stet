@@ -22,6 +22,13 @@ pub fn show(prompt: Prompt) { @open = prompt }
 
 pub fn close() { @open = none }
 
+// The sample and the real shop use the same ids for different cards.
+task close_on_switch {
+  restart on desk.is_sample
+
+  @open = none
+}
+
 // Opens a new card, for the first service that's on offer unless one is given.
 pub fn add_card(service: Int? = none, appointment: Minute? = none) {
   team = desk.shop.team

@@ -3,6 +3,7 @@ import icons { Icon }
 import ../desk
 import ../prompts
 import ../rules/advice { quote }
+import ../screens
 import ../wording { wait }
 import ./chairs { Chairs }
 import ./timeline { Timeline }
@@ -31,9 +32,16 @@ pub view Outlook() {
         </button>
       </div>
     </header>
-    <div class="lanes">
-      <Chairs barbers={@barbers}/>
-      <Timeline barbers={@barbers}/>
-    </div>
+    if @barbers.is_empty() {
+      <div class="empty">
+        <p>"No barber is in, so there are no waits to quote."</p>
+        <button on.click={screens.go_to(:shop)}>"Set up the barbers"</button>
+      </div>
+    } else {
+      <div class="lanes">
+        <Chairs barbers={@barbers}/>
+        <Timeline barbers={@barbers}/>
+      </div>
+    }
   </section>
 }

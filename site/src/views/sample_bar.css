@@ -20,3 +20,8 @@ p {
 button {
   background: var(--card);
 }
+
+.own {
+  background: var(--navy);
+  color: var(--cream);
+}

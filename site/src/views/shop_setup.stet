@@ -12,6 +12,9 @@ pub view ShopSetup() {
     <section aria-label="Barbers">
       <h2>"Barbers"</h2>
       <p class="muted">"A barber is only planned for the services that are ticked."</p>
+      if desk.shop.team.barbers.is_empty() {
+        <p class="empty">"Add your barbers here, and then go to the Board."</p>
+      }
       for barber in desk.shop.team.barbers { <BarberRow barber={barber}/> }
       <NewBarber/>
     </section>
@@ -22,6 +25,12 @@ pub view ShopSetup() {
       <NewService/>
     </section>
     <section class="paces" aria-label="Pace"><Paces/></section>
+    if not desk.is_sample {
+      <p class="muted">
+        "Your shop is saved in this browser only. "
+        <button class="link" on.click={desk.show_sample(true)}>"Show the sample Saturday"</button>
+      </p>
+    }
   </div>
 }
 
