@@ -1,4 +1,4 @@
-import test_tabs { css, open_tab }
+import test_tabs { css, open_tab, wait }
 import ./page_helpers { chairs, lane, skip_ahead }
 
 with test_tabs
@@ -50,4 +50,19 @@ test "a free chair is kept for the customer who's due back" {
   expect chairs(tab)[2] == "Free until 10:55 AM"
   skip_ahead(tab, 5)
   expect chairs(tab)[2] == "Held for Tom until 10:55 AM"
+}
+
+test "the day plays until it's paused, waits for a dialog, and is undone in one step" {
+  tab = open_tab("/")
+  tab.click("Play the day")
+  wait(2100ms)
+  expect tab.texts(css(".clock")) == ["10:45 AM"] and chairs(tab)[2] == "With Sam"
+  tab.click("Add walk-in")
+  wait(5s)
+  tab.click("Cancel")
+  tab.click("Pause")
+  wait(5s)
+  expect tab.texts(css(".clock")) == ["10:45 AM"]
+  tab.click("Undo")
+  expect tab.texts(css(".clock")) == ["10:40 AM"]
 }

@@ -6,6 +6,7 @@ import widgets/toasts
 import ./rules/advice { record_quotes }
 import ./rules/forecast { forecast }
 import ./rules/planner { Minute }
+import ./rules/playback
 import ./rules/sample { Sample }
 import ./rules/shop { Refusal, Shop }
 import ./rules/team { Team }
@@ -24,6 +25,7 @@ live own_shop = storage.slot(
 
 live shows_sample = storage.slot("shows-sample", true, on.outside_change: @history.clear())
 var real_time = read_clock()
+pub var is_playing = false
 
 pub live is_sample: Bool = @shows_sample.value
 pub live is_unreadable = not @is_sample and @own_shop.is_unreadable
@@ -49,6 +51,7 @@ task follow_clock {
 }
 
 pub fn show_sample(is_wanted: Bool) {
+  @is_playing = false
   @history.clear()
   @shows_sample.set(is_wanted)
 }
@@ -79,12 +82,14 @@ fn commit(next: Snapshot) {
 }
 
 pub fn undo_last() {
+  @is_playing = false
   catch_up()
   var state = snapshot()
   if @history.undo(edit state) { store(state) }
 }
 
 pub fn redo_last() {
+  @is_playing = false
   catch_up()
   var state = snapshot()
   if @history.redo(edit state) { store(state) }
@@ -130,6 +135,20 @@ pub fn skip_ahead(minutes: Int) {
 }
 
 pub fn restart_sample() {
+  @is_playing = false
   fresh = sample.saturday()
   commit(Snapshot { shop: fresh.shop, now: fresh.now })
+}
+
+// One Undo takes back all that was played.
+pub fn toggle_playing() {
+  @is_playing = not @is_playing
+  if @is_playing { @history.record(snapshot()) }
+}
+
+pub fn play_minute() {
+  var next = copy @saturday.value
+  playback.play_minute(edit next) catch _ { panic("the sample only makes moves that are allowed") }
+  @saturday.set(next)
+  if playback.is_over(next) { @is_playing = false }
 }

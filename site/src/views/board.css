@@ -47,6 +47,13 @@ h2 {
   grid-template-columns: minmax(0, 1fr);
 }
 
+.done .pile {
+  flex: 1 0 auto;
+  max-height: 36rem;
+  overflow-y: auto;
+  scrollbar-width: thin;
+}
+
 .hint,
 .cards {
   grid-area: 1 / 1;

@@ -1,6 +1,7 @@
 // Says that the board is a sample, and has the controls for its clock.
 import icons { Icon }
 import ../desk
+import ../prompts
 import ../screens
 
 fn open_own_shop() {
@@ -9,12 +10,25 @@ fn open_own_shop() {
 }
 
 pub view SampleBar() {
+  // The day waits while a dialog is open, so that its quotes hold still.
+  task play {
+    run while desk.is_playing and prompts.open is none
+
+    loop {
+      await sleep(400ms)
+      desk.play_minute()
+    }
+  }
+
   <aside class="sample-bar" aria-label="Sample">
     <p>
       <b>"This is a sample Saturday."</b>
-      " Drag the cards, and move the clock to see the quotes follow."
+      " Drag the cards, add a walk-in, or let the day play."
     </p>
     <div class="row">
+      <button class="small" on.click={desk.toggle_playing()}>
+        if desk.is_playing { <Icon name={icons.pause}/>"Pause" } else { <Icon name={icons.play}/>"Play the day" }
+      </button>
       <button class="small" on.click={desk.skip_ahead(5)}>
         <Icon name={icons.fast_forward}/>"+5 min"
       </button>

@@ -1,0 +1,20 @@
+import ./sample { saturday }
+
+test "by following the suggestions, the shop serves everyone, and no two cuts share a chair" {
+  var sample = saturday()
+  while not is_over(sample) {
+    play_minute(edit sample)
+    expect sample.now < 20 * 60
+  }
+
+  expect sample.shop.cards.size > 40
+  var busy = Set<(Int, Minute)>()
+  for card in sample.shop.cards {
+    :done(barber, since, until) = card.stage else panic("{card.order.name} wasn't served")
+    expect card.order.wanted is none or card.order.wanted == barber
+    for minute in since..until {
+      expect not busy.has((barber, minute))
+      busy.add((barber, minute))
+    }
+  }
+}
