@@ -10,6 +10,7 @@ import ./views/notices { Notices }
 import ./views/outlook { Outlook }
 import ./views/sample_bar { SampleBar }
 import ./views/shop_setup { ShopSetup }
+import ./views/wall { Wall }
 
 view Page() {
   <div class="page">
@@ -23,6 +24,7 @@ view Page() {
             <Outlook/>
             <Board/>
           }
+          :wall => <Wall/>
           :shop => <ShopSetup/>
         }
       </tabs.Panel>

@@ -27,7 +27,11 @@ pub view SampleBar() {
     </p>
     <div class="row">
       <button class="small" on.click={desk.toggle_playing()}>
-        if desk.is_playing { <Icon name={icons.pause}/>"Pause" } else { <Icon name={icons.play}/>"Play the day" }
+        if desk.is_playing {
+          <Icon name={icons.pause}/>"Pause"
+        } else {
+          <Icon name={icons.play}/>"Play the day"
+        }
       </button>
       <button class="small" on.click={desk.skip_ahead(5)}>
         <Icon name={icons.fast_forward}/>"+5 min"
