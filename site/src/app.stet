@@ -1,8 +1,10 @@
+import widgets/shortcuts
 import widgets/tabs
 import widgets/toasts
 import widgets/tooltips
 import ./desk
 import ./dialogs/dialogs { Dialogs }
+import ./keys
 import ./screens
 import ./views/board { Board }
 import ./views/masthead { Masthead }
@@ -13,7 +15,11 @@ import ./views/shop_setup { ShopSetup }
 import ./views/wall { Wall }
 
 view Page() {
-  <div class="page">
+  var listener = shortcuts.Listener()
+
+  <div
+    on.keydown={if @listener.press(event, keys.commands) is some(shortcut) { keys.run(shortcut) }}
+  >
     <Masthead/>
     if desk.is_sample { <SampleBar/> }
     <main>

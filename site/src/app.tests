@@ -1,5 +1,5 @@
 import test_tabs { css, open_tab, wait }
-import ./page_helpers { chairs, lane, skip_ahead }
+import ./page_helpers { chairs, lane, names_in, skip_ahead }
 
 with test_tabs
 
@@ -65,4 +65,17 @@ test "the day plays until it's paused, waits for a dialog, and is undone in one 
   expect tab.texts(css(".clock")) == ["10:45 AM"]
   tab.click("Undo")
   expect tab.texts(css(".clock")) == ["10:40 AM"]
+}
+
+test "a walk-in can be added, and taken back, from the keyboard" {
+  tab = open_tab("/")
+  tab.press("n")
+  expect tab.is_focused("Name") and tab.value("Name") == ""
+  tab.type("Name", "Nab")
+  tab.press("enter")
+  expect names_in(tab, "waiting").last() == "Nab"
+  tab.press("ctrl+z")
+  expect names_in(tab, "waiting").last() == "Theo"
+  tab.press("?")
+  expect tab.is_visible("How the board decides")
 }

@@ -15,6 +15,7 @@ pub type Prompt =
   | seat(id: Int)
   | step_out(id: Int)
   | plan_break(barber: Int)
+  | help
 
 pub var open: Prompt? = none
 

@@ -4,6 +4,7 @@ import ../desk
 import ../prompts
 import ../rules/card { Card }
 import ./plan_break { BreakForm }
+import ./help { Help }
 import ./order { OrderForm }
 import ./seat { SeatForm }
 import ./step_out { StepOutForm }
@@ -16,6 +17,7 @@ pub view Dialogs() {
         :amend(id) => <WithCard id={id}>
           view form(card) { <OrderForm start={card.order} editing={id}/> }
         </WithCard>
+        :help => <Help/>
         :plan_break(barber) => <BreakForm first_barber={barber}/>
         :seat(id) => <WithCard id={id}>
           view form(card) { <SeatForm card={card}/> }

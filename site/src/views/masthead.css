@@ -32,15 +32,15 @@ h1 {
   white-space: nowrap;
 }
 
-.history {
+.tools {
   display: flex;
 }
 
-.history button {
+.tools button {
   color: inherit;
 }
 
-.history button:hover {
+.tools button:hover {
   background: #ffffff22;
 }
 

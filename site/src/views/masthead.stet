@@ -2,6 +2,7 @@
 import icons { Icon }
 import widgets/tabs { Tabs }
 import ../desk
+import ../prompts
 import ../screens { Screen }
 import ../wording { clock }
 
@@ -19,7 +20,7 @@ pub view Masthead() {
       view label(screen) { {screen.title} }
     </Tabs>
     <time class="clock">{clock(desk.now)}</time>
-    <div class="history">
+    <div class="tools">
       <button
         class="ghost icon"
         aria-label="Undo"
@@ -38,6 +39,7 @@ pub view Masthead() {
       >
         <Icon name={icons.redo_2}/>
       </button>
+      <button class="ghost icon" aria-label="Help" data-tip="Help" on.click={prompts.show(:help)}><Icon name={icons.circle_question_mark}/></button>
     </div>
   </header>
 }
