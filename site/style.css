@@ -5,8 +5,8 @@
 :root {
   --font-heading: "Iowan Old Style", "Palatino Linotype", Palatino, Georgia, "Liberation Serif", serif;
   --radius: 9px;
-  --paper: light-dark(#f6f1e7, #171514);
-  --well: light-dark(#ece5d6, #211e1c);
+  --paper: light-dark(#f6f1e7, #0e0c0b);
+  --well: light-dark(#ece5d6, #151312);
   --navy: #16263f;
   --cream: #fbf5e6;
   --go: #1d6b43;
@@ -64,6 +64,7 @@ button.go:hover {
   position: relative;
   gap: 0;
   overflow: hidden;
+  background: light-dark(white, #262220);
   padding: 0.55rem 0.7rem 0.55rem 0.25rem;
 }
 
@@ -104,7 +105,7 @@ dialog:has(#prompt-title) {
 
 .option:is(:disabled, :has(:disabled)) {
   background: none;
-  opacity: 0.6;
+  opacity: 0.75;
   cursor: not-allowed;
 }
 

@@ -7,3 +7,9 @@ main {
 main :global([role="tabpanel"]) {
   padding: 0;
 }
+
+@media (max-width: 46rem) {
+  main {
+    padding-inline: 0.6rem;
+  }
+}

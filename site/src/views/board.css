@@ -68,3 +68,19 @@ h2 {
   color: var(--muted-foreground);
   text-align: center;
 }
+
+@media (max-width: 60rem) {
+  .board {
+    grid-template:
+      "waiting in_chair" auto
+      "waiting stepped_out" auto
+      "waiting booked" 1fr
+      "done done" auto / minmax(0, 1fr) minmax(0, 1fr);
+  }
+}
+
+@media (max-width: 40rem) {
+  .board {
+    grid-template: "waiting" "stepped_out" "in_chair" "booked" "done" / minmax(0, 1fr);
+  }
+}

@@ -40,3 +40,14 @@ li {
   max-width: 8.5rem;
   white-space: nowrap;
 }
+
+@media (max-width: 46rem) {
+  .chairs {
+    padding-top: 0;
+    border-bottom: 1px solid var(--border);
+  }
+
+  li:first-child {
+    border-top: 0;
+  }
+}

@@ -59,3 +59,21 @@ h1 {
 .tabs :global([role="tab"]:is(:hover, [aria-selected="true"])) {
   color: var(--cream);
 }
+
+@media (max-width: 46rem) {
+  .masthead {
+    flex-wrap: wrap;
+    gap: 0 0.4rem;
+    padding: 0.5rem 0.75rem 0;
+  }
+
+  h1,
+  .clock {
+    font-size: 1.15rem;
+  }
+
+  .tabs {
+    order: 1;
+    width: 100%;
+  }
+}

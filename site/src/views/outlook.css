@@ -36,7 +36,7 @@ h2 {
 
 .quotes button {
   border-radius: 999px;
-  background: var(--paper);
+  background: light-dark(var(--paper), var(--muted));
   font-weight: 400;
 }
 
@@ -47,4 +47,19 @@ h2 {
 .lanes {
   display: grid;
   grid-template-columns: 18rem minmax(0, 1fr);
+}
+
+@media (max-width: 46rem) {
+  .lanes {
+    grid-template-columns: minmax(0, 1fr);
+  }
+
+  .row {
+    flex: 1 0 100%;
+    flex-wrap: nowrap;
+  }
+
+  .primary {
+    flex: 1;
+  }
 }

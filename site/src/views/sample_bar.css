@@ -25,3 +25,9 @@ button {
   background: var(--navy);
   color: var(--cream);
 }
+
+@media (max-width: 46rem) {
+  .sample-bar {
+    padding-inline: 0.75rem;
+  }
+}

@@ -23,7 +23,7 @@ pub view SampleBar() {
   <aside class="sample-bar" aria-label="Sample">
     <p>
       <b>"This is a sample Saturday."</b>
-      " Drag the cards, add a walk-in, or let the day play."
+      <span class="wide-only">" Drag the cards, add a walk-in, or let the day play."</span>
     </p>
     <div class="row">
       <button class="small" on.click={desk.toggle_playing()}>

@@ -41,8 +41,13 @@ p {
 
 .details {
   display: flex;
+  flex-wrap: wrap;
   align-items: center;
-  gap: 0.4rem;
+  gap: 0.2rem 0.4rem;
+}
+
+.order {
+  flex: 1 1 6rem;
 }
 
 .order,
@@ -76,6 +81,7 @@ p {
   justify-self: start;
   height: auto;
   margin-top: 0.15rem;
+  padding-block: 0.25rem;
   border: 1px dashed var(--go-ink);
   background: var(--go-soft);
   color: var(--go-ink);

@@ -47,6 +47,7 @@
   align-content: center;
   margin: 0;
   overflow: hidden;
+  container-type: inline-size;
   border-inline: 1px solid transparent;
   border-radius: 7px;
   background: var(--tint-soft) padding-box;
@@ -62,6 +63,18 @@
   overflow: hidden;
   text-overflow: ellipsis;
   color: inherit;
+}
+
+/* A short block only has room for the name. */
+@container (max-width: 3.2rem) {
+  .block > small {
+    display: none;
+  }
+
+  .block > b {
+    margin-inline: 0.2rem 0;
+    font-size: 0.75rem;
+  }
 }
 
 .block :global(svg) {
@@ -92,5 +105,30 @@
 @media (prefers-reduced-motion: reduce) {
   .block {
     transition: none;
+  }
+}
+
+.lane-name {
+  display: none;
+}
+
+/* On a phone the chairs are above the lanes and not beside them, so each lane needs its name. */
+@media (max-width: 46rem) {
+  .lane-name {
+    position: sticky;
+    left: 0;
+    display: block;
+    width: max-content;
+    padding-inline: 0.4rem;
+    font-size: 0.8rem;
+    font-weight: 700;
+  }
+
+  .lane {
+    border-top: 0;
+  }
+
+  .block {
+    top: 0;
   }
 }

@@ -28,6 +28,7 @@ pub view Timeline(barbers: [Barber]) {
         }
       </div>
       for barber in barbers {
+        <span class="lane-name" aria-hidden="true">{barber.name}</span>
         <ol class="lane tint-{tint(desk.shop, barber.id)}" aria-label="{barber.name}'s forecast">
           for slot in lane(barber.id) key slot.job { <Block slot={slot} span={@span}/> }
         </ol>
