@@ -7,10 +7,18 @@ import ../rules/card { appointment_grace }
 pub view Help() {
   <h2 id="prompt-title">"How the board decides"</h2>
   <ul>
-    <li>"Cuts that are under way come first, then appointments and breaks, and then walk-ins in the order they came."</li>
-    <li>"A later walk-in is only suggested first if that delays nobody. You can still seat anyone, and you'll see whom it delays."</li>
-    <li>"Someone who steps out keeps their place until the time you agreed. After that, they go to the end of the line."</li>
-    <li>"An appointment is held for {appointment_grace} minutes. Press Arrived when they come in."</li>
+    <li>
+      "Cuts that are under way come first, then appointments and breaks, and then walk-ins in the order they came."
+    </li>
+    <li>
+      "A later walk-in is only suggested first if that delays nobody. You can still seat anyone, and you'll see whom it delays."
+    </li>
+    <li>
+      "Someone who steps out keeps their place until the time you agreed. After that, they go to the end of the line."
+    </li>
+    <li>
+      "An appointment is held for {appointment_grace} minutes. Press Arrived when they come in."
+    </li>
     <li>"Move a card to Done as the cut ends, and the board learns that barber's pace."</li>
   </ul>
   <shortcuts.Sheet commands={keys.commands}/>

@@ -1,7 +1,7 @@
 // Plays the queue forward. What's under way is planned first, then appointments and breaks by their
 // times, and then the walk-ins in the order of the line.
 import ./card { Card }
-import ./planner { Choice, Minute, Request, Slot, has_no_clash, is_plan, plan }
+import ./planner { Choice, Minute, Request, Slot, answers, has_no_clash, is_plan, plan }
 import ./shop { Break, Shop }
 import ./team { Team }
 
@@ -115,6 +115,14 @@ pub fn forecast(shop: Shop, now: Minute) -> List<Slot> {
   claim every slot in result {
     every card in shop.cards {
       if slot.job == :cut(card.id) and card.is_pending() { suits(slot, card) }
+    }
+  }
+
+  claim every slot in result {
+    every card in shop.cards {
+      if slot.job == :cut(card.id) and card.is_pending() {
+        answers(slot, request_for(card, shop.team, now))
+      }
     }
   }
 

@@ -39,7 +39,9 @@ pub view Masthead() {
       >
         <Icon name={icons.redo_2}/>
       </button>
-      <button class="ghost icon" aria-label="Help" data-tip="Help" on.click={prompts.show(:help)}><Icon name={icons.circle_question_mark}/></button>
+      <button class="ghost icon" aria-label="Help" data-tip="Help" on.click={prompts.show(:help)}>
+        <Icon name={icons.circle_question_mark}/>
+      </button>
     </div>
   </header>
 }

@@ -126,16 +126,20 @@ pub proof fn slot_after(slots: [Slot], first: [Request], request: Request, later
   prove all_but_last(first + [request]) == first
 }
 
-// Every slot of a plan is for the job of one of its requests.
-pub proof fn jobs_come_from_requests(slots: [Slot], requests: [Request]) {
+// A plan has slots for just the jobs of its requests that have a choice.
+pub proof fn jobs_match_requests(slots: [Slot], requests: [Request]) {
   require is_plan(slots, requests)
   decreases requests.size
   claim every slot in slots {
     any request in requests { request.job == slot.job }
   }
 
+  claim every request in requests {
+    request.choices.is_empty() or any slot in slots { request.job == slot.job }
+  }
+
   if requests.last() is some(request) {
     rest = if request.choices.is_empty() { slots } else { all_but_last(slots) }
-    jobs_come_from_requests(rest, all_but_last(requests))
+    jobs_match_requests(rest, all_but_last(requests))
   }
 }

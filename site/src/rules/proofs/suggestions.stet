@@ -2,13 +2,11 @@ part of forecast
 
 // The proof that seating a suggested walk-in delays nobody who's ahead of them in the forecast.
 import ../advice { suggested_barber }
-import ../planner { answers }
-import ./plans {
-  gap_can_go_first, jobs_come_from_requests, pins, plan_begins, slot_after, slot_count,
-}
+import ./plans { gap_can_go_first, jobs_match_requests, pins, plan_begins, slot_after, slot_count }
 
 // Follows the suggestion for the walk-in at `place`, makes the forecast again, and says whether
-// every slot that came before theirs is still in it. The page never calls this.
+// every slot that came before theirs is still in it, with one among them for each walk-in who's
+// ahead in the line. The page never calls this.
 pub fn suggestion_delays_nobody_ahead(shop: Shop, place: Size, now: Minute) -> ProofOnly<Bool> {
   require place < shop.cards.size and shop.cards[place].order.appointment is none
   claim succeeds and result
@@ -23,7 +21,22 @@ pub fn suggestion_delays_nobody_ahead(shop: Shop, place: Size, now: Minute) -> P
   turn = slots.find_where(slot => slot.job == :cut(card.id)) else return proof_only(false)
 
   proof seating_keeps_slots_ahead(shop, after, place, now, slots, again, turn)
-  proof_only(every slot in slots[..turn] { again.has(slot) })
+  proof_only(
+    (every slot in slots[..turn] { again.has(slot) })
+      and all_come_first(shop.cards[..place], slots[..turn], shop.team, now)
+  )
+}
+
+// Whether each of these walk-ins has one of the slots, if they have a place and can be served. That
+// includes those who have stepped out.
+spec fn all_come_first(ahead: [Card], slots: [Slot], team: Team, now: Minute) -> Bool {
+  every card in ahead {
+    if card.order.appointment is none
+        and is_in_line(card, now)
+        and not request_for(card, team, now).choices.is_empty() {
+      any slot in slots { slot.job == :cut(card.id) }
+    }
+  }
 }
 
 spec fn seated(card: Card, barber: Int, now: Minute) -> Card {
@@ -56,6 +69,7 @@ proof fn seating_keeps_slots_ahead(
   require is_plan(slots, requests(shop.cards, shop.breaks, shop.team, now))
   require is_plan(again, requests(after.cards, after.breaks, after.team, now))
   claim every slot in slots[..turn] { again.has(slot) }
+  claim all_come_first(shop.cards[..place], slots[..turn], shop.team, now)
 
   (card, team, gap) = (shop.cards[place], shop.team, slots[turn])
   (ahead, behind) = (shop.cards[..place], shop.cards[place + 1..])
@@ -82,7 +96,7 @@ proof fn seating_keeps_slots_ahead(
 
   count = slot_count(first + passed)
   slot_after(slots, first + passed, own, later)
-  jobs_come_from_requests(slots[..count], first + passed)
+  jobs_match_requests(slots[..count], first + passed)
   prove every request in first { request.job != gap.job }
   prove every request in by_time(diary) { request.job != gap.job }
   prove every request in passed { request.job != gap.job }
