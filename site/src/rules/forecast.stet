@@ -1,10 +1,11 @@
 // Plays the queue forward. What's under way is planned first, then appointments and breaks by their
 // times, and then the walk-ins in the order of the line.
 import ./card { Card }
-import ./planner { Choice, Minute, Request, Slot, answers, has_no_clash, is_plan, plan }
+import ./planner { Choice, Job, Minute, Request, Slot, answers, has_no_clash, is_plan, plan }
 import ./shop { Break, Shop }
 import ./team { Team }
 
+part proofs/once
 part proofs/suggestions
 
 // A cut that has run over is expected to take this many more minutes.
@@ -12,6 +13,9 @@ const overrun = 3
 
 // Whether the card is waiting for a chair, and hasn't lost its place.
 pub fn is_in_line(card: Card, now: Minute) -> Bool {
+  claim if card.stage is :waiting { result }
+  claim if card.stage is :stepped_out(back_by) and now <= back_by { result }
+
   card.is_pending() and not card.has_lost_place(now)
 }
 
@@ -63,6 +67,10 @@ fn by_time(entries: [(Minute, Request)]) -> List<Request> {
     any entry in entries { identical(entry.1, request) }
   }
 
+  claim every job: Job {
+    result.count(request => request.job == job) == entries.count(entry => entry.1.job == job)
+  }
+
   claim every entry in entries {
     any request in result { identical(entry.1, request) }
   }
@@ -71,9 +79,8 @@ fn by_time(entries: [(Minute, Request)]) -> List<Request> {
 }
 
 fn requests(cards: [Card], breaks: [Break], team: Team, now: Minute) -> List<Request> {
-  claim every request in result {
-    request.job is :rest(_) or any card in cards { is_for(request, card, team, now) }
-  }
+  claim every id: Int { asked(result, id) <= cards.count(card => card.id == id) }
+  claim are_for(result, cards, team, now)
 
   claim every card in cards {
     if is_in_line(card, now) {
@@ -81,12 +88,32 @@ fn requests(cards: [Card], breaks: [Break], team: Team, now: Minute) -> List<Req
     }
   }
 
-  diary = cards.filter_map(card => appointment(card, team, now))
+  cuts = cards.filter_map(card => cut_under_way(card, team, now))
+  rests = breaks.filter_map(rest => break_under_way(rest, now))
+  entries = cards.filter_map(card => appointment(card, team, now))
     + breaks.filter_map(rest => coming_break(rest, now))
-  cards.filter_map(card => cut_under_way(card, team, now))
-    + breaks.filter_map(rest => break_under_way(rest, now))
-    + by_time(diary)
-    + cards.filter_map(card => walk_in(card, team, now))
+  diary = by_time(entries)
+  line = cards.filter_map(card => walk_in(card, team, now))
+  prove are_for(cuts, cards, team, now)
+  prove are_for(rests, cards, team, now)
+  prove are_for(diary, cards, team, now)
+  prove are_for(line, cards, team, now)
+  prove every id: Int {
+    asked(cuts + rests + diary + line, id) <= cards.count(card => card.id == id)
+  } by {
+    one_round_each(cards, team, now, id)
+    prove asked(rests, id) == 0
+      and entered(breaks.filter_map(rest => coming_break(rest, now)), id) == 0
+    prove asked(diary, id) == entered(entries, id)
+  }
+
+  cuts + rests + diary + line
+}
+
+spec fn are_for(made: [Request], cards: [Card], team: Team, now: Minute) -> Bool {
+  every request in made {
+    request.job is :rest(_) or any card in cards { is_for(request, card, team, now) }
+  }
 }
 
 spec fn is_for(request: Request, card: Card, team: Team, now: Minute) -> Bool {
@@ -99,6 +126,9 @@ spec fn is_for(request: Request, card: Card, team: Team, now: Minute) -> Bool {
 pub fn forecast(shop: Shop, now: Minute) -> List<Slot> {
   // Each job has the earliest slot that those ahead of it have left.
   claim is_plan(result, requests(shop.cards, shop.breaks, shop.team, now))
+
+  // No customer is planned twice.
+  claim every id: Int { result.count(slot => slot.job == :cut(id)) <= 1 }
 
   // No barber is planned for two things at once.
   claim has_no_clash(result)
@@ -133,6 +163,7 @@ pub fn forecast(shop: Shop, now: Minute) -> List<Slot> {
     }
   }
 
+  prove every id: Int { shop.cards.count(card => card.id == id) <= 1 }
   plan(requests(shop.cards, shop.breaks, shop.team, now))
 }
 

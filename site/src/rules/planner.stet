@@ -121,6 +121,10 @@ pub fn plan(requests: [Request]) -> List<Slot> {
   claim terminates
   claim is_plan(result, requests)
   claim has_no_clash(result)
+  claim every job: Job {
+    result.count(slot => slot.job == job) <= requests.count(request => request.job == job)
+  }
+
   claim every slot in result {
     any request in requests { answers(slot, request) }
   }

@@ -165,6 +165,7 @@ pub fn Shop.seat(edit self, id: Int, barber: Int, now: Minute) {
     })
 
   claim if old @running_break(barber, now) is none { identical(@breaks, old @breaks) }
+  claim if is_held(old @cards, id, now) { line(@cards) == line(old @cards) }
   claim identical(@team, old @team)
   claim every at, card in old @cards {
     if succeeds and card.id == id and card.stage is :waiting {
@@ -188,6 +189,8 @@ pub fn Shop.seat(edit self, id: Int, barber: Int, now: Minute) {
 
 // Frees the chair, and learns from how long the cut took.
 pub fn Shop.finish(edit self, id: Int, now: Minute) {
+  claim line(@cards) == line(old @cards)
+
   at = @position(id)
   :in_chair(barber, since) = @cards[at].stage else fail Refusal.not_seated
   @cards[at].stage = :done(barber, since, max(since, now))

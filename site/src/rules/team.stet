@@ -55,6 +55,8 @@ pub fn Team.service(self, id: Int) -> read Service? { @services.first_where(it =
 
 // Whether this barber is in today, and offers this service.
 pub fn Team.can_do(self, barber: Int, service: Int) -> Bool {
+  claim result == any it in @barbers { it.id == barber and it.is_in and it.offers.has(service) }
+
   @barbers.any(it => it.id == barber and it.can_do(service))
 }
 
@@ -62,6 +64,11 @@ pub fn Team.can_do(self, barber: Int, service: Int) -> Bool {
 pub fn Team.choices(self, service_id: Int, wanted: Int?) -> List<Choice> {
   claim every choice in result { @can_do(choice.barber, service_id) }
   claim every choice in result { wanted is none or wanted == choice.barber }
+  claim every barber in @barbers {
+    if barber.is_in and barber.offers.has(service_id) and (wanted is none or wanted == barber.id) {
+      @service(service_id) is none or any choice in result { choice.barber == barber.id }
+    }
+  }
 
   service = @service(service_id) else return []
   @barbers

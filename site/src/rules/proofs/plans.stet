@@ -126,20 +126,19 @@ pub proof fn slot_after(slots: [Slot], first: [Request], request: Request, later
   prove all_but_last(first + [request]) == first
 }
 
-// A plan has slots for just the jobs of its requests that have a choice.
-pub proof fn jobs_match_requests(slots: [Slot], requests: [Request]) {
-  require is_plan(slots, requests)
-  decreases requests.size
-  claim every slot in slots {
-    any request in requests { request.job == slot.job }
+// The slots that follow those of `first` are for the jobs of `later`.
+pub proof fn later_jobs(slots: [Slot], first: [Request], later: [Request]) {
+  require is_plan(slots, first + later)
+  decreases later.size
+  claim every at in slot_count(first)..slots.size {
+    any request in later { request.job == slots[at].job }
   }
 
-  claim every request in requests {
-    request.choices.is_empty() or any slot in slots { request.job == slot.job }
-  }
-
-  if requests.last() is some(request) {
+  if later.last() is some(request) {
+    prove all_but_last(first + later) == first + all_but_last(later)
     rest = if request.choices.is_empty() { slots } else { all_but_last(slots) }
-    jobs_match_requests(rest, all_but_last(requests))
+    later_jobs(rest, first, all_but_last(later))
+  } else {
+    plan_size(slots, first)
   }
 }

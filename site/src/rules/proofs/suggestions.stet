@@ -2,11 +2,11 @@ part of forecast
 
 // The proof that seating a suggested walk-in delays nobody who's ahead of them in the forecast.
 import ../advice { suggested_barber }
-import ./plans { gap_can_go_first, jobs_match_requests, pins, plan_begins, slot_after, slot_count }
+import ./plans { gap_can_go_first, later_jobs, pins, plan_begins, slot_after, slot_count }
 
 // Follows the suggestion for the walk-in at `place`, makes the forecast again, and says whether
-// every slot that came before theirs is still in it, with one among them for each walk-in who's
-// ahead in the line. The page never calls this.
+// every slot that came before theirs is still in it. Those include the slots of all the walk-ins
+// who are ahead in the line. The page never calls this.
 pub fn suggestion_delays_nobody_ahead(shop: Shop, place: Size, now: Minute) -> ProofOnly<Bool> {
   require place < shop.cards.size and shop.cards[place].order.appointment is none
   claim succeeds and result
@@ -15,6 +15,7 @@ pub fn suggestion_delays_nobody_ahead(shop: Shop, place: Size, now: Minute) -> P
   slots = forecast(shop, now)
   barber = suggested_barber(shop, card, slots, now) else return proof_only(true)
   prove shop.team.can_do(barber, card.order.service)
+  if request_for(card, shop.team, now).choices.is_empty() { return proof_only(false) }
   var after = copy shop
   after.seat(card.id, barber, now)
   again = forecast(after, now)
@@ -23,18 +24,16 @@ pub fn suggestion_delays_nobody_ahead(shop: Shop, place: Size, now: Minute) -> P
   proof seating_keeps_slots_ahead(shop, after, place, now, slots, again, turn)
   proof_only(
     (every slot in slots[..turn] { again.has(slot) })
-      and all_come_first(shop.cards[..place], slots[..turn], shop.team, now)
+      and all_come_first(shop.cards[..place], slots, turn)
   )
 }
 
-// Whether each of these walk-ins has one of the slots, if they have a place and can be served. That
-// includes those who have stepped out.
-spec fn all_come_first(ahead: [Card], slots: [Slot], team: Team, now: Minute) -> Bool {
+// Whether every one of these walk-ins who's planned at all, in the shop or out of it, is planned
+// before `turn`.
+spec fn all_come_first(ahead: [Card], slots: [Slot], turn: Int) -> Bool {
   every card in ahead {
-    if card.order.appointment is none
-        and is_in_line(card, now)
-        and not request_for(card, team, now).choices.is_empty() {
-      any slot in slots { slot.job == :cut(card.id) }
+    every at, slot in slots {
+      if card.order.appointment is none and slot.job == :cut(card.id) { at < turn }
     }
   }
 }
@@ -69,7 +68,7 @@ proof fn seating_keeps_slots_ahead(
   require is_plan(slots, requests(shop.cards, shop.breaks, shop.team, now))
   require is_plan(again, requests(after.cards, after.breaks, after.team, now))
   claim every slot in slots[..turn] { again.has(slot) }
-  claim all_come_first(shop.cards[..place], slots[..turn], shop.team, now)
+  claim all_come_first(shop.cards[..place], slots, turn)
 
   (card, team, gap) = (shop.cards[place], shop.team, slots[turn])
   (ahead, behind) = (shop.cards[..place], shop.cards[place + 1..])
@@ -96,11 +95,17 @@ proof fn seating_keeps_slots_ahead(
 
   count = slot_count(first + passed)
   slot_after(slots, first + passed, own, later)
-  jobs_match_requests(slots[..count], first + passed)
+  later_jobs(slots[..count], [], first + passed)
   prove every request in first { request.job != gap.job }
   prove every request in by_time(diary) { request.job != gap.job }
   prove every request in passed { request.job != gap.job }
   prove turn == count
+  later_jobs(slots, first + passed + [own], later)
+  prove slot_count(first + passed + [own]) == turn + 1
+  prove every other in ahead {
+    every request in later { request.job != :cut(other.id) }
+  }
+
   same_slot_in_the_chair(shop, card, gap, now)
   plan_begins(again, first + [pinned] + passed, later)
   gap_can_go_first(
