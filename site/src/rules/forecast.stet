@@ -5,7 +5,7 @@ import ./planner { Choice, Job, Minute, Request, Slot, answers, has_no_clash, is
 import ./shop { Break, Shop }
 import ./team { Team }
 
-part proofs/once
+part proofs/requests
 part proofs/suggestions
 
 // A cut that has run over is expected to take this many more minutes.
@@ -110,18 +110,6 @@ fn requests(cards: [Card], breaks: [Break], team: Team, now: Minute) -> List<Req
   cuts + rests + diary + line
 }
 
-spec fn are_for(made: [Request], cards: [Card], team: Team, now: Minute) -> Bool {
-  every request in made {
-    request.job is :rest(_) or any card in cards { is_for(request, card, team, now) }
-  }
-}
-
-spec fn is_for(request: Request, card: Card, team: Team, now: Minute) -> Bool {
-  request.job == :cut(card.id)
-    and (every choice in request.choices { team.can_do(choice.barber, card.order.service) })
-    and if card.is_pending() { request == request_for(card, team, now) }
-}
-
 // Returns everything that the barbers have yet to do, in order of priority.
 pub fn forecast(shop: Shop, now: Minute) -> List<Slot> {
   // Each job has the earliest slot that those ahead of it have left.
@@ -148,6 +136,7 @@ pub fn forecast(shop: Shop, now: Minute) -> List<Slot> {
     }
   }
 
+  // A customer's slot is as long as that barber takes over their service.
   claim every slot in result {
     every card in shop.cards {
       if slot.job == :cut(card.id) and card.is_pending() {
@@ -163,8 +152,17 @@ pub fn forecast(shop: Shop, now: Minute) -> List<Slot> {
     }
   }
 
-  prove every id: Int { shop.cards.count(card => card.id == id) <= 1 }
-  plan(requests(shop.cards, shop.breaks, shop.team, now))
+  wanted = requests(shop.cards, shop.breaks, shop.team, now)
+  slots = plan(wanted)
+
+  // These steps lead from one card for each id to one slot for each, which makes the proof quicker.
+  prove every id: Int { slots.count(slot => slot.job == :cut(id)) <= 1 } by {
+    prove shop.cards.count(card => card.id == id) <= 1
+    prove asked(wanted, id) <= 1
+    prove slots.count(slot => slot.job == :cut(id)) <= asked(wanted, id)
+  }
+
+  slots
 }
 
 spec fn suits(slot: Slot, card: Card) -> Bool {

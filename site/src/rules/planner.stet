@@ -92,7 +92,7 @@ pub fn best_slot(request: Request, taken: [Slot]) -> Slot? {
   var best: Slot? = none
   spec var chosen = 0
   for at, choice in request.choices {
-    invariant (best is none) == (at == 0)
+    // `best` is the best of the choices so far.
     invariant if best is some(slot) { is_earliest(slot, chosen, at, request, taken) }
 
     start = earliest_start(choice, request.ready, taken)

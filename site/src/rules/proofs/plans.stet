@@ -33,7 +33,6 @@ proof fn plans_agree(a: [Slot], b: [Slot], requests: [Request]) {
       plans_agree(a, b, all_but_last(requests))
     } else {
       plans_agree(all_but_last(a), all_but_last(b), all_but_last(requests))
-      keeps_best_slot(request, a[a.size - 1], all_but_last(a), b[b.size - 1], all_but_last(b))
     }
   }
 }
@@ -50,7 +49,6 @@ pub proof fn plan_begins(slots: [Slot], first: [Request], later: [Request]) {
   claim slot_count(first) <= slots.size and is_plan(slots[..slot_count(first)], first)
 
   if later.last() is some(request) {
-    prove all_but_last(first + later) == first + all_but_last(later)
     plan_begins(
       if request.choices.is_empty() { slots } else { all_but_last(slots) },
       first,
@@ -101,8 +99,6 @@ pub proof fn gap_can_go_first(
 
   if passed.last() is some(request) {
     earlier = all_but_last(passed)
-    prove all_but_last(first + passed) == first + earlier
-    prove all_but_last(first + [pinned] + passed) == first + [pinned] + earlier
     if request.choices.is_empty() {
       gap_can_go_first(first, earlier, pinned, gap, slots, more)
     } else {
@@ -122,8 +118,6 @@ pub proof fn slot_after(slots: [Slot], first: [Request], request: Request, later
   claim is_best(slots[slot_count(first)], request, slots[..slot_count(first)])
 
   plan_begins(slots, first + [request], later)
-  prove slot_count(first + [request]) == slot_count(first) + 1
-  prove all_but_last(first + [request]) == first
 }
 
 // The slots that follow those of `first` are for the jobs of `later`.
@@ -135,7 +129,6 @@ pub proof fn later_jobs(slots: [Slot], first: [Request], later: [Request]) {
   }
 
   if later.last() is some(request) {
-    prove all_but_last(first + later) == first + all_but_last(later)
     rest = if request.choices.is_empty() { slots } else { all_but_last(slots) }
     later_jobs(rest, first, all_but_last(later))
   } else {

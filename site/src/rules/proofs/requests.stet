@@ -1,6 +1,18 @@
 part of forecast
 
-// The proof that each card makes at most one request.
+// What the forecast's proof says about its requests: each is a card's own, and no card makes two.
+
+spec fn are_for(made: [Request], cards: [Card], team: Team, now: Minute) -> Bool {
+  every request in made {
+    request.job is :rest(_) or any card in cards { is_for(request, card, team, now) }
+  }
+}
+
+spec fn is_for(request: Request, card: Card, team: Team, now: Minute) -> Bool {
+  request.job == :cut(card.id)
+    and (every choice in request.choices { team.can_do(choice.barber, card.order.service) })
+    and if card.is_pending() { request == request_for(card, team, now) }
+}
 
 spec fn asked(made: [Request], id: Int) -> Int { made.count(request => request.job == :cut(id)) }
 
