@@ -1,7 +1,9 @@
 // Plays the queue forward. What's under way is planned first, then appointments and breaks by their
 // times, and then the walk-ins in the order of the line.
 import ./card { Card }
-import ./planner { Choice, Job, Minute, Request, Slot, answers, has_no_clash, is_plan, plan }
+import ./planner {
+  Choice, Minute, Request, Slot, answers, asked, has_no_clash, is_plan, plan, planned,
+}
 import ./shop { Break, Shop }
 import ./team { Team }
 
@@ -67,10 +69,7 @@ fn by_time(entries: [(Minute, Request)]) -> List<Request> {
     any entry in entries { identical(entry.1, request) }
   }
 
-  claim every job: Job {
-    result.count(request => request.job == job) == entries.count(entry => entry.1.job == job)
-  }
-
+  claim every id: Int { asked(result, id) == entered(entries, id) }
   claim every entry in entries {
     any request in result { identical(entry.1, request) }
   }
@@ -116,7 +115,7 @@ pub fn forecast(shop: Shop, now: Minute) -> List<Slot> {
   claim is_plan(result, requests(shop.cards, shop.breaks, shop.team, now))
 
   // No customer is planned twice.
-  claim every id: Int { result.count(slot => slot.job == :cut(id)) <= 1 }
+  claim every id: Int { planned(result, id) <= 1 } by { one_card_each(shop.cards, id) }
 
   // No barber is planned for two things at once.
   claim has_no_clash(result)
@@ -152,17 +151,7 @@ pub fn forecast(shop: Shop, now: Minute) -> List<Slot> {
     }
   }
 
-  wanted = requests(shop.cards, shop.breaks, shop.team, now)
-  slots = plan(wanted)
-
-  // These steps lead from one card for each id to one slot for each, which makes the proof quicker.
-  prove every id: Int { slots.count(slot => slot.job == :cut(id)) <= 1 } by {
-    prove shop.cards.count(card => card.id == id) <= 1
-    prove asked(wanted, id) <= 1
-    prove slots.count(slot => slot.job == :cut(id)) <= asked(wanted, id)
-  }
-
-  slots
+  plan(requests(shop.cards, shop.breaks, shop.team, now))
 }
 
 spec fn suits(slot: Slot, card: Card) -> Bool {

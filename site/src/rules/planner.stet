@@ -116,15 +116,16 @@ pub spec fn is_plan(slots: [Slot], requests: [Request]) -> Bool {
   is_best(slot, request, taken) and is_plan(taken, earlier)
 }
 
+// How many requests there are for the card with this id, and how many slots.
+pub spec fn asked(requests: [Request], id: Int) -> Int { requests.count(it => it.job == :cut(id)) }
+pub spec fn planned(slots: [Slot], id: Int) -> Int { slots.count(it => it.job == :cut(id)) }
+
 // Returns a slot for each request that has a choice, in the order of the requests.
 pub fn plan(requests: [Request]) -> List<Slot> {
   claim terminates
   claim is_plan(result, requests)
   claim has_no_clash(result)
-  claim every job: Job {
-    result.count(slot => slot.job == job) <= requests.count(request => request.job == job)
-  }
-
+  claim every id: Int { planned(result, id) <= asked(requests, id) }
   claim every slot in result {
     any request in requests { answers(slot, request) }
   }

@@ -11,10 +11,19 @@ spec fn are_for(made: [Request], cards: [Card], team: Team, now: Minute) -> Bool
 spec fn is_for(request: Request, card: Card, team: Team, now: Minute) -> Bool {
   request.job == :cut(card.id)
     and (every choice in request.choices { team.can_do(choice.barber, card.order.service) })
-    and if card.is_pending() { request == request_for(card, team, now) }
+    and if card.is_pending() {
+      respects(request, card) and request == request_for(card, team, now)
+    }
 }
 
-spec fn asked(made: [Request], id: Int) -> Int { made.count(request => request.job == :cut(id)) }
+// Whether a request keeps to the card's barber, its return time and its appointment.
+spec fn respects(request: Request, card: Card) -> Bool {
+  (every choice in request.choices {
+    card.order.wanted is none or card.order.wanted == choice.barber
+  })
+    and (if card.stage is :stepped_out(back_by) { request.ready >= back_by })
+    and (if card.order.appointment is some(at) { request.ready >= at })
+}
 
 spec fn entered(entries: [(Minute, Request)], id: Int) -> Int {
   entries.count(entry => entry.1.job == :cut(id))
@@ -29,4 +38,15 @@ proof fn one_round_each(cards: [Card], team: Team, now: Minute, id: Int) {
     <= cards.count(card => card.id == id)
 
   if cards.size > 0 { one_round_each(cards[..cards.size - 1], team, now, id) }
+}
+
+proof fn one_card_each(cards: [Card], id: Int) {
+  require every i, a in cards {
+    every j, b in cards { i == j or a.id != b.id }
+  }
+
+  decreases cards.size
+  claim cards.count(card => card.id == id) <= 1
+
+  if cards.size > 0 { one_card_each(cards[..cards.size - 1], id) }
 }

@@ -75,21 +75,12 @@ proof fn seating_keeps_slots_ahead(
   prove identical(shop.cards, ahead + [card] + behind)
   sitting = seated(card, gap.barber, now)
   first = ahead.filter_map(it => cut_under_way(it, team, now))
-  diary = shop.cards.filter_map(it => appointment(it, team, now))
-    + shop.breaks.filter_map(it => coming_break(it, now))
-  passed = behind.filter_map(it => cut_under_way(it, team, now))
-    + shop.breaks.filter_map(it => break_under_way(it, now))
-    + by_time(diary)
-    + ahead.filter_map(it => walk_in(it, team, now))
+  passed = between(ahead, behind, shop.breaks, team, now)
   later = behind.filter_map(it => walk_in(it, team, now))
   own = request_for(card, team, now)
   pinned = cut_under_way(sitting, team, now) else own
-  around(ahead, card, behind, it => cut_under_way(it, team, now))
-  around(ahead, sitting, behind, it => cut_under_way(it, team, now))
-  around(ahead, card, behind, it => appointment(it, team, now))
-  around(ahead, sitting, behind, it => appointment(it, team, now))
-  around(ahead, card, behind, it => walk_in(it, team, now))
-  around(ahead, sitting, behind, it => walk_in(it, team, now))
+  requests_around(shop.cards, ahead, card, behind, shop.breaks, team, now)
+  requests_around(after.cards, ahead, sitting, behind, shop.breaks, team, now)
   prove is_plan(slots, first + passed + [own] + later)
   prove is_plan(again, first + [pinned] + passed + later)
 
@@ -97,8 +88,7 @@ proof fn seating_keeps_slots_ahead(
   slot_after(slots, first + passed, own, later)
   later_jobs(slots[..count], [], first + passed)
   prove every request in first { request.job != gap.job }
-  prove every request in by_time(diary) { request.job != gap.job }
-  prove every request in passed { request.job != gap.job }
+  none_between(ahead, card.id, behind, shop.breaks, team, now)
   prove turn == count
   later_jobs(slots, first + passed + [own], later)
   prove slot_count(first + passed + [own]) == turn + 1
@@ -125,12 +115,72 @@ proof fn same_slot_in_the_chair(shop: Shop, card: Card, slot: Slot, now: Minute)
     and pins(request, slot)
 }
 
+// The requests that come after a card's turn as a cut that's under way, and before its turn in
+// line.
+spec fn between(
+  ahead: [Card],
+  behind: [Card],
+  breaks: [Break],
+  team: Team,
+  now: Minute,
+) -> [Request] {
+  entries = ahead.filter_map(it => appointment(it, team, now))
+    + behind.filter_map(it => appointment(it, team, now))
+    + breaks.filter_map(it => coming_break(it, now))
+
+  // No real list is this long, but a proof's list could be.
+  if entries.size > Size.max_items() { return [] }
+  behind.filter_map(it => cut_under_way(it, team, now))
+    + breaks.filter_map(it => break_under_way(it, now))
+    + by_time(entries)
+    + ahead.filter_map(it => walk_in(it, team, now))
+}
+
+proof fn none_between(
+  ahead: [Card],
+  id: Int,
+  behind: [Card],
+  breaks: [Break],
+  team: Team,
+  now: Minute,
+) {
+  require (every card in ahead { card.id != id }) and every card in behind { card.id != id }
+  claim every request in between(ahead, behind, breaks, team, now) { request.job != :cut(id) }
+}
+
+// Where a walk-in's request comes among the others, whether they're waiting or in a chair.
+proof fn requests_around(
+  cards: [Card],
+  ahead: [Card],
+  card: Card,
+  behind: [Card],
+  breaks: [Break],
+  team: Team,
+  now: Minute,
+) {
+  require identical(cards, ahead + [card] + behind) and card.order.appointment is none
+  claim identical(
+    requests(cards, breaks, team, now),
+    ahead.filter_map(it => cut_under_way(it, team, now))
+      + listed(cut_under_way(card, team, now))
+      + between(ahead, behind, breaks, team, now)
+      + listed(walk_in(card, team, now))
+      + behind.filter_map(it => walk_in(it, team, now)),
+  )
+
+  around(ahead, card, behind, it => cut_under_way(it, team, now))
+  around(ahead, card, behind, it => appointment(it, team, now))
+  around(ahead, card, behind, it => walk_in(it, team, now))
+}
+
+spec fn listed<T: Exact>(item: T?) -> [T] {
+  if item is some(value) { [value] } else { [] }
+}
+
 proof fn around<T: Exact, U: Exact>(ahead: [T], item: T, behind: [T], f: fn(T) -> U?) {
   decreases behind.size
   claim identical(
     (ahead + [item] + behind).filter_map(f),
-    ahead.filter_map(f)
-      + (if f(item) is some(value) { [value] } else { [] })
-      + behind.filter_map(f),
+    ahead.filter_map(f) + listed(f(item)) + behind.filter_map(f),
   )
 }
