@@ -95,3 +95,45 @@ test "when someone leaves, those behind move up" {
   tab.click("Remove from the board")
   expect ticket(tab, "Omar")[0] == "in 14 min"
 }
+
+test "a drag that's canceled with Escape moves nothing" {
+  tab = tall_tab()
+  tab.point_at(css(".ticket h3", text: "Sam"), 5.0, 5.0)
+  tab.pointer_down()
+  tab.point_at(css(".column.in_chair .cards"), 60.0, 20.0)
+  tab.press("escape")
+  tab.pointer_up()
+  expect names_in(tab, "in_chair") == ["Andre", "Luis"] and tab.is_disabled("Undo")
+}
+
+test "when two barbers are free for a customer who'll take anyone, the board asks which" {
+  tab = open_tab("/")
+  for name in ["Andre", "Luis"] { tab.click("Done: {name}") }
+  tab.click("Seat: Jay")
+  expect tab.texts(css(".option .words"))[..2]
+    == ["Marco Delays Ben by 1 h 20 min and Omar by 30 min.", "Dee Delays nobody."]
+}
+
+test "a missed appointment frees its slot, and joins the line if they turn up" {
+  tab = open_tab("/")
+  skip_ahead(tab, 60)
+  expect ticket(tab, "Mr. Okafor")[2].ends_with("Marco at 11:43 AM")
+  skip_ahead(tab, 5)
+  expect ticket(tab, "Mr. Okafor").last()
+    == "Held until 11:40 AM. They'll rejoin at the end of the line."
+  tab.click("Arrived: Mr. Okafor")
+  expect names_in(tab, "waiting").last() == "Mr. Okafor"
+  expect ticket(tab, "Mr. Okafor")[1] == "Hot shave, wants Marco"
+}
+
+test "a new time that's agreed in time keeps the place" {
+  tab = open_tab("/")
+  tab.click("More for Tom")
+  tab.click("Agree on a new time…")
+  expect tab.value("Back by") == "10:55"
+  tab.click("In 30 min")
+  tab.click("Hold their place")
+  skip_ahead(tab, 30)
+  tab.click("Back: Tom")
+  expect names_in(tab, "waiting")[0] == "Tom"
+}
