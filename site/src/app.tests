@@ -79,3 +79,19 @@ test "a walk-in can be added, and taken back, from the keyboard" {
   tab.press("?")
   expect tab.is_visible("How the board decides")
 }
+
+test "the timeline marks who's in a chair, out or booked" {
+  tab = open_tab("/")
+  expect tab.texts(css(".block.cutting b")) == ["Andre", "Luis"]
+  expect tab.texts(css(".block.away b")) == ["Tom"]
+  expect tab.texts(css(".block.booked b")) == ["Mr. Okafor", "Felix"]
+}
+
+test "the timeline reaches as far as the last appointment" {
+  tab = open_tab("/")
+  tab.click("Book")
+  tab.type("Name", "Kim")
+  tab.type("Time", "15:00")
+  tab.click("Add to the board")
+  expect tab.texts(css(".mark")).last() == "3:00 PM"
+}

@@ -137,3 +137,10 @@ test "a new time that's agreed in time keeps the place" {
   tab.click("Back: Tom")
   expect names_in(tab, "waiting")[0] == "Tom"
 }
+
+test "stepping out past one's turn says whom that holds up" {
+  tab = open_tab("/")
+  tab.click("Step out: Jay")
+  tab.click("In 10 min")
+  expect tab.texts(css(".outcome"))[0].ends_with("10:50 AM with Dee. Delays Theo by 5 min.")
+}

@@ -38,7 +38,8 @@ test "a walk-in who's suggested out of turn says whom they pass" {
 test "a cut that runs over says so, and so do the cards that it holds up" {
   tab = open_tab("/")
   expect ticket(tab, "Luis") == ["5 min left", "Skin fade with Dee"]
-  expect tab.attribute(css(".ticket[aria-label=Luis] progress"), "max") == "30"
+  bar = css(".ticket[aria-label=Luis] progress")
+  expect (tab.attribute(bar, "value"), tab.attribute(bar, "max")) == ("25", "30")
   skip_ahead(tab, 10)
   expect ticket(tab, "Luis")[0] == "5 min over"
   expect ticket(tab, "Jay")[2..]

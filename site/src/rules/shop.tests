@@ -119,3 +119,15 @@ test "a new day clears yesterday's cards, and not today's or those of a late nig
   shop.clear_leftovers(morning)
   expect ids(shop) == [early] and not shop.has_leftovers(morning)
 }
+
+test "seating someone ends the break that's running, and going home drops the rest" {
+  var shop = small_shop()
+  shop.start_break(shop.plan_break(al, 0, 15, 0), 0)
+  lunch = shop.plan_break(al, 60, 30, 0)
+  id = join(edit shop, trim)
+  shop.seat(id, al, 5)
+  expect shop.breaks.map(it => it.id) == [lunch]
+  shop.finish(id, 15)
+  shop.set_in(al, false)
+  expect shop.breaks.is_empty()
+}

@@ -1,0 +1,9 @@
+import ./fixtures { al, small_shop }
+import ./forecast { forecast }
+
+test "a break is due from its minute, and not before" {
+  var shop = small_shop()
+  id = shop.plan_break(al, 10, 15, 0)
+  chairs = [9, 10, 11].map(now => chair_of(shop, al, forecast(shop, now), now))
+  expect chairs == [:free(10), :break_due(id), :break_due(id)]
+}
