@@ -80,3 +80,12 @@ test "a save that can't be read is reported" {
   tab.reload()
   expect tab.has_text(role(:alert), "couldn't be read")
 }
+
+test "the first card of the day can be dropped on an empty column" {
+  tab = shop_with_one_barber()
+  add_walk_in(tab, "Ann")
+  for column in ["in_chair", "done"] {
+    tab.drag(css(".ticket h3"), css(".column.{column} .pile"))
+    expect names_in(tab, column) == ["Ann"]
+  }
+}
