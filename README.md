@@ -45,6 +45,7 @@ and then walk-ins in the order that they came. Each gets the earliest gap that's
 - The pace and the time left in a cut, and so whether a quote comes true.
 - That appointments and breaks are planned ahead of walk-ins and by their times, and that a booking
   which doesn't fit is refused.
+- That a free barber does get a suggestion whenever someone in the shop is planned for that minute.
 - That a newcomer gets the time they were quoted, that accepting anyone saves what was offered, and
   that seating a suggested appointment delays nobody. These are tried on generated days.
 - All that's drawn, dragged, saved or undone, and that each button makes the move that it names.

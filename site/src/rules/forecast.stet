@@ -115,7 +115,7 @@ pub fn forecast(shop: Shop, now: Minute) -> List<Slot> {
   claim is_plan(result, requests(shop.cards, shop.breaks, shop.team, now))
 
   // No customer is planned twice.
-  claim every id: Int { planned(result, id) <= 1 } by { one_card_each(shop.cards, id) }
+  claim every id: Int { planned(result, id) <= 1 }
 
   // No barber is planned for two things at once.
   claim has_no_clash(result)

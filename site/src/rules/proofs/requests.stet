@@ -39,14 +39,3 @@ proof fn one_round_each(cards: [Card], team: Team, now: Minute, id: Int) {
 
   if cards.size > 0 { one_round_each(cards[..cards.size - 1], team, now, id) }
 }
-
-proof fn one_card_each(cards: [Card], id: Int) {
-  require every i, a in cards {
-    every j, b in cards { i == j or a.id != b.id }
-  }
-
-  decreases cards.size
-  claim cards.count(card => card.id == id) <= 1
-
-  if cards.size > 0 { one_card_each(cards[..cards.size - 1], id) }
-}
