@@ -1,6 +1,6 @@
-// Ways to read the page back, which the page tests share. They all start from the sample Saturday,
-// whose forecast is in rules/sample.tests.
-import test_tabs { BrowserTab, css }
+// Ways to work the page and read it back, which the page tests share. Most of those start from the
+// sample Saturday, whose forecast is in rules/sample.tests.
+import test_tabs { BrowserTab, css, open_tab, role }
 
 pub fn chairs(tab: BrowserTab) -> List<Text> { tab.texts(css(".chairs .doing")) }
 
@@ -22,4 +22,37 @@ pub fn names_in(tab: BrowserTab, column: Str) -> List<Text> {
 // The lines of a customer's card, apart from its name and its buttons.
 pub fn ticket(tab: BrowserTab, name: Str) -> List<Text> {
   tab.texts(css(".ticket[aria-label='{name}'] :is(.figure, p, .offer)"))
+}
+
+// An empty board at 9:00, on the real clock. A haircut takes each barber 25 minutes.
+pub fn shop_of_al_and_bo() -> BrowserTab {
+  tab = open_tab("/")
+  tab.click("Use it for my shop")
+  for barber in ["Al", "Bo"] {
+    tab.type("New barber", barber)
+    tab.press("enter")
+  }
+
+  tab.click("Board")
+  tab
+}
+
+// Fills in the form for a haircut, and leaves it open.
+pub fn ask_to_book(tab: BrowserTab, name: Str, barber: Str, time: Str) {
+  tab.click("Book")
+  tab.type("Name", name)
+  tab.type("Time", time)
+  tab.click(role(:radio, barber))
+}
+
+pub fn book(tab: BrowserTab, name: Str, barber: Str, time: Str) {
+  ask_to_book(tab, name, barber, time)
+  tab.click("Add to the board")
+}
+
+pub fn walk_in(tab: BrowserTab, name: Str, barber: Str) {
+  tab.click("Add walk-in")
+  tab.type("Name", name)
+  tab.click(role(:radio, barber))
+  tab.click("Add to the board")
 }

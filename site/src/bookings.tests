@@ -1,0 +1,108 @@
+// How bookings share out the barbers, when some of them take anyone.
+import test_tabs { BrowserTab, css, open_tab, role, wait }
+import ./page_helpers { ask_to_book, book, lane, shop_of_al_and_bo, walk_in }
+
+with test_tabs
+
+// Where each appointment is planned, in the order of the Booked column.
+fn diary(tab: BrowserTab) -> List<Text> { tab.texts(css(".column.booked :is(h3, .chair)")) }
+
+fn edit_card(tab: BrowserTab, name: Str) {
+  tab.click("More for {name}")
+  tab.click("Edit…")
+}
+
+test "anyone fits when a barber does, and is planned with the first who'd do" {
+  tab = open_tab("/")
+  ask_to_book(tab, "Kim", "Anyone", "11:15")
+  expect tab.texts(css(".option")) == ["Anyone Fits", "Marco Doesn't fit", "Dee Fits", "Yusuf Fits"]
+  tab.click("Add to the board")
+  expect lane(tab, "Dee").has("Kim, 11:15 AM to 11:35 AM")
+  expect lane(tab, "Marco").has("Mr. Okafor, 11:30 AM to 12:00 PM")
+}
+
+test "a booking stays with the barber who was promised, after a reload and as the clock runs" {
+  tab = shop_of_al_and_bo()
+  book(tab, "Sam", "Al", "11:15")
+  ask_to_book(tab, "Pat", "Anyone", "11:00")
+  expect tab.texts(css(".outcome")) == ["They'd sit down at 11:00 AM with Bo."]
+  tab.click("Add to the board")
+  promised: List<Text> = ["Pat", "Bo at 11:00 AM", "Sam", "Al at 11:15 AM"]
+  expect diary(tab) == promised
+  tab.reload()
+  expect diary(tab) == promised
+  wait(119m)
+  expect tab.texts(css(".clock")) == ["10:59 AM"] and diary(tab) == promised
+}
+
+test "someone who takes anyone moves over for a booking, until there's no barber left" {
+  tab = shop_of_al_and_bo()
+  book(tab, "Pat", "Anyone", "11:00")
+  expect diary(tab) == ["Pat", "Al at 11:00 AM"]
+  book(tab, "Sam", "Al", "11:00")
+  expect diary(tab) == ["Pat", "Bo at 11:00 AM", "Sam", "Al at 11:00 AM"]
+  ask_to_book(tab, "Kim", "Anyone", "11:10")
+  expect tab.texts(css(".option")) == ["Anyone Doesn't fit", "Al Doesn't fit", "Bo Doesn't fit"]
+  tab.click("Cancel")
+  edit_card(tab, "Pat")
+  expect tab.is_checked(role(:radio, "Anyone"))
+}
+
+test "nobody is moved over if that would hold up another appointment" {
+  tab = shop_of_al_and_bo()
+  book(tab, "Pat", "Anyone", "11:00")
+  book(tab, "Kim", "Bo", "11:10")
+  saved = tab.stored(:local, "shop")
+  book(tab, "Sam", "Al", "11:00")
+  expect tab.texts(css(".option"))[1] == "Al Doesn't fit"
+  tab.click("Cancel")
+  expect diary(tab) == ["Pat", "Al at 11:00 AM", "Kim", "Bo at 11:10 AM"]
+  expect tab.stored(:local, "shop") == saved
+}
+
+test "an edit moves someone over too, a new name leaves them there, and Undo moves them back" {
+  tab = shop_of_al_and_bo()
+  book(tab, "Pat", "Anyone", "11:00")
+  book(tab, "Sam", "Al", "14:00")
+  edit_card(tab, "Sam")
+  tab.type("Time", "11:00")
+  tab.click("Save")
+  edit_card(tab, "Pat")
+  tab.type("Name", "Patty")
+  tab.click("Save")
+  expect diary(tab) == ["Patty", "Bo at 11:00 AM", "Sam", "Al at 11:00 AM"]
+  for _ in 0..2 { tab.click("Undo") }
+  expect diary(tab) == ["Pat", "Al at 11:00 AM", "Sam", "Al at 2:00 PM"]
+}
+
+// At 9:00, Sam is booked with Al for 9:10 and Pat has taken that chair until 9:25.
+fn shop_with_sam_running_late() -> BrowserTab {
+  tab = shop_of_al_and_bo()
+  book(tab, "Sam", "Al", "09:10")
+  seat_by_hand(tab, "Pat", "Al")
+  tab
+}
+
+fn seat_by_hand(tab: BrowserTab, name: Str, barber: Str) {
+  walk_in(tab, name, barber)
+  tab.click("More for {name}")
+  tab.click("Seat with…")
+  tab.click(css(".option", showing: barber))
+}
+
+test "a booking that's running late can take anyone, even if no barber is free on time" {
+  tab = shop_with_sam_running_late()
+  seat_by_hand(tab, "Lee", "Bo")
+  edit_card(tab, "Sam")
+  expect tab.texts(css(".option")) == ["Anyone Fits", "Al Fits", "Bo Doesn't fit"]
+}
+
+test "a late booking's own barber isn't said to fit, if anyone would hold up an appointment" {
+  tab = shop_with_sam_running_late()
+  book(tab, "Kim", "Bo", "09:20")
+  edit_card(tab, "Sam")
+  expect tab.texts(css(".option")) == ["Anyone Doesn't fit", "Al Running late", "Bo Doesn't fit"]
+  tab.type("Name", "Sammy")
+  tab.click("Save")
+  expect diary(tab) == ["Sammy", "Al at 9:25 AM", "Kim", "Bo at 9:20 AM"]
+}
