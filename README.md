@@ -27,6 +27,17 @@ Press `?` for the keys. Everything is saved in this browser only, and its window
 Cuts and breaks that are under way are planned first, then appointments and breaks by their times,
 and then walk-ins in the order that they came. Each gets the earliest gap that's left.
 
+A booking, or an edit to one, fits if it can start on time and makes no other appointment later.
+
+- With anyone, it fits whenever it would with some barber by name, and gets the first who's listed.
+- If there's no room otherwise, one appointment that takes anyone is moved to another barber. They
+  keep their time, and still take anyone.
+- **The board only looks for one customer to move.** A booking that would need two or more moved may
+  be refused. Someone who takes anyone and is running late goes to whichever barber is free first,
+  so they may be the second.
+- Each booking pencils in the barbers who are then planned for the appointments that take anyone.
+  Those stay put unless another barber could start them sooner, as when theirs is behind.
+
 **Proved,** for every shop and time, by the claims in site/src/rules. They cover calls that return.
 
 - The forecast never has a barber doing two things at once, or a customer in it twice. No chair on
@@ -43,8 +54,9 @@ and then walk-ins in the order that they came. Each gets the earliest gap that's
 **Only tested**
 
 - The pace and the time left in a cut, and so whether a quote comes true.
-- That appointments and breaks are planned ahead of walk-ins and by their times, and that a booking
-  which doesn't fit is refused.
+- That appointments and breaks are planned ahead of walk-ins and by their times.
+- Which bookings fit, whom they move, and that everyone then sits down as promised. These are tried
+  on generated diaries, against a slow model.
 - That a free barber does get a suggestion whenever someone in the shop is planned for that minute.
 - That a newcomer gets the time they were quoted, that accepting anyone saves what was offered, and
   that seating a suggested appointment delays nobody. These are tried on generated days.
@@ -58,11 +70,14 @@ and then walk-ins in the order that they came. Each gets the earliest gap that's
 - **The time to be back** is the forecast, rounded down to five minutes. There's no grace after an
   agreed return time, but a new one can be agreed before it passes.
 - **An appointment** is for today, and is held for ten minutes. After that they're a walk-in.
+- **A booking that's running late** can be renamed, or changed to anyone if that makes neither it nor
+  another appointment later. Where it would, the form says "Running late" of their own barber, and
+  not "Fits". Once its time has passed, a change books nothing, and the form only says whom it delays.
 - **The line can't be reordered by dragging.** The shop can still seat anyone, book an appointment
   or plan a break, and is first shown whom that delays.
 - **A break** waits for the chair to empty, is started by its button, and then runs in full.
-- If two barbers could start together, the one who's listed first is planned. The board knows
-  nothing of closing time.
+- If two barbers could start together, the one who's penciled in is planned, or else the one who's
+  listed first. The board knows nothing of closing time.
 
 ## The code
 

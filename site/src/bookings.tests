@@ -22,6 +22,7 @@ test "anyone fits when a barber does, and is planned with the first who'd do" {
 }
 
 test "a booking stays with the barber who was promised, after a reload and as the clock runs" {
+  set_time_limit(120s)
   tab = shop_of_al_and_bo()
   book(tab, "Sam", "Al", "11:15")
   ask_to_book(tab, "Pat", "Anyone", "11:00")

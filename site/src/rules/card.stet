@@ -23,17 +23,24 @@ pub type Stage =
 
 pub Stage is Json
 
-// `quoted` is the time at which a walk-in was told that they'd sit down.
+// `quoted` is the time at which a walk-in was told that they'd sit down. `penciled` is the barber
+// whom an appointment that takes anyone stays with, unless another could start it sooner.
 pub data Card is Json {
   key id: Int,
   order: Order,
   stage: Stage,
   added: Minute,
   quoted: Minute? = none,
+  penciled: Int? = none,
 }
 
 // Whether they've yet to sit down.
 pub fn Card.is_pending(self) -> Bool { @stage is :booked | :waiting | :stepped_out(_) }
+
+// Whether it's an appointment to come that takes anyone, and so could be given another barber.
+pub fn Card.is_movable(self) -> Bool {
+  @is_pending() and @order.appointment is not none and @order.wanted is none
+}
 
 // The barber whose chair they're in.
 pub fn Card.chair(self) -> Int? {

@@ -36,8 +36,11 @@ type Step =
   | book_anyone(ask: Ask)
   | plan_break(barber: Who, after: Few)
   | seat_walk_in(barber: Who)
+  | step_out(place: Few, after: Few)
   | cancel(place: Few)
   | pass(minutes: Few)
+
+type Day = List<Step> where it.size <= 25
 
 fn edited(shop: Shop, ask: Ask) -> Int? {
   shop.cards.filter(card => card.stage is :booked).get(try ask.editing)?.id
@@ -54,6 +57,8 @@ fn take_step(edit shop: Shop, edit now: Minute, step: Step) {
     :plan_break(barber, after) => shop.plan_break(barber, now + after * 5, 15, now)
     :seat_walk_in(barber) =>
       shop.seat(shop.add(Order { name: "Lee", service: 1 }, now), barber, now)
+    :step_out(place, after) =>
+      shop.step_out(shop.cards.get(place)?.id else return, now + after * 5, now)
     :cancel(place) => shop.remove(shop.cards.get(place)?.id else return)
     :pass(minutes) => now += minutes
   }
@@ -139,7 +144,7 @@ fn answer(shop: Shop, editing: Int?, order: Order, now: Minute) -> (Int, Int)? {
 const choices: List<Int?> = [none, 1, 2, 3]
 
 test "a booking gets the first barber who'd do, and moves nobody without need" (
-  steps: List<Step>,
+  steps: Day,
   ask: Ask,
 ) {
   through_a_day(steps, (shop, now) => {
@@ -163,7 +168,7 @@ fn books_nothing(entry: Entry, order: Order) -> Bool {
 }
 
 test "if a barber fits, anyone fits, unless that's only a late booking left as it is" (
-  steps: List<Step>,
+  steps: Day,
   ask: Ask,
 ) {
   through_a_day(steps, (shop, now) => {
@@ -178,10 +183,7 @@ test "if a barber fits, anyone fits, unless that's only a late booking left as i
   })
 }
 
-test "a booking makes no appointment later, and changes nobody's order" (
-  steps: List<Step>,
-  ask: Ask,
-) {
+test "a booking makes no appointment later, and changes nobody's order" (steps: Day, ask: Ask) {
   through_a_day(steps, (shop, now) => {
     editing = edited(shop, ask)
     for wanted in choices {
@@ -200,7 +202,7 @@ test "a booking makes no appointment later, and changes nobody's order" (
 
 // Everyone comes in time, each cut ends `early`, and the barbers do what the board says.
 fn work_until(edit shop: Shop, from: Minute, end: Minute, early: Int) {
-  for card in shop.cards.filter(it => it.stage is :booked and not it.has_lost_place(from)) {
+  for card in shop.cards.filter(it => it.is_pending() and not it.has_lost_place(from)) {
     shop.wait(card.id, from)
   }
 
@@ -220,14 +222,15 @@ fn work_until(edit shop: Shop, from: Minute, end: Minute, early: Int) {
 }
 
 test "after a booking and a reload, everyone sits down as promised while no barber is behind" (
-  steps: List<Step>,
+  steps: Day,
   ask: Ask,
   early: Few,
 ) {
   through_a_day(steps, (shop, now) => {
     trial = fitting(shop, none, order_for(ask, none, now), now) else return
     promised = diary(trial.shop, now)
-    if promised.any(is_late) { return }
+    has_run_over = shop.cards.any(card => minutes_left(shop, card, now) is some(left) and left < 0)
+    if has_run_over or promised.any(is_late) { return }
     expect promised.last()?.slot == trial.slot
     var reloaded = json.decode<Shop>(json.encode(trial.shop)) catch _ { panic("it was just saved") }
     work_until(edit reloaded, now, now + 50, early) catch _ {

@@ -27,8 +27,10 @@ fn ready_at(card: Card, now: Minute) -> Minute {
   max(here, card.order.appointment else here)
 }
 
+// The barber who's penciled in is listed first, and so wins a tie.
 pub fn request_for(card: Card, team: Team, now: Minute) -> Request {
-  choices = team.choices(card.order.service, card.order.wanted)
+  choices =
+    team.choices(card.order.service, card.order.wanted).sorted_by(it => it.barber != card.penciled)
   Request { job: :cut(card.id), ready: ready_at(card, now), choices }
 }
 

@@ -1,9 +1,10 @@
 // Taking an order, for a new card or a changed one. An appointment has to fit the diary.
-import ./advice { delays }
-import ./card { Order }
+import ./card { Card, Order }
 import ./forecast { forecast, slot_of }
 import ./planner { Minute, Slot }
 import ./shop { Refusal, Shop }
+
+part room
 
 // Why an appointment doesn't fit: it couldn't start on time, or would hold up the one with this id.
 pub type Clash = not_free_until(Minute) | holds_up(id: Int)
@@ -16,29 +17,48 @@ pub fn try_order(shop: Shop, editing: Int?, order: Order, now: Minute) -> Trial 
   var after = copy shop
   id = editing else after.add(order, now)
   if editing is not none { after.amend(id, order, now) }
-  slot = slot_of(forecast(after, now), id)
-  clash = if is_new_booking(shop, id, order, now) {
-    find_clash(shop, after, order, slot, now)
-  } else {
-    none
-  }
+  earlier = shop.card(id).map(card => Order { ..card.order, name: order.name })
+  at = booked_time(earlier, order, now)
+    else return Trial { shop: after, id, slot: slot_of(forecast(after, now), id), clash: none }
 
-  Trial { shop: after, id, slot, clash }
+  before = forecast(shop, now)
+  make_room(edit after, Booking { id, order, at }, before, now)
+  slots = forecast(after, now)
+
+  // Someone who's running late, and only gives up their barber, just has to be no later for it.
+  is_giving_up_barber = earlier is some(it) and order == Order { ..it, wanted: none }
+  due = if is_giving_up_barber and slot_of(before, id) is some(was) { was.start } else { at }
+  clash = find_clash(after, id, due, before, slots)
+  Trial { shop: after, id, slot: slot_of(slots, id), clash }
 }
 
-// A new name books nothing, and nor does a change to an appointment that's already overdue.
-fn is_new_booking(shop: Shop, id: Int, order: Order, now: Minute) -> Bool {
-  is_same = shop.card(id) is some(card) and Order { ..card.order, name: order.name } == order
-  order.appointment is some(at) and at >= now and not is_same
+// The time that an order books. A new name books nothing, and nor does a change to an appointment
+// that's already overdue.
+fn booked_time(earlier: Order?, order: Order, now: Minute) -> Minute? {
+  at = try order.appointment
+  if at >= now and earlier != order { at } else { none }
 }
 
-fn find_clash(before: Shop, after: Shop, order: Order, slot: Slot?, now: Minute) -> Clash? {
-  own = try slot
-  if own.start > (try order.appointment) { return :not_free_until(own.start) }
-  held_up = try delays(before, after, now).first_where(delay => {
-    own.job != :cut(delay.id) and after.card(delay.id)?.order.appointment is not none
+// Where another appointment was planned before a booking, and where it is with it.
+data Shift { id: Int, was: Slot, slot: Slot }
+
+fn other_appointments(shop: Shop, id: Int) -> List<Card> {
+  shop.cards.filter(
+    card => card.id != id and card.is_pending() and card.order.appointment is not none
+  )
+}
+
+fn shifts(shop: Shop, id: Int, before: [Slot], after: [Slot]) -> List<Shift> {
+  other_appointments(shop, id).filter_map(card => {
+    Shift { id: card.id, was: try slot_of(before, card.id), slot: try slot_of(after, card.id) }
   })
+}
 
+// `before` and `after` are the forecasts without the booking and with it.
+fn find_clash(shop: Shop, id: Int, due: Minute, before: [Slot], after: [Slot]) -> Clash? {
+  own = try slot_of(after, id)
+  if own.start > due { return :not_free_until(own.start) }
+  held_up = try shifts(shop, id, before, after).first_where(it => it.slot.start > it.was.start)
   :holds_up(held_up.id)
 }
 

@@ -1,4 +1,5 @@
-import ./fixtures { al, haircut, join, small_shop }
+import json
+import ./fixtures { al, bo, haircut, join, small_shop, trim }
 
 fn booking(at: Minute) -> Order {
   Order { name: "Kim", service: haircut, wanted: al, appointment: at }
@@ -26,4 +27,64 @@ test "an appointment that's running late can still be renamed" {
   shop.seat(join(edit shop, haircut), al, 0)
   take_order(edit shop, id, Order { ..booking(10), name: "Kimberly" }, 0)
   expect shop.cards[0].order.name == "Kimberly"
+}
+
+fn with_anyone(at: Minute) -> Order { Order { ..booking(at), wanted: none } }
+
+fn planned_for(shop: Shop, id: Int, now: Minute) -> (Int, Minute)? {
+  slot_of(forecast(shop, now), id).map(slot => (slot.barber, slot.start))
+}
+
+test "a booking with anyone takes a free barber before it moves someone" {
+  var shop = small_shop()
+  first = take_order(edit shop, none, with_anyone(60), 0)
+  second = take_order(edit shop, none, with_anyone(50), 0)
+  expect [first, second].map(id => planned_for(shop, id, 0)) == [(al, 60), (bo, 50)]
+}
+
+test "a booking with anyone keeps its barber, until that one is behind or goes home" {
+  var shop = small_shop()
+  other = take_order(edit shop, none, booking(60), 0)
+  id = take_order(edit shop, none, with_anyone(60), 0)
+  shop.remove(other)
+  expect planned_for(shop, id, 0) == (bo, 60)
+  var short_handed = copy shop
+  short_handed.set_in(bo, false)
+  expect planned_for(short_handed, id, 0) == (al, 60)
+  shop.seat(join(edit shop, haircut), bo, 40)
+  expect planned_for(shop, id, 40) == (al, 60)
+}
+
+test "a booking fits if the forecast moves two customers out of its way by itself" {
+  var shop = small_shop()
+  shop.add_barber("Cy")
+  cy = shop.team.barbers[2].id
+  for at in [60, 70] {
+    take_order(edit shop, none, Order { ..with_anyone(at), service: trim }, 0)
+  }
+
+  take_order(edit shop, none, booking(55), 0)
+  expect shop.cards.map(card => planned_for(shop, card.id, 0)) == [(cy, 60), (cy, 70), (al, 55)]
+}
+
+test "a move can make room by pushing a break past someone who's out" {
+  var shop = small_shop()
+  shop.step_out(take_order(edit shop, none, booking(0), 0), 40, 0)
+  moved = take_order(edit shop, none, with_anyone(0), 0)
+  shop.pencil_in(moved, bo)
+  shop.plan_break(al, 20, 15, 0)
+  id = take_order(edit shop, none, Order { ..booking(30), service: trim }, 0)
+  expect [moved, id].map(it => planned_for(shop, it, 0)) == [(al, 0), (al, 30)]
+}
+
+test "a board that was saved with no barbers penciled in opens, and makes room" {
+  saved = """
+    \{"team":\{"barbers":[\{"id":1,"name":"Al","offers":[1]},\{"id":2,"name":"Bo","offers":[1]}],
+    "services":[\{"id":1,"name":"Haircut","minutes":30}]},"breaks":[],"next_id":4,
+    "cards":[\{"id":3,"order":\{"name":"Pat","service":1,"appointment":60},"stage":"booked","added":0}]}
+    """
+  var shop = json.decode<Shop>(saved)
+  expect planned_for(shop, 3, 0) == (al, 60)
+  id = take_order(edit shop, none, booking(60), 0)
+  expect [3, id].map(it => planned_for(shop, it, 0)) == [(bo, 60), (al, 60)]
 }

@@ -107,11 +107,19 @@ pub fn Shop.amend(edit self, id: Int, order: Order, now: Minute) {
   }
 
   @cards[at].order = order
+  if order.wanted is not none { @cards[at].penciled = none }
   if (order.service, order.wanted) != (earlier.service, earlier.wanted) { @cards[at].quoted = none }
 }
 
 pub fn Shop.set_quote(edit self, id: Int, start: Minute) {
   if edit @cards.first_where(card => card.id == id) is some(card) { card.quoted = start }
+}
+
+// Pencils in a barber for an appointment that takes anyone. Any other card is left alone.
+pub fn Shop.pencil_in(edit self, id: Int, barber: Int) {
+  if edit @cards.first_where(card => card.id == id and card.is_movable()) is some(card) {
+    card.penciled = barber
+  }
 }
 
 // Someone who has lost their place starts again, as a walk-in at the end of the line. Returns the
@@ -124,6 +132,7 @@ fn Shop.rejoin_if_late(edit self, at: Size, now: Minute) -> Size {
     order: Order { ..late.order, appointment: none },
     stage: :waiting,
     added: now,
+    penciled: none,
   })
 
   @cards.size - 1
