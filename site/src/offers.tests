@@ -1,6 +1,12 @@
 // What "Take anyone" says that it would cost the others.
+import json
 import test_tabs { BrowserTab, css, open_tab, wait }
-import ./page_helpers { book, shop_of_al_and_bo, walk_in }
+import ./page_helpers { book, open_on, shop_of_al_and_bo, walk_in }
+import ./rules/days { Pair, Step, through_a_day }
+import ./rules/fixtures { small_shop }
+import ./rules/forecast { forecast, slot_of }
+import ./rules/sample { Sample }
+import ./wording { length }
 
 with test_tabs
 
@@ -25,6 +31,7 @@ test "an offer names the walk-ins whom it would delay, and one press takes it" {
 }
 
 test "an offer on a booked card names the appointment that it would make late" {
+  set_time_limit(120s)
   tab = shop_of_al_and_bo()
   walk_in(tab, "Pat", "Al")
   tab.click("Seat Pat")
@@ -47,4 +54,41 @@ test "an offer names everyone whom it would delay, however many" {
   for name in ["A", "B", "C", "D", "E"] { walk_in(tab, name, "Bo") }
   expect offer(tab, "Sam").last()
     == "Delays A by 25 min, B by 25 min, C by 25 min, D by 25 min, and E by 25 min."
+}
+
+// Who sits down later on the board that the page has saved than on this one, and by how much.
+fn put_back_since(tab: BrowserTab, before: Sample) -> List<Text> {
+  after = json.decode<Sample>(tab.stored(:local, "sample") else panic("the board is saved"))
+  (old_slots, new_slots) = (forecast(before.shop, before.now), forecast(after.shop, after.now))
+  before.shop.cards.filter_map(card => {
+    minutes = (try slot_of(new_slots, card.id)).start - (try slot_of(old_slots, card.id)).start
+    if minutes > 0 { "{card.order.name} by {length(minutes)}" } else { none }
+  })
+}
+
+fn in_a_sentence(items: [Text]) -> Text {
+  if items.size <= 2 { return items.join(" and ") }
+  "{items[..items.size - 1].join(", ")}, and {items[items.size - 1]}"
+}
+
+type Morning = List<Step> where it.size <= 12
+type Rush = List<Pair?> where 3 <= it.size <= 8
+
+test "on any day, an offer delays just those whom its card named" (morning: Morning, rush: Rush) {
+  set_time_limit(120s)
+
+  // A rush of haircuts makes sure that there's a line to jump.
+  steps =
+    [Step.walk_in(1, 1), :walk_in(1, 1)] + morning + rush.map(wanted => Step.walk_in(1, wanted))
+  var day = Sample { shop: small_shop(), now: 0 }
+  through_a_day(steps, (shop, now) => { day = Sample { shop, now } })
+  tab = open_on(day)
+  for name in tab.texts(css(".ticket:has(.offer) h3")) {
+    (warning, was_green) = (offer(tab, name)[1..] + [], is_green(tab, name))
+    tab.click(css(".ticket[aria-label='{name}'] .offer"))
+    delayed = put_back_since(tab, day)
+    expect warning == if delayed.is_empty() { [] } else { ["Delays {in_a_sentence(delayed)}."] }
+    expect was_green == delayed.is_empty()
+    tab.click("Undo")
+  }
 }

@@ -1,6 +1,8 @@
 // Ways to work the page and read it back, which the page tests share. Most of those start from the
 // sample Saturday, whose forecast is in rules/sample.tests.
-import test_tabs { BrowserTab, css, open_tab, role }
+import json
+import test_tabs { BrowserTab, css, open_blank_tab, open_tab, role }
+import ./rules/sample { Sample }
 
 pub fn chairs(tab: BrowserTab) -> List<Text> { tab.texts(css(".chairs .doing")) }
 
@@ -55,4 +57,12 @@ pub fn walk_in(tab: BrowserTab, name: Str, barber: Str) {
   tab.type("Name", name)
   tab.click(role(:radio, barber))
   tab.click("Add to the board")
+}
+
+// Opens the page with this board in place of the sample Saturday.
+pub fn open_on(sample: Sample) -> BrowserTab {
+  tab = open_blank_tab()
+  tab.store(:local, "sample", json.encode(sample))
+  tab.visit("/")
+  tab
 }

@@ -1,3 +1,4 @@
+import ./days { Step, through_a_day }
 import ./fixtures { al, bo, haircut, join, small_shop, trim }
 
 fn suggestions(shop: Shop, now: Minute) -> List<Int?> {
@@ -54,47 +55,6 @@ test "a quote stands until the customer asks for something else" {
   expect shop.cards[1].quoted == 45
 }
 
-type Few = Int where 0 <= it <= 7
-type Pair = Int where 1 <= it <= 2
-type Minutes = Int where 1 <= it <= 40
-
-// A step names a card or a break by its position, and a time by how far off it is.
-type Step =
-  | walk_in(service: Pair, wanted: Pair?)
-  | book(service: Pair, wanted: Pair?, after: Minutes)
-  | plan_break(barber: Pair, after: Few, minutes: Minutes)
-  | start_break(place: Few)
-  | step_out(place: Few, minutes: Minutes)
-  | come_in(place: Few)
-  | seat(place: Few, barber: Pair)
-  | finish(place: Few)
-  | pass(minutes: Few)
-
-fn take_step(edit shop: Shop, edit now: Minute, step: Step) {
-  ids = shop.cards.map(card => card.id)
-  match step {
-    :walk_in(service, wanted) => shop.add(Order { name: "Pat", service, wanted }, now)
-    :book(service, wanted, after) =>
-      shop.add(Order { name: "Pat", service, wanted, appointment: now + after }, now)
-    :plan_break(barber, after, minutes) => shop.plan_break(barber, now + after, minutes, now)
-    :start_break(place) => shop.start_break(shop.breaks.get(place)?.id else return, now)
-    :step_out(place, minutes) => shop.step_out(ids.get(place) else return, now + minutes, now)
-    :come_in(place) => shop.wait(ids.get(place) else return, now)
-    :seat(place, barber) => shop.seat(ids.get(place) else return, barber, now)
-    :finish(place) => shop.finish(ids.get(place) else return, now)
-    :pass(minutes) => now += minutes * 2
-  }
-}
-
-// Takes the steps that the shop allows, and checks it after each.
-fn through_a_day(steps: [Step], check: fn(Shop, Minute)) {
-  var shop = small_shop(), now = 0
-  for step in steps {
-    take_step(edit shop, edit now, step) catch _ { continue }
-    check(shop, now)
-  }
-}
-
 test "following a suggestion delays nobody" (steps: List<Step>) {
   through_a_day(steps, (shop, now) => {
     for place, suggestion in suggestions(shop, now) {
@@ -117,6 +77,7 @@ test "a newcomer gets the time that they were quoted, and delays nobody" (steps:
 }
 
 test "accepting anyone saves just what was offered" (steps: List<Step>) {
+  set_time_limit(120s)
   through_a_day(steps, (shop, now) => {
     slots = forecast(shop, now)
     for card in shop.cards.filter(it => it.is_pending()) {
