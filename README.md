@@ -16,7 +16,8 @@ your own barbers and the real clock.
 
 - **Board.** Add a walk-in, and see the wait for each barber before you choose one. Drag the card
   through Waiting, Stepped out, In the chair and Done, or use its buttons. A green button is the
-  board's suggestion. A card that wants one barber shows how much sooner anyone would be.
+  board's suggestion. A card that wants one barber shows how much sooner anyone would be, and
+  names everyone whom that would delay. The offer is only green if it delays nobody.
 - **Waiting room.** The same times in large type. Open it in a second window for the wall.
 - **Shop.** Barbers, services, and the pace that has been learned.
 
@@ -58,8 +59,9 @@ A booking, or an edit to one, fits if it can start on time and makes no other ap
 - Which bookings fit, whom they move, and that everyone then sits down as promised. These are tried
   on generated diaries, against a slow model.
 - That a free barber does get a suggestion whenever someone in the shop is planned for that minute.
-- That a newcomer gets the time they were quoted, that accepting anyone saves what was offered, and
-  that seating a suggested appointment delays nobody. These are tried on generated days.
+- That a newcomer gets the time they were quoted, that accepting anyone saves what was offered and
+  delays just those whom the card named, and that seating a suggested appointment delays nobody.
+  These are tried on generated days.
 - All that's drawn, dragged, saved or undone, and that each button makes the move that it names.
 
 ## What the brief left open

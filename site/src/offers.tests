@@ -2,7 +2,7 @@
 import json
 import test_tabs { BrowserTab, css, open_tab, wait }
 import ./page_helpers { book, open_on, shop_of_al_and_bo, walk_in }
-import ./rules/days { Pair, Step, through_a_day }
+import ./rules/days { busy_day, through_a_day }
 import ./rules/fixtures { small_shop }
 import ./rules/forecast { forecast, slot_of }
 import ./rules/sample { Sample }
@@ -56,6 +56,29 @@ test "an offer names everyone whom it would delay, however many" {
     == "Delays A by 25 min, B by 25 min, C by 25 min, D by 25 min, and E by 25 min."
 }
 
+test "a card can leave the line while it has an offer" {
+  tab = open_tab("/")
+  tab.click("More for Omar")
+  tab.click("Remove from the board")
+  tab.click("More for Ben")
+  tab.click("Seat with…")
+  tab.click(css(".option:enabled"))
+
+  // Ben has taken the chair that Tom wants.
+  expect tab.texts(css(".ticket:has(.offer) h3")) == ["Tom"] and tab.count(css(".ticket")) == 12
+}
+
+test "the waiting room only has a saving in green if it delays nobody" {
+  tab = shop_of_al_and_bo()
+  for name in ["Pat", "Sam"] { walk_in(tab, name, "Al") }
+  wall = open_tab("/")
+  wall.click("Waiting room")
+  expect wall.texts(css(".turns small:not(.costly)")) == ["25 min sooner with anyone"]
+  walk_in(tab, "Kim", "Bo")
+  expect wall.texts(css(".turns li:has(small.costly)"))
+    == ["9:25 AM Sam with Al Be back by 9:25 AM 25 min sooner with anyone"]
+}
+
 // Who sits down later on the board that the page has saved than on this one, and by how much.
 fn put_back_since(tab: BrowserTab, before: Sample) -> List<Text> {
   after = json.decode<Sample>(tab.stored(:local, "sample") else panic("the board is saved"))
@@ -71,19 +94,14 @@ fn in_a_sentence(items: [Text]) -> Text {
   "{items[..items.size - 1].join(", ")}, and {items[items.size - 1]}"
 }
 
-type Morning = List<Step> where it.size <= 12
-type Rush = List<Pair?> where 3 <= it.size <= 8
-
-test "on any day, an offer delays just those whom its card named" (morning: Morning, rush: Rush) {
+test "on any day, an offer delays just those whom its card named" {
   set_time_limit(120s)
-
-  // A rush of haircuts makes sure that there's a line to jump.
-  steps =
-    [Step.walk_in(1, 1), :walk_in(1, 1)] + morning + rush.map(wanted => Step.walk_in(1, wanted))
   var day = Sample { shop: small_shop(), now: 0 }
-  through_a_day(steps, (shop, now) => { day = Sample { shop, now } })
+  through_a_day(busy_day(each(0..12)), (shop, now) => { day = Sample { shop, now } })
   tab = open_on(day)
-  for name in tab.texts(css(".ticket:has(.offer) h3")) {
+  names = tab.texts(css(".ticket:has(.offer) h3"))
+  expect not names.is_empty()
+  for name in names {
     (warning, was_green) = (offer(tab, name)[1..] + [], is_green(tab, name))
     tab.click(css(".ticket[aria-label='{name}'] .offer"))
     delayed = put_back_since(tab, day)

@@ -19,6 +19,7 @@ test "a waiting card has a time to be back, and what accepting anyone would save
     "Haircut, wants Marco",
     "Marco at 10:54 AM Be back by 10:50 AM",
     "Take anyone: 9 min sooner, with Dee",
+    "Delays Jay by 20 min and Theo by 10 min.",
   ]
 }
 

@@ -43,6 +43,17 @@ pub fn sooner_with_anyone(shop: Shop, card: Card, slots: [Slot], now: Minute) ->
   if offer.start < slots[place].start { offer } else { none }
 }
 
+pub fn take_anyone(edit shop: Shop, card: Card, now: Minute) {
+  shop.amend(card.id, Order { ..card.order, wanted: none }, now)
+}
+
+// Whom it would delay, if a customer who has an offer from `sooner_with_anyone` took it.
+pub fn cost_of_offer(shop: Shop, card: Card, now: Minute) -> List<Delay> {
+  var after = copy shop
+  take_anyone(edit after, card, now) catch _ { panic("an offer can always be taken") }
+  delays(shop, after, now)
+}
+
 // The slot that a walk-in would get by joining the end of the line now.
 pub fn quote(shop: Shop, service: Int, wanted: Int?, slots: [Slot], now: Minute) -> Slot? {
   newcomer = Card {

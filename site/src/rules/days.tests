@@ -1,4 +1,5 @@
 // Generated days in the small shop, for the tests of the rules and of the page.
+import random
 import ./card { Order }
 import ./fixtures { small_shop }
 import ./intake { take_order }
@@ -49,4 +50,28 @@ pub fn through_a_day(steps: [Step], check: fn(Shop, Minute)) {
     take_step(edit shop, edit now, step) catch _ { continue }
     check(shop, now)
   }
+}
+
+// For a page test, which is too slow for hundreds of days. It ends with a rush, so there's a line.
+pub fn busy_day(seed: Int) -> List<Step> {
+  var rng = random.new(seed)
+  List.filled_by(24, i => {
+    (service, barber) = (Pair(rng.between(1, 2)), Pair(rng.between(1, 2)))
+    (few, minutes) = (Few(rng.below(4)), Minutes(rng.between(1, 40)))
+    wanted = if rng.chance(0.7) { some(barber) } else { none }
+    steps: List<Step> = [
+      :walk_in(1, wanted),
+      :walk_in(service, wanted),
+      :book(service, wanted, minutes),
+      :book_if_it_fits(service, wanted, minutes),
+      :plan_break(barber, few, minutes),
+      :start_break(0),
+      :step_out(few, minutes),
+      :come_in(few),
+      :seat(few, barber),
+      :finish(few),
+      :pass(few),
+    ]
+    steps[if i < 18 { rng.below(steps.size) } else { 0 }]
+  })
 }

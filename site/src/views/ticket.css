@@ -69,7 +69,8 @@ p {
   color: var(--tint-ink);
 }
 
-.alarm {
+.alarm,
+.cost {
   color: var(--late-ink);
 }
 
@@ -87,6 +88,13 @@ p {
   color: var(--go-ink);
   text-align: start;
   white-space: normal;
+}
+
+/* Green is for what the board suggests, and it doesn't suggest delaying anyone. */
+.offer.costly {
+  border-color: var(--late-ink);
+  background: none;
+  color: var(--foreground);
 }
 
 progress {

@@ -1,13 +1,15 @@
 // One customer's card on the board.
 import icons { Icon }
 import ../desk
-import ../rules/advice { passed_by, sooner_with_anyone, suggested_barber, time_to_be_back }
-import ../rules/card { Card, Order }
+import ../rules/advice {
+  cost_of_offer, passed_by, sooner_with_anyone, suggested_barber, take_anyone, time_to_be_back,
+}
+import ../rules/card { Card }
 import ../rules/chair { minutes_left }
 import ../rules/columns { quote_error }
 import ../rules/forecast { slot_of }
 import ../rules/planner { Slot }
-import ../wording { barber_name, clock, length, service_name, short_list, tint }
+import ../wording { barber_name, clock, delay_sentence, length, service_name, short_list, tint }
 import ./card_actions { CardActions }
 
 pub view Ticket(card: Card) {
@@ -87,15 +89,26 @@ view Notes(card: Card, slot: Slot) {
     <p class="fair">"Goes before {short_list(@passed)}, and delays nobody."</p>
   }
   if sooner_with_anyone(desk.shop, card, desk.slots, desk.now) is some(offer) {
-    <button class="small offer" on.click={take_anyone(card)}>
-      <Icon name={icons.zap}/>
-      "Take anyone: {length(slot.start - offer.start)} sooner, with {barber_name(desk.shop, offer.barber)}"
-    </button>
+    <Offer card={card} saving={slot.start - offer.start} barber={offer.barber}/>
   }
 }
 
-fn take_anyone(card: Card) {
-  desk.change(it => it.amend(card.id, Order { ..card.order, wanted: none }, desk.now))
+view Offer(card: Card, saving: Int, barber: Int) {
+  live delayed = cost_of_offer(desk.shop, card, desk.now)
+  live is_costly = not @delayed.is_empty()
+
+  <button
+    class="small offer"
+    class.costly={@is_costly}
+    aria-describedby={if @is_costly { some("cost-{card.id}") } else { none }}
+    on.click={desk.change(it => take_anyone(edit it, card, desk.now))}
+  >
+    <Icon name={icons.zap}/>
+    "Take anyone: {length(saving)} sooner, with {barber_name(desk.shop, barber)}"
+  </button>
+  if @is_costly {
+    <p class="cost" id="cost-{card.id}">{delay_sentence(desk.shop, @delayed, names_all: true)}</p>
+  }
 }
 
 view Cut(card: Card) {

@@ -44,7 +44,7 @@ li {
 }
 
 .now .when,
-.advice small {
+.advice small:not(.costly) {
   color: #8fdcb0;
 }
 

@@ -1,6 +1,6 @@
 // The Waiting room tab, which is for customers to read from across the shop.
 import ../desk
-import ../rules/advice { quote, sooner_with_anyone, time_to_be_back }
+import ../rules/advice { cost_of_offer, quote, sooner_with_anyone, time_to_be_back }
 import ../rules/card { Card }
 import ../rules/forecast { slot_of }
 import ../rules/planner { Slot }
@@ -65,7 +65,9 @@ view TurnRow(card: Card, slot: Slot) {
       <span>{advice(card, slot)}</span>
       if sooner_with_anyone(desk.shop, card, desk.slots, desk.now) is some(offer) {
         " "
-        <small>"{length(slot.start - offer.start)} sooner with anyone"</small>
+        <small class.costly={not cost_of_offer(desk.shop, card, desk.now).is_empty()}>
+          "{length(slot.start - offer.start)} sooner with anyone"
+        </small>
       }
     </span>
   </li>
