@@ -1,5 +1,8 @@
 import test_tabs { BrowserTab, css, open_tab }
-import ./page_helpers { skip_ahead }
+import ./page_helpers { open_on, skip_ahead }
+import ./rules/card { Order }
+import ./rules/sample { Sample, saturday }
+import ./rules/team { Name }
 
 with test_tabs
 
@@ -31,4 +34,50 @@ test "the wall follows the desk's window, and calls anyone who has lost their pl
   expect wall.count(css(".turns li")) == 6
   wall.reload()
   expect wall.is_visible("Tom: please see us at the desk.")
+}
+
+fn named(text: Str) -> Name { Name.of(text) else panic("that's no name") }
+
+// The sample has eight who are waiting. The rest all want Marco, and so come last.
+fn saturday_with(waiting: Int) -> Sample {
+  var day = saturday()
+  for number in 9..=waiting {
+    day.shop.add(Order { name: named("Guest {number}"), service: 1, wanted: 1 }, day.now)
+  }
+
+  day
+}
+
+fn wall_of(day: Sample, width: Int = 1920, height: Int = 1080) -> BrowserTab {
+  tab = open_on(day)
+  tab.resize(width, height)
+  tab.click("Waiting room")
+  tab
+}
+
+fn bottom_of(tab: BrowserTab, selector: Str) -> F64 {
+  tab.bounding_boxes(css(selector)).map(box => box.y + box.height).max() else 0.0
+}
+
+test "a screen on the wall shows twenty customers, with no scrolling" {
+  tab = wall_of(saturday_with(20))
+  rows = tab.texts(css(".turns li"))
+  expect rows.size == 20 and tab.texts(css(".more")).is_empty()
+  expect rows[19] == "6:00 PM Guest 20 with Marco Be back by 6:00 PM 6 h 30 min sooner with anyone"
+  expect tab.count(css(".menu li")) == 5
+  expect bottom_of(tab, "html, .wall li") <= 1080.0
+}
+
+test "with more than twenty, the wall shows the soonest and counts the rest" {
+  tab = wall_of(saturday_with(23))
+  names = tab.texts(css(".who b"))
+  expect names.size == 20 and names[0] == "Sam" and names[19] == "Guest 20"
+  expect tab.texts(css(".more")) == ["and 3 more"]
+  expect bottom_of(tab, "html, .wall li, .more") <= 1080.0
+}
+
+test "a phone lists everyone, and scrolls" {
+  tab = wall_of(saturday_with(23), width: 390, height: 800)
+  expect tab.texts(css(".turns li")).size == 23 and tab.texts(css(".more")).is_empty()
+  expect bottom_of(tab, "html") > bottom_of(tab, ".turns li")
 }
