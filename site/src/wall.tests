@@ -1,4 +1,4 @@
-import test_tabs { BrowserTab, css, open_tab }
+import test_tabs { BoundingBox, BrowserTab, css, open_tab }
 import ./page_helpers { open_on, skip_ahead }
 import ./rules/card { Order }
 import ./rules/sample { Sample, saturday }
@@ -80,4 +80,55 @@ test "a phone lists everyone, and scrolls" {
   tab = wall_of(saturday_with(23), width: 390, height: 800)
   expect tab.texts(css(".turns li")).size == 23 and tab.texts(css(".more")).is_empty()
   expect bottom_of(tab, "html") > bottom_of(tab, ".turns li")
+}
+
+// Adds all else that takes up room: long names, a long menu, a notice and a call to the desk.
+fn crowded(take day: Sample) -> Sample {
+  day.shop.rename_barber(1, "Marco Antonio de los Santos Jr")
+  for number in 1..=7 {
+    day.shop.add_service(named("Haircut, beard and hot towel {number}"), 45)
+  }
+
+  for place, card in day.shop.cards.filter(it => it.is_pending()) {
+    name = if place % 2 == 0 { "W".repeat(30) } else { "Christopher Featherstonehaugh" }
+    day.shop.amend(card.id, Order { ..card.order, name: named(name) }, day.now)
+  }
+
+  yesterday = day.now - 24 * 60
+  day.shop.add(Order { name: "Missed", service: 1, appointment: yesterday }, yesterday)
+  day
+}
+
+// The browser rounds boxes to parts of a pixel.
+fn holds(outer: BoundingBox, inner: BoundingBox) -> Bool {
+  inner.x >= outer.x - 1.0
+    and inner.y >= outer.y - 1.0
+    and inner.x + inner.width <= outer.x + outer.width + 1.0
+    and inner.y + inner.height <= outer.y + outer.height + 1.0
+}
+
+test "whatever is on the wall is whole, in view and clear of the rest" {
+  waiting = each(8, 9, 12, 13, 16, 20, 21, 40)
+  is_crowded = each(false, true)
+
+  // A browser's own bars can take the top of the screen.
+  height = each(1080, 950)
+  day = saturday_with(waiting)
+  tab = wall_of(if is_crowded { crowded(day) } else { day }, height: height)
+  expect tab.texts(css(".turns li")).size == min(waiting, 20)
+  expect tab.texts(css(".more")) == if waiting > 20 { ["and {waiting - 20} more"] } else { [] }
+  expect tab.texts(css(".menu li")).size == if is_crowded { 12 } else { 5 }
+  expect bottom_of(tab, "html, .wall") <= F64(height)
+  expect not tab.overflows_horizontally(css("html, .wall li, .wall li > *"))
+
+  wall = tab.bounding_box(css(".wall"))
+  lines = tab.bounding_boxes(css(".wall :is(h2, li, p)"))
+  for at, line in lines {
+    expect holds(wall, line) and not lines[..at].any(other => other.overlaps(line))
+  }
+
+  for words in tab.bounding_boxes(css(".wall li *")) {
+    expect lines.any(line => holds(line, words))
+    if height == 1080 and not is_crowded { expect words.height >= 26.0 }
+  }
 }
