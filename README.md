@@ -18,7 +18,10 @@ your own barbers and the real clock.
   through Waiting, Stepped out, In the chair and Done, or use its buttons. A green button is the
   board's suggestion. A card that wants one barber shows how much sooner anyone would be, and
   names everyone whom that would delay. The offer is only green if it delays nobody.
-- **Waiting room.** The same times in large type. Open it in a second window for the wall.
+- **Waiting room.** The same times in large type. Open it in a second window for the wall. In a
+  window of at least 1600 by 800 it never scrolls: it shows the soonest 20 and counts the rest, and
+  the type shrinks as the line grows or a name is long. A smaller window lists everyone, and scrolls.
+  It says what taking anyone would save, but not whom that would delay.
 - **Shop.** Barbers, services, and the pace that has been learned.
 
 Press `?` for the keys. Everything is saved in this browser only, and its windows share one board.

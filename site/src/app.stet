@@ -18,6 +18,7 @@ view Page() {
   var listener = shortcuts.Listener()
 
   <div
+    class.on-wall={screens.current is :wall}
     on.keydown={if @listener.press(event, keys.commands) is some(shortcut) { keys.run(shortcut) }}
   >
     <Masthead/>

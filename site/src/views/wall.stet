@@ -6,6 +6,10 @@ import ../rules/forecast { slot_of }
 import ../rules/planner { Slot }
 import ../wording { barber_name, clock, length, short_list, tint, wait }
 
+// A screen on the wall has room for this many customers, and counts the rest. A phone lists them
+// all.
+const most_rows = 20
+
 data Turn { key id: Int, card: Card, slot: Slot }
 
 // Everyone who has a time, in the order in which they'll sit down.
@@ -26,8 +30,11 @@ pub view Wall() {
       <h2>"Coming up"</h2>
       if @coming.is_empty() { <p class="note">"Nobody is waiting. Come on in."</p> }
       <ol class="turns">
-        for turn in @coming { <TurnRow card={turn.card} slot={turn.slot}/> }
+        for place, turn in @coming {
+          <TurnRow card={turn.card} slot={turn.slot} is_extra={place >= most_rows}/>
+        }
       </ol>
+      if @coming.size > most_rows { <p class="more">"and {@coming.size - most_rows} more"</p> }
       if not @unplanned.is_empty() {
         <p class="note">
           "{short_list(@unplanned.map(card => card.order.name))}: please see us at the desk."
@@ -39,7 +46,13 @@ pub view Wall() {
       <ul class="menu">
         for service in desk.shop.team.services {
           slot = quote(desk.shop, service.id, none, desk.slots, desk.now) else continue
-          <li><span>{service.name}</span> " " <b>{wait(slot.start - desk.now)}</b></li>
+          <li>
+            <span class="service" style.--ems={width_in_ems(service.name)}>
+              <span>{service.name}</span>
+            </span>
+            " "
+            <b>{wait(slot.start - desk.now)}</b>
+          </li>
         }
       </ul>
       <p class="note">
@@ -49,16 +62,38 @@ pub view Wall() {
   </div>
 }
 
-view TurnRow(card: Card, slot: Slot) {
-  <li class="tint-{tint(desk.shop, slot.barber)}" class.now={slot.start == desk.now}>
+// A generous guess, by which the style sheet shrinks a long name to fit its row.
+fn width_in_ems(text: Str) -> F64 {
+  var width = 0.0
+  for letter in text.chars {
+    width += match letter {
+      ' ' | '.' | 'f' | 'i' | 'j' | 'l' | 'r' | 't' => 0.4
+      'm' | 'w' | 'M' | 'W' => 1.05
+      'a'..='z' | '0'..='9' => 0.6
+      'A'..='Z' => 0.8
+      else => 1.1
+    }
+  }
+
+  width
+}
+
+view TurnRow(card: Card, slot: Slot, is_extra: Bool) {
+  live with_barber = "with {barber_name(desk.shop, slot.barber)}"
+
+  <li
+    class="tint-{tint(desk.shop, slot.barber)}"
+    class.now={slot.start == desk.now}
+    class.extra={is_extra}
+  >
     <b class="when">
       if slot.start == desk.now { "Now" } else { {clock(slot.start)} }
     </b>
     " "
-    <span class="who">
+    <span class="who" style.--ems={width_in_ems("{card.order.name} {@with_barber}")}>
       <b>{card.order.name}</b>
       " "
-      <span class="with">"with {barber_name(desk.shop, slot.barber)}"</span>
+      <span class="with">{@with_barber}</span>
     </span>
     " "
     <span class="advice">
