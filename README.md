@@ -54,6 +54,9 @@ A booking, or an edit to one, fits if it can start on time and makes no other ap
 - Stepping out, or coming back by the agreed minute, doesn't change the order of the line. A walk-in
   who comes back later goes to its end.
 - Everyone who's waiting, or is out and not yet late, gets a time if a barber can serve them.
+- Taking an order changes nobody else's, so it moves nobody from the barber they asked for.
+- Taking a booking for a time that's still to come makes no other appointment later. That's checked
+  on every call, by comparing the forecasts, and the booking is refused otherwise.
 
 **Only tested**
 
@@ -87,7 +90,7 @@ A booking, or an edit to one, fits if it can start on time and makes no other ap
 ## The code
 
 site/src/rules has the rules, with no page in them: start with planner.stet and forecast.stet.
-desk.stet has the state, and views/ and dialogs/ draw it.
+intake.stet and room.stet fit a booking in. desk.stet has the state, and views/ and dialogs/ draw it.
 
 It uses Stet's look, sortable, data_table, undo, avatar, icons, dialog, toasts, tabs, menus, tooltips
 and shortcuts. It leaves combobox, since services and barbers are few enough to show all at once, and

@@ -29,6 +29,9 @@ fn ready_at(card: Card, now: Minute) -> Minute {
 
 // The barber who's penciled in is listed first, and so wins a tie.
 pub fn request_for(card: Card, team: Team, now: Minute) -> Request {
+  claim every choice in result.choices { team.can_do(choice.barber, card.order.service) }
+  claim respects(result, card)
+
   choices =
     team.choices(card.order.service, card.order.wanted).sorted_by(it => it.barber != card.penciled)
   Request { job: :cut(card.id), ready: ready_at(card, now), choices }
@@ -97,6 +100,10 @@ fn requests(cards: [Card], breaks: [Break], team: Team, now: Minute) -> List<Req
   line = cards.filter_map(card => walk_in(card, team, now))
   prove are_for(cuts, cards, team, now)
   prove are_for(rests, cards, team, now)
+  prove every entry in entries {
+    entry.1.job is :rest(_) or any card in cards { is_for(entry.1, card, team, now) }
+  }
+
   prove are_for(diary, cards, team, now)
   prove are_for(line, cards, team, now)
   prove every id: Int {

@@ -56,15 +56,46 @@ fn shifts(shop: Shop, id: Int, before: [Slot], after: [Slot]) -> List<Shift> {
 
 // `before` and `after` are the forecasts without the booking and with it.
 fn find_clash(shop: Shop, id: Int, due: Minute, before: [Slot], after: [Slot]) -> Clash? {
-  own = try slot_of(after, id)
-  if own.start > due { return :not_free_until(own.start) }
+  claim if result is none { none_is_later(shop.cards, id, before, after) }
+
+  if slot_of(after, id) is some(own) and own.start > due { return :not_free_until(own.start) }
   held_up = try shifts(shop, id, before, after).first_where(it => it.slot.start > it.was.start)
   :holds_up(held_up.id)
 }
 
 pub fn take_order(edit shop: Shop, editing: Int?, order: Order, now: Minute) -> ignorable Int {
+  // Nobody else's order changes, so whoever asked for a barber still has them.
+  claim every at, card in (old shop).cards {
+    card.id == editing or shop.cards.get(at)?.order == card.order
+  }
+
+  // A booking makes no other appointment later.
+  claim if succeeds and is_booking(old shop, editing, order, now) {
+    none_is_later((old shop).cards, editing, forecast(old shop, now), forecast(shop, now))
+  }
+
   trial = try_order(shop, editing, order, now)
   if trial.clash is not none { fail Refusal.double_booked }
   shop = trial.shop
   trial.id
+}
+
+// Whether an order is for a time that's still to come, and changes more than a name.
+spec fn is_booking(shop: Shop, editing: Int?, order: Order, now: Minute) -> Bool {
+  order.appointment is some(at) and at >= now and every card in shop.cards {
+    card.id != editing or Order { ..card.order, name: order.name } != order
+  }
+}
+
+// Whether every appointment to come, but the one with this id, starts no later in `after`.
+spec fn none_is_later(cards: [Card], except: Int?, before: [Slot], after: [Slot]) -> Bool {
+  every card in cards {
+    if card.id != except
+        and card.is_pending()
+        and card.order.appointment is not none
+        and slot_of(before, card.id) is some(was)
+        and slot_of(after, card.id) is some(slot) {
+      slot.start <= was.start
+    }
+  }
 }

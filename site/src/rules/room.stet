@@ -14,6 +14,8 @@ data Way { barber: Int, move: Move? }
 // Follows the first of the ways that fit with the fewest customers moved, if there is one. `shop`
 // has the booking already, and `before` is the forecast from when it didn't.
 fn make_room(edit shop: Shop, booking: Booking, before: [Slot], now: Minute) {
+  claim only_pencils_differ(old shop.cards, shop.cards)
+
   // Otherwise someone would drift to a barber who's listed earlier, as soon as that one was free.
   pencil_in_all(edit shop, before)
 
@@ -28,7 +30,15 @@ fn make_room(edit shop: Shop, booking: Booking, before: [Slot], now: Minute) {
   pencil_in_all(edit shop, forecast(shop, now))
 }
 
+spec fn only_pencils_differ(before: [Card], after: [Card]) -> Bool {
+  before.size == after.size and every at, card in before {
+    identical(after[at], Card { ..card, penciled: after[at].penciled })
+  }
+}
+
 fn pencil_in_all(edit shop: Shop, slots: [Slot]) {
+  claim only_pencils_differ(old shop.cards, shop.cards)
+
   for slot in slots {
     if slot.job is :cut(id) { shop.pencil_in(id, slot.barber) }
   }
