@@ -113,6 +113,18 @@ proof fn same_slot_in_the_chair(shop: Shop, card: Card, slot: Slot, now: Minute)
   require answers(slot, request_for(card, shop.team, now)) and slot.start == now
   claim cut_under_way(seated(card, slot.barber, now), shop.team, now) is some(request)
     and pins(request, slot)
+
+  same_pace_by_name(shop, card.order.service, card.order.wanted, slot.barber, slot.end - slot.start)
+}
+
+// A barber who's one of a customer's choices takes just as long when they're asked for by name.
+proof fn same_pace_by_name(shop: Shop, service: Int, wanted: Int?, barber: Int, minutes: Int) {
+  require any choice in shop.team.choices(service, wanted) {
+    choice.barber == barber and choice.minutes == minutes
+  }
+
+  claim not shop.team.choices(service, barber).is_empty()
+  claim every choice in shop.team.choices(service, barber) { choice.minutes == minutes }
 }
 
 // The requests that come after a card's turn as a cut that's under way, and before its turn in
