@@ -12,12 +12,16 @@ fn Shop.barber_position(self, id: Int) -> Size {
 
 // A new barber starts out offering every service.
 pub fn Shop.add_barber(edit self, name: Name) {
+  claim identical(@cards, old @cards)
+
   if @team.barbers.any(it => is_same_name(it.name, name)) { fail Refusal.name_taken }
   @team.barbers.push(Barber { id: @next_id, name, offers: @team.services.map(it => it.id) })
   @next_id += 1
 }
 
 pub fn Shop.rename_barber(edit self, id: Int, name: Name) {
+  claim identical(@cards, old @cards)
+
   if @team.barbers.any(it => it.id != id and is_same_name(it.name, name)) {
     fail Refusal.name_taken
   }
@@ -28,6 +32,8 @@ pub fn Shop.rename_barber(edit self, id: Int, name: Name) {
 
 // A barber who goes home takes their breaks with them. Their customers stay, and need a new barber.
 pub fn Shop.set_in(edit self, id: Int, is_in: Bool) {
+  claim identical(@cards, old @cards)
+
   at = @barber_position(id)
   if not is_in and @customer_of(id) is not none { fail Refusal.mid_cut }
   @team.barbers[at].is_in = is_in
@@ -35,6 +41,8 @@ pub fn Shop.set_in(edit self, id: Int, is_in: Bool) {
 }
 
 pub fn Shop.set_offer(edit self, id: Int, service: Int, is_offered: Bool) {
+  claim identical(@cards, old @cards)
+
   at = @barber_position(id)
   if is_offered {
     if not @team.barbers[at].offers.has(service) { @team.barbers[at].offers.push(service) }
@@ -45,6 +53,8 @@ pub fn Shop.set_offer(edit self, id: Int, service: Int, is_offered: Bool) {
 }
 
 pub fn Shop.remove_barber(edit self, id: Int) {
+  claim identical(@cards, old @cards)
+
   at = @barber_position(id)
   if @customer_of(id) is not none { fail Refusal.mid_cut }
   if @cards.any(card => card.is_pending() and card.order.wanted == id) { fail Refusal.in_use }
@@ -54,6 +64,8 @@ pub fn Shop.remove_barber(edit self, id: Int) {
 
 // A new service starts out offered by every barber.
 pub fn Shop.add_service(edit self, name: Name, minutes: Length) {
+  claim identical(@cards, old @cards)
+
   if @team.services.any(it => is_same_name(it.name, name)) { fail Refusal.name_taken }
   id = @next_id
   @next_id += 1
@@ -62,6 +74,8 @@ pub fn Shop.add_service(edit self, name: Name, minutes: Length) {
 }
 
 pub fn Shop.amend_service(edit self, service: Service) {
+  claim identical(@cards, old @cards)
+
   if @team.services.any(it => it.id != service.id and is_same_name(it.name, service.name)) {
     fail Refusal.name_taken
   }
@@ -71,6 +85,8 @@ pub fn Shop.amend_service(edit self, service: Service) {
 }
 
 pub fn Shop.remove_service(edit self, id: Int) {
+  claim identical(@cards, old @cards)
+
   if @cards.any(card => card.order.service == id and card.stage is not :done(..)) {
     fail Refusal.in_use
   }
@@ -89,6 +105,18 @@ pub fn Shop.has_leftovers(self, now: Minute) -> Bool {
 // The barbers keep the pace that has been learned.
 pub fn Shop.clear_leftovers(edit self, now: Minute) {
   claim identical(@team, old @team)
+
+  // Whoever stays keeps their card and their order in the line.
+  claim identical(@cards, (old @cards).filter(card => card.added >= day_start(now)))
+
+  // Nobody is cleared who came today, or in the last six hours.
+  claim every card in old @cards {
+    if card.added.floor_div(24 * 60) == now.floor_div(24 * 60) or now - card.added <= 6 * 60 {
+      @cards.has(card)
+    }
+  }
+
+  claim not @has_leftovers(now)
 
   @cards.retain(card => card.added >= day_start(now))
   @breaks.retain(it => it.at >= day_start(now))

@@ -49,6 +49,10 @@ pub type Shop {
   claim every card in @cards {
     if card.chair() is some(barber) { @team.can_do(barber, card.order.service) }
   }
+  // Nobody is passed in the line, except by the moves that send a latecomer to its end.
+  claim every method except [wait, step_out, seat, rejoin_if_late] {
+    nobody_is_passed(old @cards, @cards)
+  }
 
 pub Shop is Json
 
@@ -77,6 +81,21 @@ fn Shop.position(self, id: Int) -> Size {
 
 spec fn line(cards: [Card]) -> [Int] { cards.map(card => card.id) }
 
+spec fn without(cards: [Card], id: Int) -> [Card] { cards.filter(card => card.id != id) }
+
+// Whether everyone who's ahead of a card from `before` was ahead of it then too.
+spec fn nobody_is_passed(before: [Card], after: [Card]) -> Bool {
+  every was, card in before {
+    every place, same in after {
+      if same.id == card.id {
+        every ahead in after[..place] {
+          any other in before[..was] { other.id == ahead.id }
+        }
+      }
+    }
+  }
+}
+
 spec fn is_held(cards: [Card], id: Int, now: Minute) -> Bool {
   every card in cards { card.id != id or not card.has_lost_place(now) }
 }
@@ -84,6 +103,7 @@ spec fn is_held(cards: [Card], id: Int, now: Minute) -> Bool {
 // Adds a card at the end of the line, and returns its id.
 pub fn Shop.add(edit self, order: Order, now: Minute) -> ignorable Int {
   claim if succeeds { line(@cards) == line(old @cards) + [result] }
+  claim if fails { identical(self, old self) }
 
   if @team.choices(order.service, order.wanted).is_empty() { fail Refusal.not_offered }
   if order.appointment is some(at) and at < now { fail Refusal.time_passed }
@@ -112,20 +132,44 @@ pub fn Shop.amend(edit self, id: Int, order: Order, now: Minute) {
 }
 
 pub fn Shop.set_quote(edit self, id: Int, start: Minute) {
+  claim line(@cards) == line(old @cards)
+
   if edit @cards.first_where(card => card.id == id) is some(card) { card.quoted = start }
 }
 
 // Pencils in a barber for an appointment that takes anyone. Any other card is left alone.
 pub fn Shop.pencil_in(edit self, id: Int, barber: Int) {
+  claim line(@cards) == line(old @cards)
+
   if edit @cards.first_where(card => card.id == id and card.is_movable()) is some(card) {
     card.penciled = barber
   }
 }
 
+// Whether the line is as it was, except that this card is at its end if it had lost its place.
+spec fn keeps_line(before: [Card], after: [Card], id: Int, now: Minute) -> Bool {
+  line(after)
+    == if is_held(before, id, now) { line(before) } else { line(without(before, id)) + [id] }
+}
+
+proof fn without_one(cards: [Card], at: Size) {
+  require at < cards.size and every place, card in cards { place == at or card.id != cards[at].id }
+  claim identical(without(cards, cards[at].id), cards[..at] + cards[at + 1..])
+
+  prove identical(cards, cards[..at] + [cards[at]] + cards[at + 1..])
+
+  filter_all(cards[..at], card => card.id != cards[at].id)
+  filter_all(cards[at + 1..], card => card.id != cards[at].id)
+}
+
 // Someone who has lost their place starts again, as a walk-in at the end of the line. Returns the
 // card's position afterward.
 fn Shop.rejoin_if_late(edit self, at: Size, now: Minute) -> Size {
+  require at < @cards.size
+  claim keeps_line(old @cards, @cards, (old @cards)[at].id, now)
+
   if not @cards[at].has_lost_place(now) { return at }
+  proof without_one(@cards, at)
   late = @cards.remove(at)
   @cards.push(Card {
     id: late.id,
@@ -142,6 +186,7 @@ fn Shop.rejoin_if_late(edit self, at: Size, now: Minute) -> Size {
 pub fn Shop.wait(edit self, id: Int, now: Minute) {
   claim if is_held(old @cards, id, now) { line(@cards) == line(old @cards) }
   claim if succeeds and not is_held(old @cards, id, now) { @cards.last()?.id == id }
+  claim if succeeds { keeps_line(old @cards, @cards, id, now) } else { identical(self, old self) }
 
   at = @position(id)
   if @cards[at].stage is :done(..) { fail Refusal.already_done }
@@ -152,6 +197,7 @@ pub fn Shop.wait(edit self, id: Int, now: Minute) {
 // Holds a customer's place until `back_by`. If they're out already, this agrees on a new time.
 pub fn Shop.step_out(edit self, id: Int, back_by: Minute, now: Minute) {
   claim if is_held(old @cards, id, now) { line(@cards) == line(old @cards) }
+  claim if succeeds { keeps_line(old @cards, @cards, id, now) } else { identical(self, old self) }
   claim if succeeds {
     any card in @cards { card.id == id and card.stage == :stepped_out(back_by) }
   }
@@ -175,6 +221,7 @@ pub fn Shop.seat(edit self, id: Int, barber: Int, now: Minute) {
 
   claim if old @running_break(barber, now) is none { identical(@breaks, old @breaks) }
   claim if is_held(old @cards, id, now) { line(@cards) == line(old @cards) }
+  claim if succeeds { keeps_line(old @cards, @cards, id, now) } else { identical(self, old self) }
   claim identical(@team, old @team)
   claim every at, card in old @cards {
     if succeeds and card.id == id and card.stage is :waiting {
@@ -209,7 +256,12 @@ pub fn Shop.finish(edit self, id: Int, now: Minute) {
   }
 }
 
-pub fn Shop.remove(edit self, id: Int) { _ = @cards.remove(@position(id)) }
+pub fn Shop.remove(edit self, id: Int) {
+  claim succeeds == any card in old @cards { card.id == id }
+  claim identical(@cards, without(old @cards, id))
+
+  _ = @cards.remove(@position(id))
+}
 
 pub fn Break.is_running(self, now: Minute) -> Bool { @has_started and now < @at + @minutes }
 
@@ -220,6 +272,8 @@ pub fn Shop.plan_break(
   minutes: Length,
   now: Minute,
 ) -> ignorable Int {
+  claim identical(@cards, old @cards)
+
   if @team.barber(barber) is none { fail Refusal.gone }
   if at < now { fail Refusal.time_passed }
   @breaks.push(Break { id: @next_id, barber, at, minutes, has_started: false })
@@ -229,6 +283,8 @@ pub fn Shop.plan_break(
 
 // A break runs for its whole length, however late it starts.
 pub fn Shop.start_break(edit self, id: Int, now: Minute) {
+  claim identical(@cards, old @cards)
+
   at = @breaks.find_where(it => it.id == id and not it.has_started) else fail Refusal.gone
   barber = @breaks[at].barber
   if @customer_of(barber) is not none { fail Refusal.chair_taken }
@@ -237,4 +293,8 @@ pub fn Shop.start_break(edit self, id: Int, now: Minute) {
 }
 
 // Cancels a break, or ends it early.
-pub fn Shop.drop_break(edit self, id: Int) { @breaks.retain(it => it.id != id) }
+pub fn Shop.drop_break(edit self, id: Int) {
+  claim identical(@cards, old @cards)
+
+  @breaks.retain(it => it.id != id)
+}
