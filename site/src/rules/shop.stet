@@ -2,7 +2,7 @@
 import json { Json }
 import ./card { Card, Order }
 import ./planner { Minute }
-import ./team { Length, Team }
+import ./team { Length, Team, has_learned }
 
 part setup
 
@@ -53,6 +53,8 @@ pub type Shop {
   claim every method except [wait, step_out, seat, rejoin_if_late] {
     nobody_is_passed(old @cards, @cards)
   }
+  // Only a finished cut changes the times that a barber's pace comes from.
+  claim every method except [finish] { keeps_timings(old @team, @team) }
 
 pub Shop is Json
 
@@ -92,6 +94,14 @@ spec fn nobody_is_passed(before: [Card], after: [Card]) -> Bool {
           any other in before[..was] { other.id == ahead.id }
         }
       }
+    }
+  }
+}
+
+spec fn keeps_timings(before: Team, after: Team) -> Bool {
+  every was in before.barbers {
+    every barber in after.barbers {
+      barber.id != was.id or identical(barber.timings, was.timings)
     }
   }
 }
@@ -246,6 +256,24 @@ pub fn Shop.seat(edit self, id: Int, barber: Int, now: Minute) {
 // Frees the chair, and learns from how long the cut took.
 pub fn Shop.finish(edit self, id: Int, now: Minute) {
   claim line(@cards) == line(old @cards)
+  claim succeeds == any card in old @cards { card.id == id and card.stage is :in_chair(..) }
+  claim if fails { identical(self, old self) }
+
+  // The cut teaches the barber who gave it, about that service, and nobody else.
+  claim @team.barbers.size == old @team.barbers.size
+  claim every card in old @cards {
+    if card.id == id
+        and card.stage is :in_chair(barber, since)
+        and (old @team).service(card.order.service) is some(service) {
+      every at, was in old @team.barbers {
+        if was.id == barber {
+          has_learned(was, @team.barbers[at], service, now - since)
+        } else {
+          identical(@team.barbers[at], was)
+        }
+      }
+    }
+  }
 
   at = @position(id)
   :in_chair(barber, since) = @cards[at].stage else fail Refusal.not_seated

@@ -2,6 +2,8 @@
 import json { Json }
 import ./planner { Choice }
 
+part proofs/pace
+
 // A barber's pace follows this many of their latest cuts of each service.
 pub const timings_kept = 6
 
@@ -29,17 +31,41 @@ pub fn Barber.times_for(self, service: Int) -> List<Length> { @timings.get(servi
 // The median of the menu's time and the barber's own, so that one odd cut can't skew every quote.
 pub fn Barber.pace(self, service: Service) -> Length {
   claim if @times_for(service.id).is_empty() { result == service.minutes }
+  claim is_median(result, @times_for(service.id) + [service.minutes])
+
+  // Most of the times would have to be too short, or too long, for the pace to be.
+  spec known = @times_for(service.id) + [service.minutes]
+  claim 2 * known.count(it => it <= result) >= known.size
+  claim 2 * known.count(it => it >= result) >= known.size
 
   var times = @times_for(service.id)
   times.push(service.minutes)
   times.sort()
-  (times[(times.size - 1) / 2] + times[times.size / 2] + 1) / 2
+  middle = (times[(times.size - 1) / 2] + times[times.size / 2] + 1) / 2
+  proof middle_of_sorted(times, middle)
+  middle
+}
+
+// The middle time, or halfway between the middle two, rounded up.
+spec fn is_median(minutes: Int, times: [Length]) -> Bool {
+  any low in times {
+    any high in times {
+      has_rank(low, (times.size - 1) / 2, times)
+        and has_rank(high, times.size / 2, times)
+        and minutes == (low + high).ceil_div(2)
+    }
+  }
+}
+
+// Whether this time would be at the index `rank`, if they were put in order.
+spec fn has_rank(time: Int, rank: Int, times: [Length]) -> Bool {
+  times.count(it => it < time) <= rank < times.count(it => it <= time)
 }
 
 // A time under a third of the barber's pace, or over three times it, is most likely a card that was
 // moved by mistake or forgotten in the chair. It teaches nothing.
 pub fn Barber.learn(edit self, service: Service, took: Int) {
-  claim identical(self, Barber { ..old self, timings: @timings })
+  claim has_learned(old self, self, service, took)
 
   minutes = Length.of(took) else return
   pace = @pace(service)
@@ -47,6 +73,22 @@ pub fn Barber.learn(edit self, service: Service, took: Int) {
   edit times = @timings.get_or_insert(service.id, [])
   times.push(minutes)
   if times.size > timings_kept { _ = times.remove(0) }
+}
+
+// Whether a believable time has joined the barber's last six for that service, and nothing else
+// has changed.
+pub spec fn has_learned(before: Barber, after: Barber, service: Service, took: Int) -> Bool {
+  pace = before.pace(service)
+  if not (1 <= took <= 240 and pace <= took * 3 and took <= pace * 3) {
+    return identical(after, before)
+  }
+
+  earlier = before.times_for(service.id)
+  identical(after, Barber { ..before, timings: after.timings })
+    and after.times_for(service.id) == earlier[if earlier.size < 6 { 0 } else { 1 }..] + [took]
+    and every other: Int {
+      other == service.id or after.times_for(other) == before.times_for(other)
+    }
 }
 
 pub fn Team.barber(self, id: Int) -> read Barber? { @barbers.first_where(it => it.id == id) }
@@ -64,6 +106,12 @@ pub fn Team.can_do(self, barber: Int, service: Int) -> Bool {
 pub fn Team.choices(self, service_id: Int, wanted: Int?) -> List<Choice> {
   claim every choice in result { @can_do(choice.barber, service_id) }
   claim every choice in result { wanted is none or wanted == choice.barber }
+  claim every choice in result {
+    @service(service_id) is some(service) and any barber in @barbers {
+      barber.id == choice.barber and choice.minutes == barber.pace(service)
+    }
+  }
+
   claim every barber in @barbers {
     if barber.is_in and barber.offers.has(service_id) and (wanted is none or wanted == barber.id) {
       @service(service_id) is none or any choice in result { choice.barber == barber.id }
