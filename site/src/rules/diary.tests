@@ -1,7 +1,9 @@
 // Tries bookings on generated diaries, against a slow model of when one fits.
 import json
+import random
 import ./card { Card, Order }
 import ./chair { chair_of, minutes_left }
+import ./diary_model { Turn, Turns, ways_to_fit }
 import ./forecast { forecast, slot_of }
 import ./intake { Trial, take_order, try_order }
 import ./planner { Minute, Slot }
@@ -150,15 +152,116 @@ test "a booking gets the first barber who'd do, and moves nobody without need" (
   through_a_day(steps, (shop, now) => {
     editing = edited(shop, ask)
 
-    // Someone who takes anyone and is late goes to whoever is free first, which the model can't
-    // say.
-    if diary(shop, now).any(it => it.card.order.wanted is none and is_late(it)) { return }
+    // Someone who takes anyone and is late goes to whoever is free first, which this model can't
+    // say. The one in diary_model.tests can, and is tried below.
+    if has_late_anyone(shop, now) { return }
     for wanted in choices {
       order = order_for(ask, wanted, now)
       if diary(shop, now).any(it => it.card.id == editing and books_nothing(it, order)) { continue }
       expect answer(shop, editing, order, now) == model(shop, editing, order, now)
     }
   })
+}
+
+fn has_late_anyone(shop: Shop, now: Minute) -> Bool {
+  diary(shop, now).any(it => it.card.order.wanted is none and is_late(it))
+}
+
+// Checks one order against the model that tries every move, whoever is late.
+fn compare_with_every_move(shop: Shop, editing: Int?, order: Order, now: Minute) {
+  if diary(shop, now).any(it => it.card.id == editing and books_nothing(it, order)) { return }
+  trial = fitting(shop, editing, order, now)
+  ways = ways_to_fit(shop, editing else trial?.id else 0, order, now)
+  taken = trial.map(it => turns_in(it.shop, now))
+  same = ways.first_where(way => way.turns == taken)
+  expect taken is none or same is not none
+
+  // A booking that needs two customers moved may be refused.
+  if ways.filter(way => way.moved <= 1).min_by(way => way.put_out) is some(best) {
+    expect same is some(way) and (way.put_out, way.barber) <= (best.put_out, best.barber)
+  }
+}
+
+fn turns_in(shop: Shop, now: Minute) -> Turns {
+  Map.of(
+    diary(shop, now),
+    it => (it.card.id, Turn { barber: it.slot.barber, start: it.slot.start }),
+  )
+}
+
+test "a booking fits just when some move makes room, even with customers running late" (
+  steps: Day,
+  ask: Ask,
+) {
+  through_a_day(steps, (shop, now) => {
+    for wanted in choices {
+      compare_with_every_move(shop, edited(shop, ask), order_for(ask, wanted, now), now)
+    }
+  })
+}
+
+// Left alone, the late haircut would go for Al as soon as the edit freed him, and block it.
+test "an edit moves one customer, to keep another who's late from taking its barber" {
+  var shop = three_chairs()
+  shop.seat(shop.add(Order { name: "Lee", service: 1 }, 0), 2, 0)
+  kim = take_order(edit shop, none, Order { name: "Kim", service: 1, wanted: 1, appointment: 0 }, 0)
+  trim = take_order(edit shop, none, Order { name: "Sam", service: 2, appointment: 0 }, 0)
+  late = take_order(edit shop, none, Order { name: "Pat", service: 1, appointment: 10 }, 0)
+  expect turns_in(shop, 1)[late] == Turn { barber: 3, start: 11 }
+  take_order(edit shop, kim, Order { name: "Kim", service: 1, wanted: 1, appointment: 11 }, 1)
+  turns = turns_in(shop, 1)
+  expect [trim, late, kim].map(id => (turns[id].barber, turns[id].start))
+    == [(1, 1), (3, 10), (1, 11)]
+}
+
+// The diary fills up, and then walk-ins and breaks are put in its way.
+fn day_that_falls_behind(seed: Int) -> List<Step> {
+  var rng = random.new(seed)
+  (bookings, span) = (rng.between(2, 8), rng.between(2, 10))
+  List.filled_by(bookings + rng.between(2, 8), i => {
+    (barber, few) = (Who(rng.between(1, 3)), Few(rng.below(span)))
+    ask = Ask { service: What(rng.between(1, 2)), after: Few(rng.below(span)), editing: none }
+    booking: Step = if rng.chance(0.7) { :book_anyone(ask) } else { :book(ask, barber) }
+    upsets: List<Step> = [
+      :seat_walk_in(barber),
+      :seat_walk_in(barber),
+      :plan_break(barber, few),
+      :step_out(few, ask.after),
+      :cancel(few),
+      :pass(few),
+      booking,
+    ]
+    if i < bookings { booking } else { upsets[rng.below(upsets.size)] }
+  })
+}
+
+// Returns false if nobody who takes anyone ends up late.
+fn compare_every_booking(seed: Int) -> ignorable Bool {
+  var last = three_chairs(), now = 0
+  through_a_day(day_that_falls_behind(seed), (shop, time) => { (last, now) = (shop, time) })
+  if not has_late_anyone(last, now) { return false }
+  for after in 0..=9 {
+    for service in 1..=2 {
+      for editing in [none, some(Few(0)), 1, 2] {
+        ask = Ask { service, after, editing }
+        for wanted in choices {
+          compare_with_every_move(last, edited(last, ask), order_for(ask, wanted, now), now)
+        }
+      }
+    }
+  }
+
+  true
+}
+
+test "on a day that falls behind, every time is booked as the model would" (seed: u32) {
+  set_time_limit(120s)
+  compare_every_booking(seed)
+}
+
+// A long search found these days. On each, an edit fits only by a move that's far from it.
+test "a move can keep a late customer in place, by way of a break or of the slot that was left" {
+  expect compare_every_booking(each(271, 2801173824, 2940981888))
 }
 
 // Whether an edit changes nothing, or only lets someone who's late take anyone.

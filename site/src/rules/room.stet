@@ -20,7 +20,7 @@ fn make_room(edit shop: Shop, booking: Booking, before: [Slot], now: Minute) {
   pencil_in_all(edit shop, before)
 
   var best: Way? = none, fewest = Int.max_value()
-  for way in ways_to_try(shop, booking, before) {
+  for way in ways_to_try(shop, booking, before, now) {
     moved = customers_moved(shop, booking, way, before, now) else continue
     if moved < fewest { (best, fewest) = (way, moved) }
     if moved == 0 { break }
@@ -62,11 +62,12 @@ fn customers_moved(shop: Shop, booking: Booking, way: Way, before: [Slot], now: 
 }
 
 // In the order of the barbers.
-fn ways_to_try(shop: Shop, booking: Booking, before: [Slot]) -> List<Way> {
+fn ways_to_try(shop: Shop, booking: Booking, before: [Slot], now: Minute) -> List<Way> {
+  drawn = drawn_by_edit(shop, booking, before, now)
   var ways = List<Way>()
   for choice in shop.team.choices(booking.order.service, booking.order.wanted) {
     ways.push(Way { barber: choice.barber, move: none })
-    for move in moves_to_try(shop, booking, choice, before) {
+    for move in moves_to_try(shop, booking, choice, before, drawn) {
       ways.push(Way { barber: choice.barber, move })
     }
   }
@@ -74,9 +75,24 @@ fn ways_to_try(shop: Shop, booking: Booking, before: [Slot]) -> List<Way> {
   ways
 }
 
+// An edited booking leaves its old slot, which can draw someone who's running late over from
+// another barber, and so into its way. This is the first whom it draws.
+fn drawn_by_edit(shop: Shop, booking: Booking, before: [Slot], now: Minute) -> Shift? {
+  if slot_of(before, booking.id) is none { return none }
+  shifts(shop, booking.id, before, forecast(shop, now))
+    .filter(it => it.slot.barber != it.was.barber and it.slot.start < it.was.start)
+    .min_by(it => it.was.start)
+}
+
 // Each move costs a forecast, while a time is being typed, so this leaves out those that can't
 // help.
-fn moves_to_try(shop: Shop, booking: Booking, choice: Choice, before: [Slot]) -> List<Move> {
+fn moves_to_try(
+  shop: Shop,
+  booking: Booking,
+  choice: Choice,
+  before: [Slot],
+  drawn: Shift?,
+) -> List<Move> {
   others = other_appointments(shop, booking.id)
   on_time = others.filter_map(card => {
     slot = try slot_of(before, card.id)
@@ -91,15 +107,25 @@ fn moves_to_try(shop: Shop, booking: Booking, choice: Choice, before: [Slot]) ->
       and back_by > at
   )
 
+  wish = Slot {
+    job: :cut(booking.id),
+    barber: choice.barber,
+    start: booking.at,
+    end: booking.at + choice.minutes,
+  }
+
   var moves = List<Move>()
   for card in others.filter(it => it.is_movable()) {
     slot = slot_of(before, card.id) else continue
-    if not has_gap and not could_be_in_the_way(slot, booking, choice, on_time) { continue }
+    is_in_the_way = has_gap or could_be_in_the_way(slot, wish, on_time)
+    if not is_in_the_way and drawn is none { continue }
     for other in shop.team.choices(card.order.service, none) {
-      end = slot.start + other.minutes
-      is_taken =
-        on_time.any(it => it.barber == other.barber and it.start < end and slot.start < it.end)
-      if other.barber != slot.barber and not is_taken {
+      moved = Slot { ..slot, barber: other.barber, end: slot.start + other.minutes }
+      is_taken = on_time.any(
+        it => it.barber == moved.barber and it.start < moved.end and moved.start < it.end
+      )
+      if other.barber == slot.barber or is_taken { continue }
+      if is_in_the_way or (drawn is some(shift) and could_prevent(shift, slot, moved, on_time)) {
         moves.push(Move { id: card.id, barber: other.barber })
       }
     }
@@ -108,9 +134,16 @@ fn moves_to_try(shop: Shop, booking: Booking, choice: Choice, before: [Slot]) ->
   moves
 }
 
-// An appointment that's on time has to stay put, and so shields the booking from what's beyond it.
-fn could_be_in_the_way(slot: Slot, booking: Booking, choice: Choice, on_time: [Slot]) -> Bool {
-  (from, to) = (min(slot.end, booking.at + choice.minutes), max(slot.start, booking.at))
-  slot.barber == choice.barber
-    and not on_time.any(it => it.barber == choice.barber and from <= it.start and it.end <= to)
+// An appointment that's on time has to stay put, and so shields `other` from what's beyond it.
+fn could_be_in_the_way(slot: Slot, other: Slot, on_time: [Slot]) -> Bool {
+  (from, to) = (min(slot.end, other.end), max(slot.start, other.start))
+  slot.barber == other.barber
+    and not on_time.any(it => it.barber == other.barber and from <= it.start and it.end <= to)
+}
+
+// Whether a move might free the drawn customer's own barber, or fill the one they'd go to.
+fn could_prevent(drawn: Shift, from: Slot, to: Slot, on_time: [Slot]) -> Bool {
+  from.start <= drawn.was.start
+    and (could_be_in_the_way(from, drawn.was, on_time)
+      or could_be_in_the_way(to, drawn.slot, on_time))
 }
