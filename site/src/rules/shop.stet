@@ -40,6 +40,11 @@ pub type Shop {
   claim every i, a in @team.barbers {
     every j, b in @team.barbers { i == j or a.id != b.id }
   }
+  claim every rest in @breaks { rest.id < @next_id }
+  // allow(slow-guard): The board holds one day's breaks.
+  claim every i, a in @breaks {
+    every j, b in @breaks { i == j or a.id != b.id }
+  }
   // No chair has two customers in it.
   // allow(slow-guard): The board holds one day's cards.
   claim every i, a in @cards {
@@ -48,6 +53,11 @@ pub type Shop {
   // Whoever is in a chair is with a barber who's in today, and offers their service.
   claim every card in @cards {
     if card.chair() is some(barber) { @team.can_do(barber, card.order.service) }
+  }
+  // A service stays on the menu until everyone who asked for it is done.
+  // allow(slow-guard): A menu has a handful of services.
+  claim every card in @cards {
+    card.stage is :done(..) or any service in @team.services { service.id == card.order.service }
   }
   // Nobody is passed in the line, except by the moves that send a latecomer to its end.
   claim every method except [wait, step_out, seat, rejoin_if_late] {
