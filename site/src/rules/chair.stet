@@ -39,6 +39,14 @@ pub fn chair_of(shop: Shop, barber: Int, slots: [Slot], now: Minute) -> Chair {
 
 // How long a cut has left at its barber's pace, which is negative once it has run over.
 pub fn minutes_left(shop: Shop, card: Card, now: Minute) -> Int? {
+  claim result
+    == if card.stage is :in_chair(barber, since)
+        and shop.team.pace_of(barber, card.order.service) is some(pace) {
+          some(since + pace - now)
+        } else {
+          none
+        }
+
   :in_chair(barber, since) = card.stage else return none
   since + (try shop.team.choices(card.order.service, barber).first()).minutes - now
 }

@@ -2,11 +2,13 @@
 // times, and then the walk-ins in the order of the line.
 import ./card { Card }
 import ./planner {
-  Choice, Minute, Request, Slot, answers, asked, has_no_clash, is_plan, plan, planned,
+  Choice, Job, Minute, Request, Slot, answers, asked, has_no_clash, is_plan, plan, planned,
 }
 import ./shop { Break, Shop }
 import ./team { Team }
+import ./turns { Day, day_of, has_place, is_forecast, need_of_break, need_of_card }
 
+part proofs/priority
 part proofs/requests
 part proofs/suggestions
 
@@ -17,6 +19,7 @@ const overrun = 3
 pub fn is_in_line(card: Card, now: Minute) -> Bool {
   claim if card.stage is :waiting { result }
   claim if card.stage is :stepped_out(back_by) and now <= back_by { result }
+  claim result == has_place(card, now)
 
   card.is_pending() and not card.has_lost_place(now)
 }
@@ -31,6 +34,7 @@ fn ready_at(card: Card, now: Minute) -> Minute {
 pub fn request_for(card: Card, team: Team, now: Minute) -> Request {
   claim every choice in result.choices { team.can_do(choice.barber, card.order.service) }
   claim respects(result, card)
+  claim if team.has_distinct_ids() and has_place(card, now) { speaks_for(result, card, team, now) }
 
   choices =
     team.choices(card.order.service, card.order.wanted).sorted_by(it => it.barber != card.penciled)
@@ -38,6 +42,10 @@ pub fn request_for(card: Card, team: Team, now: Minute) -> Request {
 }
 
 fn cut_under_way(card: Card, team: Team, now: Minute) -> Request? {
+  claim if team.has_distinct_ids() and result is some(request) {
+    speaks_for(request, card, team, now)
+  }
+
   :in_chair(barber, since) = card.stage else return none
   choices = team.choices(card.order.service, barber).map(choice => {
     left = since + choice.minutes - now
@@ -82,16 +90,23 @@ fn by_time(entries: [(Minute, Request)]) -> List<Request> {
   entries.sorted_by(entry => entry.0).map(entry => entry.1)
 }
 
-fn requests(cards: [Card], breaks: [Break], team: Team, now: Minute) -> List<Request> {
-  claim every id: Int { asked(result, id) <= cards.count(card => card.id == id) }
-  claim are_for(result, cards, team, now)
+fn requests(shop: Shop, now: Minute) -> List<Request> {
+  spec day = day_of(shop, now)
+  claim are_needed(result, day)
+  claim are_in_order(result, day)
+  claim leave_none_out(result, day)
+  claim every id: Int { asked(result, id) <= shop.cards.count(card => card.id == id) }
+  claim are_for(result, shop.cards, shop.team, now)
 
-  claim every card in cards {
+  claim every card in shop.cards {
     if is_in_line(card, now) {
-      any request in result { request == request_for(card, team, now) }
+      any request in result { request == request_for(card, shop.team, now) }
     }
   }
 
+  cards = shop.cards
+  breaks = shop.breaks
+  team = shop.team
   cuts = cards.filter_map(card => cut_under_way(card, team, now))
   rests = breaks.filter_map(rest => break_under_way(rest, now))
   entries = cards.filter_map(card => appointment(card, team, now))
@@ -115,13 +130,46 @@ fn requests(cards: [Card], breaks: [Break], team: Team, now: Minute) -> List<Req
     prove asked(diary, id) == entered(entries, id)
   }
 
+  proof {
+    cuts_are_a_round(shop, now)
+    rests_are_a_round(shop, now)
+    entries_are_for_diary(shop, now)
+    diary_is_a_round(entries, day)
+    line_is_a_round(shop, now)
+    rounds_join(cuts, rests, diary, line, day)
+    needs_by_place(shop, now)
+  }
+
   cuts + rests + diary + line
 }
 
 // Returns everything that the barbers have yet to do, in order of priority.
 pub fn forecast(shop: Shop, now: Minute) -> List<Slot> {
+  // It's the one forecast that README.md's rules allow.
+  claim is_forecast(result, day_of(shop, now))
+
   // Each job has the earliest slot that those ahead of it have left.
-  claim is_plan(result, requests(shop.cards, shop.breaks, shop.team, now))
+  claim is_plan(result, requests(shop, now))
+
+  // An appointment or a break is never planned after a walk-in, or after one that's for later.
+  claim every later in 0..result.size {
+    every earlier in 0..later {
+      if diary_time(shop, result[later].job) is some(at)
+          and not is_under_way(shop, result[earlier].job) {
+        diary_time(shop, result[earlier].job) is some(sooner) and sooner <= at
+      }
+    }
+  }
+
+  // Whoever is in a chair has it from this minute, for what's left at their barber's pace.
+  claim every card in shop.cards {
+    if card.stage is :in_chair(barber, since) {
+      shop.team.pace_of(barber, card.order.service) is some(pace) and any slot in result {
+        (slot.job, slot.barber, slot.start) == (:cut(card.id), barber, now)
+          and slot.end == if since + pace > now { since + pace } else { now + 3 }
+      }
+    }
+  }
 
   // No customer is planned twice.
   claim every id: Int { planned(result, id) <= 1 }
@@ -160,7 +208,26 @@ pub fn forecast(shop: Shop, now: Minute) -> List<Slot> {
     }
   }
 
-  plan(requests(shop.cards, shop.breaks, shop.team, now))
+  asking = requests(shop, now)
+  slots = plan(asking)
+  proof plan_is_forecast(slots, asking, day_of(shop, now))
+  proof diary_comes_first(slots, shop, now)
+  proof chairs_come_first(slots, shop, now)
+  slots
+}
+
+// The time of an appointment or a break that has yet to start.
+spec fn diary_time(shop: Shop, job: Job) -> Minute? {
+  match job {
+    :cut(id) =>
+      shop.cards.first_where(it => it.id == id and it.stage is not :in_chair(..))?.order.appointment
+    :rest(id) => shop.breaks.first_where(it => it.id == id and not it.has_started)?.at
+  }
+}
+
+spec fn is_under_way(shop: Shop, job: Job) -> Bool {
+  (any card in shop.cards { job == :cut(card.id) and card.stage is :in_chair(..) })
+    or any rest in shop.breaks { job == :rest(rest.id) and rest.has_started }
 }
 
 spec fn suits(slot: Slot, card: Card) -> Bool {

@@ -31,6 +31,7 @@ pub fn Barber.times_for(self, service: Int) -> List<Length> { @timings.get(servi
 // The median of the menu's time and the barber's own, so that one odd cut can't skew every quote.
 pub fn Barber.pace(self, service: Service) -> Length {
   claim if @times_for(service.id).is_empty() { result == service.minutes }
+  claim result == @usual_minutes(service)
   claim is_median(result, @times_for(service.id) + [service.minutes])
 
   // Most of the times would have to be too short, or too long, for the pace to be.
@@ -44,6 +45,20 @@ pub fn Barber.pace(self, service: Service) -> Length {
   middle = (times[(times.size - 1) / 2] + times[times.size / 2] + 1) / 2
   proof middle_of_sorted(times, middle)
   middle
+}
+
+// The pace, for other specs to use.
+pub spec fn Barber.usual_minutes(self, service: Service) -> Int {
+  opaque
+
+  claim result > 0
+
+  known = (@timings.get(service.id) else []) + [service.minutes]
+
+  // No real list is this long, but a proof's list could be.
+  if known.size > Size.max_items() { return service.minutes }
+  times = known.sorted()
+  (times[(times.size - 1) / 2] + times[times.size / 2] + 1) / 2
 }
 
 // The middle time, or halfway between the middle two, rounded up.
@@ -102,6 +117,44 @@ pub fn Team.can_do(self, barber: Int, service: Int) -> Bool {
   @barbers.any(it => it.id == barber and it.can_do(service))
 }
 
+pub spec fn Team.has_distinct_ids(self) -> Bool {
+  every i, a in @barbers {
+    every j, b in @barbers { i == j or a.id != b.id }
+  }
+}
+
+// Returns none unless the barber is in and offers the service.
+pub spec fn Team.pace_of(self, barber: Int, service: Int) -> Int? {
+  opaque
+
+  claim if result is some(minutes) { minutes > 0 }
+
+  found = try @barbers.first_where(it => it.id == barber)
+  if not found.is_in or not found.offers.has(service) { return none }
+  found.usual_minutes(try @services.first_where(it => it.id == service))
+}
+
+pub spec fn Team.listed_at(self, barber: Int) -> Int {
+  opaque
+
+  @barbers.find_where(it => it.id == barber) else -1
+}
+
+// Whether these are just the barbers who could do it, each at their own pace, in the team's order.
+pub spec fn Team.lists_choices(self, choices: [Choice], service: Int, wanted: Int?) -> Bool {
+  (every choice in choices { @pace_of(choice.barber, service) == choice.minutes })
+    and (every barber: Int {
+      if @pace_of(barber, service) is not none and (wanted is none or wanted == barber) {
+        any choice in choices { choice.barber == barber }
+      }
+    })
+    and every later in 0..choices.size {
+      every earlier in 0..later {
+        @listed_at(choices[earlier].barber) < @listed_at(choices[later].barber)
+      }
+    }
+}
+
 // The barbers who could serve a customer, each at their own pace. A `wanted` of none means anyone.
 pub fn Team.choices(self, service_id: Int, wanted: Int?) -> List<Choice> {
   claim every choice in result { @can_do(choice.barber, service_id) }
@@ -112,6 +165,7 @@ pub fn Team.choices(self, service_id: Int, wanted: Int?) -> List<Choice> {
     }
   }
 
+  claim if @has_distinct_ids() { @lists_choices(result, service_id, wanted) }
   claim every barber in @barbers {
     if barber.is_in and barber.offers.has(service_id) and (wanted is none or wanted == barber.id) {
       @service(service_id) is none or any choice in result { choice.barber == barber.id }
@@ -119,7 +173,14 @@ pub fn Team.choices(self, service_id: Int, wanted: Int?) -> List<Choice> {
   }
 
   service = @service(service_id) else return []
-  @barbers
-    .filter(barber => barber.can_do(service_id) and (wanted is none or wanted == barber.id))
-    .map(barber => Choice { barber: barber.id, minutes: barber.pace(service) })
+  able =
+    @barbers.filter(barber => barber.can_do(service_id) and (wanted is none or wanted == barber.id))
+  proof if @has_distinct_ids() {
+    prove every at, barber in @barbers { @listed_at(barber.id) == at }
+    prove every later in 0..able.size {
+      every earlier in 0..later { @listed_at(able[earlier].id) < @listed_at(able[later].id) }
+    }
+  }
+
+  able.map(barber => Choice { barber: barber.id, minutes: barber.pace(service) })
 }

@@ -65,8 +65,8 @@ proof fn seating_keeps_slots_ahead(
       + [seated(shop.cards[place], slots[turn].barber, now)]
       + shop.cards[place + 1..],
   )
-  require is_plan(slots, requests(shop.cards, shop.breaks, shop.team, now))
-  require is_plan(again, requests(after.cards, after.breaks, after.team, now))
+  require is_plan(slots, requests(shop, now))
+  require is_plan(again, requests(after, now))
   claim every slot in slots[..turn] { again.has(slot) }
   claim all_come_first(shop.cards[..place], slots, turn)
 
@@ -79,8 +79,8 @@ proof fn seating_keeps_slots_ahead(
   later = behind.filter_map(it => walk_in(it, team, now))
   own = request_for(card, team, now)
   pinned = cut_under_way(sitting, team, now) else own
-  requests_around(shop.cards, ahead, card, behind, shop.breaks, team, now)
-  requests_around(after.cards, ahead, sitting, behind, shop.breaks, team, now)
+  requests_around(shop, ahead, card, behind, now)
+  requests_around(after, ahead, sitting, behind, now)
   prove is_plan(slots, first + passed + [own] + later)
   prove is_plan(again, first + [pinned] + passed + later)
 
@@ -161,18 +161,14 @@ proof fn none_between(
 }
 
 // Where a walk-in's request comes among the others, whether they're waiting or in a chair.
-proof fn requests_around(
-  cards: [Card],
-  ahead: [Card],
-  card: Card,
-  behind: [Card],
-  breaks: [Break],
-  team: Team,
-  now: Minute,
-) {
-  require identical(cards, ahead + [card] + behind) and card.order.appointment is none
+proof fn requests_around(shop: Shop, ahead: [Card], card: Card, behind: [Card], now: Minute) {
+  spec breaks = shop.breaks
+  spec team = shop.team
+
+  require identical(shop.cards, ahead + [card] + behind) and card.order.appointment is none
+
   claim identical(
-    requests(cards, breaks, team, now),
+    requests(shop, now),
     ahead.filter_map(it => cut_under_way(it, team, now))
       + listed(cut_under_way(card, team, now))
       + between(ahead, behind, breaks, team, now)
