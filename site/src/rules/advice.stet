@@ -1,8 +1,12 @@
 // What the board tells the shop, from the forecast: whom to seat, and what a choice would change.
 import ./card { Card, Order }
-import ./forecast { forecast, request_for, slot_of }
-import ./planner { Minute, Slot, best_slot }
+import ./forecast { forecast, next_turn, slot_of }
+import ./planner { Minute, Slot }
 import ./shop { Shop }
+import ./turns { Need, Rank, day_of, is_turn, takes }
+
+part promises
+part proofs/advice
 
 // Someone who would sit down later because of a change.
 pub data Delay { key id: Int, minutes: Int }
@@ -39,7 +43,7 @@ pub fn sooner_with_anyone(shop: Shop, card: Card, slots: [Slot], now: Minute) ->
   if not card.is_pending() or card.order.wanted is none { return none }
   place = try slots.find_where(slot => slot.job == :cut(card.id))
   flexible = Card { ..card, order: Order { ..card.order, wanted: none } }
-  offer = try best_slot(request_for(flexible, shop.team, now), slots[..place])
+  offer = try next_turn(flexible, shop.team, slots[..place], now)
   if offer.start < slots[place].start { offer } else { none }
 }
 
@@ -56,6 +60,12 @@ pub fn cost_of_offer(shop: Shop, card: Card, now: Minute) -> List<Delay> {
 
 // The slot that a walk-in would get by joining the end of the line now.
 pub fn quote(shop: Shop, service: Int, wanted: Int?, slots: [Slot], now: Minute) -> Slot? {
+  claim if result is some(slot) {
+    is_turn(slot, walk_in_need(shop, service, wanted, now), shop.team, slots)
+  }
+
+  claim (result is none) == shop.team.choices(service, wanted).is_empty()
+
   newcomer = Card {
     id: 0,
     order: Order { name: "Next", service, wanted },
@@ -63,17 +73,54 @@ pub fn quote(shop: Shop, service: Int, wanted: Int?, slots: [Slot], now: Minute)
     added: now,
   }
 
-  best_slot(request_for(newcomer, shop.team, now), slots)
+  next_turn(newcomer, shop.team, slots, now)
+}
+
+spec fn walk_in_need(shop: Shop, service: Int, wanted: Int?, now: Minute) -> Need {
+  Need {
+    rank: Rank { round: turns.walk_ins, at: 0, is_break: false, place: shop.cards.size },
+    ready: now,
+    work: :service(service),
+    barber: wanted,
+    penciled: none,
+  }
 }
 
 // Notes the time that the board is giving each new walk-in, to compare with what happens.
 pub fn record_quotes(edit shop: Shop, now: Minute) {
+  claim only_quotes_differ(old shop, shop)
+
+  // A quote that has been given stands, and a new one is the time in the forecast.
+  claim every at, card in (old shop).cards {
+    shop.cards[at].quoted == quote_to_note(card, forecast(old shop, now))
+  }
+
   slots = forecast(shop, now)
-  for card in shop.cards.filter(it => it.is_pending() and it.order.appointment is none) {
+  for done, card in copy shop.cards {
+    invariant only_quotes_differ(old shop, shop)
+    invariant every at, was in (old shop).cards {
+      shop.cards[at].quoted == if at < done { quote_to_note(was, slots) } else { was.quoted }
+    }
+
+    if not card.is_pending() or card.order.appointment is not none { continue }
     if card.quoted is none and slot_of(slots, card.id) is some(slot) {
       shop.set_quote(card.id, slot.start)
     }
   }
+}
+
+spec fn quote_to_note(card: Card, slots: [Slot]) -> Minute? {
+  is_new = card.quoted is none and card.is_pending() and card.order.appointment is none
+  if is_new { slot_of(slots, card.id)?.start } else { card.quoted }
+}
+
+spec fn only_quotes_differ(before: Shop, after: Shop) -> Bool {
+  identical(after.team, before.team)
+    and identical(after.breaks, before.breaks)
+    and after.cards.size == before.cards.size
+    and every at, card in before.cards {
+      identical(after.cards[at], Card { ..card, quoted: after.cards[at].quoted })
+    }
 }
 
 // Everyone who's yet to sit down in `after`, and would do so later than in `before`.

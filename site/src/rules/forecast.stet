@@ -2,11 +2,12 @@
 // times, and then the walk-ins in the order of the line.
 import ./card { Card }
 import ./planner {
-  Choice, Job, Minute, Request, Slot, answers, asked, has_no_clash, is_plan, plan, planned,
+  Choice, Job, Minute, Request, Slot, answers, asked, best_slot, has_no_clash, is_plan, plan,
+  planned,
 }
 import ./shop { Break, Shop }
 import ./team { Team }
-import ./turns { Day, day_of, has_place, is_forecast, need_of_break, need_of_card }
+import ./turns { Day, day_of, has_place, is_forecast, is_turn, need_of_break, need_of_card }
 
 part proofs/priority
 part proofs/requests
@@ -39,6 +40,22 @@ pub fn request_for(card: Card, team: Team, now: Minute) -> Request {
   choices =
     team.choices(card.order.service, card.order.wanted).sorted_by(it => it.barber != card.penciled)
   Request { job: :cut(card.id), ready: ready_at(card, now), choices }
+}
+
+// The slot that a card would get, if it were planned next.
+pub fn next_turn(card: Card, team: Team, taken: [Slot], now: Minute) -> Slot? {
+  claim (result is none) == team.choices(card.order.service, card.order.wanted).is_empty()
+  claim if result is some(slot) { slot.job == :cut(card.id) }
+  claim every place: Size {
+    if team.has_distinct_ids()
+        and has_place(card, now)
+        and need_of_card(card, place, team, now) is some(need)
+        and result is some(slot) {
+      is_turn(slot, need, team, taken)
+    }
+  }
+
+  best_slot(request_for(card, team, now), taken)
 }
 
 fn cut_under_way(card: Card, team: Team, now: Minute) -> Request? {

@@ -2,7 +2,7 @@ part of forecast
 
 // The proof that the forecast is the one that turns.stet describes.
 import ../planner { is_best }
-import ../turns { Need, is_free, is_turn, takes, wins_tie }
+import ../turns { Need, is_free, takes, wins_tie }
 
 // Whether the request has just the barbers who could meet the need, in the order that wins ties.
 spec fn expresses(request: Request, need: Need, team: Team) -> Bool {
