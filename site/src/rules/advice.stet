@@ -3,7 +3,7 @@ import ./card { Card, Order }
 import ./forecast { forecast, next_turn, slot_of }
 import ./planner { Minute, Slot }
 import ./shop { Shop }
-import ./turns { Need, Rank, day_of, is_turn, takes }
+import ./turns { Need, Rank, day_of, is_turn }
 
 part promises
 part proofs/advice
@@ -48,7 +48,35 @@ pub fn sooner_with_anyone(shop: Shop, card: Card, slots: [Slot], now: Minute) ->
 }
 
 pub fn take_anyone(edit shop: Shop, card: Card, now: Minute) {
+  claim every place, own in (old shop).cards {
+    if identical(own, card)
+        and card.is_pending()
+        and not (old shop).team.choices(card.order.service, none).is_empty() {
+      succeeds and has_taken_anyone(old shop, shop, place)
+    }
+  }
+
   shop.amend(card.id, Order { ..card.order, wanted: none }, now)
+}
+
+// Whether the card at `place` now takes anyone, and nothing else that's planned by has changed.
+spec fn has_taken_anyone(shop: Shop, after: Shop, place: Size) -> Bool {
+  place < shop.cards.size
+    and shop.cards[place].is_pending()
+    and identical(after.team, shop.team)
+    and identical(after.breaks, shop.breaks)
+    and after.cards.size == shop.cards.size
+    and every at, card in shop.cards {
+      if at == place {
+        identical(after.cards[at], Card {
+          ..card,
+          order: Order { ..card.order, wanted: none },
+          quoted: after.cards[at].quoted,
+        })
+      } else {
+        identical(after.cards[at], card)
+      }
+    }
 }
 
 // Whom it would delay, if a customer who has an offer from `sooner_with_anyone` took it.
@@ -125,11 +153,36 @@ spec fn only_quotes_differ(before: Shop, after: Shop) -> Bool {
 
 // Everyone who's yet to sit down in `after`, and would do so later than in `before`.
 pub fn delays(before: Shop, after: Shop, now: Minute) -> List<Delay> {
+  claim are_delays(result, after.cards, forecast(before, now), forecast(after, now))
+
   (old_slots, new_slots) = (forecast(before, now), forecast(after, now))
   after.cards.filter(card => card.is_pending()).filter_map(card => {
     minutes = (try slot_of(new_slots, card.id)).start - (try slot_of(old_slots, card.id)).start
     if minutes > 0 { Delay { id: card.id, minutes } } else { none }
   })
+}
+
+spec fn are_delays(named: [Delay], cards: [Card], before: [Slot], after: [Slot]) -> Bool {
+  (every delay in named {
+    delay.minutes > 0 and any card in cards {
+      card.id == delay.id and delay_of(card, before, after) == delay.minutes
+    }
+  })
+    and every card in cards {
+      if delay_of(card, before, after) > 0 {
+        any delay in named { delay.id == card.id }
+      }
+    }
+}
+
+spec fn delay_of(card: Card, before: [Slot], after: [Slot]) -> Int {
+  if card.is_pending()
+      and slot_of(before, card.id) is some(was)
+      and slot_of(after, card.id) is some(slot) {
+    slot.start - was.start
+  } else {
+    0
+  }
 }
 
 // When to be back for a slot. It's rounded down to five minutes, which is easier to remember.

@@ -31,3 +31,54 @@ pub fn noting_quotes_changes_no_slot(shop: Shop, now: Minute) -> ProofOnly<Bool>
   proof quotes_are_ignored(shop, after, now, slots, again)
   proof_only(again == slots)
 }
+
+// Someone who takes anyone gets just the slot that was offered, which is sooner than theirs, and
+// everyone who was ahead of them keeps their own. With no offer, they'd have gained nothing.
+pub fn taking_anyone_saves_the_offer(shop: Shop, place: Size, now: Minute) -> ProofOnly<Bool> {
+  require place < shop.cards.size
+  claim succeeds and result
+
+  card = shop.cards[place]
+  slots = forecast(shop, now)
+  turn = slots.find_where(slot => slot.job == :cut(card.id)) else return proof_only(true)
+  if not card.is_pending() or card.order.wanted is none { return proof_only(true) }
+  offer = sooner_with_anyone(shop, card, slots, now)
+  prove shop.team.can_do(slots[turn].barber, card.order.service)
+  flexible = Card { ..card, order: Order { ..card.order, wanted: none } }
+  best = next_turn(flexible, shop.team, slots[..turn], now) else return proof_only(false)
+  var after = copy shop
+  take_anyone(edit after, card, now)
+  again = forecast(after, now)
+  own = slot_of(again, card.id)
+  proof anyone_gets_next_turn(shop, after, place, now, slots, turn, flexible, best, again)
+  proof_only(
+    own is some(slot)
+      and (if offer is none {
+        slot.start == slots[turn].start
+      } else {
+        offer == slot and slot.start < slots[turn].start
+      })
+      and every ahead in slots[..turn] { again.has(ahead) }
+  )
+}
+
+// The card names just those who then sit down later, each with their delay. Nobody loses
+// their time altogether.
+pub fn offer_names_whom_it_delays(shop: Shop, place: Size, now: Minute) -> ProofOnly<Bool> {
+  require place < shop.cards.size
+  claim succeeds and result
+
+  card = shop.cards[place]
+  slots = forecast(shop, now)
+  if sooner_with_anyone(shop, card, slots, now) is none { return proof_only(true) }
+  named = cost_of_offer(shop, card, now)
+  var after = copy shop
+  take_anyone(edit after, card, now)
+  again = forecast(after, now)
+  proof anyone_costs_nobody_their_time(shop, after, place, now, slots, again)
+  proof_only(
+    are_delays(named, after.cards, slots, again) and every slot in slots {
+      any other in again { other.job == slot.job }
+    }
+  )
+}
