@@ -11,7 +11,6 @@ import ./turns { Day, day_of, has_place, is_forecast, is_turn, need_of_break, ne
 
 part proofs/priority
 part proofs/requests
-part proofs/suggestions
 
 // A cut that has run over is expected to take this many more minutes.
 const overrun = 3

@@ -82,3 +82,37 @@ pub fn offer_names_whom_it_delays(shop: Shop, place: Size, now: Minute) -> Proof
     }
   )
 }
+
+// Seating whoever is suggested, a walk-in or an appointment, leaves every slot just as it was. So a
+// later walk-in who's suggested first delays nobody.
+pub fn suggestion_delays_nobody(shop: Shop, place: Size, now: Minute) -> ProofOnly<Bool> {
+  require place < shop.cards.size
+  claim succeeds and result
+
+  card = shop.cards[place]
+  slots = forecast(shop, now)
+  barber = suggested_barber(shop, card, slots, now) else return proof_only(true)
+  prove shop.team.can_do(barber, card.order.service)
+  turn = slots.find_where(slot => slot.job == :cut(card.id)) else return proof_only(false)
+  var after = copy shop
+  after.seat(card.id, barber, now)
+  again = forecast(after, now)
+  proof seating_keeps_slots(shop, after, place, now, slots, turn, again)
+  proof_only(every slot in slots { again.has(slot) })
+}
+
+// Stepping out until the time to be back changes nobody's slot, and that includes their own.
+pub fn time_to_be_back_keeps_the_slot(shop: Shop, place: Size, now: Minute) -> ProofOnly<Bool> {
+  require place < shop.cards.size and shop.cards[place].stage is :waiting
+  claim succeeds and result
+
+  card = shop.cards[place]
+  slots = forecast(shop, now)
+  slot = slot_of(slots, card.id) else return proof_only(true)
+  back_by = time_to_be_back(slot, now)
+  var after = copy shop
+  after.step_out(card.id, back_by, now)
+  again = forecast(after, now)
+  proof stepping_out_keeps_slots(shop, after, place, back_by, now, slots, slot, again)
+  proof_only(again == slots)
+}

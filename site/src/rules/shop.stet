@@ -222,6 +222,22 @@ pub fn Shop.step_out(edit self, id: Int, back_by: Minute, now: Minute) {
     any card in @cards { card.id == id and card.stage == :stepped_out(back_by) }
   }
 
+  claim succeeds
+    == (back_by >= now and any card in old @cards { card.id == id and card.is_pending() })
+  claim identical(@team, old @team) and identical(@breaks, old @breaks)
+  claim if succeeds and is_held(old @cards, id, now) {
+    @cards.size == old @cards.size and every at, card in old @cards {
+      identical(
+        @cards[at],
+        if card.id == id {
+          Card { ..card, stage: :stepped_out(back_by), quoted: @cards[at].quoted }
+        } else {
+          card
+        },
+      )
+    }
+  }
+
   at = @position(id)
   if not @cards[at].is_pending() { fail Refusal.already_seated }
   if back_by < now { fail Refusal.time_passed }

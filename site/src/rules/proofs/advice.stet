@@ -1,9 +1,13 @@
 part of advice
 
 // The proofs of promises.stet.
-import ../planner { Job }
+import ../card { Stage }
+import ../planner { Job, is_clear_of }
 import ../turns { is_forecast, need_of_card, takes }
-import ./changes { forecast_stays, forecasts_agree, gap_is_filled, leaves_room, needs_by_card }
+import ./changes {
+  ahead_of, forecast_stays, forecasts_agree, gap_is_filled, keeps_need, leaves_room, needs_by_card,
+  pins,
+}
 
 proof fn newcomer_goes_last(
   shop: Shop,
@@ -111,4 +115,80 @@ proof fn anyone_costs_nobody_their_time(
   }
 
   prove every slot in slots { day.is_due(slot.job) }
+}
+
+// Whether the card at `place` has gone from waiting to this stage, and nothing else that's planned
+// by has changed.
+spec fn has_gone_to(stage: Stage, shop: Shop, after: Shop, place: Size) -> Bool {
+  place < shop.cards.size
+    and shop.cards[place].stage is :waiting
+    and identical(after.team, shop.team)
+    and identical(after.breaks, shop.breaks)
+    and after.cards.size == shop.cards.size
+    and every at, card in shop.cards {
+      identical(
+        after.cards[at],
+        if at == place { Card { ..card, stage, quoted: after.cards[at].quoted } } else { card },
+      )
+    }
+}
+
+// In the chair, they're planned ahead of those whom they passed, but for the same gap.
+proof fn seating_keeps_slots(
+  shop: Shop,
+  after: Shop,
+  place: Size,
+  now: Minute,
+  slots: [Slot],
+  turn: Size,
+  again: [Slot],
+) {
+  spec (was, day) = (day_of(shop, now), day_of(after, now))
+
+  require is_forecast(slots, was) and is_forecast(again, day)
+  require turn < slots.size and has_gone_to(:in_chair(slots[turn].barber, now), shop, after, place)
+  require slots[turn].job == :cut(shop.cards[place].id) and slots[turn].start == now
+
+  claim every slot in slots { again.has(slot) }
+
+  gap = slots[turn]
+  needs_by_card(was, day)
+  prove every job: Job { job == gap.job or day.need(job) == was.need(job) }
+  prove was.need(gap.job) is some(need) and need.rank.round >= turns.diary
+  prove day.need(gap.job) is some(need)
+    and pins(need, gap, day.team)
+    and need.rank.round == turns.cuts_under_way
+  prove every at, slot in slots {
+    at == turn or (slot.job != gap.job and is_clear_of(gap, slot.barber, slot.start, slot.end))
+  }
+
+  prove leaves_room(gap, slots.size, slots, was, day)
+  prove turns.is_free(ahead_of(gap.job, slots, day), gap.barber, gap.start, gap.end)
+  gap_is_filled(gap, slots.size, slots, was, again, day)
+}
+
+proof fn stepping_out_keeps_slots(
+  shop: Shop,
+  after: Shop,
+  place: Size,
+  back_by: Minute,
+  now: Minute,
+  slots: [Slot],
+  own: Slot,
+  again: [Slot],
+) {
+  spec (was, day) = (day_of(shop, now), day_of(after, now))
+
+  require is_forecast(slots, was) and is_forecast(again, day)
+  require has_gone_to(:stepped_out(back_by), shop, after, place)
+  require slots.has(own) and own.job == :cut(shop.cards[place].id) and now <= back_by <= own.start
+
+  claim again == slots
+
+  needs_by_card(was, day)
+  prove every job: Job { job == own.job or day.need(job) == was.need(job) }
+  prove every slot in slots { slot.job != own.job or slot == own }
+  prove keeps_need(own, was, day)
+  forecast_stays(slots, was, day)
+  forecasts_agree(again, slots, day)
 }
