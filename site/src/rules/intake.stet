@@ -5,6 +5,7 @@ import ./planner { Minute, Slot }
 import ./shop { Refusal, Shop }
 
 part room
+part proofs/bookings
 
 // Why an appointment doesn't fit: it couldn't start on time, or would hold up the one with this id.
 pub type Clash = not_free_until(Minute) | holds_up(id: Int)
@@ -14,9 +15,26 @@ pub data Trial { shop: Shop, id: Int, slot: Slot?, clash: Clash? }
 
 // `editing` is the id of the card whose order this replaces, or none for a new card.
 pub fn try_order(shop: Shop, editing: Int?, order: Order, now: Minute) -> Trial {
-  var after = copy shop
-  id = editing else after.add(order, now)
-  if editing is not none { after.amend(id, order, now) }
+  claim if editing is none { succeeds == can_be_added(shop, order, now) }
+  claim if succeeds and order.appointment is none { result.clash is none }
+  claim if succeeds { has_placed(shop, result.shop, result.id, order) }
+  claim if succeeds {
+    result.slot == slot_of(forecast(result.shop, now), result.id)
+  }
+
+  claim if succeeds {
+    if editing is none {
+      shop.card(result.id) is none
+    } else {
+      editing == result.id and shop.card(result.id) is not none
+    }
+  }
+
+  claim if succeeds and result.clash is none and is_booking(shop, editing, order, now) {
+    is_kept(shop, result.id, order, forecast(shop, now), forecast(result.shop, now))
+  }
+
+  var (after, id) = with_order(shop, editing, order, now)
   earlier = shop.card(id).map(card => Order { ..card.order, name: order.name })
   at = booked_time(earlier, order, now)
     else return Trial { shop: after, id, slot: slot_of(forecast(after, now), id), clash: none }
@@ -24,12 +42,35 @@ pub fn try_order(shop: Shop, editing: Int?, order: Order, now: Minute) -> Trial 
   before = forecast(shop, now)
   make_room(edit after, Booking { id, order, at }, before, now)
   slots = forecast(after, now)
+  proof all_have_slots(shop, after, id, order, now, before, slots)
 
   // Someone who's running late, and only gives up their barber, just has to be no later for it.
   is_giving_up_barber = earlier is some(it) and order == Order { ..it, wanted: none }
   due = if is_giving_up_barber and slot_of(before, id) is some(was) { was.start } else { at }
   clash = find_clash(after, id, due, before, slots)
   Trial { shop: after, id, slot: slot_of(slots, id), clash }
+}
+
+// The shop with the order on its card, and that card's id.
+fn with_order(shop: Shop, editing: Int?, order: Order, now: Minute) -> (Shop, Int) {
+  claim if editing is none { succeeds == can_be_added(shop, order, now) }
+  claim if succeeds { has_placed(shop, result.0, result.1, order) }
+  claim if succeeds {
+    not shop.team.choices(order.service, order.wanted).is_empty()
+  }
+
+  claim if succeeds {
+    if editing is none {
+      shop.card(result.1) is none
+    } else {
+      editing == result.1 and shop.card(result.1) is not none
+    }
+  }
+
+  var after = copy shop
+  id = editing else after.add(order, now)
+  if editing is not none { after.amend(id, order, now) }
+  (after, id)
 }
 
 // The time that an order books. A new name books nothing, and nor does a change to an appointment
@@ -56,7 +97,7 @@ fn shifts(shop: Shop, id: Int, before: [Slot], after: [Slot]) -> List<Shift> {
 
 // `before` and `after` are the forecasts without the booking and with it.
 fn find_clash(shop: Shop, id: Int, due: Minute, before: [Slot], after: [Slot]) -> Clash? {
-  claim if result is none { none_is_later(shop.cards, id, before, after) }
+  claim (result is none) == is_clash_free(shop.cards, id, due, before, after)
 
   if slot_of(after, id) is some(own) and own.start > due { return :not_free_until(own.start) }
   held_up = try shifts(shop, id, before, after).first_where(it => it.slot.start > it.was.start)
@@ -69,15 +110,28 @@ pub fn take_order(edit shop: Shop, editing: Int?, order: Order, now: Minute) -> 
     card.id == editing or shop.cards.get(at)?.order == card.order
   }
 
-  // A booking makes no other appointment later.
+  // The card has the order, the line is as it was, and a new card is at its end.
+  claim if succeeds { has_placed(old shop, shop, result, order) } else { identical(shop, old shop) }
+
+  // A new walk-in is taken whenever a barber could serve them.
+  claim if editing is none and order.appointment is none {
+    succeeds == not (old shop).team.choices(order.service, order.wanted).is_empty()
+  }
+
+  // A booking starts on time, and every other appointment keeps a slot that's no later.
   claim if succeeds and is_booking(old shop, editing, order, now) {
-    none_is_later((old shop).cards, editing, forecast(old shop, now), forecast(shop, now))
+    is_kept(old shop, result, order, forecast(old shop, now), forecast(shop, now))
   }
 
   trial = try_order(shop, editing, order, now)
   if trial.clash is not none { fail Refusal.double_booked }
   shop = trial.shop
   trial.id
+}
+
+spec fn can_be_added(shop: Shop, order: Order, now: Minute) -> Bool {
+  not shop.team.choices(order.service, order.wanted).is_empty()
+    and if order.appointment is some(at) { at >= now }
 }
 
 // Whether an order is for a time that's still to come, and changes more than a name.
@@ -87,12 +141,51 @@ spec fn is_booking(shop: Shop, editing: Int?, order: Order, now: Minute) -> Bool
   }
 }
 
-// Whether every appointment to come, but the one with this id, starts no later in `after`.
-spec fn none_is_later(cards: [Card], except: Int?, before: [Slot], after: [Slot]) -> Bool {
+// Whether the card with this id has this order, every other is as it was, and any new one is last.
+// Who's penciled in is left open.
+spec fn has_placed(shop: Shop, after: Shop, id: Int, order: Order) -> Bool {
+  identical(after.team, shop.team)
+    and identical(after.breaks, shop.breaks)
+    and shop.cards.size <= after.cards.size
+    and (every at, card in shop.cards {
+      after.cards[at].id == card.id
+        and (card.id == id
+          or identical(after.cards[at], Card { ..card, penciled: after.cards[at].penciled }))
+    })
+    and (every card in after.cards[shop.cards.size..] { card.id == id })
+    and any card in after.cards { card.id == id and card.order == order and card.is_pending() }
+}
+
+// Someone who's running late, and only gives up their barber, is no later than they were.
+spec fn is_kept(shop: Shop, id: Int, order: Order, before: [Slot], after: [Slot]) -> Bool {
+  is_giving_up_barber = any card in shop.cards {
+    card.id == id and order == Order { ..card.order, name: order.name, wanted: none }
+  }
+
+  slot_of(after, id) is some(own)
+    and (own.start == order.appointment
+      or (is_giving_up_barber and slot_of(before, id) is some(was) and own.start <= was.start))
+    and none_is_later(shop.cards, id, before, after)
+}
+
+// Whether every appointment to come, but the one with this id, still has a slot in `after`, which
+// starts no later.
+spec fn none_is_later(cards: [Card], except: Int, before: [Slot], after: [Slot]) -> Bool {
   every card in cards {
-    if card.id != except
-        and card.is_pending()
-        and card.order.appointment is not none
+    if is_other_appointment(card, except) and slot_of(before, card.id) is some(was) {
+      slot_of(after, card.id) is some(slot) and slot.start <= was.start
+    }
+  }
+}
+
+spec fn is_other_appointment(card: Card, id: Int) -> Bool {
+  card.id != id and card.is_pending() and card.order.appointment is not none
+}
+
+// What `find_clash` checks. That nobody loses their slot needs no check, since it's proved.
+spec fn is_clash_free(cards: [Card], id: Int, due: Minute, before: [Slot], after: [Slot]) -> Bool {
+  (if slot_of(after, id) is some(own) { own.start <= due }) and every card in cards {
+    if is_other_appointment(card, id)
         and slot_of(before, card.id) is some(was)
         and slot_of(after, card.id) is some(slot) {
       slot.start <= was.start

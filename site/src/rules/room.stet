@@ -14,7 +14,7 @@ data Way { barber: Int, move: Move? }
 // Follows the first of the ways that fit with the fewest customers moved, if there is one. `shop`
 // has the booking already, and `before` is the forecast from when it didn't.
 fn make_room(edit shop: Shop, booking: Booking, before: [Slot], now: Minute) {
-  claim only_pencils_differ(old shop.cards, shop.cards)
+  claim only_pencils_differ(old shop, shop)
 
   // Otherwise someone would drift to a barber who's listed earlier, as soon as that one was free.
   pencil_in_all(edit shop, before)
@@ -30,14 +30,17 @@ fn make_room(edit shop: Shop, booking: Booking, before: [Slot], now: Minute) {
   pencil_in_all(edit shop, forecast(shop, now))
 }
 
-spec fn only_pencils_differ(before: [Card], after: [Card]) -> Bool {
-  before.size == after.size and every at, card in before {
-    identical(after[at], Card { ..card, penciled: after[at].penciled })
-  }
+spec fn only_pencils_differ(before: Shop, after: Shop) -> Bool {
+  identical(after.team, before.team)
+    and identical(after.breaks, before.breaks)
+    and before.cards.size == after.cards.size
+    and every at, card in before.cards {
+      identical(after.cards[at], Card { ..card, penciled: after.cards[at].penciled })
+    }
 }
 
 fn pencil_in_all(edit shop: Shop, slots: [Slot]) {
-  claim only_pencils_differ(old shop.cards, shop.cards)
+  claim only_pencils_differ(old shop, shop)
 
   for slot in slots {
     if slot.job is :cut(id) { shop.pencil_in(id, slot.barber) }
