@@ -4,8 +4,10 @@ import ./forecast { forecast, slot_of }
 import ./planner { Minute, Slot }
 import ./shop { Refusal, Shop }
 
+part booking_promises
 part room
 part proofs/bookings
+part proofs/room
 
 // Why an appointment doesn't fit: it couldn't start on time, or would hold up the one with this id.
 pub type Clash = not_free_until(Minute) | holds_up(id: Int)
@@ -15,6 +17,15 @@ pub data Trial { shop: Shop, id: Int, slot: Slot?, clash: Clash? }
 
 // `editing` is the id of the card whose order this replaces, or none for a new card.
 pub fn try_order(shop: Shop, editing: Int?, order: Order, now: Minute) -> Trial {
+  claim if succeeds
+      and is_booking(shop, editing, order, now)
+      and order.appointment is some(at)
+      and with_order(shop, editing, order, now) returns placed {
+    if has_way(shop, placed.0, Booking { id: placed.1, at }, order, forecast(shop, now), now) {
+      result.clash is none
+    }
+  }
+
   claim if editing is none { succeeds == can_be_added(shop, order, now) }
   claim if succeeds and order.appointment is none { result.clash is none }
   claim if succeeds { has_placed(shop, result.shop, result.id, order) }
@@ -40,14 +51,18 @@ pub fn try_order(shop: Shop, editing: Int?, order: Order, now: Minute) -> Trial 
     else return Trial { shop: after, id, slot: slot_of(forecast(after, now), id), clash: none }
 
   before = forecast(shop, now)
-  make_room(edit after, Booking { id, order, at }, before, now)
-  slots = forecast(after, now)
+  booking = Booking { id, at }
+  ways = ways_to_try(shop, booking, order, before, now)
+  slots = make_room(edit after, booking, ways, before, now)
   proof all_have_slots(shop, after, id, order, now, before, slots)
 
   // Someone who's running late, and only gives up their barber, just has to be no later for it.
   is_giving_up_barber = earlier is some(it) and order == Order { ..it, wanted: none }
   due = if is_giving_up_barber and slot_of(before, id) is some(was) { was.start } else { at }
   clash = find_clash(after, id, due, before, slots)
+  prove due >= at
+  prove if is_clash_free(after.cards, id, at, before, slots) { clash is none }
+  prove if clash is none { none_is_later(shop.cards, id, before, slots) }
   Trial { shop: after, id, slot: slot_of(slots, id), clash }
 }
 
@@ -116,6 +131,11 @@ pub fn take_order(edit shop: Shop, editing: Int?, order: Order, now: Minute) -> 
   // A new walk-in is taken whenever a barber could serve them.
   claim if editing is none and order.appointment is none {
     succeeds == not (old shop).team.choices(order.service, order.wanted).is_empty()
+  }
+
+  // What the form shows as fitting is taken, just as it was shown.
+  claim if try_order(old shop, editing, order, now) returns shown {
+    succeeds == (shown.clash is none) and if succeeds { identical(shop, shown.shop) }
   }
 
   // A booking starts on time, and every other appointment keeps a slot that's no later.

@@ -3,7 +3,7 @@ part of intake
 // Making room for a booking, by choosing the barbers who are penciled in for those who take anyone.
 import ./planner { Choice }
 
-data Booking { id: Int, order: Order, at: Minute }
+data Booking { id: Int, at: Minute }
 
 // The appointment with this id goes to another barber.
 data Move { id: Int, barber: Int }
@@ -11,23 +11,58 @@ data Move { id: Int, barber: Int }
 // A barber for the booking, and the appointment that gives way to it, if one does.
 data Way { barber: Int, move: Move? }
 
-// Follows the first of the ways that fit with the fewest customers moved, if there is one. `shop`
-// has the booking already, and `before` is the forecast from when it didn't.
-fn make_room(edit shop: Shop, booking: Booking, before: [Slot], now: Minute) {
+// Follows the first of the ways that fit with the fewest customers moved, if there is one, and
+// returns the new forecast. `shop` has the booking already, and `before` is the forecast from when
+// it didn't.
+fn make_room(
+  edit shop: Shop,
+  booking: Booking,
+  ways: [Way],
+  before: [Slot],
+  now: Minute,
+) -> List<Slot> {
+  spec day = penciled_day(day_of(old shop, now), before)
   claim only_pencils_differ(old shop, shop)
+  claim is_forecast(result, day_of(shop, now))
+  claim forecast(shop, now) returns _ and identical(forecast(shop, now), result)
+  claim if any way in ways { has_room(day, booking, way, before) } {
+    is_clash_free(shop.cards, booking.id, booking.at, before, result)
+  }
+
+  claim is_forecast(result, day)
+    or any way in ways { is_forecast(result, followed_day(day, booking.id, way)) }
 
   // Otherwise someone would drift to a barber who's listed earlier, as soon as that one was free.
   pencil_in_all(edit shop, before)
+  prove identical(day_of(shop, now), day)
 
   var best: Way? = none, fewest = Int.max_value()
-  for way in ways_to_try(shop, booking, before, now) {
+  for tried, way in ways {
+    invariant if best is some(found) {
+      ways.has(found) and has_room(day, booking, found, before)
+    } else {
+      fewest == Int.max_value()
+        and every other in ways[..tried] { not has_room(day, booking, other, before) }
+    }
+
     moved = customers_moved(shop, booking, way, before, now) else continue
     if moved < fewest { (best, fewest) = (way, moved) }
     if moved == 0 { break }
   }
 
   if best is some(way) { follow(edit shop, booking, way) }
-  pencil_in_all(edit shop, forecast(shop, now))
+  slots = forecast(shop, now)
+  proof if best is some(way) {
+    prove identical(day_of(shop, now), followed_day(day, booking.id, way))
+    room_shows_in(slots, day, booking, way, before)
+  }
+
+  spec chosen = shop
+  pencil_in_all(edit shop, slots)
+  proof pencils_keep_forecast(chosen, shop, now, slots)
+  again = forecast(shop, now)
+  proof forecasts_agree(slots, again, day_of(shop, now))
+  again
 }
 
 spec fn only_pencils_differ(before: Shop, after: Shop) -> Bool {
@@ -41,34 +76,59 @@ spec fn only_pencils_differ(before: Shop, after: Shop) -> Bool {
 
 fn pencil_in_all(edit shop: Shop, slots: [Slot]) {
   claim only_pencils_differ(old shop, shop)
+  claim identical(shop.cards, (old shop).cards.map(card => penciled_by(card, slots)))
 
-  for slot in slots {
+  for done, slot in slots {
+    invariant only_pencils_differ(old shop, shop)
+    invariant every at, card in (old shop).cards {
+      identical(shop.cards[at], penciled_by(card, slots[..done]))
+    }
+
     if slot.job is :cut(id) { shop.pencil_in(id, slot.barber) }
   }
 }
 
 fn follow(edit shop: Shop, booking: Booking, way: Way) {
-  shop.pencil_in(booking.id, way.barber)
+  claim only_pencils_differ(old shop, shop)
+  claim identical(shop.cards, (old shop).cards.map(card => following(card, booking.id, way)))
+
   if way.move is some(move) { shop.pencil_in(move.id, move.barber) }
+  shop.pencil_in(booking.id, way.barber)
 }
 
 // Returns none if the booking doesn't fit that way. The forecast may move others of its own accord,
 // and they count too, unless they were running late and gain by it.
 fn customers_moved(shop: Shop, booking: Booking, way: Way, before: [Slot], now: Minute) -> Int? {
+  claim (result is not none) == has_room(day_of(shop, now), booking, way, before)
+  claim if result is some(count) { count <= shop.cards.size }
+
   var tried = copy shop
   follow(edit tried, booking, way)
   after = forecast(tried, now)
+  prove identical(day_of(tried, now), followed_day(day_of(shop, now), booking.id, way))
+  proof room_shows_in(after, day_of(shop, now), booking, way, before)
   if slot_of(after, booking.id)?.barber != way.barber { return none }
   if find_clash(tried, booking.id, booking.at, before, after) is not none { return none }
   shifts(tried, booking.id, before, after)
     .count(it => it.slot.barber != it.was.barber and it.slot.start == it.was.start)
 }
 
-// In the order of the barbers.
-fn ways_to_try(shop: Shop, booking: Booking, before: [Slot], now: Minute) -> List<Way> {
+// In the order of the barbers. `shop` doesn't have the booking yet, so a barber's ways are the same
+// whether or not they're asked for by name.
+fn ways_to_try(
+  shop: Shop,
+  booking: Booking,
+  order: Order,
+  before: [Slot],
+  now: Minute,
+) -> List<Way> {
+  claim every choice in shop.team.choices(order.service, order.wanted) {
+    result.has(Way { barber: choice.barber, move: none })
+  }
+
   drawn = drawn_by_edit(shop, booking, before, now)
   var ways = List<Way>()
-  for choice in shop.team.choices(booking.order.service, booking.order.wanted) {
+  for choice in shop.team.choices(order.service, order.wanted) {
     ways.push(Way { barber: choice.barber, move: none })
     for move in moves_to_try(shop, booking, choice, before, drawn) {
       ways.push(Way { barber: choice.barber, move })
@@ -82,7 +142,9 @@ fn ways_to_try(shop: Shop, booking: Booking, before: [Slot], now: Minute) -> Lis
 // another barber, and so into its way. This is the first whom it draws.
 fn drawn_by_edit(shop: Shop, booking: Booking, before: [Slot], now: Minute) -> Shift? {
   if slot_of(before, booking.id) is none { return none }
-  shifts(shop, booking.id, before, forecast(shop, now))
+  var without = copy shop
+  without.remove(booking.id) catch _ { panic("the forecast only has the shop's cards") }
+  shifts(without, booking.id, before, forecast(without, now))
     .filter(it => it.slot.barber != it.was.barber and it.slot.start < it.was.start)
     .min_by(it => it.was.start)
 }

@@ -159,7 +159,10 @@ pub fn Shop.set_quote(edit self, id: Int, start: Minute) {
 
 // Pencils in a barber for an appointment that takes anyone. Any other card is left alone.
 pub fn Shop.pencil_in(edit self, id: Int, barber: Int) {
-  claim line(@cards) == line(old @cards)
+  claim identical(@team, old @team) and identical(@breaks, old @breaks)
+  claim identical(@cards, (old @cards).map(card => {
+    if card.id == id and card.is_movable() { Card { ..card, penciled: barber } } else { card }
+  }))
 
   if edit @cards.first_where(card => card.id == id and card.is_movable()) is some(card) {
     card.penciled = barber

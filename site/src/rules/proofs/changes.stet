@@ -59,6 +59,13 @@ proof fn agree_up_to(known: [Slot], slots: [Slot], day: Day, count: Int) {
   }
 }
 
+pub proof fn jobs_are_distinct(slots: [Slot], day: Day) {
+  require is_forecast(slots, day)
+  claim every i, a in slots {
+    every j, b in slots { i == j or a.job != b.job }
+  }
+}
+
 // A day has only one forecast.
 pub proof fn forecasts_agree(a: [Slot], b: [Slot], day: Day) {
   require is_forecast(a, day) and is_forecast(b, day)
