@@ -19,21 +19,52 @@ pub fn free_barber_fits(shop: Shop, order: Order, barber: Int, now: Minute) -> P
   }
 
   booking = Booking { id, at: start }
-  prove identical(placed.cards, shop.cards + [Card { id, order, stage: :booked, added: now }])
   prove shop.team.pace_of(barber, order.service) == choice.minutes
   prove every slot in before { is_apart(slot, gap) or is_for_walk_in(slot, shop) }
   ways = ways_to_try(shop, booking, order, before, now)
-  prove ways.has(Way { barber, move: none })
-  proof free_barber_has_room(gap, shop, placed, booking, order, now, before)
-  prove has_room(
-    penciled_day(day_of(placed, now), before),
-    booking,
-    Way { barber, move: none },
-    before,
-  )
-  proof way_is_found(Way { barber, move: none }, shop, placed, booking, order, before, now)
+  proof free_barber_has_room(ways, gap, shop, placed, booking, order, now, before)
   trial = try_order(shop, none, order, now)
   proof_only(trial.clash is none)
+}
+
+// If a booking fits with some barber by name, it fits with anyone, whether it's new or an edit.
+pub fn anyone_fits_if_a_barber_does(
+  shop: Shop,
+  editing: Int?,
+  order: Order,
+  now: Minute,
+) -> ProofOnly<Bool> {
+  require order.wanted is not none
+  claim succeeds and (result or not is_booking(shop, editing, order, now))
+
+  named = try_order(shop, editing, order, now) catch _ { return proof_only(true) }
+  if named.clash is not none { return proof_only(true) }
+  at = order.appointment else return proof_only(false)
+  flexible = Order { ..order, wanted: none }
+  (placed, id) = with_order(shop, editing, order, now)
+  prove is_valid(shop, editing, flexible, now)
+  (open, same) = with_order(shop, editing, flexible, now)
+  prove same == id
+  booking = Booking { id, at }
+  before = forecast(shop, now)
+  slots = forecast(named.shop, now)
+  ways = ways_to_try(shop, booking, order, before, now)
+  more = ways_to_try(shop, booking, flexible, before, now)
+  (asked_for, all) =
+    (shop.team.choices(order.service, order.wanted), shop.team.choices(order.service, none))
+  prove every choice in asked_for { all.has(choice) }
+  prove every way in ways { more.has(way) and order.wanted == way.barber }
+  proof if is_booking(shop, editing, order, now) {
+    prove differ_in_barber(placed, open, id, order)
+    prove is_kept(shop, id, order, before, slots)
+    prove slot_of(slots, id)?.start == at
+    prove is_clash_free(open.cards, id, at, before, slots)
+    anyone_has_way(ways, more, placed, open, booking, order, now, before, slots)
+  }
+
+  anyone = try_order(shop, editing, flexible, now)
+  prove if has_way(more, open, booking, before, now) { anyone.clash is none }
+  proof_only(anyone.clash is none)
 }
 
 fn is_apart(a: Slot, b: Slot) -> Bool {

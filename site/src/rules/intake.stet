@@ -6,6 +6,7 @@ import ./shop { Refusal, Shop }
 
 part booking_promises
 part room
+part proofs/anyone
 part proofs/bookings
 part proofs/room
 
@@ -21,26 +22,22 @@ pub fn try_order(shop: Shop, editing: Int?, order: Order, now: Minute) -> Trial 
       and is_booking(shop, editing, order, now)
       and order.appointment is some(at)
       and with_order(shop, editing, order, now) returns placed {
-    if has_way(shop, placed.0, Booking { id: placed.1, at }, order, forecast(shop, now), now) {
-      result.clash is none
-    }
+    (booking, before) = (Booking { id: placed.1, at }, forecast(shop, now))
+    ways = ways_to_try(shop, booking, order, before, now)
+    (if has_way(ways, placed.0, booking, before, now) { result.clash is none })
+      and if order.wanted is not none {
+        follows_a_way(forecast(result.shop, now), ways, placed.0, booking.id, before, now)
+      }
   }
 
-  claim if editing is none { succeeds == can_be_added(shop, order, now) }
-  claim if succeeds and order.appointment is none { result.clash is none }
+  claim succeeds == is_valid(shop, editing, order, now)
+  claim if succeeds and not is_booking(shop, editing, order, now) { result.clash is none }
   claim if succeeds { has_placed(shop, result.shop, result.id, order) }
   claim if succeeds {
     result.slot == slot_of(forecast(result.shop, now), result.id)
   }
 
-  claim if succeeds {
-    if editing is none {
-      shop.card(result.id) is none
-    } else {
-      editing == result.id and shop.card(result.id) is not none
-    }
-  }
-
+  claim if succeeds { result.id == (editing else shop.coming_id()) }
   claim if succeeds and result.clash is none and is_booking(shop, editing, order, now) {
     is_kept(shop, result.id, order, forecast(shop, now), forecast(result.shop, now))
   }
@@ -53,7 +50,12 @@ pub fn try_order(shop: Shop, editing: Int?, order: Order, now: Minute) -> Trial 
   before = forecast(shop, now)
   booking = Booking { id, at }
   ways = ways_to_try(shop, booking, order, before, now)
+  spec placed = after
   slots = make_room(edit after, booking, ways, before, now)
+  proof if order.wanted is some(barber) {
+    barber_follows_a_way(slots, ways, placed, id, barber, before, now)
+  }
+
   proof all_have_slots(shop, after, id, order, now, before, slots)
 
   // Someone who's running late, and only gives up their barber, just has to be no later for it.
@@ -68,18 +70,30 @@ pub fn try_order(shop: Shop, editing: Int?, order: Order, now: Minute) -> Trial 
 
 // The shop with the order on its card, and that card's id.
 fn with_order(shop: Shop, editing: Int?, order: Order, now: Minute) -> (Shop, Int) {
-  claim if editing is none { succeeds == can_be_added(shop, order, now) }
-  claim if succeeds { has_placed(shop, result.0, result.1, order) }
+  claim succeeds == is_valid(shop, editing, order, now)
   claim if succeeds {
-    not shop.team.choices(order.service, order.wanted).is_empty()
+    result.1 == (editing else shop.coming_id()) and has_placed(shop, result.0, result.1, order)
   }
 
   claim if succeeds {
-    if editing is none {
-      shop.card(result.1) is none
-    } else {
-      editing == result.1 and shop.card(result.1) is not none
+    result.0.cards.size == shop.cards.size + if editing is none { 1 } else { 0 }
+  }
+
+  claim if succeeds {
+    every at, card in shop.cards {
+      if card.id == editing {
+        result.0.cards[at].stage == card.stage
+      } else {
+        identical(result.0.cards[at], card)
+      }
     }
+  }
+
+  claim if succeeds and editing is none and order.appointment is not none {
+    identical(
+      result.0.cards,
+      shop.cards + [Card { id: result.1, order, stage: :booked, added: now }],
+    )
   }
 
   var after = copy shop
@@ -130,7 +144,7 @@ pub fn take_order(edit shop: Shop, editing: Int?, order: Order, now: Minute) -> 
 
   // A new walk-in is taken whenever a barber could serve them.
   claim if editing is none and order.appointment is none {
-    succeeds == not (old shop).team.choices(order.service, order.wanted).is_empty()
+    succeeds == (old shop).team.can_serve(order.service, order.wanted)
   }
 
   // What the form shows as fitting is taken, just as it was shown.
@@ -149,8 +163,10 @@ pub fn take_order(edit shop: Shop, editing: Int?, order: Order, now: Minute) -> 
   trial.id
 }
 
-spec fn can_be_added(shop: Shop, order: Order, now: Minute) -> Bool {
-  not shop.team.choices(order.service, order.wanted).is_empty()
+// Whether some barber could serve the order, and its time is one that it may have.
+spec fn is_valid(shop: Shop, editing: Int?, order: Order, now: Minute) -> Bool {
+  if editing is some(id) { return shop.can_amend(id, order, now) }
+  shop.team.can_serve(order.service, order.wanted)
     and if order.appointment is some(at) { at >= now }
 }
 

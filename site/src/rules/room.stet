@@ -122,28 +122,44 @@ fn ways_to_try(
   before: [Slot],
   now: Minute,
 ) -> List<Way> {
-  claim every choice in shop.team.choices(order.service, order.wanted) {
-    result.has(Way { barber: choice.barber, move: none })
+  spec choices = shop.team.choices(order.service, order.wanted)
+  spec first_drawn = drawn_by_edit(shop, booking, before, now)
+  claim every choice in choices { result.has(Way { barber: choice.barber, move: none }) }
+  claim every choice in choices {
+    every way in ways_with(shop, booking, choice, before, first_drawn) { result.has(way) }
   }
 
-  drawn = drawn_by_edit(shop, booking, before, now)
-  var ways = List<Way>()
-  for choice in shop.team.choices(order.service, order.wanted) {
-    ways.push(Way { barber: choice.barber, move: none })
-    for move in moves_to_try(shop, booking, choice, before, drawn) {
-      ways.push(Way { barber: choice.barber, move })
+  claim every way in result {
+    any choice in choices {
+      choice.barber == way.barber and ways_with(shop, booking, choice, before, first_drawn).has(way)
     }
   }
 
-  ways
+  drawn = drawn_by_edit(shop, booking, before, now)
+  shop.team.choices(order.service, order.wanted)
+    .flat_map(choice => ways_with(shop, booking, choice, before, drawn))
+}
+
+fn ways_with(
+  shop: Shop,
+  booking: Booking,
+  choice: Choice,
+  before: [Slot],
+  drawn: Shift?,
+) -> List<Way> {
+  claim result.has(Way { barber: choice.barber, move: none })
+  claim every way in result { way.barber == choice.barber }
+
+  moves = moves_to_try(shop, booking, choice, before, drawn)
+  [Way { barber: choice.barber, move: none }]
+    + moves.map(move => Way { barber: choice.barber, move })
 }
 
 // An edited booking leaves its old slot, which can draw someone who's running late over from
 // another barber, and so into its way. This is the first whom it draws.
 fn drawn_by_edit(shop: Shop, booking: Booking, before: [Slot], now: Minute) -> Shift? {
-  if slot_of(before, booking.id) is none { return none }
   var without = copy shop
-  without.remove(booking.id) catch _ { panic("the forecast only has the shop's cards") }
+  without.remove(booking.id) catch _ { return none }  // A new booking leaves no slot.
   shifts(without, booking.id, before, forecast(without, now))
     .filter(it => it.slot.barber != it.was.barber and it.slot.start < it.was.start)
     .min_by(it => it.was.start)

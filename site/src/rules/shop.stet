@@ -120,10 +120,13 @@ spec fn is_held(cards: [Card], id: Int, now: Minute) -> Bool {
   every card in cards { card.id != id or not card.has_lost_place(now) }
 }
 
+// The id that the next card would get.
+pub spec fn Shop.coming_id(self) -> Int { @next_id }
+
 // Adds a card at the end of the line, and returns its id.
 pub fn Shop.add(edit self, order: Order, now: Minute) -> ignorable Int {
   claim if succeeds { line(@cards) == line(old @cards) + [result] }
-  claim if fails { identical(self, old self) }
+  claim if succeeds { result == old @coming_id() } else { identical(self, old self) }
 
   if @team.choices(order.service, order.wanted).is_empty() { fail Refusal.not_offered }
   if order.appointment is some(at) and at < now { fail Refusal.time_passed }
@@ -136,6 +139,7 @@ pub fn Shop.add(edit self, order: Order, now: Minute) -> ignorable Int {
 // Changes what a customer is asking for, and keeps their place.
 pub fn Shop.amend(edit self, id: Int, order: Order, now: Minute) {
   claim line(@cards) == line(old @cards)
+  claim succeeds == old @can_amend(id, order, now)
 
   at = @position(id)
   earlier = copy @cards[at].order
@@ -149,6 +153,17 @@ pub fn Shop.amend(edit self, id: Int, order: Order, now: Minute) {
   @cards[at].order = order
   if order.wanted is not none { @cards[at].penciled = none }
   if (order.service, order.wanted) != (earlier.service, earlier.wanted) { @cards[at].quoted = none }
+}
+
+// A walk-in stays a walk-in, and an appointment keeps its time or gets one that's still to come.
+pub spec fn Shop.can_amend(self, id: Int, order: Order, now: Minute) -> Bool {
+  @team.can_serve(order.service, order.wanted) and any card in @cards {
+    was = card.order.appointment
+    card.id == id
+      and card.is_pending()
+      and (order.appointment == was
+        or (was is not none and order.appointment is some(at) and at >= now))
+  }
 }
 
 pub fn Shop.set_quote(edit self, id: Int, start: Minute) {

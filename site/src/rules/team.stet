@@ -134,6 +134,12 @@ pub spec fn Team.pace_of(self, barber: Int, service: Int) -> Int? {
   found.usual_minutes(try @services.first_where(it => it.id == service))
 }
 
+pub spec fn Team.can_serve(self, service: Int, wanted: Int?) -> Bool {
+  any barber: Int {
+    (wanted is none or wanted == barber) and @pace_of(barber, service) is not none
+  }
+}
+
 pub spec fn Team.listed_at(self, barber: Int) -> Int {
   opaque
 
@@ -165,6 +171,7 @@ pub fn Team.choices(self, service_id: Int, wanted: Int?) -> List<Choice> {
     }
   }
 
+  claim if @has_distinct_ids() { result.is_empty() != @can_serve(service_id, wanted) }
   claim if @has_distinct_ids() { @lists_choices(result, service_id, wanted) }
   claim every barber in @barbers {
     if barber.is_in and barber.offers.has(service_id) and (wanted is none or wanted == barber.id) {

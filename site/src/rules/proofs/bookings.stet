@@ -20,7 +20,7 @@ proof fn all_have_slots(
     and is_forecast(slots, day)
     and has_placed(shop, after, id, order)
   require order.appointment is some(at) and at >= now
-  require not shop.team.choices(order.service, order.wanted).is_empty()
+  require shop.team.can_serve(order.service, order.wanted)
 
   claim every slot in before {
     any other in slots { other.job == slot.job }
@@ -29,8 +29,13 @@ proof fn all_have_slots(
   claim slot_of(slots, id) is some(own) and order.appointment is some(at) and own.start >= at
 
   needs_by_card(was, day)
-  barber = shop.team.choices(order.service, order.wanted)[0].barber
-  prove day.need(:cut(id)) is some(need) and takes(day.team, need, barber) is not none
+  prove every barber: Int {
+    if (order.wanted is none or order.wanted == barber)
+        and shop.team.pace_of(barber, order.service) is not none {
+      day.need(:cut(id)) is some(need) and takes(day.team, need, barber) is not none
+    }
+  }
+
   prove day.is_due(:cut(id))
   prove every slot in before {
     slot.job == :cut(id)
@@ -66,6 +71,7 @@ spec fn is_open(
 }
 
 proof fn free_barber_has_room(
+  ways: [Way],
   gap: Slot,
   shop: Shop,
   placed: Shop,
@@ -79,7 +85,9 @@ proof fn free_barber_has_room(
 
   require is_open(gap, shop, placed, booking, order, now, before)
 
-  claim has_room(day, booking, way, before)
+  require ways.has(way)
+
+  claim has_way(ways, placed, booking, before, now)
 
   unfold has_room(day, booking, way, before)
   prove every slots: List<Slot> {
@@ -89,6 +97,8 @@ proof fn free_barber_has_room(
   } by {
     booking_fills_gap(gap, shop, placed, booking, order, now, before, slots)
   }
+
+  prove has_room(day, booking, way, before)
 }
 
 // The booking takes its gap, and no slot ahead of the walk-ins' changes.

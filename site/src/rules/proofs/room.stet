@@ -44,34 +44,13 @@ spec fn has_room(day: Day, booking: Booking, way: Way, before: [Slot]) -> Bool {
   }
 }
 
-// Whether one of the ways that are tried has room. `placed` is the shop with the order on its card.
-spec fn has_way(
-  shop: Shop,
-  placed: Shop,
-  booking: Booking,
-  order: Order,
-  before: [Slot],
-  now: Minute,
-) -> Bool {
+// Whether one of the ways has room. `placed` is the shop with the order on its card.
+spec fn has_way(ways: [Way], placed: Shop, booking: Booking, before: [Slot], now: Minute) -> Bool {
   opaque
 
-  any way in ways_to_try(shop, booking, order, before, now) {
+  any way in ways {
     has_room(penciled_day(day_of(placed, now), before), booking, way, before)
   }
-}
-
-proof fn way_is_found(
-  way: Way,
-  shop: Shop,
-  placed: Shop,
-  booking: Booking,
-  order: Order,
-  before: [Slot],
-  now: Minute,
-) {
-  require ways_to_try(shop, booking, order, before, now).has(way)
-  require has_room(penciled_day(day_of(placed, now), before), booking, way, before)
-  claim has_way(shop, placed, booking, order, before, now)
 }
 
 proof fn room_shows_in(slots: List<Slot>, day: Day, booking: Booking, way: Way, before: [Slot]) {
