@@ -261,7 +261,7 @@ test "on a day that falls behind, every time is booked as the model would" (seed
 
 // A long search found these days. On each, an edit fits only by a move that's far from it.
 test "a move can keep a late customer in place, by way of a break or of the slot that was left" {
-  expect compare_every_booking(each(271, 2801173824, 2940981888))
+  expect compare_every_booking(each(271, 524308, 2801173824, 2940981888))
 }
 
 // Whether an edit changes nothing, or only lets someone who's late take anyone.

@@ -160,6 +160,7 @@ fn ways_with(
 fn drawn_by_edit(shop: Shop, booking: Booking, before: [Slot], now: Minute) -> Shift? {
   var without = copy shop
   without.remove(booking.id) catch _ { return none }  // A new booking leaves no slot.
+  pencil_in_all(edit without, before)
   shifts(without, booking.id, before, forecast(without, now))
     .filter(it => it.slot.barber != it.was.barber and it.slot.start < it.was.start)
     .min_by(it => it.was.start)
