@@ -101,6 +101,20 @@ pub fn suggestion_delays_nobody(shop: Shop, place: Size, now: Minute) -> ProofOn
   proof_only(every slot in slots { again.has(slot) })
 }
 
+// Whoever is in the shop, and is planned for this minute, is suggested for their barber.
+pub fn whoever_is_due_is_suggested(shop: Shop, place: Size, now: Minute) -> ProofOnly<Bool> {
+  require place < shop.cards.size and shop.cards[place].stage is :waiting
+  claim succeeds and result
+
+  card = shop.cards[place]
+  slots = forecast(shop, now)
+  slot = slot_of(slots, card.id) else return proof_only(true)
+  if slot.start != now { return proof_only(true) }
+  proof planned_barber_is_free(shop, place, now, slots, slot)
+  suggestion = suggested_barber(shop, card, slots, now)
+  proof_only(suggestion == slot.barber)
+}
+
 // Stepping out until the time to be back changes nobody's slot, and that includes their own.
 pub fn time_to_be_back_keeps_the_slot(shop: Shop, place: Size, now: Minute) -> ProofOnly<Bool> {
   require place < shop.cards.size and shop.cards[place].stage is :waiting

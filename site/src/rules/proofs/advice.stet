@@ -6,7 +6,7 @@ import ../planner { Job, is_clear_of }
 import ../turns { is_forecast, need_of_card, takes }
 import ./changes {
   ahead_of, forecast_stays, forecasts_agree, gap_is_filled, keeps_need, leaves_room, needs_by_card,
-  pins,
+  needs_by_place, pins,
 }
 
 proof fn newcomer_goes_last(
@@ -191,4 +191,72 @@ proof fn stepping_out_keeps_slots(
   prove keeps_need(own, was, day)
   forecast_stays(slots, was, day)
   forecasts_agree(again, slots, day)
+}
+
+// Anything that's under way at a chair would have it from this minute.
+proof fn planned_barber_is_free(shop: Shop, place: Size, now: Minute, slots: [Slot], own: Slot) {
+  spec day = day_of(shop, now)
+
+  require is_forecast(slots, day)
+    and place < shop.cards.size
+    and shop.cards[place].stage is :waiting
+  require slots.has(own) and own.job == :cut(shop.cards[place].id) and own.start == now
+
+  claim every card in shop.cards { card.chair() != own.barber }
+  claim every rest in shop.breaks {
+    not (rest.barber == own.barber and rest.has_started and now < rest.at + rest.minutes)
+  }
+
+  needs_by_place(shop, now)
+  prove every job: Job {
+    if day.need(job) is some(need) { need.rank.round >= turns.diary or need.ready == now }
+  }
+
+  prove every job: Job {
+    if day.need(job) is some(need) and need.work is :minutes(count) { count > 0 }
+  }
+
+  prove every slot in slots { slot.start < slot.end }
+  prove day.need(own.job) is some(need) and need.rank.round >= turns.diary
+  nothing_is_under_way(slots, own, day)
+  prove every card in shop.cards {
+    if card.stage is :in_chair(barber, _) {
+      shop.team.pace_of(barber, card.order.service) is not none
+    }
+  }
+
+  prove every card in shop.cards {
+    if card.stage is :in_chair(barber, _) {
+      day.need(:cut(card.id)) is some(need)
+        and need.barber == barber
+        and need.work is :minutes(_)
+        and need.rank.round < turns.diary
+    }
+  }
+}
+
+proof fn nothing_is_under_way(slots: [Slot], own: Slot, day: turns.Day) {
+  require is_forecast(slots, day) and slots.has(own) and own.start == day.now
+  require day.need(own.job) is some(need) and need.rank.round >= turns.diary
+  require every job: Job {
+    if day.need(job) is some(need) { need.rank.round >= turns.diary or need.ready == day.now }
+  }
+
+  require every slot in slots { slot.start < slot.end }
+  claim every job: Job {
+    if day.need(job) is some(need) and need.barber == own.barber and need.work is :minutes(_) {
+      need.rank.round >= turns.diary
+    }
+  }
+
+  if slots.find_where(slot => slot.barber == own.barber) is some(at) {
+    first = slots[at]
+    prove turns.is_free(slots[..at], first.barber, day.now, day.now + first.end - first.start)
+    prove day.need(first.job) is some(need) and need.rank.round >= turns.diary
+    prove every job: Job {
+      if day.need(job) is some(need) and need.barber == own.barber and need.work is :minutes(_) {
+        takes(day.team, need, own.barber) is not none and day.is_due(job)
+      }
+    }
+  }
 }

@@ -1,8 +1,11 @@
 // Which slots of a forecast stay as they are when the day changes. None of this file runs.
 import ../card { Card }
-import ../planner { Job, Slot, is_clear_of }
+import ../planner { Job, Minute, Slot, is_clear_of }
+import ../shop { Shop }
 import ../team { Team }
-import ../turns { Day, Need, is_forecast, is_free, is_turn, need_of_card, takes }
+import ../turns {
+  Day, Need, day_of, is_forecast, is_free, is_turn, need_of_break, need_of_card, takes,
+}
 
 // A job has only one turn in the same gaps.
 proof fn one_turn(a: Slot, b: Slot, need: Need, team: Team, taken: [Slot], same: [Slot]) {
@@ -157,11 +160,7 @@ pub proof fn forecast_stays(slots: [Slot], was: Day, day: Day) {
   }
 }
 
-// Whether two days have the same shop, and the same cards in the same order, whatever is on them.
-pub spec fn has_same_line(was: Day, day: Day) -> Bool {
-  starts_with_line(was, day) and day.cards.size == was.cards.size
-}
-
+// Whether `day` has the same shop, and starts with the same cards, whatever is on them.
 pub spec fn starts_with_line(was: Day, day: Day) -> Bool {
   identical(day.team, was.team)
     and identical(day.breaks, was.breaks)
@@ -176,7 +175,24 @@ pub spec fn has_distinct_ids(cards: [Card]) -> Bool {
   }
 }
 
-// What each job needs, by the card that it's for.
+// What each job needs, by the card or the break that it's for.
+pub proof fn needs_by_place(shop: Shop, now: Minute) {
+  claim every place, card in shop.cards {
+    day_of(shop, now).need(:cut(card.id)) == need_of_card(card, place, shop.team, now)
+  }
+
+  claim every place, rest in shop.breaks {
+    day_of(shop, now).need(:rest(rest.id)) == need_of_break(rest, place, now)
+  }
+
+  claim every job: Job {
+    day_of(shop, now).need(job) is none
+      or (any card in shop.cards { job == :cut(card.id) })
+      or any rest in shop.breaks { job == :rest(rest.id) }
+  }
+}
+
+// The same for two days, whose lines start alike.
 pub proof fn needs_by_card(was: Day, day: Day) {
   require starts_with_line(was, day) and has_distinct_ids(day.cards)
   claim every at, card in was.cards {

@@ -3,6 +3,7 @@ part of forecast
 // The proof that the forecast is the one that turns.stet describes.
 import ../planner { is_best }
 import ../turns { Need, is_free, takes, wins_tie }
+import ./changes { needs_by_place }
 
 // Whether the request has just the barbers who could meet the need, in the order that wins ties.
 spec fn expresses(request: Request, need: Need, team: Team) -> Bool {
@@ -86,22 +87,6 @@ proof fn plan_is_forecast(slots: [Slot], asking: [Request], day: Day) {
 spec fn speaks_for(request: Request, card: Card, team: Team, now: Minute) -> Bool {
   every place: Size {
     if need_of_card(card, place, team, now) is some(need) { expresses(request, need, team) }
-  }
-}
-
-proof fn needs_by_place(shop: Shop, now: Minute) {
-  claim every place, card in shop.cards {
-    day_of(shop, now).need(:cut(card.id)) == need_of_card(card, place, shop.team, now)
-  }
-
-  claim every place, rest in shop.breaks {
-    day_of(shop, now).need(:rest(rest.id)) == need_of_break(rest, place, now)
-  }
-
-  claim every job: Job {
-    day_of(shop, now).need(job) is none
-      or (any card in shop.cards { job == :cut(card.id) })
-      or any rest in shop.breaks { job == :rest(rest.id) }
   }
 }
 
