@@ -125,7 +125,6 @@ pub fn record_quotes(edit shop: Shop, now: Minute) {
 
   slots = forecast(shop, now)
   for done, card in copy shop.cards {
-    invariant only_quotes_differ(old shop, shop)
     invariant every at, was in (old shop).cards {
       shop.cards[at].quoted == if at < done { quote_to_note(was, slots) } else { was.quoted }
     }

@@ -19,8 +19,6 @@ pub fn free_barber_fits(shop: Shop, order: Order, barber: Int, now: Minute) -> P
   }
 
   booking = Booking { id, at: start }
-  prove shop.team.pace_of(barber, order.service) == choice.minutes
-  prove every slot in before { is_apart(slot, gap) or is_for_walk_in(slot, shop) }
   ways = ways_to_try(shop, booking, order, before, now)
   proof free_barber_has_room(ways, gap, shop, placed, booking, order, now, before)
   trial = try_order(shop, none, order, now)

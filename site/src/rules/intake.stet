@@ -18,6 +18,7 @@ pub data Trial { shop: Shop, id: Int, slot: Slot?, clash: Clash? }
 
 // `editing` is the id of the card whose order this replaces, or none for a new card.
 pub fn try_order(shop: Shop, editing: Int?, order: Order, now: Minute) -> Trial {
+  // A booking fits if one of its ways has room. booking_promises.stet says what follows from that.
   claim if succeeds
       and is_booking(shop, editing, order, now)
       and order.appointment is some(at)
@@ -63,7 +64,6 @@ pub fn try_order(shop: Shop, editing: Int?, order: Order, now: Minute) -> Trial 
   due = if is_giving_up_barber and slot_of(before, id) is some(was) { was.start } else { at }
   clash = find_clash(after, id, due, before, slots)
   prove due >= at
-  prove if is_clash_free(after.cards, id, at, before, slots) { clash is none }
   prove if clash is none { none_is_later(shop.cards, id, before, slots) }
   Trial { shop: after, id, slot: slot_of(slots, id), clash }
 }

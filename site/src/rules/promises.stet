@@ -92,7 +92,6 @@ pub fn suggestion_delays_nobody(shop: Shop, place: Size, now: Minute) -> ProofOn
   card = shop.cards[place]
   slots = forecast(shop, now)
   barber = suggested_barber(shop, card, slots, now) else return proof_only(true)
-  prove shop.team.can_do(barber, card.order.service)
   turn = slots.find_where(slot => slot.job == :cut(card.id)) else return proof_only(false)
   var after = copy shop
   after.seat(card.id, barber, now)

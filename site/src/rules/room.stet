@@ -34,7 +34,6 @@ fn make_room(
 
   // Otherwise someone would drift to a barber who's listed earlier, as soon as that one was free.
   pencil_in_all(edit shop, before)
-  prove identical(day_of(shop, now), day)
 
   var best: Way? = none, fewest = Int.max_value()
   for tried, way in ways {
@@ -52,10 +51,7 @@ fn make_room(
 
   if best is some(way) { follow(edit shop, booking, way) }
   slots = forecast(shop, now)
-  proof if best is some(way) {
-    prove identical(day_of(shop, now), followed_day(day, booking.id, way))
-    room_shows_in(slots, day, booking, way, before)
-  }
+  proof if best is some(way) { room_shows_in(slots, day, booking, way, before) }
 
   spec chosen = shop
   pencil_in_all(edit shop, slots)
@@ -78,11 +74,8 @@ fn pencil_in_all(edit shop: Shop, slots: [Slot]) {
   claim only_pencils_differ(old shop, shop)
   claim identical(shop.cards, (old shop).cards.map(card => penciled_by(card, slots)))
 
-  for done, slot in slots {
+  for slot in slots {
     invariant only_pencils_differ(old shop, shop)
-    invariant every at, card in (old shop).cards {
-      identical(shop.cards[at], penciled_by(card, slots[..done]))
-    }
 
     if slot.job is :cut(id) { shop.pencil_in(id, slot.barber) }
   }
@@ -105,7 +98,6 @@ fn customers_moved(shop: Shop, booking: Booking, way: Way, before: [Slot], now: 
   var tried = copy shop
   follow(edit tried, booking, way)
   after = forecast(tried, now)
-  prove identical(day_of(tried, now), followed_day(day_of(shop, now), booking.id, way))
   proof room_shows_in(after, day_of(shop, now), booking, way, before)
   if slot_of(after, booking.id)?.barber != way.barber { return none }
   if find_clash(tried, booking.id, booking.at, before, after) is not none { return none }

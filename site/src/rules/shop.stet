@@ -193,11 +193,6 @@ spec fn keeps_line(before: [Card], after: [Card], id: Int, now: Minute) -> Bool 
 proof fn without_one(cards: [Card], at: Size) {
   require at < cards.size and every place, card in cards { place == at or card.id != cards[at].id }
   claim identical(without(cards, cards[at].id), cards[..at] + cards[at + 1..])
-
-  prove identical(cards, cards[..at] + [cards[at]] + cards[at + 1..])
-
-  filter_all(cards[..at], card => card.id != cards[at].id)
-  filter_all(cards[at + 1..], card => card.id != cards[at].id)
 }
 
 // Someone who has lost their place starts again, as a walk-in at the end of the line. Returns the

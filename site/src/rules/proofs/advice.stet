@@ -29,13 +29,13 @@ proof fn newcomer_goes_last(
 
   claim again == slots + [slot]
 
-  needs_by_card(was, day)
   prove day.need(slot.job) == walk_in_need(shop, order.service, order.wanted, now)
   prove every job: Job { job == slot.job or day.need(job) == was.need(job) }
   prove every other in slots {
     other.job != slot.job and day.goes_before(other.job, slot.job)
   }
 
+  // The old slots and the quote are a forecast for the new day, which has only one.
   prove is_forecast(slots + [slot], day)
   forecasts_agree(again, slots + [slot], day)
 }
@@ -48,9 +48,7 @@ proof fn quotes_are_ignored(shop: Shop, after: Shop, now: Minute, slots: [Slot],
 
   claim again == slots
 
-  needs_by_card(was, day)
   prove every job: Job { day.need(job) == was.need(job) }
-  forecast_stays(slots, was, day)
   forecasts_agree(again, slots, day)
 }
 
@@ -108,13 +106,6 @@ proof fn anyone_costs_nobody_their_time(
   claim every slot in slots {
     any other in again { other.job == slot.job }
   }
-
-  needs_by_card(was, day)
-  prove every slot in slots {
-    day.need(slot.job) is some(need) and takes(day.team, need, slot.barber) is not none
-  }
-
-  prove every slot in slots { day.is_due(slot.job) }
 }
 
 // Whether the card at `place` has gone from waiting to this stage, and nothing else that's planned
@@ -163,7 +154,6 @@ proof fn seating_keeps_slots(
   }
 
   prove leaves_room(gap, slots.size, slots, was, day)
-  prove turns.is_free(ahead_of(gap.job, slots, day), gap.barber, gap.start, gap.end)
   gap_is_filled(gap, slots.size, slots, was, again, day)
 }
 
@@ -185,10 +175,7 @@ proof fn stepping_out_keeps_slots(
 
   claim again == slots
 
-  needs_by_card(was, day)
   prove every job: Job { job == own.job or day.need(job) == was.need(job) }
-  prove every slot in slots { slot.job != own.job or slot == own }
-  prove keeps_need(own, was, day)
   forecast_stays(slots, was, day)
   forecasts_agree(again, slots, day)
 }
@@ -208,31 +195,7 @@ proof fn planned_barber_is_free(shop: Shop, place: Size, now: Minute, slots: [Sl
   }
 
   needs_by_place(shop, now)
-  prove every job: Job {
-    if day.need(job) is some(need) { need.rank.round >= turns.diary or need.ready == now }
-  }
-
-  prove every job: Job {
-    if day.need(job) is some(need) and need.work is :minutes(count) { count > 0 }
-  }
-
-  prove every slot in slots { slot.start < slot.end }
-  prove day.need(own.job) is some(need) and need.rank.round >= turns.diary
   nothing_is_under_way(slots, own, day)
-  prove every card in shop.cards {
-    if card.stage is :in_chair(barber, _) {
-      shop.team.pace_of(barber, card.order.service) is not none
-    }
-  }
-
-  prove every card in shop.cards {
-    if card.stage is :in_chair(barber, _) {
-      day.need(:cut(card.id)) is some(need)
-        and need.barber == barber
-        and need.work is :minutes(_)
-        and need.rank.round < turns.diary
-    }
-  }
 }
 
 proof fn nothing_is_under_way(slots: [Slot], own: Slot, day: turns.Day) {

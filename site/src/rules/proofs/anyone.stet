@@ -37,8 +37,6 @@ proof fn barber_follows_a_way(
     or any way in ways { is_forecast(slots, followed_day(day, id, way)) }
 
   claim follows_a_way(slots, ways, placed, id, before, now)
-
-  prove identical(followed_day(day, id, Way { barber, move: none }), day)
 }
 
 // Whether the shops differ only in that the card with this id takes anyone in `open`.
@@ -124,14 +122,12 @@ proof fn anyone_has_room(
   }
 
   needs_by_card(was, day)
-  jobs_are_distinct(slots, was)
   prove every job: Job { job == own or day.need(job) == was.need(job) }
   prove was.need(own) is some(need)
     and need.barber == way.barber
     and need.ready >= booking.at
     and day.need(own) == turns.Need { ..need, barber: none, penciled: way.barber }
   prove every slot in slots { keeps_need(slot, was, day) }
-  prove was.is_due(own)
   forecast_stays(slots, was, day)
   prove fits_in(slots, penciled, booking, way, before)
   room_shows_in(slots, penciled, booking, way, before)

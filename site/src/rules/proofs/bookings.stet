@@ -36,13 +36,10 @@ proof fn all_have_slots(
     }
   }
 
-  prove day.is_due(:cut(id))
   prove every slot in before {
     slot.job == :cut(id)
       or day.need(slot.job) is some(need) and takes(day.team, need, slot.barber) is not none
   }
-
-  prove every slot in before { day.is_due(slot.job) }
 }
 
 // Whether `placed` has a new booking, which only walk-ins keep from `gap`.
@@ -89,7 +86,6 @@ proof fn free_barber_has_room(
 
   claim has_way(ways, placed, booking, before, now)
 
-  unfold has_room(day, booking, way, before)
   prove every slots: List<Slot> {
     if is_forecast(slots, followed_day(day, booking.id, way)) {
       fits_in(slots, day, booking, way, before)
@@ -97,8 +93,6 @@ proof fn free_barber_has_room(
   } by {
     booking_fills_gap(gap, shop, placed, booking, order, now, before, slots)
   }
-
-  prove has_room(day, booking, way, before)
 }
 
 // The booking takes its gap, and no slot ahead of the walk-ins' changes.
@@ -129,21 +123,9 @@ proof fn booking_fills_gap(
     and pins(need, gap, day.team)
     and need.rank.round == turns.diary
   prove every slot in before { slot.job != gap.job and keeps_need(slot, was, day) }
-  prove every job: Job {
-    if job != gap.job and day.need(job) is some(need) {
-      was.need(job) is some(earlier) and earlier.work == need.work and earlier.barber == need.barber
-    }
-  }
-
   prove every slot in before { is_for_walk_in(slot, shop) == is_after_diary(slot, was) }
   diary_keeps_slots(gap, before, was, slots, day)
   jobs_are_distinct(slots, day)
-  prove slot_of(slots, booking.id) == gap
-  prove every card in shop.cards {
-    if is_other_appointment(card, booking.id) and slot_of(before, card.id) is some(slot) {
-      slots.has(slot)
-    }
-  }
 }
 
 proof fn diary_keeps_slots(gap: Slot, before: [Slot], was: Day, slots: [Slot], day: Day) {
@@ -161,8 +143,6 @@ proof fn diary_keeps_slots(gap: Slot, before: [Slot], was: Day, slots: [Slot], d
 
   count = before.find_where(slot => is_after_diary(slot, was)) else before.size
   prove every slot in before[count..] { is_after_diary(slot, was) }
-  prove leaves_room(gap, count, before, was, day)
-  prove turns.is_free(ahead_of(gap.job, before[..count], day), gap.barber, gap.start, gap.end)
   gap_is_filled(gap, count, before, was, slots, day)
 }
 

@@ -34,8 +34,6 @@ pub proof fn settled_slots_stay(known: [Slot], slots: [Slot], day: Day) {
   require is_forecast(slots, day) and every slot in known { is_settled(slot, known, day) }
   claim every slot in known { slots.has(slot) }
 
-  prove every slot in known { day.is_due(slot.job) }
-
   agree_up_to(known, slots, day, slots.size)
 }
 
@@ -56,7 +54,6 @@ proof fn agree_up_to(known: [Slot], slots: [Slot], day: Day, count: Int) {
     if other.job == last.job { other == last }
   } by {
     ahead = ahead_of(last.job, known, day)
-    prove every slot in taken { ahead.has(slot) }
     prove every slot in ahead { taken.has(slot) }
     if day.need(last.job) is some(need) { one_turn(last, other, need, day.team, taken, ahead) }
   }
@@ -75,14 +72,8 @@ pub proof fn forecasts_agree(a: [Slot], b: [Slot], day: Day) {
   claim a == b
 
   starts_agree(a, b, day, min(a.size, b.size))
-  prove every slot in a { day.is_due(slot.job) }
-  prove every slot in b { day.is_due(slot.job) }
   prove if a.size > b.size {
     not (any slot in b { slot.job == a[b.size].job })
-  }
-
-  prove if b.size > a.size {
-    not (any slot in a { slot.job == b[a.size].job })
   }
 }
 
@@ -150,14 +141,6 @@ pub proof fn forecast_stays(slots: [Slot], was: Day, day: Day) {
   }
 
   claim is_forecast(slots, day)
-
-  prove every at, slot in slots {
-    day.need(slot.job) is some(need) and is_turn(slot, need, day.team, slots[..at])
-  } by {
-    if was.need(slot.job) is some(before) and day.need(slot.job) is some(need) {
-      keeps_turn(slot, before, need, day.team, slots[..at], slots[..at])
-    }
-  }
 }
 
 // Whether `day` has the same shop, and starts with the same cards, whatever is on them.
@@ -247,9 +230,7 @@ pub proof fn gap_is_filled(
   claim after.has(gap) and every slot in before[..count] { after.has(slot) }
 
   known = before[..count] + [gap]
-  prove is_settled(gap, known, day) by {
-    prove identical(ahead_of(gap.job, known, day), ahead_of(gap.job, before[..count], day))
-  }
+  prove is_settled(gap, known, day)
 
   prove every at in 0..count {
     if before[at].job != gap.job { is_settled(before[at], known, day) }
@@ -271,8 +252,6 @@ proof fn stays_settled(at: Int, gap: Slot, count: Int, before: [Slot], was: Day,
     if other.job != gap.job { day.goes_before(other.job, slot.job) == (index < at) }
   }
 
-  prove every other in before[..at] { ahead.has(other) }
-  prove every other in ahead { other == gap or before[..at].has(other) }
   if was.need(slot.job) is some(earlier) and day.need(slot.job) is some(need) {
     keeps_turn(slot, earlier, need, day.team, before[..at], ahead)
   }

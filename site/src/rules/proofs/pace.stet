@@ -16,7 +16,6 @@ proof fn middle_of_sorted(times: [Length], middle: Int) {
   claim 2 * times.count(it => it <= middle) >= times.size
   claim 2 * times.count(it => it >= middle) >= times.size
 
-  counts_around(times, (times.size - 1) / 2, middle)
   counts_around(times, times.size / 2, middle)
 }
 

@@ -123,7 +123,6 @@ proof fn cuts_are_a_round(shop: Shop, now: Minute) {
     day,
   )
 
-  needs_by_place(shop, now)
   prove every card in shop.cards {
     if card.stage is :in_chair(barber, _) {
       shop.team.pace_of(barber, card.order.service) is not none
@@ -141,7 +140,6 @@ proof fn rests_are_a_round(shop: Shop, now: Minute) {
     day,
   )
 
-  needs_by_place(shop, now)
   keeps_places(shop.breaks, it => break_under_way(it, now), it => place_of(day, it))
 }
 
@@ -149,7 +147,6 @@ proof fn line_is_a_round(shop: Shop, now: Minute) {
   spec day = day_of(shop, now)
   claim is_round(shop.cards.filter_map(it => walk_in(it, shop.team, now)), turns.walk_ins, day)
 
-  needs_by_place(shop, now)
   keeps_places(shop.cards, it => walk_in(it, shop.team, now), it => place_of(day, it))
 }
 
@@ -178,13 +175,11 @@ proof fn entries_are_for_diary(shop: Shop, now: Minute) {
 
   prove are_entries(booked, day)
       and every entry in booked { day.need(entry.1.job)?.rank.is_break == false } by {
-    needs_by_place(shop, now)
     keeps_places(shop.cards, it => appointment(it, shop.team, now), it => place_of(day, it.1))
   }
 
   prove are_entries(coming, day)
       and every entry in coming { day.need(entry.1.job)?.rank.is_break == true } by {
-    needs_by_place(shop, now)
     keeps_places(shop.breaks, it => coming_break(it, now), it => place_of(day, it.1))
   }
 }
@@ -208,9 +203,6 @@ proof fn rounds_join(
   require is_round(diary, turns.diary, day) and is_round(line, turns.walk_ins, day)
   claim are_needed(cuts + rests + diary + line, day)
   claim are_in_order(cuts + rests + diary + line, day)
-
-  prove are_in_order(cuts + rests, day)
-  prove are_in_order(cuts + rests + diary, day)
 }
 
 proof fn diary_comes_first(slots: [Slot], shop: Shop, now: Minute) {
@@ -224,8 +216,6 @@ proof fn diary_comes_first(slots: [Slot], shop: Shop, now: Minute) {
       and diary_time(shop, slot.job)
         == if need.rank.round == turns.diary { some(need.rank.at) } else { none }
   }
-
-  needs_by_place(shop, now)
 }
 
 proof fn chairs_come_first(slots: [Slot], shop: Shop, now: Minute) {
@@ -261,7 +251,6 @@ proof fn chair_comes_first(slots: [Slot], shop: Shop, place: Size, now: Minute) 
   if card.stage is :in_chair(barber, _) {
     prove shop.team.pace_of(barber, card.order.service) is not none
     prove day.need(:cut(card.id)) is some(need) and takes(day.team, need, barber) is not none
-    prove day.is_due(:cut(card.id))
     if slots.find_where(slot => slot.job == :cut(card.id)) is some(at) {
       prove every slot in slots[..at] { slot.barber != barber }
       prove is_free(slots[..at], barber, now, now + slots[at].end - slots[at].start)

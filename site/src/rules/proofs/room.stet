@@ -57,7 +57,6 @@ proof fn room_shows_in(slots: List<Slot>, day: Day, booking: Booking, way: Way, 
   require is_forecast(slots, followed_day(day, booking.id, way))
   claim has_room(day, booking, way, before) == fits_in(slots, day, booking, way, before)
 
-  unfold has_room(day, booking, way, before)
   prove every other: List<Slot> {
     if is_forecast(other, followed_day(day, booking.id, way)) { other == slots }
   } by {
@@ -73,15 +72,7 @@ proof fn pencils_keep_forecast(shop: Shop, after: Shop, now: Minute, slots: [Slo
 
   claim is_forecast(slots, day)
 
-  needs_by_card(was, day)
   jobs_are_distinct(slots, was)
-
   prove every slot in slots { keeps_need(slot, was, day) }
-  prove every job: Job {
-    if day.need(job) is some(need) {
-      was.need(job) is some(earlier) and earlier.work == need.work and earlier.barber == need.barber
-    }
-  }
-
   forecast_stays(slots, was, day)
 }
