@@ -188,17 +188,17 @@ fn moves_to_try(
     end: booking.at + choice.minutes,
   }
 
+  // If someone who's on time is there already, the one move has to be theirs.
+  is_blocked = on_time.any(it => overlap(it, wish))
   var moves = List<Move>()
   for card in others.filter(it => it.is_movable()) {
     slot = slot_of(before, card.id) else continue
     is_in_the_way = has_gap or could_be_in_the_way(slot, wish, on_time)
-    if not is_in_the_way and drawn is none { continue }
+    is_ahead_of_drawn = not is_blocked and drawn is some(shift) and slot.start <= shift.was.start
+    if not is_in_the_way and not is_ahead_of_drawn { continue }
     for other in shop.team.choices(card.order.service, none) {
       moved = Slot { ..slot, barber: other.barber, end: slot.start + other.minutes }
-      is_taken = on_time.any(
-        it => it.barber == moved.barber and it.start < moved.end and moved.start < it.end
-      )
-      if other.barber == slot.barber or is_taken { continue }
+      if other.barber == slot.barber or on_time.any(it => overlap(it, moved)) { continue }
       if is_in_the_way or (drawn is some(shift) and could_prevent(shift, slot, moved, on_time)) {
         moves.push(Move { id: card.id, barber: other.barber })
       }
@@ -206,6 +206,10 @@ fn moves_to_try(
   }
 
   moves
+}
+
+fn overlap(a: Slot, b: Slot) -> Bool {
+  a.barber == b.barber and a.start < b.end and b.start < a.end
 }
 
 // An appointment that's on time has to stay put, and so shields `other` from what's beyond it.
@@ -217,7 +221,5 @@ fn could_be_in_the_way(slot: Slot, other: Slot, on_time: [Slot]) -> Bool {
 
 // Whether a move might free the drawn customer's own barber, or fill the one they'd go to.
 fn could_prevent(drawn: Shift, from: Slot, to: Slot, on_time: [Slot]) -> Bool {
-  from.start <= drawn.was.start
-    and (could_be_in_the_way(from, drawn.was, on_time)
-      or could_be_in_the_way(to, drawn.slot, on_time))
+  could_be_in_the_way(from, drawn.was, on_time) or could_be_in_the_way(to, drawn.slot, on_time)
 }
