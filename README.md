@@ -42,39 +42,54 @@ A booking, or an edit to one, fits if it can start on time and makes no other ap
 - Each booking pencils in the barbers who are then planned for the appointments that take anyone.
   Those stay put unless another barber could start them sooner, as when theirs is behind.
 
-**Proved,** for every shop and time, by the claims in site/src/rules. They cover calls that return.
+**Proved,** for every shop and time, by the claims in site/src/rules. They cover calls that return,
+and stop at the rules' functions. That the page calls the right one, and shows its answer, is tested.
 
-- The forecast never has a barber doing two things at once, or a customer in it twice. No chair on
-  the board has two customers in it.
-- A customer is only planned or seated with a barber who's in and offers the service.
-- Someone who has yet to sit down is never planned with another barber than the one they asked for,
-  before their return time, or before their appointment.
-- Seating a suggested walk-in leaves every slot that was ahead of theirs in the forecast just as it
-  was. That includes every walk-in who's ahead in the line, in the shop or stepped out.
-- Stepping out, or coming back by the agreed minute, doesn't change the order of the line. A walk-in
-  who comes back later goes to its end.
-- Everyone who's waiting, or is out and not yet late, gets a time if a barber can serve them.
-- Taking an order changes nobody else's, so it moves nobody from the barber they asked for.
-- Taking a booking for a time that's still to come makes no other appointment later. That's checked
-  on every call, by comparing the forecasts, and the booking is refused otherwise.
+- **The forecast** is the only one that the order above allows. turns.stet states that apart from the
+  code: who has a place, who goes first, how long each job takes and who wins a tie.
+  - It never has a barber doing two things at once, or a customer in it twice. Whoever is in a chair
+    has it for what's left of their cut, and no chair has two customers in it.
+  - A customer is only planned or seated with a barber who's in and offers the service.
+  - Someone who has yet to sit down is never planned with another barber than the one they asked
+    for, before their return time, or before their appointment.
+  - Everyone who's waiting, or is out and not yet late, gets a time if a barber can serve them.
+- **The pace** is the median that's described below. A finished cut teaches just its own barber about
+  its own service, and nothing else changes a barber's times.
+- **The line.** Stepping out, or coming back by the agreed minute, doesn't change its order. Someone
+  who's later goes to its end when they come in, sit down or agree on a new time. Nobody is passed in
+  any other way: not by removing a card, clearing the leftovers, the Shop tab, or a method of the shop
+  that's added later. Clearing keeps all who came today or in the last six hours.
+- **Quotes.** A walk-in is taken whenever a barber can serve them, gets the barber and the time that
+  were quoted in that minute, and changes nobody's slot. Stepping out until the time to be back
+  changes none either.
+- **Suggestions.** A customer in the shop is suggested whenever they're planned for this minute, and
+  seating whoever is suggested leaves every slot just as it was.
+- **Taking anyone** is offered to someone who has a time just when it's sooner, and gives the slot that
+  was offered. The delays that are named are just those that it causes, and nobody loses their time.
+- **Bookings,** which here means new ones, and edits of more than a name for a time that's to come:
+  - One that's taken starts on time, and makes no other appointment later. That's checked on every
+    call, by comparing the forecasts, and the booking is refused otherwise. A late one that only
+    gives up its barber is no later than it was. No appointment loses its slot.
+  - A new one fits if a barber who suits it has nothing but walk-ins planned for that time.
+  - If one fits with some barber by name, it fits with anyone. One that fits is taken.
+  - Taking any order changes nobody else's, so it moves nobody from the barber they asked for.
 
 **Only tested**
 
-- The pace and the time left in a cut, and so whether a quote comes true.
-- That appointments and breaks are planned ahead of walk-ins and by their times.
-- Which bookings fit, whom they move, and that everyone then sits down as promised. These are tried
-  on generated diaries, against a slow model.
-- That a free barber does get a suggestion whenever someone in the shop is planned for that minute.
-- That a newcomer gets the time they were quoted, that accepting anyone saves what was offered and
-  delays just those whom the card named, and that seating a suggested appointment delays nobody.
-  These are tried on generated days.
-- All that's drawn, dragged, saved or undone, and that each button makes the move that it names.
+- Whether a quote comes true, which rests on the barbers keeping their pace.
+- That a booking finds room when someone has to move for it, or when it's an edit, and which barber it
+  gets. These are tried on generated diaries against two slow models, one of which follows customers
+  who are running late. So is that everyone then sits down as promised.
+- Which suggestion a chair shows, and whom a card says that it goes before.
+- That each change on the Shop tab, or to a break, does what it says.
+- All that's drawn, saved or undone, and that each button makes the move that it names.
+- Dragging, by mouse and by touch. That's tried in Chromium alone, with a simulated finger.
 
 ## What the brief left open
 
 - **Pace** is the median of the menu's time and that barber's last six cuts of the service. A time
-  under a third of their pace, or over three times it, is taken for a slip and ignored. A cut that
-  has run over is expected to take three more minutes.
+  under a third of their pace, or over three times it or four hours, is taken for a slip and ignored.
+  A cut that has run over is expected to take three more minutes.
 - **The time to be back** is the forecast, rounded down to five minutes. There's no grace after an
   agreed return time, but a new one can be agreed before it passes.
 - **An appointment** is for today, and is held for ten minutes. After that they're a walk-in.
@@ -90,7 +105,9 @@ A booking, or an edit to one, fits if it can start on time and makes no other ap
 ## The code
 
 site/src/rules has the rules, with no page in them: start with planner.stet and forecast.stet.
-intake.stet and room.stet fit a booking in. desk.stet has the state, and views/ and dialogs/ draw it.
+intake.stet and room.stet fit a booking in. turns.stet, promises.stet and booking_promises.stet state
+what's proved about forecasts, and proofs/ has the lemmas. None of those runs. desk.stet has the
+state, and views/ and dialogs/ draw it.
 
 It uses Stet's look, sortable, data_table, undo, avatar, icons, dialog, toasts, tabs, menus, tooltips
 and shortcuts. It leaves combobox, since services and barbers are few enough to show all at once, and
