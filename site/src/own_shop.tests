@@ -1,6 +1,6 @@
 // The page's clock starts just after 9:00 in UTC.
 import test_tabs { BrowserTab, css, open_blank_tab, open_tab, role, wait }
-import ./page_helpers { chairs, names_in, ticket }
+import ./page_helpers { book, chairs, names_in, ticket }
 
 with test_tabs
 
@@ -72,6 +72,21 @@ test "the next morning, the board offers to clear what was left" {
   morning = open_tab("/")
   morning.click("Start a new day")
   expect chairs(morning) == ["Free"] and not morning.is_visible("Start a new day")
+}
+
+test "a new day keeps yesterday's no-show, once they've been booked for today" {
+  tab = shop_with_one_barber()
+  add_walk_in(tab, "Ann")
+  book(tab, "Sam", "Gus", "15:00")
+  tab.close()
+  wait(24h)
+  morning = open_tab("/")
+  morning.click("More for Sam")
+  morning.click("Edit…")
+  morning.type("Time", "11:00")
+  morning.click("Save")
+  morning.click("Start a new day")
+  expect names_in(morning, "booked") == ["Sam"] and names_in(morning, "waiting").is_empty()
 }
 
 test "a save that can't be read is reported" {

@@ -120,6 +120,19 @@ test "a new day clears yesterday's cards, and not today's or those of a late nig
   expect ids(shop) == [early] and not shop.has_leftovers(morning)
 }
 
+test "midnight doesn't clear an early card who's booked, due back or in the chair late at night" {
+  (noon, midnight) = (12 * 60, 24 * 60)
+  var shop = small_shop()
+  booked = shop.add(Order { name: "Kim", service: trim, appointment: midnight - 5 }, noon)
+  out = shop.add(Order { name: "Lee", service: trim }, noon)
+  seated = shop.add(Order { name: "Pat", service: trim }, noon)
+  shop.add(Order { name: "Gone", service: trim }, noon)
+  shop.step_out(out, midnight + 15, midnight - 30)
+  shop.seat(seated, al, midnight - 5)
+  shop.clear_leftovers(midnight)
+  expect ids(shop) == [booked, out, seated]
+}
+
 test "seating someone ends the break that's running, and going home drops the rest" {
   var shop = small_shop()
   shop.start_break(shop.plan_break(al, 0, 15, 0), 0)
