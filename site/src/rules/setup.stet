@@ -109,9 +109,17 @@ pub fn Shop.clear_leftovers(edit self, now: Minute) {
   // Whoever stays keeps their card and their order in the line.
   claim identical(@cards, (old @cards).filter(card => card.added >= day_start(now)))
 
-  // Nobody is cleared who came today, or in the last six hours.
+  // Nobody is cleared whose place is being held.
   claim every card in old @cards {
-    if card.added.floor_div(24 * 60) == now.floor_div(24 * 60) or now - card.added <= 6 * 60 {
+    if card.held_until() is some(last) and now <= last { @cards.has(card) }
+  }
+
+  // Nor is anyone who was added, booked for, due back or seated today, or in the last six hours.
+  claim every card in old @cards {
+    if is_current(card.added, now)
+        or (card.order.appointment is some(at) and is_current(at, now))
+        or (card.stage is :stepped_out(time) | :in_chair(_, time) | :done(_, time, _)
+          and is_current(time, now)) {
       @cards.has(card)
     }
   }
@@ -120,4 +128,8 @@ pub fn Shop.clear_leftovers(edit self, now: Minute) {
 
   @cards.retain(card => card.added >= day_start(now))
   @breaks.retain(it => it.at >= day_start(now))
+}
+
+spec fn is_current(time: Minute, now: Minute) -> Bool {
+  time.floor_div(24 * 60) >= now.floor_div(24 * 60) or now - time <= 6 * 60
 }
