@@ -58,7 +58,8 @@ and stop at the rules' functions. That the page calls the right one, and shows i
 - **The line.** Stepping out, or coming back by the agreed minute, doesn't change its order. Someone
   who's later goes to its end when they come in, sit down or agree on a new time. Nobody is passed in
   any other way: not by removing a card, clearing the leftovers, the Shop tab, or a method of the shop
-  that's added later. Clearing keeps all who came today or in the last six hours.
+  that's added later. Clearing keeps everyone whose place is held, and all who were added, booked
+  for, due back or seated today or in the last six hours.
 - **Quotes.** A walk-in is taken whenever a barber can serve them, gets the barber and the time that
   were quoted in that minute, and changes nobody's slot. Stepping out until the time to be back
   changes none either.

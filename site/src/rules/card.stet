@@ -47,6 +47,15 @@ pub fn Card.chair(self) -> Int? {
   if @stage is :in_chair(barber, _) { barber } else { none }
 }
 
+// The latest of when it was added, and when they're booked for, are due back or sat down.
+pub fn Card.latest_time(self) -> Minute {
+  planned = max(@added, @order.appointment else @added)
+  match @stage {
+    :stepped_out(time) | :in_chair(_, time) | :done(_, time, _) => max(planned, time)
+    :booked | :waiting => planned
+  }
+}
+
 // The last minute for which the place of someone who isn't in the shop is held.
 pub fn Card.held_until(self) -> Minute? {
   booked_until = @order.appointment.map(at => at + appointment_grace)

@@ -98,7 +98,7 @@ pub fn Shop.remove_service(edit self, id: Int) {
 fn day_start(now: Minute) -> Minute { min(now - now.floor_mod(24 * 60), now - 6 * 60) }
 
 pub fn Shop.has_leftovers(self, now: Minute) -> Bool {
-  @cards.any(card => card.added < day_start(now))
+  @cards.any(card => card.latest_time() < day_start(now))
     or @breaks.any(it => not it.has_started and it.at < day_start(now))
 }
 
@@ -107,7 +107,7 @@ pub fn Shop.clear_leftovers(edit self, now: Minute) {
   claim identical(@team, old @team)
 
   // Whoever stays keeps their card and their order in the line.
-  claim identical(@cards, (old @cards).filter(card => card.added >= day_start(now)))
+  claim identical(@cards, (old @cards).filter(card => card.latest_time() >= day_start(now)))
 
   // Nobody is cleared whose place is being held.
   claim every card in old @cards {
@@ -126,7 +126,7 @@ pub fn Shop.clear_leftovers(edit self, now: Minute) {
 
   claim not @has_leftovers(now)
 
-  @cards.retain(card => card.added >= day_start(now))
+  @cards.retain(card => card.latest_time() >= day_start(now))
   @breaks.retain(it => it.at >= day_start(now))
 }
 
