@@ -26,6 +26,19 @@ test "a card that's moved at once, or forgotten in the chair, teaches nothing" {
   expect pace_after([90]) == 60
 }
 
+test "two cuts that were timed wrongly don't stop the barber's real pace from being learned" {
+  expect pace_after([10, 8]) == 10 and pace_after([10, 8, 35, 35, 35]) == 33
+  expect pace_after([90, 150]) == 90 and pace_after([90, 150, 25, 25, 25]) == 28
+}
+
+test "a service that's made much longer on the menu is learned again" {
+  var barber = Barber { id: 1, name: "Al", offers: [1, 2] }
+  for _ in 0..6 { barber.learn(shave, 15) }
+  longer = Service { ..shave, minutes: 50 }
+  for _ in 0..3 { barber.learn(longer, 50) }
+  expect barber.pace(longer) == 50
+}
+
 test "each service has its own pace" {
   var barber = Barber { id: 1, name: "Al", offers: [1, 2] }
   barber.learn(haircut, 40)
