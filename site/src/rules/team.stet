@@ -82,6 +82,11 @@ spec fn has_rank(time: Int, rank: Int, times: [Length]) -> Bool {
 pub fn Barber.learn(edit self, service: Service, took: Int) {
   claim has_learned(old self, self, service, took)
 
+  // No earlier times can stop the barber from learning a cut that's near the menu's time.
+  claim if took <= 240 and service.minutes <= 2 * took and took <= 2 * service.minutes {
+    @times_for(service.id).last() == took
+  }
+
   minutes = Length.of(took) else return
   pace = @pace(service)
   if minutes * 3 < pace or minutes > pace * 3 { return }

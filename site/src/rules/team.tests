@@ -39,6 +39,18 @@ test "a service that's made much longer on the menu is learned again" {
   expect barber.pace(longer) == 50
 }
 
+type Usual = Int where 15 <= it <= 60
+
+test "whatever was timed before, four steady cuts set the pace" (
+  earlier: List<Length>,
+  took: Usual,
+) {
+  var barber = Barber { id: 1, name: "Al", offers: [1, 2] }
+  for minutes in earlier { barber.learn(haircut, minutes) }
+  for _ in 0..4 { barber.learn(haircut, took) }
+  expect barber.pace(haircut) == took
+}
+
 test "each service has its own pace" {
   var barber = Barber { id: 1, name: "Al", offers: [1, 2] }
   barber.learn(haircut, 40)
