@@ -54,7 +54,8 @@ and stop at the rules' functions. That the page calls the right one, and shows i
     for, before their return time, or before their appointment.
   - Everyone who's waiting, or is out and not yet late, gets a time if a barber can serve them.
 - **The pace** is the median that's described below. A finished cut teaches just its own barber about
-  its own service, and nothing else changes a barber's times.
+  its own service, and nothing else changes a barber's times. A cut of up to four hours that takes
+  from half to twice the menu's time is always learned, whatever was timed before.
 - **The line.** Stepping out, or coming back by the agreed minute, doesn't change its order. Someone
   who's later goes to its end when they come in, sit down or agree on a new time. Nobody is passed in
   any other way: not by removing a card, clearing the leftovers, the Shop tab, or a method of the shop
@@ -89,8 +90,9 @@ and stop at the rules' functions. That the page calls the right one, and shows i
 ## What the brief left open
 
 - **Pace** is the median of the menu's time and that barber's last six cuts of the service. A time
-  under a third of their pace, or over three times it or four hours, is taken for a slip and ignored.
-  A cut that has run over is expected to take three more minutes.
+  is taken for a slip, and ignored, if it's over four hours, or is out by more than three times from
+  both their pace and the menu's time. So the menu has to be roughly right for a barber to be learned.
+  A cut that has reached its time is expected to take three more minutes.
 - **The time to be back** is the forecast, rounded down to five minutes. There's no grace after an
   agreed return time, but a new one can be agreed before it passes.
 - **An appointment** is for today, and is held for ten minutes. After that they're a walk-in.

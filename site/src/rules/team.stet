@@ -77,8 +77,9 @@ spec fn has_rank(time: Int, rank: Int, times: [Length]) -> Bool {
   times.count(it => it < time) <= rank < times.count(it => it <= time)
 }
 
-// A time under a third of the barber's pace, or over three times it, is most likely a card that was
-// moved by mistake or forgotten in the chair. It teaches nothing.
+// A time that's far from both the barber's pace and the menu's time is most likely a card that was
+// moved by mistake or forgotten in the chair. It teaches nothing. The menu counts because the pace
+// may be what's wrong.
 pub fn Barber.learn(edit self, service: Service, took: Int) {
   claim has_learned(old self, self, service, took)
 
@@ -88,20 +89,21 @@ pub fn Barber.learn(edit self, service: Service, took: Int) {
   }
 
   minutes = Length.of(took) else return
-  pace = @pace(service)
-  if minutes * 3 < pace or minutes > pace * 3 { return }
+  if is_far(minutes, @pace(service)) and is_far(minutes, service.minutes) { return }
   edit times = @timings.get_or_insert(service.id, [])
   times.push(minutes)
   if times.size > timings_kept { _ = times.remove(0) }
 }
 
+fn is_far(minutes: Length, usual: Length) -> Bool { minutes * 3 < usual or minutes > usual * 3 }
+
 // Whether a believable time has joined the barber's last six for that service, and nothing else
 // has changed.
 pub spec fn has_learned(before: Barber, after: Barber, service: Service, took: Int) -> Bool {
   pace = before.pace(service)
-  if not (1 <= took <= 240 and pace <= took * 3 and took <= pace * 3) {
-    return identical(after, before)
-  }
+  is_near_pace = pace <= took * 3 and took <= pace * 3
+  is_near_menu = service.minutes <= took * 3 and took <= service.minutes * 3
+  if not (1 <= took <= 240 and (is_near_pace or is_near_menu)) { return identical(after, before) }
 
   earlier = before.times_for(service.id)
   identical(after, Barber { ..before, timings: after.timings })
