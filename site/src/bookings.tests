@@ -107,3 +107,14 @@ test "a late booking's own barber isn't said to fit, if anyone would hold up an 
   tab.click("Save")
   expect diary(tab) == ["Sammy", "Al at 9:25 AM", "Kim", "Bo at 9:20 AM"]
 }
+
+test "once an appointment's time has passed, no barber is said to fit it" {
+  tab = shop_of_al_and_bo()
+  book(tab, "Sam", "Al", "09:01")
+  book(tab, "Kim", "Bo", "09:15")
+  wait(2m)
+  edit_card(tab, "Sam")
+  tab.click(role(:radio, "Bo"))
+  expect tab.texts(css(".outcome")) == ["They'd sit down at 9:02 AM with Bo. Delays Kim by 12 min."]
+  expect tab.texts(css(".option")) == ["Anyone Running late", "Al Running late", "Bo Running late"]
+}
