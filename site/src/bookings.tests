@@ -1,6 +1,11 @@
 // How bookings share out the barbers, when some of them take anyone.
 import test_tabs { BrowserTab, css, open_tab, role, wait }
-import ./page_helpers { ask_to_book, book, lane, shop_of_al_and_bo, walk_in }
+import ./page_helpers { ask_to_book, book, lane, open_on, saved_day, shop_of_al_and_bo, walk_in }
+import ./rules/advice { delays }
+import ./rules/days { busy_day, through_a_day }
+import ./rules/fixtures { small_shop }
+import ./rules/forecast { forecast, slot_of }
+import ./rules/sample { Sample }
 
 with test_tabs
 
@@ -117,4 +122,37 @@ test "once an appointment's time has passed, no barber is said to fit it" {
   tab.click(role(:radio, "Bo"))
   expect tab.texts(css(".outcome")) == ["They'd sit down at 9:02 AM with Bo. Delays Kim by 12 min."]
   expect tab.texts(css(".option")) == ["Anyone Running late", "Al Running late", "Bo Running late"]
+}
+
+test "on any day, a choice that's said to fit starts on time, and makes no appointment later" {
+  set_time_limit(120s)
+  var fitted = 0
+  for seed in 0..8 {
+    var day = Sample { shop: small_shop(), now: 0 }
+    through_a_day(busy_day(seed), (shop, now) => { day = Sample { shop, now } })
+    tab = open_on(day)
+    for card in day.shop.cards.filter(it => it.is_pending() and it.order.appointment is not none) {
+      edit_card(tab, card.order.name)
+      said_to_fit = tab.texts(css(".option:has(.good-news) .words"))
+      expect said_to_fit.is_empty() or said_to_fit.has("Anyone")
+      tab.click("Cancel")
+      for barber in said_to_fit {
+        edit_card(tab, card.order.name)
+        tab.click(role(:radio, barber))
+        tab.click("Save")
+        after = saved_day(tab).shop
+        expect slot_of(forecast(after, day.now), card.id)?.start == card.order.appointment
+        for delay in delays(day.shop, after, day.now) {
+          expect after.card(delay.id)?.order.appointment is none
+        }
+
+        if after != day.shop { tab.click("Undo") }
+        fitted += 1
+      }
+    }
+
+    tab.close()
+  }
+
+  expect fitted >= 5
 }

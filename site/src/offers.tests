@@ -1,7 +1,6 @@
 // What "Take anyone" says that it would cost the others.
-import json
 import test_tabs { BrowserTab, css, open_tab, wait }
-import ./page_helpers { book, open_on, shop_of_al_and_bo, walk_in }
+import ./page_helpers { book, open_on, saved_day, shop_of_al_and_bo, walk_in }
 import ./rules/days { busy_day, through_a_day }
 import ./rules/fixtures { small_shop }
 import ./rules/forecast { forecast, slot_of }
@@ -81,7 +80,7 @@ test "the waiting room only has a saving in green if it delays nobody" {
 
 // Who sits down later on the board that the page has saved than on this one, and by how much.
 fn put_back_since(tab: BrowserTab, before: Sample) -> List<Text> {
-  after = json.decode<Sample>(tab.stored(:local, "sample") else panic("the board is saved"))
+  after = saved_day(tab)
   (old_slots, new_slots) = (forecast(before.shop, before.now), forecast(after.shop, after.now))
   before.shop.cards.filter_map(card => {
     minutes = (try slot_of(new_slots, card.id)).start - (try slot_of(old_slots, card.id)).start

@@ -66,3 +66,8 @@ pub fn open_on(sample: Sample) -> BrowserTab {
   tab.visit("/")
   tab
 }
+
+// The board that the page has saved in the sample's place.
+pub fn saved_day(tab: BrowserTab) -> Sample {
+  json.decode<Sample>(tab.stored(:local, "sample") else panic("the board is saved"))
+}
