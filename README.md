@@ -97,8 +97,8 @@ and stop at the rules' functions. That the page calls the right one, and shows i
   agreed return time, but a new one can be agreed before it passes.
 - **An appointment** is for today, and is held for ten minutes. After that they're a walk-in.
 - **A booking that's running late** can be renamed, or changed to anyone if that makes neither it nor
-  another appointment later. Where it would, the form says "Running late" of their own barber, and
-  not "Fits". Once its time has passed, a change books nothing, and the form only says whom it delays.
+  another appointment later. Once its time has passed, a change books nothing, and the form only says
+  whom it delays. A choice that can be saved, but wouldn't start on time, reads "Running late".
 - **The line can't be reordered by dragging.** The shop can still seat anyone, book an appointment
   or plan a break, and is first shown whom that delays.
 - **A break** waits for the chair to empty, is started by its button, and then runs in full.

@@ -100,7 +100,11 @@ test "a booking that's running late can take anyone, even if no barber is free o
   tab = shop_with_sam_running_late()
   seat_by_hand(tab, "Lee", "Bo")
   edit_card(tab, "Sam")
-  expect tab.texts(css(".option")) == ["Anyone Fits", "Al Fits", "Bo Doesn't fit"]
+  expect tab.texts(css(".option")) == ["Anyone Running late", "Al Running late", "Bo Doesn't fit"]
+  tab.click(role(:radio, "Anyone"))
+  tab.click("Save")
+  edit_card(tab, "Sam")
+  expect tab.is_checked(role(:radio, "Anyone"))
 }
 
 test "a late booking's own barber isn't said to fit, if anyone would hold up an appointment" {

@@ -11,10 +11,6 @@ fn trial_of(order: Order, editing: Int?) -> Trial? {
   try_order(desk.shop, editing, order, desk.now) catch _ { none }
 }
 
-fn fits_with_anyone(order: Order, editing: Int?) -> Bool {
-  trial_of(Order { ..order, wanted: none }, editing) is some(trial) and trial.clash is none
-}
-
 pub view BarberOption(draft: Order, editing: Int?, has_time: Bool, is_chosen: Bool, on.choose) {
   live name = draft.wanted.map(id => barber_name(desk.shop, id)) else "Anyone"
   live is_offered = not desk.shop.team.choices(draft.service, draft.wanted).is_empty()
@@ -39,8 +35,8 @@ pub view BarberOption(draft: Order, editing: Int?, has_time: Bool, is_chosen: Bo
         <b class="quote">{wait(slot.start - desk.now)}</b>
       } else if trial.clash is not none {
         <b class="bad-news">"Doesn't fit"</b>
-      } else if slot.start != draft.appointment and not fits_with_anyone(draft, editing) {
-        // A late booking can be saved as it is, but that doesn't mean that there's room for it.
+      } else if slot.start != draft.appointment {
+        // A late booking can be saved, but that doesn't mean that there's room for it.
         <b class="bad-news">"Running late"</b>
       } else {
         <b class="good-news">"Fits"</b>
