@@ -1,11 +1,9 @@
 // What "Take anyone" says that it would cost the others.
 import test_tabs { BrowserTab, css, open_tab, wait }
-import ./page_helpers { book, open_on, saved_day, shop_of_al_and_bo, walk_in }
+import ./page_helpers { book, in_a_sentence, open_on, put_back_since, shop_of_al_and_bo, walk_in }
 import ./rules/days { busy_day, through_a_day }
 import ./rules/fixtures { small_shop }
-import ./rules/forecast { forecast, slot_of }
 import ./rules/sample { Sample }
-import ./wording { length }
 
 with test_tabs
 
@@ -76,21 +74,6 @@ test "the waiting room only has a saving in green if it delays nobody" {
   walk_in(tab, "Kim", "Bo")
   expect wall.texts(css(".turns li:has(small.costly)"))
     == ["9:25 AM Sam with Al Be back by 9:25 AM 25 min sooner with anyone"]
-}
-
-// Who sits down later on the board that the page has saved than on this one, and by how much.
-fn put_back_since(tab: BrowserTab, before: Sample) -> List<Text> {
-  after = saved_day(tab)
-  (old_slots, new_slots) = (forecast(before.shop, before.now), forecast(after.shop, after.now))
-  before.shop.cards.filter_map(card => {
-    minutes = (try slot_of(new_slots, card.id)).start - (try slot_of(old_slots, card.id)).start
-    if minutes > 0 { "{card.order.name} by {length(minutes)}" } else { none }
-  })
-}
-
-fn in_a_sentence(items: [Text]) -> Text {
-  if items.size <= 2 { return items.join(" and ") }
-  "{items[..items.size - 1].join(", ")}, and {items[items.size - 1]}"
 }
 
 test "on any day, an offer delays just those whom its card named" {

@@ -2,7 +2,9 @@
 // sample Saturday, whose forecast is in rules/sample.tests.
 import json
 import test_tabs { BrowserTab, css, open_blank_tab, open_tab, role }
+import ./rules/forecast { forecast, slot_of }
 import ./rules/sample { Sample }
+import ./wording { length }
 
 pub fn chairs(tab: BrowserTab) -> List<Text> { tab.texts(css(".chairs .doing")) }
 
@@ -70,4 +72,19 @@ pub fn open_on(sample: Sample) -> BrowserTab {
 // The board that the page has saved in the sample's place.
 pub fn saved_day(tab: BrowserTab) -> Sample {
   json.decode<Sample>(tab.stored(:local, "sample") else panic("the board is saved"))
+}
+
+// Who sits down later on the board that the page has saved than on this one, and by how much.
+pub fn put_back_since(tab: BrowserTab, before: Sample) -> List<Text> {
+  after = saved_day(tab)
+  (old_slots, new_slots) = (forecast(before.shop, before.now), forecast(after.shop, after.now))
+  before.shop.cards.filter_map(card => {
+    minutes = (try slot_of(new_slots, card.id)).start - (try slot_of(old_slots, card.id)).start
+    if minutes > 0 { "{card.order.name} by {length(minutes)}" } else { none }
+  })
+}
+
+pub fn in_a_sentence(items: [Text]) -> Text {
+  if items.size <= 2 { return items.join(" and ") }
+  "{items[..items.size - 1].join(", ")}, and {items[items.size - 1]}"
 }
