@@ -100,7 +100,7 @@ and stop at the rules' functions. That the page calls the right one, and shows i
   another appointment later. Once its time has passed, a change books nothing, and the form only says
   whom it delays. A choice that can be saved, but wouldn't start on time, reads "Running late".
 - **The line can't be reordered by dragging.** The shop can still seat anyone, book an appointment
-  or plan a break, and is first shown whom that delays.
+  or plan a break, and is first shown everyone whom that delays.
 - **A break** waits for the chair to empty, is started by its button, and then runs in full.
 - If two barbers could start together, the one who's penciled in is planned, or else the one who's
   listed first. The board knows nothing of closing time.

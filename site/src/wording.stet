@@ -46,10 +46,10 @@ pub fn short_list(items: [Text]) -> Text {
   )
 }
 
-pub fn delay_sentence(shop: Shop, delayed: [Delay], names_all: Bool = false) -> Text {
+pub fn delay_sentence(shop: Shop, delayed: [Delay]) -> Text {
   if delayed.is_empty() { return "Delays nobody." }
   phrases = delayed.filter_map(it => "{(try shop.card(it.id)).order.name} by {length(it.minutes)}")
-  "Delays {if names_all { locale.list(phrases) } else { short_list(phrases) }}."
+  "Delays {locale.list(phrases)}."
 }
 
 // Each barber has one of the style sheet's six colors, by their place in the team.

@@ -107,7 +107,7 @@ view Offer(card: Card, saving: Int, barber: Int) {
     "Take anyone: {length(saving)} sooner, with {barber_name(desk.shop, barber)}"
   </button>
   if @is_costly {
-    <p class="cost" id="cost-{card.id}">{delay_sentence(desk.shop, @delayed, names_all: true)}</p>
+    <p class="cost" id="cost-{card.id}">{delay_sentence(desk.shop, @delayed)}</p>
   }
 }
 
