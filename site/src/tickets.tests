@@ -67,3 +67,19 @@ test "the done column compares each wait with its quote" {
   expect ticket(tab, "Jay").last() == "Sat down 10 min late"
   expect tab.texts(css(".honesty b")) == ["4 of 5"]
 }
+
+test "a quote that the shop has missed is only replaced if the customer stays out past their turn" {
+  (back_by, verdict, record) =
+    each(("10:53", "Sat down 10 min late", "4 of 5"), ("10:55", "Sat down as quoted", "5 of 5"))
+  tab = open_tab("/")
+  skip_ahead(tab, 10)
+  expect ticket(tab, "Jay")[2..]
+    == ["Dee at 10:53 AM Be back by 10:50 AM", "8 min later than quoted"]
+  tab.click("Step out: Jay")
+  tab.type("Back by", back_by)
+  tab.click("Hold their place")
+  tab.click("Back: Jay")
+  skip_ahead(tab, 5)
+  for button in ["Done: Luis", "Seat: Jay", "Done: Jay"] { tab.click(button) }
+  expect ticket(tab, "Jay").last() == verdict and tab.texts(css(".honesty b")) == [record]
+}
