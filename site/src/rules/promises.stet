@@ -114,7 +114,8 @@ pub fn whoever_is_due_is_suggested(shop: Shop, place: Size, now: Minute) -> Proo
   proof_only(suggestion == slot.barber)
 }
 
-// Stepping out until the time to be back changes nobody's slot, and that includes their own.
+// Stepping out until the time to be back changes nobody's slot, and that includes their own. Their
+// quote stands too, however far behind it the shop is.
 pub fn time_to_be_back_keeps_the_slot(shop: Shop, place: Size, now: Minute) -> ProofOnly<Bool> {
   require place < shop.cards.size and shop.cards[place].stage is :waiting
   claim succeeds and result
@@ -127,5 +128,5 @@ pub fn time_to_be_back_keeps_the_slot(shop: Shop, place: Size, now: Minute) -> P
   after.step_out(card.id, back_by, now)
   again = forecast(after, now)
   proof stepping_out_keeps_slots(shop, after, place, back_by, now, slots, slot, again)
-  proof_only(again == slots)
+  proof_only(again == slots and after.cards[place].quoted == card.quoted)
 }
