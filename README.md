@@ -63,7 +63,7 @@ and stop at the rules' functions. That the page calls the right one, and shows i
   for, due back or seated today or in the last six hours.
 - **Quotes.** A walk-in is taken whenever a barber can serve them, gets the barber and the time that
   were quoted in that minute, and changes nobody's slot. Stepping out until the time to be back
-  changes none either.
+  changes none either, and leaves their quote as it was.
 - **Suggestions.** A customer in the shop is suggested whenever they're planned for this minute, and
   seating whoever is suggested leaves every slot just as it was.
 - **Taking anyone** is offered to someone who has a time just when it's sooner, and gives the slot that
@@ -95,6 +95,8 @@ and stop at the rules' functions. That the page calls the right one, and shows i
   A cut that has reached its time is expected to take three more minutes.
 - **The time to be back** is the forecast, rounded down to five minutes. There's no grace after an
   agreed return time, but a new one can be agreed before it passes.
+- **A quote** stands, to be compared with when they sit down, until they change their service or
+  barber, lose their place, or choose to stay out beyond both it and their turn.
 - **An appointment** is for today, and is held for ten minutes. After that they're a walk-in.
 - **A booking that's running late** can be renamed, or changed to anyone if that makes neither it nor
   another appointment later. Once its time has passed, a change books nothing, and the form only says

@@ -2,7 +2,7 @@
 import time { TimeOfDay }
 import ../desk
 import ../prompts
-import ../rules/advice { delays, time_to_be_back }
+import ../rules/advice { delays, hold_place, time_to_be_back }
 import ../rules/card { Card }
 import ../rules/forecast { forecast, slot_of }
 import ../rules/planner { Minute }
@@ -23,12 +23,12 @@ pub view StepOutForm(card: Card) {
   var entered: TimeOfDay? = time_of_day(first_offer(card))
   live back_by = @entered.map(it => coming(it, desk.now))
 
-  fn hold_place() {
+  fn save() {
     until = @back_by else return
-    if desk.change(it => it.step_out(card.id, until, desk.now)) { prompts.close() }
+    if desk.change(it => hold_place(edit it, card.id, until, desk.now)) { prompts.close() }
   }
 
-  <form on.submit={hold_place()}>
+  <form on.submit={save()}>
     <h2 id="prompt-title">"{card.order.name} is stepping out"</h2>
     <label>
       "Back by"
@@ -52,7 +52,7 @@ pub view StepOutForm(card: Card) {
 }
 
 fn outcome(card: Card, back_by: Minute) -> Text {
-  after = match desk.preview(it => it.step_out(card.id, back_by, desk.now)) {
+  after = match desk.preview(it => hold_place(edit it, card.id, back_by, desk.now)) {
     :allowed(shop) => shop
     :refused(refusal) => return refusal.reason
   }

@@ -50,7 +50,7 @@ test "a quote stands until the customer asks for something else" {
   shop.amend(id, Order { name: "Pat", service: haircut }, 5)
   record_quotes(edit shop, 5)
   expect shop.cards[1].quoted == 5
-  shop.step_out(id, 45, 5)
+  hold_place(edit shop, id, 45, 5)
   record_quotes(edit shop, 5)
   expect shop.cards[1].quoted == 45
 }

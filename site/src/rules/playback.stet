@@ -1,7 +1,7 @@
 // Plays the sample forward by itself. Customers come and go by chance, cuts run a little short or
 // long, and the barbers do whatever the board suggests.
 import random { Rng }
-import ./advice { record_quotes, time_to_be_back }
+import ./advice { hold_place, record_quotes, time_to_be_back }
 import ./card { Card, Order }
 import ./chair { chair_of, minutes_left }
 import ./forecast { forecast, slot_of }
@@ -56,7 +56,7 @@ fn maybe_walk_in(edit shop: Shop, now: Minute) {
   record_quotes(edit shop, now)
   slot = slot_of(forecast(shop, now), id) else return
   if slot.start - now > 25 and rng.chance(0.5) {
-    shop.step_out(id, time_to_be_back(slot, now), now)
+    hold_place(edit shop, id, time_to_be_back(slot, now), now)
   }
 }
 

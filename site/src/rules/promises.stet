@@ -125,7 +125,7 @@ pub fn time_to_be_back_keeps_the_slot(shop: Shop, place: Size, now: Minute) -> P
   slot = slot_of(slots, card.id) else return proof_only(true)
   back_by = time_to_be_back(slot, now)
   var after = copy shop
-  after.step_out(card.id, back_by, now)
+  hold_place(edit after, card.id, back_by, now)
   again = forecast(after, now)
   proof stepping_out_keeps_slots(shop, after, place, back_by, now, slots, slot, again)
   proof_only(again == slots and after.cards[place].quoted == card.quoted)

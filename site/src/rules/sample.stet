@@ -1,6 +1,6 @@
 // A made-up Saturday, for trying the board. It's built by the same moves that a shop would make.
 import json { Json }
-import ./advice { record_quotes }
+import ./advice { hold_place, record_quotes }
 import ./card { Order }
 import ./planner { Minute }
 import ./shop { Shop }
@@ -82,7 +82,7 @@ fn work_the_morning(edit shop: Shop) {
   shop.finish(nico, at(10, 15))
   shop.seat(luis, dee, at(10, 15))
   tom = walk_in(edit shop, at(10, 20), "Tom", shave, wanted: yusuf)
-  shop.step_out(tom, at(10, 55), at(10, 20))
+  hold_place(edit shop, tom, at(10, 55), at(10, 20))
   shop.finish(walt, at(10, 23))
   shop.seat(andre, marco, at(10, 24))
   walk_in(edit shop, at(10, 26), "Ben", haircut, wanted: marco)

@@ -166,7 +166,7 @@ pub spec fn Shop.can_amend(self, id: Int, order: Order, now: Minute) -> Bool {
   }
 }
 
-pub fn Shop.set_quote(edit self, id: Int, start: Minute) {
+pub fn Shop.set_quote(edit self, id: Int, start: Minute?) {
   claim line(@cards) == line(old @cards)
 
   if edit @cards.first_where(card => card.id == id) is some(card) { card.quoted = start }
@@ -242,11 +242,7 @@ pub fn Shop.step_out(edit self, id: Int, back_by: Minute, now: Minute) {
     @cards.size == old @cards.size and every at, card in old @cards {
       identical(
         @cards[at],
-        if card.id == id {
-          Card { ..card, stage: :stepped_out(back_by), quoted: @cards[at].quoted }
-        } else {
-          card
-        },
+        if card.id == id { Card { ..card, stage: :stepped_out(back_by) } } else { card },
       )
     }
   }
@@ -256,9 +252,6 @@ pub fn Shop.step_out(edit self, id: Int, back_by: Minute, now: Minute) {
   if back_by < now { fail Refusal.time_passed }
   place = @rejoin_if_late(at, now)
   @cards[place].stage = :stepped_out(back_by)
-
-  // It isn't the quote's fault if they choose to stay out beyond it.
-  if @cards[place].quoted is some(start) and start < back_by { @cards[place].quoted = none }
 }
 
 // Seats a customer with any barber who can serve them, which ends that barber's break.

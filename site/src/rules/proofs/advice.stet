@@ -108,8 +108,7 @@ proof fn anyone_costs_nobody_their_time(
   }
 }
 
-// Whether the card at `place` has gone from waiting to this stage, and nothing else that's planned
-// by has changed.
+// Whether the card at `place` has gone from waiting to this stage, and nothing else has changed.
 spec fn has_gone_to(stage: Stage, shop: Shop, after: Shop, place: Size) -> Bool {
   place < shop.cards.size
     and shop.cards[place].stage is :waiting
@@ -117,10 +116,7 @@ spec fn has_gone_to(stage: Stage, shop: Shop, after: Shop, place: Size) -> Bool 
     and identical(after.breaks, shop.breaks)
     and after.cards.size == shop.cards.size
     and every at, card in shop.cards {
-      identical(
-        after.cards[at],
-        if at == place { Card { ..card, stage, quoted: after.cards[at].quoted } } else { card },
-      )
+      identical(after.cards[at], if at == place { Card { ..card, stage } } else { card })
     }
 }
 
