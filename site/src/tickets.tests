@@ -83,3 +83,17 @@ test "a quote that the shop has missed is only replaced if the customer stays ou
   for button in ["Done: Luis", "Seat: Jay", "Done: Jay"] { tab.click(button) }
   expect ticket(tab, "Jay").last() == verdict and tab.texts(css(".honesty b")) == [record]
 }
+
+test "someone who's out past their return time, but early for their appointment, is shown as booked" {
+  tab = open_tab("/")
+  tab.click("Arrived: Felix")
+  tab.click("Step out: Felix")
+  tab.click("In 10 min")
+  tab.click("Hold their place")
+  skip_ahead(tab, 10)
+  expect ticket(tab, "Felix").last() == "Yusuf at 11:45 AM Due back by 10:50 AM"
+  skip_ahead(tab, 5)
+  expect ticket(tab, "Felix").last() == "Yusuf at 11:45 AM"
+  tab.click("Waiting room")
+  expect tab.texts(css(".turns li")).has("11:45 AM Felix with Yusuf Appointment")
+}
