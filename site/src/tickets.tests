@@ -1,5 +1,7 @@
 import test_tabs { css, open_tab }
-import ./page_helpers { lane, names_in, skip_ahead, ticket }
+import ./page_helpers { lane, names_in, open_on, skip_ahead, ticket }
+import ./rules/fixtures { al, haircut, join, small_shop }
+import ./rules/sample { Sample }
 
 with test_tabs
 
@@ -96,4 +98,23 @@ test "someone who's out past their return time, but early for their appointment,
   expect ticket(tab, "Felix").last() == "Yusuf at 11:45 AM"
   tab.click("Waiting room")
   expect tab.texts(css(".turns li")).has("11:45 AM Felix with Yusuf Appointment")
+}
+
+test "whoever is out, and however late, every time to be back is still to come" {
+  set_time_limit(120s)
+  (appointment, back_by) = (each(none, some(30)), each(10, 35, 50))
+  var day = Sample { shop: small_shop(), now: 0 }
+  day.shop.step_out(join(edit day.shop, haircut, wanted: al, booked: appointment), back_by, 0)
+  join(edit day.shop, haircut, wanted: al)
+  (desk, wall) = (open_on(day), open_tab("/"))
+  wall.click("Waiting room")
+  var passed = List<Text>()
+  for _ in 0..12 {
+    lines = desk.texts(css(".plan")) + wall.texts(css(".advice > span"))
+    times = lines.filter_map(line => line.cut_text("back by ").1)
+    expect times.all(time => not passed.has(time))
+    if passed.is_empty() { expect not times.is_empty() }
+    passed.append(desk.texts(css(".clock")))
+    desk.click("+5 min")
+  }
 }
