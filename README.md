@@ -98,6 +98,7 @@ and stop at the rules' functions. That the page calls the right one, and shows i
 - **A quote** stands, to be compared with when they sit down, until they change their service or
   barber, lose their place, or choose to stay out beyond both it and their turn.
 - **An appointment** is for today, and is held for ten minutes. After that they're a walk-in.
+  Stepping out never shortens that.
 - **A booking that's running late** can be renamed, or changed to anyone if that makes neither it nor
   another appointment later. Once its time has passed, a change books nothing, and the form only says
   whom it delays. A choice that can be saved, but wouldn't start on time, reads "Running late".

@@ -110,8 +110,9 @@ view TurnRow(card: Card, slot: Slot, is_extra: Bool) {
 
 fn advice(card: Card, slot: Slot) -> Text {
   match card.stage {
-    :stepped_out(back_by) => "Be back by {clock(back_by)}"
-    :booked => "Appointment"
+    :stepped_out(back_by) if back_by >= desk.now => "Be back by {clock(back_by)}"
+    // After the return time, only an appointment still has a place.
+    :booked | :stepped_out(_) => "Appointment"
     _ if slot.start == desk.now => "Take a seat"
     else => "Be back by {clock(time_to_be_back(slot, desk.now))}"
   }
