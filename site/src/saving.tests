@@ -1,5 +1,5 @@
 import test_tabs { css, open_tab, role }
-import ./page_helpers { chairs, lane, names_in, skip_ahead }
+import ./page_helpers { chairs, lane, names_in, skip_ahead, ticket }
 
 with test_tabs
 
@@ -50,6 +50,16 @@ test "a dialog gives way when another window seats its customer" {
   desk.click("Step out…")
   back_room.click("Seat: Sam")
   expect desk.is_visible("That customer is no longer waiting")
+}
+
+test "saving a new name doesn't take back what another window changed while the form was open" {
+  (desk, back_room) = (open_tab("/"), open_tab("/"))
+  desk.click("More for Omar")
+  desk.click("Edit…")
+  desk.type("Name", "Omar K")
+  back_room.click("Take anyone: 45 min sooner, with Dee")
+  desk.click("Save")
+  expect ticket(desk, "Omar K")[..2] == ["in 35 min", "Haircut, takes anyone"]
 }
 
 test "a window that missed a change catches up, and doesn't act on its old suggestion" {
