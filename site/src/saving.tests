@@ -1,5 +1,6 @@
-import test_tabs { css, open_tab, role }
-import ./page_helpers { chairs, lane, names_in, skip_ahead, ticket }
+import test_tabs { BrowserTab, css, open_tab, role }
+import ./page_helpers { chairs, lane, names_in, saved_day, skip_ahead, ticket }
+import ./rules/card { Order }
 
 with test_tabs
 
@@ -60,6 +61,34 @@ test "saving a new name doesn't take back what another window changed while the 
   back_room.click("Take anyone: 45 min sooner, with Dee")
   desk.click("Save")
   expect ticket(desk, "Omar K")[..2] == ["in 35 min", "Haircut, takes anyone"]
+}
+
+type Field = name | time | service | barber
+
+fn change_felix(tab: BrowserTab, field: Field) {
+  tab.click("More for Felix")
+  tab.click("Edit…")
+  match field {
+    :name => tab.type("Name", "Felix R")
+    :time => tab.type("Time", "14:00")
+    :service => tab.click(role(:radio, "Beard trim"))
+    :barber => tab.click(role(:radio, "Anyone"))
+  }
+}
+
+test "when two windows edit different parts of a card at once, both changes are kept" {
+  (first, second) = (each(Field.all), each(Field.all))
+  (desk, back_room) = (open_tab("/"), open_tab("/"))
+  change_felix(desk, first)
+  change_felix(back_room, second)
+  for tab in [back_room, desk] { tab.click("Save") }
+  changed = [first, second]
+  expect saved_day(desk).shop.cards[1].order == Order {
+    name: if changed.has(:name) { "Felix R" } else { "Felix" },
+    service: if changed.has(:service) { 3 } else { 1 },
+    wanted: if changed.has(:barber) { none } else { 3 },
+    appointment: if changed.has(:time) { 14 * 60 } else { 11 * 60 + 45 },
+  }
 }
 
 test "a window that missed a change catches up, and doesn't act on its old suggestion" {
