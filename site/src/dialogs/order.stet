@@ -7,12 +7,13 @@ import ../rules/intake { take_order }
 import ../wording { coming, time_of_day }
 import ./order_quotes { BarberOption, announce_newcomer, outcome }
 
-// `start` has the fields' first values, and `editing` is the card's id unless it's a new one.
+// `editing` is the card's id and `start` its order. For a new card, `start` has the first values.
 pub view OrderForm(start: Order, editing: Int?) {
   var name: Text = if editing is none { "" } else { start.name }
   var service = start.service
   var wanted = start.wanted
   var entered: TimeOfDay? = start.appointment.map(time_of_day)
+  var seen = start
 
   live is_booking = start.appointment is not none
   live appointment = @entered.map(time => {
@@ -26,6 +27,21 @@ pub view OrderForm(start: Order, editing: Int?) {
 
   live draft = Order { ..start, service: @service, wanted: @wanted, appointment: @appointment }
   live has_time = not @is_booking or @entered is not none
+
+  // Another window can change the card meanwhile. A field that's been left alone follows it, so
+  // that saving doesn't take that change back.
+  task follow_card {
+    restart on start
+
+    if @name == @seen.name { @name = start.name }
+    if @service == @seen.service { @service = start.service }
+    if @wanted == @seen.wanted { @wanted = start.wanted }
+    if @entered == @seen.appointment.map(time_of_day) {
+      @entered = start.appointment.map(time_of_day)
+    }
+
+    @seen = start
+  }
 
   fn choose_service(id: Int) {
     @service = id
