@@ -61,6 +61,8 @@ and stop at the rules' functions. That the page calls the right one, and shows i
   any other way: not by removing a card, clearing the leftovers, the Shop tab, or a method of the shop
   that's added later. Clearing keeps everyone whose place is held, and all who were added, booked
   for, due back or seated today or in the last six hours.
+- **Moves.** Anyone who isn't done can go to Waiting. A card that's moved reaches its new stage, and
+  no other card changes. They keep all that they asked for, except that a lost place ends an appointment.
 - **Quotes.** A walk-in is taken whenever a barber can serve them, gets the barber and the time that
   were quoted in that minute, and changes nobody's slot. Stepping out until the time to be back
   changes none either, and leaves their quote as it was.

@@ -190,6 +190,26 @@ spec fn keeps_line(before: [Card], after: [Card], id: Int, now: Minute) -> Bool 
     == if is_held(before, id, now) { line(before) } else { line(without(before, id)) + [id] }
 }
 
+// Whether the card with this id is at this stage, with the order that it had, and every other is as
+// it was. Losing their place costs a customer their appointment.
+spec fn has_moved(before: [Card], after: [Card], id: Int, stage: card.Stage, now: Minute) -> Bool {
+  every was in before {
+    order = if was.has_lost_place(now) {
+      Order { ..was.order, appointment: none }
+    } else {
+      was.order
+    }
+
+    if was.id == id {
+      any moved in after {
+        moved.id == id and moved.stage == stage and moved.order == order
+      }
+    } else {
+      after.has(was)
+    }
+  }
+}
+
 proof fn without_one(cards: [Card], at: Size) {
   require at < cards.size and every place, card in cards { place == at or card.id != cards[at].id }
   claim identical(without(cards, cards[at].id), cards[..at] + cards[at + 1..])
@@ -220,6 +240,8 @@ pub fn Shop.wait(edit self, id: Int, now: Minute) {
   claim if is_held(old @cards, id, now) { line(@cards) == line(old @cards) }
   claim if succeeds and not is_held(old @cards, id, now) { @cards.last()?.id == id }
   claim if succeeds { keeps_line(old @cards, @cards, id, now) } else { identical(self, old self) }
+  claim succeeds == any card in old @cards { card.id == id and card.stage is not :done(..) }
+  claim if succeeds { has_moved(old @cards, @cards, id, :waiting, now) }
 
   at = @position(id)
   if @cards[at].stage is :done(..) { fail Refusal.already_done }
@@ -232,7 +254,7 @@ pub fn Shop.step_out(edit self, id: Int, back_by: Minute, now: Minute) {
   claim if is_held(old @cards, id, now) { line(@cards) == line(old @cards) }
   claim if succeeds { keeps_line(old @cards, @cards, id, now) } else { identical(self, old self) }
   claim if succeeds {
-    any card in @cards { card.id == id and card.stage == :stepped_out(back_by) }
+    has_moved(old @cards, @cards, id, :stepped_out(back_by), now)
   }
 
   claim succeeds
@@ -264,6 +286,10 @@ pub fn Shop.seat(edit self, id: Int, barber: Int, now: Minute) {
   claim if old @running_break(barber, now) is none { identical(@breaks, old @breaks) }
   claim if is_held(old @cards, id, now) { line(@cards) == line(old @cards) }
   claim if succeeds { keeps_line(old @cards, @cards, id, now) } else { identical(self, old self) }
+  claim if succeeds {
+    has_moved(old @cards, @cards, id, :in_chair(barber, now), now)
+  }
+
   claim identical(@team, old @team)
   claim every at, card in old @cards {
     if succeeds and card.id == id and card.stage is :waiting {
@@ -290,6 +316,11 @@ pub fn Shop.finish(edit self, id: Int, now: Minute) {
   claim line(@cards) == line(old @cards)
   claim succeeds == any card in old @cards { card.id == id and card.stage is :in_chair(..) }
   claim if fails { identical(self, old self) }
+  claim every card in old @cards {
+    if card.id == id and card.stage is :in_chair(barber, since) {
+      has_moved(old @cards, @cards, id, :done(barber, since, max(since, now)), now)
+    }
+  }
 
   // The cut teaches the barber who gave it, about that service, and nobody else.
   claim @team.barbers.size == old @team.barbers.size

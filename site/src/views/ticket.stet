@@ -71,7 +71,8 @@ fn return_line(card: Card, slot: Slot) -> Text? {
   match card.stage {
     :waiting if slot.start > desk.now => "Be back by {clock(time_to_be_back(slot, desk.now))}"
     :stepped_out(back_by) if back_by >= desk.now => "Due back by {clock(back_by)}"
-    :booked | :stepped_out(_) if slot.start == desk.now => "Held until {clock(try card.held_until())}"
+    :booked | :stepped_out(_) if slot.start == desk.now =>
+      "Held until {clock(try card.held_until())}"
     else => none
   }
 }
