@@ -9,6 +9,26 @@ the browser with no server, and is written in Stet, whose pages are experimental
     stet test           # runs the tests, some of them in Chromium
     stet release        # writes the site to site/dist
 
+## Open questions for the owner
+
+The brief doesn't settle these. **Decide the first before a shop relies on appointments.**
+
+1. **May an appointment that takes anyone make another one late, to save itself a few minutes?**
+   Today it does. Pat takes anyone at 9:25, and is with Al. Kim has Bo at 9:30. If Al's cut is still
+   going at 9:25, the board suggests Pat for Bo, in green, which saves Pat 3 minutes and costs Kim 20.
+   If any booking is taken while Pat is displaced, even one for the afternoon, Pat is penciled in with
+   Bo, and Kim stays late after Al is free again. The alternative is that Pat waits for Al whenever
+   moving would delay another appointment, which changes the order of priority below.
+2. **May a booking push back a break?** Today one that starts by the break's minute does, and the form
+   doesn't say so. It could say so, or be refused.
+3. **Should the wall stay on the real shop while the desk looks at the sample?** Today every window
+   switches, so customers see made-up waits under the sample's banner. Each could choose for itself.
+4. **Should Done be reversible without Undo?** Undo is forgotten at a reload, or when another window
+   makes a change. A card that's done by mistake then has to be added again, at the end of the line.
+5. **Is this browser's storage enough?** A browser that's killed can lose its last minute of saves, and
+   clearing its data loses the barbers and their pace. Storage that outlasts a crash would mean moving
+   every saved board, and there could be an export.
+
 ## Using it
 
 It opens on a sample Saturday, whose clock you can move or play. **Use it for my shop** switches to
@@ -17,14 +37,17 @@ your own barbers and the real clock.
 - **Board.** Add a walk-in, and see the wait for each barber before you choose one. Drag the card
   through Waiting, Stepped out, In the chair and Done, or use its buttons. A green button is the
   board's suggestion. A card that wants one barber shows how much sooner anyone would be, and
-  names everyone whom that would delay. The offer is only green if it delays nobody.
+  names everyone whom that would delay. The offer is only green if it delays nobody. Taking it
+  isn't a booking, so it can delay an appointment where the same change in the form would be refused.
 - **Waiting room.** The same times in large type. Open it in a second window for the wall. In a
   window of at least 1600 by 800 it never scrolls: it shows the soonest 20 and counts the rest, and
   the type shrinks as the line grows or a name is long. A smaller window lists everyone, and scrolls.
   It says what taking anyone would save, but not whom that would delay.
-- **Shop.** Barbers, services, and the pace that has been learned.
+- **Shop.** Barbers, services, and the pace that has been learned. Switching off "In today" also drops
+  that barber's breaks.
 
-Press `?` for the keys. Everything is saved in this browser only, and its windows share one board.
+Press `?` for the keys. Everything is saved in this browser only, and its windows share one board. An
+open form follows another window's changes to the fields that you've left alone.
 
 ## The rules that it keeps
 
@@ -62,7 +85,7 @@ and stop at the rules' functions. That the page calls the right one, and shows i
   that's added later. Clearing keeps everyone whose place is held, and all who were added, booked
   for, due back or seated today or in the last six hours.
 - **Moves.** Anyone who isn't done can go to Waiting. A card that's moved reaches its new stage, and
-  no other card changes. They keep all that they asked for, except that a lost place ends an appointment.
+  no other card changes. They keep all that they asked for, but a lost place ends an appointment.
 - **Quotes.** A walk-in is taken whenever a barber can serve them, gets the barber and the time that
   were quoted in that minute, and changes nobody's slot. Stepping out until the time to be back
   changes none either, and leaves their quote as it was.
@@ -70,7 +93,8 @@ and stop at the rules' functions. That the page calls the right one, and shows i
   seating whoever is suggested leaves every slot just as it was.
 - **Taking anyone** is offered to someone who has a time just when it's sooner, and gives the slot that
   was offered. The delays that are named are just those that it causes, and nobody loses their time.
-- **Bookings,** which here means new ones, and edits of more than a name for a time that's to come:
+- **Bookings,** which here means new ones, and edits in the form of more than a name, for a time
+  that's to come. Each is judged by the forecast of the minute in which it's taken.
   - One that's taken starts on time, and makes no other appointment later. That's checked on every
     call, by comparing the forecasts, and the booking is refused otherwise. A late one that only
     gives up its barber is no later than it was. No appointment loses its slot.
@@ -85,6 +109,8 @@ and stop at the rules' functions. That the page calls the right one, and shows i
   gets. These are tried on generated diaries against two slow models, one of which follows customers
   who are running late. So is that everyone then sits down as promised.
 - Which suggestion a chair shows, and whom a card says that it goes before.
+- That the form only says "Fits" of a choice that does, and that each form names all whom it delays.
+- That a new day does clear yesterday's cards, and when a quote is replaced.
 - That each change on the Shop tab, or to a break, does what it says.
 - All that's drawn, saved or undone, and that each button makes the move that it names.
 - Dragging, by mouse and by touch. That's tried in Chromium alone, with a simulated finger.
