@@ -1,6 +1,6 @@
 // How bookings share out the barbers, when some of them take anyone.
 import test_tabs { BrowserTab, css, open_tab, role, wait }
-import ./page_helpers { ask_to_book, book, lane, open_on, saved_day, shop_of_al_and_bo, walk_in }
+import ./page_helpers { ask_to_book, book, edit_card, lane, open_on, saved_day, seat_by_hand, shop_of_al_and_bo }
 import ./rules/advice { delays }
 import ./rules/days { busy_day, through_a_day }
 import ./rules/fixtures { small_shop }
@@ -11,11 +11,6 @@ with test_tabs
 
 // Where each appointment is planned, in the order of the Booked column.
 fn diary(tab: BrowserTab) -> List<Text> { tab.texts(css(".column.booked :is(h3, .chair)")) }
-
-fn edit_card(tab: BrowserTab, name: Str) {
-  tab.click("More for {name}")
-  tab.click("Edit…")
-}
 
 test "anyone fits when a barber does, and is planned with the first who'd do" {
   tab = open_tab("/")
@@ -87,13 +82,6 @@ fn shop_with_sam_running_late() -> BrowserTab {
   book(tab, "Sam", "Al", "09:10")
   seat_by_hand(tab, "Pat", "Al")
   tab
-}
-
-fn seat_by_hand(tab: BrowserTab, name: Str, barber: Str) {
-  walk_in(tab, name, barber)
-  tab.click("More for {name}")
-  tab.click("Seat with…")
-  tab.click(css(".option", showing: barber))
 }
 
 test "a booking that's running late can take anyone, even if no barber is free on time" {

@@ -61,6 +61,28 @@ pub fn walk_in(tab: BrowserTab, name: Str, barber: Str) {
   tab.click("Add to the board")
 }
 
+pub fn seat_by_hand(tab: BrowserTab, name: Str, barber: Str) {
+  walk_in(tab, name, barber)
+  tab.click("More for {name}")
+  tab.click("Seat with…")
+  tab.click(css(".option", showing: barber))
+}
+
+pub fn edit_card(tab: BrowserTab, name: Str) {
+  tab.click("More for {name}")
+  tab.click("Edit…")
+}
+
+// The break is for 30 minutes.
+pub fn plan_break(tab: BrowserTab, barber: Str, time: Str) {
+  tab.click(role(:button, "Break"))
+  tab.click(role(:radio, barber))
+  tab.click("As soon as the chair is free")
+  tab.type("Time", time)
+  tab.type("Minutes", "30")
+  tab.click("Plan the break")
+}
+
 // Opens the page with this board in place of the sample Saturday.
 pub fn open_on(sample: Sample) -> BrowserTab {
   tab = open_blank_tab()
