@@ -1,79 +1,15 @@
 // Tries bookings on generated diaries, against a slow model of when one fits.
 import json
-import random
 import ./card { Card, Order }
 import ./chair { chair_of, minutes_left }
-import ./diary_model { Turn, Turns, ways_to_fit }
+import ./diary_days {
+  Ask, Day, Few, day_that_falls_behind, edited, order_for, three_chairs, through_a_day, turns_in,
+}
+import ./diary_model { Turn, ways_to_fit }
 import ./forecast { forecast, slot_of }
 import ./intake { Trial, take_order, try_order }
 import ./planner { Minute, Slot }
 import ./shop { Shop }
-import ./team { Barber, Service, Team }
-
-// Each barber has a different pace for a haircut, and only two do trims.
-fn three_chairs() -> Shop {
-  var barbers: List<Barber> = [
-    Barber { id: 1, name: "Al", offers: [1, 2] },
-    Barber { id: 2, name: "Bo", offers: [1] },
-    Barber { id: 3, name: "Cy", offers: [1, 2] },
-  ]
-  barbers[0].timings[1] = [30, 30]
-  barbers[2].timings[1] = [20, 20]
-  services: List<Service> = [
-    Service { id: 1, name: "Haircut", minutes: 25 },
-    Service { id: 2, name: "Trim", minutes: 10 },
-  ]
-  Shop(Team { barbers, services })
-}
-
-type Who = Int where 1 <= it <= 3
-type What = Int where 1 <= it <= 2
-type Few = Int where 0 <= it <= 9
-
-// `after` counts five minutes at a time, and `editing` is a position among the appointments.
-data Ask { service: What, after: Few, editing: Few? }
-
-type Step =
-  | book(ask: Ask, wanted: Who)
-  | book_anyone(ask: Ask)
-  | plan_break(barber: Who, after: Few)
-  | seat_walk_in(barber: Who)
-  | step_out(place: Few, after: Few)
-  | cancel(place: Few)
-  | pass(minutes: Few)
-
-type Day = List<Step> where it.size <= 25
-
-fn edited(shop: Shop, ask: Ask) -> Int? {
-  shop.cards.filter(card => card.stage is :booked).get(try ask.editing)?.id
-}
-
-fn order_for(ask: Ask, wanted: Int?, now: Minute) -> Order {
-  Order { name: "Pat", service: ask.service, wanted, appointment: now + ask.after * 5 }
-}
-
-fn take_step(edit shop: Shop, edit now: Minute, step: Step) {
-  match step {
-    :book(ask, wanted) => take_order(edit shop, edited(shop, ask), order_for(ask, wanted, now), now)
-    :book_anyone(ask) => take_order(edit shop, edited(shop, ask), order_for(ask, none, now), now)
-    :plan_break(barber, after) => shop.plan_break(barber, now + after * 5, 15, now)
-    :seat_walk_in(barber) =>
-      shop.seat(shop.add(Order { name: "Lee", service: 1 }, now), barber, now)
-    :step_out(place, after) =>
-      shop.step_out(shop.cards.get(place)?.id else return, now + after * 5, now)
-    :cancel(place) => shop.remove(shop.cards.get(place)?.id else return)
-    :pass(minutes) => now += minutes
-  }
-}
-
-// Checks the shop after each step that it allows.
-fn through_a_day(steps: [Step], check: fn(Shop, Minute)) {
-  var shop = three_chairs(), now = 0
-  for step in steps {
-    take_step(edit shop, edit now, step) catch _ { continue }
-    check(shop, now)
-  }
-}
 
 data Entry { card: Card, slot: Slot }
 
@@ -182,13 +118,6 @@ fn compare_with_every_move(shop: Shop, editing: Int?, order: Order, now: Minute)
   }
 }
 
-fn turns_in(shop: Shop, now: Minute) -> Turns {
-  Map.of(
-    diary(shop, now),
-    it => (it.card.id, Turn { barber: it.slot.barber, start: it.slot.start }),
-  )
-}
-
 test "a booking fits just when some move makes room, even with customers running late" (
   steps: Day,
   ask: Ask,
@@ -212,27 +141,6 @@ test "an edit moves one customer, to keep another who's late from taking its bar
   turns = turns_in(shop, 1)
   expect [trim, late, kim].map(id => (turns[id].barber, turns[id].start))
     == [(1, 1), (3, 10), (1, 11)]
-}
-
-// The diary fills up, and then walk-ins and breaks are put in its way.
-fn day_that_falls_behind(seed: Int) -> List<Step> {
-  var rng = random.new(seed)
-  (bookings, span) = (rng.between(2, 8), rng.between(2, 10))
-  List.filled_by(bookings + rng.between(2, 8), i => {
-    (barber, few) = (Who(rng.between(1, 3)), Few(rng.below(span)))
-    ask = Ask { service: What(rng.between(1, 2)), after: Few(rng.below(span)), editing: none }
-    booking: Step = if rng.chance(0.7) { :book_anyone(ask) } else { :book(ask, barber) }
-    upsets: List<Step> = [
-      :seat_walk_in(barber),
-      :seat_walk_in(barber),
-      :plan_break(barber, few),
-      :step_out(few, ask.after),
-      :cancel(few),
-      :pass(few),
-      booking,
-    ]
-    if i < bookings { booking } else { upsets[rng.below(upsets.size)] }
-  })
 }
 
 // Returns false if nobody who takes anyone ends up late.

@@ -6,13 +6,13 @@ import ./shop { Shop }
 
 pub data Turn { barber: Int, start: Minute }
 
-// Each appointment's turn, by its id.
+// The turn of each appointment and each break, by its id.
 pub type Turns = Map<Int, Turn>
 
 data Option { barber: Int, minutes: Int }
 
-// An appointment, or a break if it has no `card`.
-data Entry { card: Int?, at: Minute, ready: Minute, options: List<Option> }
+// An appointment or a break.
+data Entry { id: Int, at: Minute, ready: Minute, options: List<Option> }
 
 data Busy { barber: Int, from: Minute, until: Minute }
 
@@ -52,12 +52,12 @@ fn entries(shop: Shop, cards: [Card], now: Minute) -> List<Entry> {
     all = options_for(shop, card.order.service, card.order.wanted)
     options =
       all.filter(it => it.barber == card.penciled) + all.filter(it => it.barber != card.penciled)
-    if not options.is_empty() { found.push(Entry { card: card.id, at, ready, options }) }
+    if not options.is_empty() { found.push(Entry { id: card.id, at, ready, options }) }
   }
 
   for rest in shop.breaks.filter(it => not it.has_started) {
     option = Option { barber: rest.barber, minutes: rest.minutes }
-    found.push(Entry { card: none, at: rest.at, ready: max(now, rest.at), options: [option] })
+    found.push(Entry { id: rest.id, at: rest.at, ready: max(now, rest.at), options: [option] })
   }
 
   found.sorted_by(entry => entry.at)
@@ -77,7 +77,7 @@ pub fn play(shop: Shop, cards: [Card], now: Minute) -> Turns {
 
       if free is some(option) {
         busy.push(Busy { barber: option.barber, from: start, until: start + option.minutes })
-        if entry.card is some(id) { turns[id] = Turn { barber: option.barber, start } }
+        turns[entry.id] = Turn { barber: option.barber, start }
         break
       }
 
@@ -105,7 +105,7 @@ pub fn ways_to_fit(shop: Shop, id: Int, order: Order, now: Minute) -> List<Fit> 
     cards[own].penciled = option.barber
     for tried in with_one_move(shop, cards, id) {
       turns = play(shop, tried, now)
-      others = before.filter((other, _) => other != id)
+      others = before.filter((other, _) => other != id and shop.card(other) is not none)
       is_on_time = turns.get(id) is some(turn)
         and turn.barber == option.barber
         and turn.start == order.appointment
