@@ -37,8 +37,8 @@ your own barbers and the real clock.
 - **Board.** Add a walk-in, and see the wait for each barber before you choose one. Drag the card
   through Waiting, Stepped out, In the chair and Done, or use its buttons. A green button is the
   board's suggestion. A card that wants one barber shows how much sooner anyone would be, and
-  names everyone whom that would delay. The offer is only green if it delays nobody. Taking it
-  isn't a booking, so it can delay an appointment where the same change in the form would be refused.
+  names everyone whom that would delay. The offer is only green if it delays nobody. It never
+  delays an appointment or a break.
 - **Waiting room.** The same times in large type. Open it in a second window for the wall. In a
   window of at least 1600 by 800 it never scrolls: it shows the soonest 20 and counts the rest, and
   the type shrinks as the line grows or a name is long. A smaller window lists everyone, and scrolls.
@@ -54,16 +54,28 @@ open form follows another window's changes to the fields that you've left alone.
 Cuts and breaks that are under way are planned first, then appointments and breaks by their times,
 and then walk-ins in the order that they came. Each gets the earliest gap that's left.
 
+An appointment that takes anyone is penciled in with one barber, and waits for them unless it has an
+*opening*: a sooner start with another barber that makes no other appointment, and no break, later.
+
+- It takes its soonest opening, which may be behind that barber's own appointment. Walk-ins give way.
+- **If several have one, the soonest start goes first,** and on a tie whoever has priority. The rest
+  then look again.
+- It doesn't leave while someone behind it has a gap ahead of two back to back who have priority over
+  them, as when the first of the two has stepped out. Leaving could give that gap to the second.
+- One that changes to anyone starts out with the barber that it had asked for.
+- If its barber goes out for the day, or stops offering the service, it gets the earliest gap with any
+  barber at its own time, which can delay those who are booked for later.
+
 A booking, or an edit to one, fits if it can start on time and makes no other appointment later.
 
-- With anyone, it fits whenever it would with some barber by name, and gets the first who's listed.
+- With anyone, it fits whenever it would with some barber by name, and gets the one that it had asked
+  for, or else the first who's listed.
 - If there's no room otherwise, one appointment that takes anyone is moved to another barber. They
-  keep their time, and still take anyone.
+  keep their time, and still take anyone. One who's late isn't moved at the cost of a break.
 - **The board only looks for one customer to move.** A booking that would need two or more moved may
-  be refused. Someone who takes anyone and is running late goes to whichever barber is free first,
-  so they may be the second.
+  be refused. Someone who's late takes any opening by themselves, so they may be the second.
 - Each booking pencils in the barbers who are then planned for the appointments that take anyone.
-  Those stay put unless another barber could start them sooner, as when theirs is behind.
+  Whoever had moved stays with the new barber, and behind those whom they were to follow.
 
 **Proved,** for every shop and time, by the claims in site/src/rules. They cover calls that return,
 and stop at the rules' functions. That the page calls the right one, and shows its answer, is tested.
@@ -127,14 +139,14 @@ and stop at the rules' functions. That the page calls the right one, and shows i
   barber, lose their place, or choose to stay out beyond both it and their turn.
 - **An appointment** is for today, and is held for ten minutes. After that they're a walk-in.
   Stepping out never shortens that.
-- **A booking that's running late** can be renamed, or changed to anyone if that makes neither it nor
-  another appointment later. Once its time has passed, a change books nothing, and the form only says
+- **A booking that's running late** can be renamed, or changed to anyone, which makes no appointment
+  or break later. Once its time has passed, a change books nothing, and the form only says
   whom it delays. A choice that can be saved, but wouldn't start on time, reads "Running late".
 - **The line can't be reordered by dragging.** The shop can still seat anyone, book an appointment
   or plan a break, and is first shown everyone whom that delays.
 - **A break** waits for the chair to empty, is started by its button, and then runs in full.
-- If two barbers could start together, the one who's penciled in is planned, or else the one who's
-  listed first. The board knows nothing of closing time.
+- If two barbers could start together, the one who's listed first is planned. The board knows nothing
+  of closing time.
 
 ## The code
 

@@ -1,6 +1,8 @@
 // How bookings share out the barbers, when some of them take anyone.
 import test_tabs { BrowserTab, css, open_tab, role, wait }
-import ./page_helpers { ask_to_book, book, edit_card, lane, open_on, saved_day, seat_by_hand, shop_of_al_and_bo }
+import ./page_helpers {
+  ask_to_book, book, edit_card, lane, open_on, saved_day, seat_by_hand, shop_of_al_and_bo,
+}
 import ./rules/advice { delays }
 import ./rules/days { busy_day, through_a_day }
 import ./rules/fixtures { small_shop }
@@ -95,12 +97,13 @@ test "a booking that's running late can take anyone, even if no barber is free o
   expect tab.is_checked(role(:radio, "Anyone"))
 }
 
-test "a late booking's own barber isn't said to fit, if anyone would hold up an appointment" {
+test "a late booking isn't said to fit with anyone, if moving would hold up an appointment" {
   tab = shop_with_sam_running_late()
   book(tab, "Kim", "Bo", "09:20")
   edit_card(tab, "Sam")
-  expect tab.texts(css(".option")) == ["Anyone Doesn't fit", "Al Running late", "Bo Doesn't fit"]
+  expect tab.texts(css(".option")) == ["Anyone Running late", "Al Running late", "Bo Doesn't fit"]
   tab.type("Name", "Sammy")
+  if each(false, true) { tab.click(role(:radio, "Anyone")) }
   tab.click("Save")
   expect diary(tab) == ["Sammy", "Al at 9:25 AM", "Kim", "Bo at 9:20 AM"]
 }

@@ -27,15 +27,15 @@ test "an offer names the walk-ins whom it would delay, and one press takes it" {
     == ["20 min later than quoted", "10 min later than quoted"]
 }
 
-test "an offer on a booked card names the appointment that it would make late" {
+test "an offer on a booked card names the walk-in whom it would delay" {
   set_time_limit(120s)
   tab = shop_of_al_and_bo()
   walk_in(tab, "Pat", "Al")
   tab.click("Seat Pat")
   book(tab, "Sam", "Al", "09:25")
-  book(tab, "Kim", "Bo", "09:30")
+  walk_in(tab, "Kim", "Bo")
   wait(26m)
-  expect offer(tab, "Sam") == ["Take anyone: 3 min sooner, with Bo", "Delays Kim by 21 min."]
+  expect offer(tab, "Sam") == ["Take anyone: 3 min sooner, with Bo", "Delays Kim by 25 min."]
   expect not is_green(tab, "Sam")
 }
 

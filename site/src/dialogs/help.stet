@@ -14,6 +14,9 @@ pub view Help() {
       "A later walk-in is only suggested first if that delays nobody. You can still seat anyone, and you'll see whom it delays."
     </li>
     <li>
+      "An appointment that takes anyone only changes barber if that's sooner, and delays no other appointment and no break."
+    </li>
+    <li>
       "Someone who steps out keeps their place until the time you agreed. After that, they go to the end of the line."
     </li>
     <li>

@@ -1,6 +1,7 @@
 // What the board tells the shop, from the forecast: whom to seat, and what a choice would change.
 import ./card { Card, Order }
 import ./forecast { forecast, next_turn, slot_of }
+import ./late { diary_in, opening_for }
 import ./planner { Minute, Slot }
 import ./shop { Shop }
 import ./turns { Need, Rank, day_of, is_turn }
@@ -42,9 +43,25 @@ pub fn passed_by(shop: Shop, card: Card, slots: [Slot]) -> List<Card> {
 pub fn sooner_with_anyone(shop: Shop, card: Card, slots: [Slot], now: Minute) -> Slot? {
   if not card.is_pending() or card.order.wanted is none { return none }
   place = try slots.find_where(slot => slot.job == :cut(card.id))
-  flexible = Card { ..card, order: Order { ..card.order, wanted: none } }
-  offer = try next_turn(flexible, shop.team, slots[..place], now)
+  offer = if card.order.appointment is none {
+    flexible = Card { ..card, order: Order { ..card.order, wanted: none } }
+    try next_turn(flexible, shop.team, slots[..place], now)
+  } else {
+    // Most have no opening, and that's much quicker to see than a forecast is to make.
+    if opening_for(card, slots[place], diary_in(slots, shop), shop.team, now) is none {
+      return none
+    }
+
+    try slot_of(forecast(with_anyone(shop, card, now), now), card.id)
+  }
+
   if offer.start < slots[place].start { offer } else { none }
+}
+
+fn with_anyone(shop: Shop, card: Card, now: Minute) -> Shop {
+  var after = copy shop
+  take_anyone(edit after, card, now) catch _ { panic("whoever has a time can take anyone") }
+  after
 }
 
 pub fn take_anyone(edit shop: Shop, card: Card, now: Minute) {
@@ -81,9 +98,7 @@ spec fn has_taken_anyone(shop: Shop, after: Shop, place: Size) -> Bool {
 
 // Whom it would delay, if a customer who has an offer from `sooner_with_anyone` took it.
 pub fn cost_of_offer(shop: Shop, card: Card, now: Minute) -> List<Delay> {
-  var after = copy shop
-  take_anyone(edit after, card, now) catch _ { panic("an offer can always be taken") }
-  delays(shop, after, now)
+  delays(shop, with_anyone(shop, card, now), now)
 }
 
 // The slot that a walk-in would get by joining the end of the line now.
@@ -182,6 +197,16 @@ spec fn delay_of(card: Card, before: [Slot], after: [Slot]) -> Int {
   } else {
     0
   }
+}
+
+// A break that a change would put back, with its start before and after.
+pub data LaterBreak { barber: Int, from: Minute, to: Minute }
+
+pub fn later_breaks(before: [Slot], after: [Slot]) -> List<LaterBreak> {
+  before.filter(was => was.job is :rest(_)).filter_map(was => {
+    to = (try after.first_where(slot => slot.job == was.job)).start
+    if to > was.start { LaterBreak { barber: was.barber, from: was.start, to } } else { none }
+  })
 }
 
 // When to be back for a slot. It's rounded down to five minutes, which is easier to remember.

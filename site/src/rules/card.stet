@@ -1,7 +1,7 @@
 // One customer's card, and how long their place is held.
 import json { Json }
 import ./planner { Minute }
-import ./team { Name }
+import ./team { Name, Team }
 
 // An appointment is held for this many minutes after its time.
 pub const appointment_grace = 10
@@ -24,7 +24,8 @@ pub type Stage =
 pub Stage is Json
 
 // `quoted` is the time at which a walk-in was told that they'd sit down. `penciled` is the barber
-// whom an appointment that takes anyone stays with, unless another could start it sooner.
+// whom an appointment that takes anyone is with. If it came to them behind something that's booked
+// for later, `turn` is the time that keeps it behind.
 pub data Card is Json {
   key id: Int,
   order: Order,
@@ -32,6 +33,7 @@ pub data Card is Json {
   added: Minute,
   quoted: Minute? = none,
   penciled: Int? = none,
+  turn: Minute? = none,
 }
 
 // Whether they've yet to sit down.
@@ -40,6 +42,18 @@ pub fn Card.is_pending(self) -> Bool { @stage is :booked | :waiting | :stepped_o
 // Whether it's an appointment to come that takes anyone, and so could be given another barber.
 pub fn Card.is_movable(self) -> Bool {
   @is_pending() and @order.appointment is not none and @order.wanted is none
+}
+
+// The barber who's penciled in, for as long as they can serve this customer.
+pub fn Card.penciled_with(self, team: Team) -> Int? {
+  barber = try @penciled
+  if @is_movable() and team.can_do(barber, @order.service) { barber } else { none }
+}
+
+// The time by which an appointment takes its turn among the others, and the breaks.
+pub fn Card.diary_time(self, team: Team) -> Minute? {
+  at = try @order.appointment
+  if @penciled_with(team) is none { at } else { max(at, @turn else at) }
 }
 
 // The barber whose chair they're in.

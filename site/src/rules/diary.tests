@@ -5,7 +5,7 @@ import ./chair { chair_of, minutes_left }
 import ./diary_days {
   Ask, Day, Few, day_that_falls_behind, edited, order_for, three_chairs, through_a_day, turns_in,
 }
-import ./diary_model { Turn, ways_to_fit }
+import ./diary_model { Fit, Turn, ways_to_fit }
 import ./forecast { forecast, slot_of }
 import ./intake { Trial, take_order, try_order }
 import ./planner { Minute, Slot }
@@ -44,10 +44,16 @@ fn fits_by_name(shop: Shop, editing: Int?, order: Order, plan: [Entry], now: Min
     and plan.all(it => slot_of(slots, it.card.id) is some(slot) and slot.start <= it.slot.start)
 }
 
+// A card that changes to anyone starts out with the barber that it had asked for.
+fn barbers_in_order(shop: Shop, editing: Int?) -> List<Int> {
+  asked_for = shop.cards.first_where(card => card.id == editing)?.order.wanted
+  [1, 2, 3].sorted_by(barber => barber != asked_for)
+}
+
 // The barber that a booking gets, and how many customers move for it, if one or none will do.
 fn model(shop: Shop, editing: Int?, order: Order, now: Minute) -> (Int, Int)? {
   plan = diary(shop, now, except: editing)
-  barbers = [1, 2, 3].filter(it => order.wanted is none or order.wanted == it)
+  barbers = barbers_in_order(shop, editing).filter(it => order.wanted is none or order.wanted == it)
   for barber in barbers {
     if fits_by_name(shop, editing, Order { ..order, wanted: barber }, plan, now) {
       return (barber, 0)
@@ -88,7 +94,7 @@ test "a booking gets the first barber who'd do, and moves nobody without need" (
   through_a_day(steps, (shop, now) => {
     editing = edited(shop, ask)
 
-    // Someone who takes anyone and is late goes to whoever is free first, which this model can't
+    // Someone who takes anyone and is late may move to an opening, which this model can't
     // say. The one in diary_model.tests can, and is tried below.
     if has_late_anyone(shop, now) { return }
     for wanted in choices {
@@ -103,6 +109,10 @@ fn has_late_anyone(shop: Shop, now: Minute) -> Bool {
   diary(shop, now).any(it => it.card.order.wanted is none and is_late(it))
 }
 
+fn cost(way: Fit, barbers: [Int]) -> (Int, Int) {
+  (way.put_out, barbers.find(way.barber) else panic("there are three barbers"))
+}
+
 // Checks one order against the model that tries every move, whoever is late.
 fn compare_with_every_move(shop: Shop, editing: Int?, order: Order, now: Minute) {
   if diary(shop, now).any(it => it.card.id == editing and books_nothing(it, order)) { return }
@@ -113,8 +123,9 @@ fn compare_with_every_move(shop: Shop, editing: Int?, order: Order, now: Minute)
   expect taken is none or same is not none
 
   // A booking that needs two customers moved may be refused.
-  if ways.filter(way => way.moved <= 1).min_by(way => way.put_out) is some(best) {
-    expect same is some(way) and (way.put_out, way.barber) <= (best.put_out, best.barber)
+  barbers = barbers_in_order(shop, editing)
+  if ways.filter(way => way.moved <= 1).map(way => cost(way, barbers)).min() is some(least) {
+    expect same is some(way) and cost(way, barbers) <= least
   }
 }
 
@@ -129,8 +140,8 @@ test "a booking fits just when some move makes room, even with customers running
   })
 }
 
-// Left alone, the late haircut would go for Al as soon as the edit freed him, and block it.
-test "an edit moves one customer, to keep another who's late from taking its barber" {
+// The late haircut could start with Al as soon as the edit freed him, but would block it.
+test "a customer who's late doesn't take the barber whom an edit needs" {
   var shop = three_chairs()
   shop.seat(shop.add(Order { name: "Lee", service: 1 }, 0), 2, 0)
   kim = take_order(edit shop, none, Order { name: "Kim", service: 1, wanted: 1, appointment: 0 }, 0)
@@ -140,7 +151,7 @@ test "an edit moves one customer, to keep another who's late from taking its bar
   take_order(edit shop, kim, Order { name: "Kim", service: 1, wanted: 1, appointment: 11 }, 1)
   turns = turns_in(shop, 1)
   expect [trim, late, kim].map(id => (turns[id].barber, turns[id].start))
-    == [(1, 1), (3, 10), (1, 11)]
+    == [(3, 1), (3, 11), (1, 11)]
 }
 
 // Returns false if nobody who takes anyone ends up late.

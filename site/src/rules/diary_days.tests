@@ -99,8 +99,9 @@ pub fn turns_in(shop: Shop, now: Minute) -> Turns {
   var turns = Turns()
   for slot in forecast(shop, now) {
     :cut(id) | :rest(id) = slot.job
-    is_in_diary = shop.cards.any(it => it.id == id and it.is_pending() and it.order.appointment is not none)
-      or shop.breaks.any(it => it.id == id and not it.has_started)
+    is_in_diary = shop.cards.any(
+      it => it.id == id and it.is_pending() and it.order.appointment is not none
+    ) or shop.breaks.any(it => it.id == id and not it.has_started)
     if is_in_diary { turns[id] = Turn { barber: slot.barber, start: slot.start } }
   }
 

@@ -38,20 +38,26 @@ fn under_way(shop: Shop, now: Minute) -> List<Busy> {
   busy
 }
 
+// The barber whom a card asked for, or else the one who's penciled in, if they can still serve it.
+fn own_barber(shop: Shop, card: Card) -> Int? {
+  if card.order.wanted is not none { return card.order.wanted }
+  options_for(shop, card.order.service, none).first_where(it => it.barber == card.penciled)?.barber
+}
+
 fn entries(shop: Shop, cards: [Card], now: Minute) -> List<Entry> {
   var found = List<Entry>()
   for card in cards {
-    at = card.order.appointment else continue
+    booked = card.order.appointment else continue
     ready = match card.stage {
-      :waiting => max(now, at)
-      :booked if now <= at + 10 => max(now, at)
-      :stepped_out(back_by) if now <= max(back_by, at + 10) => max(now, max(at, back_by))
+      :waiting => max(now, booked)
+      :booked if now <= booked + 10 => max(now, booked)
+      :stepped_out(back_by) if now <= max(back_by, booked + 10) => max(now, max(booked, back_by))
       else => continue
     }
 
-    all = options_for(shop, card.order.service, card.order.wanted)
-    options =
-      all.filter(it => it.barber == card.penciled) + all.filter(it => it.barber != card.penciled)
+    barber = own_barber(shop, card)
+    at = if barber is none { booked } else { card.turn else booked }
+    options = options_for(shop, card.order.service, barber)
     if not options.is_empty() { found.push(Entry { id: card.id, at, ready, options }) }
   }
 
@@ -63,19 +69,23 @@ fn entries(shop: Shop, cards: [Card], now: Minute) -> List<Entry> {
   found.sorted_by(entry => entry.at)
 }
 
-// The diary that the shop would have with these cards.
-pub fn play(shop: Shop, cards: [Card], now: Minute) -> Turns {
+fn is_free(option: Option, start: Minute, busy: [Busy]) -> Bool {
+  busy.all(
+    it => it.barber != option.barber or it.until <= start or start + option.minutes <= it.from
+  )
+}
+
+// `entries` are in order of priority.
+pub data Diary { cards: List<Card>, entries: List<Entry>, busy: List<Busy>, turns: Turns }
+
+// The diary that the shop would have with these cards, if nobody left their barber.
+pub fn stay(shop: Shop, cards: [Card], now: Minute) -> Diary {
   var busy = under_way(shop, now), turns = Turns()
-  for entry in entries(shop, cards, now) {
+  all = entries(shop, cards, now)
+  for entry in all {
     var start = entry.ready
     loop {
-      free = entry.options.first_where(option => {
-        busy.all(
-          it => it.barber != option.barber or it.until <= start or start + option.minutes <= it.from
-        )
-      })
-
-      if free is some(option) {
+      if entry.options.first_where(it => is_free(it, start, busy)) is some(option) {
         busy.push(Busy { barber: option.barber, from: start, until: start + option.minutes })
         turns[entry.id] = Turn { barber: option.barber, start }
         break
@@ -85,7 +95,69 @@ pub fn play(shop: Shop, cards: [Card], now: Minute) -> Turns {
     }
   }
 
-  turns
+  penciled = cards.map(card => {
+    turn = turns.get(card.id) else return card
+    if own_barber(shop, card) is none {
+      Card { ..card, penciled: turn.barber, turn: none }
+    } else {
+      card
+    }
+  })
+
+  Diary { cards: penciled, entries: all, busy, turns }
+}
+
+// The cards once this one has gone to another barber, behind all that starts there before `to`.
+fn moved(diary: Diary, id: Int, to: Turn) -> List<Card> {
+  turn = diary.entries
+    .filter_map(entry => {
+      other = diary.turns[entry.id]
+      if entry.id == id { return entry.at }
+      if other.barber == to.barber and other.start < to.start { entry.at + 1 } else { none }
+    })
+    .max()
+
+  diary.cards.map(card => if card.id == id {
+    Card { ..card, penciled: to.barber, turn }
+  } else {
+    card
+  })
+}
+
+// Whether someone behind this turn has a gap ahead of two back to back who outrank them.
+fn holds_a_gap(diary: Diary, own: Turn) -> Bool {
+  lane = diary.busy.filter(it => it.barber == own.barber and it.from > own.start)
+  for place, early in lane {
+    for first in lane[..place] {
+      if first.from > early.from and lane[..place].any(it => it.from == first.until) { return true }
+    }
+  }
+
+  false
+}
+
+// The cards after the soonest move that's allowed, if there is one.
+fn after_a_move(shop: Shop, diary: Diary, now: Minute) -> List<Card>? {
+  for start in now..(diary.turns.values().map(it => it.start).max() else now) {
+    for entry in diary.entries.filter(it => it.ready <= start < diary.turns[it.id].start) {
+      card =
+        diary.cards.first_where(it => it.id == entry.id and it.order.wanted is none) else continue
+      option = options_for(shop, card.order.service, none)
+          .first_where(it => is_free(it, start, diary.busy))
+        else continue
+      if holds_a_gap(diary, diary.turns[card.id]) { continue }
+      return moved(diary, card.id, Turn { barber: option.barber, start })
+    }
+  }
+
+  none
+}
+
+// The diary that the shop would have with these cards.
+pub fn play(shop: Shop, cards: [Card], now: Minute) -> Diary {
+  var diary = stay(shop, cards, now)
+  while after_a_move(shop, diary, now) is some(next) { diary = stay(shop, next, now) }
+  diary
 }
 
 // A diary in which a booking fits. `moved` counts the others who change barber, and `put_out` those
@@ -95,42 +167,57 @@ pub data Fit { barber: Int, moved: Int, put_out: Int, turns: Turns }
 // Every way to give the card with this id its order, and to pencil in at most one other anew.
 pub fn ways_to_fit(shop: Shop, id: Int, order: Order, now: Minute) -> List<Fit> {
   before = play(shop, shop.cards, now)
-  var cards = shop.cards.map(card => Card { ..card, penciled: before.get(card.id)?.barber })
-  if shop.card(id) is none { cards.push(Card { id, order, stage: :booked, added: now }) }
-  own = cards.find_where(card => card.id == id) else panic("it was just added")
-  cards[own].order = order
-
+  others = before.turns.filter((other, _) => other != id and shop.card(other) is not none)
   var fits = List<Fit>()
   for option in options_for(shop, order.service, order.wanted) {
-    cards[own].penciled = option.barber
-    for tried in with_one_move(shop, cards, id) {
-      turns = play(shop, tried, now)
-      others = before.filter((other, _) => other != id and shop.card(other) is not none)
-      is_on_time = turns.get(id) is some(turn)
-        and turn.barber == option.barber
-        and turn.start == order.appointment
-      if is_on_time and others.all((other, was) => turns[other].start <= was.start) {
-        moved = others.count((other, was) => turns[other].barber != was.barber)
-        put_out = others.count(
-          (other, was) => turns[other].barber != was.barber and turns[other].start == was.start
-        )
-        fits.push(Fit { barber: option.barber, moved, put_out, turns })
+    own = Card {
+      id,
+      order: Order { ..order, wanted: option.barber },
+      stage: shop.card(id)?.stage else :booked,
+      added: now,
+    }
+
+    for tried in with_one_move(shop, before, id) {
+      cards = if shop.card(id) is none {
+        tried.cards + [own]
+      } else {
+        tried.cards.map(it => if it.id == id { own } else { it })
       }
+
+      turns = play(shop, cards, now).turns
+      if turns.get(id)?.start != order.appointment { continue }
+      if others.any((other, was) => turns[other].start > was.start) { continue }
+      costs_a_break = shop.breaks.any(it => {
+        it.barber == tried.late_to
+          and before.turns.get(it.id) is some(was)
+          and turns[it.id].start > was.start
+      })
+
+      if costs_a_break { continue }
+      moves = others.filter((other, was) => turns[other].barber != was.barber)
+      put_out = moves.count((other, was) => turns[other].start == was.start)
+      fits.push(Fit { barber: option.barber, moved: moves.size, put_out, turns })
     }
   }
 
   fits
 }
 
+// `late_to` is the new barber of whoever has moved, if they're running late.
+data Tried { cards: List<Card>, late_to: Int? = none }
+
 // The cards as they are, and then with each change of one pencil.
-fn with_one_move(shop: Shop, cards: List<Card>, except: Int) -> List<List<Card>> {
-  var found = List.filled(1, cards)
-  for place, card in cards {
-    if card.id == except or card.order.wanted is not none or card.penciled is none { continue }
-    for barber in shop.team.barbers.filter(it => it.id != card.penciled) {
-      var moved = copy cards
-      moved[place].penciled = barber.id
-      found.push(moved)
+fn with_one_move(shop: Shop, before: Diary, except: Int) -> List<Tried> {
+  var found = List.filled(1, Tried { cards: before.cards })
+  rest = Diary { ..before, entries: before.entries.filter(it => it.id != except) }
+  for card in before.cards.filter(it => it.id != except and it.order.wanted is none) {
+    was = before.turns.get(card.id) else continue
+    for option in options_for(shop, card.order.service, none)
+        .filter(it => it.barber != was.barber) {
+      found.push(Tried {
+        cards: moved(rest, card.id, Turn { ..was, barber: option.barber }),
+        late_to: if was.start == card.order.appointment { none } else { option.barber },
+      })
     }
   }
 

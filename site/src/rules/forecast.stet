@@ -1,6 +1,7 @@
 // Plays the queue forward. What's under way is planned first, then appointments and breaks by their
 // times, and then the walk-ins in the order of the line.
 import ./card { Card }
+import ./late { settle }
 import ./planner {
   Choice, Job, Minute, Request, Slot, answers, asked, best_slot, has_no_clash, is_plan, plan,
   planned,
@@ -25,19 +26,18 @@ pub fn is_in_line(card: Card, now: Minute) -> Bool {
 }
 
 // The earliest time at which they could sit down.
-fn ready_at(card: Card, now: Minute) -> Minute {
+pub fn ready_at(card: Card, now: Minute) -> Minute {
   here = if card.stage is :stepped_out(back_by) { max(now, back_by) } else { now }
   max(here, card.order.appointment else here)
 }
 
-// The barber who's penciled in is listed first, and so wins a tie.
 pub fn request_for(card: Card, team: Team, now: Minute) -> Request {
   claim every choice in result.choices { team.can_do(choice.barber, card.order.service) }
   claim respects(result, card)
   claim if team.has_distinct_ids() and has_place(card, now) { speaks_for(result, card, team, now) }
 
-  choices =
-    team.choices(card.order.service, card.order.wanted).sorted_by(it => it.barber != card.penciled)
+  barber = if card.order.wanted is none { card.penciled_with(team) } else { card.order.wanted }
+  choices = team.choices(card.order.service, barber)
   Request { job: :cut(card.id), ready: ready_at(card, now), choices }
 }
 
@@ -79,7 +79,7 @@ fn break_under_way(rest: Break, now: Minute) -> Request? {
 
 fn appointment(card: Card, team: Team, now: Minute) -> (Minute, Request)? {
   if not is_in_line(card, now) { return none }
-  (try card.order.appointment, request_for(card, team, now))
+  (try card.diary_time(team), request_for(card, team, now))
 }
 
 fn coming_break(rest: Break, now: Minute) -> (Minute, Request)? {
@@ -223,6 +223,13 @@ pub fn forecast(shop: Shop, now: Minute) -> List<Slot> {
       any slot in result { slot.job == :cut(card.id) and slot.start >= now }
     }
   }
+
+  settle(shop, now).slots
+}
+
+// What the forecast would be if nobody left the barber who's penciled in for them.
+pub fn as_penciled(shop: Shop, now: Minute) -> List<Slot> {
+  claim is_forecast(result, day_of(shop, now))
 
   asking = requests(shop, now)
   slots = plan(asking)

@@ -1,14 +1,12 @@
 // Taking an order, for a new card or a changed one. An appointment has to fit the diary.
 import ./card { Card, Order }
 import ./forecast { forecast, slot_of }
+import ./late { Settled, is_for_walk_in, settle }
 import ./planner { Minute, Slot }
 import ./shop { Refusal, Shop }
 
 part booking_promises
 part room
-part proofs/anyone
-part proofs/bookings
-part proofs/room
 
 // Why an appointment doesn't fit: it couldn't start on time, or would hold up the one with this id.
 pub type Clash = not_free_until(Minute) | holds_up(id: Int)
@@ -18,19 +16,6 @@ pub data Trial { shop: Shop, id: Int, slot: Slot?, clash: Clash? }
 
 // `editing` is the id of the card whose order this replaces, or none for a new card.
 pub fn try_order(shop: Shop, editing: Int?, order: Order, now: Minute) -> Trial {
-  // A booking fits if one of its ways has room. booking_promises.stet says what follows from that.
-  claim if succeeds
-      and is_booking(shop, editing, order, now)
-      and order.appointment is some(at)
-      and with_order(shop, editing, order, now) returns placed {
-    (booking, before) = (Booking { id: placed.1, at }, forecast(shop, now))
-    ways = ways_to_try(shop, booking, order, before, now)
-    (if has_way(ways, placed.0, booking, before, now) { result.clash is none })
-      and if order.wanted is not none {
-        follows_a_way(forecast(result.shop, now), ways, placed.0, booking.id, before, now)
-      }
-  }
-
   claim succeeds == is_valid(shop, editing, order, now)
   claim if succeeds and not is_booking(shop, editing, order, now) { result.clash is none }
   claim if succeeds { has_placed(shop, result.shop, result.id, order) }
@@ -43,29 +28,27 @@ pub fn try_order(shop: Shop, editing: Int?, order: Order, now: Minute) -> Trial 
     is_kept(shop, result.id, order, forecast(shop, now), forecast(result.shop, now))
   }
 
-  var (after, id) = with_order(shop, editing, order, now)
+  (placed, id) = with_order(shop, editing, order, now)
   earlier = shop.card(id).map(card => Order { ..card.order, name: order.name })
   at = booked_time(earlier, order, now)
-    else return Trial { shop: after, id, slot: slot_of(forecast(after, now), id), clash: none }
+    else return Trial { shop: placed, id, slot: slot_of(forecast(placed, now), id), clash: none }
 
-  before = forecast(shop, now)
-  booking = Booking { id, at }
-  ways = ways_to_try(shop, booking, order, before, now)
-  spec placed = after
-  slots = make_room(edit after, booking, ways, before, now)
-  proof if order.wanted is some(barber) {
-    barber_follows_a_way(slots, ways, placed, id, barber, before, now)
-  }
-
-  proof all_have_slots(shop, after, id, order, now, before, slots)
+  before = settle(shop, now)
+  chosen = make_room(before, Booking { id, editing, at }, order, now)
+    else with_order(before.shop, editing, order, now).0
+  after = settle(chosen, now)
 
   // Someone who's running late, and only gives up their barber, just has to be no later for it.
-  is_giving_up_barber = earlier is some(it) and order == Order { ..it, wanted: none }
-  due = if is_giving_up_barber and slot_of(before, id) is some(was) { was.start } else { at }
-  clash = find_clash(after, id, due, before, slots)
-  prove due >= at
-  prove if clash is none { none_is_later(shop.cards, id, before, slots) }
-  Trial { shop: after, id, slot: slot_of(slots, id), clash }
+  due = slot_given_up(before, id, order)?.start else at
+  clash = find_clash(after.shop, id, due, before.slots, after.slots)
+  Trial { shop: after.shop, id, slot: slot_of(after.slots, id), clash }
+}
+
+// The slot that a card has, if this order only changes its barber to anyone, and perhaps its name.
+fn slot_given_up(before: Settled, id: Int, order: Order) -> Slot? {
+  card = try before.shop.card(id)
+  if order != Order { ..card.order, name: order.name, wanted: none } { return none }
+  slot_of(before.slots, id)
 }
 
 // The shop with the order on its card, and that card's id.
@@ -185,8 +168,11 @@ spec fn has_placed(shop: Shop, after: Shop, id: Int, order: Order) -> Bool {
     and shop.cards.size <= after.cards.size
     and (every at, card in shop.cards {
       after.cards[at].id == card.id
-        and (card.id == id
-          or identical(after.cards[at], Card { ..card, penciled: after.cards[at].penciled }))
+        and (card.id == id or identical(after.cards[at], Card {
+          ..card,
+          penciled: after.cards[at].penciled,
+          turn: after.cards[at].turn,
+        }))
     })
     and (every card in after.cards[shop.cards.size..] { card.id == id })
     and any card in after.cards { card.id == id and card.order == order and card.is_pending() }
@@ -194,13 +180,13 @@ spec fn has_placed(shop: Shop, after: Shop, id: Int, order: Order) -> Bool {
 
 // Someone who's running late, and only gives up their barber, is no later than they were.
 spec fn is_kept(shop: Shop, id: Int, order: Order, before: [Slot], after: [Slot]) -> Bool {
-  is_giving_up_barber = any card in shop.cards {
+  gives_up_barber = any card in shop.cards {
     card.id == id and order == Order { ..card.order, name: order.name, wanted: none }
   }
 
   slot_of(after, id) is some(own)
     and (own.start == order.appointment
-      or (is_giving_up_barber and slot_of(before, id) is some(was) and own.start <= was.start))
+      or (gives_up_barber and slot_of(before, id) is some(was) and own.start <= was.start))
     and none_is_later(shop.cards, id, before, after)
 }
 

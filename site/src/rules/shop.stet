@@ -151,7 +151,15 @@ pub fn Shop.amend(edit self, id: Int, order: Order, now: Minute) {
   }
 
   @cards[at].order = order
-  if order.wanted is not none { @cards[at].penciled = none }
+  if order.wanted != earlier.wanted {
+    // An appointment that changes to anyone starts out with the barber that it had asked for.
+    @cards[at].penciled = if @cards[at].is_movable() { earlier.wanted } else { none }
+  }
+
+  if (order.wanted, order.appointment) != (earlier.wanted, earlier.appointment) {
+    @cards[at].turn = none
+  }
+
   if (order.service, order.wanted) != (earlier.service, earlier.wanted) { @cards[at].quoted = none }
 }
 
@@ -173,14 +181,14 @@ pub fn Shop.set_quote(edit self, id: Int, start: Minute?) {
 }
 
 // Pencils in a barber for an appointment that takes anyone. Any other card is left alone.
-pub fn Shop.pencil_in(edit self, id: Int, barber: Int) {
+pub fn Shop.pencil_in(edit self, id: Int, barber: Int, turn: Minute? = none) {
   claim identical(@team, old @team) and identical(@breaks, old @breaks)
   claim identical(@cards, (old @cards).map(card => {
-    if card.id == id and card.is_movable() { Card { ..card, penciled: barber } } else { card }
+    if card.id == id and card.is_movable() { Card { ..card, penciled: barber, turn } } else { card }
   }))
 
   if edit @cards.first_where(card => card.id == id and card.is_movable()) is some(card) {
-    card.penciled = barber
+    (card.penciled, card.turn) = (barber, turn)
   }
 }
 
@@ -230,6 +238,7 @@ fn Shop.rejoin_if_late(edit self, at: Size, now: Minute) -> Size {
     stage: :waiting,
     added: now,
     penciled: none,
+    turn: none,
   })
 
   @cards.size - 1
