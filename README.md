@@ -62,7 +62,8 @@ An appointment that takes anyone is penciled in with one barber, and waits for t
   then look again.
 - It doesn't leave while someone behind it has a gap ahead of two back to back who have priority over
   them, as when the first of the two has stepped out. Leaving could give that gap to the second.
-- One that changes to anyone starts out with the barber that it had asked for.
+- One that changes to anyone starts out with the barber that it had asked for. The others are first
+  penciled in, as for a booking, so that it can't take an opening that one of them has moved to.
 - If its barber goes out for the day, or stops offering the service, it gets the earliest gap with any
   barber at its own time, which can delay those who are booked for later.
 

@@ -1,7 +1,7 @@
 // What the board tells the shop, from the forecast: whom to seat, and what a choice would change.
 import ./card { Card, Order }
 import ./forecast { forecast, next_turn, slot_of }
-import ./late { diary_in, opening_for }
+import ./late { diary_in, opening_for, ready_for_edit }
 import ./planner { Minute, Slot }
 import ./shop { Shop }
 import ./turns { Need, Rank, day_of, is_turn }
@@ -73,7 +73,9 @@ pub fn take_anyone(edit shop: Shop, card: Card, now: Minute) {
     }
   }
 
-  shop.amend(card.id, Order { ..card.order, wanted: none }, now)
+  order = Order { ..card.order, wanted: none }
+  shop = ready_for_edit(shop, card.id, order, now)
+  shop.amend(card.id, order, now)
 }
 
 // Whether the card at `place` now takes anyone, and nothing else that's planned by has changed.

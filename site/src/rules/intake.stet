@@ -1,7 +1,7 @@
 // Taking an order, for a new card or a changed one. An appointment has to fit the diary.
 import ./card { Card, Order }
 import ./forecast { forecast, slot_of }
-import ./late { Settled, is_for_walk_in, settle }
+import ./late { Settled, is_for_walk_in, ready_for_edit, settle }
 import ./planner { Minute, Slot }
 import ./shop { Refusal, Shop }
 
@@ -28,7 +28,8 @@ pub fn try_order(shop: Shop, editing: Int?, order: Order, now: Minute) -> Trial 
     is_kept(shop, result.id, order, forecast(shop, now), forecast(result.shop, now))
   }
 
-  (placed, id) = with_order(shop, editing, order, now)
+  base = if editing is some(id) { ready_for_edit(shop, id, order, now) } else { shop }
+  (placed, id) = with_order(base, editing, order, now)
   earlier = shop.card(id).map(card => Order { ..card.order, name: order.name })
   at = booked_time(earlier, order, now)
     else return Trial { shop: placed, id, slot: slot_of(forecast(placed, now), id), clash: none }

@@ -1,6 +1,6 @@
 // Moves an appointment that takes anyone to another barber, when that's sooner and makes no other
 // appointment or break later.
-import ./card { Card }
+import ./card { Card, Order }
 import ./forecast { as_penciled, ready_at, slot_of }
 import ./planner { Job, Minute, Request, Slot, best_slot }
 import ./shop { Shop }
@@ -19,6 +19,15 @@ pub fn settle(shop: Shop, now: Minute) -> Settled {
   }
 
   Settled { shop: settled, slots }
+}
+
+// The shop in which to give a card a new order. An appointment that gives up its barber could take
+// the opening that another has moved to, so then the others are penciled in first.
+pub fn ready_for_edit(shop: Shop, id: Int, order: Order, now: Minute) -> Shop {
+  is_giving_up = order.appointment is not none
+    and order.wanted is none
+    and shop.card(id)?.order.wanted is not none
+  if is_giving_up { settle(shop, now).shop } else { shop }
 }
 
 // Someone who has no barber, as when theirs has gone home, starts out with the one who's planned.

@@ -1,11 +1,54 @@
 // What becomes of late appointments that take anyone, on generated diaries.
-import ./diary_days { day_that_falls_behind, through_a_day, turns_in }
+import random
+import ./advice { take_anyone }
+import ./card { Order }
+import ./diary_days { day_that_falls_behind, three_chairs, through_a_day, turns_in }
 import ./diary_model { play, stay }
+import ./forecast { forecast }
+import ./intake { take_order }
+
+// It's minute 20. The diary is overbooked, as it is after long cuts, and some customers are out.
+fn crowded_shop(seed: Int) -> Shop {
+  var rng = random.new(seed), shop = three_chairs()
+  shop.add_barber("Di")
+  shop.add_service("Fringe", 5)
+  barbers = shop.team.barbers.map(it => it.id)
+  services = shop.team.services.map(it => it.id)
+  for _ in 0..rng.between(3, 12) {
+    // Al is the busiest.
+    barber = if rng.chance(0.5) { 1 } else { barbers[rng.below(4)] }
+    (service, at) = (services[rng.below(3)], 10 + 5 * rng.below(8))
+    if rng.chance(0.1) { shop.plan_break(barber, at, 15, 0) }
+    if not shop.team.can_do(barber, service) { continue }
+    wanted = if rng.chance(0.4) { some(barber) } else { none }
+    id = shop.add(Order { name: "Pat", service, wanted, appointment: at }, 0)
+    shop.pencil_in(id, barber)
+    if rng.chance(0.2) { shop.step_out(id, 20 + 5 * rng.below(14), 0) } else { shop.wait(id, 0) }
+  }
+
+  for barber in barbers {
+    id = shop.add(Order { name: "Lee", service: 1 }, 0)
+    if rng.chance(0.1) {
+      shop.set_in(barber, false)
+    } else if rng.chance(0.5) {
+      shop.seat(id, barber, rng.below(20))
+    }
+  }
+
+  shop
+}
+
+fn on_late_days(seed: Int, check: fn(Shop, Minute)) {
+  through_a_day(day_that_falls_behind(seed), check)
+  for more in 0..10 {
+    check(crowded_shop(seed + more) catch _ { continue }, 20)
+  }
+}
 
 test "whoever leaves their barber is sooner for it, and no appointment or break is later" (
   seed: u32,
 ) {
-  through_a_day(day_that_falls_behind(seed), (shop, now) => {
+  on_late_days(seed, (shop, now) => {
     turns = turns_in(shop, now)
     for id, stayed in stay(shop, shop.cards, now).turns {
       expect turns[id].start < stayed.start or turns[id] == stayed
@@ -14,7 +57,36 @@ test "whoever leaves their barber is sooner for it, and no appointment or break 
 }
 
 test "those who are late move as they do in the model" (seed: u32) {
-  through_a_day(day_that_falls_behind(seed), (shop, now) => {
+  on_late_days(seed, (shop, now) => {
     expect turns_in(shop, now) == play(shop, shop.cards, now).turns
+  })
+}
+
+test "changing to anyone, by the card or in the form, makes no appointment or break later" (
+  seed: u32,
+) {
+  on_late_days(seed, (shop, now) => {
+    before = turns_in(shop, now)
+    for card in shop.cards.filter(it => before.has(it.id) and it.order.wanted is not none) {
+      var by_card = copy shop, by_form = copy shop
+      take_anyone(edit by_card, card, now)
+      take_order(edit by_form, card.id, Order { ..card.order, wanted: none }, now)
+      for after in [turns_in(by_card, now), turns_in(by_form, now)] {
+        expect before.all((id, was) => after[id].start <= was.start)
+        expect after[card.id].start < before[card.id].start or after[card.id] == before[card.id]
+      }
+    }
+  })
+}
+
+test "a booking for the afternoon changes nobody's slot" (seed: u32) {
+  on_late_days(seed, (shop, now) => {
+    var after = copy shop
+    take_order(edit after, none, Order { name: "Lee", service: 1, appointment: 999 }, now) catch _ {
+      return
+    }
+
+    expect forecast(after, now).filter(it => it.start < 999).sorted_by(it => (it.barber, it.start))
+      == forecast(shop, now).sorted_by(it => (it.barber, it.start))
   })
 }
