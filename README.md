@@ -76,7 +76,8 @@ A booking, or an edit to one, fits if it can start on time and makes no other ap
 - **The board only looks for one customer to move.** A booking that would need two or more moved may
   be refused. Someone who's late takes any opening by themselves, so they may be the second.
 - Each booking pencils in the barbers who are then planned for the appointments that take anyone.
-  Whoever had moved stays with the new barber, and behind those whom they were to follow.
+  Whoever had moved stays with the new barber, and behind those whom they were to follow. Seating
+  whoever is suggested does the same, but only where someone's slot would otherwise change.
 
 **Proved,** for every shop and time, by the claims in site/src/rules. They cover calls that return,
 and stop at the rules' functions. That the page calls the right one, and shows its answer, is tested.

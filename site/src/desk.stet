@@ -125,7 +125,7 @@ pub fn change(make_move: fn(edit Shop) fails Refusal) -> ignorable Bool {
 
 pub fn refuse(refusal: Refusal) { toasts.show(refusal.reason, kind: :warning) }
 
-pub fn seat(id: Int, barber: Int) -> ignorable Bool { change(it => it.seat(id, barber, @now)) }
+pub fn seat(id: Int, barber: Int) -> ignorable Bool { change(it => advice.seat(edit it, id, barber, @now)) }
 
 pub fn finish(id: Int) { change(it => it.finish(id, @now)) }
 

@@ -2,7 +2,7 @@
 import avatar { Avatar }
 import ../desk
 import ../prompts
-import ../rules/advice { delays }
+import ../rules/advice { delays, seat }
 import ../rules/card { Card }
 import ../rules/team { Barber }
 import ../wording { barber_name, delay_sentence, service_name, tint }
@@ -26,7 +26,7 @@ pub view SeatForm(card: Card) {
 }
 
 view ChairOption(card: Card, barber: Barber) {
-  live seated = desk.preview(it => it.seat(card.id, barber.id, desk.now))
+  live seated = desk.preview(it => seat(edit it, card.id, barber.id, desk.now))
 
   <button
     class="plain option tint-{tint(desk.shop, barber.id)}"

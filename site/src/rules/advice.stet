@@ -1,7 +1,7 @@
 // What the board tells the shop, from the forecast: whom to seat, and what a choice would change.
 import ./card { Card, Order }
 import ./forecast { forecast, next_turn, slot_of }
-import ./late { diary_in, opening_for, ready_for_edit }
+import ./late { diary_in, opening_for, ready_for_edit, settle }
 import ./planner { Minute, Slot }
 import ./shop { Shop }
 import ./turns { Need, Rank, day_of, is_turn }
@@ -25,6 +25,20 @@ pub fn suggested_barber(shop: Shop, card: Card, slots: [Slot], now: Minute) -> I
   } else {
     none
   }
+}
+
+// Seats a customer with any barber who can serve them. Those who are late would sometimes sort
+// themselves differently afterward. If the board suggested it, they're then penciled in first.
+pub fn seat(edit shop: Shop, id: Int, barber: Int, now: Minute) {
+  before = settle(shop, now)
+  is_suggested =
+    shop.card(id) is some(card) and suggested_barber(shop, card, before.slots, now) == barber
+  shop.seat(id, barber, now)
+  if not is_suggested { return }
+  slots = forecast(shop, now)
+  if before.slots.all(slot => slots.has(slot)) { return }
+  shop = before.shop
+  shop.seat(id, barber, now)
 }
 
 // The walk-ins who are ahead of this one in the line, and are planned to sit down after them.

@@ -59,7 +59,7 @@ test "following a suggestion delays nobody" (steps: List<Step>) {
   through_a_day(steps, (shop, now) => {
     for place, suggestion in suggestions(shop, now) {
       var after = copy shop
-      after.seat(shop.cards[place].id, suggestion else continue, now)
+      seat(edit after, shop.cards[place].id, suggestion else continue, now)
       expect delays(shop, after, now) == []
     }
   })

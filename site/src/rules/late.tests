@@ -1,9 +1,9 @@
 // What becomes of late appointments that take anyone, on generated diaries.
 import random
-import ./advice { take_anyone }
+import ./advice { hold_place, seat, suggested_barber, take_anyone, time_to_be_back }
 import ./card { Order }
 import ./diary_days { day_that_falls_behind, three_chairs, through_a_day, turns_in }
-import ./diary_model { play, stay }
+import ./diary_model { Turn, play, stay }
 import ./forecast { forecast }
 import ./intake { take_order }
 
@@ -77,6 +77,54 @@ test "changing to anyone, by the card or in the form, makes no appointment or br
       }
     }
   })
+}
+
+test "seating whoever is suggested, or letting them out until it's time, changes no slot" (
+  seed: u32,
+) {
+  on_late_days(seed, (shop, now) => {
+    slots = forecast(shop, now)
+    for card in shop.cards.filter(it => it.stage is :waiting) {
+      var out = copy shop, seated = copy shop
+      hold_place(
+        edit out,
+        card.id,
+        time_to_be_back(slot_of(slots, card.id) else continue, now),
+        now,
+      )
+      expect forecast(out, now) == slots
+      seat(edit seated, card.id, suggested_barber(shop, card, slots, now) else continue, now)
+      expect Set.of(forecast(seated, now)) == Set.of(slots)
+    }
+  })
+}
+
+// Unless Kim were penciled in, she'd be planned with Al as soon as Pat had sat down elsewhere.
+test "seating someone who has moved doesn't reshuffle those whose barber has gone home" {
+  var shop = three_chairs()
+  pat = take_order(edit shop, none, Order { name: "Pat", service: 2, appointment: 30 }, 0)
+  kim = take_order(edit shop, none, Order { name: "Kim", service: 1, appointment: 40 }, 0)
+  shop.pencil_in(kim, 2)
+  shop.seat(shop.add(Order { name: "Joe", service: 1 }, 0), 1, 0)
+  shop.wait(pat, 30)
+  shop.set_in(2, false)
+  expect [pat, kim].map(id => turns_in(shop, 30)[id])
+    == [Turn { barber: 3, start: 30 }, Turn { barber: 3, start: 40 }]
+  seat(edit shop, pat, 3, 30)
+  expect turns_in(shop, 30)[kim] == Turn { barber: 3, start: 40 }
+}
+
+test "someone stays with their barber, if leaving would cost another their gap there" {
+  var shop = three_chairs()
+  shop.seat(shop.add(Order { name: "Joe", service: 1 }, 0), 1, 0)
+  pat = take_order(edit shop, none, Order { name: "Pat", service: 2, appointment: 30 }, 0)
+  ids = [(2, 31), (1, 32), (2, 33)].map(
+    ((service, at)) => shop.add(Order { name: "Kim", service, wanted: 1, appointment: at }, 0)
+  )
+  shop.step_out(ids[0], 65, 30)
+
+  // Without Pat the haircut would fit before 65, and the last trim would have to wait for that.
+  expect ([pat] + ids).map(id => turns_in(shop, 30)[id].start) == [33, 65, 75, 43]
 }
 
 test "a booking for the afternoon changes nobody's slot" (seed: u32) {

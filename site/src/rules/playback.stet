@@ -1,7 +1,7 @@
 // Plays the sample forward by itself. Customers come and go by chance, cuts run a little short or
 // long, and the barbers do whatever the board suggests.
 import random { Rng }
-import ./advice { hold_place, record_quotes, time_to_be_back }
+import ./advice { hold_place, record_quotes, seat, time_to_be_back }
 import ./card { Card, Order }
 import ./chair { chair_of, minutes_left }
 import ./forecast { forecast, slot_of }
@@ -29,7 +29,7 @@ pub fn play_minute(edit sample: Sample) {
   maybe_walk_in(edit sample.shop, now)
   for barber in sample.shop.team.barbers.map(it => it.id) {
     match chair_of(sample.shop, barber, forecast(sample.shop, now), now) {
-      :ready_for(card) => sample.shop.seat(card.id, barber, now)
+      :ready_for(card) => seat(edit sample.shop, card.id, barber, now)
       :break_due(id) => sample.shop.start_break(id, now)
       else => {}
     }

@@ -94,7 +94,7 @@ pub fn suggestion_delays_nobody(shop: Shop, place: Size, now: Minute) -> ProofOn
   barber = suggested_barber(shop, card, slots, now) else return proof_only(true)
   turn = slots.find_where(slot => slot.job == :cut(card.id)) else return proof_only(false)
   var after = copy shop
-  after.seat(card.id, barber, now)
+  seat(edit after, card.id, barber, now)
   again = forecast(after, now)
   proof seating_keeps_slots(shop, after, place, now, slots, turn, again)
   proof_only(every slot in slots { again.has(slot) })
