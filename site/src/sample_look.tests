@@ -1,0 +1,38 @@
+// A look at the sample, while other windows show the shop.
+import test_tabs { BrowserTab, css, open_tab }
+import ./page_helpers { names_in, shop_of_al_and_bo, walk_in }
+
+with test_tabs
+
+fn on_the_wall(tab: BrowserTab) -> List<Text> { tab.texts(css(".turns .who b")) }
+
+fn is_on_sample(tab: BrowserTab) -> Bool { tab.is_visible("This is a sample Saturday.") }
+
+fn look_at_sample(tab: BrowserTab) {
+  tab.click("Shop")
+  tab.click("Show the sample Saturday")
+}
+
+test "the wall keeps the shop while the desk looks at the sample, and so does a new window" {
+  desk = shop_of_al_and_bo()
+  walk_in(desk, "Pat", "Anyone")
+  wall = open_tab("/")
+  wall.click("Waiting room")
+  look_at_sample(desk)
+  desk.click("+5 min")
+  expect is_on_sample(desk) and desk.texts(css(".clock")) == ["10:45 AM"]
+  expect on_the_wall(wall) == ["Pat"] and not is_on_sample(wall)
+  wall.reload()
+  expect on_the_wall(wall) == ["Pat"] and not is_on_sample(wall)
+  expect names_in(open_tab("/"), "waiting") == ["Pat"]
+  desk.reload()
+  expect not is_on_sample(desk)
+}
+
+test "every window shares the sample, until one of them first opens the shop" {
+  (desk, wall) = (open_tab("/"), open_tab("/"))
+  desk.click("+5 min")
+  expect wall.texts(css(".clock")) == ["10:45 AM"]
+  desk.click("Use it for my shop")
+  expect not is_on_sample(desk) and not is_on_sample(wall)
+}
