@@ -1,5 +1,5 @@
 // A look at the sample, while other windows show the shop.
-import test_tabs { BrowserTab, css, open_tab }
+import test_tabs { BrowserTab, css, open_tab, wait }
 import ./page_helpers { names_in, shop_of_al_and_bo, walk_in }
 
 with test_tabs
@@ -35,4 +35,29 @@ test "every window shares the sample, until one of them first opens the shop" {
   expect wall.texts(css(".clock")) == ["10:45 AM"]
   desk.click("Use it for my shop")
   expect not is_on_sample(desk) and not is_on_sample(wall)
+}
+
+// Every button that changes the sample, by way of each screen, and then the way back.
+const presses: List<Text> = [
+  "Board", "Seat: Sam", "+5 min", "Undo", "Redo", "Waiting room", "Play the day", "Pause",
+  "Start over", "Use it for my shop",
+]
+
+fn shown(tab: BrowserTab) -> (Text, Bool, Bool) {
+  (tab.screen(), tab.is_disabled("Undo"), tab.is_disabled("Redo"))
+}
+
+test "nothing that's done with the sample changes another window, whatever that has open" {
+  set_time_limit(120s)
+  other = shop_of_al_and_bo()
+  other.click(each("Board", "Waiting room", "Shop", "Add walk-in"))
+  before = shown(other)
+  desk = open_tab("/")
+  look_at_sample(desk)
+  expect shown(other) == before
+  for label in presses {
+    desk.click(label)
+    wait(400ms)
+    expect shown(other) == before
+  }
 }
