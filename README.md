@@ -31,8 +31,9 @@ The brief doesn't settle these. **Decide the first before a shop relies on appoi
 
 ## Using it
 
-It opens on a sample Saturday, whose clock you can move or play. **Use it for my shop** switches to
-your own barbers and the real clock.
+It opens on a sample Saturday, whose clock you can move or play. **Use it for my shop** switches
+every window to your own barbers and the real clock. After that, **Show the sample Saturday** on the
+Shop tab changes only the window in which it's pressed, until that goes back or is reloaded.
 
 - **Board.** Add a walk-in, and see the wait for each barber before you choose one. Drag the card
   through Waiting, Stepped out, In the chair and Done, or use its buttons. A green button is the

@@ -13,21 +13,26 @@ import ./rules/team { Team }
 
 const undo_steps = 100
 
-// Undo starts over when another window makes a change, since it would erase that.
+// Undo starts over when another window changes the board that this one shows, since it would erase
+// that.
 var history = undo.History<Snapshot>.new(undo_steps)
-live saturday = storage.slot("sample", sample.saturday(), on.outside_change: @history.clear())
+live saturday = storage.slot("sample", sample.saturday(), on.outside_change: if @is_sample { @history.clear() })
 
 live own_shop = storage.slot(
   "shop",
   Shop(Team { services: sample.usual_services() }),
-  on.outside_change: @history.clear(),
+  on.outside_change: if not @is_sample { @history.clear() },
 )
 
+// Nothing is saved here until the shop is first opened, and until then every window has the sample.
 live shows_sample = storage.slot("shows-sample", true, on.outside_change: @history.clear())
+
+// After that, a look at the sample is this window's alone, and ends when it's reloaded.
+var is_looking_at_sample = false
 var real_time = read_clock()
 pub var is_playing = false
 
-pub live is_sample: Bool = @shows_sample.value
+pub live is_sample: Bool = @shows_sample.found is none or @is_looking_at_sample
 pub live is_unreadable = not @is_sample and @own_shop.is_unreadable
 pub live shop: Shop = if @is_sample { @saturday.value.shop } else { @own_shop.value }
 pub live now: Minute = if @is_sample { @saturday.value.now } else { @real_time }
@@ -53,7 +58,8 @@ task follow_clock {
 pub fn show_sample(is_wanted: Bool) {
   @is_playing = false
   @history.clear()
-  @shows_sample.set(is_wanted)
+  @is_looking_at_sample = is_wanted
+  if @shows_sample.found is none { @shows_sample.set(false) }
 }
 
 // Undo takes the sample's clock back too, but not the real one.

@@ -61,3 +61,17 @@ test "nothing that's done with the sample changes another window, whatever that 
     expect shown(other) == before
   }
 }
+
+test "a window goes on looking at the sample when another stops" {
+  (desk, back_room) = (shop_of_al_and_bo(), open_tab("/"))
+  for tab in [desk, back_room] { look_at_sample(tab) }
+  desk.click("Use it for my shop")
+  expect is_on_sample(back_room) and not is_on_sample(desk)
+}
+
+test "a look at the sample that an earlier version saved is over once the page is reloaded" {
+  tab = shop_of_al_and_bo()
+  tab.store(:local, "shows-sample", "true")
+  tab.reload()
+  expect not is_on_sample(tab)
+}
