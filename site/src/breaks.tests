@@ -1,5 +1,7 @@
-import test_tabs { css, open_tab, role }
-import ./page_helpers { chairs, lane, skip_ahead, ticket }
+import test_tabs { BrowserTab, css, open_tab, role }
+import ./page_helpers {
+  ask_to_book, book, chairs, edit_card, lane, plan_break, shop_of_al_and_bo, skip_ahead, ticket,
+}
 
 with test_tabs
 
@@ -45,4 +47,47 @@ test "a canceled break leaves the forecast" {
   expect lane(tab, "Dee").last() == "Break, 12:00 PM to 12:30 PM"
   tab.click("Cancel Dee's break at 12:00 PM")
   expect lane(tab, "Dee").last() == "Theo, 11:15 AM to 11:30 AM"
+}
+
+fn outcome(tab: BrowserTab) -> Text { tab.texts(css(".outcome"))[0] }
+
+test "a booking names the break that it would put back, and still fits" {
+  tab = shop_of_al_and_bo()
+  plan_break(tab, "Al", "12:00")
+  ask_to_book(tab, "Sam", "Al", "11:50")
+  expect tab.texts(css(".option")) == ["Anyone Fits", "Al Fits", "Bo Fits"]
+  expect outcome(tab)
+    == "They'd sit down at 11:50 AM with Al. Moves Al's break from 12:00 PM to 12:15 PM."
+  tab.type("Time", "12:00")
+  expect outcome(tab)
+    == "They'd sit down at 12:00 PM with Al. Moves Al's break from 12:00 PM to 12:25 PM."
+  tab.type("Time", "11:35")
+  expect outcome(tab) == "They'd sit down at 11:35 AM with Al." and tab.is_visible("Al Fits")
+  tab.type("Time", "12:05")
+  expect outcome(tab) == "Al isn't free for that until 12:30 PM."
+    and tab.is_visible("Al Doesn't fit")
+}
+
+test "an edit names a break only if it would be later than it is in the forecast" {
+  tab = shop_of_al_and_bo()
+  plan_break(tab, "Al", "12:00")
+  book(tab, "Sam", "Al", "11:50")
+  edit_card(tab, "Sam")
+  tab.type("Name", "Sammy")
+  expect outcome(tab) == "They'd sit down at 11:50 AM with Al."
+  tab.type("Time", "11:55")
+  expect outcome(tab)
+    == "They'd sit down at 11:55 AM with Al. Moves Al's break from 12:15 PM to 12:20 PM."
+  tab.type("Time", "11:40")
+  expect outcome(tab) == "They'd sit down at 11:40 AM with Al."
+}
+
+test "a booking also names the break of the barber to whom it moves someone" {
+  tab = shop_of_al_and_bo()
+  for barber in ["Al", "Bo"] { plan_break(tab, barber, "12:00") }
+  book(tab, "Pat", "Anyone", "11:40")
+  ask_to_book(tab, "Sam", "Al", "11:50")
+  expect outcome(tab).ends_with(
+    "with Al. Moves Al's break from 12:05 PM to 12:15 PM. Moves Bo's break from 12:00 PM to 12:05 PM."
+  )
 }
