@@ -1,7 +1,13 @@
 import test_tabs { BrowserTab, css, open_tab, role }
 import ./page_helpers {
-  ask_to_book, book, chairs, edit_card, lane, plan_break, shop_of_al_and_bo, skip_ahead, ticket,
+  ask_to_book, book, chairs, edit_card, lane, plan_break, shop_of_al_and_bo, open_on, saved_day,
+  skip_ahead, ticket,
 }
+import ./rules/days { busy_day, through_a_day }
+import ./rules/fixtures { small_shop }
+import ./rules/forecast { forecast }
+import ./rules/sample { Sample }
+import ./wording { barber_name, time_of_day }
 
 with test_tabs
 
@@ -90,4 +96,51 @@ test "a booking also names the break of the barber to whom it moves someone" {
   expect outcome(tab).ends_with(
     "with Al. Moves Al's break from 12:05 PM to 12:15 PM. Moves Bo's break from 12:00 PM to 12:05 PM."
   )
+}
+
+// The generated days are all in the small hours.
+fn clock(at: Int) -> Text { "{(at / 60 + 11) % 12 + 1}:{(at % 60).zero_pad(2)} AM" }
+
+// A sentence for each break that's later on the board that the page has saved than on this one.
+fn breaks_put_back(tab: BrowserTab, before: Sample) -> List<Text> {
+  (old_slots, new_slots) =
+    (forecast(before.shop, before.now), forecast(saved_day(tab).shop, before.now))
+  before.shop.breaks.filter_map(rest => {
+    from = (try old_slots.first_where(it => it.job == :rest(rest.id))).start
+    to = (try new_slots.first_where(it => it.job == :rest(rest.id))).start
+    name = barber_name(before.shop, rest.barber)
+    if to > from { "Moves {name}'s break from {clock(from)} to {clock(to)}." } else { none }
+  })
+}
+
+test "on any day, a booking or an edit puts back just the breaks that its form named" {
+  set_time_limit(120s)
+  var named = 0
+  for seed in 0..6 {
+    var day = Sample { shop: small_shop(), now: 0 }
+    through_a_day(busy_day(seed), (shop, now) => { day = Sample { shop, now } })
+    for barber in [1, 2, 1] { day.shop.plan_break(barber, day.now + 150, 10, day.now) }
+    tab = open_on(day)
+    booked = day.shop.cards.first_where(it => it.is_pending() and it.order.appointment is not none)
+    for is_edit in [false, true] {
+      if is_edit {
+        edit_card(tab, booked?.order.name else continue)
+      } else {
+        ask_to_book(tab, "Kim", "Anyone", "00:00")
+      }
+
+      tab.type("Time", "{time_of_day(day.now + 115 + seed * 7)}"[..5])
+      warning = outcome(tab)
+      tab.click(css("dialog .primary"))
+      sentences = breaks_put_back(tab, day)
+      expect sentences.all(it => warning.contains(it))
+      expect warning.split_text("break").list().size == sentences.size + 1
+      named += sentences.size
+      tab.click("Undo")
+    }
+
+    tab.close()
+  }
+
+  expect named >= 5
 }
