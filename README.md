@@ -68,7 +68,8 @@ An appointment that takes anyone is penciled in with one barber, and waits for t
 - If its barber goes out for the day, or stops offering the service, it gets the earliest gap with any
   barber at its own time, which can delay those who are booked for later.
 
-A booking, or an edit to one, fits if it can start on time and makes no other appointment later.
+A booking, or an edit to one, fits if it can start on time and makes no other appointment later. It
+may put back a break, and the form first names each one, with its time before and after.
 
 - With anyone, it fits whenever it would with some barber by name, and gets the one that it had asked
   for, or else the first who's listed.

@@ -68,10 +68,11 @@ test "a booking names the break that it would put back, and still fits" {
   expect outcome(tab)
     == "They'd sit down at 12:00 PM with Al. Moves Al's break from 12:00 PM to 12:25 PM."
   tab.type("Time", "11:35")
-  expect outcome(tab) == "They'd sit down at 11:35 AM with Al." and tab.is_visible("Al Fits")
+  expect outcome(tab) == "They'd sit down at 11:35 AM with Al."
+  expect tab.texts(css(".option"))[1] == "Al Fits"
   tab.type("Time", "12:05")
   expect outcome(tab) == "Al isn't free for that until 12:30 PM."
-    and tab.is_visible("Al Doesn't fit")
+  expect tab.texts(css(".option"))[1] == "Al Doesn't fit"
 }
 
 test "an edit names a break only if it would be later than it is in the forecast" {

@@ -1,9 +1,9 @@
 // What the order form says about an order, while it's being chosen and once it's been taken.
 import widgets/toasts
 import ../desk
-import ../rules/advice { delays, time_to_be_back }
+import ../rules/advice { delays, later_breaks, time_to_be_back }
 import ../rules/card { Order }
-import ../rules/forecast { slot_of }
+import ../rules/forecast { forecast, slot_of }
 import ../rules/intake { Trial, try_order }
 import ../wording { barber_name, clock, delay_sentence, length, tint, wait }
 
@@ -60,6 +60,11 @@ pub fn outcome(order: Order, editing: Int?) -> Text {
   anyone = trial_of(Order { ..order, wanted: none }, editing)?.slot
   if anyone is some(sooner) and sooner.start < slot.start {
     words.add(" Taking anyone would be {length(slot.start - sooner.start)} sooner.")
+  }
+
+  for rest in later_breaks(desk.slots, forecast(trial.shop, desk.now)) {
+    name = barber_name(desk.shop, rest.barber)
+    words.add(" Moves {name}'s break from {clock(rest.from)} to {clock(rest.to)}.")
   }
 
   others = delays(desk.shop, trial.shop, desk.now).filter(delay => delay.id != trial.id)
