@@ -16,7 +16,9 @@ const undo_steps = 100
 // Undo starts over when another window changes the board that this one shows, since it would erase
 // that.
 var history = undo.History<Snapshot>.new(undo_steps)
-live saturday = storage.slot("sample", sample.saturday(), on.outside_change: if @is_sample { @history.clear() })
+
+live saturday =
+  storage.slot("sample", sample.saturday(), on.outside_change: if @is_sample { @history.clear() })
 
 live own_shop = storage.slot(
   "shop",
@@ -131,7 +133,9 @@ pub fn change(make_move: fn(edit Shop) fails Refusal) -> ignorable Bool {
 
 pub fn refuse(refusal: Refusal) { toasts.show(refusal.reason, kind: :warning) }
 
-pub fn seat(id: Int, barber: Int) -> ignorable Bool { change(it => advice.seat(edit it, id, barber, @now)) }
+pub fn seat(id: Int, barber: Int) -> ignorable Bool {
+  change(it => advice.seat(edit it, id, barber, @now))
+}
 
 pub fn finish(id: Int) { change(it => it.finish(id, @now)) }
 
