@@ -62,9 +62,7 @@ pub fn sooner_with_anyone(shop: Shop, card: Card, slots: [Slot], now: Minute) ->
     try next_turn(flexible, shop.team, slots[..place], now)
   } else {
     // Most have no opening, and that's much quicker to see than a forecast is to make.
-    if opening_for(card, slots[place], diary_in(slots, shop), shop.team, now) is none {
-      return none
-    }
+    if opening_for(card, slots[place], diary_in(slots, shop), shop, now) is none { return none }
 
     try slot_of(forecast(with_anyone(shop, card, now), now), card.id)
   }
@@ -141,7 +139,6 @@ spec fn walk_in_need(shop: Shop, service: Int, wanted: Int?, now: Minute) -> Nee
     ready: now,
     work: :service(service),
     barber: wanted,
-    penciled: none,
   }
 }
 

@@ -50,6 +50,11 @@ pub fn Card.penciled_with(self, team: Team) -> Int? {
   if @is_movable() and team.can_do(barber, @order.service) { barber } else { none }
 }
 
+// The barber whom they have to be planned with, or none if anyone will do.
+pub fn Card.planned_with(self, team: Team) -> Int? {
+  if @order.wanted is none { @penciled_with(team) } else { @order.wanted }
+}
+
 // The time by which an appointment takes its turn among the others, and the breaks.
 pub fn Card.diary_time(self, team: Team) -> Minute? {
   at = try @order.appointment

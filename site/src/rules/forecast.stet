@@ -1,17 +1,16 @@
 // Plays the queue forward. What's under way is planned first, then appointments and breaks by their
 // times, and then the walk-ins in the order of the line.
 import ./card { Card }
-import ./late { settle }
+import ./late { Settled, diary_time, settle }
+import ./openings { delays_only_walk_ins, settles }
 import ./planner {
-  Choice, Job, Minute, Request, Slot, answers, asked, best_slot, has_no_clash, is_plan, plan,
-  planned,
+  Choice, Job, Minute, Request, Slot, best_slot, has_no_clash, is_plan, plan, planned,
 }
 import ./shop { Break, Shop }
 import ./team { Team }
 import ./turns { Day, day_of, has_place, is_forecast, is_turn, need_of_break, need_of_card }
 
 part proofs/priority
-part proofs/requests
 
 // A cut that has run over is expected to take this many more minutes.
 const overrun = 3
@@ -32,18 +31,15 @@ pub fn ready_at(card: Card, now: Minute) -> Minute {
 }
 
 pub fn request_for(card: Card, team: Team, now: Minute) -> Request {
-  claim every choice in result.choices { team.can_do(choice.barber, card.order.service) }
-  claim respects(result, card)
   claim if team.has_distinct_ids() and has_place(card, now) { speaks_for(result, card, team, now) }
 
-  barber = if card.order.wanted is none { card.penciled_with(team) } else { card.order.wanted }
-  choices = team.choices(card.order.service, barber)
+  choices = team.choices(card.order.service, card.planned_with(team))
   Request { job: :cut(card.id), ready: ready_at(card, now), choices }
 }
 
 // The slot that a card would get, if it were planned next.
 pub fn next_turn(card: Card, team: Team, taken: [Slot], now: Minute) -> Slot? {
-  claim (result is none) == team.choices(card.order.service, card.order.wanted).is_empty()
+  claim (result is none) == team.choices(card.order.service, card.planned_with(team)).is_empty()
   claim if result is some(slot) { slot.job == :cut(card.id) }
   claim every place: Size {
     if team.has_distinct_ids()
@@ -98,7 +94,6 @@ fn by_time(entries: [(Minute, Request)]) -> List<Request> {
     any entry in entries { identical(entry.1, request) }
   }
 
-  claim every id: Int { asked(result, id) == entered(entries, id) }
   claim every entry in entries {
     any request in result { identical(entry.1, request) }
   }
@@ -111,14 +106,6 @@ fn requests(shop: Shop, now: Minute) -> List<Request> {
   claim are_needed(result, day)
   claim are_in_order(result, day)
   claim leave_none_out(result, day)
-  claim every id: Int { asked(result, id) <= shop.cards.count(card => card.id == id) }
-  claim are_for(result, shop.cards, shop.team, now)
-
-  claim every card in shop.cards {
-    if is_in_line(card, now) {
-      any request in result { request == request_for(card, shop.team, now) }
-    }
-  }
 
   cards = shop.cards
   breaks = shop.breaks
@@ -129,23 +116,6 @@ fn requests(shop: Shop, now: Minute) -> List<Request> {
     + breaks.filter_map(rest => coming_break(rest, now))
   diary = by_time(entries)
   line = cards.filter_map(card => walk_in(card, team, now))
-  prove are_for(cuts, cards, team, now)
-  prove are_for(rests, cards, team, now)
-  prove every entry in entries {
-    entry.1.job is :rest(_) or any card in cards { is_for(entry.1, card, team, now) }
-  }
-
-  prove are_for(diary, cards, team, now)
-  prove are_for(line, cards, team, now)
-  prove every id: Int {
-    asked(cuts + rests + diary + line, id) <= cards.count(card => card.id == id)
-  } by {
-    one_round_each(cards, team, now, id)
-    prove asked(rests, id) == 0
-      and entered(breaks.filter_map(rest => coming_break(rest, now)), id) == 0
-    prove asked(diary, id) == entered(entries, id)
-  }
-
   proof {
     cuts_are_a_round(shop, now)
     rests_are_a_round(shop, now)
@@ -162,18 +132,15 @@ fn requests(shop: Shop, now: Minute) -> List<Request> {
 // Returns everything that the barbers have yet to do, in order of priority.
 pub fn forecast(shop: Shop, now: Minute) -> List<Slot> {
   // It's the one forecast that README.md's rules allow.
-  claim is_forecast(result, day_of(shop, now))
+  spec settled = settle(shop, now)
+  claim result == settled.slots
+  claim settles(day_of(shop, now), day_of(settled.shop, now), result)
 
-  // Each job has the earliest slot that those ahead of it have left.
-  claim is_plan(result, requests(shop, now))
-
-  // An appointment or a break is never planned after a walk-in, or after one that's for later.
-  claim every later in 0..result.size {
-    every earlier in 0..later {
-      if diary_time(shop, result[later].job) is some(at)
-          and not is_under_way(shop, result[earlier].job) {
-        diary_time(shop, result[earlier].job) is some(sooner) and sooner <= at
-      }
+  // If anyone has left their barber, it's for a sooner start. No appointment or break is later than
+  // if they'd all stayed.
+  claim every stayed: List<Slot> {
+    if is_forecast(stayed, day_of(shop, now)) {
+      delays_only_walk_ins(stayed, result, day_of(shop, now))
     }
   }
 
@@ -212,40 +179,55 @@ pub fn forecast(shop: Shop, now: Minute) -> List<Slot> {
   claim every slot in result {
     every card in shop.cards {
       if slot.job == :cut(card.id) and card.is_pending() {
-        answers(slot, request_for(card, shop.team, now))
+        shop.team.pace_of(slot.barber, card.order.service) == slot.end - slot.start
       }
     }
   }
 
   // Everyone who has a place gets a time, as long as a barber can serve them.
   claim every card in shop.cards {
-    if is_in_line(card, now) and not request_for(card, shop.team, now).choices.is_empty() {
+    if has_place(card, now) and shop.team.can_serve(card.order.service, card.order.wanted) {
       any slot in result { slot.job == :cut(card.id) and slot.start >= now }
     }
   }
 
-  settle(shop, now).slots
+  Settled { shop: penciled, slots } = settle(shop, now)
+  proof chairs_come_first(slots, penciled, now)
+  proof slots_suit_cards(slots, penciled, now)
+  proof nobody_is_planned_twice(slots, day_of(penciled, now))
+  prove every stayed: List<Slot> {
+    if is_forecast(stayed, day_of(shop, now)) {
+      delays_only_walk_ins(stayed, slots, day_of(shop, now))
+    }
+  } by {
+    settling_delays_nobody(stayed, day_of(shop, now), day_of(penciled, now), slots)
+  }
+
+  slots
 }
 
 // What the forecast would be if nobody left the barber who's penciled in for them.
 pub fn as_penciled(shop: Shop, now: Minute) -> List<Slot> {
   claim is_forecast(result, day_of(shop, now))
 
+  // Each job has the earliest slot that those ahead of it have left.
+  claim is_plan(result, requests(shop, now))
+
+  // An appointment or a break is never planned after a walk-in, or after one that's for later.
+  claim every later in 0..result.size {
+    every earlier in 0..later {
+      if diary_time(shop, result[later].job) is some(at)
+          and not is_under_way(shop, result[earlier].job) {
+        diary_time(shop, result[earlier].job) is some(sooner) and sooner <= at
+      }
+    }
+  }
+
   asking = requests(shop, now)
   slots = plan(asking)
   proof plan_is_forecast(slots, asking, day_of(shop, now))
   proof diary_comes_first(slots, shop, now)
-  proof chairs_come_first(slots, shop, now)
   slots
-}
-
-// The time of an appointment or a break that has yet to start.
-spec fn diary_time(shop: Shop, job: Job) -> Minute? {
-  match job {
-    :cut(id) =>
-      shop.cards.first_where(it => it.id == id and it.stage is not :in_chair(..))?.order.appointment
-    :rest(id) => shop.breaks.first_where(it => it.id == id and not it.has_started)?.at
-  }
 }
 
 spec fn is_under_way(shop: Shop, job: Job) -> Bool {

@@ -1,29 +1,71 @@
 // Moves an appointment that takes anyone to another barber, when that's sooner and makes no other
 // appointment or break later.
 import ./card { Card, Order }
-import ./forecast { as_penciled, ready_at, slot_of }
-import ./planner { Job, Minute, Request, Slot, best_slot }
+import ./forecast { as_penciled, next_turn, ready_at, slot_of }
+import ./openings {
+  Draft, Drafts, are_drafts, diary_of, follows, guards_a_gap, has_moved_to, has_no_opening,
+  is_first_opening, is_opening, is_penciled_in, is_sooner_gap, is_taken_before, settles,
+}
+import ./planner { Job, Minute, Slot }
 import ./shop { Shop }
 import ./team { Team }
+import ./turns { Day, day_of, is_forecast }
+
+part proofs/late
 
 // A forecast, and the shop with everyone who takes anyone penciled in as it has them.
 pub data Settled { shop: Shop, slots: List<Slot> }
 
 // Makes one move at a time, since each can bring others forward or leave them an opening.
 pub fn settle(shop: Shop, now: Minute) -> Settled {
+  claim only_pencils_differ(shop, result.shop)
+  claim is_forecast(result.slots, day_of(result.shop, now))
+  claim settles(day_of(shop, now), day_of(result.shop, now), result.slots)
+
   var settled = copy shop, slots = as_penciled(shop, now)
   pencil_in_strays(edit settled, slots)
+  proof strays_keep_forecast(shop, settled, slots, now)
+  spec var drafts = Drafts { all: [Draft { day: day_of(settled, now), slots, taken: none }] }
   while first_opening(settled, slots, now) is some(gap) {
-    move_to(edit settled, gap, slots)
+    invariant only_pencils_differ(shop, settled) and is_forecast(slots, day_of(settled, now))
+    invariant have_reached(drafts, day_of(shop, now), day_of(settled, now), slots)
+
+    spec (last, last_slots) = (settled, slots)
+    turn = turn_behind(gap, slots, settled)
+    move_to(edit settled, gap, turn)
     slots = as_penciled(settled, now)
+    spec draft = Draft { day: day_of(settled, now), slots, taken: gap }
+    proof move_follows_rules(last, settled, gap, turn, last_slots, now)
+    proof one_more_draft(drafts, day_of(shop, now), day_of(last, now), last_slots, draft)
+    spec drafts = Drafts { all: drafts.all + [draft] }
   }
 
   Settled { shop: settled, slots }
 }
 
+pub spec fn only_pencils_differ(before: Shop, after: Shop) -> Bool {
+  identical(after.team, before.team)
+    and identical(after.breaks, before.breaks)
+    and after.coming_id() == before.coming_id()
+    and before.cards.size == after.cards.size
+    and every at, card in before.cards {
+      same = after.cards[at]
+      identical(
+        same,
+        if card.is_movable() {
+          Card { ..card, penciled: same.penciled, turn: same.turn }
+        } else {
+          card
+        },
+      )
+    }
+}
+
 // The shop in which to give a card a new order. An appointment that gives up its barber could take
 // the opening that another has moved to, so then the others are penciled in first.
 pub fn ready_for_edit(shop: Shop, id: Int, order: Order, now: Minute) -> Shop {
+  claim only_pencils_differ(shop, result)
+
   is_giving_up = order.appointment is not none
     and order.wanted is none
     and shop.card(id)?.order.wanted is not none
@@ -32,8 +74,21 @@ pub fn ready_for_edit(shop: Shop, id: Int, order: Order, now: Minute) -> Shop {
 
 // Someone who has no barber, as when theirs has gone home, starts out with the one who's planned.
 fn pencil_in_strays(edit shop: Shop, slots: [Slot]) {
-  for card in shop.cards.filter(it => it.is_movable() and it.penciled_with(shop.team) is none) {
-    if slot_of(slots, card.id) is some(slot) { shop.pencil_in(card.id, slot.barber) }
+  claim only_pencils_differ(old shop, shop)
+  claim every at, card in (old shop).cards {
+    identical(shop.cards[at], with_barber(card, shop.team, slots))
+  }
+
+  for place in 0..shop.cards.size {
+    invariant only_pencils_differ(old shop, shop)
+    invariant every at, card in (old shop).cards {
+      identical(shop.cards[at], if at < place { with_barber(card, shop.team, slots) } else { card })
+    }
+
+    card = shop.cards[place]
+    if not card.is_movable() or card.penciled_with(shop.team) is not none { continue }
+    id = card.id
+    if slot_of(slots, id) is some(slot) { shop.pencil_in(id, slot.barber) }
   }
 }
 
@@ -45,52 +100,116 @@ pub fn is_for_walk_in(slot: Slot, shop: Shop) -> Bool {
 
 // The start of a forecast, up to the walk-ins, who give way to it.
 pub fn diary_in(slots: [Slot], shop: Shop) -> List<Slot> {
-  slots[..slots.find_where(slot => is_for_walk_in(slot, shop)) else slots.size]
+  claim every now: Minute {
+    if is_forecast(slots, day_of(shop, now)) { result == diary_of(slots, day_of(shop, now)) }
+  }
+
+  count = slots.find_where(slot => is_for_walk_in(slot, shop)) else slots.size
+  prove every now: Minute {
+    if is_forecast(slots, day_of(shop, now)) {
+      slots[..count] == diary_of(slots, day_of(shop, now))
+    }
+  } by {
+    diary_comes_first(slots, count, shop, now)
+  }
+
+  slots[..count]
 }
 
 // The slots are in order of priority, which settles a tie.
 fn first_opening(shop: Shop, slots: [Slot], now: Minute) -> Slot? {
+  spec day = day_of(shop, now)
+  proved require is_forecast(slots, day)
+  claim if result is some(gap) {
+    is_first_opening(gap, diary_of(slots, day), day)
+  } else {
+    has_no_opening(slots, day)
+  }
+
   diary = diary_in(slots, shop)
-  diary
-    .filter_map(own => {
-      card = try shop.cards.first_where(it => own.job == :cut(it.id))
-      if card.is_movable() { opening_for(card, own, diary, shop.team, now) } else { none }
-    })
-    .min_by(gap => gap.start)
+  proof forecast_has_diary(slots, day)
+  proof needs_by_place(shop, now)
+  var best: Slot? = none
+  for at, own in diary {
+    invariant is_first_among(best, diary[..at], diary, day)
+
+    found = if shop.cards.first_where(it => own.job == :cut(it.id)) is some(card)
+        and card.is_movable() {
+      opening_for(card, own, diary, shop, now)
+    } else {
+      none
+    }
+
+    proof first_of_more(best, found, at, diary, day)
+    gap = found else continue
+    if best is some(first) and first.start <= gap.start { continue }
+    best = gap
+  }
+
+  best
 }
 
 // The soonest gap in the diary for an appointment whose slot is `own`, if it would gain by going
 // there and is free to.
-pub fn opening_for(card: Card, own: Slot, diary: [Slot], team: Team, now: Minute) -> Slot? {
-  ready = ready_at(card, now)
-  if own.start == ready { return none }
-  choices = team.choices(card.order.service, none)
-  gap = try best_slot(Request { job: own.job, ready, choices }, diary)
+pub fn opening_for(card: Card, own: Slot, diary: [Slot], shop: Shop, now: Minute) -> Slot? {
+  spec day = day_of(shop, now)
+  spec is_own = is_diary(diary, day)
+    and diary.has(own)
+    and own.job == :cut(card.id)
+    and card.is_pending()
+    and any same in shop.cards { identical(same, card) }
+  claim if is_own { is_first_gap(result, own.job, diary, day) }
+
+  proof needs_by_place(shop, now)
+  if own.start == ready_at(card, now) { return none }
+  with_anyone = Card { ..card, order: Order { ..card.order, wanted: none }, penciled: none }
+  gap = try next_turn(with_anyone, shop.team, diary, now)
+  proof if is_own and day.need(own.job) is some(need) {
+    prove turns.has_place(with_anyone, now)
+    prove need_of_card(with_anyone, 0, shop.team, now) is some(open)
+      and is_turn(gap, open, shop.team, diary)
+      and (open.ready, open.work, open.barber) == (need.ready, need.work, none)
+    turn_is_first_gap(gap, own, need, diary, day)
+  }
+
   if gap.start < own.start and not holds_a_gap(own, diary) { gap } else { none }
 }
 
 // Whether someone behind `own` has a gap ahead of two back to back who outrank them. The second of
 // those may only have been too long for the gap, and would take it if `own` left and it grew.
 fn holds_a_gap(own: Slot, diary: [Slot]) -> Bool {
-  behind = diary.filter(it => it.barber == own.barber and it.start > own.start)
-  for at, early in behind {
-    passed = behind[..at].filter(it => it.start > early.start)
+  claim every day: Day {
+    if is_diary(diary, day) { result == guards_a_gap(own, diary, day) }
+  }
+
+  for at, early in diary {
+    if early.barber != own.barber or early.start <= own.start { continue }
+    passed = diary[..at].filter(it => it.barber == own.barber and it.start > early.start)
     if passed.any(first => passed.any(second => first.end == second.start)) { return true }
   }
 
   false
 }
 
-// Pencils a customer in for this slot, behind all that its barber has planned before it.
-pub fn move_to(edit shop: Shop, gap: Slot, slots: [Slot]) {
-  :cut(id) = gap.job else panic("a break has just one barber")
+// The time in the diary that would put the gap's customer behind all that starts before the gap.
+pub fn turn_behind(gap: Slot, slots: [Slot], shop: Shop) -> Minute {
+  claim is_behind(result, gap, slots, shop)
+
   var turn = diary_time(shop, gap.job) else panic("only an appointment is moved")
-  for slot in slots {
+  for done, slot in slots {
+    invariant is_behind(turn, gap, slots[..done], shop)
+
     if slot.barber != gap.barber or slot.start >= gap.start { continue }
     if diary_time(shop, slot.job) is some(at) { turn = max(turn, at + 1) }
   }
 
-  shop.pencil_in(id, gap.barber, turn: turn)
+  turn
+}
+
+pub fn move_to(edit shop: Shop, gap: Slot, turn: Minute) {
+  claim only_pencils_differ(old shop, shop) and is_moved(old shop, shop, gap, turn)
+
+  if gap.job is :cut(id) { shop.pencil_in(id, gap.barber, turn: turn) }
 }
 
 // The time by which an appointment or a break that has yet to start takes its turn.

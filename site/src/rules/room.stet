@@ -2,7 +2,7 @@ part of intake
 
 // Making room for a booking, by choosing the barbers who are penciled in for those who take anyone.
 import ./advice { later_breaks }
-import ./late { move_to }
+import ./late { move_to, turn_behind }
 import ./planner { Choice }
 
 // `editing` is as in `try_order`, and `id` is the id that the card has or will get.
@@ -37,7 +37,8 @@ fn make_room(before: Settled, booking: Booking, order: Order, now: Minute) -> Sh
 fn try_way(before: Settled, booking: Booking, order: Order, move: Slot?, now: Minute) -> Room? {
   var shop = copy before.shop
   if move is some(slot) {
-    move_to(edit shop, slot, before.slots.filter(it => it.job != :cut(booking.id)))
+    others = before.slots.filter(it => it.job != :cut(booking.id))
+    move_to(edit shop, slot, turn_behind(slot, others, before.shop))
   }
 
   after = settle(with_order(shop, booking.editing, order, now).0, now)

@@ -183,6 +183,7 @@ pub fn Shop.set_quote(edit self, id: Int, start: Minute?) {
 // Pencils in a barber for an appointment that takes anyone. Any other card is left alone.
 pub fn Shop.pencil_in(edit self, id: Int, barber: Int, turn: Minute? = none) {
   claim identical(@team, old @team) and identical(@breaks, old @breaks)
+  claim @coming_id() == old @coming_id()
   claim identical(@cards, (old @cards).map(card => {
     if card.id == id and card.is_movable() { Card { ..card, penciled: barber, turn } } else { card }
   }))

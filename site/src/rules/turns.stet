@@ -1,5 +1,6 @@
-// What a forecast has to be, written from README.md's rules and not from the code that makes one.
-// Just one list of slots meets it. None of this file runs.
+// What a forecast has to be while nobody leaves the barber who's penciled in, written from
+// README.md's rules and not from the code that makes one. Just one list of slots meets it.
+// openings.stet says who does leave. None of this file runs.
 import ./card { Card }
 import ./planner { Job, Minute, Slot, is_clear_of }
 import ./shop { Break, Shop }
@@ -28,8 +29,9 @@ pub spec fn outranks(a: Rank, b: Rank) -> Bool {
 
 pub spec type Work = service(id: Int) | minutes(count: Int)
 
-// What a job needs. A `barber` of none means anyone.
-pub spec data Need { rank: Rank, ready: Int, work: Work, barber: Int?, penciled: Int? }
+// What a job needs. A `barber` of none means anyone, and an appointment that takes anyone
+// `is_movable` from the one who's penciled in.
+pub spec data Need { rank: Rank, ready: Int, work: Work, barber: Int?, is_movable: Bool = false }
 
 // Returns none for a job that isn't on the board, is over, or has lost its place.
 pub spec fn Day.need(self, job: Job) -> Need? {
@@ -55,21 +57,26 @@ pub spec fn need_of_card(card: Card, place: Int, team: Team, now: Minute) -> Nee
       ready: now,
       work: :minutes(if left > 0 { left } else { 3 }),
       barber,
-      penciled: none,
     }
   }
 
   if not has_place(card, now) { return none }
   here = if card.stage is :stepped_out(back_by) { max(now, back_by) } else { now }
+  is_movable = card.order.appointment is not none and card.order.wanted is none
+  is_penciled =
+    is_movable and card.penciled is some(barber) and team.can_do(barber, card.order.service)
   Need {
     rank: match card.order.appointment {
-      some(at) => Rank { round: diary, at, is_break: false, place }
+      some(booked) => {
+        at = if is_penciled and card.turn is some(turn) { max(booked, turn) } else { booked }
+        Rank { round: diary, at, is_break: false, place }
+      }
       none => Rank { round: walk_ins, at: 0, is_break: false, place }
     },
     ready: max(here, card.order.appointment else now),
     work: :service(card.order.service),
-    barber: card.order.wanted,
-    penciled: card.penciled,
+    barber: if is_penciled { card.penciled } else { card.order.wanted },
+    is_movable,
   }
 }
 
@@ -91,7 +98,6 @@ pub spec fn need_of_break(rest: Break, place: Int, now: Minute) -> Need? {
       ready: max(now, rest.at),
       work: :minutes(rest.minutes),
       barber: rest.barber,
-      penciled: none,
     }
   }
 
@@ -101,7 +107,6 @@ pub spec fn need_of_break(rest: Break, place: Int, now: Minute) -> Need? {
     ready: now,
     work: :minutes(rest.at + rest.minutes - now),
     barber: rest.barber,
-    penciled: none,
   }
 }
 
@@ -118,9 +123,9 @@ pub spec fn is_free(taken: [Slot], barber: Int, start: Int, end: Int) -> Bool {
   every slot in taken { is_clear_of(slot, barber, start, end) }
 }
 
-// The barber who's penciled in wins a tie, or else the one who's listed first.
-pub spec fn wins_tie(team: Team, need: Need, a: Int, b: Int) -> Bool {
-  a == b or need.penciled == a or (need.penciled != b and team.listed_at(a) < team.listed_at(b))
+// The barber who's listed first wins a tie.
+pub spec fn wins_tie(team: Team, a: Int, b: Int) -> Bool {
+  a == b or team.listed_at(a) < team.listed_at(b)
 }
 
 // Whether the slot is the earliest gap that `taken` has left for this job.
@@ -132,7 +137,7 @@ pub spec fn is_turn(slot: Slot, need: Need, team: Team, taken: [Slot]) -> Bool {
       every start in need.ready..=slot.start {
         if takes(team, need, barber) is some(minutes)
             and is_free(taken, barber, start, start + minutes) {
-          start == slot.start and wins_tie(team, need, slot.barber, barber)
+          start == slot.start and wins_tie(team, slot.barber, barber)
         }
       }
     }

@@ -96,19 +96,15 @@ proof fn starts_agree(a: [Slot], b: [Slot], day: Day, count: Int) {
 pub spec fn pins(need: Need, slot: Slot, team: Team) -> Bool {
   need.ready == slot.start
     and takes(team, need, slot.barber) == slot.end - slot.start
-    and (need.barber == slot.barber or need.penciled == slot.barber)
+    and need.barber == slot.barber
 }
 
 // Whether a need has only changed in ways that lead to the slot that it had.
-pub spec fn still_leads_to(slot: Slot, was: Need, need: Need, team: Team) -> Bool {
+pub spec fn still_leads_to(slot: Slot, was: Need, need: Need) -> Bool {
   need.rank == was.rank
-    and (pins(need, slot, team)
-      or (need.work == was.work
-        and need.barber == was.barber
-        and was.ready <= need.ready <= slot.start
-        and (need.penciled == was.penciled
-          or need.penciled == slot.barber
-          or need.barber is not none)))
+    and need.work == was.work
+    and (need.barber == was.barber or need.barber == slot.barber)
+    and was.ready <= need.ready <= slot.start
 }
 
 // A job keeps its turn when times that it wasn't using are taken.
@@ -120,7 +116,7 @@ pub proof fn keeps_turn(
   taken: [Slot],
   more: [Slot],
 ) {
-  require is_turn(slot, was, team, taken) and still_leads_to(slot, was, need, team)
+  require is_turn(slot, was, team, taken) and still_leads_to(slot, was, need)
   require (every other in taken { more.has(other) })
     and is_free(more, slot.barber, slot.start, slot.end)
   claim is_turn(slot, need, team, more)
@@ -129,7 +125,7 @@ pub proof fn keeps_turn(
 pub spec fn keeps_need(slot: Slot, was: Day, day: Day) -> Bool {
   was.need(slot.job) is some(before)
     and day.need(slot.job) is some(need)
-    and still_leads_to(slot, before, need, day.team)
+    and still_leads_to(slot, before, need)
 }
 
 // The forecast stays as it is if no job is new, and each still leads to its slot.

@@ -3,7 +3,8 @@ part of forecast
 // The proof that the forecast is the one that turns.stet describes.
 import ../planner { is_best }
 import ../turns { Need, is_free, takes, wins_tie }
-import ./changes { needs_by_place }
+import ./changes { jobs_are_distinct, needs_by_place }
+import ./settling { settling_delays_nobody }
 
 // Whether the request has just the barbers who could meet the need, in the order that wins ties.
 spec fn expresses(request: Request, need: Need, team: Team) -> Bool {
@@ -16,7 +17,7 @@ spec fn expresses(request: Request, need: Need, team: Team) -> Bool {
     })
     and every later in 0..request.choices.size {
       every earlier in 0..later {
-        wins_tie(team, need, request.choices[earlier].barber, request.choices[later].barber)
+        wins_tie(team, request.choices[earlier].barber, request.choices[later].barber)
       }
     }
 }
@@ -256,4 +257,66 @@ proof fn chair_comes_first(slots: [Slot], shop: Shop, place: Size, now: Minute) 
       prove is_free(slots[..at], barber, now, now + slots[at].end - slots[at].start)
     }
   }
+}
+
+proof fn slots_suit_cards(slots: [Slot], shop: Shop, now: Minute) {
+  spec day = day_of(shop, now)
+
+  require is_forecast(slots, day)
+
+  claim has_no_clash(slots)
+  claim every slot in slots {
+    every card in shop.cards {
+      if slot.job == :cut(card.id) {
+        shop.team.can_do(slot.barber, card.order.service)
+          and if card.is_pending() {
+            suits(slot, card)
+              and slot.start >= now
+              and shop.team.pace_of(slot.barber, card.order.service) == slot.end - slot.start
+          }
+      }
+    }
+  }
+
+  claim every card in shop.cards {
+    if has_place(card, now) and shop.team.can_serve(card.order.service, card.order.wanted) {
+      any slot in slots { slot.job == :cut(card.id) }
+    }
+  } by {
+    if shop.cards.find_where(it => it.id == card.id) is some(place) {
+      card_is_due(shop, place, now)
+    }
+  }
+
+  needs_by_place(shop, now)
+}
+
+pub proof fn card_is_due(shop: Shop, place: Size, now: Minute) {
+  require place < shop.cards.size
+
+  spec card = shop.cards[place]
+  claim if has_place(card, now) and shop.team.can_serve(card.order.service, card.order.wanted) {
+    day_of(shop, now).is_due(:cut(card.id))
+  }
+
+  needs_by_place(shop, now)
+  need = day_of(shop, now).need(:cut(card.id)) else return
+  if not card.is_pending() { return }
+  prove every barber: Int {
+    if (need.barber is none or need.barber == barber)
+        and shop.team.pace_of(barber, card.order.service) is not none {
+      takes(shop.team, need, barber) is not none
+    }
+  }
+
+  prove if card.penciled_with(shop.team) is some(barber) {
+    shop.team.pace_of(barber, card.order.service) is not none
+  }
+}
+
+proof fn nobody_is_planned_twice(slots: [Slot], day: Day) {
+  require is_forecast(slots, day)
+  claim every id: Int { planned(slots, id) <= 1 }
+
+  jobs_are_distinct(slots, day)
 }
