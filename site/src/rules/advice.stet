@@ -1,7 +1,7 @@
 // What the board tells the shop, from the forecast: whom to seat, and what a choice would change.
 import ./card { Card, Order }
-import ./forecast { forecast, next_turn, slot_of }
-import ./late { diary_in, opening_for, ready_for_edit, settle }
+import ./forecast { as_penciled, forecast, next_turn, slot_of }
+import ./late { diary_in, is_for_walk_in, opening_for, ready_for_edit, settle }
 import ./planner { Minute, Slot }
 import ./shop { Shop }
 import ./turns { Need, Rank, day_of, is_turn }
@@ -62,7 +62,9 @@ pub fn sooner_with_anyone(shop: Shop, card: Card, slots: [Slot], now: Minute) ->
     try next_turn(flexible, shop.team, slots[..place], now)
   } else {
     // Most have no opening, and that's much quicker to see than a forecast is to make.
-    if opening_for(card, slots[place], diary_in(slots, shop), shop, now) is none { return none }
+    if opening_for(card, slots[place], diary_in(slots, shop), shop.team, now) is none {
+      return none
+    }
 
     try slot_of(forecast(with_anyone(shop, card, now), now), card.id)
   }
@@ -77,11 +79,13 @@ fn with_anyone(shop: Shop, card: Card, now: Minute) -> Shop {
 }
 
 pub fn take_anyone(edit shop: Shop, card: Card, now: Minute) {
+  spec base = ready_for_edit(old shop, card.id, Order { ..card.order, wanted: none }, now)
   claim every place, own in (old shop).cards {
     if identical(own, card)
         and card.is_pending()
-        and not (old shop).team.choices(card.order.service, none).is_empty() {
-      succeeds and has_taken_anyone(old shop, shop, place)
+        and card.order.wanted is not none
+        and (old shop).team.can_serve(card.order.service, none) {
+      succeeds and has_taken_anyone(base, shop, place)
     }
   }
 
@@ -90,10 +94,12 @@ pub fn take_anyone(edit shop: Shop, card: Card, now: Minute) {
   shop.amend(card.id, order, now)
 }
 
-// Whether the card at `place` now takes anyone, and nothing else that's planned by has changed.
+// Whether the card at `place` now takes anyone, and nothing else that's planned by has changed. An
+// appointment starts out with the barber that it had asked for.
 spec fn has_taken_anyone(shop: Shop, after: Shop, place: Size) -> Bool {
   place < shop.cards.size
     and shop.cards[place].is_pending()
+    and shop.cards[place].order.wanted is not none
     and identical(after.team, shop.team)
     and identical(after.breaks, shop.breaks)
     and after.cards.size == shop.cards.size
@@ -103,6 +109,8 @@ spec fn has_taken_anyone(shop: Shop, after: Shop, place: Size) -> Bool {
           ..card,
           order: Order { ..card.order, wanted: none },
           quoted: after.cards[at].quoted,
+          penciled: if card.order.appointment is none { none } else { card.order.wanted },
+          turn: none,
         })
       } else {
         identical(after.cards[at], card)

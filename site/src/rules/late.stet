@@ -18,9 +18,7 @@ pub data Settled { shop: Shop, slots: List<Slot> }
 
 // Makes one move at a time, since each can bring others forward or leave them an opening.
 pub fn settle(shop: Shop, now: Minute) -> Settled {
-  claim only_pencils_differ(shop, result.shop)
-  claim is_forecast(result.slots, day_of(result.shop, now))
-  claim settles(day_of(shop, now), day_of(result.shop, now), result.slots)
+  claim has_settled(result, shop, now)
 
   var settled = copy shop, slots = as_penciled(shop, now)
   pencil_in_strays(edit settled, slots)
@@ -41,6 +39,12 @@ pub fn settle(shop: Shop, now: Minute) -> Settled {
   }
 
   Settled { shop: settled, slots }
+}
+
+pub spec fn has_settled(settled: Settled, shop: Shop, now: Minute) -> Bool {
+  only_pencils_differ(shop, settled.shop)
+    and is_forecast(settled.slots, day_of(settled.shop, now))
+    and settles(day_of(shop, now), day_of(settled.shop, now), settled.slots)
 }
 
 pub spec fn only_pencils_differ(before: Shop, after: Shop) -> Bool {
@@ -100,20 +104,9 @@ pub fn is_for_walk_in(slot: Slot, shop: Shop) -> Bool {
 
 // The start of a forecast, up to the walk-ins, who give way to it.
 pub fn diary_in(slots: [Slot], shop: Shop) -> List<Slot> {
-  claim every now: Minute {
-    if is_forecast(slots, day_of(shop, now)) { result == diary_of(slots, day_of(shop, now)) }
-  }
+  claim is_up_to_walk_ins(result, slots, shop)
 
-  count = slots.find_where(slot => is_for_walk_in(slot, shop)) else slots.size
-  prove every now: Minute {
-    if is_forecast(slots, day_of(shop, now)) {
-      slots[..count] == diary_of(slots, day_of(shop, now))
-    }
-  } by {
-    diary_comes_first(slots, count, shop, now)
-  }
-
-  slots[..count]
+  slots[..slots.find_where(slot => is_for_walk_in(slot, shop)) else slots.size]
 }
 
 // The slots are in order of priority, which settles a tie.
@@ -127,6 +120,7 @@ fn first_opening(shop: Shop, slots: [Slot], now: Minute) -> Slot? {
   }
 
   diary = diary_in(slots, shop)
+  proof diary_comes_first(diary, slots, shop, now)
   proof forecast_has_diary(slots, day)
   proof needs_by_place(shop, now)
   var best: Slot? = none
@@ -135,7 +129,7 @@ fn first_opening(shop: Shop, slots: [Slot], now: Minute) -> Slot? {
 
     found = if shop.cards.first_where(it => own.job == :cut(it.id)) is some(card)
         and card.is_movable() {
-      opening_for(card, own, diary, shop, now)
+      opening_for(card, own, diary, shop.team, now)
     } else {
       none
     }
@@ -151,28 +145,28 @@ fn first_opening(shop: Shop, slots: [Slot], now: Minute) -> Slot? {
 
 // The soonest gap in the diary for an appointment whose slot is `own`, if it would gain by going
 // there and is free to.
-pub fn opening_for(card: Card, own: Slot, diary: [Slot], shop: Shop, now: Minute) -> Slot? {
-  spec day = day_of(shop, now)
-  spec is_own = is_diary(diary, day)
-    and diary.has(own)
-    and own.job == :cut(card.id)
-    and card.is_pending()
-    and any same in shop.cards { identical(same, card) }
-  claim if is_own { is_first_gap(result, own.job, diary, day) }
-
-  proof needs_by_place(shop, now)
-  if own.start == ready_at(card, now) { return none }
-  with_anyone = Card { ..card, order: Order { ..card.order, wanted: none }, penciled: none }
-  gap = try next_turn(with_anyone, shop.team, diary, now)
-  proof if is_own and day.need(own.job) is some(need) {
-    prove turns.has_place(with_anyone, now)
-    prove need_of_card(with_anyone, 0, shop.team, now) is some(open)
-      and is_turn(gap, open, shop.team, diary)
-      and (open.ready, open.work, open.barber) == (need.ready, need.work, none)
-    turn_is_first_gap(gap, own, need, diary, day)
+pub fn opening_for(card: Card, own: Slot, diary: [Slot], team: Team, now: Minute) -> Slot? {
+  claim every day: Day {
+    if is_booked_in(card, own, diary, day) and identical(day.team, team) and day.now == now {
+      is_first_gap(result, own.job, diary, day)
+    }
   }
 
-  if gap.start < own.start and not holds_a_gap(own, diary) { gap } else { none }
+  if own.start == ready_at(card, now) { return none }
+  with_anyone = Card { ..card, order: Order { ..card.order, wanted: none }, penciled: none }
+  gap = try next_turn(with_anyone, team, diary, now)
+  found = if gap.start < own.start and not holds_a_gap(own, diary) { some(gap) } else { none }
+  prove every day: Day {
+    if is_booked_in(card, own, diary, day) and identical(day.team, team) and day.now == now {
+      is_first_gap(found, own.job, diary, day)
+    }
+  } by {
+    if need_of_card(with_anyone, 0, team, now) is some(open) {
+      turn_is_first_gap(gap, own, open, diary, day)
+    }
+  }
+
+  found
 }
 
 // Whether someone behind `own` has a gap ahead of two back to back who outrank them. The second of

@@ -16,7 +16,7 @@ pub fn newcomer_gets_quote(shop: Shop, order: Order, now: Minute) -> ProofOnly<B
   id = take_order(edit after, none, order, now) catch _ { return proof_only(quoted is none) }
   slot = Slot { ..(quoted else return proof_only(false)), job: :cut(id) }
   again = forecast(after, now)
-  proof newcomer_goes_last(shop, after, order, now, slots, slot, again)
+  proof newcomer_goes_last(shop, after, order, now, settle(shop, now), slot, settle(after, now))
   proof_only(again == slots + [slot])
 }
 
@@ -28,11 +28,11 @@ pub fn noting_quotes_changes_no_slot(shop: Shop, now: Minute) -> ProofOnly<Bool>
   var after = copy shop
   record_quotes(edit after, now)
   again = forecast(after, now)
-  proof quotes_are_ignored(shop, after, now, slots, again)
+  proof quotes_are_ignored(shop, after, now, settle(shop, now), settle(after, now))
   proof_only(again == slots)
 }
 
-// Someone who takes anyone gets just the slot that was offered, which is sooner than theirs, and
+// A walk-in who takes anyone gets just the slot that was offered, which is sooner than theirs, and
 // everyone who was ahead of them keeps their own. With no offer, they'd have gained nothing.
 pub fn taking_anyone_saves_the_offer(shop: Shop, place: Size, now: Minute) -> ProofOnly<Bool> {
   require place < shop.cards.size
@@ -41,16 +41,30 @@ pub fn taking_anyone_saves_the_offer(shop: Shop, place: Size, now: Minute) -> Pr
   card = shop.cards[place]
   slots = forecast(shop, now)
   turn = slots.find_where(slot => slot.job == :cut(card.id)) else return proof_only(true)
-  if not card.is_pending() or card.order.wanted is none { return proof_only(true) }
+  if not card.is_pending() or card.order.wanted is none or card.order.appointment is not none {
+    return proof_only(true)
+  }
+
   offer = sooner_with_anyone(shop, card, slots, now)
-  prove shop.team.can_do(slots[turn].barber, card.order.service)
+  prove shop.team.pace_of(slots[turn].barber, card.order.service) is not none
+  prove shop.team.can_serve(card.order.service, none)
   flexible = Card { ..card, order: Order { ..card.order, wanted: none } }
   best = next_turn(flexible, shop.team, slots[..turn], now) else return proof_only(false)
   var after = copy shop
   take_anyone(edit after, card, now)
   again = forecast(after, now)
   own = slot_of(again, card.id)
-  proof anyone_gets_next_turn(shop, after, place, now, slots, turn, flexible, best, again)
+  proof anyone_gets_next_turn(
+    shop,
+    after,
+    place,
+    now,
+    settle(shop, now),
+    turn,
+    flexible,
+    best,
+    settle(after, now),
+  )
   proof_only(
     own is some(slot)
       and (if offer is none {
@@ -59,6 +73,42 @@ pub fn taking_anyone_saves_the_offer(shop: Shop, place: Size, now: Minute) -> Pr
         offer == slot and slot.start < slots[turn].start
       })
       and every ahead in slots[..turn] { again.has(ahead) }
+  )
+}
+
+// So does an appointment, and no other appointment or break is later for it, offer or not.
+pub fn appointment_takes_anyone(shop: Shop, place: Size, now: Minute) -> ProofOnly<Bool> {
+  require place < shop.cards.size and shop.cards[place].order.appointment is not none
+  claim succeeds and result
+
+  card = shop.cards[place]
+  slots = forecast(shop, now)
+  was = slot_of(slots, card.id) else return proof_only(true)
+  if not card.is_pending() or card.order.wanted is none { return proof_only(true) }
+  offer = sooner_with_anyone(shop, card, slots, now)
+  prove shop.team.pace_of(was.barber, card.order.service) is not none
+  prove shop.team.can_serve(card.order.service, none)
+  var after = copy shop
+  take_anyone(edit after, card, now)
+  again = forecast(after, now)
+  own = slot_of(again, card.id)
+  proof appointment_is_in_diary(shop, settle(shop, now), place, was, diary_in(slots, shop), now)
+  proof anyone_takes_opening(shop, settle(shop, now), after, place, settle(after, now), now)
+  proof jobs_are_distinct(again, day_of(settle(after, now).shop, now))
+  prove own is some(slot) and slot.start <= was.start
+  prove if offer is not none { offer == own and offer?.start != was.start }
+  prove if offer is none { own?.start == was.start }
+  proof_only(
+    own is some(slot)
+      and (if offer is none {
+        slot.start == was.start
+      } else {
+        offer == slot and slot.start < was.start
+      })
+      and every earlier in slots {
+        is_for_walk_in(earlier, shop)
+          or any other in again { other.job == earlier.job and other.start <= earlier.start }
+      }
   )
 }
 
@@ -71,11 +121,17 @@ pub fn offer_names_whom_it_delays(shop: Shop, place: Size, now: Minute) -> Proof
   card = shop.cards[place]
   slots = forecast(shop, now)
   if sooner_with_anyone(shop, card, slots, now) is none { return proof_only(true) }
+  prove shop.team.can_serve(card.order.service, none)
   named = cost_of_offer(shop, card, now)
   var after = copy shop
   take_anyone(edit after, card, now)
   again = forecast(after, now)
-  proof anyone_costs_nobody_their_time(shop, after, place, now, slots, again)
+  proof if card.order.appointment is none {
+    anyone_costs_nobody_their_time(shop, after, place, now, settle(shop, now), settle(after, now))
+  } else {
+    anyone_takes_opening(shop, settle(shop, now), after, place, settle(after, now), now)
+  }
+
   proof_only(
     are_delays(named, after.cards, slots, again) and every slot in slots {
       any other in again { other.job == slot.job }
@@ -93,10 +149,15 @@ pub fn suggestion_delays_nobody(shop: Shop, place: Size, now: Minute) -> ProofOn
   slots = forecast(shop, now)
   barber = suggested_barber(shop, card, slots, now) else return proof_only(true)
   turn = slots.find_where(slot => slot.job == :cut(card.id)) else return proof_only(false)
-  var after = copy shop
+  before = settle(shop, now)
+  var after = copy shop, penciled = copy before.shop
   seat(edit after, card.id, barber, now)
   again = forecast(after, now)
-  proof seating_keeps_slots(shop, after, place, now, slots, turn, again)
+
+  // This is what `seat` falls back on, if any slot would change.
+  penciled.seat(card.id, barber, now)
+  (stayed, settled) = (as_penciled(penciled, now), settle(penciled, now))
+  proof seating_moves_nobody(shop, before, penciled, place, turn, stayed, settled, now)
   proof_only(every slot in slots { again.has(slot) })
 }
 
@@ -109,7 +170,7 @@ pub fn whoever_is_due_is_suggested(shop: Shop, place: Size, now: Minute) -> Proo
   slots = forecast(shop, now)
   slot = slot_of(slots, card.id) else return proof_only(true)
   if slot.start != now { return proof_only(true) }
-  proof planned_barber_is_free(shop, place, now, slots, slot)
+  proof planned_barber_is_free(settle(shop, now).shop, place, now, slots, slot)
   suggestion = suggested_barber(shop, card, slots, now)
   proof_only(suggestion == slot.barber)
 }
@@ -127,6 +188,15 @@ pub fn time_to_be_back_keeps_the_slot(shop: Shop, place: Size, now: Minute) -> P
   var after = copy shop
   hold_place(edit after, card.id, back_by, now)
   again = forecast(after, now)
-  proof stepping_out_keeps_slots(shop, after, place, back_by, now, slots, slot, again)
+  proof stepping_out_keeps_slots(
+    shop,
+    after,
+    place,
+    back_by,
+    now,
+    settle(shop, now),
+    slot,
+    settle(after, now),
+  )
   proof_only(again == slots and after.cards[place].quoted == card.quoted)
 }

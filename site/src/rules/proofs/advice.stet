@@ -2,11 +2,22 @@ part of advice
 
 // The proofs of promises.stet.
 import ../card { Stage }
+import ../late {
+  Settled, diary_comes_first, is_up_to_walk_ins, forecast_has_diary, has_settled, is_booked_in,
+  is_first_gap, keeps_barber, kept_barber_keeps_slots, only_pencils_differ,
+}
+import ../openings {
+  delays_only_walk_ins, diary_of, has_no_opening, is_firm, is_opening, is_sooner_gap,
+}
 import ../planner { Job, is_clear_of }
-import ../turns { is_forecast, need_of_card, takes }
+import ../turns { Day, is_forecast, need_of_card, takes }
 import ./changes {
-  ahead_of, forecast_stays, forecasts_agree, gap_is_filled, keeps_need, leaves_room, needs_by_card,
-  needs_by_place, pins,
+  ahead_of, forecast_stays, forecasts_agree, gap_is_filled, jobs_are_distinct, keeps_need,
+  leaves_room, needs_by_card, needs_by_place, pins,
+}
+import ./leaving { needs_are_sound }
+import ./settling {
+  alike_days_settle_alike, are_alike, gap_was_there, settling_delays_nobody, settling_pencils_in,
 }
 
 proof fn newcomer_goes_last(
@@ -14,42 +25,67 @@ proof fn newcomer_goes_last(
   after: Shop,
   order: Order,
   now: Minute,
-  slots: [Slot],
+  before: Settled,
   slot: Slot,
-  again: [Slot],
+  again: Settled,
 ) {
-  spec (was, day) = (day_of(shop, now), day_of(after, now))
+  spec (was, day, slots) = (day_of(before.shop, now), day_of(again.shop, now), before.slots)
 
-  require is_forecast(slots, was) and is_forecast(again, day)
+  require has_settled(before, shop, now) and has_settled(again, after, now)
   require identical(after.team, shop.team) and identical(after.breaks, shop.breaks)
   require slot.job is :cut(id)
     and identical(after.cards, shop.cards + [Card { id, order, stage: :waiting, added: now }])
   require order.appointment is none
   require is_turn(slot, walk_in_need(shop, order.service, order.wanted, now), shop.team, slots)
 
-  claim again == slots + [slot]
+  claim again.slots == slots + [slot]
 
+  (first, second) = (day_of(shop, now), day_of(after, now))
+  needs_by_card(first, second)
+  prove first.need(slot.job) is none
+  prove second.need(slot.job) == walk_in_need(shop, order.service, order.wanted, now)
+  prove every job: Job { job == slot.job or second.need(job) == first.need(job) }
+  same_needs_are_alike(shop, after, before, now)
+  alike_days_settle_alike(first, was, slots, second, day, again.slots)
   prove day.need(slot.job) == walk_in_need(shop, order.service, order.wanted, now)
   prove every job: Job { job == slot.job or day.need(job) == was.need(job) }
+  needs_by_place(before.shop, now)
   prove every other in slots {
     other.job != slot.job and day.goes_before(other.job, slot.job)
   }
 
   // The old slots and the quote are a forecast for the new day, which has only one.
   prove is_forecast(slots + [slot], day)
-  forecasts_agree(again, slots + [slot], day)
+  forecasts_agree(again.slots, slots + [slot], day)
 }
 
-proof fn quotes_are_ignored(shop: Shop, after: Shop, now: Minute, slots: [Slot], again: [Slot]) {
-  spec (was, day) = (day_of(shop, now), day_of(after, now))
+proof fn same_needs_are_alike(shop: Shop, after: Shop, before: Settled, now: Minute) {
+  spec (first, second) = (day_of(shop, now), day_of(after, now))
 
-  require is_forecast(slots, was) and is_forecast(again, day)
+  require has_settled(before, shop, now) and identical(after.team, shop.team)
+  require every job: Job {
+    second.need(job) == first.need(job) or not (is_firm(job, first) or is_firm(job, second))
+  }
+
+  claim are_alike(first, second, before.slots)
+
+  settling_pencils_in(first, day_of(before.shop, now), before.slots)
+}
+
+proof fn quotes_are_ignored(shop: Shop, after: Shop, now: Minute, before: Settled, again: Settled) {
+  spec (was, day) = (day_of(before.shop, now), day_of(again.shop, now))
+
+  require has_settled(before, shop, now) and has_settled(again, after, now)
   require only_quotes_differ(shop, after)
 
-  claim again == slots
+  claim again.slots == before.slots
 
+  (first, second) = (day_of(shop, now), day_of(after, now))
+  prove every job: Job { second.need(job) == first.need(job) }
+  same_needs_are_alike(shop, after, before, now)
+  alike_days_settle_alike(first, was, before.slots, second, day, again.slots)
   prove every job: Job { day.need(job) == was.need(job) }
-  forecasts_agree(again, slots, day)
+  forecasts_agree(again.slots, before.slots, day)
 }
 
 proof fn anyone_gets_next_turn(
@@ -57,17 +93,16 @@ proof fn anyone_gets_next_turn(
   after: Shop,
   place: Size,
   now: Minute,
-  slots: [Slot],
+  before: Settled,
   turn: Size,
   flexible: Card,
   best: Slot,
-  again: [Slot],
+  again: Settled,
 ) {
-  spec (was, day) = (day_of(shop, now), day_of(after, now))
+  spec (was, day, slots) = (day_of(before.shop, now), day_of(again.shop, now), before.slots)
 
-  require is_forecast(slots, was)
-    and is_forecast(again, day)
-    and has_taken_anyone(shop, after, place)
+  require has_settled(before, shop, now) and has_settled(again, after, now)
+  require has_taken_anyone(shop, after, place) and shop.cards[place].order.appointment is none
   require turn < slots.size
     and slots[turn].job == :cut(shop.cards[place].id)
     and best.job == slots[turn].job
@@ -78,15 +113,117 @@ proof fn anyone_gets_next_turn(
   }
 
   claim best.start <= slots[turn].start
+  claim again.slots.has(best) and every slot in again.slots { slot.job != best.job or slot == best }
+  claim every slot in slots[..turn] { again.slots.has(slot) }
+
+  (first, second) = (day_of(shop, now), day_of(after, now))
+  needs_by_card(first, second)
+  prove every job: Job { job == best.job or second.need(job) == first.need(job) }
+  same_needs_are_alike(shop, after, before, now)
+  alike_days_settle_alike(first, was, slots, second, day, again.slots)
+  prove was.need(best.job) == first.need(best.job) and day.need(best.job) == second.need(best.job)
+  prove was.need(best.job) is some(need) and day.need(best.job) == Need { ..need, barber: none }
+  prove day.need(best.job) is some(need) and is_turn(best, need, day.team, slots[..turn])
+  walk_in_gets_turn(best, turn, slots, was, again.slots, day)
+}
+
+proof fn walk_in_gets_turn(
+  best: Slot,
+  turn: Size,
+  slots: [Slot],
+  was: Day,
+  again: [Slot],
+  day: Day,
+) {
+  require is_forecast(slots, was) and is_forecast(again, day) and identical(day.team, was.team)
+  require turn < slots.size and slots[turn].job == best.job
+  require every job: Job { job == best.job or day.need(job) == was.need(job) }
+  require was.need(best.job) is some(need) and day.need(best.job) == Need { ..need, barber: none }
+  require day.need(best.job) is some(need) and is_turn(best, need, day.team, slots[..turn])
+
+  claim best.start <= slots[turn].start
   claim again.has(best) and every slot in again { slot.job != best.job or slot == best }
   claim every slot in slots[..turn] { again.has(slot) }
 
-  needs_by_card(was, day)
-  prove every job: Job { job == best.job or day.need(job) == was.need(job) }
-  prove was.need(best.job) is some(need) and day.need(best.job) == Need { ..need, barber: none }
   prove leaves_room(best, turn, slots, was, day)
+
   filter_all(slots[..turn], slot => day.goes_before(slot.job, best.job))
   gap_is_filled(best, turn, slots, was, again, day)
+}
+
+proof fn appointment_is_in_diary(
+  shop: Shop,
+  before: Settled,
+  place: Size,
+  own: Slot,
+  diary: [Slot],
+  now: Minute,
+) {
+  spec day = day_of(before.shop, now)
+
+  require has_settled(before, shop, now) and place < shop.cards.size
+
+  spec card = shop.cards[place]
+
+  require card.is_pending() and card.order.appointment is not none
+  require before.slots.has(own) and own.job == :cut(card.id)
+  require is_up_to_walk_ins(diary, before.slots, shop)
+
+  claim diary == diary_of(before.slots, day) and is_booked_in(card, own, diary, day)
+
+  prove every slot in before.slots {
+    is_for_walk_in(slot, shop) == is_for_walk_in(slot, before.shop)
+  }
+
+  diary_comes_first(diary, before.slots, before.shop, now)
+  needs_by_place(before.shop, now)
+  forecast_has_diary(before.slots, day)
+}
+
+// Everyone's penciled in, so the only opening that there can be is this appointment's.
+proof fn anyone_takes_opening(
+  shop: Shop,
+  before: Settled,
+  after: Shop,
+  place: Size,
+  again: Settled,
+  now: Minute,
+) {
+  spec (was, day, slots) = (day_of(before.shop, now), day_of(after, now), before.slots)
+
+  require has_settled(before, shop, now) and has_settled(again, after, now)
+  require has_taken_anyone(before.shop, after, place)
+    and shop.cards[place].order.appointment is not none
+
+  spec id = shop.cards[place].id
+
+  require any slot in slots { slot.job == :cut(id) }
+
+  claim every slot in slots {
+    any other in again.slots {
+      other.job == slot.job and (is_for_walk_in(slot, shop) or other.start <= slot.start)
+    }
+  }
+
+  claim if is_first_gap(none, :cut(id), diary_of(slots, was), was) { again.slots == slots }
+
+  prove keeps_barber(before.shop, after, id)
+  kept_barber_keeps_slots(before.shop, after, id, slots, now)
+  settling_pencils_in(day_of(shop, now), was, slots)
+  settling_pencils_in(day, day_of(again.shop, now), again.slots)
+  settling_delays_nobody(slots, day, day_of(again.shop, now), again.slots)
+  needs_by_place(before.shop, now)
+  prove every job: Job { is_firm(job, day) == is_firm(job, was) }
+  prove every slot in slots { is_for_walk_in(slot, shop) or is_firm(slot.job, day) }
+  prove every slot in slots { day.is_due(slot.job) }
+  prove every gap: Slot {
+    if is_opening(gap, diary_of(slots, day), day) {
+      gap.job == :cut(id) and is_sooner_gap(gap, diary_of(slots, was), was)
+    }
+  } by {
+    gap_was_there(gap, slots, was, slots, day)
+    prove not is_opening(gap, diary_of(slots, was), was)
+  }
 }
 
 proof fn anyone_costs_nobody_their_time(
@@ -94,18 +231,28 @@ proof fn anyone_costs_nobody_their_time(
   after: Shop,
   place: Size,
   now: Minute,
-  slots: [Slot],
-  again: [Slot],
+  before: Settled,
+  again: Settled,
 ) {
-  spec (was, day) = (day_of(shop, now), day_of(after, now))
+  spec (first, second) = (day_of(shop, now), day_of(after, now))
 
-  require is_forecast(slots, was)
-    and is_forecast(again, day)
-    and has_taken_anyone(shop, after, place)
+  require has_settled(before, shop, now) and has_settled(again, after, now)
+  require has_taken_anyone(shop, after, place) and shop.cards[place].order.appointment is none
 
-  claim every slot in slots {
-    any other in again { other.job == slot.job }
+  claim every slot in before.slots {
+    any other in again.slots { other.job == slot.job }
   }
+
+  settling_pencils_in(first, day_of(before.shop, now), before.slots)
+  settling_pencils_in(second, day_of(again.shop, now), again.slots)
+  needs_by_card(first, second)
+  prove every slot in before.slots { day_of(before.shop, now).is_due(slot.job) }
+  prove every job: Job {
+    second.need(job) == first.need(job)
+      or (first.need(job) is some(need) and second.need(job) == Need { ..need, barber: none })
+  }
+
+  prove every slot in before.slots { first.is_due(slot.job) and second.is_due(slot.job) }
 }
 
 // Whether the card at `place` has gone from waiting to this stage, and nothing else has changed.
@@ -153,27 +300,109 @@ proof fn seating_keeps_slots(
   gap_is_filled(gap, slots.size, slots, was, again, day)
 }
 
+// Nobody had an opening, and sitting down makes none.
+proof fn seating_moves_nobody(
+  shop: Shop,
+  before: Settled,
+  seated: Shop,
+  place: Size,
+  turn: Size,
+  stayed: [Slot],
+  again: Settled,
+  now: Minute,
+) {
+  spec (was, day, slots) = (day_of(before.shop, now), day_of(seated, now), before.slots)
+
+  require has_settled(before, shop, now)
+    and has_settled(again, seated, now)
+    and is_forecast(stayed, day)
+  require turn < slots.size
+    and has_gone_to(:in_chair(slots[turn].barber, now), before.shop, seated, place)
+  require slots[turn].job == :cut(shop.cards[place].id) and slots[turn].start == now
+
+  claim every slot in slots { again.slots.has(slot) }
+
+  seating_keeps_slots(before.shop, seated, place, now, slots, turn, stayed)
+  settling_pencils_in(day_of(shop, now), was, slots)
+  needs_by_card(was, day)
+  needs_by_place(seated, now)
+  prove every job: Job { job == slots[turn].job or day.need(job) == was.need(job) }
+  prove day.need(slots[turn].job) is some(need)
+    and need.rank.round == turns.cuts_under_way
+    and not need.is_movable
+  prove every job: Job {
+    if day.need(job) is some(need) { need.ready >= now }
+  }
+
+  no_opening_is_made(slots[turn], slots, was, stayed, day, now)
+  settling_delays_nobody(stayed, day, day_of(again.shop, now), again.slots)
+}
+
+proof fn no_opening_is_made(
+  own: Slot,
+  slots: [Slot],
+  was: Day,
+  stayed: [Slot],
+  day: Day,
+  now: Minute,
+) {
+  require is_forecast(slots, was) and is_forecast(stayed, day) and identical(day.team, was.team)
+  require has_no_opening(slots, was) and every slot in slots { stayed.has(slot) }
+  require slots.has(own) and own.start == now
+  require every job: Job { job == own.job or day.need(job) == was.need(job) }
+  require day.need(own.job) is some(need) and is_firm(own.job, day) and not need.is_movable
+  require every job: Job {
+    if day.need(job) is some(need) { need.ready >= now }
+  }
+
+  claim has_no_opening(stayed, day)
+
+  jobs_are_distinct(slots, was)
+  jobs_are_distinct(stayed, day)
+  prove every slot in stayed { slot.job == own.job or was.is_due(slot.job) }
+  prove every slot in stayed { slots.has(slot) }
+  prove every gap: Slot {
+    if is_opening(gap, diary_of(stayed, day), day) { is_opening(gap, diary_of(slots, was), was) }
+  } by {
+    prove gap.job != own.job and is_firm(gap.job, day)
+    gap_was_there(gap, slots, was, stayed, day)
+  }
+}
+
 proof fn stepping_out_keeps_slots(
   shop: Shop,
   after: Shop,
   place: Size,
   back_by: Minute,
   now: Minute,
-  slots: [Slot],
+  before: Settled,
   own: Slot,
-  again: [Slot],
+  again: Settled,
 ) {
-  spec (was, day) = (day_of(shop, now), day_of(after, now))
+  spec (was, day, slots) = (day_of(before.shop, now), day_of(again.shop, now), before.slots)
 
-  require is_forecast(slots, was) and is_forecast(again, day)
+  require has_settled(before, shop, now) and has_settled(again, after, now)
   require has_gone_to(:stepped_out(back_by), shop, after, place)
   require slots.has(own) and own.job == :cut(shop.cards[place].id) and now <= back_by <= own.start
 
-  claim again == slots
+  claim again.slots == slots
 
+  (first, second) = (day_of(shop, now), day_of(after, now))
+  needs_by_card(first, second)
+  jobs_are_distinct(slots, was)
+  settling_pencils_in(first, was, slots)
+  prove every job: Job { job == own.job or second.need(job) == first.need(job) }
+  prove first.need(own.job) is some(need)
+    and second.need(own.job) is some(later)
+    and later == Need { ..need, ready: later.ready }
+    and need.ready <= later.ready <= own.start
+  prove are_alike(first, second, slots)
+  alike_days_settle_alike(first, was, slots, second, day, again.slots)
   prove every job: Job { job == own.job or day.need(job) == was.need(job) }
+  needs_are_sound(first)
+  prove keeps_need(own, was, day)
   forecast_stays(slots, was, day)
-  forecasts_agree(again, slots, day)
+  forecasts_agree(again.slots, slots, day)
 }
 
 // Anything that's under way at a chair would have it from this minute.
@@ -194,7 +423,7 @@ proof fn planned_barber_is_free(shop: Shop, place: Size, now: Minute, slots: [Sl
   nothing_is_under_way(slots, own, day)
 }
 
-proof fn nothing_is_under_way(slots: [Slot], own: Slot, day: turns.Day) {
+proof fn nothing_is_under_way(slots: [Slot], own: Slot, day: Day) {
   require is_forecast(slots, day) and slots.has(own) and own.start == day.now
   require day.need(own.job) is some(need) and need.rank.round >= turns.diary
   require every job: Job {

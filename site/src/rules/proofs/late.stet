@@ -24,15 +24,21 @@ pub proof fn forecast_has_diary(slots: [Slot], day: Day) {
   }
 }
 
-proof fn diary_comes_first(slots: [Slot], count: Size, shop: Shop, now: Minute) {
+pub spec fn is_up_to_walk_ins(diary: [Slot], slots: [Slot], shop: Shop) -> Bool {
+  diary.size <= slots.size
+    and diary == slots[..diary.size]
+    and (every slot in diary { not is_for_walk_in(slot, shop) })
+    and (diary.size == slots.size or is_for_walk_in(slots[diary.size], shop))
+}
+
+pub proof fn diary_comes_first(diary: [Slot], slots: [Slot], shop: Shop, now: Minute) {
   spec day = day_of(shop, now)
 
-  require count <= slots.size and every slot in slots[..count] { not is_for_walk_in(slot, shop) }
-  require count == slots.size or is_for_walk_in(slots[count], shop)
+  require is_forecast(slots, day) and is_up_to_walk_ins(diary, slots, shop)
 
-  claim if is_forecast(slots, day) { slots[..count] == diary_of(slots, day) }
+  claim diary == diary_of(slots, day)
 
-  if not is_forecast(slots, day) { return }
+  count = diary.size
   needs_by_place(shop, now)
   prove every slot in slots { is_for_walk_in(slot, shop) != is_firm(slot.job, day) }
   prove every slot in slots[count..] { not is_firm(slot.job, day) }
@@ -51,10 +57,23 @@ pub spec fn is_first_gap(found: Slot?, job: Job, diary: [Slot], day: Day) -> Boo
     }
 }
 
+// Whether `own` is this card's slot in the day's diary.
+pub spec fn is_booked_in(card: Card, own: Slot, diary: [Slot], day: Day) -> Bool {
+  is_diary(diary, day)
+    and diary.has(own)
+    and own.job == :cut(card.id)
+    and day.team.has_distinct_ids()
+    and turns.has_place(card, day.now)
+    and need_of_card(card, 0, day.team, day.now) is some(own_need)
+    and day.need(own.job) is some(need)
+    and (need.ready, need.work) == (own_need.ready, own_need.work)
+}
+
 proof fn turn_is_first_gap(gap: Slot, own: Slot, need: Need, diary: [Slot], day: Day) {
   require is_diary(diary, day) and diary.has(own) and gap.job == own.job
-  require day.need(own.job) == need and need.work is :service(_)
-  require is_turn(gap, Need { ..need, barber: none }, day.team, diary)
+  require day.need(own.job) is some(own_need)
+    and (own_need.ready, own_need.work) == (need.ready, need.work)
+  require need.work is :service(_) and need.barber is none and is_turn(gap, need, day.team, diary)
   claim is_first_gap(
     if gap.start < own.start and not guards_a_gap(own, diary, day) { some(gap) } else { none },
     own.job,
@@ -69,7 +88,7 @@ proof fn turn_is_first_gap(gap: Slot, own: Slot, need: Need, diary: [Slot], day:
         and is_taken_before(gap, other, day)
     }
   } by {
-    prove takes(day.team, Need { ..need, barber: none }, other.barber) == other.end - other.start
+    prove takes(day.team, need, other.barber) == other.end - other.start
     prove is_free(diary, other.barber, other.start, other.start + (other.end - other.start))
   }
 }
@@ -240,4 +259,62 @@ proof fn one_more_draft(drafts: Drafts, was: Day, last: Day, slots: [Slot], draf
   claim have_reached(Drafts { all: drafts.all + [draft] }, was, draft.day, draft.slots)
 
   prove follows(draft, drafts.all[drafts.all.size - 1])
+}
+
+// Whether the appointment with this id has at most a new name, or takes anyone and is penciled in
+// with the barber that it had asked for.
+pub spec fn keeps_barber(shop: Shop, after: Shop, id: Int) -> Bool {
+  identical(after.team, shop.team)
+    and identical(after.breaks, shop.breaks)
+    and after.cards.size == shop.cards.size
+    and every at, card in shop.cards {
+      new = after.cards[at]
+      named = Card {
+        ..card,
+        order: Order { ..card.order, name: new.order.name },
+        quoted: new.quoted,
+      }
+
+      open = Card {
+        ..named,
+        order: Order { ..named.order, wanted: none },
+        penciled: card.order.wanted,
+        turn: none,
+      }
+
+      if card.id != id {
+        identical(new, card)
+      } else {
+        card.is_pending()
+          and card.order.appointment is not none
+          and (identical(new, named) or (card.order.wanted is not none and identical(new, open)))
+      }
+    }
+}
+
+pub proof fn kept_barber_keeps_slots(shop: Shop, after: Shop, id: Int, slots: [Slot], now: Minute) {
+  spec (was, day) = (day_of(shop, now), day_of(after, now))
+
+  require keeps_barber(shop, after, id)
+    and is_forecast(slots, was)
+    and any slot in slots { slot.job == :cut(id) }
+
+  claim is_forecast(slots, day)
+  claim every job: Job {
+    day.need(job) == was.need(job)
+      or (job == :cut(id)
+        and was.need(job) is some(need)
+        and day.need(job) == Need { ..need, is_movable: true })
+  }
+
+  needs_by_card(was, day)
+  place = shop.cards.find_where(card => card.id == id) else return
+  own = slots.first_where(slot => slot.job == :cut(id)) else return
+  prove shop.team.pace_of(own.barber, shop.cards[place].order.service) is not none
+  prove shop.team.can_do(own.barber, shop.cards[place].order.service)
+  prove was.need(own.job) is some(need)
+    and (day.need(own.job) == need or day.need(own.job) == Need { ..need, is_movable: true })
+  prove every job: Job { job == own.job or day.need(job) == was.need(job) }
+  prove every slot in slots { keeps_need(slot, was, day) }
+  forecast_stays(slots, was, day)
 }

@@ -273,6 +273,7 @@ pub proof fn opening_delays_nobody(gap: Slot, before: [Slot], was: Day, after: [
   require has_moved_to(gap, diary_of(before, was), was, day)
   claim is_pinned(after, day)
   claim delays_only_walk_ins(before, after, was)
+  claim every job: Job { day.is_due(job) == was.is_due(job) }
   claim any slot in after { slot.job == gap.job and slot.start <= gap.start }
 
   forecast_is_tidy(before, was)

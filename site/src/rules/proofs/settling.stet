@@ -23,10 +23,15 @@ pub spec fn differs_in_pencils(was: Day, day: Day) -> Bool {
   }
 }
 
+pub spec fn have_same_jobs(was: Day, day: Day) -> Bool {
+  every job: Job { day.is_due(job) == was.is_due(job) }
+}
+
 proof fn drafts_are_pinned(drafts: [Draft], was: Day, at: Int) {
   require are_drafts(drafts, was) and 0 <= at < drafts.size
   decreases at
   claim is_pinned(drafts[at].slots, drafts[at].day) and differs_in_pencils(was, drafts[at].day)
+  claim have_same_jobs(was, drafts[at].day)
   claim if at > 0 {
     delays_only_walk_ins(drafts[at - 1].slots, drafts[at].slots, was)
       and drafts[at].taken is some(gap)
@@ -63,11 +68,11 @@ spec fn end_in(drafts: [Draft], was: Day, day: Day, slots: [Slot]) -> Bool {
 pub proof fn settling_pencils_in(was: Day, day: Day, slots: [Slot]) {
   require settles(was, day, slots)
   claim is_forecast(slots, day) and has_no_opening(slots, day)
-  claim is_pinned(slots, day) and differs_in_pencils(was, day)
+  claim differs_in_pencils(was, day) and have_same_jobs(was, day)
 
   prove every drafts: Drafts {
     if end_in(drafts.all, was, day, slots) {
-      is_pinned(slots, day) and differs_in_pencils(was, day)
+      differs_in_pencils(was, day) and have_same_jobs(was, day)
     }
   } by {
     drafts_are_pinned(drafts.all, was, drafts.all.size - 1)
@@ -341,8 +346,15 @@ pub proof fn alike_days_settle_alike(
   again: [Slot],
 ) {
   require settles(was, a, slots) and settles(other, b, again) and are_alike(was, other, slots)
-  claim are_alike(a, b, slots)
+  claim is_forecast(slots, a) and is_forecast(again, b) and identical(a.team, b.team)
+  claim differs_in_pencils(was, a) and differs_in_pencils(other, b) and are_alike(a, b, slots)
+  claim every job: Job {
+    other.need(job) != was.need(job) or b.need(job) == a.need(job)
+  }
 
+  needs_are_sound(was)
+  settling_pencils_in(was, a, slots)
+  settling_pencils_in(other, b, again)
   prove every first: Drafts {
     every second: Drafts {
       if end_in(first.all, was, a, slots) and end_in(second.all, other, b, again) {
@@ -352,4 +364,14 @@ pub proof fn alike_days_settle_alike(
   } by {
     endings_agree(first.all, was, second.all, other)
   }
+}
+
+// A day has only one forecast.
+pub proof fn day_settles_one_way(was: Day, a: Day, slots: [Slot], b: Day, again: [Slot]) {
+  require settles(was, a, slots) and settles(was, b, again)
+  claim again == slots
+
+  settling_pencils_in(was, a, slots)
+  alike_days_settle_alike(was, a, slots, was, b, again)
+  forecasts_agree(again, slots, b)
 }
