@@ -11,13 +11,22 @@ pub fn free_barber_fits(shop: Shop, order: Order, barber: Int, now: Minute) -> P
   start = order.appointment else return proof_only(false)
   choice = shop.team.choices(order.service, order.wanted).first_where(it => it.barber == barber)
     else return proof_only(true)
-  (_, id) = with_order(shop, none, order, now)
+  before = settle(shop, now)
+  by_name = Order { ..order, wanted: barber }
+  (placed, id) = with_order(before.shop, none, by_name, now)
   gap = Slot { job: :cut(id), barber, start, end: start + choice.minutes }
-  before = forecast(shop, now)
-  if not before.all(slot => is_apart(slot, gap) or is_for_walk_in(slot, shop)) {
+  if not forecast(shop, now).all(slot => is_apart(slot, gap) or is_for_walk_in(slot, shop)) {
     return proof_only(true)
   }
 
+  (stayed, after) = (as_penciled(placed, now), settle(placed, now))
+  proof settles_to_rest(before, shop, now)
+  proof booking_fills_gap(gap, before, placed, id, by_name, stayed, after, now)
+  booking = Booking { id, editing: none, at: start }
+  ways = ways_to_try(before, booking, order)
+  room = try_way(before, booking, by_name, none, now)
+  prove ways.has(Way { barber, move: none }) and room is not none
+  prove has_way(ways, before, booking, order, now)
   trial = try_order(shop, none, order, now)
   proof_only(trial.clash is none)
 }
@@ -34,7 +43,20 @@ pub fn anyone_fits_if_a_barber_does(
 
   named = try_order(shop, editing, order, now) catch _ { return proof_only(true) }
   if named.clash is not none { return proof_only(true) }
-  anyone = try_order(shop, editing, Order { ..order, wanted: none }, now)
+  at = order.appointment else return proof_only(false)
+  flexible = Order { ..order, wanted: none }
+  prove is_valid(shop, editing, flexible, now)
+  (before, booking) = (settle(shop, now), Booking { id: named.id, editing, at })
+  (ways, more) = (ways_to_try(before, booking, order), ways_to_try(before, booking, flexible))
+  (asked_for, all) =
+    (shop.team.choices(order.service, order.wanted), shop.team.choices(order.service, none))
+  prove every choice in asked_for { all.has(choice) }
+  prove every way in ways { more.has(way) }
+  prove if has_way(ways, before, booking, order, now) {
+    has_way(more, before, booking, flexible, now)
+  }
+
+  anyone = try_order(shop, editing, flexible, now)
   proof_only(anyone.clash is none)
 }
 

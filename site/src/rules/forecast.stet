@@ -2,7 +2,7 @@
 // times, and then the walk-ins in the order of the line.
 import ./card { Card }
 import ./late { Settled, diary_time, settle }
-import ./openings { delays_only_walk_ins, settles }
+import ./openings { delays_only_walk_ins, has_no_opening, settles }
 import ./planner {
   Choice, Job, Minute, Request, Slot, best_slot, has_no_clash, is_plan, plan, planned,
 }
@@ -137,10 +137,11 @@ pub fn forecast(shop: Shop, now: Minute) -> List<Slot> {
   claim settles(day_of(shop, now), day_of(settled.shop, now), result)
 
   // If anyone has left their barber, it's for a sooner start. No appointment or break is later than
-  // if they'd all stayed.
+  // if they'd all stayed, and with no opening they do.
   claim every stayed: List<Slot> {
     if is_forecast(stayed, day_of(shop, now)) {
       delays_only_walk_ins(stayed, result, day_of(shop, now))
+        and if has_no_opening(stayed, day_of(shop, now)) { result == stayed }
     }
   }
 
@@ -198,6 +199,7 @@ pub fn forecast(shop: Shop, now: Minute) -> List<Slot> {
   prove every stayed: List<Slot> {
     if is_forecast(stayed, day_of(shop, now)) {
       delays_only_walk_ins(stayed, slots, day_of(shop, now))
+        and if has_no_opening(stayed, day_of(shop, now)) { slots == stayed }
     }
   } by {
     settling_delays_nobody(stayed, day_of(shop, now), day_of(penciled, now), slots)

@@ -1,12 +1,13 @@
 // Taking an order, for a new card or a changed one. An appointment has to fit the diary.
 import ./card { Card, Order }
-import ./forecast { forecast, slot_of }
+import ./forecast { as_penciled, card_is_due, forecast, slot_of }
 import ./late { Settled, is_for_walk_in, ready_for_edit, settle }
 import ./planner { Minute, Slot }
 import ./shop { Refusal, Shop }
 
 part booking_promises
 part room
+part proofs/bookings
 
 // Why an appointment doesn't fit: it couldn't start on time, or would hold up the one with this id.
 pub type Clash = not_free_until(Minute) | holds_up(id: Int)
@@ -16,6 +17,16 @@ pub data Trial { shop: Shop, id: Int, slot: Slot?, clash: Clash? }
 
 // `editing` is the id of the card whose order this replaces, or none for a new card.
 pub fn try_order(shop: Shop, editing: Int?, order: Order, now: Minute) -> Trial {
+  // A booking fits if one of its ways has room. booking_promises.stet says what follows from that.
+  claim if succeeds and is_booking(shop, editing, order, now) and order.appointment is some(at) {
+    (before, booking) = (settle(shop, now), Booking { id: result.id, editing, at })
+    ways = ways_to_try(before, booking, order)
+    (if has_way(ways, before, booking, order, now) { result.clash is none })
+      and if order.wanted is not none and result.clash is none {
+        has_way(ways, before, booking, order, now)
+      }
+  }
+
   claim succeeds == is_valid(shop, editing, order, now)
   claim if succeeds and not is_booking(shop, editing, order, now) { result.clash is none }
   claim if succeeds { has_placed(shop, result.shop, result.id, order) }
@@ -35,14 +46,24 @@ pub fn try_order(shop: Shop, editing: Int?, order: Order, now: Minute) -> Trial 
     else return Trial { shop: placed, id, slot: slot_of(forecast(placed, now), id), clash: none }
 
   before = settle(shop, now)
-  chosen = make_room(before, Booking { id, editing, at }, order, now)
-    else with_order(before.shop, editing, order, now).0
-  after = settle(chosen, now)
+  proof settles_to_rest(before, shop, now)
+  booking = Booking { id, editing, at }
+  after = make_room(ways_to_try(before, booking, order), before, booking, order, now)
+  proof booking_has_slot(before.shop, after, id, order, now)
+
+  slots = forecast(after.shop, now)
+  prove slots == after.slots
 
   // Someone who's running late, and only gives up their barber, just has to be no later for it.
   due = slot_given_up(before, id, order)?.start else at
-  clash = find_clash(after.shop, id, due, before.slots, after.slots)
-  Trial { shop: after.shop, id, slot: slot_of(after.slots, id), clash }
+  clash = find_clash(after.shop, id, due, before.slots, slots)
+  proof needs_by_place(before.shop, now)
+  prove due >= at
+  proof if clash is none {
+    no_clash_is_no_later(shop, before, after, id, order, due, now)
+  }
+
+  Trial { shop: after.shop, id, slot: slot_of(slots, id), clash }
 }
 
 // The slot that a card has, if this order only changes its barber to anyone, and perhaps its name.
@@ -73,6 +94,15 @@ fn with_order(shop: Shop, editing: Int?, order: Order, now: Minute) -> (Shop, In
     }
   }
 
+  claim every card in shop.cards {
+    if succeeds
+        and card.id == editing
+        and card.order.appointment is not none
+        and keeps_to(card.order, order) {
+      keeps_barber(shop, result.0, card.id)
+    }
+  }
+
   claim if succeeds and editing is none and order.appointment is not none {
     identical(
       result.0.cards,
@@ -84,6 +114,12 @@ fn with_order(shop: Shop, editing: Int?, order: Order, now: Minute) -> (Shop, In
   id = editing else after.add(order, now)
   if editing is not none { after.amend(id, order, now) }
   (after, id)
+}
+
+// Whether an order changes nothing but the name, and perhaps the barber to anyone.
+spec fn keeps_to(earlier: Order, order: Order) -> Bool {
+  order == Order { ..earlier, name: order.name, wanted: order.wanted }
+    and (order.wanted is none or order.wanted == earlier.wanted)
 }
 
 // The time that an order books. A new name books nothing, and nor does a change to an appointment

@@ -14,34 +14,158 @@ data Way { barber: Int, move: Slot? }
 // The shop once a way has been followed, and how many customers that puts out.
 data Room { settled: Settled, moved: Int }
 
-// Follows the first of the ways that fit with the fewest customers moved, if there is one.
-fn make_room(before: Settled, booking: Booking, order: Order, now: Minute) -> Shop? {
-  spares_breaks = slot_given_up(before, booking.id, order) is not none
-  var best: Room? = none
-  for way in ways_to_try(before, booking, order) {
-    by_name = Order { ..order, wanted: way.barber }
-    room = try_way(before, booking, by_name, way.move, now) else continue
-    if spares_breaks and not later_breaks(before.slots, room.settled.slots).is_empty() { continue }
-    if best is some(found) and found.moved <= room.moved { continue }
-    is_ideal = room.moved == 0
-    best = room
-    if is_ideal { break }
+// Follows the first of the ways that fit with the fewest customers moved. If there's none, the
+// booking is left to clash.
+fn make_room(ways: [Way], before: Settled, booking: Booking, order: Order, now: Minute) -> Settled {
+  proved require can_book(before, booking, order, now) and are_ways(ways, before.shop, order)
+  claim succeeds
+    and has_placed(before.shop, result.shop, booking.id, order)
+    and is_at_rest(result, now)
+  claim if succeeds {
+    cards = result.shop.cards
+    fits = is_clash_free(cards, booking.id, booking.at, before.slots, result.slots)
+    (if order.wanted is not none and fits { has_way(ways, before, booking, order, now) })
+      and if slot_given_up(before, booking.id, order) is some(was) {
+        is_clash_free(cards, booking.id, max(booking.at, was.start), before.slots, result.slots)
+      } else {
+        fits or not has_way(ways, before, booking, order, now)
+      }
   }
 
-  // A booking that takes anyone keeps the barber with whom it was tried.
-  with_order((try best).settled.shop, booking.id, order, now).0
+  if best_room(ways, before, booking, order, now) is some(room) {
+    // A booking that takes anyone keeps the barber with whom it was tried.
+    placed = with_order(room.settled.shop, booking.id, order, now).0
+    after = settle(placed, now)
+    proof settles_to_rest(after, placed, now)
+    proof kept_barber_is_no_later(room.settled, placed, after, booking.id, now)
+    proof order_is_placed(before.shop, room.settled.shop, placed, after.shop, booking.id, order)
+    return after
+  }
+
+  placed = with_order(before.shop, booking.editing, order, now).0
+  after = settle(placed, now)
+  proof settles_to_rest(after, placed, now)
+  proof if slot_given_up(before, booking.id, order) is not none {
+    kept_barber_is_no_later(before, placed, after, booking.id, now)
+  }
+
+  prove if order.wanted is some(barber) {
+    identical(Order { ..order, wanted: barber }, order)
+      and ways.has(Way { barber, move: none })
+      and is_closed(Way { barber, move: none }, before, booking, order, now)
+  }
+
+  after
+}
+
+spec fn can_book(before: Settled, booking: Booking, order: Order, now: Minute) -> Bool {
+  is_at_rest(before, now)
+    and is_valid(before.shop, booking.editing, order, now)
+    and booking.id == (booking.editing else before.shop.coming_id())
+    and order.appointment == booking.at
+    and booking.at >= now
+}
+
+// Whether each way has a barber who suits the order, and one who's asked for has a way with no
+// move.
+spec fn are_ways(ways: [Way], shop: Shop, order: Order) -> Bool {
+  (if order.wanted is some(barber) { ways.has(Way { barber, move: none }) }) and every way in ways {
+    (order.wanted is none or order.wanted == way.barber)
+      and shop.team.pace_of(way.barber, order.service) is not none
+  }
+}
+
+spec fn has_way(ways: [Way], before: Settled, booking: Booking, order: Order, now: Minute) -> Bool {
+  any way in ways {
+    try_way(before, booking, Order { ..order, wanted: way.barber }, way.move, now) is not none
+  }
+}
+
+spec fn is_closed(way: Way, before: Settled, booking: Booking, order: Order, now: Minute) -> Bool {
+  by_name = Order { ..order, wanted: way.barber }
+  try_way(before, booking, by_name, way.move, now) returns _
+    and try_way(before, booking, by_name, way.move, now) is none
+}
+
+// Whether the booking has this order in `after`, is on time, and makes no appointment later.
+spec fn is_room(
+  after: Settled,
+  before: Settled,
+  booking: Booking,
+  order: Order,
+  now: Minute,
+) -> Bool {
+  is_at_rest(after, now)
+    and has_placed(before.shop, after.shop, booking.id, order)
+    and slot_of(after.slots, booking.id) is not none
+    and is_clash_free(after.shop.cards, booking.id, booking.at, before.slots, after.slots)
+}
+
+// Each way is tried with its barber by name, so anyone fits whenever some barber does.
+fn best_room(ways: [Way], before: Settled, booking: Booking, order: Order, now: Minute) -> Room? {
+  proved require can_book(before, booking, order, now) and are_ways(ways, before.shop, order)
+  claim if result is some(room) {
+    has_way(ways, before, booking, order, now) and any way in ways {
+      is_room(room.settled, before, booking, Order { ..order, wanted: way.barber }, now)
+    }
+  } else {
+    slot_given_up(before, booking.id, order) is not none
+      or every way in ways { is_closed(way, before, booking, order, now) }
+  }
+
+  // Someone who only gives up their barber has a slot already, which no break has to pay to better.
+  spares_breaks = slot_given_up(before, booking.id, order) is not none
+  asked_for = before.shop.card(booking.id)?.order.wanted
+  in_order = ways.sorted_by(way => way.barber != asked_for)
+  prove (every way in ways { in_order.has(way) }) and every way in in_order { ways.has(way) }
+  var best: Room? = none
+  for tried, way in in_order {
+    invariant if best is some(found) {
+      has_way(ways, before, booking, order, now) and any other in ways {
+        is_room(found.settled, before, booking, Order { ..order, wanted: other.barber }, now)
+      }
+    } else {
+      spares_breaks
+        or every other in in_order[..tried] { is_closed(other, before, booking, order, now) }
+    }
+
+    room =
+      try_way(before, booking, Order { ..order, wanted: way.barber }, way.move, now) else continue
+    if spares_breaks and not later_breaks(before.slots, room.settled.slots).is_empty() { continue }
+    if room.moved == 0 { return room }
+    if best is some(found) and found.moved <= room.moved { continue }
+    best = room
+  }
+
+  best
 }
 
 // Returns none if the booking doesn't fit that way. The forecast may move others of its own accord,
 // and they count too, unless they were running late and gain by it.
 fn try_way(before: Settled, booking: Booking, order: Order, move: Slot?, now: Minute) -> Room? {
+  claim if can_book(before, booking, order, now) and result is some(room) {
+    is_room(room.settled, before, booking, order, now)
+  }
+
+  claim if move is none and with_order(before.shop, booking.editing, order, now) returns placed {
+    after = settle(placed.0, now)
+    (result is not none)
+      == is_clash_free(after.shop.cards, booking.id, booking.at, before.slots, after.slots)
+  }
+
   var shop = copy before.shop
   if move is some(slot) {
     others = before.slots.filter(it => it.job != :cut(booking.id))
     move_to(edit shop, slot, turn_behind(slot, others, before.shop))
   }
 
-  after = settle(with_order(shop, booking.editing, order, now).0, now)
+  (placed, _) = with_order(shop, booking.editing, order, now) catch _ { return none }
+  after = settle(placed, now)
+  proof settles_to_rest(after, placed, now)
+  proof if can_book(before, booking, order, now) {
+    booking_has_slot(before.shop, after, booking.id, order, now)
+  }
+
   if find_clash(after.shop, booking.id, booking.at, before.slots, after.slots) is not none {
     return none
   }
@@ -62,11 +186,22 @@ fn is_late(shop: Shop, slot: Slot) -> Bool {
   shop.cards.any(card => slot.job == :cut(card.id) and slot.start != card.order.appointment)
 }
 
-// In the order of the barbers, but for one whom the card has been asking for, who comes first.
+// In the order of the barbers. A barber's ways are the same whether or not they're asked for by
+// name.
 fn ways_to_try(before: Settled, booking: Booking, order: Order) -> List<Way> {
-  asked_for = before.shop.card(booking.id)?.order.wanted
+  spec choices = before.shop.team.choices(order.service, order.wanted)
+  claim every choice in choices {
+    every way in ways_with(before, booking, choice) { result.has(way) }
+  }
+
+  claim every choice in choices { result.has(Way { barber: choice.barber, move: none }) }
+  claim every way in result {
+    any choice in choices {
+      choice.barber == way.barber and ways_with(before, booking, choice).has(way)
+    }
+  }
+
   before.shop.team.choices(order.service, order.wanted)
-    .sorted_by(choice => choice.barber != asked_for)
     .flat_map(choice => ways_with(before, booking, choice))
 }
 
