@@ -224,6 +224,16 @@ spec fn delay_of(card: Card, before: [Slot], after: [Slot]) -> Int {
 pub data LaterBreak { barber: Int, from: Minute, to: Minute }
 
 pub fn later_breaks(before: [Slot], after: [Slot]) -> List<LaterBreak> {
+  // Each break that starts later is named, and nothing else is.
+  claim every named: LaterBreak {
+    result.has(named) == any was in before {
+      was.job is :rest(_)
+        and (named.barber, named.from) == (was.barber, was.start)
+        and after.first_where(slot => slot.job == was.job)?.start == named.to
+        and named.to > named.from
+    }
+  }
+
   before.filter(was => was.job is :rest(_)).filter_map(was => {
     to = (try after.first_where(slot => slot.job == was.job)).start
     if to > was.start { LaterBreak { barber: was.barber, from: was.start, to } } else { none }
