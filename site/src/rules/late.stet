@@ -26,6 +26,8 @@ pub fn settle(shop: Shop, now: Minute) -> Settled {
   spec var drafts = Drafts { all: [Draft { day: day_of(settled, now), slots, taken: none }] }
   while first_opening(settled, slots, now) is some(gap) {
     invariant only_pencils_differ(shop, settled) and is_forecast(slots, day_of(settled, now))
+
+    // The drafts are the steps that openings.stet describes.
     invariant have_reached(drafts, day_of(shop, now), day_of(settled, now), slots)
 
     spec (last, last_slots) = (settled, slots)
@@ -84,7 +86,6 @@ fn pencil_in_strays(edit shop: Shop, slots: [Slot]) {
   }
 
   for place in 0..shop.cards.size {
-    invariant only_pencils_differ(old shop, shop)
     invariant every at, card in (old shop).cards {
       identical(shop.cards[at], if at < place { with_barber(card, shop.team, slots) } else { card })
     }
@@ -122,7 +123,6 @@ fn first_opening(shop: Shop, slots: [Slot], now: Minute) -> Slot? {
   diary = diary_in(slots, shop)
   proof diary_comes_first(diary, slots, shop, now)
   proof forecast_has_diary(slots, day)
-  proof needs_by_place(shop, now)
   var best: Slot? = none
   for at, own in diary {
     invariant is_first_among(best, diary[..at], diary, day)
@@ -190,9 +190,7 @@ pub fn turn_behind(gap: Slot, slots: [Slot], shop: Shop) -> Minute {
   claim is_behind(result, gap, slots, shop)
 
   var turn = diary_time(shop, gap.job) else panic("only an appointment is moved")
-  for done, slot in slots {
-    invariant is_behind(turn, gap, slots[..done], shop)
-
+  for slot in slots {
     if slot.barber != gap.barber or slot.start >= gap.start { continue }
     if diary_time(shop, slot.job) is some(at) { turn = max(turn, at + 1) }
   }

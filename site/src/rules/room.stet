@@ -36,7 +36,6 @@ fn make_room(ways: [Way], before: Settled, booking: Booking, order: Order, now: 
     // A booking that takes anyone keeps the barber with whom it was tried.
     placed = with_order(room.settled.shop, booking.id, order, now).0
     after = settle(placed, now)
-    proof settles_to_rest(after, placed, now)
     proof kept_barber_is_no_later(room.settled, placed, after, booking.id, now)
     proof order_is_placed(before.shop, room.settled.shop, placed, after.shop, booking.id, order)
     return after
@@ -44,15 +43,8 @@ fn make_room(ways: [Way], before: Settled, booking: Booking, order: Order, now: 
 
   placed = with_order(before.shop, booking.editing, order, now).0
   after = settle(placed, now)
-  proof settles_to_rest(after, placed, now)
   proof if slot_given_up(before, booking.id, order) is not none {
     kept_barber_is_no_later(before, placed, after, booking.id, now)
-  }
-
-  prove if order.wanted is some(barber) {
-    identical(Order { ..order, wanted: barber }, order)
-      and ways.has(Way { barber, move: none })
-      and is_closed(Way { barber, move: none }, before, booking, order, now)
   }
 
   after
@@ -113,11 +105,10 @@ fn best_room(ways: [Way], before: Settled, booking: Booking, order: Order, now: 
       or every way in ways { is_closed(way, before, booking, order, now) }
   }
 
-  // Someone who only gives up their barber has a slot already, which no break has to pay to better.
+  // Someone who only gives up their barber can stay with them, and so may not put back a break.
   spares_breaks = slot_given_up(before, booking.id, order) is not none
   asked_for = before.shop.card(booking.id)?.order.wanted
   in_order = ways.sorted_by(way => way.barber != asked_for)
-  prove (every way in ways { in_order.has(way) }) and every way in in_order { ways.has(way) }
   var best: Room? = none
   for tried, way in in_order {
     invariant if best is some(found) {
@@ -161,7 +152,6 @@ fn try_way(before: Settled, booking: Booking, order: Order, move: Slot?, now: Mi
 
   (placed, _) = with_order(shop, booking.editing, order, now) catch _ { return none }
   after = settle(placed, now)
-  proof settles_to_rest(after, placed, now)
   proof if can_book(before, booking, order, now) {
     booking_has_slot(before.shop, after, booking.id, order, now)
   }

@@ -41,15 +41,11 @@ proof fn newcomer_goes_last(
   claim again.slots == slots + [slot]
 
   (first, second) = (day_of(shop, now), day_of(after, now))
-  needs_by_card(first, second)
-  prove first.need(slot.job) is none
   prove second.need(slot.job) == walk_in_need(shop, order.service, order.wanted, now)
   prove every job: Job { job == slot.job or second.need(job) == first.need(job) }
   same_needs_are_alike(shop, after, before, now)
   alike_days_settle_alike(first, was, slots, second, day, again.slots)
-  prove day.need(slot.job) == walk_in_need(shop, order.service, order.wanted, now)
   prove every job: Job { job == slot.job or day.need(job) == was.need(job) }
-  needs_by_place(before.shop, now)
   prove every other in slots {
     other.job != slot.job and day.goes_before(other.job, slot.job)
   }
@@ -68,8 +64,6 @@ proof fn same_needs_are_alike(shop: Shop, after: Shop, before: Settled, now: Min
   }
 
   claim are_alike(first, second, before.slots)
-
-  settling_pencils_in(first, day_of(before.shop, now), before.slots)
 }
 
 proof fn quotes_are_ignored(shop: Shop, after: Shop, now: Minute, before: Settled, again: Settled) {
@@ -82,7 +76,6 @@ proof fn quotes_are_ignored(shop: Shop, after: Shop, now: Minute, before: Settle
 
   (first, second) = (day_of(shop, now), day_of(after, now))
   prove every job: Job { second.need(job) == first.need(job) }
-  same_needs_are_alike(shop, after, before, now)
   alike_days_settle_alike(first, was, before.slots, second, day, again.slots)
   prove every job: Job { day.need(job) == was.need(job) }
   forecasts_agree(again.slots, before.slots, day)
@@ -123,7 +116,6 @@ proof fn anyone_gets_next_turn(
   alike_days_settle_alike(first, was, slots, second, day, again.slots)
   prove was.need(best.job) == first.need(best.job) and day.need(best.job) == second.need(best.job)
   prove was.need(best.job) is some(need) and day.need(best.job) == Need { ..need, barber: none }
-  prove day.need(best.job) is some(need) and is_turn(best, need, day.team, slots[..turn])
   walk_in_gets_turn(best, turn, slots, was, again.slots, day)
 }
 
@@ -171,10 +163,6 @@ proof fn appointment_is_in_diary(
 
   claim diary == diary_of(before.slots, day) and is_booked_in(card, own, diary, day)
 
-  prove every slot in before.slots {
-    is_for_walk_in(slot, shop) == is_for_walk_in(slot, before.shop)
-  }
-
   diary_comes_first(diary, before.slots, before.shop, now)
   needs_by_place(before.shop, now)
   forecast_has_diary(before.slots, day)
@@ -207,13 +195,10 @@ proof fn anyone_takes_opening(
 
   claim if is_first_gap(none, :cut(id), diary_of(slots, was), was) { again.slots == slots }
 
-  prove keeps_barber(before.shop, after, id)
   kept_barber_keeps_slots(before.shop, after, id, slots, now)
   settling_pencils_in(day_of(shop, now), was, slots)
   settling_pencils_in(day, day_of(again.shop, now), again.slots)
   settling_delays_nobody(slots, day, day_of(again.shop, now), again.slots)
-  needs_by_place(before.shop, now)
-  prove every job: Job { is_firm(job, day) == is_firm(job, was) }
   prove every slot in slots { is_for_walk_in(slot, shop) or is_firm(slot.job, day) }
   prove every slot in slots { day.is_due(slot.job) }
   prove every gap: Slot {
@@ -222,7 +207,6 @@ proof fn anyone_takes_opening(
     }
   } by {
     gap_was_there(gap, slots, was, slots, day)
-    prove not is_opening(gap, diary_of(slots, was), was)
   }
 }
 
@@ -246,7 +230,6 @@ proof fn anyone_costs_nobody_their_time(
   settling_pencils_in(first, day_of(before.shop, now), before.slots)
   settling_pencils_in(second, day_of(again.shop, now), again.slots)
   needs_by_card(first, second)
-  prove every slot in before.slots { day_of(before.shop, now).is_due(slot.job) }
   prove every job: Job {
     second.need(job) == first.need(job)
       or (first.need(job) is some(need) and second.need(job) == Need { ..need, barber: none })
@@ -323,16 +306,10 @@ proof fn seating_moves_nobody(
   claim every slot in slots { again.slots.has(slot) }
 
   seating_keeps_slots(before.shop, seated, place, now, slots, turn, stayed)
-  settling_pencils_in(day_of(shop, now), was, slots)
   needs_by_card(was, day)
-  needs_by_place(seated, now)
-  prove every job: Job { job == slots[turn].job or day.need(job) == was.need(job) }
   prove day.need(slots[turn].job) is some(need)
     and need.rank.round == turns.cuts_under_way
     and not need.is_movable
-  prove every job: Job {
-    if day.need(job) is some(need) { need.ready >= now }
-  }
 
   no_opening_is_made(slots[turn], slots, was, stayed, day, now)
   settling_delays_nobody(stayed, day, day_of(again.shop, now), again.slots)
@@ -360,11 +337,9 @@ proof fn no_opening_is_made(
   jobs_are_distinct(slots, was)
   jobs_are_distinct(stayed, day)
   prove every slot in stayed { slot.job == own.job or was.is_due(slot.job) }
-  prove every slot in stayed { slots.has(slot) }
   prove every gap: Slot {
     if is_opening(gap, diary_of(stayed, day), day) { is_opening(gap, diary_of(slots, was), was) }
   } by {
-    prove gap.job != own.job and is_firm(gap.job, day)
     gap_was_there(gap, slots, was, stayed, day)
   }
 }

@@ -19,8 +19,6 @@ spec fn is_at_rest(settled: Settled, now: Minute) -> Bool {
 proof fn settles_to_rest(settled: Settled, shop: Shop, now: Minute) {
   require has_settled(settled, shop, now)
   claim is_at_rest(settled, now)
-
-  settling_pencils_in(day_of(shop, now), day_of(settled.shop, now), settled.slots)
 }
 
 // A booking that a barber could serve gets a slot.
@@ -31,7 +29,6 @@ proof fn booking_has_slot(shop: Shop, after: Settled, id: Int, order: Order, now
 
   claim slot_of(after.slots, id) is some(own) and order.appointment is some(at) and own.start >= at
 
-  needs_by_place(after.shop, now)
   if after.shop.cards.find_where(it => it.id == id) is some(place) {
     card_is_due(after.shop, place, now)
   }
@@ -55,11 +52,7 @@ proof fn keeps_a_slot(
   }
 
   if not is_other_appointment(card, id) { return }
-  was = slot_of(before.slots, card.id) else return
   needs_by_place(before.shop, now)
-  prove turns.has_place(card, now)
-    and before.shop.team.pace_of(was.barber, card.order.service) is not none
-  prove before.shop.team.can_serve(card.order.service, card.order.wanted)
   card_is_due(after.shop, place, now)
 }
 
@@ -85,7 +78,6 @@ proof fn settling_is_no_later(shop: Shop, stayed: [Slot], after: Settled, now: M
   settling_pencils_in(was, day, after.slots)
   settling_delays_nobody(stayed, was, day, after.slots)
   jobs_are_distinct(after.slots, day)
-  needs_by_place(shop, now)
   prove every slot in after.slots { day.is_due(slot.job) and was.is_due(slot.job) }
   prove every card in after.shop.cards {
     if card.is_pending()
@@ -158,24 +150,12 @@ proof fn booking_fills_gap(
 
   prove day.cards.size == was.cards.size + 1 and day.cards[was.cards.size].id == id
   needs_by_card(was, day)
-  needs_by_place(before.shop, now)
-  prove day.need(gap.job) is some(need)
-    and pins(need, gap, day.team)
-    and need.rank.round == turns.diary
-  prove every job: Job { job == gap.job or day.need(job) == was.need(job) }
-  prove every slot in before.slots { slot.job != gap.job and keeps_need(slot, was, day) }
   prove every slot in before.slots { is_for_walk_in(slot, before.shop) != is_firm(slot.job, was) }
   diary_keeps_slots(gap, before.slots, was, stayed, day)
   jobs_are_distinct(stayed, day)
   prove slot_of(stayed, id) == gap
-  prove every card in after.shop.cards {
-    if is_other_appointment(card, id) and slot_of(before.slots, card.id) is some(slot) {
-      is_firm(slot.job, was) and slot_of(stayed, card.id) == slot
-    }
-  }
 
   settling_is_no_later(placed, stayed, after, now)
-  prove after.shop.cards[was.cards.size].id == id
 }
 
 proof fn diary_keeps_slots(gap: Slot, before: [Slot], was: Day, slots: [Slot], day: Day) {
@@ -209,9 +189,6 @@ proof fn order_is_placed(
   require has_placed(tried, placed, id, order) and placed.cards.size == tried.cards.size
   require only_pencils_differ(placed, after)
   claim has_placed(shop, after, id, order)
-
-  prove every at, card in tried.cards { after.cards[at].id == card.id }
-  prove every at in shop.cards.size..after.cards.size { tried.cards[at].id == id }
 }
 
 proof fn no_clash_is_no_later(
@@ -236,7 +213,5 @@ proof fn no_clash_is_no_later(
     }
   } by {
     keeps_a_slot(before, after, place, id, order, now)
-    prove after.shop.cards[place].id == card.id
-      and is_other_appointment(after.shop.cards[place], id)
   }
 }

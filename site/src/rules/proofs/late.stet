@@ -40,11 +40,7 @@ pub proof fn diary_comes_first(diary: [Slot], slots: [Slot], shop: Shop, now: Mi
 
   count = diary.size
   needs_by_place(shop, now)
-  prove every slot in slots { is_for_walk_in(slot, shop) != is_firm(slot.job, day) }
   prove every slot in slots[count..] { not is_firm(slot.job, day) }
-  filter_all(slots[..count], slot => is_firm(slot.job, day))
-  prove diary_of(slots[count..], day).is_empty()
-  prove diary_of(slots[..count] + slots[count..], day) == slots[..count]
 }
 
 // Whether `found` is the first of the gaps that this job could leave for, or there are none.
@@ -80,17 +76,6 @@ proof fn turn_is_first_gap(gap: Slot, own: Slot, need: Need, diary: [Slot], day:
     diary,
     day,
   )
-
-  prove every other: Slot {
-    if other.job == own.job and is_sooner_gap(other, diary, day) {
-      other.start < own.start
-        and not guards_a_gap(own, diary, day)
-        and is_taken_before(gap, other, day)
-    }
-  } by {
-    prove takes(day.team, need, other.barber) == other.end - other.start
-    prove is_free(diary, other.barber, other.start, other.start + (other.end - other.start))
-  }
 }
 
 // Whether `found` is the first opening of the customers who have these slots, or they have none.
@@ -123,10 +108,6 @@ proof fn first_of_more(best: Slot?, found: Slot?, at: Size, diary: [Slot], day: 
     diary,
     day,
   )
-
-  prove if best is some(first) {
-    first.job != diary[at].job and day.goes_before(first.job, diary[at].job)
-  }
 }
 
 spec fn with_barber(card: Card, team: Team, slots: [Slot]) -> Card {
@@ -155,17 +136,10 @@ proof fn strays_keep_forecast(shop: Shop, after: Shop, slots: [Slot], now: Minut
     if shop.cards.find_where(card => slot.job == :cut(card.id)) is some(place) {
       card = shop.cards[place]
       prove slots.first_where(it => it.job == :cut(card.id)) == slot
-      prove if card.is_pending() {
-        shop.team.pace_of(slot.barber, card.order.service) is not none
-      }
-
-      prove if card.is_pending() { shop.team.can_do(slot.barber, card.order.service) }
     }
   }
 
   prove is_penciled_in(slots, was, day)
-  prove every slot in slots { keeps_need(slot, was, day) }
-  forecast_stays(slots, was, day)
 }
 
 spec fn time_to_follow(slot: Slot, gap: Slot, shop: Shop) -> Int? {
@@ -203,8 +177,6 @@ proof fn times_are_ranks(shop: Shop, now: Minute) {
         == if need.rank.round == turns.diary { some(need.rank.at) } else { none }
     }
   }
-
-  needs_by_place(shop, now)
 }
 
 proof fn move_follows_rules(
@@ -235,10 +207,6 @@ proof fn move_follows_rules(
   prove every slot in slots {
     time_to_follow(slot, gap, shop) == time_behind(slot, gap, was)
   }
-
-  prove every slot in slots {
-    time_behind(slot, gap, was) is none or diary_of(slots, was).has(slot)
-  }
 }
 
 // Whether the drafts so far have come to this day and these slots.
@@ -257,8 +225,6 @@ proof fn one_more_draft(drafts: Drafts, was: Day, last: Day, slots: [Slot], draf
     and is_first_opening(gap, diary_of(slots, last), last)
     and has_moved_to(gap, diary_of(slots, last), last, draft.day)
   claim have_reached(Drafts { all: drafts.all + [draft] }, was, draft.day, draft.slots)
-
-  prove follows(draft, drafts.all[drafts.all.size - 1])
 }
 
 // Whether the appointment with this id has at most a new name, or takes anyone and is penciled in
@@ -311,10 +277,8 @@ pub proof fn kept_barber_keeps_slots(shop: Shop, after: Shop, id: Int, slots: [S
   place = shop.cards.find_where(card => card.id == id) else return
   own = slots.first_where(slot => slot.job == :cut(id)) else return
   prove shop.team.pace_of(own.barber, shop.cards[place].order.service) is not none
-  prove shop.team.can_do(own.barber, shop.cards[place].order.service)
   prove was.need(own.job) is some(need)
     and (day.need(own.job) == need or day.need(own.job) == Need { ..need, is_movable: true })
   prove every job: Job { job == own.job or day.need(job) == was.need(job) }
-  prove every slot in slots { keeps_need(slot, was, day) }
   forecast_stays(slots, was, day)
 }

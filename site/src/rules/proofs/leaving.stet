@@ -44,9 +44,6 @@ proof fn forecast_is_tidy(slots: [Slot], day: Day) {
   require is_forecast(slots, day)
   claim is_tidy(slots, day)
   claim every slot in slots { is_earliest(slot, slots, day) }
-
-  needs_are_sound(day)
-  jobs_are_distinct(slots, day)
 }
 
 pub proof fn needs_are_sound(day: Day) {
@@ -64,14 +61,6 @@ proof fn follows_straight_on(slot: Slot, slots: [Slot], day: Day) {
   require is_tidy(slots, day) and slots.has(slot) and is_earliest(slot, slots, day)
   claim day.need(slot.job)?.ready == slot.start or any other in slots {
     other.barber == slot.barber and other.end == slot.start and day.goes_before(other.job, slot.job)
-  }
-
-  if day.need(slot.job) is some(need) and need.ready < slot.start {
-    start = slot.start - 1
-    prove any other in slots {
-      day.goes_before(other.job, slot.job)
-        and not is_clear_of(other, slot.barber, start, start + slot.end - slot.start)
-    }
   }
 }
 
@@ -143,24 +132,12 @@ proof fn mover_gets_gap(it: Leaving, slot: Slot) {
   claim it.leaves(slot)
 
   prove every other in it.after {
-    if it.day.goes_before(other.job, slot.job) and other.barber == slot.barber {
-      it.before.has(other) and is_firm(other.job, it.was)
-    }
-  }
-
-  prove slot.end - slot.start == it.gap.end - it.gap.start
-  prove every other in it.after {
     if it.day.goes_before(other.job, slot.job) {
       is_clear_of(other, slot.barber, it.gap.start, it.gap.start + slot.end - slot.start)
     }
   }
 
   prove slot.start <= it.gap.start
-  prove every other in it.before {
-    if is_firm(other.job, it.was) and other.barber == slot.barber and other.start < it.gap.start {
-      it.after.has(other)
-    }
-  }
 }
 
 // Nobody with priority has moved up into the slot that this job had.
@@ -225,7 +202,6 @@ proof fn moves_up_behind(it: Leaving, old_slot: Slot, slot: Slot) {
   }) else return
 
   prove it.day.goes_before(ahead.job, slot.job)
-  prove it.after.has(ahead)
   prove slot.start >= it.own.start
 }
 
@@ -236,7 +212,6 @@ proof fn stayer_is_no_later(it: Leaving, slot: Slot) {
 
   old_slot = it.before.first_where(other => other.job == slot.job) else return
   prove is_earliest(old_slot, it.before, it.was) and is_earliest(slot, it.after, it.day)
-  prove slot.barber == old_slot.barber and slot.end - slot.start == old_slot.end - old_slot.start
   prove every other in it.after {
     if it.day.goes_before(other.job, slot.job) {
       is_clear_of(other, slot.barber, old_slot.start, old_slot.start + slot.end - slot.start)
@@ -262,7 +237,6 @@ proof fn leaves_up_to(it: Leaving, count: Int) {
   leaves_up_to(it, count - 1)
   slot = it.after[count - 1]
   if not is_firm(slot.job, it.day) { return }
-  prove it.leaves_those_before(slot)
   if slot.job == it.gap.job { mover_gets_gap(it, slot) } else { stayer_is_no_later(it, slot) }
 }
 

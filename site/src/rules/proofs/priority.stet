@@ -124,12 +124,6 @@ proof fn cuts_are_a_round(shop: Shop, now: Minute) {
     day,
   )
 
-  prove every card in shop.cards {
-    if card.stage is :in_chair(barber, _) {
-      shop.team.pace_of(barber, card.order.service) is not none
-    }
-  }
-
   keeps_places(shop.cards, it => cut_under_way(it, shop.team, now), it => place_of(day, it))
 }
 
@@ -287,8 +281,6 @@ proof fn slots_suit_cards(slots: [Slot], shop: Shop, now: Minute) {
       card_is_due(shop, place, now)
     }
   }
-
-  needs_by_place(shop, now)
 }
 
 pub proof fn card_is_due(shop: Shop, place: Size, now: Minute) {
@@ -299,15 +291,7 @@ pub proof fn card_is_due(shop: Shop, place: Size, now: Minute) {
     day_of(shop, now).is_due(:cut(card.id))
   }
 
-  needs_by_place(shop, now)
-  need = day_of(shop, now).need(:cut(card.id)) else return
   if not card.is_pending() { return }
-  prove every barber: Int {
-    if (need.barber is none or need.barber == barber)
-        and shop.team.pace_of(barber, card.order.service) is not none {
-      takes(shop.team, need, barber) is not none
-    }
-  }
 
   prove if card.penciled_with(shop.team) is some(barber) {
     shop.team.pace_of(barber, card.order.service) is not none

@@ -38,14 +38,11 @@ proof fn drafts_are_pinned(drafts: [Draft], was: Day, at: Int) {
       and any slot in drafts[at].slots { slot.job == gap.job and slot.start <= gap.start }
   }
 
-  needs_are_sound(was)
   if at == 0 { return }
   (last, draft) = (drafts[at - 1], drafts[at])
   drafts_are_pinned(drafts, was, at - 1)
-  prove follows(draft, last)
   gap = draft.taken else return
   opening_delays_nobody(gap, last.slots, last.day, draft.slots, draft.day)
-  prove every job: Job { is_firm(job, was) == is_firm(job, last.day) }
 }
 
 proof fn drafts_improve(drafts: [Draft], was: Day, from: Int, to: Int) {
@@ -104,7 +101,6 @@ proof fn first_move_is_open(drafts: [Draft], was: Day) {
   first = drafts[0]
   prove follows(drafts[1], first)
   gap = drafts[1].taken else return
-  prove every job: Job { first.day.need(job)?.rank == was.need(job)?.rank }
   gap_was_there(gap, first.slots, was, first.slots, first.day)
   prove is_opening(gap, diary_of(first.slots, was), was)
 }
@@ -176,14 +172,9 @@ proof fn slot_stays_settled(at: Int, slots: [Slot], a: Day, b: Day) {
   slot = slots[at]
   ahead = ahead_of(slot.job, diary_of(slots, a), b)
   prove every job: Job { b.goes_before(job, slot.job) == a.goes_before(job, slot.job) }
-  prove every other in slots[..at] { ahead.has(other) }
   prove every other in ahead { slots[..at].has(other) }
   if a.need(slot.job) is some(first) and b.need(slot.job) is some(second) {
     keeps_turn(slot, first, second, b.team, slots[..at], ahead)
-  }
-
-  prove every job: Job {
-    if b.is_due(job) and b.goes_before(job, slot.job) { a.is_due(job) and is_firm(job, a) }
   }
 }
 
@@ -200,7 +191,6 @@ proof fn diaries_agree(a: Draft, b: Draft) {
 
   settled_slots_stay(diary_of(a.slots, a.day), b.slots, b.day)
   jobs_are_distinct(b.slots, b.day)
-  prove every slot in b.slots { not is_firm(slot.job, b.day) or a.day.is_due(slot.job) }
 }
 
 proof fn opening_is_shared(gap: Slot, a: Draft, b: Draft) {
@@ -209,8 +199,6 @@ proof fn opening_is_shared(gap: Slot, a: Draft, b: Draft) {
     == (is_opening(gap, diary_of(a.slots, a.day), a.day)
       and b.day.need(gap.job) is some(need)
       and need.ready <= gap.start)
-
-  prove every job: Job { is_firm(job, a.day) == is_firm(job, b.day) }
 
   if is_opening(gap, diary_of(b.slots, b.day), b.day) {
     gap_was_there(gap, a.slots, a.day, b.slots, b.day)
@@ -273,11 +261,8 @@ proof fn drafts_agree(a: [Draft], was: Day, b: [Draft], other: Day, at: Int) {
     drafts_agree(a, was, b, other, at - 1)
     drafts_are_pinned(a, was, at)
     drafts_are_pinned(b, other, at - 1)
-    prove is_back_for(a[at], other) and is_back_for(a[at], b[at - 1].day)
     same_move_follows(a[at - 1], a[at], b[at - 1], b[at])
   }
-
-  diaries_agree(a[at], b[at])
 }
 
 proof fn pencils_agree(slots_a: [Slot], was_a: Day, a: Day, slots_b: [Slot], was_b: Day, b: Day) {
@@ -287,10 +272,6 @@ proof fn pencils_agree(slots_a: [Slot], was_a: Day, a: Day, slots_b: [Slot], was
   )
   require is_penciled_in(slots_a, was_a, a) and is_penciled_in(slots_b, was_b, b)
   claim are_alike(a, b, slots_a)
-
-  prove every job: Job {
-    is_firm(job, a) == is_firm(job, was_a) and is_firm(job, b) == is_firm(job, was_b)
-  }
 
   prove every job: Job {
     if is_firm(job, was_a) {
@@ -313,27 +294,16 @@ proof fn endings_agree(a: [Draft], was: Day, b: [Draft], other: Day) {
     drafts_improve(a, was, at, a.size - 1)
   }
 
-  prove is_back_for(a[0], other) and run_alike(a, was, b, other)
   at = min(a.size, b.size) - 1
   drafts_agree(a, was, b, other, at)
   if a.size > b.size and a[at + 1].taken is some(gap) {
-    prove follows(a[at + 1], a[at]) and is_back_for(a[at + 1], other)
-    prove is_opening(gap, diary_of(a[at].slots, a[at].day), a[at].day)
     drafts_are_pinned(a, was, at + 1)
     drafts_are_pinned(b, other, at)
     opening_is_shared(gap, a[at], b[at])
     prove is_opening(gap, diary_of(b[at].slots, b[at].day), b[at].day)
   }
 
-  if b.size > a.size and b[at + 1].taken is some(gap) {
-    prove follows(b[at + 1], b[at])
-    opening_is_shared(gap, a[at], b[at])
-    prove is_opening(gap, diary_of(a[at].slots, a[at].day), a[at].day)
-  }
-
-  prove if a.size > b.size { follows(a[at + 1], a[at]) }
-  prove if b.size > a.size { follows(b[at + 1], b[at]) }
-  prove a.size == b.size
+  if b.size > a.size and b[at + 1].taken is some(gap) { opening_is_shared(gap, a[at], b[at]) }
 }
 
 // Neither the walk-ins, nor being out until one's turn, make any difference to who moves.
@@ -352,7 +322,6 @@ pub proof fn alike_days_settle_alike(
     other.need(job) != was.need(job) or b.need(job) == a.need(job)
   }
 
-  needs_are_sound(was)
   settling_pencils_in(was, a, slots)
   settling_pencils_in(other, b, again)
   prove every first: Drafts {
