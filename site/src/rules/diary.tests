@@ -179,9 +179,14 @@ test "on a day that falls behind, every time is booked as the model would" (seed
   compare_every_booking(seed)
 }
 
-// A long search found these days. On each, an edit fits only by a move that's far from it.
-test "a move can keep a late customer in place, by way of a break or of the slot that was left" {
+// A long search found these days. On each, an edit leaves a slot that a late customer could use.
+test "an edit is booked as the model would, when it frees a barber for someone who's late" {
   expect compare_every_booking(each(271, 524308, 2801173824, 2940981888))
+}
+
+// On these days, a late customer who's sent to another barber would come back behind the edit.
+test "a booking doesn't have to find a move that's there and back" {
+  expect compare_every_booking(each(174, 701, 2901845539))
 }
 
 // Whether an edit changes nothing, or only lets someone who's late take anyone.

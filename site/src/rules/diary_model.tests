@@ -161,7 +161,7 @@ pub fn play(shop: Shop, cards: [Card], now: Minute) -> Diary {
 }
 
 // A diary in which a booking fits. `moved` counts the others who change barber, and `put_out` those
-// of them who gain nothing by it.
+// of them who gain nothing by it. Someone who's moved, and then leaves again, counts twice more.
 pub data Fit { barber: Int, moved: Int, put_out: Int, turns: Turns }
 
 // Every way to give the card with this id its order, and to pencil in at most one other anew.
@@ -196,15 +196,17 @@ pub fn ways_to_fit(shop: Shop, id: Int, order: Order, now: Minute) -> List<Fit> 
       if costs_a_break { continue }
       moves = others.filter((other, was) => turns[other].barber != was.barber)
       put_out = moves.count((other, was) => turns[other].start == was.start)
-      fits.push(Fit { barber: option.barber, moved: moves.size, put_out, turns })
+      moves_again = tried.cards.any(it => it.id == tried.id and turns[it.id].barber != it.penciled)
+      moved = moves.size + if moves_again { 2 } else { 0 }
+      fits.push(Fit { barber: option.barber, moved, put_out, turns })
     }
   }
 
   fits
 }
 
-// `late_to` is the new barber of whoever has moved, if they're running late.
-data Tried { cards: List<Card>, late_to: Int? = none }
+// `id` is whoever has moved, and `late_to` is their new barber if they're running late.
+data Tried { cards: List<Card>, id: Int? = none, late_to: Int? = none }
 
 // The cards as they are, and then with each change of one pencil.
 fn with_one_move(shop: Shop, before: Diary, except: Int) -> List<Tried> {
@@ -216,6 +218,7 @@ fn with_one_move(shop: Shop, before: Diary, except: Int) -> List<Tried> {
         .filter(it => it.barber != was.barber) {
       found.push(Tried {
         cards: moved(rest, card.id, Turn { ..was, barber: option.barber }),
+        id: card.id,
         late_to: if was.start == card.order.appointment { none } else { option.barber },
       })
     }
