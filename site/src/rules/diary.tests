@@ -181,7 +181,9 @@ test "on a day that falls behind, every time is booked as the model would" (seed
 
 // A long search found these days. On each, an edit leaves a slot that a late customer could use.
 test "an edit is booked as the model would, when it frees a barber for someone who's late" {
-  expect compare_every_booking(each(271, 524308, 2801173824, 2940981888))
+  expect compare_every_booking(
+    each(271, 1165, 2858, 6138, 6838, 7489, 524308, 2801173824, 2940981888)
+  )
 }
 
 // On these days, a late customer who's sent to another barber would come back behind the edit.

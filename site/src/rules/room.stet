@@ -234,7 +234,11 @@ fn moves_to_try(shop: Shop, booking: Booking, choice: Choice, before: [Slot]) ->
     if not has_gap and not could_be_in_the_way(slot, wish, on_time) { continue }
     for other in shop.team.choices(card.order.service, none) {
       moved = Slot { ..slot, barber: other.barber, end: slot.start + other.minutes }
-      if other.barber == slot.barber or on_time.any(it => overlap(it, moved)) { continue }
+
+      // Someone who's late needn't keep their time, and may start sooner in a slot that an edit
+      // left.
+      is_taken = not is_late(shop, slot) and on_time.any(it => overlap(it, moved))
+      if other.barber == slot.barber or is_taken { continue }
       moves.push(moved)
     }
   }
