@@ -9,26 +9,6 @@ the browser with no server, and is written in Stet, whose pages are experimental
     stet test           # runs the tests, some of them in Chromium
     stet release        # writes the site to site/dist
 
-## Open questions for the owner
-
-The brief doesn't settle these. **Decide the first before a shop relies on appointments.**
-
-1. **May an appointment that takes anyone make another one late, to save itself a few minutes?**
-   Today it does. Pat takes anyone at 9:25, and is with Al. Kim has Bo at 9:30. If Al's cut is still
-   going at 9:25, the board suggests Pat for Bo, in green, which saves Pat 3 minutes and costs Kim 20.
-   If any booking is taken while Pat is displaced, even one for the afternoon, Pat is penciled in with
-   Bo, and Kim stays late after Al is free again. The alternative is that Pat waits for Al whenever
-   moving would delay another appointment, which changes the order of priority below.
-2. **May a booking push back a break?** Today one that starts by the break's minute does, and the form
-   doesn't say so. It could say so, or be refused.
-3. **Should the wall stay on the real shop while the desk looks at the sample?** Today every window
-   switches, so customers see made-up waits under the sample's banner. Each could choose for itself.
-4. **Should Done be reversible without Undo?** Undo is forgotten at a reload, or when another window
-   makes a change. A card that's done by mistake then has to be added again, at the end of the line.
-5. **Is this browser's storage enough?** A browser that's killed can lose its last minute of saves, and
-   clearing its data loses the barbers and their pace. Storage that outlasts a crash would mean moving
-   every saved board, and there could be an export.
-
 ## Using it
 
 It opens on a sample Saturday, whose clock you can move or play. **Use it for my shop** switches
@@ -50,6 +30,13 @@ Shop tab changes only the window in which it's pressed, until that goes back or 
 Press `?` for the keys. Everything is saved in this browser only, and its windows share one board. An
 open form follows another window's changes to the fields that you've left alone.
 
+## Limits
+
+- **Only Undo takes back Done.** Undo is forgotten at a reload, or when another window changes the
+  board. A card that's done by mistake then has to be added again, at the end of the line.
+- **The shop is kept in this browser's storage alone.** A browser that's killed can lose its last
+  minute of saves, and clearing its data loses the barbers and their pace. There's no export.
+
 ## The rules that it keeps
 
 Cuts and breaks that are under way are planned first, then appointments and breaks by their times,
@@ -62,7 +49,8 @@ An appointment that takes anyone is penciled in with one barber, and waits for t
 - **If several have one, the soonest start goes first,** and on a tie whoever has priority. The rest
   then look again.
 - It doesn't leave while someone behind it has a gap ahead of two back to back who have priority over
-  them, as when the first of the two has stepped out. Leaving could give that gap to the second.
+  them, as when the first of the two is out for long. Leaving could give that gap to the second. It
+  stays even if that wouldn't happen, or else stepping out until one's turn could change who moves.
 - One that changes to anyone starts out with the barber that it had asked for. The others are first
   penciled in, as for a booking, so that it can't take an opening that one of them has moved to.
 - If its barber goes out for the day, or stops offering the service, it gets the earliest gap with any
@@ -72,7 +60,8 @@ A booking, or an edit to one, fits if it can start on time and makes no other ap
 may put back a break, and the form first names each one, with its time before and after.
 
 - With anyone, it fits whenever it would with some barber by name, and gets the one that it had asked
-  for, or else the first who's listed.
+  for, or else the first who's listed. But a late one that only gives up its barber stays late rather
+  than put back a break.
 - If there's no room otherwise, one appointment that takes anyone is moved to another barber. They
   keep their time, and still take anyone. One who's late isn't moved at the cost of a break.
 - **The board only looks for one customer to move.** A booking that would need two or more moved may
@@ -85,7 +74,10 @@ may put back a break, and the form first names each one, with its time before an
 and stop at the rules' functions. That the page calls the right one, and shows its answer, is tested.
 
 - **The forecast** is the only one that the order above allows. turns.stet states that apart from the
-  code: who has a place, who goes first, how long each job takes and who wins a tie.
+  code: who has a place, who goes first, how long each job takes and who wins a tie. openings.stet
+  states who changes barber, and in what order.
+  - Whoever leaves the barber who's penciled in starts sooner for it. No such move makes an
+    appointment or a break later, and nobody is left with an opening.
   - It never has a barber doing two things at once, or a customer in it twice. Whoever is in a chair
     has it for what's left of their cut, and no chair has two customers in it.
   - A customer is only planned or seated with a barber who's in and offers the service.
@@ -101,7 +93,8 @@ and stop at the rules' functions. That the page calls the right one, and shows i
   that's added later. Clearing keeps everyone whose place is held, and all who were added, booked
   for, due back or seated today or in the last six hours.
 - **Moves.** Anyone who isn't done can go to Waiting. A card that's moved reaches its new stage, and
-  no other card changes. They keep all that they asked for, but a lost place ends an appointment.
+  no other card changes, but for being penciled in as above. They keep all that they asked for, but a
+  lost place ends an appointment.
 - **Quotes.** A walk-in is taken whenever a barber can serve them, gets the barber and the time that
   were quoted in that minute, and changes nobody's slot. Stepping out until the time to be back
   changes none either, and leaves their quote as it was.
@@ -109,13 +102,15 @@ and stop at the rules' functions. That the page calls the right one, and shows i
   seating whoever is suggested leaves every slot just as it was.
 - **Taking anyone** is offered to someone who has a time just when it's sooner, and gives the slot that
   was offered. The delays that are named are just those that it causes, and nobody loses their time.
+  An appointment that takes anyone by its card makes no appointment or break later.
 - **Bookings,** which here means new ones, and edits in the form of more than a name, for a time
   that's to come. Each is judged by the forecast of the minute in which it's taken.
   - One that's taken starts on time, and makes no other appointment later. That's checked on every
     call, by comparing the forecasts, and the booking is refused otherwise. A late one that only
     gives up its barber is no later than it was. No appointment loses its slot.
   - A new one fits if a barber who suits it has nothing but walk-ins planned for that time.
-  - If one fits with some barber by name, it fits with anyone. One that fits is taken.
+  - If one fits with some barber by name, it can be saved with anyone. One that fits is taken.
+  - The breaks that are found to be later, between two forecasts, are just those that are.
   - Taking any order changes nobody else's, so it moves nobody from the barber they asked for.
 
 **Only tested**
@@ -124,8 +119,12 @@ and stop at the rules' functions. That the page calls the right one, and shows i
 - That a booking finds room when someone has to move for it, or when it's an edit, and which barber it
   gets. These are tried on generated diaries against two slow models, one of which follows customers
   who are running late. So is that everyone then sits down as promised.
+- That a booking moves nobody who's late at the cost of a break, and that changing to anyone in the
+  form puts back no break, or no appointment either once its time has passed.
 - Which suggestion a chair shows, and whom a card says that it goes before.
 - That the form only says "Fits" of a choice that does, and that each form names all whom it delays.
+  So is that a booking's form names the breaks that it then puts back.
+- That a look at the sample changes nothing in a window that has the shop.
 - That a new day does clear yesterday's cards, and when a quote is replaced.
 - That each change on the Shop tab, or to a break, does what it says.
 - All that's drawn, saved or undone, and that each button makes the move that it names.
@@ -147,7 +146,7 @@ and stop at the rules' functions. That the page calls the right one, and shows i
   or break later. Once its time has passed, a change books nothing, and the form only says
   whom it delays. A choice that can be saved, but wouldn't start on time, reads "Running late".
 - **The line can't be reordered by dragging.** The shop can still seat anyone, book an appointment
-  or plan a break, and is first shown everyone whom that delays.
+  or plan a break, and is first shown every customer whom that delays.
 - **A break** waits for the chair to empty, is started by its button, and then runs in full.
 - If two barbers could start together, the one who's listed first is planned. The board knows nothing
   of closing time.
@@ -155,9 +154,9 @@ and stop at the rules' functions. That the page calls the right one, and shows i
 ## The code
 
 site/src/rules has the rules, with no page in them: start with planner.stet and forecast.stet.
-intake.stet and room.stet fit a booking in. turns.stet, promises.stet and booking_promises.stet state
-what's proved about forecasts, and proofs/ has the lemmas. None of those runs. desk.stet has the
-state, and views/ and dialogs/ draw it.
+late.stet moves those who have an opening, and intake.stet and room.stet fit a booking in. turns.stet,
+openings.stet, promises.stet and booking_promises.stet state what's proved about forecasts, and
+proofs/ has the lemmas. None of those runs. desk.stet has the state, and views/ and dialogs/ draw it.
 
 It uses Stet's look, sortable, data_table, undo, avatar, icons, dialog, toasts, tabs, menus, tooltips
 and shortcuts. It leaves combobox, since services and barbers are few enough to show all at once, and
