@@ -1,5 +1,5 @@
 // Plays the queue forward. What's under way is planned first, then appointments and breaks by their
-// times, and then the walk-ins in the order of the line. late.stet then moves those who'd gain by it.
+// times, and then the walk-ins in the order of the line. late.stet says who then changes barber.
 import ./card { Card }
 import ./late { Settled, diary_time, settle }
 import ./openings { delays_only_walk_ins, has_no_opening, settles }
