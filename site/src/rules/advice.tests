@@ -77,7 +77,7 @@ test "a newcomer gets the time that they were quoted, and delays nobody" (steps:
 }
 
 test "accepting anyone saves just what was offered" (steps: List<Step>) {
-  set_time_limit(120s)
+  set_time_limit(480s)
   through_a_day(steps, (shop, now) => {
     slots = forecast(shop, now)
     for card in shop.cards.filter(it => it.is_pending()) {

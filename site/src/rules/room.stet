@@ -237,7 +237,8 @@ fn moves_to_try(shop: Shop, booking: Booking, choice: Choice, before: [Slot]) ->
 
       // Someone who's late needn't keep their time, and may start sooner in a slot that an edit
       // left.
-      is_taken = not is_late(shop, slot) and on_time.any(it => overlap(it, moved))
+      could_start_sooner = booking.editing is not none and is_late(shop, slot)
+      is_taken = not could_start_sooner and on_time.any(it => overlap(it, moved))
       if other.barber == slot.barber or is_taken { continue }
       moves.push(moved)
     }
