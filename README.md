@@ -18,14 +18,15 @@ Shop tab changes only the window in which it's pressed, until that goes back or 
 - **Board.** Add a walk-in, and see the wait for each barber before you choose one. Drag the card
   through Waiting, Stepped out, In the chair and Done, or use its buttons. A green button is the
   board's suggestion. A card that wants one barber shows how much sooner anyone would be, and
-  names everyone whom that would delay. The offer is only green if it delays nobody. It never
-  delays an appointment or a break.
+  names everyone whom that would delay. The offer is only green if it delays nobody and keeps no
+  barber later. It never delays an appointment or a break. **Hours** changes one barber's start and
+  finish, for today only.
 - **Waiting room.** The same times in large type. Open it in a second window for the wall. In a
   window of at least 1600 by 800 it never scrolls: it shows the soonest 20 and counts the rest, and
   the type shrinks as the line grows or a name is long. A smaller window lists everyone, and scrolls.
   It says what taking anyone would save, but not whom that would delay.
-- **Shop.** Barbers, services, and the pace that has been learned. Switching off "In today" also drops
-  that barber's breaks.
+- **Shop.** Barbers, services, the opening and closing time for each day of the week, and the pace
+  that has been learned. Switching off "In today" also drops that barber's breaks.
 
 Press `?` for the keys. Everything is saved in this browser only, and its windows share one board. An
 open form follows another window's changes to the fields that you've left alone.
@@ -36,14 +37,32 @@ open form follows another window's changes to the fields that you've left alone.
   board. A card that's done by mistake then has to be added again, at the end of the line.
 - **The shop is kept in this browser's storage alone.** A browser that's killed can lose its last
   minute of saves, and clearing its data loses the barbers and their pace. There's no export.
+- **Hours don't cross midnight.** The board goes by today's, so someone who's still waiting at
+  midnight is planned for the new day's start.
+- **The board can't tell that a barber has left.** Whoever wants them keeps a time until you switch
+  off "In today".
 
 ## The rules that it keeps
 
 Cuts and breaks that are under way are planned first, then appointments and breaks by their times,
 and then walk-ins in the order that they came. Each gets the earliest gap that's left.
 
+A barber's start and finish are the shop's for that day of the week, unless they have their own for
+today. A blank means no limit, and a finish has to be later than its start.
+
+- Nobody is planned before their barber's start. A cut is *within hours* if it also ends by the
+  finish, at that barber's pace.
+- Someone who's on the board keeps a time, however late the shop runs. They get the gap that runs
+  least past its barber's finish, then the soonest, and then the barber who's listed first.
+- Hours don't move a break, or a cut that's under way, and anyone can be seated by hand at any hour.
+- A new walk-in is only quoted and taken within hours.
+- A change *keeps a barber later* if their last cut then ends further past their finish than before.
+  Taking a new customer never does. Other moves may, and each form or offer that names whom it
+  delays says so.
+
 An appointment that takes anyone is penciled in with one barber, and waits for them unless it has an
-*opening*: a sooner start with another barber that makes no other appointment, and no break, later.
+*opening*: a sooner start with another barber that's within hours, and makes no other appointment,
+and no break, later. If it would run past its barber's finish, a start that's just as soon counts too.
 
 - It takes its soonest opening, which may be behind that barber's own appointment. Walk-ins give way.
 - **If several have one, the soonest start goes first,** and on a tie whoever has priority. The rest
@@ -53,12 +72,14 @@ An appointment that takes anyone is penciled in with one barber, and waits for t
   stays even if that wouldn't happen, or else stepping out until one's turn could change who moves.
 - One that changes to anyone starts out with the barber that it had asked for. The others are first
   penciled in, as for a booking, so that it can't take an opening that one of them has moved to.
-- If its barber goes out for the day, or stops offering the service, it gets the earliest gap with any
+- If its barber goes out for the day, or stops offering the service, it gets the best gap with any
   barber at its own time, which can delay those who are booked for later.
 
-A booking, or an edit to one, fits if it can start on time and makes no other appointment later. It
-may put back a break, and the form first names each one, with its time before and after.
+A booking, or an edit to one, fits if it can start on time, is within hours, makes no other
+appointment later and keeps no barber later. It may put back a break, and the form first names each
+one, with its time before and after.
 
+- Hours never stop a booking from being renamed, or from changing only to anyone.
 - With anyone, it fits whenever it would with some barber by name, and gets the one that it had asked
   for, or else the first who's listed. But a late one that only gives up its barber stays late rather
   than put back a break.
@@ -148,8 +169,7 @@ and stop at the rules' functions. That the page calls the right one, and shows i
 - **The line can't be reordered by dragging.** The shop can still seat anyone, book an appointment
   or plan a break, and is first shown every customer whom that delays.
 - **A break** waits for the chair to empty, is started by its button, and then runs in full.
-- If two barbers could start together, the one who's listed first is planned. The board knows nothing
-  of closing time.
+- If two barbers could start together, the one who's listed first is planned.
 
 ## The code
 
