@@ -3,7 +3,7 @@ import ./card { Card, Order }
 import ./forecast { as_penciled, forecast, next_turn, slot_of }
 import ./late { diary_in, is_for_walk_in, opening_for, ready_for_edit, settle }
 import ./planner { Minute, Slot }
-import ./shop { Shop }
+import ./shop { Shop, keeps_line }
 import ./turns { Need, Rank, day_of, is_turn }
 
 part promises
@@ -30,6 +30,17 @@ pub fn suggested_barber(shop: Shop, card: Card, slots: [Slot], now: Minute) -> I
 // Seats a customer with any barber who can serve them. Those who are late would sometimes sort
 // themselves differently afterward. If the board suggested it, they're then penciled in first.
 pub fn seat(edit shop: Shop, id: Int, barber: Int, now: Minute) {
+  claim succeeds
+    == ((old shop).customer_of(barber) is none and any card in (old shop).cards {
+      card.id == id and card.is_pending() and (old shop).team.can_do(barber, card.order.service)
+    })
+
+  claim if succeeds {
+    has_sat_down(old shop, shop, id, barber, now)
+  } else {
+    identical(shop, old shop)
+  }
+
   before = settle(shop, now)
   is_suggested =
     shop.card(id) is some(card) and suggested_barber(shop, card, before.slots, now) == barber
@@ -39,6 +50,31 @@ pub fn seat(edit shop: Shop, id: Int, barber: Int, now: Minute) {
   if before.slots.all(slot => slots.has(slot)) { return }
   shop = before.shop
   shop.seat(id, barber, now)
+}
+
+// Whether this customer is in that barber's chair, with the order that they had. Everyone else is
+// as they were but for being penciled in, and the barber's own break is the only one that can end.
+spec fn has_sat_down(shop: Shop, after: Shop, id: Int, barber: Int, now: Minute) -> Bool {
+  identical(after.team, shop.team)
+    and identical(
+      after.breaks,
+      shop.breaks.filter(rest => rest.id != shop.running_break(barber, now)?.id),
+    )
+    and keeps_line(shop.cards, after.cards, id, now)
+    and every was in shop.cards {
+      any card in after.cards {
+        if was.id == id {
+          appointment = if was.has_lost_place(now) { none } else { was.order.appointment }
+          card.id == id
+            and card.stage == :in_chair(barber, now)
+            and card.order == Order { ..was.order, appointment }
+        } else if was.is_movable() {
+          card == Card { ..was, penciled: card.penciled, turn: card.turn }
+        } else {
+          card == was
+        }
+      }
+    }
 }
 
 // The walk-ins who are ahead of this one in the line, and are planned to sit down after them.

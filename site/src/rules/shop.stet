@@ -194,7 +194,7 @@ pub fn Shop.pencil_in(edit self, id: Int, barber: Int, turn: Minute? = none) {
 }
 
 // Whether the line is as it was, except that this card is at its end if it had lost its place.
-spec fn keeps_line(before: [Card], after: [Card], id: Int, now: Minute) -> Bool {
+pub spec fn keeps_line(before: [Card], after: [Card], id: Int, now: Minute) -> Bool {
   line(after)
     == if is_held(before, id, now) { line(before) } else { line(without(before, id)) + [id] }
 }
@@ -294,6 +294,10 @@ pub fn Shop.seat(edit self, id: Int, barber: Int, now: Minute) {
     })
 
   claim if old @running_break(barber, now) is none { identical(@breaks, old @breaks) }
+  claim if succeeds and old @running_break(barber, now) is some(ended) {
+    identical(@breaks, (old @breaks).filter(rest => rest.id != ended.id))
+  }
+
   claim if is_held(old @cards, id, now) { line(@cards) == line(old @cards) }
   claim if succeeds { keeps_line(old @cards, @cards, id, now) } else { identical(self, old self) }
   claim if succeeds {
