@@ -2,10 +2,9 @@
 import locale
 import time { TimeOfDay }
 import ./rules/advice { Delay }
+import ./rules/hours { minutes_a_day }
 import ./rules/planner { Minute }
 import ./rules/shop { Shop }
-
-pub const minutes_a_day = 24 * 60
 
 pub fn time_of_day(at: Minute) -> TimeOfDay {
   TimeOfDay.from_ms_since_midnight(at.floor_mod(minutes_a_day) * 60_000)

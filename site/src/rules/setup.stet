@@ -1,7 +1,8 @@
 part of shop
 
-// Changes to the barbers and the services, and clearing the board for a new day.
+// Changes to the barbers, the hours and the services, and clearing the board for a new day.
 import unicode
+import ./hours { ClockTime, Hours, OwnHours, Weekday, are_in_order, day_number, weekday }
 import ./team { Barber, Name, Service }
 
 fn is_same_name(a: Str, b: Str) -> Bool { unicode.name_key(a) == unicode.name_key(b) }
@@ -60,6 +61,51 @@ pub fn Shop.remove_barber(edit self, id: Int) {
   if @cards.any(card => card.is_pending() and card.order.wanted == id) { fail Refusal.in_use }
   _ = @team.barbers.remove(at)
   @breaks.retain(it => it.barber != id)
+}
+
+pub fn Shop.set_shop_hours(edit self, day: Weekday, start: ClockTime?, finish: ClockTime?) {
+  claim identical(@cards, old @cards) and identical(@team.barbers, old @team.barbers)
+  claim fails == (start is some(from) and finish is some(until) and until <= from)
+  claim every other in 0..7 {
+    hours = @team.week[other]
+    if succeeds and other == day {
+      (hours.start, hours.finish) == (start, finish)
+    } else {
+      hours == (old @team).week[other]
+    }
+  }
+
+  if not are_in_order(start, finish) { fail Refusal.finish_too_soon }
+  @team.week[day] = Hours { start, finish }
+}
+
+// A barber who's given just the shop's hours goes back to following them.
+pub fn Shop.set_own_hours(edit self, id: Int, start: ClockTime?, finish: ClockTime?, now: Minute) {
+  spec today = now.floor_div(24 * 60)
+  claim identical(@cards, old @cards)
+  claim succeeds
+    == ((any barber in old @team.barbers { barber.id == id })
+      and if start is some(from) and finish is some(until) { from < until })
+  claim if succeeds {
+    hours = @team.hours_set(id, today)
+    (hours.start, hours.finish) == (start, finish)
+  }
+
+  // Nobody else's hours change, and on any other day theirs are the shop's.
+  claim every barber: Int {
+    every day: Int {
+      if fails or barber != id {
+        @team.hours_set(barber, day) == (old @team).hours_set(barber, day)
+      } else {
+        day == today or @team.hours_set(barber, day) == (old @team).week[day.floor_mod(7)]
+      }
+    }
+  }
+
+  at = @barber_position(id)
+  if not are_in_order(start, finish) { fail Refusal.finish_too_soon }
+  own = OwnHours { day: day_number(now), hours: Hours { start, finish } }
+  @team.barbers[at].own_hours = if own.hours == @team.week[weekday(now)] { none } else { own }
 }
 
 // A new service starts out offered by every barber.

@@ -21,6 +21,7 @@ pub table Refusal | reason: Str {
   mid_cut         | "Finish the cut that's in the chair first."
   name_taken      | "That name is taken."
   time_passed     | "That time has already passed."
+  finish_too_soon | "The finish has to be later than the start."
 }
 
 // The order of `cards` is the order of the line.

@@ -1,6 +1,8 @@
-// The barbers, the services that they offer, and the pace that the board has learned for each.
+// The barbers, their hours, the services that they offer, and the pace that's been learned for
+// each.
 import json { Json }
-import ./planner { Choice }
+import ./hours { Hours, OwnHours, Workday, day_number, weekday }
+import ./planner { Choice, Minute }
 
 part proofs/pace
 
@@ -20,9 +22,15 @@ pub data Barber is Json {
   offers: List<Int>,
   is_in: Bool = true,
   timings: Map<Int, List<Length>> = Map(),
+  own_hours: OwnHours? = none,
 }
 
-pub data Team is Json { barbers: List<Barber> = [], services: List<Service> = [] }
+// `week` has the shop's hours for each Weekday.
+pub data Team is Json {
+  barbers: List<Barber> = [],
+  services: List<Service> = [],
+  week: [Hours; 7] = [Hours {}; 7],
+}
 
 pub fn Barber.can_do(self, service: Int) -> Bool { @is_in and @offers.has(service) }
 
@@ -122,6 +130,41 @@ pub fn Team.can_do(self, barber: Int, service: Int) -> Bool {
   claim result == any it in @barbers { it.id == barber and it.is_in and it.offers.has(service) }
 
   @barbers.any(it => it.id == barber and it.can_do(service))
+}
+
+// A barber's hours today, which are the shop's unless they have their own.
+pub fn Team.hours_of(self, barber: Int, now: Minute) -> Hours {
+  if @barber(barber)?.own_hours is some(own) and own.day == day_number(now) { return own.hours }
+  @week[weekday(now)]
+}
+
+pub fn Team.workday(self, barber: Int, now: Minute) -> Workday {
+  claim result.start == @start_of(barber, now) and result.finish == @finish_of(barber, now)
+
+  @hours_of(barber, now).on_day_of(now)
+}
+
+// The same, for other specs to use.
+pub spec fn Team.start_of(self, barber: Int, now: Minute) -> Int? {
+  opaque
+
+  now.floor_div(1440) * 1440 + try @hours_set(barber, now.floor_div(1440)).start
+}
+
+pub spec fn Team.finish_of(self, barber: Int, now: Minute) -> Int? {
+  opaque
+
+  now.floor_div(1440) * 1440 + try @hours_set(barber, now.floor_div(1440)).finish
+}
+
+pub spec fn Team.hours_set(self, barber: Int, day: Int) -> Hours {
+  if @barbers.first_where(it => it.id == barber) is some(found)
+      and found.own_hours is some(own)
+      and own.day == day {
+    own.hours
+  } else {
+    @week[day.floor_mod(7)]
+  }
 }
 
 pub spec fn Team.has_distinct_ids(self) -> Bool {
