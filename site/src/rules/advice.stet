@@ -181,7 +181,7 @@ spec fn walk_in_need(shop: Shop, service: Int, wanted: Int?, now: Minute) -> Nee
   Need {
     rank: Rank { round: turns.walk_ins, at: 0, is_break: false, place: shop.cards.size },
     ready: now,
-    work: :service(service),
+    work: :service(service, now),
     barber: wanted,
   }
 }

@@ -34,6 +34,7 @@ pub fn request_for(card: Card, team: Team, now: Minute) -> Request {
   claim if team.has_distinct_ids() and has_place(card, now) { speaks_for(result, card, team, now) }
 
   choices = team.choices(card.order.service, card.planned_with(team))
+    .map(choice => Choice { ..choice, workday: team.workday(choice.barber, now) })
   Request { job: :cut(card.id), ready: ready_at(card, now), choices }
 }
 
@@ -176,6 +177,17 @@ pub fn forecast(shop: Shop, now: Minute) -> List<Slot> {
     }
   }
 
+  // Nor before their barber's start.
+  claim every slot in result {
+    every card in shop.cards {
+      if slot.job == :cut(card.id)
+          and card.is_pending()
+          and shop.team.start_of(slot.barber, now) is some(start) {
+        slot.start >= start
+      }
+    }
+  }
+
   // A customer's slot is as long as that barber takes over their service.
   claim every slot in result {
     every card in shop.cards {
@@ -185,7 +197,7 @@ pub fn forecast(shop: Shop, now: Minute) -> List<Slot> {
     }
   }
 
-  // Everyone who has a place gets a time, as long as a barber can serve them.
+  // Everyone who has a place gets a time, as long as a barber can serve them, whatever the hours.
   claim every card in shop.cards {
     if has_place(card, now) and shop.team.can_serve(card.order.service, card.order.wanted) {
       any slot in result { slot.job == :cut(card.id) and slot.start >= now }
@@ -212,7 +224,7 @@ pub fn forecast(shop: Shop, now: Minute) -> List<Slot> {
 pub fn as_penciled(shop: Shop, now: Minute) -> List<Slot> {
   claim is_forecast(result, day_of(shop, now))
 
-  // Each job has the earliest slot that those ahead of it have left.
+  // Each job has the best slot that those ahead of it have left.
   claim is_plan(result, requests(shop, now))
 
   // An appointment or a break is never planned after a walk-in, or after one that's for later.

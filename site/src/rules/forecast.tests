@@ -1,4 +1,5 @@
 import ./fixtures { al, bo, haircut, join, small_shop, trim }
+import ./hours { ClockTime }
 
 // The barber and the start for each card, in the order of the line.
 fn starts(shop: Shop, now: Minute) -> List<(Int, Minute)?> {
@@ -62,4 +63,26 @@ test "a missed appointment frees the chair, but one who has checked in keeps it"
   expect starts(shop, 11) == [(al, 11), none]
   shop.wait(booked, 10)
   expect starts(shop, 11) == [(al, 41), (al, 11)]
+}
+
+test "nobody is planned before their barber's start, but a break and a cut under way are" {
+  var shop = small_shop()
+  shop.set_shop_hours(0, 60, none)
+  shop.seat(join(edit shop, haircut), al, 0)
+  shop.plan_break(bo, 10, 15, 0)
+  join(edit shop, haircut, wanted: bo, booked: 30)
+  join(edit shop, trim)
+  expect forecast(shop, 0).map(slot => (slot.barber, slot.start))
+    == [(al, 0), (bo, 10), (bo, 60), (al, 60)]
+}
+
+test "past the finish, the gap that runs least over wins, then the soonest, then the first listed" {
+  (finish, expected) = each((ClockTime(25), (bo, 0)), (20, (bo, 0)), (19, (al, 10)))
+  var shop = small_shop()
+  shop.set_own_hours(al, 10, 30, 0)
+  shop.set_own_hours(bo, none, finish, 0)
+  join(edit shop, haircut)
+  expect starts(shop, 0) == [expected]
+  shop.set_own_hours(bo, 10, 30, 0)
+  expect starts(shop, 0) == [(al, 10)] and starts(shop, 500) == [(al, 500)]
 }

@@ -33,3 +33,8 @@ pub fn Hours.on_day_of(self, now: Minute) -> Workday {
   midnight = now - now.floor_mod(minutes_a_day)
   Workday { start: @start.map(it => midnight + it), finish: @finish.map(it => midnight + it) }
 }
+
+// How far past the finish a cut that ends then would run, which is 0 if it's within hours.
+pub fn Workday.overtime(self, end: Minute) -> Int {
+  if @finish is some(finish) and end > finish { end - finish } else { 0 }
+}

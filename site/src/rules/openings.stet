@@ -31,7 +31,7 @@ pub spec fn guards_a_gap(own: Slot, diary: [Slot], day: Day) -> Bool {
 // Whether a customer could leave their slot in the diary for this one, which is sooner.
 pub spec fn is_sooner_gap(gap: Slot, diary: [Slot], day: Day) -> Bool {
   day.need(gap.job) is some(need)
-    and need.work is :service(service)
+    and need.work is :service(service, _)
     and day.team.pace_of(gap.barber, service) == gap.end - gap.start
     and gap.start >= need.ready
     and is_free(diary, gap.barber, gap.start, gap.end)

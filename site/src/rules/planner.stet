@@ -1,6 +1,7 @@
-// The planner gives out chairs. It takes requests in order of priority, and gives each the earliest
-// gap that the ones before it have left. It never moves a slot that it has given, which is why a
-// later customer can fill a gap and can't delay anyone.
+// The planner gives out chairs. It takes requests in order of priority, and gives each the best gap
+// that the ones before it have left. It never moves a slot that it has given, which is why a later
+// customer can fill a gap and can't delay anyone.
+import ./hours { Workday }
 
 // Minutes on the shop's wall clock, counted from a midnight.
 pub type Minute = Int
@@ -8,10 +9,11 @@ pub type Minute = Int
 // Something that takes up a barber's time, with the id of its card or its break.
 pub type Job = cut(id: Int) | rest(id: Int)
 
-// A barber who could do a job, and how long they'd take.
-pub data Choice { barber: Int, minutes: Int } where minutes > 0
+// A barber who could do a job, how long they'd take, and the hours that it has to mind.
+pub data Choice { barber: Int, minutes: Int, workday: Workday = Workday {} } where minutes > 0
 
-// A job that can't start before `ready`. If two choices could start together, the first one wins.
+// A job that can't start before `ready`. It gets the choice that runs least past its finish, then
+// the soonest, and then the first.
 pub data Request { job: Job, ready: Minute, choices: List<Choice> }
 
 // The barber is busy from `start`, and free again at `end`.
@@ -22,9 +24,13 @@ pub spec fn is_clear_of(slot: Slot, barber: Int, start: Int, end: Int) -> Bool {
 }
 
 pub spec fn fits(choice: Choice, start: Int, taken: [Slot]) -> Bool {
-  every slot in taken {
+  start >= (choice.workday.start else start) and every slot in taken {
     is_clear_of(slot, choice.barber, start, start + choice.minutes)
   }
+}
+
+pub spec fn overtime_from(start: Int, choice: Choice) -> Int {
+  if choice.workday.finish is some(finish) { max(0, start + choice.minutes - finish) } else { 0 }
 }
 
 // Whether the slot gives the request one of its own choices, once it's ready.
@@ -46,7 +52,7 @@ fn earliest_start(choice: Choice, ready: Minute, taken: [Slot]) -> Minute {
   claim result >= ready and fits(choice, result, taken)
   claim every start in ready..result { not fits(choice, start, taken) }
 
-  var start = ready
+  var start = max(ready, choice.workday.start else ready)
   loop {
     decreases taken.count(slot => slot.end > start)
 
@@ -59,8 +65,9 @@ fn earliest_start(choice: Choice, ready: Minute, taken: [Slot]) -> Minute {
 }
 
 // Whether this is the slot of the choice at `index`, and the best that the first `count` choices
-// allow. None of them fits any sooner, and none that's listed earlier fits at the same time.
-pub spec fn is_earliest(
+// allow. None of them runs less far past its finish. Of those that run as far, none fits any
+// sooner, and none that's listed earlier fits at the same time.
+pub spec fn is_best_of(
   slot: Slot,
   index: Int,
   count: Int,
@@ -73,15 +80,21 @@ pub spec fn is_earliest(
     and slot.end == slot.start + request.choices[index].minutes
     and slot.start >= request.ready
     and fits(request.choices[index], slot.start, taken)
-    and (every choice in request.choices[..index] { not fits(choice, slot.start, taken) })
-    and every choice in request.choices[..count] {
-      every start in request.ready..slot.start { not fits(choice, start, taken) }
+    and every at in 0..count {
+      (choice, least) = (request.choices[at], overtime_from(slot.start, request.choices[index]))
+      every start: Int {
+        if start >= request.ready and fits(choice, start, taken) {
+          overtime_from(start, choice) > least
+            or (overtime_from(start, choice) == least
+              and (start > slot.start or (start == slot.start and at >= index)))
+        }
+      }
     }
 }
 
 pub spec fn is_best(slot: Slot, request: Request, taken: [Slot]) -> Bool {
   count = request.choices.size
-  any index in 0..count { is_earliest(slot, index, count, request, taken) }
+  any index in 0..count { is_best_of(slot, index, count, request, taken) }
 }
 
 // Returns none if the request has no choices.
@@ -89,15 +102,20 @@ pub fn best_slot(request: Request, taken: [Slot]) -> Slot? {
   claim (result is none) == request.choices.is_empty()
   claim if result is some(slot) { is_best(slot, request, taken) }
 
-  var best: Slot? = none
+  var best: Slot? = none, least = 0
   spec var chosen = 0
   for at, choice in request.choices {
     // `best` is the best of the choices so far.
-    invariant if best is some(slot) { is_earliest(slot, chosen, at, request, taken) }
+    invariant if best is some(slot) {
+      is_best_of(slot, chosen, at, request, taken)
+        and least == overtime_from(slot.start, request.choices[chosen])
+    }
 
     start = earliest_start(choice, request.ready, taken)
-    if best is some(slot) and slot.start <= start { continue }
+    overtime = choice.workday.overtime(start + choice.minutes)
+    if best is some(slot) and (least, slot.start) <= (overtime, start) { continue }
     best = Slot { job: request.job, barber: choice.barber, start, end: start + choice.minutes }
+    least = overtime
     spec chosen = at
   }
 

@@ -27,7 +27,8 @@ pub spec fn outranks(a: Rank, b: Rank) -> Bool {
   a.place < b.place
 }
 
-pub spec type Work = service(id: Int) | minutes(count: Int)
+// A cut that has yet to start minds the hours of the day that `now` is in, and nothing else does.
+pub spec type Work = service(id: Int, now: Minute) | minutes(count: Int)
 
 // What a job needs. A `barber` of none means anyone, and an appointment that takes anyone
 // `is_movable` from the one who's penciled in.
@@ -74,7 +75,7 @@ pub spec fn need_of_card(card: Card, place: Int, team: Team, now: Minute) -> Nee
       none => Rank { round: walk_ins, at: 0, is_break: false, place }
     },
     ready: max(here, card.order.appointment else now),
-    work: :service(card.order.service),
+    work: :service(card.order.service, now),
     barber: if is_penciled { card.penciled } else { card.order.wanted },
     is_movable,
   }
@@ -114,9 +115,27 @@ pub spec fn need_of_break(rest: Break, place: Int, now: Minute) -> Need? {
 pub spec fn takes(team: Team, need: Need, barber: Int) -> Int? {
   if need.barber is some(wanted) and wanted != barber { return none }
   match need.work {
-    :service(id) => team.pace_of(barber, id)
+    :service(id, _) => team.pace_of(barber, id)
     :minutes(count) => count
   }
+}
+
+pub spec fn start_for(work: Work, barber: Int, team: Team) -> Int? {
+  if work is :service(_, now) { team.start_of(barber, now) } else { none }
+}
+
+pub spec fn finish_for(work: Work, barber: Int, team: Team) -> Int? {
+  if work is :service(_, now) { team.finish_of(barber, now) } else { none }
+}
+
+// Whether the barber's hours let this work start then.
+pub spec fn may_start(work: Work, barber: Int, start: Int, team: Team) -> Bool {
+  start >= (start_for(work, barber, team) else start)
+}
+
+// How far past the barber's finish this work would run, if it ended then.
+pub spec fn overtime(work: Work, barber: Int, end: Int, team: Team) -> Int {
+  max(0, end - (finish_for(work, barber, team) else end))
 }
 
 pub spec fn is_free(taken: [Slot], barber: Int, start: Int, end: Int) -> Bool {
@@ -128,16 +147,25 @@ pub spec fn wins_tie(team: Team, a: Int, b: Int) -> Bool {
   a == b or team.listed_at(a) < team.listed_at(b)
 }
 
-// Whether the slot is the earliest gap that `taken` has left for this job.
+// Whether the slot is the gap that `taken` has left for this job that runs least past its barber's
+// finish, and the earliest of those.
 pub spec fn is_turn(slot: Slot, need: Need, team: Team, taken: [Slot]) -> Bool {
+  least = overtime(need.work, slot.barber, slot.end, team)
   takes(team, need, slot.barber) == slot.end - slot.start
     and slot.start >= need.ready
+    and may_start(need.work, slot.barber, slot.start, team)
     and is_free(taken, slot.barber, slot.start, slot.end)
     and every barber: Int {
-      every start in need.ready..=slot.start {
+      every start: Int {
         if takes(team, need, barber) is some(minutes)
+            and start >= need.ready
+            and may_start(need.work, barber, start, team)
             and is_free(taken, barber, start, start + minutes) {
-          start == slot.start and wins_tie(team, slot.barber, barber)
+          past = overtime(need.work, barber, start + minutes, team)
+          past > least
+            or (past == least
+              and (start > slot.start
+                or (start == slot.start and wins_tie(team, slot.barber, barber))))
         }
       }
     }
@@ -152,7 +180,7 @@ pub spec fn Day.is_due(self, job: Job) -> Bool {
   @need(job) is some(need) and any barber: Int { takes(@team, need, barber) is not none }
 }
 
-// Every job that's due has a slot. They're in order of priority, and each is the earliest gap that
+// Every job that's due has a slot. They're in order of priority, and each is the best gap that
 // those before it have left.
 pub spec fn is_forecast(slots: [Slot], day: Day) -> Bool {
   (every job: Job {

@@ -69,7 +69,7 @@ proof fn turn_is_first_gap(gap: Slot, own: Slot, need: Need, diary: [Slot], day:
   require is_diary(diary, day) and diary.has(own) and gap.job == own.job
   require day.need(own.job) is some(own_need)
     and (own_need.ready, own_need.work) == (need.ready, need.work)
-  require need.work is :service(_) and need.barber is none and is_turn(gap, need, day.team, diary)
+  require need.work is :service(..) and need.barber is none and is_turn(gap, need, day.team, diary)
   claim is_first_gap(
     if gap.start < own.start and not guards_a_gap(own, diary, day) { some(gap) } else { none },
     own.job,
