@@ -3,6 +3,7 @@ import random
 import ./card { Order }
 import ./diary_model { Turn, Turns }
 import ./forecast { forecast }
+import ./hours { ClockTime }
 import ./intake { take_order }
 import ./planner { Minute }
 import ./shop { Shop }
@@ -92,6 +93,18 @@ pub fn day_that_falls_behind(seed: Int) -> List<Step> {
     ]
     if i < bookings { booking } else { upsets[rng.below(upsets.size)] }
   })
+}
+
+// The same shop, in which some barbers have been given a start or a finish that's within the hour.
+pub fn with_hours(shop: Shop, seed: Int, now: Minute) -> Shop {
+  var rng = random.new(seed), after = copy shop
+  for barber in shop.team.barbers {
+    start = if rng.chance(0.25) { ClockTime.of(now + 5 * rng.below(6)) } else { none }
+    finish = if rng.chance(0.6) { ClockTime.of(now + 5 * rng.below(18)) } else { none }
+    after.set_own_hours(barber.id, start, finish, now) catch _ { continue }
+  }
+
+  after
 }
 
 // The real forecast, in the model's terms.

@@ -1,26 +1,41 @@
 // A slow model of the diary, from README.md's rules, which shares no code with the forecast or the
 // search for room. It goes a minute at a time, and tries every move.
 import ./card { Card, Order }
+import ./hours { Hours }
 import ./planner { Minute }
 import ./shop { Shop }
+import ./team { Barber }
 
 pub data Turn { barber: Int, start: Minute }
 
 // The turn of each appointment and each break, by its id.
 pub type Turns = Map<Int, Turn>
 
-data Option { barber: Int, minutes: Int }
+// A break has no hours to mind.
+data Option { barber: Int, minutes: Int, opens: Minute? = none, closes: Minute? = none }
+
+fn minutes_over(option: Option, start: Minute) -> Int {
+  max(0, start + option.minutes - (option.closes else return 0))
+}
 
 // An appointment or a break.
 data Entry { id: Int, at: Minute, ready: Minute, options: List<Option> }
 
 data Busy { barber: Int, from: Minute, until: Minute }
 
+// The model's days are all the clock's first.
+fn hours_of(shop: Shop, barber: Barber) -> Hours { barber.own_hours?.hours else shop.team.week[0] }
+
 fn options_for(shop: Shop, service: Int, wanted: Int?) -> List<Option> {
   menu = shop.team.service(service) else return []
   shop.team.barbers
     .filter(it => it.is_in and it.offers.has(service) and (wanted else it.id) == it.id)
-    .map(it => Option { barber: it.id, minutes: it.pace(menu) })
+    .map(it => Option {
+      barber: it.id,
+      minutes: it.pace(menu),
+      opens: hours_of(shop, it).start,
+      closes: hours_of(shop, it).finish,
+    })
 }
 
 fn under_way(shop: Shop, now: Minute) -> List<Busy> {
@@ -70,9 +85,22 @@ fn entries(shop: Shop, cards: [Card], now: Minute) -> List<Entry> {
 }
 
 fn is_free(option: Option, start: Minute, busy: [Busy]) -> Bool {
-  busy.all(
-    it => it.barber != option.barber or it.until <= start or start + option.minutes <= it.from
-  )
+  start >= (option.opens else start)
+    and busy.all(
+      it => it.barber != option.barber or it.until <= start or start + option.minutes <= it.from
+    )
+}
+
+// The gap that runs least past its barber's finish, then the soonest, and then the first listed.
+fn best_gap(options: [Option], ready: Minute, busy: [Busy]) -> Busy? {
+  gaps = options.map(option => {
+    var start = ready
+    while not is_free(option, start, busy) { start += 1 }
+    (option, start)
+  })
+
+  (option, from) = try gaps.min_by(((it, start)) => (minutes_over(it, start), start))
+  Busy { barber: option.barber, from, until: from + option.minutes }
 }
 
 // `entries` are in order of priority.
@@ -83,16 +111,9 @@ pub fn stay(shop: Shop, cards: [Card], now: Minute) -> Diary {
   var busy = under_way(shop, now), turns = Turns()
   all = entries(shop, cards, now)
   for entry in all {
-    var start = entry.ready
-    loop {
-      if entry.options.first_where(it => is_free(it, start, busy)) is some(option) {
-        busy.push(Busy { barber: option.barber, from: start, until: start + option.minutes })
-        turns[entry.id] = Turn { barber: option.barber, start }
-        break
-      }
-
-      start += 1
-    }
+    gap = best_gap(entry.options, entry.ready, busy) else continue
+    busy.push(gap)
+    turns[entry.id] = Turn { barber: gap.barber, start: gap.from }
   }
 
   penciled = cards.map(card => {
@@ -136,16 +157,35 @@ fn holds_a_gap(diary: Diary, own: Turn) -> Bool {
   false
 }
 
+// Whether someone is ahead of this entry and of another behind it, who are both due no later.
+fn has_been_passed(shop: Shop, diary: Diary, entry: Entry) -> Bool {
+  own = diary.turns[entry.id]
+  lane = diary.entries.filter(it => diary.turns[it.id].barber == own.barber)
+  var ahead = lane.filter(it => diary.turns[it.id].start < own.start).map(it => it.at)
+  for card in diary.cards {
+    (:in_chair(barber, since), some(booked)) = (card.stage, card.order.appointment) else continue
+    if barber != own.barber or since < booked { continue }
+    ahead.push(if own_barber(shop, card) is none { booked } else { card.turn else booked })
+  }
+
+  lane.any(it => diary.turns[it.id].start > own.start and ahead.any(at => entry.at <= it.at <= at))
+}
+
 // The cards after the soonest move that's allowed, if there is one.
 fn after_a_move(shop: Shop, diary: Diary, now: Minute) -> List<Card>? {
-  for start in now..(diary.turns.values().map(it => it.start).max() else now) {
-    for entry in diary.entries.filter(it => it.ready <= start < diary.turns[it.id].start) {
+  for start in now..=(diary.turns.values().map(it => it.start).max() else now) {
+    for entry in diary.entries.filter(it => it.ready <= start <= diary.turns[it.id].start) {
       card =
         diary.cards.first_where(it => it.id == entry.id and it.order.wanted is none) else continue
+      own = diary.turns[card.id]
+      with_own = options_for(shop, card.order.service, own.barber)[0]
+      if start == own.start and minutes_over(with_own, start) == 0 { continue }
       option = options_for(shop, card.order.service, none)
-          .first_where(it => is_free(it, start, diary.busy))
+          .first_where(it => is_free(it, start, diary.busy) and minutes_over(it, start) == 0)
         else continue
-      if holds_a_gap(diary, diary.turns[card.id]) { continue }
+      if holds_a_gap(diary, own) { continue }
+      is_for_hours = start == own.start or with_own.opens == own.start
+      if is_for_hours and has_been_passed(shop, diary, entry) { continue }
       return moved(diary, card.id, Turn { barber: option.barber, start })
     }
   }

@@ -137,8 +137,8 @@ pub fn forecast(shop: Shop, now: Minute) -> List<Slot> {
   claim result == settled.slots
   claim settles(day_of(shop, now), day_of(settled.shop, now), result)
 
-  // If anyone has left their barber, it's for a sooner start. No appointment or break is later than
-  // if they'd all stayed, and with no opening they do.
+  // If anyone has left their barber, it's for a sooner start, or to be within hours. No appointment
+  // or break is later than if they'd all stayed, and with no opening they do.
   claim every stayed: List<Slot> {
     if is_forecast(stayed, day_of(shop, now)) {
       delays_only_walk_ins(stayed, result, day_of(shop, now))

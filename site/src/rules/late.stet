@@ -1,10 +1,11 @@
-// Moves an appointment that takes anyone to another barber, when that's sooner and makes no other
-// appointment or break later.
+// Moves an appointment that takes anyone to another barber, when that's sooner or gets it within
+// hours, and makes no other appointment or break later.
 import ./card { Card, Order }
 import ./forecast { as_penciled, next_turn, ready_at, slot_of }
 import ./openings {
   Draft, Drafts, are_drafts, diary_of, follows, guards_a_gap, has_moved_to, has_no_opening,
-  is_first_opening, is_opening, is_penciled_in, is_sooner_gap, is_taken_before, settles,
+  is_first_opening, is_for_hours, is_opening, is_passed, is_penciled_in, is_better_gap,
+  is_taken_before, settles,
 }
 import ./planner { Job, Minute, Slot }
 import ./shop { Shop }
@@ -134,8 +135,10 @@ fn first_opening(shop: Shop, slots: [Slot], now: Minute) -> Slot? {
       none
     }
 
-    proof first_of_more(best, found, at, diary, day)
+    is_risky = found is some(gap) and could_cost_a_gap(gap, own, diary, shop, now)
+    proof first_of_more(best, found, is_risky, at, diary, day)
     gap = found else continue
+    if is_risky { continue }
     if best is some(first) and first.start <= gap.start { continue }
     best = gap
   }
@@ -143,8 +146,8 @@ fn first_opening(shop: Shop, slots: [Slot], now: Minute) -> Slot? {
   best
 }
 
-// The soonest gap in the diary for an appointment whose slot is `own`, if it would gain by going
-// there and is free to.
+// The soonest gap within hours for an appointment whose slot is `own`, if it would gain by going
+// there and nobody after it would lose theirs.
 pub fn opening_for(card: Card, own: Slot, diary: [Slot], team: Team, now: Minute) -> Slot? {
   claim every day: Day {
     if is_booked_in(card, own, diary, day) and identical(day.team, team) and day.now == now {
@@ -152,10 +155,13 @@ pub fn opening_for(card: Card, own: Slot, diary: [Slot], team: Team, now: Minute
     }
   }
 
-  if own.start == ready_at(card, now) { return none }
+  runs_over = team.overtime(own, now) > 0
+  if own.start == ready_at(card, now) and not runs_over { return none }
   with_anyone = Card { ..card, order: Order { ..card.order, wanted: none }, penciled: none }
   gap = try next_turn(with_anyone, team, diary, now)
-  found = if gap.start < own.start and not holds_a_gap(own, diary) { some(gap) } else { none }
+  gains = team.overtime(gap, now) == 0
+    and (gap.start < own.start or (gap.start == own.start and runs_over))
+  found = if gains and not holds_a_gap(own, diary) { some(gap) } else { none }
   prove every day: Day {
     if is_booked_in(card, own, diary, day) and identical(day.team, team) and day.now == now {
       is_first_gap(found, own.job, diary, day)
@@ -183,6 +189,42 @@ fn holds_a_gap(own: Slot, diary: [Slot]) -> Bool {
   }
 
   false
+}
+
+// Someone who leaves because of hours may have nobody just ahead of them. Whoever is behind them
+// could then move up past their slot, and take the gap of someone who's been fitted in there.
+fn could_cost_a_gap(gap: Slot, own: Slot, diary: [Slot], shop: Shop, now: Minute) -> Bool {
+  spec day = day_of(shop, now)
+  claim if is_diary(diary, day)
+      and diary.has(own)
+      and day.need(own.job)?.work is some(:service(..)) {
+    result == (is_for_hours(gap, own, day) and is_passed(own, diary, day))
+  }
+
+  proof times_are_turns(shop, now)
+  if own.start != gap.start and own.start != shop.team.workday(own.barber, now).start {
+    return false
+  }
+
+  first = turn_time(shop, own.job) else return false
+  lane = diary.filter(slot => slot.barber == own.barber)
+  lane.any(early => {
+    early.start < own.start and turn_time(shop, early.job) is some(third) and lane.any(later => {
+      later.start > own.start
+        and turn_time(shop, later.job) is some(second)
+        and first <= second <= third
+    })
+  })
+}
+
+// An appointment that sits down keeps its time here, so that seating it lets nobody else move.
+fn turn_time(shop: Shop, job: Job) -> Minute? {
+  if job is :cut(id) and shop.card(id) is some(card) and card.stage is :in_chair(_, since) {
+    if since < try card.order.appointment { return none }
+    return Card { ..card, stage: :waiting }.diary_time(shop.team)
+  }
+
+  diary_time(shop, job)
 }
 
 // The time in the diary that would put the gap's customer behind all that starts before the gap.

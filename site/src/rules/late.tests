@@ -2,7 +2,7 @@
 import random
 import ./advice { hold_place, seat, suggested_barber, take_anyone, time_to_be_back }
 import ./card { Order }
-import ./diary_days { day_that_falls_behind, three_chairs, through_a_day, turns_in }
+import ./diary_days { day_that_falls_behind, three_chairs, through_a_day, turns_in, with_hours }
 import ./diary_model { Turn, play, stay }
 import ./forecast { forecast }
 import ./intake { take_order }
@@ -38,20 +38,38 @@ fn crowded_shop(seed: Int) -> Shop {
   shop
 }
 
+// Each is checked with no hours, and then with some.
 fn on_late_days(seed: Int, check: fn(Shop, Minute)) {
-  through_a_day(day_that_falls_behind(seed), check)
+  through_a_day(day_that_falls_behind(seed), (shop, now) => {
+    check(shop, now)
+    check(with_hours(shop, seed, now), now)
+  })
+
   for more in 0..10 {
-    check(crowded_shop(seed + more) catch _ { continue }, 20)
+    shop = crowded_shop(seed + more) catch _ { continue }
+    check(shop, 20)
+    check(with_hours(shop, seed - more, 20), 20)
   }
 }
 
-test "whoever leaves their barber is sooner for it, and no appointment or break is later" (
-  seed: u32,
-) {
+fn ends_late(shop: Shop, id: Int, turn: Turn, now: Minute) -> Bool {
+  service = shop.card(id)?.order.service else return false
+  end = turn.start + shop.team.choices(service, turn.barber)[0].minutes
+  end > (shop.team.workday(turn.barber, now).finish else end)
+}
+
+// Whether a turn is as it was, or sooner, or just as soon and now within hours.
+fn is_no_worse(shop: Shop, id: Int, turn: Turn, was: Turn, now: Minute) -> Bool {
+  if turn.start != was.start { return turn.start < was.start }
+  turn == was or (ends_late(shop, id, was, now) and not ends_late(shop, id, turn, now))
+}
+
+test "whoever leaves their barber gains by it, and no appointment or break is later" (seed: u32) {
   on_late_days(seed, (shop, now) => {
     turns = turns_in(shop, now)
     for id, stayed in stay(shop, shop.cards, now).turns {
-      expect turns[id].start < stayed.start or turns[id] == stayed
+      expect is_no_worse(shop, id, turns[id], stayed, now)
+      expect turns[id].barber == stayed.barber or not ends_late(shop, id, turns[id], now)
     }
   })
 }
@@ -73,7 +91,7 @@ test "changing to anyone, by the card or in the form, makes no appointment or br
       take_order(edit by_form, card.id, Order { ..card.order, wanted: none }, now)
       for after in [turns_in(by_card, now), turns_in(by_form, now)] {
         expect before.all((id, was) => after[id].start <= was.start)
-        expect after[card.id].start < before[card.id].start or after[card.id] == before[card.id]
+        expect is_no_worse(shop, card.id, after[card.id], before[card.id], now)
       }
     }
   })
@@ -125,6 +143,28 @@ test "someone stays with their barber, if leaving would cost another their gap t
 
   // Without Pat the haircut would fit before 65, and the last trim would have to wait for that.
   expect ([pat] + ids).map(id => turns_in(shop, 30)[id].start) == [33, 65, 75, 43]
+}
+
+// Pat is out until 30, so Kim's haircut has to follow, and Lee's trim is fitted in ahead of both.
+test "someone stays past their barber's finish, if leaving would cost another their gap there" {
+  var shop = three_chairs()
+  (pat, kim, lee) = (
+    take_order(edit shop, none, Order { name: "Pat", service: 2, appointment: 0 }, 0),
+    take_order(edit shop, none, Order { name: "Kim", service: 1, wanted: 1, appointment: 10 }, 0),
+    shop.add(Order { name: "Lee", service: 2, wanted: 1, appointment: 15 }, 0),
+  )
+  shop.step_out(pat, 30, 0)
+  shop.set_own_hours(1, none, 35, 0)
+  shop.wait(lee, 15)
+  expect [lee, pat, kim].map(id => turns_in(shop, 15)[id].start) == [15, 30, 40]
+
+  // Nor does seating Lee change anyone's time. Without Lee, Pat would leave.
+  seat(edit shop, lee, 1, 15)
+  expect [pat, kim].map(id => turns_in(shop, 15)[id])
+    == [Turn { barber: 1, start: 30 }, Turn { barber: 1, start: 40 }]
+  shop.remove(lee)
+  expect [pat, kim].map(id => turns_in(shop, 15)[id])
+    == [Turn { barber: 3, start: 30 }, Turn { barber: 1, start: 15 }]
 }
 
 test "a booking for the afternoon changes nobody's slot" (seed: u32) {

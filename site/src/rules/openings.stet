@@ -1,7 +1,7 @@
 // Who changes barber, written from README.md's rules and not from the code. turns.stet says what
 // the forecast is while everyone stays with theirs. None of this file runs.
 import ./planner { Job, Slot }
-import ./turns { Day, Need, Rank, is_forecast, is_free }
+import ./turns { Day, Need, Rank, is_forecast, is_free, may_start, overtime, start_for }
 
 // Whether it's under way, an appointment or a break, and so goes before the walk-ins.
 pub spec fn is_firm(job: Job, day: Day) -> Bool {
@@ -28,20 +28,68 @@ pub spec fn guards_a_gap(own: Slot, diary: [Slot], day: Day) -> Bool {
   }
 }
 
-// Whether a customer could leave their slot in the diary for this one, which is sooner.
-pub spec fn is_sooner_gap(gap: Slot, diary: [Slot], day: Day) -> Bool {
+pub spec fn runs_over(slot: Slot, day: Day) -> Bool {
+  day.need(slot.job) is some(need) and overtime(need.work, slot.barber, slot.end, day.team) > 0
+}
+
+// Whether a slot is sooner than `own`, or is just as soon and no longer runs past a finish.
+pub spec fn improves_on(slot: Slot, own: Slot, day: Day) -> Bool {
+  slot.start < own.start
+    or (slot.start == own.start and runs_over(own, day) and not runs_over(slot, day))
+}
+
+// Whether a customer could leave their slot in the diary for this one, which is within hours.
+pub spec fn is_better_gap(gap: Slot, diary: [Slot], day: Day) -> Bool {
   day.need(gap.job) is some(need)
     and need.work is :service(service, _)
     and day.team.pace_of(gap.barber, service) == gap.end - gap.start
     and gap.start >= need.ready
+    and may_start(need.work, gap.barber, gap.start, day.team)
+    and not runs_over(gap, day)
     and is_free(diary, gap.barber, gap.start, gap.end)
     and any own in diary {
-      own.job == gap.job and gap.start < own.start and not guards_a_gap(own, diary, day)
+      own.job == gap.job and improves_on(gap, own, day) and not guards_a_gap(own, diary, day)
     }
 }
 
+// A job's time in the diary. Sitting down when it's suggested doesn't change that.
+pub spec fn time_of_turn(job: Job, day: Day) -> Int? {
+  need = try day.need(job)
+  if need.rank.round == turns.diary { need.rank.at } else { need.was_at }
+}
+
+// Whether someone has been fitted in ahead of `own` and another, who are due no later than them.
+pub spec fn is_passed(own: Slot, diary: [Slot], day: Day) -> Bool {
+  any early in diary {
+    any later in diary {
+      own.barber == early.barber == later.barber
+        and early.start < own.start < later.start
+        and time_of_turn(own.job, day) is some(first)
+        and time_of_turn(later.job, day) is some(second)
+        and time_of_turn(early.job, day) is some(third)
+        and first <= second <= third
+    }
+  }
+}
+
+// Whether it's only because of hours that a customer would leave `own` for the gap.
+pub spec fn is_for_hours(gap: Slot, own: Slot, day: Day) -> Bool {
+  own.start == gap.start
+    or (day.need(own.job) is some(need) and start_for(need.work, own.barber, day.team) == own.start)
+}
+
+// Such a customer may have nobody just ahead of them, so leaving could open up an earlier gap too.
+pub spec fn risks_a_gap(gap: Slot, diary: [Slot], day: Day) -> Bool {
+  any own in diary {
+    own.job == gap.job and is_for_hours(gap, own, day) and is_passed(own, diary, day)
+  }
+}
+
 pub spec fn is_opening(gap: Slot, diary: [Slot], day: Day) -> Bool {
-  day.need(gap.job) is some(need) and need.is_movable and is_sooner_gap(gap, diary, day)
+  day.need(gap.job) is some(need)
+    and need.is_movable
+    and is_better_gap(gap, diary, day)
+    and not risks_a_gap(gap, diary, day)
 }
 
 // The soonest start goes first, then whoever has priority, and then the barber who's listed first.
@@ -133,12 +181,12 @@ pub spec fn settles(was: Day, day: Day, slots: [Slot]) -> Bool {
   }
 }
 
-// Whether all but the walk-ins have the slot that they had, or one that starts sooner.
+// Whether all but the walk-ins have the slot that they had, or one that improves on it.
 pub spec fn delays_only_walk_ins(before: [Slot], after: [Slot], day: Day) -> Bool {
   every was in before {
     if is_firm(was.job, day) {
       any slot in after {
-        slot == was or (slot.job == was.job and slot.start < was.start)
+        slot == was or (slot.job == was.job and improves_on(slot, was, day))
       }
     }
   }

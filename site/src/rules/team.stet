@@ -2,7 +2,7 @@
 // each.
 import json { Json }
 import ./hours { Hours, OwnHours, Workday, day_number, weekday }
-import ./planner { Choice, Minute }
+import ./planner { Choice, Minute, Slot }
 
 part proofs/pace
 
@@ -144,7 +144,7 @@ pub fn Team.workday(self, barber: Int, now: Minute) -> Workday {
   @hours_of(barber, now).on_day_of(now)
 }
 
-// The same, for other specs to use.
+// A barber's start and finish today, for other specs to use.
 pub spec fn Team.start_of(self, barber: Int, now: Minute) -> Int? {
   opaque
 
@@ -165,6 +165,13 @@ pub spec fn Team.hours_set(self, barber: Int, day: Int) -> Hours {
   } else {
     @week[day.floor_mod(7)]
   }
+}
+
+// How far past its barber's finish a cut runs.
+pub fn Team.overtime(self, slot: Slot, now: Minute) -> Int {
+  claim result == max(0, slot.end - (@finish_of(slot.barber, now) else slot.end))
+
+  @workday(slot.barber, now).overtime(slot.end)
 }
 
 pub spec fn Team.has_distinct_ids(self) -> Bool {

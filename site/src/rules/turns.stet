@@ -31,8 +31,16 @@ pub spec fn outranks(a: Rank, b: Rank) -> Bool {
 pub spec type Work = service(id: Int, now: Minute) | minutes(count: Int)
 
 // What a job needs. A `barber` of none means anyone, and an appointment that takes anyone
-// `is_movable` from the one who's penciled in.
-pub spec data Need { rank: Rank, ready: Int, work: Work, barber: Int?, is_movable: Bool = false }
+// `is_movable` from the one who's penciled in. An appointment that's in the chair, and didn't sit
+// down early, `was_at` its time in the diary.
+pub spec data Need {
+  rank: Rank,
+  ready: Int,
+  work: Work,
+  barber: Int?,
+  is_movable: Bool = false,
+  was_at: Int? = none,
+}
 
 // Returns none for a job that isn't on the board, is over, or has lost its place.
 pub spec fn Day.need(self, job: Job) -> Need? {
@@ -50,6 +58,21 @@ pub spec fn Day.need(self, job: Job) -> Need? {
   }
 }
 
+// The barber who's penciled in for an appointment that takes anyone, if they can still serve it.
+spec fn pencil_of(card: Card, team: Team) -> Int? {
+  barber = try card.penciled
+  takes_anyone = card.order.appointment is not none and card.order.wanted is none
+  if takes_anyone and team.can_do(barber, card.order.service) { barber } else { none }
+}
+
+spec fn time_in_diary(card: Card, booked: Int, team: Team) -> Int {
+  if pencil_of(card, team) is not none and card.turn is some(turn) {
+    max(booked, turn)
+  } else {
+    booked
+  }
+}
+
 pub spec fn need_of_card(card: Card, place: Int, team: Team, now: Minute) -> Need? {
   if card.stage is :in_chair(barber, since) {
     left = since + (try team.pace_of(barber, card.order.service)) - now
@@ -58,26 +81,30 @@ pub spec fn need_of_card(card: Card, place: Int, team: Team, now: Minute) -> Nee
       ready: now,
       work: :minutes(if left > 0 { left } else { 3 }),
       barber,
+      was_at: if card.order.appointment is some(booked) and booked <= since {
+        some(time_in_diary(card, booked, team))
+      } else {
+        none
+      },
     }
   }
 
   if not has_place(card, now) { return none }
   here = if card.stage is :stepped_out(back_by) { max(now, back_by) } else { now }
-  is_movable = card.order.appointment is not none and card.order.wanted is none
-  is_penciled =
-    is_movable and card.penciled is some(barber) and team.can_do(barber, card.order.service)
   Need {
     rank: match card.order.appointment {
-      some(booked) => {
-        at = if is_penciled and card.turn is some(turn) { max(booked, turn) } else { booked }
-        Rank { round: diary, at, is_break: false, place }
+      some(booked) => Rank {
+        round: diary,
+        at: time_in_diary(card, booked, team),
+        is_break: false,
+        place,
       }
       none => Rank { round: walk_ins, at: 0, is_break: false, place }
     },
     ready: max(here, card.order.appointment else now),
     work: :service(card.order.service, now),
-    barber: if is_penciled { card.penciled } else { card.order.wanted },
-    is_movable,
+    barber: if pencil_of(card, team) is none { card.order.wanted } else { card.penciled },
+    is_movable: card.order.appointment is not none and card.order.wanted is none,
   }
 }
 

@@ -7,7 +7,7 @@ import ../late {
   is_first_gap, keeps_barber, kept_barber_keeps_slots, only_pencils_differ,
 }
 import ../openings {
-  delays_only_walk_ins, diary_of, has_no_opening, is_firm, is_opening, is_sooner_gap,
+  delays_only_walk_ins, diary_of, has_no_opening, is_firm, is_opening, is_better_gap,
 }
 import ../planner { Job, is_clear_of }
 import ../turns { Day, is_forecast, need_of_card, takes }
@@ -203,7 +203,7 @@ proof fn anyone_takes_opening(
   prove every slot in slots { day.is_due(slot.job) }
   prove every gap: Slot {
     if is_opening(gap, diary_of(slots, day), day) {
-      gap.job == :cut(id) and is_sooner_gap(gap, diary_of(slots, was), was)
+      gap.job == :cut(id) and is_better_gap(gap, diary_of(slots, was), was)
     }
   } by {
     gap_was_there(gap, slots, was, slots, day)

@@ -1,7 +1,7 @@
 part of late
 
 // The proof that the code moves those whom openings.stet says to.
-import ../openings { is_firm, time_behind }
+import ../openings { improves_on, is_firm, risks_a_gap, runs_over, time_behind, time_of_turn }
 import ../turns { Need, Rank, is_free, is_turn, need_of_card, takes }
 import ./changes { forecast_stays, jobs_are_distinct, keeps_need, needs_by_card, needs_by_place }
 
@@ -45,9 +45,9 @@ pub proof fn diary_comes_first(diary: [Slot], slots: [Slot], shop: Shop, now: Mi
 
 // Whether `found` is the first of the gaps that this job could leave for, or there are none.
 pub spec fn is_first_gap(found: Slot?, job: Job, diary: [Slot], day: Day) -> Bool {
-  (if found is some(gap) { gap.job == job and is_sooner_gap(gap, diary, day) })
+  (if found is some(gap) { gap.job == job and is_better_gap(gap, diary, day) })
     and every other: Slot {
-      if other.job == job and is_sooner_gap(other, diary, day) {
+      if other.job == job and is_better_gap(other, diary, day) {
         found is some(gap) and is_taken_before(gap, other, day)
       }
     }
@@ -71,7 +71,13 @@ proof fn turn_is_first_gap(gap: Slot, own: Slot, need: Need, diary: [Slot], day:
     and (own_need.ready, own_need.work) == (need.ready, need.work)
   require need.work is :service(..) and need.barber is none and is_turn(gap, need, day.team, diary)
   claim is_first_gap(
-    if gap.start < own.start and not guards_a_gap(own, diary, day) { some(gap) } else { none },
+    if not runs_over(gap, day)
+        and improves_on(gap, own, day)
+        and not guards_a_gap(own, diary, day) {
+      some(gap)
+    } else {
+      none
+    },
     own.job,
     diary,
     day,
@@ -90,7 +96,14 @@ spec fn is_first_among(found: Slot?, owners: [Slot], diary: [Slot], day: Day) ->
     }
 }
 
-proof fn first_of_more(best: Slot?, found: Slot?, at: Size, diary: [Slot], day: Day) {
+proof fn first_of_more(
+  best: Slot?,
+  found: Slot?,
+  is_risky: Bool,
+  at: Size,
+  diary: [Slot],
+  day: Day,
+) {
   require is_diary(diary, day) and at < diary.size and is_first_among(best, diary[..at], diary, day)
   require if day.need(diary[at].job) is some(need) and need.is_movable {
     is_first_gap(found, diary[at].job, diary, day)
@@ -98,8 +111,14 @@ proof fn first_of_more(best: Slot?, found: Slot?, at: Size, diary: [Slot], day: 
     found is none
   }
 
+  require is_risky
+    == (found is some(gap)
+      and is_for_hours(gap, diary[at], day)
+      and is_passed(diary[at], diary, day))
   claim is_first_among(
-    if found is some(gap) and (if best is some(first) { gap.start < first.start }) {
+    if found is some(gap)
+        and not is_risky
+        and (if best is some(first) { gap.start < first.start }) {
       found
     } else {
       best
@@ -175,6 +194,15 @@ proof fn times_are_ranks(shop: Shop, now: Minute) {
     if day_of(shop, now).need(job) is some(need) {
       diary_time(shop, job)
         == if need.rank.round == turns.diary { some(need.rank.at) } else { none }
+    }
+  }
+}
+
+proof fn times_are_turns(shop: Shop, now: Minute) {
+  claim every job: Job {
+    if day_of(shop, now).need(job) is some(need) {
+      turn_time(shop, job) == time_of_turn(job, day_of(shop, now))
+        and if need.work is :service(_, today) { today == now }
     }
   }
 }

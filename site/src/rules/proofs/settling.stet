@@ -1,7 +1,7 @@
 // What follows from taking one opening after another. None of this file runs.
 import ../openings {
   Draft, Drafts, are_drafts, delays_only_walk_ins, diary_of, follows, guards_a_gap, has_moved_to,
-  has_no_opening, is_firm, is_first_opening, is_opening, is_penciled_in, is_sooner_gap, settles,
+  has_no_opening, is_firm, is_first_opening, is_opening, is_penciled_in, is_better_gap, settles,
   time_behind,
 }
 import ../planner { Job, Slot }
@@ -125,7 +125,7 @@ pub spec fn share_a_diary(before: [Slot], was: Day, after: [Slot], day: Day, now
 
 // A gap that a customer could leave for on `day` is one that they could on `was` too.
 pub proof fn gap_was_there(gap: Slot, before: [Slot], was: Day, after: [Slot], day: Day) {
-  require is_sooner_gap(gap, diary_of(after, day), day)
+  require is_better_gap(gap, diary_of(after, day), day)
   require share_a_diary(before, was, after, day, gap.start)
   require every slot in after {
     if slot.job == gap.job { before.has(slot) and is_firm(slot.job, was) }
@@ -135,7 +135,7 @@ pub proof fn gap_was_there(gap: Slot, before: [Slot], was: Day, after: [Slot], d
     and day.need(gap.job) is some(need)
     and earlier.work == need.work
     and earlier.ready <= gap.start
-  claim is_sooner_gap(gap, diary_of(before, was), was)
+  claim is_better_gap(gap, diary_of(before, was), was)
 
   (old_diary, diary) = (diary_of(before, was), diary_of(after, day))
   prove every slot in old_diary { diary.has(slot) }
