@@ -41,6 +41,18 @@ pub fn shop_of_al_and_bo() -> BrowserTab {
   tab
 }
 
+// The Shop tab's fields for today's day of the week.
+pub fn today_field(which: Str) -> Text {
+  css(".day:has(.badge) input[aria-label$='{which}']")
+}
+
+pub fn set_shop_hours(tab: BrowserTab, opens: Str, closes: Str) {
+  tab.click("Shop")
+  tab.type(today_field("opens"), opens)
+  tab.type(today_field("closes"), closes)
+  tab.click("Board")
+}
+
 // Fills in the form for a haircut, and leaves it open.
 pub fn ask_to_book(tab: BrowserTab, name: Str, barber: Str, time: Str) {
   tab.click("Book")

@@ -2,7 +2,7 @@
 import locale
 import time { TimeOfDay }
 import ./rules/advice { Delay }
-import ./rules/hours { minutes_a_day }
+import ./rules/hours { ClockTime, minutes_a_day }
 import ./rules/planner { Minute }
 import ./rules/shop { Shop }
 
@@ -10,10 +10,12 @@ pub fn time_of_day(at: Minute) -> TimeOfDay {
   TimeOfDay.from_ms_since_midnight(at.floor_mod(minutes_a_day) * 60_000)
 }
 
+pub fn clock_time(time: TimeOfDay) -> ClockTime { time.hour * 60 + time.minute }
+
 // A time that has passed today is read as tomorrow's only if that's near, as it is just before
 // midnight. Otherwise it's a slip, and stays in the past so that it's refused.
 pub fn coming(time: TimeOfDay, now: Minute) -> Minute {
-  today = now - now.floor_mod(minutes_a_day) + time.hour * 60 + time.minute
+  today = now - now.floor_mod(minutes_a_day) + clock_time(time)
   if today + minutes_a_day - now <= 4 * 60 { today + minutes_a_day } else { today }
 }
 

@@ -17,6 +17,7 @@ section {
   background: var(--card);
 }
 
+.week-hours,
 .paces {
   --background: var(--card);
   grid-column: 1 / -1;

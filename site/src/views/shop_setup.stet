@@ -1,4 +1,4 @@
-// The Shop tab: who's working, what they offer, and how long it takes.
+// The Shop tab: who's working and when, what they offer, and how long it takes.
 import avatar { Avatar }
 import icons { Icon }
 import ../desk
@@ -6,6 +6,7 @@ import ../prompts { read_name }
 import ../rules/team { Barber, Length, Service }
 import ../wording { tint }
 import ./paces { Paces }
+import ./shop_hours { ShopHours }
 
 pub view ShopSetup() {
   <div class="setup">
@@ -24,6 +25,7 @@ pub view ShopSetup() {
       for service in desk.shop.team.services { <ServiceRow service={service}/> }
       <NewService/>
     </section>
+    <section class="week-hours" aria-label="Opening hours"><ShopHours/></section>
     <section class="paces" aria-label="Pace"><Paces/></section>
     if not desk.is_sample {
       <p class="muted">

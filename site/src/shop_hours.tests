@@ -1,0 +1,43 @@
+// The opening hours on the Shop tab.
+import test_tabs { css, open_tab }
+import time
+import ./page_helpers { set_shop_hours, shop_of_al_and_bo, today_field }
+
+with test_tabs
+
+test "the shop's hours are saved, shared, undone and cleared" {
+  desk = shop_of_al_and_bo()
+  other = open_tab("/")
+  other.click("Shop")
+  set_shop_hours(desk, "09:30", "")
+  expect desk.texts(css(".quotes li"))[0] == "Haircut 30 min"
+  expect other.value(today_field("opens")) == "09:30"
+  desk.click("Undo")
+  expect desk.texts(css(".quotes li"))[0] == "Haircut No wait"
+    and other.value(today_field("opens")) == ""
+  desk.click("Redo")
+  desk.reload()
+  expect desk.texts(css(".quotes li"))[0] == "Haircut 30 min"
+  set_shop_hours(other, "", "")
+  expect desk.texts(css(".quotes li"))[0] == "Haircut No wait"
+}
+
+test "each day has its own name, on the real clock and in the sample" {
+  tab = open_tab("/")
+  tab.click("Shop")
+  expect tab.texts(css(".day:has(.badge) b")) == ["Saturday Today"]
+  tab.click("Use it for my shop")
+  names = ["Monday", "Tuesday", "Wednesday", "Thursday", "Friday", "Saturday", "Sunday"]
+  name = names[time.date(Clock.now()).weekday() - 1]
+  expect tab.texts(css(".day:has(.badge) b")) == ["{name} Today"]
+}
+
+test "a closing time that isn't after the opening is refused, and its field is put back" {
+  tab = shop_of_al_and_bo()
+  set_shop_hours(tab, "09:30", "17:00")
+  tab.click("Shop")
+  tab.type(today_field("closes"), "09:30")
+  tab.press("enter")
+  expect tab.is_visible("The finish has to be later than the start.")
+  expect (tab.value(today_field("opens")), tab.value(today_field("closes"))) == ("09:30", "17:00")
+}

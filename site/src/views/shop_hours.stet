@@ -1,0 +1,68 @@
+// The shop's opening and closing time for each day of the week.
+import locale
+import time { TimeOfDay }
+import ../desk
+import ../rules/hours { ClockTime, Weekday, weekday }
+import ../wording { clock_time, time_of_day }
+
+// The real clock counts from a Thursday, and the sample's from its own Saturday.
+const thursday = 4
+const saturday = 6
+
+pub view ShopHours() {
+  live first_day = if desk.is_sample { saturday } else { thursday }
+
+  <h2>"Opening hours"</h2>
+  <p class="muted">
+    "These are every barber's start and finish, and a blank means no limit. To change one barber's for today, press Hours on the Board."
+  </p>
+  <div class="week">
+    for number in 1..=7 {
+      <DayRow name={locale.weekday_name(number)} day={(number - @first_day).floor_mod(7)}/>
+    }
+  </div>
+}
+
+view DayRow(name: Str, day: Weekday) {
+  live hours = desk.shop.team.week[day]
+
+  fn save(start: ClockTime?, finish: ClockTime?) {
+    desk.change(it => it.set_shop_hours(day, start, finish))
+  }
+
+  <div class="day" role="group" aria-label={name}>
+    <b>{name} if day == weekday(desk.now) { " " <span class="badge">"Today"</span> }</b>
+    <TimeField label="{name} opens" saved={@hours.start} on.save={save(value, @hours.finish)}/>
+    <span class="muted">"to"</span>
+    <TimeField label="{name} closes" saved={@hours.finish} on.save={save(@hours.start, value)}/>
+  </div>
+}
+
+// A time field reports a change at each key, and 5:00 PM is 5:00 AM on the way. So this one only
+// saves at Enter, or when it's left.
+view TimeField(label: Str, saved: ClockTime?, on.save: ClockTime?) {
+  var entered: TimeOfDay? = saved.map(it => time_of_day(it))
+
+  task follow_shop {
+    restart on saved
+
+    @entered = saved.map(it => time_of_day(it))
+  }
+
+  fn save() {
+    typed = @entered.map(clock_time)
+    if typed == saved { return }
+
+    // It stays so if the time is refused.
+    @entered = saved.map(it => time_of_day(it))
+    on.save(typed)
+  }
+
+  <input
+    type="time"
+    aria-label={label}
+    value={edit @entered}
+    on.blur={save()}
+    on.keydown.enter={save()}
+  />
+}
