@@ -3,7 +3,7 @@ import test_tabs { BrowserTab, css, open_tab, role, wait }
 import ./page_helpers {
   ask_to_book, book, edit_card, lane, open_on, saved_day, seat_by_hand, shop_of_al_and_bo,
 }
-import ./rules/advice { delays }
+import ./rules/advice { cost_of }
 import ./rules/days { busy_day, through_a_day }
 import ./rules/fixtures { small_shop }
 import ./rules/forecast { forecast, slot_of }
@@ -137,7 +137,7 @@ test "on any day, a choice that's said to fit starts on time, and makes no appoi
         tab.click("Save")
         after = saved_day(tab).shop
         expect slot_of(forecast(after, day.now), card.id)?.start == card.order.appointment
-        for delay in delays(day.shop, after, day.now) {
+        for delay in cost_of(day.shop, after, day.now).delayed {
           expect after.card(delay.id)?.order.appointment is none
         }
 

@@ -1,14 +1,10 @@
 // Where an appointment that takes anyone goes when its barber is behind.
 import test_tabs { BrowserTab, css, role, wait }
-import ./page_helpers { book, edit_card, plan_break, seat_by_hand, shop_of_al_and_bo, walk_in }
-
-with test_tabs
-
-fn planned(tab: BrowserTab, names: [Str]) -> List<Text> {
-  names.flat_map(name => tab.texts(css(".ticket[aria-label='{name}'] .chair")))
+import ./page_helpers {
+  book, edit_card, plan_break, planned, seat_by_hand, shop_of_al_and_bo, suggested, walk_in,
 }
 
-fn suggested(tab: BrowserTab) -> List<Text> { tab.texts(css(".chairs .go")) }
+with test_tabs
 
 fn arrive(tab: BrowserTab, name: Str) { tab.click("Arrived: {name}") }
 

@@ -42,9 +42,7 @@ pub fn shop_of_al_and_bo() -> BrowserTab {
 }
 
 // The Shop tab's fields for today's day of the week.
-pub fn today_field(which: Str) -> Text {
-  css(".day:has(.badge) input[aria-label$='{which}']")
-}
+pub fn today_field(which: Str) -> Text { css(".day:has(.badge) input[aria-label$='{which}']") }
 
 pub fn set_shop_hours(tab: BrowserTab, opens: Str, closes: Str) {
   tab.click("Shop")
@@ -52,6 +50,29 @@ pub fn set_shop_hours(tab: BrowserTab, opens: Str, closes: Str) {
   tab.type(today_field("closes"), closes)
   tab.click("Board")
 }
+
+// Fills in the Hours form, and leaves it open.
+pub fn ask_for_hours(tab: BrowserTab, barber: Str, start: Str? = none, finish: Str? = none) {
+  tab.click("Hours")
+  tab.click(role(:radio, barber))
+  if start is some(time) { tab.type("Start", time) }
+  if finish is some(time) { tab.type("Finish", time) }
+}
+
+pub fn set_hours(tab: BrowserTab, barber: Str, start: Str? = none, finish: Str? = none) {
+  ask_for_hours(tab, barber, start: start, finish: finish)
+  tab.click("Save")
+}
+
+// What the open form says would happen.
+pub fn outcome(tab: BrowserTab) -> Text { tab.texts(css(".outcome")).join("") }
+
+// With whom and when each of these customers is planned.
+pub fn planned(tab: BrowserTab, names: [Str]) -> List<Text> {
+  names.flat_map(name => tab.texts(css(".ticket[aria-label='{name}'] .chair")))
+}
+
+pub fn suggested(tab: BrowserTab) -> List<Text> { tab.texts(css(".chairs .go")) }
 
 // Fills in the form for a haircut, and leaves it open.
 pub fn ask_to_book(tab: BrowserTab, name: Str, barber: Str, time: Str) {

@@ -15,6 +15,7 @@ pub type Prompt =
   | seat(id: Int)
   | step_out(id: Int)
   | plan_break(barber: Int)
+  | hours(barber: Int)
   | help
 
 pub var open: Prompt? = none
@@ -42,9 +43,12 @@ pub fn add_card(service: Int? = none, appointment: Minute? = none) {
 pub fn book() { add_card(appointment: (desk.now + 60).ceil_div(15) * 15) }
 
 pub fn plan_break() {
-  barber = desk.shop.team.barbers.first_where(it => it.is_in)?.id else return ask_for_barber()
-  show(:plan_break(barber))
+  show(:plan_break(first_barber_in() else return ask_for_barber()))
 }
+
+pub fn change_hours() { show(:hours(first_barber_in() else return ask_for_barber())) }
+
+fn first_barber_in() -> Int? { desk.shop.team.barbers.first_where(it => it.is_in)?.id }
 
 fn ask_for_barber() {
   toasts.show("No barber is in to do that. See the Shop tab.", kind: :warning)

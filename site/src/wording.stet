@@ -1,7 +1,7 @@
 // How times and names are put into words.
 import locale
 import time { TimeOfDay }
-import ./rules/advice { Delay }
+import ./rules/advice { Cost, Delay }
 import ./rules/hours { ClockTime, minutes_a_day }
 import ./rules/planner { Minute }
 import ./rules/shop { Shop }
@@ -9,6 +9,9 @@ import ./rules/shop { Shop }
 pub fn time_of_day(at: Minute) -> TimeOfDay {
   TimeOfDay.from_ms_since_midnight(at.floor_mod(minutes_a_day) * 60_000)
 }
+
+// What a time field shows for a start or a finish.
+pub fn entry_for(time: ClockTime?) -> TimeOfDay? { time_of_day(try time) }
 
 pub fn clock_time(time: TimeOfDay) -> ClockTime { time.hour * 60 + time.minute }
 
@@ -47,10 +50,25 @@ pub fn short_list(items: [Text]) -> Text {
   )
 }
 
-pub fn delay_sentence(shop: Shop, delayed: [Delay]) -> Text {
+fn delay_sentence(shop: Shop, delayed: [Delay]) -> Text {
   if delayed.is_empty() { return "Delays nobody." }
   phrases = delayed.filter_map(it => "{(try shop.card(it.id)).order.name} by {length(it.minutes)}")
   "Delays {locale.list(phrases)}."
+}
+
+fn keeps_sentences(shop: Shop, cost: Cost) -> Text {
+  cost.kept.map(last => " Keeps {barber_name(shop, last.barber)} until {clock(last.end)}.").join("")
+}
+
+pub fn cost_sentence(shop: Shop, cost: Cost) -> Text {
+  delay_sentence(shop, cost.delayed) + keeps_sentences(shop, cost)
+}
+
+// The same, to follow a sentence that gives this customer's own time. It may be empty.
+pub fn cost_to_others(shop: Shop, cost: Cost, id: Int) -> Text {
+  others = cost.delayed.filter(delay => delay.id != id)
+  (if others.is_empty() { "" } else { " {delay_sentence(shop, others)}" })
+    + keeps_sentences(shop, cost)
 }
 
 // Each barber has one of the style sheet's six colors, by their place in the team.

@@ -5,6 +5,7 @@ import ../prompts
 import ../rules/card { Card }
 import ./plan_break { BreakForm }
 import ./help { Help }
+import ./hours { HoursForm }
 import ./order { OrderForm }
 import ./seat { SeatForm }
 import ./step_out { StepOutForm }
@@ -18,6 +19,7 @@ pub view Dialogs() {
           view form(card) { <OrderForm start={card.order} editing={id}/> }
         </WithCard>
         :help => <Help/>
+        :hours(barber) => <HoursForm first_barber={barber}/>
         :plan_break(barber) => <BreakForm first_barber={barber}/>
         :seat(id) => <WithCard id={id}>
           view form(card) { <SeatForm card={card}/> }

@@ -1,11 +1,11 @@
 // What the order form says about an order, while it's being chosen and once it's been taken.
 import widgets/toasts
 import ../desk
-import ../rules/advice { delays, later_breaks, time_to_be_back }
+import ../rules/advice { cost_of, later_breaks, time_to_be_back }
 import ../rules/card { Order }
 import ../rules/forecast { forecast, slot_of }
 import ../rules/intake { Trial, try_order }
-import ../wording { barber_name, clock, delay_sentence, length, tint, wait }
+import ../wording { barber_name, clock, cost_to_others, length, tint, wait }
 
 fn trial_of(order: Order, editing: Int?) -> Trial? {
   try_order(desk.shop, editing, order, desk.now) catch _ { none }
@@ -67,8 +67,7 @@ pub fn outcome(order: Order, editing: Int?) -> Text {
     words.add(" Moves {name}'s break from {clock(rest.from)} to {clock(rest.to)}.")
   }
 
-  others = delays(desk.shop, trial.shop, desk.now).filter(delay => delay.id != trial.id)
-  if others.is_empty() { words } else { "{words} {delay_sentence(trial.shop, others)}" }
+  words + cost_to_others(trial.shop, cost_of(desk.shop, trial.shop, desk.now), trial.id)
 }
 
 // Gives the words to say to whoever has just been added.

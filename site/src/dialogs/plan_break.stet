@@ -2,11 +2,12 @@
 import time { TimeOfDay }
 import ../desk
 import ../prompts
-import ../rules/advice { delays }
+import ../rules/advice { cost_of }
 import ../rules/forecast { forecast }
 import ../rules/planner { Minute }
 import ../rules/team { Length }
-import ../wording { clock, coming, delay_sentence, time_of_day }
+import ../wording { clock, coming, cost_sentence, time_of_day }
+import ./barber_chips { BarberChips }
 
 pub view BreakForm(first_barber: Int) {
   var barber = first_barber
@@ -23,20 +24,7 @@ pub view BreakForm(first_barber: Int) {
 
   <form on.submit={save()}>
     <h2 id="prompt-title">"Plan a break"</h2>
-    <fieldset class="choice-chips">
-      <legend>"Barber"</legend>
-      for option in desk.shop.team.barbers if option.is_in {
-        <label class="choice-chip">
-          <input
-            type="radio"
-            name="barber"
-            checked={@barber == option.id}
-            on.change={@barber = option.id}
-          />
-          {option.name}
-        </label>
-      }
-    </fieldset>
+    <BarberChips barber={edit @barber}/>
     <label>
       <input type="checkbox" role="switch" checked={edit @is_at_once}/>
       "As soon as the chair is free"
@@ -63,6 +51,6 @@ fn outcome(barber: Int, at: Minute, minutes: Length) -> Text {
   var after = copy desk.shop
   id = after.plan_break(barber, at, minutes, desk.now) catch refusal { return refusal.reason }
   slot = forecast(after, desk.now).first_where(it => it.job == :rest(id)) else return ""
-  delayed = delays(desk.shop, after, desk.now)
-  "It would run from {clock(slot.start)} to {clock(slot.end)}. {delay_sentence(after, delayed)}"
+  cost = cost_of(desk.shop, after, desk.now)
+  "It would run from {clock(slot.start)} to {clock(slot.end)}. {cost_sentence(after, cost)}"
 }

@@ -2,10 +2,10 @@
 import avatar { Avatar }
 import ../desk
 import ../prompts
-import ../rules/advice { delays, seat }
+import ../rules/advice { cost_of, seat }
 import ../rules/card { Card }
 import ../rules/team { Barber }
-import ../wording { barber_name, delay_sentence, service_name, tint }
+import ../wording { barber_name, cost_sentence, service_name, tint }
 
 pub view SeatForm(card: Card) {
   <h2 id="prompt-title">"Seat {card.order.name}"</h2>
@@ -39,10 +39,10 @@ view ChairOption(card: Card, barber: Barber) {
       " "
       match @seated {
         :allowed(after) => {
-          delayed = delays(desk.shop, after, desk.now)
-          <small class={if delayed.is_empty() { "good-news" } else { "bad-news" }}>
+          cost = cost_of(desk.shop, after, desk.now)
+          <small class={if cost.is_nothing() { "good-news" } else { "bad-news" }}>
             if desk.shop.running_break(barber.id, desk.now) is not none { "Ends the break. " }
-            {delay_sentence(after, delayed)}
+            {cost_sentence(after, cost)}
           </small>
         }
         :refused(:not_offered) => <small>"Doesn't offer this service."</small>

@@ -2,11 +2,11 @@
 import time { TimeOfDay }
 import ../desk
 import ../prompts
-import ../rules/advice { delays, hold_place, time_to_be_back }
+import ../rules/advice { cost_of, hold_place, time_to_be_back }
 import ../rules/card { Card }
 import ../rules/forecast { forecast, slot_of }
 import ../rules/planner { Minute }
-import ../wording { barber_name, clock, coming, delay_sentence, time_of_day }
+import ../wording { barber_name, clock, coming, cost_to_others, time_of_day }
 
 // For someone whose turn is now, or who has none, the time starts out this many minutes away.
 const short_errand = 10
@@ -68,6 +68,5 @@ fn outcome(card: Card, back_by: Minute) -> Text {
     words.add(" They'd sit down at {clock(slot.start)} with {barber_name(after, slot.barber)}.")
   }
 
-  others = delays(desk.shop, after, desk.now).filter(delay => delay.id != card.id)
-  if others.is_empty() { words } else { "{words} {delay_sentence(after, others)}" }
+  words + cost_to_others(after, cost_of(desk.shop, after, desk.now), card.id)
 }

@@ -2,6 +2,7 @@
 import ./card { Card, Order }
 import ./forecast { as_penciled, forecast, next_turn, slot_of }
 import ./late { diary_in, is_for_walk_in, opening_for, ready_for_edit, settle }
+import ./overtime { are_kept_later, kept_later }
 import ./planner { Minute, Slot }
 import ./shop { Shop, keeps_line }
 import ./turns { Need, Rank, day_of, is_turn }
@@ -11,6 +12,11 @@ part proofs/advice
 
 // Someone who would sit down later because of a change.
 pub data Delay { key id: Int, minutes: Int }
+
+// Whom a change would delay, and the last cut of each barber whom it would keep later.
+pub data Cost { delayed: List<Delay>, kept: List<Slot> }
+
+pub fn Cost.is_nothing(self) -> Bool { @delayed.is_empty() and @kept.is_empty() }
 
 pub fn is_free(shop: Shop, barber: Int, now: Minute) -> Bool {
   shop.customer_of(barber) is none and shop.running_break(barber, now) is none
@@ -154,9 +160,9 @@ spec fn has_taken_anyone(shop: Shop, after: Shop, place: Size) -> Bool {
     }
 }
 
-// Whom it would delay, if a customer who has an offer from `sooner_with_anyone` took it.
-pub fn cost_of_offer(shop: Shop, card: Card, now: Minute) -> List<Delay> {
-  delays(shop, with_anyone(shop, card, now), now)
+// What it would cost, if a customer who has an offer from `sooner_with_anyone` took it.
+pub fn cost_of_offer(shop: Shop, card: Card, now: Minute) -> Cost {
+  cost_of(shop, with_anyone(shop, card, now), now)
 }
 
 // The slot that a walk-in would get by joining the end of the line now.
@@ -222,15 +228,25 @@ spec fn only_quotes_differ(before: Shop, after: Shop) -> Bool {
     }
 }
 
-// Everyone who's yet to sit down in `after`, and would do so later than in `before`.
-pub fn delays(before: Shop, after: Shop, now: Minute) -> List<Delay> {
-  claim are_delays(result, after.cards, forecast(before, now), forecast(after, now))
+// Someone is delayed if they've yet to sit down in `after`, and would do so later than in `before`.
+pub fn cost_of(before: Shop, after: Shop, now: Minute) -> Cost {
+  claim are_delays(result.delayed, after.cards, forecast(before, now), forecast(after, now))
+  claim are_kept_later(
+    result.kept,
+    before.team,
+    forecast(before, now),
+    after.team,
+    forecast(after, now),
+    now,
+  )
 
   (old_slots, new_slots) = (forecast(before, now), forecast(after, now))
-  after.cards.filter(card => card.is_pending()).filter_map(card => {
+  delayed = after.cards.filter(card => card.is_pending()).filter_map(card => {
     minutes = (try slot_of(new_slots, card.id)).start - (try slot_of(old_slots, card.id)).start
     if minutes > 0 { Delay { id: card.id, minutes } } else { none }
   })
+
+  Cost { delayed, kept: kept_later(before.team, old_slots, after.team, new_slots, now) }
 }
 
 spec fn are_delays(named: [Delay], cards: [Card], before: [Slot], after: [Slot]) -> Bool {

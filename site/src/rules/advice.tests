@@ -28,7 +28,7 @@ test "seating someone out of turn names whom it delays, and by how much" {
   last = join(edit shop, trim)
   var after = copy shop
   after.seat(last, al, 0)
-  expect delays(shop, after, 0) == [Delay { id: first, minutes: 10 }]
+  expect cost_of(shop, after, 0).delayed == [Delay { id: first, minutes: 10 }]
 }
 
 test "accepting anyone is offered only when it's sooner" {
@@ -60,7 +60,7 @@ test "following a suggestion delays nobody" (steps: List<Step>) {
     for place, suggestion in suggestions(shop, now) {
       var after = copy shop
       seat(edit after, shop.cards[place].id, suggestion else continue, now)
-      expect delays(shop, after, now) == []
+      expect cost_of(shop, after, now).delayed == []
     }
   })
 }
@@ -72,7 +72,7 @@ test "a newcomer gets the time that they were quoted, and delays nobody" (steps:
     var after = copy shop
     id = after.add(Order { name: "Pat", service: haircut, wanted }, now)
     expect quoted?.start == slot_of(forecast(after, now), id)?.start
-    expect delays(shop, after, now) == []
+    expect cost_of(shop, after, now).delayed == []
   })
 }
 

@@ -112,8 +112,8 @@ pub fn appointment_takes_anyone(shop: Shop, place: Size, now: Minute) -> ProofOn
   )
 }
 
-// The card names just those who then sit down later, each with their delay. Nobody loses
-// their time altogether.
+// The card names just those who then sit down later, each with their delay, and just the
+// barbers who are kept later. Nobody loses their time altogether.
 pub fn offer_names_whom_it_delays(shop: Shop, place: Size, now: Minute) -> ProofOnly<Bool> {
   require place < shop.cards.size
   claim succeeds and result
@@ -133,9 +133,11 @@ pub fn offer_names_whom_it_delays(shop: Shop, place: Size, now: Minute) -> Proof
   }
 
   proof_only(
-    are_delays(named, after.cards, slots, again) and every slot in slots {
-      any other in again { other.job == slot.job }
-    }
+    are_delays(named.delayed, after.cards, slots, again)
+      and are_kept_later(named.kept, shop.team, slots, after.team, again, now)
+      and every slot in slots {
+        any other in again { other.job == slot.job }
+      }
   )
 }
 

@@ -25,6 +25,7 @@ pub view Outlook() {
         }
       </ul>
       <div class="row end">
+        <button on.click={prompts.change_hours()}><Icon name={icons.clock}/>"Hours"</button>
         <button on.click={prompts.plan_break()}><Icon name={icons.coffee}/>"Break"</button>
         <button on.click={prompts.book()}><Icon name={icons.calendar_plus}/>"Book"</button>
         <button class="primary" on.click={prompts.add_card()}>

@@ -3,7 +3,7 @@ import locale
 import time { TimeOfDay }
 import ../desk
 import ../rules/hours { ClockTime, Weekday, weekday }
-import ../wording { clock_time, time_of_day }
+import ../wording { clock_time, entry_for }
 
 // The real clock counts from a Thursday, and the sample's from its own Saturday.
 const thursday = 4
@@ -31,7 +31,9 @@ view DayRow(name: Str, day: Weekday) {
   }
 
   <div class="day" role="group" aria-label={name}>
-    <b>{name} if day == weekday(desk.now) { " " <span class="badge">"Today"</span> }</b>
+    <b>
+      {name} if day == weekday(desk.now) { " " <span class="badge">"Today"</span> }
+    </b>
     <TimeField label="{name} opens" saved={@hours.start} on.save={save(value, @hours.finish)}/>
     <span class="muted">"to"</span>
     <TimeField label="{name} closes" saved={@hours.finish} on.save={save(@hours.start, value)}/>
@@ -41,12 +43,12 @@ view DayRow(name: Str, day: Weekday) {
 // A time field reports a change at each key, and 5:00 PM is 5:00 AM on the way. So this one only
 // saves at Enter, or when it's left.
 view TimeField(label: Str, saved: ClockTime?, on.save: ClockTime?) {
-  var entered: TimeOfDay? = saved.map(it => time_of_day(it))
+  var entered: TimeOfDay? = entry_for(saved)
 
   task follow_shop {
     restart on saved
 
-    @entered = saved.map(it => time_of_day(it))
+    @entered = entry_for(saved)
   }
 
   fn save() {
@@ -54,7 +56,7 @@ view TimeField(label: Str, saved: ClockTime?, on.save: ClockTime?) {
     if typed == saved { return }
 
     // It stays so if the time is refused.
-    @entered = saved.map(it => time_of_day(it))
+    @entered = entry_for(saved)
     on.save(typed)
   }
 

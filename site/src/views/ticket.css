@@ -90,7 +90,7 @@ p {
   white-space: normal;
 }
 
-/* Green is for what the board suggests, and it doesn't suggest delaying anyone. */
+/* Green is for what the board suggests, and it doesn't suggest delaying anyone or keeping a barber. */
 .offer.costly {
   border-color: var(--late-ink);
   background: none;

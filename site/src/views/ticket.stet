@@ -9,7 +9,7 @@ import ../rules/chair { minutes_left }
 import ../rules/columns { quote_error }
 import ../rules/forecast { slot_of }
 import ../rules/planner { Slot }
-import ../wording { barber_name, clock, delay_sentence, length, service_name, short_list, tint }
+import ../wording { barber_name, clock, cost_sentence, length, service_name, short_list, tint }
 import ./card_actions { CardActions }
 
 pub view Ticket(card: Card) {
@@ -95,8 +95,8 @@ view Notes(card: Card, slot: Slot) {
 }
 
 view Offer(card: Card, saving: Int, barber: Int) {
-  live delayed = cost_of_offer(desk.shop, card, desk.now)
-  live is_costly = not @delayed.is_empty()
+  live cost = cost_of_offer(desk.shop, card, desk.now)
+  live is_costly = not @cost.is_nothing()
 
   <button
     class="small offer"
@@ -108,7 +108,7 @@ view Offer(card: Card, saving: Int, barber: Int) {
     "Take anyone: {length(saving)} sooner, with {barber_name(desk.shop, barber)}"
   </button>
   if @is_costly {
-    <p class="cost" id="cost-{card.id}">{delay_sentence(desk.shop, @delayed)}</p>
+    <p class="cost" id="cost-{card.id}">{cost_sentence(desk.shop, @cost)}</p>
   }
 }
 

@@ -100,7 +100,7 @@ view TurnRow(card: Card, slot: Slot, is_extra: Bool) {
       <span>{advice(card, slot)}</span>
       if sooner_with_anyone(desk.shop, card, desk.slots, desk.now) is some(offer) {
         " "
-        <small class.costly={not cost_of_offer(desk.shop, card, desk.now).is_empty()}>
+        <small class.costly={not cost_of_offer(desk.shop, card, desk.now).is_nothing()}>
           "{length(slot.start - offer.start)} sooner with anyone"
         </small>
       }

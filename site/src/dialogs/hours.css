@@ -1,0 +1,13 @@
+form {
+  margin-top: 1rem;
+}
+
+.times {
+  display: grid;
+  grid-template-columns: repeat(2, minmax(0, 1fr));
+  gap: 0.75rem;
+}
+
+.muted {
+  margin: 0;
+}
