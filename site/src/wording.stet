@@ -3,7 +3,7 @@ import locale
 import time { TimeOfDay }
 import ./rules/advice { Cost, Delay }
 import ./rules/hours { ClockTime, minutes_a_day }
-import ./rules/planner { Minute }
+import ./rules/planner { Minute, Slot }
 import ./rules/shop { Shop }
 
 pub fn time_of_day(at: Minute) -> TimeOfDay {
@@ -37,6 +37,13 @@ expect [59, 60, 125].map(length) == ["59 min", "1 h", "2 h 5 min"]
 
 pub fn wait(minutes: Int) -> Text {
   if minutes == 0 { "No wait" } else { length(minutes) }
+}
+
+pub const no_time = "No time today"
+
+// The wait that a walk-in is quoted.
+pub fn quoted_wait(quote: Slot?, now: Minute) -> Text {
+  wait((quote else return no_time).start - now)
 }
 
 pub fn barber_name(shop: Shop, id: Int) -> Text { shop.team.barber(id)?.name else "a barber" }

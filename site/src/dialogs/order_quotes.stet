@@ -5,7 +5,7 @@ import ../rules/advice { cost_of, later_breaks, time_to_be_back }
 import ../rules/card { Order }
 import ../rules/forecast { forecast, slot_of }
 import ../rules/intake { Trial, try_order }
-import ../wording { barber_name, clock, cost_to_others, length, tint, wait }
+import ../wording { barber_name, clock, cost_to_others, length, no_time, tint, wait }
 
 fn trial_of(order: Order, editing: Int?) -> Trial? {
   try_order(desk.shop, editing, order, desk.now) catch _ { none }
@@ -29,7 +29,9 @@ pub view BarberOption(draft: Order, editing: Int?, has_time: Bool, is_chosen: Bo
     if not @is_offered {
       <small>"Not offered"</small>
     } else if has_time and trial_of(draft, editing) is some(trial) and trial.slot is some(slot) {
-      if draft.appointment is none {
+      if draft.appointment is none and trial.clash is not none {
+        <b class="bad-news">{no_time}</b>
+      } else if draft.appointment is none {
         <small>"{clock(slot.start)}"</small>
         " "
         <b class="quote">{wait(slot.start - desk.now)}</b>
@@ -53,6 +55,8 @@ pub fn outcome(order: Order, editing: Int?) -> Text {
     some(:not_free_until(at)) => return "{barber} isn't free for that until {clock(at)}."
     some(:holds_up(id)) =>
       return "That would run into {trial.shop.card(id)?.order.name else "someone"}'s appointment."
+    some(:past_finish(finish)) =>
+      return "That would end at {clock(slot.end)}, and {barber} finishes at {clock(finish)}."
     none => {}
   }
 

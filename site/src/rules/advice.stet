@@ -2,10 +2,10 @@
 import ./card { Card, Order }
 import ./forecast { as_penciled, forecast, next_turn, slot_of }
 import ./late { diary_in, is_for_walk_in, opening_for, ready_for_edit, settle }
-import ./overtime { are_kept_later, kept_later }
+import ./overtime { are_kept_later, is_within_hours, keeps_nobody_later, kept_later }
 import ./planner { Minute, Slot }
 import ./shop { Shop, keeps_line }
-import ./turns { Need, Rank, day_of, is_turn }
+import ./turns { Need, Rank, day_of, has_time_for, is_turn }
 
 part promises
 part proofs/advice
@@ -165,13 +165,20 @@ pub fn cost_of_offer(shop: Shop, card: Card, now: Minute) -> Cost {
   cost_of(shop, with_anyone(shop, card, now), now)
 }
 
-// The slot that a walk-in would get by joining the end of the line now.
+// The slot that a walk-in would get by joining the end of the line now, if that's within hours.
 pub fn quote(shop: Shop, service: Int, wanted: Int?, slots: [Slot], now: Minute) -> Slot? {
   claim if result is some(slot) {
     is_turn(slot, walk_in_need(shop, service, wanted, now), shop.team, slots)
+      and is_within_hours(slot, shop.team, now)
   }
 
-  claim (result is none) == shop.team.choices(service, wanted).is_empty()
+  claim (result is not none)
+    == has_time_for(walk_in_need(shop, service, wanted, now), shop.team, slots)
+
+  // A barber who has no finish always has time.
+  claim every choice in shop.team.choices(service, wanted) {
+    if shop.team.finish_of(choice.barber, now) is none { result is not none }
+  }
 
   newcomer = Card {
     id: 0,
@@ -180,7 +187,8 @@ pub fn quote(shop: Shop, service: Int, wanted: Int?, slots: [Slot], now: Minute)
     added: now,
   }
 
-  next_turn(newcomer, shop.team, slots, now)
+  slot = try next_turn(newcomer, shop.team, slots, now)
+  if shop.team.overtime(slot, now) == 0 { slot } else { none }
 }
 
 spec fn walk_in_need(shop: Shop, service: Int, wanted: Int?, now: Minute) -> Need {

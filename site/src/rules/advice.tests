@@ -1,6 +1,9 @@
 import ./days { Step, through_a_day }
 import ./fixtures { al, bo, haircut, join, small_shop, trim }
 
+// For the tests that make a forecast for each card after each step.
+type LongDay = List<Step> where it.size <= 150
+
 fn suggestions(shop: Shop, now: Minute) -> List<Int?> {
   shop.cards.map(card => suggested_barber(shop, card, forecast(shop, now), now))
 }
@@ -65,31 +68,50 @@ test "following a suggestion delays nobody" (steps: List<Step>) {
   })
 }
 
-test "a newcomer gets the time that they were quoted, and delays nobody" (steps: List<Step>) {
+test "a newcomer gets the time that they were quoted, and costs nobody anything" (
+  steps: List<Step>,
+) {
   wanted = each(none, some(al))
   through_a_day(steps, (shop, now) => {
     quoted = quote(shop, haircut, wanted, forecast(shop, now), now)
     var after = copy shop
-    id = after.add(Order { name: "Pat", service: haircut, wanted }, now)
+    id = take_order(
+      edit after,
+      none,
+      Order { name: "Pat", service: haircut, wanted },
+      now,
+    ) catch _ {
+      expect quoted is none and shop.team.workday(al, now).finish is not none
+      return
+    }
+
     expect quoted?.start == slot_of(forecast(after, now), id)?.start
-    expect cost_of(shop, after, now).delayed == []
+    expect cost_of(shop, after, now).is_nothing()
   })
 }
 
-test "accepting anyone saves just what was offered" (steps: List<Step>) {
+test "accepting anyone saves just what was offered" (steps: LongDay) {
   set_time_limit(480s)
   through_a_day(steps, (shop, now) => {
     slots = forecast(shop, now)
     for card in shop.cards.filter(it => it.is_pending()) {
       var after = copy shop
-      after.amend(card.id, Order { ..card.order, wanted: none }, now)
-      best = sooner_with_anyone(shop, card, slots, now)?.start else slot_of(slots, card.id)?.start
-      expect slot_of(forecast(after, now), card.id)?.start == best
+      take_anyone(edit after, card, now)
+      (own, offer) = (slot_of(slots, card.id), sooner_with_anyone(shop, card, slots, now))
+      taken = slot_of(forecast(after, now), card.id)
+
+      // A walk-in who takes anyone waits longer, if that runs less far past a finish.
+      if offer is none and own is some(was) and taken is some(slot) and slot.start > was.start {
+        expect card.order.appointment is none
+        expect shop.team.overtime(slot, now) < shop.team.overtime(was, now)
+      } else {
+        expect taken?.start == (offer else own)?.start
+      }
     }
   })
 }
 
-test "stepping out until the time to be back changes nobody's slot" (steps: List<Step>) {
+test "stepping out until the time to be back changes nobody's slot" (steps: LongDay) {
   through_a_day(steps, (shop, now) => {
     slots = forecast(shop, now)
     for card in shop.cards.filter(it => it.stage is :waiting) {

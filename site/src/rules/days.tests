@@ -2,6 +2,7 @@
 import random
 import ./card { Order }
 import ./fixtures { small_shop }
+import ./hours { ClockTime }
 import ./intake { take_order }
 import ./planner { Minute }
 import ./shop { Shop }
@@ -23,6 +24,9 @@ pub type Step =
   | seat(place: Few, barber: Pair)
   | finish(place: Few)
   | pass(minutes: Few)
+  | set_hours(barber: Pair, start: Few?, finish: Minutes?)
+
+fn time_in(minutes: Int?, now: Minute) -> ClockTime? { ClockTime.of(now + try minutes) }
 
 fn take_step(edit shop: Shop, edit now: Minute, step: Step) {
   ids = shop.cards.map(card => card.id)
@@ -40,6 +44,11 @@ fn take_step(edit shop: Shop, edit now: Minute, step: Step) {
     :seat(place, barber) => shop.seat(ids.get(place) else return, barber, now)
     :finish(place) => shop.finish(ids.get(place) else return, now)
     :pass(minutes) => now += minutes * 2
+    :set_hours(barber, start, finish) => {
+      (from, until) =
+        (time_in(start.map(it => it * 5), now), time_in(finish.map(it => it * 3), now))
+      shop.set_own_hours(barber, from, until, now)
+    }
   }
 }
 

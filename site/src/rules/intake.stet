@@ -1,16 +1,19 @@
-// Taking an order, for a new card or a changed one. An appointment has to fit the diary.
+// Taking an order, for a new card or a changed one. An appointment has to fit the diary, and a new
+// customer has to be within hours.
 import ./card { Card, Order }
 import ./forecast { as_penciled, card_is_due, forecast, slot_of }
 import ./late { Settled, is_for_walk_in, ready_for_edit, settle }
 import ./planner { Minute, Slot }
 import ./shop { Refusal, Shop }
+import ./team { Team }
 
 part booking_promises
 part room
 part proofs/bookings
 
-// Why an appointment doesn't fit: it couldn't start on time, or would hold up the one with this id.
-pub type Clash = not_free_until(Minute) | holds_up(id: Int)
+// Why an order doesn't fit: it couldn't start on time, would hold up the appointment with this id,
+// or would end past its barber's finish.
+pub type Clash = not_free_until(Minute) | holds_up(id: Int) | past_finish(finish: Minute)
 
 // The shop as it would be with an order, and where that would be planned.
 pub data Trial { shop: Shop, id: Int, slot: Slot?, clash: Clash? }
@@ -28,7 +31,14 @@ pub fn try_order(shop: Shop, editing: Int?, order: Order, now: Minute) -> Trial 
   }
 
   claim succeeds == is_valid(shop, editing, order, now)
-  claim if succeeds and not is_booking(shop, editing, order, now) { result.clash is none }
+  claim if succeeds and not is_booking(shop, editing, order, now) {
+    (result.clash is none)
+      == (editing is not none
+        or if result.slot is some(slot) {
+          slot.end <= (shop.team.finish_of(slot.barber, now) else slot.end)
+        })
+  }
+
   claim if succeeds { has_placed(shop, result.shop, result.id, order) }
   claim if succeeds {
     result.slot == slot_of(forecast(result.shop, now), result.id)
@@ -42,8 +52,11 @@ pub fn try_order(shop: Shop, editing: Int?, order: Order, now: Minute) -> Trial 
   base = if editing is some(id) { ready_for_edit(shop, id, order, now) } else { shop }
   (placed, id) = with_order(base, editing, order, now)
   earlier = shop.card(id).map(card => Order { ..card.order, name: order.name })
-  at = booked_time(earlier, order, now)
-    else return Trial { shop: placed, id, slot: slot_of(forecast(placed, now), id), clash: none }
+  at = booked_time(earlier, order, now) else {
+    slot = slot_of(forecast(placed, now), id)
+    clash = if editing is none { past_finish(shop.team, slot, now) } else { none }
+    return Trial { shop: placed, id, slot, clash }
+  }
 
   before = settle(shop, now)
   proof settles_to_rest(before, shop, now)
@@ -153,6 +166,12 @@ fn find_clash(shop: Shop, id: Int, due: Minute, before: [Slot], after: [Slot]) -
   :holds_up(held_up.id)
 }
 
+fn past_finish(team: Team, slot: Slot?, now: Minute) -> Clash? {
+  own = try slot
+  finish = try team.workday(own.barber, now).finish
+  if own.end > finish { :past_finish(finish) } else { none }
+}
+
 pub fn take_order(edit shop: Shop, editing: Int?, order: Order, now: Minute) -> ignorable Int {
   // Nobody else's order changes, so whoever asked for a barber still has them.
   claim every at, card in (old shop).cards {
@@ -162,10 +181,8 @@ pub fn take_order(edit shop: Shop, editing: Int?, order: Order, now: Minute) -> 
   // The card has the order, the line is as it was, and a new card is at its end.
   claim if succeeds { has_placed(old shop, shop, result, order) } else { identical(shop, old shop) }
 
-  // A new walk-in is taken whenever a barber could serve them.
-  claim if editing is none and order.appointment is none {
-    succeeds == (old shop).team.can_serve(order.service, order.wanted)
-  }
+  // An order is only taken if a barber could serve it. promises.stet says when a walk-in is.
+  claim if succeeds { is_valid(old shop, editing, order, now) }
 
   // What the form shows as fitting is taken, just as it was shown.
   claim if try_order(old shop, editing, order, now) returns shown {
@@ -178,7 +195,10 @@ pub fn take_order(edit shop: Shop, editing: Int?, order: Order, now: Minute) -> 
   }
 
   trial = try_order(shop, editing, order, now)
-  if trial.clash is not none { fail Refusal.double_booked }
+  if trial.clash is not none {
+    fail if order.appointment is none { Refusal.no_time } else { Refusal.double_booked }
+  }
+
   shop = trial.shop
   trial.id
 }

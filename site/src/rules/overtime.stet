@@ -65,3 +65,19 @@ pub spec fn are_kept_later(
       }
     }
 }
+
+pub spec fn is_within_hours(slot: Slot, team: Team, now: Minute) -> Bool {
+  slot.start >= (team.start_of(slot.barber, now) else slot.start)
+    and slot.end <= (team.finish_of(slot.barber, now) else slot.end)
+}
+
+// Whether each barber who has a cut that ends past their finish had one before that ended as late.
+pub spec fn keeps_nobody_later(team: Team, before: [Slot], after: [Slot], now: Minute) -> Bool {
+  every barber in team.barbers {
+    every cut in after {
+      if is_cut_with(cut, barber.id) and cut.end > (team.finish_of(barber.id, now) else cut.end) {
+        any slot in before { is_cut_with(slot, barber.id) and slot.end >= cut.end }
+      }
+    }
+  }
+}

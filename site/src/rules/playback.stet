@@ -1,7 +1,7 @@
 // Plays the sample forward by itself. Customers come and go by chance, cuts run a little short or
 // long, and the barbers do whatever the board suggests.
 import random { Rng }
-import ./advice { hold_place, record_quotes, seat, time_to_be_back }
+import ./advice { hold_place, quote, record_quotes, seat, time_to_be_back }
 import ./card { Card, Order }
 import ./chair { chair_of, minutes_left }
 import ./forecast { forecast, slot_of }
@@ -52,7 +52,9 @@ fn maybe_walk_in(edit shop: Shop, now: Minute) {
   var rng = random.new(now)
   is_full = shop.cards.count(card => card.is_pending()) >= longest_line
   if now >= last_walk_in or is_full or not rng.chance(0.15) { return }
-  id = shop.add(random_order(shop, edit rng) else return, now)
+  order = random_order(shop, edit rng) else return
+  if quote(shop, order.service, order.wanted, forecast(shop, now), now) is none { return }
+  id = shop.add(order, now)
   record_quotes(edit shop, now)
   slot = slot_of(forecast(shop, now), id) else return
   if slot.start - now > 25 and rng.chance(0.5) {

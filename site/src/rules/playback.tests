@@ -18,3 +18,11 @@ test "by following the suggestions, the shop serves everyone, and no two cuts sh
     }
   }
 }
+
+test "the sample's customers are turned away once there's no time for them" {
+  var sample = saturday()
+  sample.shop.set_shop_hours(0, none, 13 * 60)
+  while not is_over(sample) { play_minute(edit sample) }
+  expect sample.shop.cards.any(card => card.added > 12 * 60)
+  expect sample.shop.cards.all(card => card.added <= 12 * 60 + 52)
+}

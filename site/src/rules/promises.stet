@@ -5,7 +5,7 @@ part of advice
 import ./intake { take_order }
 
 // A walk-in gets the barber and the time that they were quoted, and nobody else's slot changes.
-// They're only turned away if there was no quote.
+// They're turned away just when there was no quote, and keep no barber later.
 pub fn newcomer_gets_quote(shop: Shop, order: Order, now: Minute) -> ProofOnly<Bool> {
   require order.appointment is none
   claim succeeds and result
@@ -17,7 +17,7 @@ pub fn newcomer_gets_quote(shop: Shop, order: Order, now: Minute) -> ProofOnly<B
   slot = Slot { ..(quoted else return proof_only(false)), job: :cut(id) }
   again = forecast(after, now)
   proof newcomer_goes_last(shop, after, order, now, settle(shop, now), slot, settle(after, now))
-  proof_only(again == slots + [slot])
+  proof_only(again == slots + [slot] and keeps_nobody_later(shop.team, slots, again, now))
 }
 
 // The page notes the quotes after every move, which changes no slot.
@@ -33,7 +33,8 @@ pub fn noting_quotes_changes_no_slot(shop: Shop, now: Minute) -> ProofOnly<Bool>
 }
 
 // A walk-in who takes anyone gets just the slot that was offered, which is sooner than theirs, and
-// everyone who was ahead of them keeps their own. With no offer, they'd have gained nothing.
+// everyone who was ahead of them keeps their own. With no offer, they'd have gained nothing, and
+// they'd only have lost if their own slot runs past a finish.
 pub fn taking_anyone_saves_the_offer(shop: Shop, place: Size, now: Minute) -> ProofOnly<Bool> {
   require place < shop.cards.size
   claim succeeds and result
@@ -69,6 +70,7 @@ pub fn taking_anyone_saves_the_offer(shop: Shop, place: Size, now: Minute) -> Pr
     own is some(slot)
       and (if offer is none {
         slot.start == slots[turn].start
+          or (slot.start > slots[turn].start and not is_within_hours(slots[turn], shop.team, now))
       } else {
         offer == slot and slot.start < slots[turn].start
       })

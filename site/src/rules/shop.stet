@@ -17,6 +17,7 @@ pub table Refusal | reason: Str {
   not_seated      | "Only someone who's in the chair can be done."
   already_done    | "That cut is done. Use Undo if it was a mistake."
   double_booked   | "That appointment doesn't fit the barber's day."
+  no_time         | "There's no time for that today."
   in_use          | "A customer on the board still needs that."
   mid_cut         | "Finish the cut that's in the chair first."
   name_taken      | "That name is taken."

@@ -198,6 +198,19 @@ pub spec fn is_turn(slot: Slot, need: Need, team: Team, taken: [Slot]) -> Bool {
     }
 }
 
+// Whether `taken` has left a gap for this job that's within some barber's hours.
+pub spec fn has_time_for(need: Need, team: Team, taken: [Slot]) -> Bool {
+  any barber: Int {
+    any start: Int {
+      takes(team, need, barber) is some(minutes)
+        and start >= need.ready
+        and may_start(need.work, barber, start, team)
+        and is_free(taken, barber, start, start + minutes)
+        and overtime(need.work, barber, start + minutes, team) == 0
+    }
+  }
+}
+
 pub spec fn Day.goes_before(self, a: Job, b: Job) -> Bool {
   @need(a) is some(first) and @need(b) is some(second) and outranks(first.rank, second.rank)
 }

@@ -4,7 +4,7 @@ import ../desk
 import ../prompts
 import ../rules/advice { quote }
 import ../screens
-import ../wording { wait }
+import ../wording { quoted_wait }
 import ./chairs { Chairs }
 import ./timeline { Timeline }
 
@@ -16,10 +16,11 @@ pub view Outlook() {
       <h2>"How long will it be?"</h2>
       <ul class="quotes">
         for service in desk.shop.team.services {
-          slot = quote(desk.shop, service.id, none, desk.slots, desk.now) else continue
+          if desk.shop.team.choices(service.id, none).is_empty() { continue }
+          slot = quote(desk.shop, service.id, none, desk.slots, desk.now)
           <li>
             <button class="small" on.click={prompts.add_card(service: service.id)}>
-              "{service.name} " <b>{wait(slot.start - desk.now)}</b>
+              "{service.name} " <b>{quoted_wait(slot, desk.now)}</b>
             </button>
           </li>
         }

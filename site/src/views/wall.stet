@@ -4,7 +4,7 @@ import ../rules/advice { cost_of_offer, quote, sooner_with_anyone, time_to_be_ba
 import ../rules/card { Card }
 import ../rules/forecast { slot_of }
 import ../rules/planner { Slot }
-import ../wording { barber_name, clock, length, short_list, tint, wait }
+import ../wording { barber_name, clock, length, quoted_wait, short_list, tint }
 
 // A screen on the wall has room for this many customers, and counts the rest. A phone lists them
 // all.
@@ -45,13 +45,14 @@ pub view Wall() {
       <h2>"Walk in now"</h2>
       <ul class="menu">
         for service in desk.shop.team.services {
-          slot = quote(desk.shop, service.id, none, desk.slots, desk.now) else continue
+          if desk.shop.team.choices(service.id, none).is_empty() { continue }
+          slot = quote(desk.shop, service.id, none, desk.slots, desk.now)
           <li>
             <span class="service" style.--ems={width_in_ems(service.name)}>
               <span>{service.name}</span>
             </span>
             " "
-            <b>{wait(slot.start - desk.now)}</b>
+            <b>{quoted_wait(slot, desk.now)}</b>
           </li>
         }
       </ul>

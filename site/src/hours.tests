@@ -1,0 +1,61 @@
+// What the board quotes, takes and shows when the barbers have hours.
+import test_tabs { BrowserTab, css, open_tab, role, wait }
+import ./page_helpers {
+  outcome, planned, set_hours, set_shop_hours, shop_of_al_and_bo, today_field, walk_in,
+}
+
+with test_tabs
+
+// Opens the form for a walk-in's haircut, and returns what it says of each barber.
+fn ask_to_walk_in(tab: BrowserTab) -> List<Text> {
+  tab.click("Add walk-in")
+  tab.type("Name", "Eve")
+  tab.texts(css(".option"))
+}
+
+test "walk-ins are turned away at closing time, unless they're quick or a finish is moved" {
+  set_time_limit(120s)
+  tab = shop_of_al_and_bo()
+  set_shop_hours(tab, "", "10:00")
+  for name in ["A", "B", "C", "D"] { walk_in(tab, name, "Anyone") }
+  expect planned(tab, ["A", "B", "C", "D"])
+    == ["Al at 9:00 AM", "Bo at 9:00 AM", "Al at 9:25 AM", "Bo at 9:25 AM"]
+  quotes: List<Text> = ["Haircut No time today", "Skin fade No time today", "Beard trim 50 min"]
+  expect tab.texts(css(".quotes li"))[..3] == quotes
+  tab.click("Waiting room")
+  expect tab.texts(css(".menu li"))[..3] == quotes
+  tab.click("Board")
+
+  expect ask_to_walk_in(tab) == ["Anyone No time today", "Al No time today", "Bo No time today"]
+  tab.click("Add to the board")
+  expect tab.is_visible("There's no time for that today.") and tab.count(css(".ticket")) == 4
+  tab.click(role(:radio, "Al"))
+  expect outcome(tab) == "That would end at 10:15 AM, and Al finishes at 10:00 AM."
+  tab.click(role(:radio, "Beard trim"))
+  tab.click(role(:radio, "Anyone"))
+  tab.click("Add to the board")
+  set_hours(tab, "Bo", finish: "10:15")
+  walk_in(tab, "Fay", "Anyone")
+  expect planned(tab, ["Eve", "Fay"]) == ["Al at 9:50 AM", "Bo at 9:50 AM"]
+}
+
+test "the shop's hours come back each week, and a barber's own are for today only" {
+  set_time_limit(120s)
+  tab = shop_of_al_and_bo()
+  set_shop_hours(tab, "09:30", "09:30")
+  expect tab.is_visible("The finish has to be later than the start.")
+  set_hours(tab, "Al", start: "11:00")
+  second = open_tab("/")
+  tab.reload()
+  for window in [tab, second] {
+    expect ask_to_walk_in(window)[1..] == ["Al 11:00 AM 2 h", "Bo 9:30 AM 30 min"]
+    window.close()
+  }
+
+  wait(24h)
+  next_day = open_tab("/")
+  expect ask_to_walk_in(next_day)[1..] == ["Al 9:00 AM No wait", "Bo 9:00 AM No wait"]
+  next_day.close()
+  wait(144h)
+  expect ask_to_walk_in(open_tab("/"))[1..] == ["Al 9:30 AM 30 min", "Bo 9:30 AM 30 min"]
+}
