@@ -1,7 +1,8 @@
 // What the board quotes, takes and shows when the barbers have hours.
 import test_tabs { BrowserTab, css, open_tab, role, wait }
 import ./page_helpers {
-  outcome, planned, set_hours, set_shop_hours, shop_of_al_and_bo, today_field, walk_in,
+  ask_for_hours, ask_to_book, book, edit_card, outcome, planned, set_hours, set_shop_hours,
+  shop_of_al_and_bo, today_field, walk_in,
 }
 
 with test_tabs
@@ -58,4 +59,51 @@ test "the shop's hours come back each week, and a barber's own are for today onl
   next_day.close()
   wait(144h)
   expect ask_to_walk_in(open_tab("/"))[1..] == ["Al 9:30 AM 30 min", "Bo 9:30 AM 30 min"]
+}
+
+test "a booking only fits within hours, and if it keeps no barber later" {
+  set_time_limit(120s)
+  tab = shop_of_al_and_bo()
+  set_hours(tab, "Al", finish: "10:00")
+  ask_to_book(tab, "Kim", "Al", "09:35")
+  expect tab.texts(css(".option")) == ["Anyone Fits", "Al Fits", "Bo Fits"]
+  tab.type("Time", "09:36")
+  expect tab.texts(css(".option")) == ["Anyone Fits", "Al Doesn't fit", "Bo Fits"]
+  expect outcome(tab) == "That would end at 10:01 AM, and Al finishes at 10:00 AM."
+  tab.click(role(:radio, "Anyone"))
+  tab.click("Add to the board")
+  expect planned(tab, ["Kim"]) == ["Bo at 9:36 AM"]
+
+  for name in ["Ann", "Ben"] { walk_in(tab, name, "Al") }
+  book(tab, "Sam", "Al", "09:35")
+  expect tab.texts(css(".option"))[1] == "Al Doesn't fit" and planned(tab, ["Sam"]).is_empty()
+  expect outcome(tab) == "That doesn't fit, since Ben would keep Al until 10:25 AM."
+}
+
+// Pat takes anyone at 11:00, and Sam wants Al at 11:30. Then Al's finish becomes 10:30.
+fn al_leaves_early(has_kim: Bool) -> BrowserTab {
+  tab = shop_of_al_and_bo()
+  book(tab, "Pat", "Anyone", "11:00")
+  book(tab, "Sam", "Al", "11:30")
+  if has_kim { book(tab, "Kim", "Bo", "11:00") }
+  ask_for_hours(tab, "Al", finish: "10:30")
+  expect outcome(tab) == "Delays nobody. Keeps Al until 11:55 AM."
+  tab.click("Save")
+  tab
+}
+
+test "when a barber leaves early, whoever takes anyone moves, and whoever wants them keeps a time" {
+  set_time_limit(120s)
+  tab = al_leaves_early(false)
+  expect planned(tab, ["Pat", "Sam"]) == ["Bo at 11:00 AM", "Al at 11:30 AM"]
+  edit_card(tab, "Sam")
+  expect tab.texts(css(".option")) == ["Anyone Fits", "Al After hours", "Bo Fits"]
+  tab.click(role(:radio, "Anyone"))
+  tab.click("Save")
+  expect planned(tab, ["Pat", "Sam"]) == ["Bo at 11:00 AM", "Bo at 11:30 AM"]
+}
+
+test "but they stay if the other barber is booked then" {
+  set_time_limit(120s)
+  expect planned(al_leaves_early(true), ["Pat", "Kim"]) == ["Al at 11:00 AM", "Bo at 11:00 AM"]
 }

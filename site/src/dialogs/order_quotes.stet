@@ -40,6 +40,8 @@ pub view BarberOption(draft: Order, editing: Int?, has_time: Bool, is_chosen: Bo
       } else if slot.start != draft.appointment {
         // A late booking can be saved, but that doesn't mean that there's room for it.
         <b class="bad-news">"Running late"</b>
+      } else if desk.shop.team.overtime(slot, desk.now) > 0 {
+        <b class="bad-news">"After hours"</b>
       } else {
         <b class="good-news">"Fits"</b>
       }
@@ -47,16 +49,22 @@ pub view BarberOption(draft: Order, editing: Int?, has_time: Bool, is_chosen: Bo
   </label>
 }
 
+fn customer_name(trial: Trial, id: Int) -> Text { trial.shop.card(id)?.order.name else "someone" }
+
 pub fn outcome(order: Order, editing: Int?) -> Text {
   trial = try_order(desk.shop, editing, order, desk.now) catch refusal { return refusal.reason }
   slot = trial.slot else return "They've lost their place, and get a time when they come in."
   barber = barber_name(desk.shop, slot.barber)
   match trial.clash {
     some(:not_free_until(at)) => return "{barber} isn't free for that until {clock(at)}."
-    some(:holds_up(id)) =>
-      return "That would run into {trial.shop.card(id)?.order.name else "someone"}'s appointment."
+    some(:holds_up(id)) => return "That would run into {customer_name(trial, id)}'s appointment."
     some(:past_finish(finish)) =>
       return "That would end at {clock(slot.end)}, and {barber} finishes at {clock(finish)}."
+    some(:keeps_later(last)) => {
+      who = if last.job is :cut(id) { customer_name(trial, id) } else { "someone" }
+      kept = barber_name(desk.shop, last.barber)
+      return "That doesn't fit, since {who} would keep {kept} until {clock(last.end)}."
+    }
     none => {}
   }
 

@@ -3,7 +3,8 @@ part of intake
 // Which bookings can't be refused. Each function tries one as the form would, and is proved to find
 // the promise kept. The page never calls them.
 
-// A new booking fits if a barber who suits it has nothing planned for that time but walk-ins.
+// A new booking fits if a barber who suits it has nothing planned for that time but walk-ins, and
+// it's within their hours, and putting it there keeps no barber later.
 pub fn free_barber_fits(shop: Shop, order: Order, barber: Int, now: Minute) -> ProofOnly<Bool> {
   require order.appointment is some(at) and at >= now
   claim succeeds and result
@@ -20,10 +21,16 @@ pub fn free_barber_fits(shop: Shop, order: Order, barber: Int, now: Minute) -> P
   }
 
   (stayed, after) = (as_penciled(placed, now), settle(placed, now))
+  if start < (shop.team.workday(barber, now).start else start)
+      or shop.team.overtime(gap, now) > 0
+      or not kept_later(shop.team, before.slots, shop.team, after.slots, now).is_empty() {
+    return proof_only(true)
+  }
+
   proof settles_to_rest(before, shop, now)
   proof booking_fills_gap(gap, before, placed, id, by_name, stayed, after, now)
   booking = Booking { id, editing: none, at: start }
-  ways = ways_to_try(before, booking, order)
+  ways = ways_to_try(before, booking, order, now)
   room = try_way(before, booking, by_name, none, now)
   prove ways.has(Way { barber, move: none }) and room is not none
   prove has_way(ways, before, booking, order, now)
@@ -47,7 +54,8 @@ pub fn anyone_fits_if_a_barber_does(
   flexible = Order { ..order, wanted: none }
   prove is_valid(shop, editing, flexible, now)
   (before, booking) = (settle(shop, now), Booking { id: named.id, editing, at })
-  (ways, more) = (ways_to_try(before, booking, order), ways_to_try(before, booking, flexible))
+  (ways, more) =
+    (ways_to_try(before, booking, order, now), ways_to_try(before, booking, flexible, now))
   (asked_for, all) =
     (shop.team.choices(order.service, order.wanted), shop.team.choices(order.service, none))
   prove every choice in asked_for { all.has(choice) }

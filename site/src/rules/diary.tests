@@ -1,10 +1,12 @@
 // Tries bookings on generated diaries, against a slow model of when one fits.
 import json
+import random
 import ./advice { seat }
 import ./card { Card, Order }
 import ./chair { chair_of, minutes_left }
 import ./diary_days {
-  Ask, Day, Few, day_that_falls_behind, edited, order_for, three_chairs, through_a_day, turns_in,
+  Ask, Day, Few, What, day_that_falls_behind, edited, order_for, three_chairs, through_a_day,
+  turns_in, with_hours,
 }
 import ./diary_model { Fit, Turn, ways_to_fit }
 import ./forecast { forecast, slot_of }
@@ -189,6 +191,51 @@ test "an edit is booked as the model would, when it frees a barber for someone w
 // On these days, a late customer who's sent to another barber would come back behind the edit.
 test "a booking doesn't have to find a move that's there and back" {
   expect compare_every_booking(each(174, 701, 2901845539))
+}
+
+// A day that falls behind, and then gets hours and a line of walk-ins.
+fn day_near_closing(seed: Int) -> (Shop, Minute) {
+  var shop = three_chairs(), now = 0, rng = random.new(seed)
+  through_a_day(day_that_falls_behind(seed), (last, time) => { (shop, now) = (last, time) })
+  for _ in 0..rng.below(4) {
+    wanted = if rng.chance(0.5) { some(rng.between(1, 3)) } else { none }
+    shop.add(Order { name: "Lee", service: 1, wanted }, now)
+  }
+
+  (with_hours(shop, seed, now), now)
+}
+
+fn compare_near_closing(seed: Int) {
+  (shop, now) = day_near_closing(seed)
+  for after in 0..=9 {
+    for editing in [none, some(Few(0))] {
+      ask = Ask { service: What(1 + (seed + after) % 2), after, editing }
+      id = edited(shop, ask)
+      for wanted in choices {
+        order = order_for(ask, wanted, now)
+
+        // Hours don't stop a change to anyone, which late.tests tries.
+        if shop.cards.any(it => it.id == id and order == Order { ..it.order, wanted: none }) {
+          continue
+        }
+
+        compare_with_every_move(shop, id, order, now)
+      }
+    }
+  }
+}
+
+test "near closing time, every time is booked as the model would, and keeps no barber later" (
+  seed: u32,
+) {
+  set_time_limit(120s)
+  compare_near_closing(seed)
+}
+
+// A long search found these days. On each, someone who's late could start sooner past a finish, or
+// someone who's past one could get within hours.
+test "a booking is made as the model would, when a move for it crosses a finish" {
+  compare_near_closing(each(10, 897, 1182, 2267))
 }
 
 // Whether an edit changes nothing, or only lets someone who's late take anyone.

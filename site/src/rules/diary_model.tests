@@ -21,7 +21,7 @@ fn minutes_over(option: Option, start: Minute) -> Int {
 // An appointment or a break.
 data Entry { id: Int, at: Minute, ready: Minute, options: List<Option> }
 
-data Busy { barber: Int, from: Minute, until: Minute }
+data Busy { barber: Int, from: Minute, until: Minute, is_break: Bool = false }
 
 // The model's days are all the clock's first.
 fn hours_of(shop: Shop, barber: Barber) -> Hours { barber.own_hours?.hours else shop.team.week[0] }
@@ -47,7 +47,12 @@ fn under_way(shop: Shop, now: Minute) -> List<Busy> {
   }
 
   for rest in shop.breaks.filter(it => it.has_started and it.at + it.minutes > now) {
-    busy.push(Busy { barber: rest.barber, from: now, until: rest.at + rest.minutes })
+    busy.push(Busy {
+      barber: rest.barber,
+      from: now,
+      until: rest.at + rest.minutes,
+      is_break: true,
+    })
   }
 
   busy
@@ -112,7 +117,7 @@ pub fn stay(shop: Shop, cards: [Card], now: Minute) -> Diary {
   all = entries(shop, cards, now)
   for entry in all {
     gap = best_gap(entry.options, entry.ready, busy) else continue
-    busy.push(gap)
+    busy.push(Busy { ..gap, is_break: shop.card(entry.id) is none })
     turns[entry.id] = Turn { barber: gap.barber, start: gap.from }
   }
 
@@ -200,6 +205,32 @@ pub fn play(shop: Shop, cards: [Card], now: Minute) -> Diary {
   diary
 }
 
+// How far past each barber's finish their last cut ends, once the walk-ins have had their turns.
+fn minutes_kept(shop: Shop, diary: Diary, now: Minute) -> List<Int> {
+  var busy = copy diary.busy
+  for card in diary.cards.filter(it => it.order.appointment is none) {
+    ready = match card.stage {
+      :waiting => now
+      :stepped_out(back_by) if back_by >= now => back_by
+      else => continue
+    }
+
+    options = options_for(shop, card.order.service, card.order.wanted)
+    if best_gap(options, ready, busy) is some(gap) { busy.push(gap) }
+  }
+
+  shop.team.barbers.map(barber => {
+    finish = hours_of(shop, barber).finish else return 0
+    cuts = busy.filter(it => it.barber == barber.id and not it.is_break and it.until > finish)
+    cuts.map(it => it.until - finish).max() else 0
+  })
+}
+
+pub fn is_over(shop: Shop, id: Int, turn: Turn) -> Bool {
+  service = shop.card(id)?.order.service else return false
+  minutes_over(options_for(shop, service, turn.barber)[0], turn.start) > 0
+}
+
 // A diary in which a booking fits. `moved` counts the others who change barber, and `put_out` those
 // of them who gain nothing by it. Someone who's moved, and then leaves again, counts twice more.
 pub data Fit { barber: Int, moved: Int, put_out: Int, turns: Turns }
@@ -208,6 +239,7 @@ pub data Fit { barber: Int, moved: Int, put_out: Int, turns: Turns }
 pub fn ways_to_fit(shop: Shop, id: Int, order: Order, now: Minute) -> List<Fit> {
   before = play(shop, shop.cards, now)
   others = before.turns.filter((other, _) => other != id and shop.card(other) is not none)
+  was_kept = minutes_kept(shop, before, now)
   var fits = List<Fit>()
   for option in options_for(shop, order.service, order.wanted) {
     own = Card {
@@ -224,8 +256,12 @@ pub fn ways_to_fit(shop: Shop, id: Int, order: Order, now: Minute) -> List<Fit> 
         tried.cards.map(it => if it.id == id { own } else { it })
       }
 
-      turns = play(shop, cards, now).turns
+      after = play(shop, cards, now)
+      turns = after.turns
       if turns.get(id)?.start != order.appointment { continue }
+      if minutes_over(option, turns[id].start) > 0 { continue }
+      kept = minutes_kept(shop, after, now)
+      if [0, 1, 2].any(place => kept[place] > was_kept[place]) { continue }
       if others.any((other, was) => turns[other].start > was.start) { continue }
       costs_a_break = shop.breaks.any(it => {
         it.barber == tried.late_to
@@ -235,7 +271,11 @@ pub fn ways_to_fit(shop: Shop, id: Int, order: Order, now: Minute) -> List<Fit> 
 
       if costs_a_break { continue }
       moves = others.filter((other, was) => turns[other].barber != was.barber)
-      put_out = moves.count((other, was) => turns[other].start == was.start)
+      put_out = moves.count((other, was) => {
+        gets_within_hours = is_over(shop, other, was) and not is_over(shop, other, turns[other])
+        turns[other].start == was.start and not gets_within_hours
+      })
+
       moves_again = tried.cards.any(it => it.id == tried.id and turns[it.id].barber != it.penciled)
       moved = moves.size + if moves_again { 2 } else { 0 }
       fits.push(Fit { barber: option.barber, moved, put_out, turns })

@@ -3,6 +3,7 @@
 import ./card { Card, Order }
 import ./forecast { as_penciled, card_is_due, forecast, slot_of }
 import ./late { Settled, is_for_walk_in, ready_for_edit, settle }
+import ./overtime { keeps_nobody_later, kept_later }
 import ./planner { Minute, Slot }
 import ./shop { Refusal, Shop }
 import ./team { Team }
@@ -12,8 +13,12 @@ part room
 part proofs/bookings
 
 // Why an order doesn't fit: it couldn't start on time, would hold up the appointment with this id,
-// or would end past its barber's finish.
-pub type Clash = not_free_until(Minute) | holds_up(id: Int) | past_finish(finish: Minute)
+// would end past its barber's finish, or would keep a barber later with this cut as their last.
+pub type Clash =
+  | not_free_until(Minute)
+  | holds_up(id: Int)
+  | past_finish(finish: Minute)
+  | keeps_later(last: Slot)
 
 // The shop as it would be with an order, and where that would be planned.
 pub data Trial { shop: Shop, id: Int, slot: Slot?, clash: Clash? }
@@ -23,7 +28,7 @@ pub fn try_order(shop: Shop, editing: Int?, order: Order, now: Minute) -> Trial 
   // A booking fits if one of its ways has room. booking_promises.stet says what follows from that.
   claim if succeeds and is_booking(shop, editing, order, now) and order.appointment is some(at) {
     (before, booking) = (settle(shop, now), Booking { id: result.id, editing, at })
-    ways = ways_to_try(before, booking, order)
+    ways = ways_to_try(before, booking, order, now)
     (if has_way(ways, before, booking, order, now) { result.clash is none })
       and if order.wanted is not none and result.clash is none {
         has_way(ways, before, booking, order, now)
@@ -32,11 +37,7 @@ pub fn try_order(shop: Shop, editing: Int?, order: Order, now: Minute) -> Trial 
 
   claim succeeds == is_valid(shop, editing, order, now)
   claim if succeeds and not is_booking(shop, editing, order, now) {
-    (result.clash is none)
-      == (editing is not none
-        or if result.slot is some(slot) {
-          slot.end <= (shop.team.finish_of(slot.barber, now) else slot.end)
-        })
+    (result.clash is none) == (editing is not none or ends_by_finish(result.slot, shop.team, now))
   }
 
   claim if succeeds { has_placed(shop, result.shop, result.id, order) }
@@ -47,6 +48,15 @@ pub fn try_order(shop: Shop, editing: Int?, order: Order, now: Minute) -> Trial 
   claim if succeeds { result.id == (editing else shop.coming_id()) }
   claim if succeeds and result.clash is none and is_booking(shop, editing, order, now) {
     is_kept(shop, result.id, order, forecast(shop, now), forecast(result.shop, now))
+      and (only_takes_anyone(shop, result.id, order)
+        or minds_hours(shop.team, result.id, forecast(shop, now), forecast(result.shop, now), now))
+  }
+
+  // Whoever has a time can always change to anyone.
+  claim if succeeds
+      and only_takes_anyone(shop, result.id, order)
+      and slot_of(forecast(shop, now), result.id) is not none {
+    result.clash is none
   }
 
   base = if editing is some(id) { ready_for_edit(shop, id, order, now) } else { shop }
@@ -61,7 +71,7 @@ pub fn try_order(shop: Shop, editing: Int?, order: Order, now: Minute) -> Trial 
   before = settle(shop, now)
   proof settles_to_rest(before, shop, now)
   booking = Booking { id, editing, at }
-  after = make_room(ways_to_try(before, booking, order), before, booking, order, now)
+  after = make_room(ways_to_try(before, booking, order, now), before, booking, order, now)
   proof booking_has_slot(before.shop, after, id, order, now)
 
   slots = forecast(after.shop, now)
@@ -76,14 +86,25 @@ pub fn try_order(shop: Shop, editing: Int?, order: Order, now: Minute) -> Trial 
     no_clash_is_no_later(shop, before, after, id, order, due, now)
   }
 
-  Trial { shop: after.shop, id, slot: slot_of(slots, id), clash }
+  reason = if clash is none and not gives_up_barber(before.shop, id, order) {
+    clash_with_hours(shop.team, id, before.slots, slots, now)
+  } else {
+    clash
+  }
+
+  Trial { shop: after.shop, id, slot: slot_of(slots, id), clash: reason }
 }
 
-// The slot that a card has, if this order only changes its barber to anyone, and perhaps its name.
+// Whether this order only changes a card's barber to anyone, and perhaps its name.
+fn gives_up_barber(shop: Shop, id: Int, order: Order) -> Bool {
+  claim result == only_takes_anyone(shop, id, order)
+
+  shop.card(id) is some(card) and order == Order { ..card.order, name: order.name, wanted: none }
+}
+
+// The slot that a card has, if this order only gives up its barber.
 fn slot_given_up(before: Settled, id: Int, order: Order) -> Slot? {
-  card = try before.shop.card(id)
-  if order != Order { ..card.order, name: order.name, wanted: none } { return none }
-  slot_of(before.slots, id)
+  if gives_up_barber(before.shop, id, order) { slot_of(before.slots, id) } else { none }
 }
 
 // The shop with the order on its card, and that card's id.
@@ -166,6 +187,13 @@ fn find_clash(shop: Shop, id: Int, due: Minute, before: [Slot], after: [Slot]) -
   :holds_up(held_up.id)
 }
 
+fn clash_with_hours(team: Team, id: Int, before: [Slot], after: [Slot], now: Minute) -> Clash? {
+  claim (result is none) == minds_hours(team, id, before, after, now)
+
+  if past_finish(team, slot_of(after, id), now) is some(clash) { return clash }
+  :keeps_later(try kept_later(team, before, team, after, now).first())
+}
+
 fn past_finish(team: Team, slot: Slot?, now: Minute) -> Clash? {
   own = try slot
   finish = try team.workday(own.barber, now).finish
@@ -192,6 +220,12 @@ pub fn take_order(edit shop: Shop, editing: Int?, order: Order, now: Minute) -> 
   // A booking starts on time, and every other appointment keeps a slot that's no later.
   claim if succeeds and is_booking(old shop, editing, order, now) {
     is_kept(old shop, result, order, forecast(old shop, now), forecast(shop, now))
+  }
+
+  // It ends by its barber's finish and keeps no barber later, unless it only changes to anyone.
+  claim if succeeds and is_booking(old shop, editing, order, now) {
+    (editing is not none and only_takes_anyone(old shop, result, order))
+      or minds_hours(shop.team, result, forecast(old shop, now), forecast(shop, now), now)
   }
 
   trial = try_order(shop, editing, order, now)
@@ -235,15 +269,27 @@ spec fn has_placed(shop: Shop, after: Shop, id: Int, order: Order) -> Bool {
     and any card in after.cards { card.id == id and card.order == order and card.is_pending() }
 }
 
-// Someone who's running late, and only gives up their barber, is no later than they were.
-spec fn is_kept(shop: Shop, id: Int, order: Order, before: [Slot], after: [Slot]) -> Bool {
-  gives_up_barber = any card in shop.cards {
+spec fn only_takes_anyone(shop: Shop, id: Int, order: Order) -> Bool {
+  any card in shop.cards {
     card.id == id and order == Order { ..card.order, name: order.name, wanted: none }
   }
+}
 
+spec fn ends_by_finish(slot: Slot?, team: Team, now: Minute) -> Bool {
+  if slot is some(own) and team.finish_of(own.barber, now) is some(finish) { own.end <= finish }
+}
+
+spec fn minds_hours(team: Team, id: Int, before: [Slot], after: [Slot], now: Minute) -> Bool {
+  ends_by_finish(slot_of(after, id), team, now) and keeps_nobody_later(team, before, after, now)
+}
+
+// Someone who's running late, and only gives up their barber, is no later than they were.
+spec fn is_kept(shop: Shop, id: Int, order: Order, before: [Slot], after: [Slot]) -> Bool {
   slot_of(after, id) is some(own)
     and (own.start == order.appointment
-      or (gives_up_barber and slot_of(before, id) is some(was) and own.start <= was.start))
+      or (only_takes_anyone(shop, id, order)
+        and slot_of(before, id) is some(was)
+        and own.start <= was.start))
     and none_is_later(shop.cards, id, before, after)
 }
 

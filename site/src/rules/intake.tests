@@ -1,5 +1,6 @@
 import json
 import ./fixtures { al, bo, haircut, join, small_shop, trim }
+import ./team { Name }
 
 fn booking(at: Minute) -> Order {
   Order { name: "Kim", service: haircut, wanted: al, appointment: at }
@@ -87,4 +88,38 @@ test "a board that was saved with no barbers penciled in opens, and makes room" 
   expect planned_for(shop, 3, 0) == (al, 60)
   id = take_order(edit shop, none, booking(60), 0)
   expect [3, id].map(it => planned_for(shop, it, 0)) == [(bo, 60), (al, 60)]
+}
+
+test "a booking past the finish can be renamed or changed to anyone, and nothing else" {
+  var shop = small_shop()
+  id = take_order(edit shop, none, booking(60), 0)
+  shop.set_shop_hours(0, none, 30)
+  expect try_order(shop, id, booking(55), 0).clash == :past_finish(30)
+  expect try_order(shop, id, Order { ..booking(60), service: trim }, 0).clash == :past_finish(30)
+  take_order(edit shop, id, Order { ..booking(60), name: "Kimberly" }, 0)
+  take_order(edit shop, id, with_anyone(60), 0)
+  expect planned_for(shop, id, 0) == (al, 60)
+}
+
+test "a booking whose barber has gone home can change to anyone, and runs as little over as it can" {
+  var shop = small_shop()
+  for name in ["Cy", "Di"] { shop.add_barber(Name(name)) }
+  [_, _, cy, di] = shop.team.barbers.map(it => it.id) else panic("there are four")
+  id = take_order(edit shop, none, booking(60), 0)
+  shop.set_in(al, false)
+  shop.set_own_hours(bo, none, 70, 0)
+  shop.set_own_hours(cy, none, 80, 0)
+  shop.set_own_hours(di, 120, none, 0)
+  take_order(edit shop, id, with_anyone(60), 0)
+  expect planned_for(shop, id, 0) == (cy, 60)
+}
+
+test "an appointment from later on is moved, to leave a gap for the walk-in whom a booking pushes" {
+  var shop = small_shop()
+  shop.set_own_hours(al, none, 90, 0)
+  walk_in = join(edit shop, haircut, wanted: al)
+  take_order(edit shop, none, booking(30), 0)
+  moved = take_order(edit shop, none, with_anyone(60), 0)
+  id = take_order(edit shop, none, booking(0), 0)
+  expect [id, walk_in, moved].map(it => planned_for(shop, it, 0)) == [(al, 0), (al, 60), (bo, 60)]
 }

@@ -3,7 +3,7 @@ import random
 import ./advice { hold_place, seat, suggested_barber, take_anyone, time_to_be_back }
 import ./card { Order }
 import ./diary_days { day_that_falls_behind, three_chairs, through_a_day, turns_in, with_hours }
-import ./diary_model { Turn, play, stay }
+import ./diary_model { Turn, is_over, play, stay }
 import ./forecast { forecast }
 import ./intake { take_order }
 
@@ -52,24 +52,18 @@ fn on_late_days(seed: Int, check: fn(Shop, Minute)) {
   }
 }
 
-fn ends_late(shop: Shop, id: Int, turn: Turn, now: Minute) -> Bool {
-  service = shop.card(id)?.order.service else return false
-  end = turn.start + shop.team.choices(service, turn.barber)[0].minutes
-  end > (shop.team.workday(turn.barber, now).finish else end)
-}
-
 // Whether a turn is as it was, or sooner, or just as soon and now within hours.
-fn is_no_worse(shop: Shop, id: Int, turn: Turn, was: Turn, now: Minute) -> Bool {
+fn is_no_worse(shop: Shop, id: Int, turn: Turn, was: Turn) -> Bool {
   if turn.start != was.start { return turn.start < was.start }
-  turn == was or (ends_late(shop, id, was, now) and not ends_late(shop, id, turn, now))
+  turn == was or (is_over(shop, id, was) and not is_over(shop, id, turn))
 }
 
 test "whoever leaves their barber gains by it, and no appointment or break is later" (seed: u32) {
   on_late_days(seed, (shop, now) => {
     turns = turns_in(shop, now)
     for id, stayed in stay(shop, shop.cards, now).turns {
-      expect is_no_worse(shop, id, turns[id], stayed, now)
-      expect turns[id].barber == stayed.barber or not ends_late(shop, id, turns[id], now)
+      expect is_no_worse(shop, id, turns[id], stayed)
+      expect turns[id].barber == stayed.barber or not is_over(shop, id, turns[id])
     }
   })
 }
@@ -91,7 +85,7 @@ test "changing to anyone, by the card or in the form, makes no appointment or br
       take_order(edit by_form, card.id, Order { ..card.order, wanted: none }, now)
       for after in [turns_in(by_card, now), turns_in(by_form, now)] {
         expect before.all((id, was) => after[id].start <= was.start)
-        expect is_no_worse(shop, card.id, after[card.id], before[card.id], now)
+        expect is_no_worse(shop, card.id, after[card.id], before[card.id])
       }
     }
   })

@@ -11,8 +11,11 @@ data Booking { id: Int, editing: Int?, at: Minute }
 // A barber for the booking, and the new slot of the appointment that gives way to it, if one does.
 data Way { barber: Int, move: Slot? }
 
-// The shop once a way has been followed, and how many customers that puts out.
-data Room { settled: Settled, moved: Int }
+// The shop once a way has been followed, and how many customers that puts out. It `breaks_hours` if
+// it keeps a barber later, or if the booking has any `overtime`.
+data Room { settled: Settled, moved: Int, breaks_hours: Bool, overtime: Int }
+
+fn Room.cost(self) -> (Bool, Int, Int) { (@breaks_hours, @overtime, @moved) }
 
 // Follows the first of the ways that fit with the fewest customers moved. If there's none, the
 // booking is left to clash.
@@ -24,11 +27,15 @@ fn make_room(ways: [Way], before: Settled, booking: Booking, order: Order, now: 
   claim if succeeds {
     cards = result.shop.cards
     fits = is_clash_free(cards, booking.id, booking.at, before.slots, result.slots)
-    (if order.wanted is not none and fits { has_way(ways, before, booking, order, now) })
+    is_in_hours = minds_hours(before.shop.team, booking.id, before.slots, result.slots, now)
+    (if order.wanted is not none and fits and is_in_hours {
+      has_way(ways, before, booking, order, now)
+    })
       and if slot_given_up(before, booking.id, order) is some(was) {
         is_clash_free(cards, booking.id, max(booking.at, was.start), before.slots, result.slots)
       } else {
-        fits or not has_way(ways, before, booking, order, now)
+        (fits and (is_in_hours or gives_up_barber(before.shop, booking.id, order)))
+          or not has_way(ways, before, booking, order, now)
       }
   }
 
@@ -37,6 +44,10 @@ fn make_room(ways: [Way], before: Settled, booking: Booking, order: Order, now: 
     placed = with_order(room.settled.shop, booking.id, order, now).0
     after = settle(placed, now)
     proof kept_barber_is_no_later(room.settled, placed, after, booking.id, now)
+    proof if not room.breaks_hours {
+      kept_barber_stays(room.settled, placed, after, booking.id, now)
+    }
+
     proof order_is_placed(before.shop, room.settled.shop, placed, after.shop, booking.id, order)
     return after
   }
@@ -69,37 +80,52 @@ spec fn are_ways(ways: [Way], shop: Shop, order: Order) -> Bool {
 
 spec fn has_way(ways: [Way], before: Settled, booking: Booking, order: Order, now: Minute) -> Bool {
   any way in ways {
-    try_way(before, booking, Order { ..order, wanted: way.barber }, way.move, now) is not none
+    try_way(before, booking, Order { ..order, wanted: way.barber }, way.move, now) is some(room)
+      and not room.breaks_hours
   }
 }
 
 spec fn is_closed(way: Way, before: Settled, booking: Booking, order: Order, now: Minute) -> Bool {
   by_name = Order { ..order, wanted: way.barber }
   try_way(before, booking, by_name, way.move, now) returns _
-    and try_way(before, booking, by_name, way.move, now) is none
+    and if try_way(before, booking, by_name, way.move, now) is some(room) { room.breaks_hours }
 }
 
 // Whether the booking has this order in `after`, is on time, and makes no appointment later.
-spec fn is_room(
-  after: Settled,
+spec fn is_room(room: Room, before: Settled, booking: Booking, order: Order, now: Minute) -> Bool {
+  after = room.settled
+  is_at_rest(after, now)
+    and room.breaks_hours
+      != minds_hours(before.shop.team, booking.id, before.slots, after.slots, now)
+    and has_placed(before.shop, after.shop, booking.id, order)
+    and slot_of(after.slots, booking.id) is not none
+    and is_clash_free(after.shop.cards, booking.id, booking.at, before.slots, after.slots)
+}
+
+spec fn is_found(
+  room: Room,
+  ways: [Way],
   before: Settled,
   booking: Booking,
   order: Order,
   now: Minute,
 ) -> Bool {
-  is_at_rest(after, now)
-    and has_placed(before.shop, after.shop, booking.id, order)
-    and slot_of(after.slots, booking.id) is not none
-    and is_clash_free(after.shop.cards, booking.id, booking.at, before.slots, after.slots)
+  (if room.breaks_hours {
+    gives_up_barber(before.shop, booking.id, order)
+      and slot_given_up(before, booking.id, order) is none
+  } else {
+    has_way(ways, before, booking, order, now)
+  })
+    and any way in ways {
+      is_room(room, before, booking, Order { ..order, wanted: way.barber }, now)
+    }
 }
 
 // Each way is tried with its barber by name, so anyone fits whenever some barber does.
 fn best_room(ways: [Way], before: Settled, booking: Booking, order: Order, now: Minute) -> Room? {
   proved require can_book(before, booking, order, now) and are_ways(ways, before.shop, order)
   claim if result is some(room) {
-    has_way(ways, before, booking, order, now) and any way in ways {
-      is_room(room.settled, before, booking, Order { ..order, wanted: way.barber }, now)
-    }
+    is_found(room, ways, before, booking, order, now)
   } else {
     slot_given_up(before, booking.id, order) is not none
       or every way in ways { is_closed(way, before, booking, order, now) }
@@ -107,14 +133,15 @@ fn best_room(ways: [Way], before: Settled, booking: Booking, order: Order, now: 
 
   // Someone who only gives up their barber can stay with them, and so may not put back a break.
   spares_breaks = slot_given_up(before, booking.id, order) is not none
+
+  // If they have no time with that barber, hours mustn't stop them from getting one with another.
+  may_break_hours = gives_up_barber(before.shop, booking.id, order) and not spares_breaks
   asked_for = before.shop.card(booking.id)?.order.wanted
   in_order = ways.sorted_by(way => way.barber != asked_for)
   var best: Room? = none
   for tried, way in in_order {
     invariant if best is some(found) {
-      has_way(ways, before, booking, order, now) and any other in ways {
-        is_room(found.settled, before, booking, Order { ..order, wanted: other.barber }, now)
-      }
+      is_found(found, ways, before, booking, order, now)
     } else {
       spares_breaks
         or every other in in_order[..tried] { is_closed(other, before, booking, order, now) }
@@ -123,25 +150,30 @@ fn best_room(ways: [Way], before: Settled, booking: Booking, order: Order, now: 
     room =
       try_way(before, booking, Order { ..order, wanted: way.barber }, way.move, now) else continue
     if spares_breaks and not later_breaks(before.slots, room.settled.slots).is_empty() { continue }
-    if room.moved == 0 { return room }
-    if best is some(found) and found.moved <= room.moved { continue }
+    if room.breaks_hours and not may_break_hours { continue }
+    if room.moved == 0 and not room.breaks_hours { return room }
+    if best is some(found) and found.cost() <= room.cost() { continue }
     best = room
   }
 
   best
 }
 
-// Returns none if the booking doesn't fit that way. The forecast may move others of its own accord,
-// and they count too, unless they were running late and gain by it.
+// Returns none if the booking doesn't fit that way, whatever the hours. The forecast may move
+// others of its own accord, and they count too, unless they gain by it.
 fn try_way(before: Settled, booking: Booking, order: Order, move: Slot?, now: Minute) -> Room? {
   claim if can_book(before, booking, order, now) and result is some(room) {
-    is_room(room.settled, before, booking, order, now)
+    is_room(room, before, booking, order, now)
   }
 
   claim if move is none and with_order(before.shop, booking.editing, order, now) returns placed {
     after = settle(placed.0, now)
     (result is not none)
-      == is_clash_free(after.shop.cards, booking.id, booking.at, before.slots, after.slots)
+        == is_clash_free(after.shop.cards, booking.id, booking.at, before.slots, after.slots)
+      and if result is some(room) {
+        room.breaks_hours
+          != minds_hours(before.shop.team, booking.id, before.slots, after.slots, now)
+      }
   }
 
   var shop = copy before.shop
@@ -167,9 +199,15 @@ fn try_way(before: Settled, booking: Booking, order: Order, move: Slot?, now: Mi
     return none
   }
 
-  moved = shifts(after.shop, booking.id, before.slots, after.slots)
-    .count(it => it.slot.barber != it.was.barber and it.slot.start == it.was.start)
-  Room { settled: after, moved }
+  team = before.shop.team
+  moved = shifts(after.shop, booking.id, before.slots, after.slots).count(it => {
+    gets_within_hours = team.overtime(it.was, now) > 0 and team.overtime(it.slot, now) == 0
+    it.slot.barber != it.was.barber and it.slot.start == it.was.start and not gets_within_hours
+  })
+
+  breaks_hours = clash_with_hours(team, booking.id, before.slots, after.slots, now) is not none
+  overtime = slot_of(after.slots, booking.id).map(own => team.overtime(own, now)) else 0
+  Room { settled: after, moved, breaks_hours, overtime }
 }
 
 fn is_late(shop: Shop, slot: Slot) -> Bool {
@@ -178,35 +216,82 @@ fn is_late(shop: Shop, slot: Slot) -> Bool {
 
 // In the order of the barbers. A barber's ways are the same whether or not they're asked for by
 // name.
-fn ways_to_try(before: Settled, booking: Booking, order: Order) -> List<Way> {
+fn ways_to_try(before: Settled, booking: Booking, order: Order, now: Minute) -> List<Way> {
   spec choices = before.shop.team.choices(order.service, order.wanted)
   claim every choice in choices {
-    every way in ways_with(before, booking, choice) { result.has(way) }
+    every way in ways_with(before, booking, Order { ..order, wanted: choice.barber }, choice, now) {
+      result.has(way)
+    }
   }
 
   claim every choice in choices { result.has(Way { barber: choice.barber, move: none }) }
   claim every way in result {
     any choice in choices {
-      choice.barber == way.barber and ways_with(before, booking, choice).has(way)
+      choice.barber == way.barber
+        and ways_with(before, booking, Order { ..order, wanted: choice.barber }, choice, now)
+          .has(way)
     }
   }
 
-  before.shop.team.choices(order.service, order.wanted)
-    .flat_map(choice => ways_with(before, booking, choice))
+  before.shop.team.choices(order.service, order.wanted).flat_map(
+    choice => ways_with(before, booking, Order { ..order, wanted: choice.barber }, choice, now)
+  )
 }
 
-fn ways_with(before: Settled, booking: Booking, choice: Choice) -> List<Way> {
+fn ways_with(
+  before: Settled,
+  booking: Booking,
+  order: Order,
+  choice: Choice,
+  now: Minute,
+) -> List<Way> {
   claim result.has(Way { barber: choice.barber, move: none })
   claim every way in result { way.barber == choice.barber }
 
-  moves = moves_to_try(before.shop, booking, choice, before.slots)
+  is_crowded = only_keeps_someone_later(before, booking, order, choice, now)
+  moves = moves_to_try(before.shop, booking, choice, before.slots, is_crowded, now)
   [Way { barber: choice.barber, move: none }]
     + moves.map(move => Way { barber: choice.barber, move })
 }
 
+fn wish_for(booking: Booking, choice: Choice) -> Slot {
+  Slot {
+    job: :cut(booking.id),
+    barber: choice.barber,
+    start: booking.at,
+    end: booking.at + choice.minutes,
+  }
+}
+
+// Whether the booking would fit as things are, but for pushing someone else past a finish.
+fn only_keeps_someone_later(
+  before: Settled,
+  booking: Booking,
+  order: Order,
+  choice: Choice,
+  now: Minute,
+) -> Bool {
+  team = before.shop.team
+  wish = wish_for(booking, choice)
+
+  // Most bookings don't need the forecast that it takes to find out.
+  (booking.editing is not none or before.slots.any(slot => overlap(slot, wish)))
+    and team.barbers.any(barber => team.workday(barber.id, now).finish is not none)
+    and team.overtime(wish, now) == 0
+    and try_way(before, booking, order, none, now) is some(room)
+    and room.breaks_hours
+}
+
 // Each move costs a forecast, while a time is being typed, so this leaves out those that can't
-// help.
-fn moves_to_try(shop: Shop, booking: Booking, choice: Choice, before: [Slot]) -> List<Slot> {
+// help. If the day `is_crowded`, a move from anywhere might leave a gap for whoever is pushed back.
+fn moves_to_try(
+  shop: Shop,
+  booking: Booking,
+  choice: Choice,
+  before: [Slot],
+  is_crowded: Bool,
+  now: Minute,
+) -> List<Slot> {
   others = other_appointments(shop, booking.id)
   on_time = others.filter_map(card => {
     slot = try slot_of(before, card.id)
@@ -221,23 +306,18 @@ fn moves_to_try(shop: Shop, booking: Booking, choice: Choice, before: [Slot]) ->
       and back_by > at
   )
 
-  wish = Slot {
-    job: :cut(booking.id),
-    barber: choice.barber,
-    start: booking.at,
-    end: booking.at + choice.minutes,
-  }
-
+  wish = wish_for(booking, choice)
   var moves = List<Slot>()
   for card in others.filter(it => it.is_movable()) {
     slot = slot_of(before, card.id) else continue
-    if not has_gap and not could_be_in_the_way(slot, wish, on_time) { continue }
+    if not (has_gap or is_crowded or could_be_in_the_way(slot, wish, on_time)) { continue }
     for other in shop.team.choices(card.order.service, none) {
       moved = Slot { ..slot, barber: other.barber, end: slot.start + other.minutes }
 
       // Someone who's late needn't keep their time, and may start sooner in a slot that an edit
-      // left.
-      could_start_sooner = booking.editing is not none and is_late(shop, slot)
+      // left, or in one that's past a finish and so was no opening.
+      could_start_sooner = is_late(shop, slot)
+        and (booking.editing is not none or shop.team.workday(other.barber, now).finish is not none)
       is_taken = not could_start_sooner and on_time.any(it => overlap(it, moved))
       if other.barber == slot.barber or is_taken { continue }
       moves.push(moved)

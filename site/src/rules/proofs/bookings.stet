@@ -106,6 +106,22 @@ proof fn kept_barber_is_no_later(
   settling_is_no_later(placed, before.slots, after, now)
 }
 
+// Nor does it change any slot, if the booking is on time and within hours.
+proof fn kept_barber_stays(before: Settled, placed: Shop, after: Settled, id: Int, now: Minute) {
+  require is_at_rest(before, now)
+    and keeps_barber(before.shop, placed, id)
+    and has_settled(after, placed, now)
+  require slot_of(before.slots, id) is some(own)
+    and ends_by_finish(own, placed.team, now)
+    and any card in before.shop.cards {
+      card.id == id and card.order.appointment is some(at) and own.start <= at
+    }
+
+  claim after.slots == before.slots
+
+  kept_barber_keeps_slots(before.shop, placed, id, before.slots, now)
+}
+
 // Whether `placed` has a new booking with the gap's barber, which only walk-ins keep from the gap.
 spec fn is_open(
   gap: Slot,
