@@ -1,8 +1,8 @@
 // What the board quotes, takes and shows when the barbers have hours.
 import test_tabs { BrowserTab, css, open_tab, role, wait }
 import ./page_helpers {
-  ask_for_hours, ask_to_book, book, edit_card, outcome, planned, set_hours, set_shop_hours,
-  shop_of_al_and_bo, today_field, walk_in,
+  ask_for_hours, ask_to_book, book, chairs, edit_card, outcome, planned, seat_by_hand, set_hours,
+  set_shop_hours, shop_of_al_and_bo, suggested, ticket, today_field, walk_in,
 }
 
 with test_tabs
@@ -96,6 +96,8 @@ test "when a barber leaves early, whoever takes anyone moves, and whoever wants 
   set_time_limit(120s)
   tab = al_leaves_early(false)
   expect planned(tab, ["Pat", "Sam"]) == ["Bo at 11:00 AM", "Al at 11:30 AM"]
+  expect tab.texts(css(".alarm")) == ["Ends 1 h 25 min after Al finishes"]
+  expect ticket(tab, "Sam").last() == "Ends 1 h 25 min after Al finishes"
   edit_card(tab, "Sam")
   expect tab.texts(css(".option")) == ["Anyone Fits", "Al After hours", "Bo Fits"]
   tab.click(role(:radio, "Anyone"))
@@ -106,4 +108,72 @@ test "when a barber leaves early, whoever takes anyone moves, and whoever wants 
 test "but they stay if the other barber is booked then" {
   set_time_limit(120s)
   expect planned(al_leaves_early(true), ["Pat", "Kim"]) == ["Al at 11:00 AM", "Bo at 11:00 AM"]
+}
+
+test "nobody is planned, suggested or booked before their barber's start, but can be seated" {
+  set_time_limit(120s)
+  tab = shop_of_al_and_bo()
+  set_hours(tab, "Bo", start: "09:30")
+  seat_by_hand(tab, "Joe", "Al")
+  for name in ["Ann", "Ben"] { walk_in(tab, name, "Anyone") }
+  expect planned(tab, ["Ann", "Ben"]) == ["Al at 9:25 AM", "Bo at 9:30 AM"]
+  expect chairs(tab) == ["With Joe", "Starts at 9:30 AM"] and suggested(tab).is_empty()
+  ask_to_book(tab, "Kim", "Bo", "09:15")
+  expect tab.texts(css(".option"))[2] == "Bo Doesn't fit"
+  tab.click("Cancel")
+  tab.click("More for Ben")
+  tab.click("Seat with…")
+  tab.click(css(".option", showing: "Bo"))
+  expect chairs(tab) == ["With Joe", "With Ben"]
+}
+
+test "someone who's on the board keeps a time when the shop runs late, and their card says so" {
+  set_time_limit(120s)
+  tab = shop_of_al_and_bo()
+  set_hours(tab, "Al", finish: "09:50")
+  seat_by_hand(tab, "Joe", "Al")
+  walk_in(tab, "Ann", "Al")
+  expect planned(tab, ["Ann"]) == ["Al at 9:25 AM"] and tab.count(css(".alarm")) == 0
+  wait(26m)
+  expect planned(tab, ["Ann"]) == ["Al at 9:29 AM"]
+  expect ticket(tab, "Ann").has("Ends 4 min after Al finishes")
+  tab.click("Done: Joe")
+  expect suggested(tab) == ["Seat Ann"]
+  tab.click("Seat Ann")
+  expect chairs(tab)[0] == "With Ann"
+    and ticket(tab, "Ann").last() == "Ends 2 min after Al finishes"
+  wait(24m)
+  tab.click("Done: Ann")
+  expect chairs(tab) == ["Finished at 9:50 AM", "Free"]
+}
+
+test "someone who takes anyone gets the gap that runs least past a finish" {
+  set_time_limit(120s)
+  tab = shop_of_al_and_bo()
+  set_hours(tab, "Al", finish: "09:50")
+  set_hours(tab, "Bo", finish: "10:30")
+  seat_by_hand(tab, "Joe", "Al")
+  tab.click("Add walk-in")
+  tab.type("Name", "Kim")
+  tab.click(role(:radio, "Skin fade"))
+  tab.click("Add to the board")
+  tab.click("Seat Kim")
+  walk_in(tab, "Ann", "Anyone")
+  expect planned(tab, ["Ann"]) == ["Al at 9:25 AM"]
+  wait(26m)
+  expect planned(tab, ["Ann"]) == ["Bo at 9:35 AM"]
+  set_hours(tab, "Bo", finish: "09:55")
+  expect planned(tab, ["Ann"]) == ["Al at 9:29 AM"]
+}
+
+test "a lane is shaded up to its barber's start, and from their finish" {
+  tab = shop_of_al_and_bo()
+  expect tab.count(css(".off-hours")) == 0
+  set_hours(tab, "Bo", start: "09:30", finish: "10:30")
+  expect tab.count(css(".off-hours")) == 2
+  lane = tab.bounding_box(css(".lane[aria-label^='Bo']"))
+  before = tab.bounding_box(css(".lane[aria-label^='Bo'] .before"))
+  after = tab.bounding_box(css(".lane[aria-label^='Bo'] .after"))
+  edges = [before.x, before.x + before.width, after.x, after.x + after.width]
+  expect edges.map(x => ((x - lane.x) * 120.0 / lane.width).round()) == [0.0, 30.0, 90.0, 120.0]
 }

@@ -26,6 +26,7 @@ test "each day has its own name, on the real clock and in the sample" {
   tab = open_tab("/")
   tab.click("Shop")
   expect tab.texts(css(".day:has(.badge) b")) == ["Saturday Today"]
+  expect (tab.value("Saturday opens"), tab.value("Saturday closes")) == ("09:00", "18:00")
   tab.click("Use it for my shop")
   names = ["Monday", "Tuesday", "Wednesday", "Thursday", "Friday", "Saturday", "Sunday"]
   name = names[time.date(Clock.now()).weekday() - 1]

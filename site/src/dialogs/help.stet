@@ -14,7 +14,10 @@ pub view Help() {
       "A later walk-in is only suggested first if that delays nobody. You can still seat anyone, and you'll see whom it delays."
     </li>
     <li>
-      "An appointment that takes anyone only changes barber if that's sooner, and delays no other appointment and no break."
+      "An appointment that takes anyone only changes barber if that's sooner or gets it within hours, and delays no other appointment and no break."
+    </li>
+    <li>
+      "A new customer is only taken if they'd be done by their barber's finish. Whoever is on the board keeps a time. To squeeze someone in, press Hours."
     </li>
     <li>
       "Someone who steps out keeps their place until the time you agreed. After that, they go to the end of the line."

@@ -1,6 +1,7 @@
 // What's happening at one barber's chair, and what they should do next.
 import ./advice { suggested_barber }
 import ./card { Card }
+import ./hours { Workday }
 import ./planner { Minute, Slot }
 import ./shop { Shop }
 
@@ -12,6 +13,9 @@ pub type Chair =
   // It's this customer's turn, but they aren't in the shop.
   | held_for(card: Card, until: Minute)
   | free(until: Minute?)
+  // Nobody is due, and it's outside the barber's hours.
+  | starts(at: Minute)
+  | finished(at: Minute)
 
 pub fn chair_of(shop: Shop, barber: Int, slots: [Slot], now: Minute) -> Chair {
   claim if result is :ready_for(card) { suggested_barber(shop, card, slots, now) == barber }
@@ -25,9 +29,10 @@ pub fn chair_of(shop: Shop, barber: Int, slots: [Slot], now: Minute) -> Chair {
     return :ready_for(card)
   }
 
-  next =
-    slots.filter(slot => slot.barber == barber).min_by(slot => slot.start) else return :free(none)
-  if next.start > now { return :free(next.start) }
+  workday = shop.team.workday(barber, now)
+  next = slots.filter(slot => slot.barber == barber).min_by(slot => slot.start)
+    else return empty_chair(workday, none, now)
+  if next.start > now { return empty_chair(workday, next.start, now) }
   match next.job {
     :rest(id) => :break_due(id)
     :cut(id) => {
@@ -35,6 +40,12 @@ pub fn chair_of(shop: Shop, barber: Int, slots: [Slot], now: Minute) -> Chair {
       :held_for(card, card.held_until() else now)
     }
   }
+}
+
+fn empty_chair(workday: Workday, until: Minute?, now: Minute) -> Chair {
+  if workday.start is some(start) and now < start { return :starts(start) }
+  if workday.finish is some(finish) and now >= finish { return :finished(finish) }
+  :free(until)
 }
 
 // How long a cut has left at its barber's pace, which is negative once it has run over.

@@ -26,3 +26,14 @@ test "the sample's customers are turned away once there's no time for them" {
   expect sample.shop.cards.any(card => card.added > 12 * 60)
   expect sample.shop.cards.all(card => card.added <= 12 * 60 + 52)
 }
+
+test "the sample's hours change none of its times, all day" {
+  var sample = saturday(), open_ended = saturday()
+  open_ended.shop.set_shop_hours(0, none, none)
+  expect sample.shop != open_ended.shop
+  while not is_over(sample) {
+    expect forecast(sample.shop, sample.now) == forecast(open_ended.shop, sample.now)
+    play_minute(edit sample)
+    play_minute(edit open_ended)
+  }
+}

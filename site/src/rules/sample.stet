@@ -2,6 +2,7 @@
 import json { Json }
 import ./advice { hold_place, record_quotes }
 import ./card { Order }
+import ./hours { weekday }
 import ./planner { Minute }
 import ./shop { Shop }
 import ./team { Barber, Name, Service, Team }
@@ -58,6 +59,7 @@ fn walk_in(
 }
 
 fn open_up(edit shop: Shop) {
+  shop.set_shop_hours(weekday(0), 9 * 60, 18 * 60)
   opening = at(9, 45)
   shop.add(
     Order { name: "Mr. Okafor", service: shave, wanted: marco, appointment: at(11, 30) },

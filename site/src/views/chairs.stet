@@ -27,6 +27,8 @@ fn describe(chair: Chair) -> Text {
     :held_for(card, until) => "Held for {card.order.name} until {clock(until)}"
     :free(some(until)) => "Free until {clock(until)}"
     :free(none) => "Free"
+    :starts(at) => "Starts at {clock(at)}"
+    :finished(at) => "Finished at {clock(at)}"
   }
 }
 

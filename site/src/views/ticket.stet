@@ -23,6 +23,7 @@ pub view Ticket(card: Card) {
     </header>
     <div class="details"><p class="order">{order_line(card)}</p><CardActions card={card}/></div>
     if card.is_pending() { <Prospects card={card} slot={@slot}/> } else { <Cut card={card}/> }
+    if not card.is_pending() and @slot is some(cut) { <Overtime slot={cut}/> }
   </article>
 }
 
@@ -85,12 +86,23 @@ view Notes(card: Card, slot: Slot) {
     promise = if card.order.appointment is none { "quoted" } else { "booked" }
     <p class="alarm">"{length(@slip)} later than {promise}"</p>
   }
+  <Overtime slot={slot}/>
   if suggested_barber(desk.shop, card, desk.slots, desk.now) is not none
       and not @passed.is_empty() {
     <p class="fair">"Goes before {short_list(@passed)}, and delays nobody."</p>
   }
   if sooner_with_anyone(desk.shop, card, desk.slots, desk.now) is some(offer) {
     <Offer card={card} saving={slot.start - offer.start} barber={offer.barber}/>
+  }
+}
+
+view Overtime(slot: Slot) {
+  live minutes = desk.shop.team.overtime(slot, desk.now)
+
+  if @minutes > 0 {
+    <p class="alarm">
+      "Ends {length(@minutes)} after {barber_name(desk.shop, slot.barber)} finishes"
+    </p>
   }
 }
 

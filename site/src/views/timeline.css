@@ -32,11 +32,29 @@
 
 .lane {
   position: relative;
+  isolation: isolate;
   height: var(--lane-height);
   margin: 0;
   padding: 0;
   border-top: 1px solid var(--border);
   list-style: none;
+}
+
+/* It's behind the blocks, so a cut that runs past the finish is drawn over it. */
+.off-hours {
+  position: absolute;
+  inset-block: 0;
+  z-index: -1;
+  margin: 0;
+  background: color-mix(in srgb, var(--foreground) 14%, transparent);
+}
+
+.before {
+  left: 0;
+}
+
+.after {
+  right: 0;
 }
 
 /* The clear border keeps neighbors apart without changing where a block starts or ends. */

@@ -31,6 +31,7 @@ pub view Timeline(barbers: [Barber]) {
         <span class="lane-name" aria-hidden="true">{barber.name}</span>
         <ol class="lane tint-{tint(desk.shop, barber.id)}" aria-label="{barber.name}'s forecast">
           for slot in lane(barber.id) key slot.job { <Block slot={slot} span={@span}/> }
+          <OffHours barber={barber.id} span={@span}/>
         </ol>
       }
     </div>
@@ -46,6 +47,26 @@ fn percent(part: Int, whole: Int) -> F64 { F64(part) * 100.0 / F64(whole) }
 fn half_hours(now: Minute, span: Int) -> List<Minute> {
   first = now - now.floor_mod(30) + 30
   List.filled_by((now + span - first).ceil_div(30), i => first + i * 30)
+}
+
+// Shades the lane before its barber's start and after their finish.
+view OffHours(barber: Int, span: Int) {
+  live workday = desk.shop.team.workday(barber, desk.now)
+
+  if @workday.start is some(start) and start > desk.now {
+    <li
+      class="off-hours before"
+      aria-hidden="true"
+      style.width="{percent(min(start - desk.now, span), span)}%"
+    ></li>
+  }
+  if @workday.finish is some(finish) and finish < desk.now + span {
+    <li
+      class="off-hours after"
+      aria-hidden="true"
+      style.left="{percent(max(finish - desk.now, 0), span)}%"
+    ></li>
+  }
 }
 
 type Look = cutting | walk_in | away | booked | rest
