@@ -47,6 +47,15 @@ pub fn seat(edit shop: Shop, id: Int, barber: Int, now: Minute) {
     identical(shop, old shop)
   }
 
+  // If it was suggested, either every slot has stayed, or everyone's been penciled in first.
+  claim every place, card in (old shop).cards {
+    was = settle(old shop, now)
+    if succeeds and card.id == id and suggested_barber(old shop, card, was.slots, now) == barber {
+      (every slot in was.slots { forecast(shop, now).has(slot) })
+        or has_gone_to(:in_chair(barber, now), was.shop, shop, place)
+    }
+  }
+
   before = settle(shop, now)
   is_suggested =
     shop.card(id) is some(card) and suggested_barber(shop, card, before.slots, now) == barber
@@ -61,6 +70,8 @@ pub fn seat(edit shop: Shop, id: Int, barber: Int, now: Minute) {
 // Whether this customer is in that barber's chair, with the order that they had. Everyone else is
 // as they were but for being penciled in, and the barber's own break is the only one that can end.
 spec fn has_sat_down(shop: Shop, after: Shop, id: Int, barber: Int, now: Minute) -> Bool {
+  opaque
+
   identical(after.team, shop.team)
     and identical(
       after.breaks,
@@ -180,6 +191,16 @@ pub fn quote(shop: Shop, service: Int, wanted: Int?, slots: [Slot], now: Minute)
     if shop.team.finish_of(choice.barber, now) is none { result is not none }
   }
 
+  slot = try turn_at_the_end(shop, service, wanted, slots, now)
+  if shop.team.overtime(slot, now) == 0 { slot } else { none }
+}
+
+fn turn_at_the_end(shop: Shop, service: Int, wanted: Int?, slots: [Slot], now: Minute) -> Slot? {
+  claim (result is none) == shop.team.choices(service, wanted).is_empty()
+  claim if result is some(slot) {
+    is_turn(slot, walk_in_need(shop, service, wanted, now), shop.team, slots)
+  }
+
   newcomer = Card {
     id: 0,
     order: Order { name: "Next", service, wanted },
@@ -187,8 +208,7 @@ pub fn quote(shop: Shop, service: Int, wanted: Int?, slots: [Slot], now: Minute)
     added: now,
   }
 
-  slot = try next_turn(newcomer, shop.team, slots, now)
-  if shop.team.overtime(slot, now) == 0 { slot } else { none }
+  next_turn(newcomer, shop.team, slots, now)
 }
 
 spec fn walk_in_need(shop: Shop, service: Int, wanted: Int?, now: Minute) -> Need {

@@ -32,7 +32,9 @@ pub fn free_barber_fits(shop: Shop, order: Order, barber: Int, now: Minute) -> P
   booking = Booking { id, editing: none, at: start }
   ways = ways_to_try(before, booking, order, now)
   room = try_way(before, booking, by_name, none, now)
-  prove ways.has(Way { barber, move: none }) and room is not none
+  prove slot_of(after.slots, id) is some(own) and own.barber == barber and own.end <= gap.end
+  prove minds_hours(before.shop.team, id, before.slots, after.slots, now)
+  prove ways.has(Way { barber, move: none }) and room is some(found) and not found.breaks_hours
   prove has_way(ways, before, booking, order, now)
   trial = try_order(shop, none, order, now)
   proof_only(trial.clash is none)
@@ -56,9 +58,6 @@ pub fn anyone_fits_if_a_barber_does(
   (before, booking) = (settle(shop, now), Booking { id: named.id, editing, at })
   (ways, more) =
     (ways_to_try(before, booking, order, now), ways_to_try(before, booking, flexible, now))
-  (asked_for, all) =
-    (shop.team.choices(order.service, order.wanted), shop.team.choices(order.service, none))
-  prove every choice in asked_for { all.has(choice) }
   prove every way in ways { more.has(way) }
   prove if has_way(ways, before, booking, order, now) {
     has_way(more, before, booking, flexible, now)

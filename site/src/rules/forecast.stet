@@ -51,6 +51,13 @@ pub fn next_turn(card: Card, team: Team, taken: [Slot], now: Minute) -> Slot? {
     }
   }
 
+  // A barber who has no finish always has time.
+  claim every choice in team.choices(card.order.service, card.planned_with(team)) {
+    if team.finish_of(choice.barber, now) is none and result is some(slot) {
+      slot.end <= (team.finish_of(slot.barber, now) else slot.end)
+    }
+  }
+
   best_slot(request_for(card, team, now), taken)
 }
 

@@ -6,6 +6,9 @@ import ./team { Team }
 // The last cut of each barber who's kept later. The teams differ if the change is to their hours.
 pub fn kept_later(was: Team, before: [Slot], team: Team, after: [Slot], now: Minute) -> List<Slot> {
   claim are_kept_later(result, was, before, team, after, now)
+  claim if identical(was, team) {
+    result.is_empty() == keeps_nobody_later(team, before, after, now)
+  }
 
   team.barbers.filter_map(barber => {
     last = try last_cut(after, barber.id)

@@ -101,6 +101,12 @@ pub spec fn is_best(slot: Slot, request: Request, taken: [Slot]) -> Bool {
 pub fn best_slot(request: Request, taken: [Slot]) -> Slot? {
   claim (result is none) == request.choices.is_empty()
   claim if result is some(slot) { is_best(slot, request, taken) }
+  claim if result is some(slot)
+      and any choice in request.choices { choice.workday.finish is none } {
+    any choice in request.choices {
+      slot.barber == choice.barber and slot.end <= (choice.workday.finish else slot.end)
+    }
+  }
 
   var best: Slot? = none, least = 0
   spec var chosen = 0
@@ -109,6 +115,10 @@ pub fn best_slot(request: Request, taken: [Slot]) -> Slot? {
     invariant if best is some(slot) {
       is_best_of(slot, chosen, at, request, taken)
         and least == overtime_from(slot.start, request.choices[chosen])
+    }
+
+    invariant every earlier in request.choices[..at] {
+      earlier.workday.finish is not none or least == 0
     }
 
     start = earliest_start(choice, request.ready, taken)

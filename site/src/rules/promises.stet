@@ -2,7 +2,7 @@ part of advice
 
 // What the board's advice promises. Each function follows the advice on a copy of the shop, as the
 // page would, and is proved to find the promise kept. The page never calls them.
-import ./intake { take_order }
+import ./intake { take_order, try_order }
 
 // A walk-in gets the barber and the time that they were quoted, and nobody else's slot changes.
 // They're turned away just when there was no quote, and keep no barber later.
@@ -12,11 +12,21 @@ pub fn newcomer_gets_quote(shop: Shop, order: Order, now: Minute) -> ProofOnly<B
 
   slots = forecast(shop, now)
   quoted = quote(shop, order.service, order.wanted, slots, now)
+
+  // This is where they'd be planned, whatever the hours.
+  trial = try_order(shop, none, order, now) catch _ { return proof_only(quoted is none) }
+  last =
+    turn_at_the_end(shop, order.service, order.wanted, slots, now) else return proof_only(false)
+  turn = Slot { ..last, job: :cut(trial.id) }
+  (before, placed) = (settle(shop, now), settle(trial.shop, now))
+  proof newcomer_goes_last(shop, trial.shop, order, now, before, turn, placed)
+  prove forecast(trial.shop, now) == slots + [turn]
+  prove trial.slot == turn
+
   var after = copy shop
   id = take_order(edit after, none, order, now) catch _ { return proof_only(quoted is none) }
   slot = Slot { ..(quoted else return proof_only(false)), job: :cut(id) }
   again = forecast(after, now)
-  proof newcomer_goes_last(shop, after, order, now, settle(shop, now), slot, settle(after, now))
   proof_only(again == slots + [slot] and keeps_nobody_later(shop.team, slots, again, now))
 }
 
@@ -154,14 +164,14 @@ pub fn suggestion_delays_nobody(shop: Shop, place: Size, now: Minute) -> ProofOn
   barber = suggested_barber(shop, card, slots, now) else return proof_only(true)
   turn = slots.find_where(slot => slot.job == :cut(card.id)) else return proof_only(false)
   before = settle(shop, now)
-  var after = copy shop, penciled = copy before.shop
+  var after = copy shop
   seat(edit after, card.id, barber, now)
   again = forecast(after, now)
+  (stayed, settled) = (as_penciled(after, now), settle(after, now))
+  proof if has_gone_to(:in_chair(barber, now), before.shop, after, place) {
+    seating_moves_nobody(shop, before, after, place, turn, stayed, settled, now)
+  }
 
-  // This is what `seat` falls back on, if any slot would change.
-  penciled.seat(card.id, barber, now)
-  (stayed, settled) = (as_penciled(penciled, now), settle(penciled, now))
-  proof seating_moves_nobody(shop, before, penciled, place, turn, stayed, settled, now)
   proof_only(every slot in slots { again.has(slot) })
 }
 

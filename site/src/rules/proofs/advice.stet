@@ -7,7 +7,8 @@ import ../late {
   is_first_gap, keeps_barber, kept_barber_keeps_slots, only_pencils_differ,
 }
 import ../openings {
-  delays_only_walk_ins, diary_of, has_no_opening, is_firm, is_opening, is_better_gap,
+  delays_only_walk_ins, diary_of, has_no_opening, is_firm, is_opening, is_better_gap, runs_over,
+  time_of_turn,
 }
 import ../planner { Job, is_clear_of }
 import ../turns { Day, is_forecast, need_of_card, takes }
@@ -39,6 +40,7 @@ proof fn newcomer_goes_last(
   require is_turn(slot, walk_in_need(shop, order.service, order.wanted, now), shop.team, slots)
 
   claim again.slots == slots + [slot]
+  claim every other in slots { other.job != slot.job }
 
   (first, second) = (day_of(shop, now), day_of(after, now))
   prove second.need(slot.job) == walk_in_need(shop, order.service, order.wanted, now)
@@ -105,7 +107,7 @@ proof fn anyone_gets_next_turn(
     is_turn(best, need, shop.team, slots[..turn])
   }
 
-  claim best.start <= slots[turn].start
+  claim best.start <= slots[turn].start or not is_within_hours(slots[turn], shop.team, now)
   claim again.slots.has(best) and every slot in again.slots { slot.job != best.job or slot == best }
   claim every slot in slots[..turn] { again.slots.has(slot) }
 
@@ -133,7 +135,7 @@ proof fn walk_in_gets_turn(
   require was.need(best.job) is some(need) and day.need(best.job) == Need { ..need, barber: none }
   require day.need(best.job) is some(need) and is_turn(best, need, day.team, slots[..turn])
 
-  claim best.start <= slots[turn].start
+  claim best.start <= slots[turn].start or runs_over(slots[turn], was)
   claim again.has(best) and every slot in again { slot.job != best.job or slot == best }
   claim every slot in slots[..turn] { again.has(slot) }
 
@@ -328,6 +330,7 @@ proof fn no_opening_is_made(
   require slots.has(own) and own.start == now
   require every job: Job { job == own.job or day.need(job) == was.need(job) }
   require day.need(own.job) is some(need) and is_firm(own.job, day) and not need.is_movable
+  require if is_firm(own.job, was) { time_of_turn(own.job, day) == time_of_turn(own.job, was) }
   require every job: Job {
     if day.need(job) is some(need) { need.ready >= now }
   }

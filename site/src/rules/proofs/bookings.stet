@@ -2,13 +2,15 @@ part of intake
 
 // The proofs of what a booking promises.
 import ../late { has_settled, keeps_barber, kept_barber_keeps_slots, only_pencils_differ }
-import ../openings { delays_only_walk_ins, has_no_opening, is_firm }
+import ../openings {
+  delays_only_walk_ins, diary_of, has_no_opening, is_firm, is_opening, runs_over,
+}
 import ../planner { Job }
 import ../turns { Day, day_of, is_forecast }
 import ./changes {
   gap_is_filled, jobs_are_distinct, keeps_need, needs_by_card, needs_by_place, pins,
 }
-import ./settling { settling_delays_nobody, settling_pencils_in }
+import ./settling { gap_was_there, settling_delays_nobody, settling_pencils_in }
 
 // Whether the slots are the forecast of a shop in which everyone's penciled in as they have them.
 spec fn is_at_rest(settled: Settled, now: Minute) -> Bool {
@@ -119,7 +121,19 @@ proof fn kept_barber_stays(before: Settled, placed: Shop, after: Settled, id: In
 
   claim after.slots == before.slots
 
-  kept_barber_keeps_slots(before.shop, placed, id, before.slots, now)
+  (was, day, slots) = (day_of(before.shop, now), day_of(placed, now), before.slots)
+  kept_barber_keeps_slots(before.shop, placed, id, slots, now)
+  needs_by_place(before.shop, now)
+  jobs_are_distinct(slots, was)
+  own = slot_of(slots, id) else return
+  prove was.need(own.job) is some(need) and need.ready >= own.start and not runs_over(own, was)
+  prove every gap: Slot {
+    if is_opening(gap, diary_of(slots, day), day) { is_opening(gap, diary_of(slots, was), was) }
+  } by {
+    gap_was_there(gap, slots, was, slots, day)
+  }
+
+  settling_delays_nobody(slots, day, day_of(after.shop, now), after.slots)
 }
 
 // Whether `placed` has a new booking with the gap's barber, which only walk-ins keep from the gap.
@@ -141,6 +155,7 @@ spec fn is_open(
     and gap.job == :cut(id)
     and order.appointment == gap.start
     and gap.start >= now
+    and gap.start >= (placed.team.start_of(gap.barber, now) else now)
     and order.wanted == gap.barber
     and placed.team.pace_of(gap.barber, order.service) == gap.end - gap.start
     and every slot in before.slots { is_apart(slot, gap) or is_for_walk_in(slot, before.shop) }
@@ -163,6 +178,7 @@ proof fn booking_fills_gap(
   require is_forecast(stayed, day) and has_settled(after, placed, now)
 
   claim is_clash_free(after.shop.cards, id, gap.start, before.slots, after.slots)
+  claim slot_of(after.slots, id) == gap
 
   prove day.cards.size == was.cards.size + 1 and day.cards[was.cards.size].id == id
   needs_by_card(was, day)
@@ -172,6 +188,10 @@ proof fn booking_fills_gap(
   prove slot_of(stayed, id) == gap
 
   settling_is_no_later(placed, stayed, after, now)
+  needs_by_place(after.shop, now)
+  prove slot_of(after.slots, id) is some(own)
+    and own.start == gap.start
+    and own.barber == gap.barber
 }
 
 proof fn diary_keeps_slots(gap: Slot, before: [Slot], was: Day, slots: [Slot], day: Day) {

@@ -4,7 +4,7 @@ import ../planner { Job, Minute, Slot, is_clear_of }
 import ../shop { Shop }
 import ../team { Team }
 import ../turns {
-  Day, Need, day_of, is_forecast, is_free, is_turn, need_of_break, need_of_card, takes,
+  Day, Need, day_of, is_forecast, is_free, is_turn, may_start, need_of_break, need_of_card, takes,
 }
 
 // A job has only one turn in the same gaps.
@@ -97,6 +97,7 @@ pub spec fn pins(need: Need, slot: Slot, team: Team) -> Bool {
   need.ready == slot.start
     and takes(team, need, slot.barber) == slot.end - slot.start
     and need.barber == slot.barber
+    and may_start(need.work, slot.barber, slot.start, team)
 }
 
 // Whether a need has only changed in ways that lead to the slot that it had.

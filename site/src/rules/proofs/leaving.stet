@@ -1,9 +1,10 @@
 // The proof that taking an opening makes no appointment or break later. None of this file runs.
 import ../openings {
-  delays_only_walk_ins, diary_of, guards_a_gap, has_moved_to, is_firm, is_opening, time_behind,
+  delays_only_walk_ins, diary_of, guards_a_gap, has_moved_to, improves_on, is_firm, is_for_hours,
+  is_opening, is_passed, time_behind,
 }
-import ../planner { Job, Slot, is_clear_of }
-import ../turns { Day, Need, is_forecast, is_free, is_turn, takes }
+import ../planner { Job, Minute, Slot, is_clear_of }
+import ../turns { Day, Need, is_forecast, is_free, is_turn, may_start, start_for, takes }
 import ./changes { jobs_are_distinct }
 
 // Whether all but the walk-ins have just the one barber, and only appointments can change theirs.
@@ -21,10 +22,13 @@ spec fn is_earliest(slot: Slot, slots: [Slot], day: Day) -> Bool {
     and slot.start >= need.ready
     and slot.start < slot.end
     and takes(day.team, need, slot.barber) == slot.end - slot.start
-    and every start in need.ready..slot.start {
-      any other in slots {
-        day.goes_before(other.job, slot.job)
-          and not is_clear_of(other, slot.barber, start, start + slot.end - slot.start)
+    and may_start(need.work, slot.barber, slot.start, day.team)
+    and every start: Int {
+      if need.ready <= start < slot.start and may_start(need.work, slot.barber, start, day.team) {
+        any other in slots {
+          day.goes_before(other.job, slot.job)
+            and not is_clear_of(other, slot.barber, start, start + slot.end - slot.start)
+        }
       }
     }
 }
@@ -56,11 +60,25 @@ pub proof fn needs_are_sound(day: Day) {
   }
 }
 
-// Whoever starts after they're ready follows straight on from someone with priority.
-proof fn follows_straight_on(slot: Slot, slots: [Slot], day: Day) {
-  require is_tidy(slots, day) and slots.has(slot) and is_earliest(slot, slots, day)
-  claim day.need(slot.job)?.ready == slot.start or any other in slots {
+spec fn is_held_up(slot: Slot, slots: [Slot], day: Day) -> Bool {
+  any other in slots {
     other.barber == slot.barber and other.end == slot.start and day.goes_before(other.job, slot.job)
+  }
+}
+
+// Whoever was ready for a sooner start within hours follows straight on from someone with priority.
+proof fn follows_straight_on(slot: Slot, sooner: Minute, slots: [Slot], day: Day) {
+  require is_tidy(slots, day) and slots.has(slot) and is_earliest(slot, slots, day)
+  require Int.min_value() <= sooner < slot.start
+  require day.need(slot.job) is some(need)
+    and need.ready <= sooner
+    and start_for(need.work, slot.barber, day.team) != slot.start
+  claim is_held_up(slot, slots, day)
+
+  start = slot.start - 1
+  prove any other in slots {
+    day.goes_before(other.job, slot.job)
+      and not is_clear_of(other, slot.barber, start, start + slot.end - slot.start)
   }
 }
 
@@ -87,11 +105,13 @@ spec fn Leaving.is_fair(self) -> Bool {
     and is_firm(@own.job, @was)
     and @own.barber != @gap.barber
     and @was.need(@own.job) is some(earlier)
-    and earlier.ready < @own.start
+    and earlier.rank.round == turns.diary
+    and (is_held_up(@own, @before, @was) or not is_passed(@own, diary_of(@before, @was), @was))
     and @day.need(@gap.job) is some(need)
     and is_firm(@gap.job, @day)
     and need.barber == @gap.barber
     and need.ready <= @gap.start
+    and may_start(need.work, @gap.barber, @gap.start, @day.team)
     and takes(@day.team, need, @gap.barber) == @gap.end - @gap.start
     and (every slot in @before {
       if is_firm(slot.job, @was) and slot.barber == @gap.barber {
@@ -110,7 +130,8 @@ spec fn Leaving.leaves(self, slot: Slot) -> Bool {
       or (slot.job == old_slot.job
         and slot.barber == old_slot.barber == @own.barber
         and slot.end - slot.start == old_slot.end - old_slot.start
-        and @own.start <= slot.start < old_slot.start
+        and max(@own.start, slot.start) < old_slot.start
+        and (@own.start <= slot.start or not is_held_up(@own, @before, @was))
         and @was.goes_before(@own.job, slot.job))
   }
 }
@@ -150,15 +171,23 @@ proof fn old_slot_is_free(it: Leaving, old_slot: Slot, other: Slot) {
   if other.job == it.gap.job { return }
   second = it.before.first_where(slot => slot.job == other.job) else return
   if second == other or second.barber != old_slot.barber or second.start < old_slot.start { return }
-  if old_slot.start <= it.own.start { return }
-  follows_straight_on(second, it.before, it.was)
+  diary = diary_of(it.before, it.was)
+  prove it.was.goes_before(it.own.job, second.job) and it.was.goes_before(second.job, old_slot.job)
+  prove diary.has(old_slot) and diary.has(second)
+  if old_slot.start <= it.own.start {
+    prove old_slot.end <= it.own.start and old_slot.start < it.own.start < second.start
+    prove is_passed(it.own, diary, it.was)
+    return
+  }
+
+  prove is_earliest(second, it.before, it.was) and is_earliest(other, it.after, it.day)
+  follows_straight_on(second, other.start, it.before, it.was)
   first = it.before.first_where(slot => {
     slot.barber == second.barber
       and slot.end == second.start
       and it.was.goes_before(slot.job, second.job)
   }) else return
 
-  diary = diary_of(it.before, it.was)
   prove it.was.goes_before(first.job, old_slot.job) and old_slot.start < first.start
   prove diary.has(old_slot) and diary.has(first) and diary.has(second)
   prove guards_a_gap(it.own, diary, it.was)
@@ -194,7 +223,7 @@ proof fn moves_up_behind(it: Leaving, old_slot: Slot, slot: Slot) {
       and left.start > it.own.start
       and it.was.goes_before(it.own.job, left.job))
   prove it.was.goes_before(it.own.job, slot.job)
-  follows_straight_on(it.own, it.before, it.was)
+  prove it.own.start < old_slot.start
   ahead = it.before.first_where(other => {
     other.barber == it.own.barber
       and other.end == it.own.start
@@ -265,7 +294,9 @@ pub proof fn opening_delays_nobody(gap: Slot, before: [Slot], was: Day, after: [
   }
 
   prove is_pinned(after, day)
-  prove is_earliest(own, before, was) and gap.start < own.start
+  prove is_earliest(own, before, was) and improves_on(gap, own, was)
+  if not is_for_hours(gap, own, was) { follows_straight_on(own, gap.start, before, was) }
+  prove is_held_up(own, before, was) or not is_passed(own, diary_of(before, was), was)
   prove every slot in before {
     not is_firm(slot.job, was) or is_clear_of(slot, gap.barber, gap.start, gap.end)
   }
@@ -279,4 +310,7 @@ pub proof fn opening_delays_nobody(gap: Slot, before: [Slot], was: Day, after: [
 
   prove it.is_fair()
   leaves_up_to(it, after.size)
+  mover = after.first_where(slot => slot.job == gap.job) else return
+  prove it.leaves(mover) and is_earliest(mover, after, day)
+  prove improves_on(mover, own, was)
 }

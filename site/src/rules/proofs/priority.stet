@@ -2,7 +2,7 @@ part of forecast
 
 // The proof that the forecast is the one that turns.stet describes.
 import ../planner { is_best }
-import ../turns { Need, is_free, takes, wins_tie }
+import ../turns { Need, finish_for, is_free, start_for, takes, wins_tie }
 import ./changes { jobs_are_distinct, needs_by_place }
 import ./settling { settling_delays_nobody }
 
@@ -11,7 +11,11 @@ spec fn expresses(request: Request, need: Need, team: Team) -> Bool {
   opaque
 
   request.ready == need.ready
-    and (every choice in request.choices { takes(team, need, choice.barber) == choice.minutes })
+    and (every choice in request.choices {
+      takes(team, need, choice.barber) == choice.minutes
+        and choice.workday.start == start_for(need.work, choice.barber, team)
+        and choice.workday.finish == finish_for(need.work, choice.barber, team)
+    })
     and (every barber: Int {
       takes(team, need, barber) is none or any choice in request.choices { choice.barber == barber }
     })
@@ -266,6 +270,7 @@ proof fn slots_suit_cards(slots: [Slot], shop: Shop, now: Minute) {
           and if card.is_pending() {
             suits(slot, card)
               and slot.start >= now
+              and slot.start >= (shop.team.start_of(slot.barber, now) else now)
               and shop.team.pace_of(slot.barber, card.order.service) == slot.end - slot.start
           }
       }

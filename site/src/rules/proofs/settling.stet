@@ -1,8 +1,8 @@
 // What follows from taking one opening after another. None of this file runs.
 import ../openings {
   Draft, Drafts, are_drafts, delays_only_walk_ins, diary_of, follows, guards_a_gap, has_moved_to,
-  has_no_opening, is_firm, is_first_opening, is_opening, is_penciled_in, is_better_gap, settles,
-  time_behind,
+  has_no_opening, improves_on, is_firm, is_first_opening, is_opening, is_passed, is_penciled_in,
+  is_better_gap, risks_a_gap, settles, time_behind, time_of_turn,
 }
 import ../planner { Job, Slot }
 import ../turns { Day, Need, Rank, is_forecast }
@@ -109,7 +109,10 @@ proof fn first_move_is_open(drafts: [Draft], was: Day) {
 pub spec fn share_a_diary(before: [Slot], was: Day, after: [Slot], day: Day, now: Int) -> Bool {
   identical(day.team, was.team)
     and (every slot in before {
-      not is_firm(slot.job, was) or (after.has(slot) and is_firm(slot.job, day))
+      not is_firm(slot.job, was)
+        or (after.has(slot)
+          and is_firm(slot.job, day)
+          and time_of_turn(slot.job, day) == time_of_turn(slot.job, was))
     })
     and every a in before {
       every b in before {
@@ -136,11 +139,21 @@ pub proof fn gap_was_there(gap: Slot, before: [Slot], was: Day, after: [Slot], d
     and earlier.work == need.work
     and earlier.ready <= gap.start
   claim is_better_gap(gap, diary_of(before, was), was)
+  claim if risks_a_gap(gap, diary_of(before, was), was) {
+    risks_a_gap(gap, diary_of(after, day), day)
+  }
 
   (old_diary, diary) = (diary_of(before, was), diary_of(after, day))
-  prove every slot in old_diary { diary.has(slot) }
+  prove every slot in old_diary {
+    diary.has(slot) and time_of_turn(slot.job, day) == time_of_turn(slot.job, was)
+  }
+
+  prove every slot in old_diary {
+    if is_passed(slot, old_diary, was) { is_passed(slot, diary, day) }
+  }
+
   own = diary.first_where(
-    it => it.job == gap.job and gap.start < it.start and not guards_a_gap(it, diary, day)
+    it => it.job == gap.job and improves_on(gap, it, day) and not guards_a_gap(it, diary, day)
   ) else return
   prove old_diary.has(own) and not guards_a_gap(own, old_diary, was)
 }
