@@ -1,7 +1,10 @@
 // Who changes barber, written from README.md's rules and not from the code. turns.stet says what
 // the forecast is while everyone stays with theirs. None of this file runs.
 import ./planner { Job, Slot }
-import ./turns { Day, Need, Rank, is_forecast, is_free, may_start, overtime, start_for }
+import ./turns {
+  Day, Need, Rank, finish_for, is_forecast, is_free, is_turn, may_start, overtime, start_for, takes,
+  wins_tie,
+}
 
 // Whether it's under way, an appointment or a break, and so goes before the walk-ins.
 pub spec fn is_firm(job: Job, day: Day) -> Bool {
@@ -188,6 +191,41 @@ pub spec fn delays_only_walk_ins(before: [Slot], after: [Slot], day: Day) -> Boo
       any slot in after {
         slot == was or (slot.job == was.job and improves_on(slot, was, day))
       }
+    }
+  }
+}
+
+// With no hours set, a turn is just the earliest gap, and an opening is just a sooner start.
+pub proof fn no_hours_change_nothing(slot: Slot, need: Need, taken: [Slot], day: Day) {
+  spec team = day.team
+
+  require every barber: Int {
+    start_for(need.work, barber, team) is none and finish_for(need.work, barber, team) is none
+  }
+
+  spec is_gap = takes(team, need, slot.barber) == slot.end - slot.start
+    and slot.start >= need.ready
+    and is_free(taken, slot.barber, slot.start, slot.end)
+  claim is_turn(slot, need, team, taken)
+    == (is_gap and every barber: Int {
+      every start: Int {
+        if takes(team, need, barber) is some(minutes)
+            and need.ready <= start <= slot.start
+            and is_free(taken, barber, start, start + minutes) {
+          start == slot.start and wins_tie(team, slot.barber, barber)
+        }
+      }
+    })
+
+  claim every own in taken {
+    is_only_slot = every other in taken { (other.job == slot.job) == (other == own) }
+    if day.need(slot.job) == need and need.work is :service(service, _) and is_only_slot {
+      is_opening(slot, taken, day)
+        == (need.is_movable
+          and team.pace_of(slot.barber, service) == slot.end - slot.start
+          and need.ready <= slot.start < own.start
+          and is_free(taken, slot.barber, slot.start, slot.end)
+          and not guards_a_gap(own, taken, day))
     }
   }
 }
