@@ -11,7 +11,10 @@ test "every screen fits a phone and a tablet, even with a long name on it" {
   tab.type("Name", "W".repeat(30))
   expect not tab.overflows_horizontally(css("dialog"))
   tab.click("Save")
-  expect not tab.overflows_horizontally(css(".chairs, .column"))
+  expect not tab.overflows_horizontally(css(".outlook, .chairs, .column"))
+  tab.click("Hours")
+  expect not tab.overflows_horizontally(css("dialog"))
+  tab.click("Cancel")
   for screen in ["Board", "Waiting room", "Shop"] {
     tab.click(screen)
     expect not tab.overflows_horizontally(css("html"))

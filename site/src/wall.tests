@@ -82,7 +82,8 @@ test "a phone lists everyone, and scrolls" {
   expect bottom_of(tab, "html") > bottom_of(tab, ".turns li")
 }
 
-// Adds all else that takes up room: long names, a long menu, a notice and a call to the desk.
+// Adds all else that takes up room: long names, a long menu that there's no time for, a notice and
+// a call to the desk.
 fn crowded(take day: Sample) -> Sample {
   day.shop.rename_barber(1, "Marco Antonio de los Santos Jr")
   for number in 1..=7 {
@@ -94,6 +95,7 @@ fn crowded(take day: Sample) -> Sample {
     day.shop.amend(card.id, Order { ..card.order, name: named(name) }, day.now)
   }
 
+  day.shop.set_shop_hours(0, none, 12 * 60)
   yesterday = day.now - 24 * 60
   day.shop.add(Order { name: "Missed", service: 1, appointment: yesterday }, yesterday)
   day

@@ -56,10 +56,9 @@ h2 {
 
   .row {
     flex: 1 0 100%;
-    flex-wrap: nowrap;
   }
 
-  .primary {
-    flex: 1;
+  .row > button {
+    flex: auto;
   }
 }
