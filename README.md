@@ -37,15 +37,16 @@ open form follows another window's changes to the fields that you've left alone.
   board. A card that's done by mistake then has to be added again, at the end of the line.
 - **The shop is kept in this browser's storage alone.** A browser that's killed can lose its last
   minute of saves, and clearing its data loses the barbers and their pace. There's no export.
-- **Hours don't cross midnight.** The board goes by today's, so someone who's still waiting at
-  midnight is planned for the new day's start.
+- **Hours don't cross midnight.** The board goes by today's, even for a booking that's just after
+  midnight. Someone who's still waiting at midnight is planned for the new day's start.
 - **The board can't tell that a barber has left.** Whoever wants them keeps a time until you switch
   off "In today".
 
 ## The rules that it keeps
 
 Cuts and breaks that are under way are planned first, then appointments and breaks by their times,
-and then walk-ins in the order that they came. Each gets the earliest gap that's left.
+and then walk-ins in the order that they came. Each gets the earliest gap that's left, as far as
+hours allow.
 
 A barber's start and finish are the shop's for that day of the week, unless they have their own for
 today. A blank means no limit, and a finish has to be later than its start.
@@ -70,6 +71,10 @@ and no break, later. If it would run past its barber's finish, a start that's ju
 - It doesn't leave while someone behind it has a gap ahead of two back to back who have priority over
   them, as when the first of the two is out for long. Leaving could give that gap to the second. It
   stays even if that wouldn't happen, or else stepping out until one's turn could change who moves.
+- **Hours add one case to that exception.** It doesn't take a start that's only as soon, or leave the
+  slot at its barber's start, while someone who's due no sooner has been fitted in ahead of both it
+  and another who waits behind it. That other could move up and take the gap. It stays until whoever
+  was fitted in is done, or else seating them would change the others' times.
 - One that changes to anyone starts out with the barber that it had asked for. The others are first
   penciled in, as for a booking, so that it can't take an opening that one of them has moved to.
 - If its barber goes out for the day, or stops offering the service, it gets the best gap with any
@@ -84,7 +89,8 @@ one, with its time before and after.
   for, or else the first who's listed. But a late one that only gives up its barber stays late rather
   than put back a break.
 - If there's no room otherwise, one appointment that takes anyone is moved to another barber. They
-  keep their time, and still take anyone. One who's late isn't moved at the cost of a break.
+  keep their time, and still take anyone. One who's late isn't moved at the cost of a break. The move
+  only takes them past a barber's finish if that barber is staying later anyway.
 - **The board only looks for one customer to move.** A booking that would need two or more moved may
   be refused. Someone who's late takes any opening by themselves, so they may be the second.
 - Each booking pencils in the barbers who are then planned for the appointments that take anyone.
@@ -97,14 +103,20 @@ and stop at the rules' functions. That the page calls the right one, and shows i
 - **The forecast** is the only one that the order above allows. turns.stet states that apart from the
   code: who has a place, who goes first, how long each job takes and who wins a tie. openings.stet
   states who changes barber, and in what order.
-  - Whoever leaves the barber who's penciled in starts sooner for it. No such move makes an
-    appointment or a break later, and nobody is left with an opening.
+  - Whoever leaves the barber who's penciled in goes to a gap within hours. They start sooner for it,
+    or just as soon if they'd have run past a finish. No such move makes an appointment or a break
+    later, and nobody is left with an opening.
   - It never has a barber doing two things at once, or a customer in it twice. Whoever is in a chair
     has it for what's left of their cut, and no chair has two customers in it.
   - A customer is only planned or seated with a barber who's in and offers the service.
   - Someone who has yet to sit down is never planned with another barber than the one they asked
-    for, before their return time, or before their appointment.
-  - Everyone who's waiting, or is out and not yet late, gets a time if a barber can serve them.
+    for, or before their return time, their appointment or their barber's start.
+  - Everyone who's waiting, or is out and not yet late, gets a time if a barber can serve them,
+    whatever the hours.
+  - With no hours set, the best gap is just the earliest, and an opening is just a sooner start.
+- **Hours** that are set for a day of the week, or for one barber today, are the ones that are planned
+  by, and change no others. They're refused if the finish isn't later than the start. The barbers
+  who are found to be kept later by a change are just those who are, each with their last cut.
 - **The pace** is the median that's described below. A finished cut teaches just its own barber about
   its own service, and nothing else changes a barber's times. A cut of up to four hours that takes
   from half to twice the menu's time is always learned, whatever was timed before.
@@ -115,21 +127,27 @@ and stop at the rules' functions. That the page calls the right one, and shows i
   for, due back or seated today or in the last six hours.
 - **Moves.** Anyone who isn't done can go to Waiting. A card that's moved reaches its new stage, and
   no other card changes, but for being penciled in as above. They keep all that they asked for, but a
-  lost place ends an appointment.
-- **Quotes.** A walk-in is taken whenever a barber can serve them, gets the barber and the time that
-  were quoted in that minute, and changes nobody's slot. Stepping out until the time to be back
-  changes none either, and leaves their quote as it was.
+  lost place ends an appointment. The page's way of seating puts a customer in the chair that's
+  chosen, whenever that's empty and its barber can serve them, and ends no break but that barber's.
+- **Quotes.** A walk-in is quoted and taken just when a barber who suits them has a gap within hours.
+  They get the barber and the time that were quoted in that minute, change nobody's slot, and keep no
+  barber later. Stepping out until the time to be back changes no slot either, and leaves their quote
+  as it was.
 - **Suggestions.** A customer in the shop is suggested whenever they're planned for this minute, and
   seating whoever is suggested leaves every slot just as it was.
 - **Taking anyone** is offered to someone who has a time just when it's sooner, and gives the slot that
-  was offered. The delays that are named are just those that it causes, and nobody loses their time.
-  An appointment that takes anyone by its card makes no appointment or break later.
+  was offered. The delays and the barbers that are named are just those that it causes or keeps
+  later, and nobody loses their time. An appointment that takes anyone by its card makes no
+  appointment or break later.
 - **Bookings,** which here means new ones, and edits in the form of more than a name, for a time
   that's to come. Each is judged by the forecast of the minute in which it's taken.
-  - One that's taken starts on time, and makes no other appointment later. That's checked on every
-    call, by comparing the forecasts, and the booking is refused otherwise. A late one that only
-    gives up its barber is no later than it was. No appointment loses its slot.
-  - A new one fits if a barber who suits it has nothing but walk-ins planned for that time.
+  - One that's taken starts on time, ends by its barber's finish, makes no other appointment later
+    and keeps no barber later. That's checked on every call, by comparing the forecasts, and the
+    booking is refused otherwise. No appointment loses its slot.
+  - One that only gives up its barber is let off the finishes. If it has a time, it's never refused,
+    and if it's late, it's no later than it was.
+  - A new one fits if a barber who suits it has nothing but walk-ins planned for that time, as long as
+    that's within their hours, and putting it there keeps no barber later.
   - If one fits with some barber by name, it can be saved with anyone. One that fits is taken.
   - The breaks that are found to be later, between two forecasts, are just those that are.
   - Taking any order changes nobody else's, so it moves nobody from the barber they asked for.
@@ -143,8 +161,10 @@ and stop at the rules' functions. That the page calls the right one, and shows i
 - That a booking moves nobody who's late at the cost of a break, and that changing to anyone in the
   form puts back no break, or no appointment either once its time has passed.
 - Which suggestion a chair shows, and whom a card says that it goes before.
-- That the form only says "Fits" of a choice that does, and that each form names all whom it delays.
-  So is that a booking's form names the breaks that it then puts back.
+- That the form only says "Fits" of a choice that does, and that each form names all whom it delays
+  or keeps later. So is that a booking's form names the breaks that it then puts back.
+- That a booking whose barber has gone home can change to anyone, whatever the finishes.
+- Which name each day of the week has, and that the sample's hours change none of its times.
 - That a look at the sample changes nothing in a window that has the shop.
 - That a new day does clear yesterday's cards, and when a quote is replaced.
 - That each change on the Shop tab, or to a break, does what it says.
@@ -164,8 +184,12 @@ and stop at the rules' functions. That the page calls the right one, and shows i
 - **An appointment** is for today, and is held for ten minutes. After that they're a walk-in.
   Stepping out never shortens that.
 - **A booking that's running late** can be renamed, or changed to anyone, which makes no appointment
-  or break later. Once its time has passed, a change books nothing, and the form only says
-  whom it delays. A choice that can be saved, but wouldn't start on time, reads "Running late".
+  or break later. Once its time has passed, a change books nothing, and the form only says whom it
+  delays or keeps later. A choice that can be saved reads "Running late" if it wouldn't start on time,
+  or "After hours" if it would run past the finish.
+- **A barber's own hours** replace both of the shop's times until midnight, so a later change on the
+  Shop tab doesn't reach them. Saving the shop's own times for them makes them follow it again.
+- **A walk-in who's on the board** can be edited to run past a finish, and the form says so first.
 - **The line can't be reordered by dragging.** The shop can still seat anyone, book an appointment
   or plan a break, and is first shown every customer whom that delays.
 - **A break** waits for the chair to empty, is started by its button, and then runs in full.
@@ -174,11 +198,13 @@ and stop at the rules' functions. That the page calls the right one, and shows i
 ## The code
 
 site/src/rules has the rules, with no page in them: start with planner.stet and forecast.stet.
-late.stet moves those who have an opening, and intake.stet and room.stet fit a booking in. turns.stet,
-openings.stet, promises.stet and booking_promises.stet state what's proved about forecasts, and
-proofs/ has the lemmas. None of those runs. desk.stet has the state, and views/ and dialogs/ draw it.
+late.stet moves those who have an opening, and intake.stet and room.stet fit a booking in. hours.stet
+has the starts and finishes, and overtime.stet finds who's kept later. turns.stet, openings.stet,
+promises.stet and booking_promises.stet state what's proved about forecasts, and proofs/ has the
+lemmas. None of those runs. desk.stet has the state, and views/ and dialogs/ draw it.
 
 It uses Stet's look, sortable, data_table, undo, avatar, icons, dialog, toasts, tabs, menus, tooltips
 and shortcuts. It leaves combobox, since services and barbers are few enough to show all at once, and
 each barber needs a quote beside them. The waiting room is a list and not a data_table, since it's
-read from across the room and nobody sorts it.
+read from across the room and nobody sorts it. The week's hours are plain fields, as the rest of the
+Shop tab's settings are.
