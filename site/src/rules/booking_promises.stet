@@ -32,8 +32,6 @@ pub fn free_barber_fits(shop: Shop, order: Order, barber: Int, now: Minute) -> P
   booking = Booking { id, editing: none, at: start }
   ways = ways_to_try(before, booking, order, now)
   room = try_way(before, booking, by_name, none, now)
-  prove slot_of(after.slots, id) is some(own) and own.barber == barber and own.end <= gap.end
-  prove minds_hours(before.shop.team, id, before.slots, after.slots, now)
   prove ways.has(Way { barber, move: none }) and room is some(found) and not found.breaks_hours
   prove has_way(ways, before, booking, order, now)
   trial = try_order(shop, none, order, now)
@@ -54,7 +52,6 @@ pub fn anyone_fits_if_a_barber_does(
   if named.clash is not none { return proof_only(true) }
   at = order.appointment else return proof_only(false)
   flexible = Order { ..order, wanted: none }
-  prove is_valid(shop, editing, flexible, now)
   (before, booking) = (settle(shop, now), Booking { id: named.id, editing, at })
   (ways, more) =
     (ways_to_try(before, booking, order, now), ways_to_try(before, booking, flexible, now))

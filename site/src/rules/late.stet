@@ -26,6 +26,7 @@ pub fn settle(shop: Shop, now: Minute) -> Settled {
   proof strays_keep_forecast(shop, settled, slots, now)
   spec var drafts = Drafts { all: [Draft { day: day_of(settled, now), slots, taken: none }] }
   while first_opening(settled, slots, now) is some(gap) {
+    // Only the pencils change, and the slots are always their forecast.
     invariant only_pencils_differ(shop, settled) and is_forecast(slots, day_of(settled, now))
 
     // The drafts are the steps that openings.stet describes.

@@ -44,7 +44,6 @@ proof fn newcomer_goes_last(
 
   (first, second) = (day_of(shop, now), day_of(after, now))
   prove second.need(slot.job) == walk_in_need(shop, order.service, order.wanted, now)
-  prove every job: Job { job == slot.job or second.need(job) == first.need(job) }
   same_needs_are_alike(shop, after, before, now)
   alike_days_settle_alike(first, was, slots, second, day, again.slots)
   prove every job: Job { job == slot.job or day.need(job) == was.need(job) }
@@ -374,7 +373,6 @@ proof fn stepping_out_keeps_slots(
     and second.need(own.job) is some(later)
     and later == Need { ..need, ready: later.ready }
     and need.ready <= later.ready <= own.start
-  prove are_alike(first, second, slots)
   alike_days_settle_alike(first, was, slots, second, day, again.slots)
   prove every job: Job { job == own.job or day.need(job) == was.need(job) }
   needs_are_sound(first)

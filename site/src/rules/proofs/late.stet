@@ -307,6 +307,5 @@ pub proof fn kept_barber_keeps_slots(shop: Shop, after: Shop, id: Int, slots: [S
   prove shop.team.pace_of(own.barber, shop.cards[place].order.service) is not none
   prove was.need(own.job) is some(need)
     and (day.need(own.job) == need or day.need(own.job) == Need { ..need, is_movable: true })
-  prove every job: Job { job == own.job or day.need(job) == was.need(job) }
   forecast_stays(slots, was, day)
 }

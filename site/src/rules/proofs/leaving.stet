@@ -249,6 +249,7 @@ proof fn stayer_is_no_later(it: Leaving, slot: Slot) {
     old_slot_is_free(it, old_slot, other)
   }
 
+  // Their old slot is still free, so they start no later.
   prove slot.start <= old_slot.start
   if slot.start < old_slot.start { moves_up_behind(it, old_slot, slot) }
 }
@@ -310,7 +311,4 @@ pub proof fn opening_delays_nobody(gap: Slot, before: [Slot], was: Day, after: [
 
   prove it.is_fair()
   leaves_up_to(it, after.size)
-  mover = after.first_where(slot => slot.job == gap.job) else return
-  prove it.leaves(mover) and is_earliest(mover, after, day)
-  prove improves_on(mover, own, was)
 }

@@ -102,7 +102,6 @@ proof fn first_move_is_open(drafts: [Draft], was: Day) {
   prove follows(drafts[1], first)
   gap = drafts[1].taken else return
   gap_was_there(gap, first.slots, was, first.slots, first.day)
-  prove is_opening(gap, diary_of(first.slots, was), was)
 }
 
 // Whether the two have the same diary, and it's in the same order after this minute.
