@@ -84,7 +84,8 @@ A booking, or an edit to one, fits if it can start on time, is within hours, mak
 appointment later and keeps no barber later. It may put back a break, and the form first names each
 one, with its time before and after.
 
-- Hours never stop a booking from being renamed, or from changing only to anyone.
+- A booking can be renamed, or changed only to anyone, even outside hours. If its barber has gone
+  home, it still needs a gap at its time, or at another's start, that delays no appointment.
 - With anyone, it fits whenever it would with some barber by name, and gets the one that it had asked
   for, or else the first who's listed. But a late one that only gives up its barber stays late rather
   than put back a break.
@@ -145,7 +146,7 @@ and stop at the rules' functions. That the page calls the right one, and shows i
     and keeps no barber later. That's checked on every call, by comparing the forecasts, and the
     booking is refused otherwise. No appointment loses its slot.
   - One that only gives up its barber is let off the finishes. If it has a time, it's never refused,
-    and if it's late, it's no later than it was.
+    and if it's late, it's no later than it was. If it has none, it may start at its new barber's start.
   - A new one fits if a barber who suits it has nothing but walk-ins planned for that time, as long as
     that's within their hours, and putting it there keeps no barber later.
   - If one fits with some barber by name, it can be saved with anyone. One that fits is taken.
@@ -163,7 +164,7 @@ and stop at the rules' functions. That the page calls the right one, and shows i
 - Which suggestion a chair shows, and whom a card says that it goes before.
 - That the form only says "Fits" of a choice that does, and that each form names all whom it delays
   or keeps later. So is that a booking's form names the breaks that it then puts back.
-- That a booking whose barber has gone home can change to anyone, whatever the finishes.
+- That a booking whose barber has gone home can change to anyone outside the others' hours.
 - Which name each day of the week has, and that the sample's hours change none of its times.
 - That a look at the sample changes nothing in a window that has the shop.
 - That a new day does clear yesterday's cards, and when a quote is replaced.

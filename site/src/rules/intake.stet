@@ -47,7 +47,7 @@ pub fn try_order(shop: Shop, editing: Int?, order: Order, now: Minute) -> Trial 
 
   claim if succeeds { result.id == (editing else shop.coming_id()) }
   claim if succeeds and result.clash is none and is_booking(shop, editing, order, now) {
-    is_kept(shop, result.id, order, forecast(shop, now), forecast(result.shop, now))
+    is_kept(shop, result.id, order, forecast(shop, now), forecast(result.shop, now), now)
       and (only_takes_anyone(shop, result.id, order)
         or minds_hours(shop.team, result.id, forecast(shop, now), forecast(result.shop, now), now))
   }
@@ -77,8 +77,16 @@ pub fn try_order(shop: Shop, editing: Int?, order: Order, now: Minute) -> Trial 
   slots = forecast(after.shop, now)
   prove slots == after.slots
 
-  // Someone who's running late, and only gives up their barber, just has to be no later for it.
-  due = slot_given_up(before, id, order)?.start else at
+  // Someone who's running late, and only gives up their barber, just has to be no later for it. If
+  // theirs has gone home, they may wait for another's start.
+  is_giving_up = gives_up_barber(before.shop, id, order)
+  opens = if is_giving_up and slot_of(slots, id) is some(own) {
+    shop.team.workday(own.barber, now).start
+  } else {
+    none
+  }
+
+  due = slot_given_up(before, id, order)?.start else max(at, opens else at)
   clash = find_clash(after.shop, id, due, before.slots, slots)
   proof needs_by_place(before.shop, now)
   prove due >= at
@@ -86,7 +94,7 @@ pub fn try_order(shop: Shop, editing: Int?, order: Order, now: Minute) -> Trial 
     no_clash_is_no_later(shop, before, after, id, order, due, now)
   }
 
-  reason = if clash is none and not gives_up_barber(before.shop, id, order) {
+  reason = if clash is none and not is_giving_up {
     clash_with_hours(shop.team, id, before.slots, slots, now)
   } else {
     clash
@@ -219,7 +227,7 @@ pub fn take_order(edit shop: Shop, editing: Int?, order: Order, now: Minute) -> 
 
   // A booking starts on time, and every other appointment keeps a slot that's no later.
   claim if succeeds and is_booking(old shop, editing, order, now) {
-    is_kept(old shop, result, order, forecast(old shop, now), forecast(shop, now))
+    is_kept(old shop, result, order, forecast(old shop, now), forecast(shop, now), now)
   }
 
   // It ends by its barber's finish and keeps no barber later, unless it only changes to anyone.
@@ -283,13 +291,21 @@ spec fn minds_hours(team: Team, id: Int, before: [Slot], after: [Slot], now: Min
   ends_by_finish(slot_of(after, id), team, now) and keeps_nobody_later(team, before, after, now)
 }
 
-// Someone who's running late, and only gives up their barber, is no later than they were.
-spec fn is_kept(shop: Shop, id: Int, order: Order, before: [Slot], after: [Slot]) -> Bool {
+// Someone who's running late, and only gives up their barber, is no later than they were. One
+// who had no time may be as late as their new barber's start.
+spec fn is_kept(
+  shop: Shop,
+  id: Int,
+  order: Order,
+  before: [Slot],
+  after: [Slot],
+  now: Minute,
+) -> Bool {
   slot_of(after, id) is some(own)
     and (own.start == order.appointment
       or (only_takes_anyone(shop, id, order)
-        and slot_of(before, id) is some(was)
-        and own.start <= was.start))
+        and (slot_of(before, id)?.start else shop.team.start_of(own.barber, now)) is some(latest)
+        and own.start <= latest))
     and none_is_later(shop.cards, id, before, after)
 }
 

@@ -123,3 +123,13 @@ test "an appointment from later on is moved, to leave a gap for the walk-in whom
   id = take_order(edit shop, none, booking(0), 0)
   expect [id, walk_in, moved].map(it => planned_for(shop, it, 0)) == [(al, 0), (al, 60), (bo, 60)]
 }
+
+test "a booking whose barber has gone home can change to anyone before the others have started" {
+  var shop = small_shop()
+  id = take_order(edit shop, none, booking(60), 0)
+  shop.set_in(al, false)
+  shop.set_own_hours(bo, 90, none, 0)
+  expect try_order(shop, none, with_anyone(60), 0).clash == :not_free_until(90)
+  take_order(edit shop, id, with_anyone(60), 0)
+  expect planned_for(shop, id, 0) == (bo, 90)
+}
