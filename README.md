@@ -24,7 +24,8 @@ Shop tab changes only the window in which it's pressed, until that goes back or 
 - **Waiting room.** The same times in large type. Open it in a second window for the wall. In a
   window of at least 1600 by 800 it never scrolls: it shows the soonest 20 and counts the rest, and
   the type shrinks as the line grows or a name is long. A smaller window lists everyone, and scrolls.
-  It says what taking anyone would save, but not whom that would delay.
+  It says what taking anyone would save, but not whom that would delay. When it's empty, it only
+  says "Come on in" if there's time today for some service.
 - **Shop.** Barbers, services, the opening and closing time for each day of the week, and the pace
   that has been learned. Switching off "In today" also drops that barber's breaks.
 
@@ -41,6 +42,8 @@ open form follows another window's changes to the fields that you've left alone.
   midnight. Someone who's still waiting at midnight is planned for the new day's start.
 - **The board can't tell that a barber has left.** Whoever wants them keeps a time until you switch
   off "In today".
+- **Someone who's early is only suggested for the barber they're planned with,** even if they take
+  anyone and another chair is free. You can still seat them there by hand.
 
 ## The rules that it keeps
 
@@ -74,7 +77,8 @@ and no break, later. If it would run past its barber's finish, a start that's ju
 - **Hours add one case to that exception.** It doesn't take a start that's only as soon, or leave the
   slot at its barber's start, while someone who's due no sooner has been fitted in ahead of both it
   and another who waits behind it. That other could move up and take the gap. It stays until whoever
-  was fitted in is done, or else seating them would change the others' times.
+  was fitted in is done, or else seating them would change the others' times. If they sit down
+  before their booked time, they stop counting then.
 - One that changes to anyone starts out with the barber that it had asked for. The others are first
   penciled in, as for a booking, so that it can't take an opening that one of them has moved to.
 - If its barber goes out for the day, or stops offering the service, it gets the best gap with any
@@ -97,6 +101,17 @@ one, with its time before and after.
 - Each booking pencils in the barbers who are then planned for the appointments that take anyone.
   Whoever had moved stays with the new barber, and behind those whom they were to follow. Seating
   whoever is suggested does the same, but only where someone's slot would otherwise change.
+
+An appointment is *early* if its card is in Waiting, and its booked time is still to come. A chair
+that would read "Free" or "Free until" suggests one who's planned with its barber, and reads "Pat is
+20 min early", counted to the booked time. Any other chair suggests nobody early.
+
+- **Like any suggestion, it costs nobody anything.** They're only suggested if seating them now
+  makes no customer and no break later, and keeps no barber later.
+- Of several, it's whoever is planned soonest. One who can't be suggested doesn't hold up the next,
+  whose cut may be shorter.
+- It's their choice, and they keep their time until they sit down. Then their booked time is free
+  again, and others may move up into it.
 
 **Proved,** for every shop and time, by the claims in site/src/rules. They cover calls that return,
 and stop at the rules' functions. That the page calls the right one, and shows its answer, is tested.
