@@ -1,5 +1,5 @@
-import test_tabs { BoundingBox, BrowserTab, css, open_tab }
-import ./page_helpers { open_on, skip_ahead }
+import test_tabs { BoundingBox, BrowserTab, css, open_tab, wait }
+import ./page_helpers { open_on, set_shop_hours, shop_of_al_and_bo, skip_ahead }
 import ./rules/card { Order }
 import ./rules/sample { Sample, saturday }
 import ./rules/team { Name }
@@ -34,6 +34,29 @@ test "the wall follows the desk's window, and calls anyone who has lost their pl
   expect wall.count(css(".turns li")) == 6
   wall.reload()
   expect wall.is_visible("Tom: please see us at the desk.")
+}
+
+fn greeting(tab: BrowserTab) -> List<Text> { tab.texts(css("[aria-label='Coming up'] .note")) }
+
+test "an empty wall only says to come in while there's time for some service" {
+  set_time_limit(120s)
+  tab = shop_of_al_and_bo()
+  set_shop_hours(tab, "", "09:15")
+  tab.click("Waiting room")
+  wait(5m)
+  expect tab.texts(css(".menu li")).filter(it => not it.ends_with("No time today"))
+    == ["Beard trim No wait"]
+  expect greeting(tab) == ["Nobody is waiting. Come on in."]
+  wait(1m)
+  expect tab.texts(css(".menu b")) == List.filled(5, "No time today")
+  expect greeting(tab) == ["Nobody is waiting."]
+}
+
+test "nor does it say so when no barber is in" {
+  tab = open_tab("/")
+  tab.click("Use it for my shop")
+  tab.click("Waiting room")
+  expect greeting(tab) == ["Nobody is waiting."]
 }
 
 fn named(text: Str) -> Name { Name.of(text) else panic("that's no name") }

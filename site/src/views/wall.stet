@@ -20,6 +20,12 @@ fn turns() -> List<Turn> {
     .sorted_by(turn => turn.slot.start)
 }
 
+// Whether a walk-in could still be taken today, for any service.
+fn has_time() -> Bool {
+  desk.shop.team.services
+    .any(service => quote(desk.shop, service.id, none, desk.slots, desk.now) is not none)
+}
+
 pub view Wall() {
   live coming = turns()
   live unplanned =
@@ -28,7 +34,11 @@ pub view Wall() {
   <div class="wall dark">
     <section aria-label="Coming up">
       <h2>"Coming up"</h2>
-      if @coming.is_empty() { <p class="note">"Nobody is waiting. Come on in."</p> }
+      if @coming.is_empty() {
+        <p class="note">
+          if has_time() { "Nobody is waiting. Come on in." } else { "Nobody is waiting." }
+        </p>
+      }
       <ol class="turns">
         for place, turn in @coming {
           <TurnRow card={turn.card} slot={turn.slot} is_extra={place >= most_rows}/>
