@@ -4,6 +4,7 @@ import storage
 import extra/undo
 import widgets/toasts
 import ./rules/advice { record_quotes }
+import ./rules/chair { Chair, chair_of }
 import ./rules/forecast { forecast }
 import ./rules/planner { Minute }
 import ./rules/playback
@@ -39,6 +40,11 @@ pub live is_unreadable = not @is_sample and @own_shop.is_unreadable
 pub live shop: Shop = if @is_sample { @saturday.value.shop } else { @own_shop.value }
 pub live now: Minute = if @is_sample { @saturday.value.now } else { @real_time }
 pub live slots = forecast(@shop, @now)
+
+// By barber. They're shared, since it takes forecasts to find who can start early.
+pub live chairs: Map<Int, Chair> =
+  Map.of(@shop.team.barbers, barber => (barber.id, chair_of(@shop, barber.id, @slots, @now)))
+
 pub live can_undo = @history.can_undo()
 pub live can_redo = @history.can_redo()
 
@@ -132,6 +138,15 @@ pub fn change(make_move: fn(edit Shop) fails Refusal) -> ignorable Bool {
 }
 
 pub fn refuse(refusal: Refusal) { toasts.show(refusal.reason, kind: :warning) }
+
+// The barber whose chair suggests this customer.
+pub fn suggestion_for(id: Int) -> Int? {
+  for barber, chair in @chairs {
+    if chair is :ready_for(card) | :early(card, _) and card.id == id { return barber }
+  }
+
+  none
+}
 
 pub fn seat(id: Int, barber: Int) -> ignorable Bool {
   change(it => advice.seat(edit it, id, barber, @now))

@@ -2,7 +2,7 @@
 import unicode
 import widgets/toasts
 import ./desk
-import ./rules/advice { is_free, suggested_barber }
+import ./rules/advice { is_free }
 import ./rules/card { Card, Order }
 import ./rules/columns { Column, column_of }
 import ./rules/planner { Minute }
@@ -93,7 +93,7 @@ fn bring_in(card: Card) {
 fn seat(card: Card) {
   free = desk.shop.team.choices(card.order.service, card.order.wanted)
     .count(choice => { is_free(desk.shop, choice.barber, desk.now) })
-  if suggested_barber(desk.shop, card, desk.slots, desk.now) is some(barber) and free == 1 {
+  if desk.suggestion_for(card.id) is some(barber) and free == 1 {
     desk.seat(card.id, barber)
   } else {
     show(:seat(card.id))

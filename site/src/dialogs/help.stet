@@ -25,6 +25,9 @@ pub view Help() {
     <li>
       "An appointment is held for {appointment_grace} minutes. Press Arrived when they come in."
     </li>
+    <li>
+      "An appointment who's here early is suggested for their barber's empty chair, if that delays nobody. They keep their time if they'd rather wait."
+    </li>
     <li>"Move a card to Done as the cut ends, and the board learns that barber's pace."</li>
   </ul>
   <shortcuts.Sheet commands={keys.commands}/>

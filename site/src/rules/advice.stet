@@ -1,7 +1,8 @@
 // What the board tells the shop, from the forecast: whom to seat, and what a choice would change.
 import ./card { Card, Order }
+import ./chair { chair_of }
 import ./forecast { as_penciled, forecast, next_turn, slot_of }
-import ./late { diary_in, is_for_walk_in, opening_for, ready_for_edit, settle }
+import ./late { Settled, diary_in, is_for_walk_in, opening_for, ready_for_edit, settle }
 import ./overtime { are_kept_later, is_within_hours, keeps_nobody_later, kept_later }
 import ./planner { Minute, Slot }
 import ./shop { Shop, keeps_line }
@@ -22,8 +23,9 @@ pub fn is_free(shop: Shop, barber: Int, now: Minute) -> Bool {
   shop.customer_of(barber) is none and shop.running_break(barber, now) is none
 }
 
-// The barber whom this customer should sit down with now. That's only ever what the forecast has
-// planned for this minute, so a later walk-in comes first only in a gap that was left over.
+// The barber whom this customer should sit down with, if their turn has come. That's only ever what
+// the forecast has planned for this minute, so a later walk-in comes first only in a gap that was
+// left over. early.stet has the suggestions that are ahead of the forecast.
 pub fn suggested_barber(shop: Shop, card: Card, slots: [Slot], now: Minute) -> Int? {
   slot = try slot_of(slots, card.id)
   if card.stage is :waiting and slot.start == now and is_free(shop, slot.barber, now) {
@@ -57,12 +59,28 @@ pub fn seat(edit shop: Shop, id: Int, barber: Int, now: Minute) {
   }
 
   before = settle(shop, now)
-  is_suggested =
-    shop.card(id) is some(card) and suggested_barber(shop, card, before.slots, now) == barber
+  if is_suggested(shop, id, barber, before.slots, now) {
+    seat_as_suggested(edit shop, before, id, barber, now)
+  } else {
+    shop.seat(id, barber, now)
+  }
+}
+
+fn is_suggested(shop: Shop, id: Int, barber: Int, slots: [Slot], now: Minute) -> Bool {
+  card = shop.card(id) else return false
+  if suggested_barber(shop, card, slots, now) == barber { return true }
+  card.is_early(now) and chair_of(shop, barber, slots, now) is :early(first, _) and first.id == id
+}
+
+// `before` is how the shop has settled. The slot of someone who's early is bound to change, so that
+// one doesn't count.
+pub fn seat_as_suggested(edit shop: Shop, before: Settled, id: Int, barber: Int, now: Minute) {
   shop.seat(id, barber, now)
-  if not is_suggested { return }
   slots = forecast(shop, now)
-  if before.slots.all(slot => slots.has(slot)) { return }
+  if before.slots.all(slot => slots.has(slot) or (slot.job == :cut(id) and slot.start > now)) {
+    return
+  }
+
   shop = before.shop
   shop.seat(id, barber, now)
 }

@@ -39,6 +39,11 @@ pub data Card is Json {
 // Whether they've yet to sit down.
 pub fn Card.is_pending(self) -> Bool { @stage is :booked | :waiting | :stepped_out(_) }
 
+// Whether they're in the shop ahead of their booked time.
+pub fn Card.is_early(self, now: Minute) -> Bool {
+  @stage is :waiting and @order.appointment is some(at) and at > now
+}
+
 // Whether it's an appointment to come that takes anyone, and so could be given another barber.
 pub fn Card.is_movable(self) -> Bool {
   @is_pending() and @order.appointment is not none and @order.wanted is none

@@ -1,7 +1,7 @@
 // What's happening at one barber's chair, and what they should do next.
 import ./advice { suggested_barber }
 import ./card { Card }
-import ./hours { Workday }
+import ./early { early_for }
 import ./planner { Minute, Slot }
 import ./shop { Shop }
 
@@ -9,6 +9,8 @@ pub type Chair =
   | cutting(card: Card)
   | resting(id: Int, until: Minute)
   | ready_for(card: Card)
+  // The chair would be free, and this customer's booked time is so many minutes away.
+  | early(card: Card, minutes: Int)
   | break_due(id: Int)
   // It's this customer's turn, but they aren't in the shop.
   | held_for(card: Card, until: Minute)
@@ -29,10 +31,9 @@ pub fn chair_of(shop: Shop, barber: Int, slots: [Slot], now: Minute) -> Chair {
     return :ready_for(card)
   }
 
-  workday = shop.team.workday(barber, now)
   next = slots.filter(slot => slot.barber == barber).min_by(slot => slot.start)
-    else return empty_chair(workday, none, now)
-  if next.start > now { return empty_chair(workday, next.start, now) }
+    else return empty_chair(shop, barber, none, slots, now)
+  if next.start > now { return empty_chair(shop, barber, next.start, slots, now) }
   match next.job {
     :rest(id) => :break_due(id)
     :cut(id) => {
@@ -42,10 +43,12 @@ pub fn chair_of(shop: Shop, barber: Int, slots: [Slot], now: Minute) -> Chair {
   }
 }
 
-fn empty_chair(workday: Workday, until: Minute?, now: Minute) -> Chair {
+fn empty_chair(shop: Shop, barber: Int, until: Minute?, slots: [Slot], now: Minute) -> Chair {
+  workday = shop.team.workday(barber, now)
   if workday.start is some(start) and now < start { return :starts(start) }
   if workday.finish is some(finish) and now >= finish { return :finished(finish) }
-  :free(until)
+  card = early_for(shop, barber, slots, now) else return :free(until)
+  :early(card, (card.order.appointment else panic("only an appointment is early")) - now)
 }
 
 // How long a cut has left at its barber's pace, which is negative once it has run over.

@@ -29,7 +29,7 @@ pub fn play_minute(edit sample: Sample) {
   maybe_walk_in(edit sample.shop, now)
   for barber in sample.shop.team.barbers.map(it => it.id) {
     match chair_of(sample.shop, barber, forecast(sample.shop, now), now) {
-      :ready_for(card) => seat(edit sample.shop, card.id, barber, now)
+      :ready_for(card) | :early(card, _) => seat(edit sample.shop, card.id, barber, now)
       :break_due(id) => sample.shop.start_break(id, now)
       else => {}
     }

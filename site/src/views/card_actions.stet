@@ -4,7 +4,6 @@ import widgets/menus { Menu, MenuItem }
 import widgets/toasts
 import ../desk
 import ../prompts { move_card }
-import ../rules/advice { suggested_barber }
 import ../rules/card { Card }
 import ../rules/columns { Column }
 
@@ -12,7 +11,7 @@ import ../rules/columns { Column }
 data Shortcut { label: Text, to: Column, is_suggested: Bool = false }
 
 fn shortcut(card: Card) -> Shortcut? {
-  if suggested_barber(desk.shop, card, desk.slots, desk.now) is not none {
+  if desk.suggestion_for(card.id) is not none {
     return Shortcut { label: "Seat", to: :in_chair, is_suggested: true }
   }
 

@@ -1,14 +1,14 @@
 // Each barber's chair, with a button for what they should do next.
 import avatar { Avatar }
 import ../desk
-import ../rules/chair { Chair, chair_of }
+import ../rules/chair { Chair }
 import ../rules/team { Barber }
-import ../wording { clock, tint }
+import ../wording { clock, length, tint }
 
 pub view Chairs(barbers: [Barber]) {
   <ul class="chairs" aria-label="Chairs">
     for barber in barbers {
-      chair = chair_of(desk.shop, barber.id, desk.slots, desk.now)
+      chair = desk.chairs.get(barber.id) else continue
       <li class="tint-{tint(desk.shop, barber.id)}">
         <Avatar name={barber.name} aria-hidden="true"/>
         <div class="about"><b>{barber.name}</b><small class="doing">{describe(chair)}</small></div>
@@ -23,6 +23,7 @@ fn describe(chair: Chair) -> Text {
     :cutting(card) => "With {card.order.name}"
     :resting(_, until) => "On a break until {clock(until)}"
     :ready_for(_) => "Chair is free"
+    :early(card, minutes) => "{card.order.name} is {length(minutes)} early"
     :break_due(_) => "Break is due"
     :held_for(card, until) => "Held for {card.order.name} until {clock(until)}"
     :free(some(until)) => "Free until {clock(until)}"
@@ -41,7 +42,10 @@ view NextMove(barber: Barber, chair: Chair) {
     >
       "Done"
     </button>
-    :ready_for(card) => <button class="small next go" on.click={desk.seat(card.id, barber.id)}>
+    :ready_for(card) | :early(card, _) => <button
+      class="small next go"
+      on.click={desk.seat(card.id, barber.id)}
+    >
       <span>"Seat {card.order.name}"</span>
     </button>
     :break_due(id) => <button

@@ -22,8 +22,9 @@ fn turns() -> List<Turn> {
 
 // Whether a walk-in could still be taken today, for any service.
 fn has_time() -> Bool {
-  desk.shop.team.services
-    .any(service => quote(desk.shop, service.id, none, desk.slots, desk.now) is not none)
+  desk.shop.team.services.any(
+    service => quote(desk.shop, service.id, none, desk.slots, desk.now) is not none
+  )
 }
 
 pub view Wall() {
