@@ -27,6 +27,7 @@ fn keep_to_time(edit shop: Shop, promised: [Slot], now: Minute) {
 }
 
 // It stops if a pace changes, since the times that were promised came from the old one.
+// Whoever is early chooses to wait for their time.
 fn work_through(before: Shop, from: Minute) {
   promised = forecast(before, from)
   var shop = copy before

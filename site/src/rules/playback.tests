@@ -19,6 +19,14 @@ test "by following the suggestions, the shop serves everyone, and no two cuts sh
   }
 }
 
+test "the sample's appointments take an early start when it's suggested" {
+  var sample = saturday()
+  id = sample.shop.add(Order { name: "Pat", service: 1, wanted: 2, appointment: 17 * 60 }, 0)
+  sample.shop.wait(id, sample.now)
+  while not is_over(sample) { play_minute(edit sample) }
+  expect sample.shop.card(id)?.stage is some(:done(2, since, _)) and since < 17 * 60
+}
+
 test "the sample's customers are turned away once there's no time for them" {
   var sample = saturday()
   sample.shop.set_shop_hours(0, none, 13 * 60)
