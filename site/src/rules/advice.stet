@@ -1,8 +1,9 @@
 // What the board tells the shop, from the forecast: whom to seat, and what a choice would change.
 import ./card { Card, Order }
 import ./chair { chair_of }
+import ./early { with_early_start }
 import ./forecast { as_penciled, forecast, next_turn, slot_of }
-import ./late { Settled, diary_in, is_for_walk_in, opening_for, ready_for_edit, settle }
+import ./late { diary_in, is_for_walk_in, opening_for, ready_for_edit, settle }
 import ./overtime { are_kept_later, is_within_hours, keeps_nobody_later, kept_later }
 import ./planner { Minute, Slot }
 import ./shop { Shop, keeps_line }
@@ -38,18 +39,64 @@ pub fn suggested_barber(shop: Shop, card: Card, slots: [Slot], now: Minute) -> I
 // Seats a customer with any barber who can serve them. Those who are late would sometimes sort
 // themselves differently afterward. If the board suggested it, they're then penciled in first.
 pub fn seat(edit shop: Shop, id: Int, barber: Int, now: Minute) {
-  claim succeeds
-    == ((old shop).customer_of(barber) is none and any card in (old shop).cards {
-      card.id == id and card.is_pending() and (old shop).team.can_do(barber, card.order.service)
-    })
-
+  claim succeeds == can_sit_down(old shop, id, barber)
   claim if succeeds {
     has_sat_down(old shop, shop, id, barber, now)
   } else {
     identical(shop, old shop)
   }
 
-  // If it was suggested, either every slot has stayed, or everyone's been penciled in first.
+  // If their turn had come, either every slot has stayed, or everyone's been penciled in first.
+  claim every place, card in (old shop).cards {
+    was = settle(old shop, now)
+    if succeeds and card.id == id and suggested_barber(old shop, card, was.slots, now) == barber {
+      (every slot in was.slots { forecast(shop, now).has(slot) })
+        or has_gone_to(:in_chair(barber, now), was.shop, shop, place)
+    }
+  }
+
+  // An early start is the very move that was tried before it was suggested.
+  claim if chair_of(old shop, barber, forecast(old shop, now), now) is :early(card, _)
+      and card.id == id {
+    succeeds and identical(shop, with_early_start(old shop, id, barber, now))
+  }
+
+  if is_suggested(shop, id, barber, now) {
+    seat_as_suggested(edit shop, id, barber, now)
+  } else {
+    shop.seat(id, barber, now)
+  }
+}
+
+fn is_suggested(shop: Shop, id: Int, barber: Int, now: Minute) -> Bool {
+  claim every card in shop.cards {
+    if card.id == id {
+      if result {
+        card.stage is :waiting and is_free(shop, barber, now)
+      } else {
+        suggested_barber(shop, card, forecast(shop, now), now) != barber
+      }
+    }
+  }
+
+  claim if chair_of(shop, barber, forecast(shop, now), now) is :early(card, _) and card.id == id {
+    result
+  }
+
+  slots = forecast(shop, now)
+  (chair_of(shop, barber, slots, now) is :early(first, _) and first.id == id)
+    or (shop.card(id) is some(card) and suggested_barber(shop, card, slots, now) == barber)
+}
+
+pub fn seat_as_suggested(edit shop: Shop, id: Int, barber: Int, now: Minute) {
+  claim succeeds == can_sit_down(old shop, id, barber)
+  claim if fails { identical(shop, old shop) }
+  claim every card in (old shop).cards {
+    if succeeds and card.id == id and card.stage is :waiting and is_free(old shop, barber, now) {
+      has_sat_down(old shop, shop, id, barber, now)
+    }
+  }
+
   claim every place, card in (old shop).cards {
     was = settle(old shop, now)
     if succeeds and card.id == id and suggested_barber(old shop, card, was.slots, now) == barber {
@@ -59,30 +106,23 @@ pub fn seat(edit shop: Shop, id: Int, barber: Int, now: Minute) {
   }
 
   before = settle(shop, now)
-  if is_suggested(shop, id, barber, before.slots, now) {
-    seat_as_suggested(edit shop, before, id, barber, now)
-  } else {
-    shop.seat(id, barber, now)
-  }
-}
-
-fn is_suggested(shop: Shop, id: Int, barber: Int, slots: [Slot], now: Minute) -> Bool {
-  card = shop.card(id) else return false
-  if suggested_barber(shop, card, slots, now) == barber { return true }
-  card.is_early(now) and chair_of(shop, barber, slots, now) is :early(first, _) and first.id == id
-}
-
-// `before` is how the shop has settled. The slot of someone who's early is bound to change, so that
-// one doesn't count.
-pub fn seat_as_suggested(edit shop: Shop, before: Settled, id: Int, barber: Int, now: Minute) {
+  proof jobs_are_distinct(before.slots, day_of(before.shop, now))
   shop.seat(id, barber, now)
   slots = forecast(shop, now)
+
+  // The slot of someone who's early is bound to change, so that one doesn't count.
   if before.slots.all(slot => slots.has(slot) or (slot.job == :cut(id) and slot.start > now)) {
     return
   }
 
   shop = before.shop
   shop.seat(id, barber, now)
+}
+
+spec fn can_sit_down(shop: Shop, id: Int, barber: Int) -> Bool {
+  shop.customer_of(barber) is none and any card in shop.cards {
+    card.id == id and card.is_pending() and shop.team.can_do(barber, card.order.service)
+  }
 }
 
 // Whether this customer is in that barber's chair, with the order that they had. Everyone else is

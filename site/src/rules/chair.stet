@@ -1,7 +1,7 @@
 // What's happening at one barber's chair, and what they should do next.
-import ./advice { suggested_barber }
+import ./advice { is_free, suggested_barber }
 import ./card { Card }
-import ./early { early_for }
+import ./early { early_for, is_early_for, is_first_early }
 import ./planner { Minute, Slot }
 import ./shop { Shop }
 
@@ -22,6 +22,18 @@ pub type Chair =
 pub fn chair_of(shop: Shop, barber: Int, slots: [Slot], now: Minute) -> Chair {
   claim if result is :ready_for(card) { suggested_barber(shop, card, slots, now) == barber }
 
+  // Nobody who's early takes the suggestion from someone whose turn has come.
+  claim every card in shop.cards {
+    if suggested_barber(shop, card, slots, now) == barber { result is :ready_for(_) }
+  }
+
+  // Only a chair that would be free suggests anyone early, and it does whenever it can.
+  claim (result is :early(..) | :free(_)) == is_idle(shop, barber, slots, now)
+  claim if result is :free(_) { is_first_early(none, shop, barber, slots, now) }
+  claim if result is :early(card, minutes) {
+    is_first_early(card, shop, barber, slots, now) and card.order.appointment == now + minutes
+  }
+
   if shop.customer_of(barber) is some(card) { return :cutting(card) }
   if shop.running_break(barber, now) is some(rest) {
     return :resting(rest.id, rest.at + rest.minutes)
@@ -41,6 +53,14 @@ pub fn chair_of(shop: Shop, barber: Int, slots: [Slot], now: Minute) -> Chair {
       :held_for(card, card.held_until() else now)
     }
   }
+}
+
+// Whether the barber is within their hours, and has nothing under way or planned for this minute.
+spec fn is_idle(shop: Shop, barber: Int, slots: [Slot], now: Minute) -> Bool {
+  is_free(shop, barber, now)
+    and (every slot in slots { slot.barber != barber or slot.start > now })
+    and (shop.team.start_of(barber, now) else now) <= now
+    and now < (shop.team.finish_of(barber, now) else now + 1)
 }
 
 fn empty_chair(shop: Shop, barber: Int, until: Minute?, slots: [Slot], now: Minute) -> Chair {

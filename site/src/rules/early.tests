@@ -4,6 +4,7 @@ import ./card { Order }
 import ./chair { Chair, chair_of }
 import ./diary_days { three_chairs, with_hours }
 import ./fixtures { al, bo, haircut, join, small_shop, trim }
+import ./late { settle }
 
 fn arrives(edit shop: Shop, service: Int, wanted: Int?, booked: Minute) -> ignorable Int {
   id = join(edit shop, service, wanted: wanted, booked: booked)

@@ -2,6 +2,7 @@ part of advice
 
 // What the board's advice promises. Each function follows the advice on a copy of the shop, as the
 // page would, and is proved to find the promise kept. The page never calls them.
+import ./early { is_early_for, is_no_worse }
 import ./intake { take_order, try_order }
 
 // A walk-in gets the barber and the time that they were quoted, and nobody else's slot changes.
@@ -153,8 +154,8 @@ pub fn offer_names_whom_it_delays(shop: Shop, place: Size, now: Minute) -> Proof
   )
 }
 
-// Seating whoever is suggested, a walk-in or an appointment, leaves every slot just as it was. So a
-// later walk-in who's suggested first delays nobody.
+// Seating whoever is suggested in their turn, a walk-in or an appointment, leaves every slot just
+// as it was. So a later walk-in who's suggested first delays nobody.
 pub fn suggestion_delays_nobody(shop: Shop, place: Size, now: Minute) -> ProofOnly<Bool> {
   require place < shop.cards.size
   claim succeeds and result
@@ -175,7 +176,20 @@ pub fn suggestion_delays_nobody(shop: Shop, place: Size, now: Minute) -> ProofOn
   proof_only(every slot in slots { again.has(slot) })
 }
 
-// Whoever is in the shop, and is planned for this minute, is suggested for their barber.
+// Whoever is suggested early is in the shop, and is planned with that barber. Seating them makes no
+// customer or break later, costs nobody their slot, and keeps no barber later.
+pub fn early_start_costs_nothing(shop: Shop, barber: Int, now: Minute) -> ProofOnly<Bool> {
+  claim succeeds and result
+
+  slots = forecast(shop, now)
+  :early(card, _) = chair_of(shop, barber, slots, now) else return proof_only(true)
+  var after = copy shop
+  seat(edit after, card.id, barber, now)
+  proof_only(is_early_for(card, barber, slots, now) and is_no_worse(shop, after, now))
+}
+
+// Whoever is in the shop, and is planned for this minute, is suggested for their barber, and is the
+// one whom that chair shows.
 pub fn whoever_is_due_is_suggested(shop: Shop, place: Size, now: Minute) -> ProofOnly<Bool> {
   require place < shop.cards.size and shop.cards[place].stage is :waiting
   claim succeeds and result
@@ -186,7 +200,8 @@ pub fn whoever_is_due_is_suggested(shop: Shop, place: Size, now: Minute) -> Proo
   if slot.start != now { return proof_only(true) }
   proof planned_barber_is_free(settle(shop, now).shop, place, now, slots, slot)
   suggestion = suggested_barber(shop, card, slots, now)
-  proof_only(suggestion == slot.barber)
+  chair = chair_of(shop, slot.barber, slots, now)
+  proof_only(suggestion == slot.barber and chair is :ready_for(shown) and shown.id == card.id)
 }
 
 // Stepping out until the time to be back changes nobody's slot, and that includes their own. Their
