@@ -122,6 +122,22 @@ test "nobody is suggested early before their barber's start, or from their finis
   expect chairs(tab)[1] == "Finished at 9:35 AM" and nobody_is_suggested(tab)
 }
 
+test "a long name doesn't hide how early they are" {
+  set_time_limit(120s)
+  name = "Christopher Featherstonehaugh"
+  tab = shop_of_al_and_bo()
+  comes_early(tab, name, "Al", "10:45")
+  expect chairs(tab)[0] == "{name} is 1 h 45 min early"
+  for width in [360, 1280] {
+    tab.resize(width, 800)
+    shown = tab.bounding_box(css(".early .doing"))
+    words = tab.bounding_box(css(".early .state"))
+    expect words.x + words.width <= shown.x + shown.width
+    expect words.y + words.height <= shown.y + shown.height + 1.0
+    expect not tab.overflows_horizontally(css(".chairs li"))
+  }
+}
+
 type Ahead = appointment | walk_in | rest
 
 test "they're only suggested while they'd be done before whatever is planned ahead of them" {

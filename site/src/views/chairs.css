@@ -36,6 +36,28 @@ li {
   color: var(--muted-foreground);
 }
 
+/* A long name is cut short, here and on the button, so that how early they are still shows. */
+.about.early {
+  min-width: 7.5rem;
+}
+
+.early + .next {
+  flex-shrink: 1;
+  min-width: 0;
+}
+
+.who {
+  display: inline-block;
+  max-width: 100%;
+  overflow: hidden;
+  text-overflow: ellipsis;
+  vertical-align: bottom;
+}
+
+.early .doing span {
+  white-space: nowrap;
+}
+
 .next {
   max-width: 8.5rem;
   white-space: nowrap;

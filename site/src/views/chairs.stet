@@ -11,19 +11,26 @@ pub view Chairs(barbers: [Barber]) {
       chair = desk.chairs.get(barber.id) else continue
       <li class="tint-{tint(desk.shop, barber.id)}">
         <Avatar name={barber.name} aria-hidden="true"/>
-        <div class="about"><b>{barber.name}</b><small class="doing">{describe(chair)}</small></div>
+        <div class="about" class.early={chair is :early(..)}>
+          <b>{barber.name}</b>
+          <small class="doing">
+            if chair is :early(card, _) { <span class="who">{card.order.name}</span> " " }
+            <span class="state">{describe(chair)}</span>
+          </small>
+        </div>
         <NextMove barber={barber} chair={chair}/>
       </li>
     }
   </ul>
 }
 
+// The name of someone who's early is drawn apart, in front of this.
 fn describe(chair: Chair) -> Text {
   match chair {
     :cutting(card) => "With {card.order.name}"
     :resting(_, until) => "On a break until {clock(until)}"
     :ready_for(_) => "Chair is free"
-    :early(card, minutes) => "{card.order.name} is {length(minutes)} early"
+    :early(_, minutes) => "is {length(minutes)} early"
     :break_due(_) => "Break is due"
     :held_for(card, until) => "Held for {card.order.name} until {clock(until)}"
     :free(some(until)) => "Free until {clock(until)}"
