@@ -107,7 +107,9 @@ that would read "Free" or "Free until" suggests one who's planned with its barbe
 20 min early", counted to the booked time. Any other chair suggests nobody early.
 
 - **Like any suggestion, it costs nobody anything.** They're only suggested if seating them now
-  makes no customer and no break later, and keeps no barber later.
+  makes no customer and no break later, and keeps no barber later. So a cut that fits the gap may
+  still not be, if whoever moves up would take another's gap. It's judged with the others penciled
+  in as above, so now and then the board leaves out a start that would be free by hand.
 - Of several, it's whoever is planned soonest. One who can't be suggested doesn't hold up the next,
   whose cut may be shorter.
 - It's their choice, and they keep their time until they sit down. Then their booked time is free
@@ -150,7 +152,12 @@ and stop at the rules' functions. That the page calls the right one, and shows i
   barber later. Stepping out until the time to be back changes no slot either, and leaves their quote
   as it was.
 - **Suggestions.** A customer in the shop is suggested whenever they're planned for this minute, and
-  seating whoever is suggested leaves every slot just as it was.
+  is the one whom that chair shows. Seating them leaves every slot just as it was.
+- **Early starts** are only suggested for someone who's in Waiting, for the barber they're planned
+  with, at a chair that's empty, within hours and has nothing due. The minutes are to their booked time.
+  - Seating them makes no customer or break later, costs nobody their slot, and keeps no barber
+    later. That's checked on every call, by trying the move and comparing the forecasts.
+  - Such a chair suggests someone whenever anyone passes that check, and it's the soonest who does.
 - **Taking anyone** is offered to someone who has a time just when it's sooner, and gives the slot that
   was offered. The delays and the barbers that are named are just those that it causes or keeps
   later, and nobody loses their time. An appointment that takes anyone by its card makes no
@@ -176,7 +183,9 @@ and stop at the rules' functions. That the page calls the right one, and shows i
   who are running late. So is that everyone then sits down as promised.
 - That a booking moves nobody who's late at the cost of a break, and that changing to anyone in the
   form puts back no break, or no appointment either once its time has passed.
-- Which suggestion a chair shows, and whom a card says that it goes before.
+- Whether a chair is held or due for a break, and whom a card says that it goes before.
+- That others move up after an early start, and that whoever had changed barber is penciled in first.
+- When an empty wall says "Come on in".
 - That the form only says "Fits" of a choice that does, and that each form names all whom it delays
   or keeps later. So is that a booking's form names the breaks that it then puts back.
 - That a booking whose barber has gone home can change to anyone outside the others' hours.
@@ -215,9 +224,10 @@ and stop at the rules' functions. That the page calls the right one, and shows i
 
 site/src/rules has the rules, with no page in them: start with planner.stet and forecast.stet.
 late.stet moves those who have an opening, and intake.stet and room.stet fit a booking in. hours.stet
-has the starts and finishes, and overtime.stet finds who's kept later. turns.stet, openings.stet,
-promises.stet and booking_promises.stet state what's proved about forecasts, and proofs/ has the
-lemmas. None of those runs. desk.stet has the state, and views/ and dialogs/ draw it.
+has the starts and finishes, and overtime.stet finds who's kept later. early.stet finds who can start
+early. turns.stet, openings.stet, promises.stet and booking_promises.stet state what's proved about
+forecasts, and proofs/ has the lemmas. None of those runs. desk.stet has the state, and views/ and
+dialogs/ draw it.
 
 It uses Stet's look, sortable, data_table, undo, avatar, icons, dialog, toasts, tabs, menus, tooltips
 and shortcuts. It leaves combobox, since services and barbers are few enough to show all at once, and

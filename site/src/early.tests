@@ -122,6 +122,15 @@ test "nobody is suggested early before their barber's start, or from their finis
   expect chairs(tab)[1] == "Finished at 9:35 AM" and nobody_is_suggested(tab)
 }
 
+test "once they've sat down, their time can be booked again" {
+  set_time_limit(120s)
+  tab = shop_of_al_and_bo()
+  comes_early(tab, "Pat", "Al", "09:30")
+  tab.click("Seat Pat")
+  book(tab, "Kim", "Al", "09:30")
+  expect planned(tab, ["Kim"]) == ["Al at 9:30 AM"]
+}
+
 test "a long name doesn't hide how early they are" {
   set_time_limit(120s)
   name = "Christopher Featherstonehaugh"

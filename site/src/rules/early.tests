@@ -86,6 +86,19 @@ test "whoever had moved to another barber stays there, as for any suggestion" {
   expect turn_of(shop, kim) == (bo, 15)
 }
 
+// Pat stays past Al's finish only because Lee has been fitted in ahead of both Pat and Kim.
+test "someone who was fitted in stops holding another back once they've sat down early" {
+  var shop = three_chairs()
+  (pat, kim) = (arrives(edit shop, trim, none, 0), arrives(edit shop, haircut, al, 10))
+  lee = arrives(edit shop, trim, al, 15)
+  shop.step_out(pat, 30, 0)
+  shop.set_own_hours(al, none, 35, 0)
+  expect [lee, pat, kim].map(id => turn_of(shop, id)) == [(al, 15), (al, 30), (al, 40)]
+  expect early_with(shop, al, 0) == lee
+  seat(edit shop, lee, al, 0)
+  expect [pat, kim].map(id => turn_of(shop, id)) == [(3, 30), (al, 10)]
+}
+
 // It's minute 20. Most appointments are in the shop, and most walk-ins are out.
 fn early_crowd(seed: Int) -> Shop {
   var rng = random.new(seed), shop = three_chairs()
