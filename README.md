@@ -117,15 +117,16 @@ that would read "Free" or "Free until" suggests one who's planned with its barbe
 
 **Proved,** for every shop and time, by the claims in site/src/rules. They cover calls that return,
 and stop at the rules' functions. That the page calls the right one, and shows its answer, is tested.
+Whether a move delays anyone is judged by the forecast of the minute in which it's made.
 
 - **The forecast** is the only one that the order above allows. turns.stet states that apart from the
   code: who has a place, who goes first, how long each job takes and who wins a tie. openings.stet
   states who changes barber, and in what order.
-  - Whoever leaves the barber who's penciled in goes to a gap within hours. They start sooner for it,
-    or just as soon if they'd have run past a finish. No such move makes an appointment or a break
-    later, and nobody is left with an opening.
-  - It never has a barber doing two things at once, or a customer in it twice. Whoever is in a chair
-    has it for what's left of their cut, and no chair has two customers in it.
+  - An appointment that takes an opening goes to a gap within hours. It starts sooner for that, or
+    just as soon if it would have run past a finish, and makes no appointment or break later.
+  - Every opening is taken, except in the two cases above in which the appointment stays.
+  - No barber is planned for two things at once, and no customer is planned twice. Whoever is in a
+    chair has it for what's left of their cut, and no chair has two customers in it.
   - A customer is only planned or seated with a barber who's in and offers the service.
   - Someone who has yet to sit down is never planned with another barber than the one they asked
     for, or before their return time, their appointment or their barber's start.
@@ -133,20 +134,22 @@ and stop at the rules' functions. That the page calls the right one, and shows i
     whatever the hours.
   - With no hours set, the best gap is just the earliest, and an opening is just a sooner start.
 - **Hours** that are set for a day of the week, or for one barber today, are the ones that are planned
-  by, and change no others. They're refused if the finish isn't later than the start. The barbers
-  who are found to be kept later by a change are just those who are, each with their last cut.
+  by, and change no others. They're refused if the finish isn't later than the start. Comparing two
+  forecasts finds every barber who's kept later, with their last cut, and no other.
 - **The pace** is the median that's described below. A finished cut teaches just its own barber about
   its own service, and nothing else changes a barber's times. A cut of up to four hours that takes
   from half to twice the menu's time is always learned, whatever was timed before.
 - **The line.** Stepping out, or coming back by the agreed minute, doesn't change its order. Someone
-  who's later goes to its end when they come in, sit down or agree on a new time. Nobody is passed in
-  any other way: not by removing a card, clearing the leftovers, the Shop tab, or a method of the shop
-  that's added later. Clearing keeps everyone whose place is held, and all who were added, booked
-  for, due back or seated today or in the last six hours.
+  who's later goes to its end when they come in, sit down or agree on a new time. Nothing else changes
+  its order, though an appointment, or a walk-in who fits a gap, may sit down out of that order.
+- **Starting a new day** keeps everyone who's booked or stepped out and still has their place. It also
+  keeps all who were added, booked for, due back or seated today, or in the last six hours.
 - **Moves.** Anyone who isn't done can go to Waiting. A card that's moved reaches its new stage, and
   no other card changes, but for being penciled in as above. They keep all that they asked for, but a
-  lost place ends an appointment. The page's way of seating puts a customer in the chair that's
-  chosen, whenever that's empty and its barber can serve them, and ends no break but that barber's.
+  lost place ends an appointment. Seating puts a customer in the chair that's chosen, whenever that's
+  empty and its barber can serve them, and ends no break but that barber's.
+  - For the Step out form, this and the line's order are only proved of someone in Waiting who'll be
+    back by their turn.
 - **Quotes.** A walk-in is quoted and taken just when a barber who suits them has a gap within hours.
   They get the barber and the time that were quoted in that minute, change nobody's slot, and keep no
   barber later. Stepping out until the time to be back changes no slot either, and leaves their quote
@@ -154,7 +157,8 @@ and stop at the rules' functions. That the page calls the right one, and shows i
 - **Suggestions.** A customer in the shop is suggested whenever they're planned for this minute, and
   is the one whom that chair shows. Seating them leaves every slot just as it was.
 - **Early starts** are only suggested for someone who's in Waiting, for the barber they're planned
-  with, at a chair that's empty, within hours and has nothing due. The minutes are to their booked time.
+  with, at an empty chair that has nothing due. That barber has started and not yet finished for the
+  day, though the cut may end past their finish. The minutes are counted to the booked time.
   - Seating them makes no customer or break later, costs nobody their slot, and keeps no barber
     later. That's checked on every call, by trying the move and comparing the forecasts.
   - Such a chair suggests someone whenever anyone passes that check, and it's the soonest who does.
@@ -162,18 +166,20 @@ and stop at the rules' functions. That the page calls the right one, and shows i
   was offered. The delays and the barbers that are named are just those that it causes or keeps
   later, and nobody loses their time. An appointment that takes anyone by its card makes no
   appointment or break later.
-- **Bookings,** which here means new ones, and edits in the form of more than a name, for a time
-  that's to come. Each is judged by the forecast of the minute in which it's taken.
+- **Bookings.** These rules cover a new one, and an edit in the form that changes more than the name.
+  They only hold if the booked time hasn't passed.
   - One that's taken starts on time, ends by its barber's finish, makes no other appointment later
     and keeps no barber later. That's checked on every call, by comparing the forecasts, and the
     booking is refused otherwise. No appointment loses its slot.
-  - One that only gives up its barber is let off the finishes. If it has a time, it's never refused,
-    and if it's late, it's no later than it was. If it has none, it may start at its new barber's start.
+  - An edit that only changes the barber to anyone may run past a finish. If the customer has a time
+    in the forecast, it's never refused, and they're no later than they were. If they have none, as
+    when their barber has gone home, they may have to wait for the new barber's start.
   - A new one fits if a barber who suits it has nothing but walk-ins planned for that time, as long as
     that's within their hours, and putting it there keeps no barber later.
   - If one fits with some barber by name, it can be saved with anyone. One that fits is taken.
-  - The breaks that are found to be later, between two forecasts, are just those that are.
-  - Taking any order changes nobody else's, so it moves nobody from the barber they asked for.
+  - Comparing two forecasts finds every break that's later, and no other.
+  - Adding or editing a card changes nothing that anyone else asked for, so it moves nobody from
+    their barber of choice.
 
 **Only tested**
 
@@ -181,8 +187,12 @@ and stop at the rules' functions. That the page calls the right one, and shows i
 - That a booking finds room when someone has to move for it, or when it's an edit, and which barber it
   gets. These are tried on generated diaries against two slow models, one of which follows customers
   who are running late. So is that everyone then sits down as promised.
-- That a booking moves nobody who's late at the cost of a break, and that changing to anyone in the
-  form puts back no break, or no appointment either once its time has passed.
+- That a booking moves nobody who's late at the cost of a break.
+- That changing to anyone in the form puts back no break, and no appointment once its own time has
+  passed. That's only tested while their barber is in. If they've gone home it can do both, and the
+  form says so first (bug 2 in REVIEWS.md).
+- That the Step out form holds a place until the agreed time, for someone who'll be back after their
+  turn, or who's out already.
 - Whether a chair is held or due for a break, and whom a card says that it goes before.
 - That others move up after an early start, and that whoever had changed barber is penciled in first.
 - When an empty wall says "Come on in".
