@@ -2,13 +2,14 @@
 import icons { Icon }
 import ../desk
 import ../rules/advice {
-  cost_of_offer, passed_by, sooner_with_anyone, suggested_barber, take_anyone, time_to_be_back,
+  cost_of_offer, passed_by, sooner_with_anyone, suggested_barber, take_anyone,
 }
 import ../rules/card { Card }
 import ../rules/chair { minutes_left }
 import ../rules/columns { quote_error }
 import ../rules/forecast { slot_of }
 import ../rules/planner { Slot }
+import ../rules/summons { summons_for }
 import ../wording { barber_name, clock, cost_sentence, length, service_name, short_list, tint }
 import ./card_actions { CardActions }
 
@@ -69,12 +70,11 @@ view Prospects(card: Card, slot: Slot?) {
 }
 
 fn return_line(card: Card, slot: Slot) -> Text? {
-  match card.stage {
-    :waiting if slot.start > desk.now => "Be back by {clock(time_to_be_back(slot, desk.now))}"
-    :stepped_out(back_by) if back_by >= desk.now => "Due back by {clock(back_by)}"
-    :booked | :stepped_out(_) if slot.start == desk.now =>
-      "Held until {clock(try card.held_until())}"
-    else => none
+  match summons_for(card, slot, desk.now) {
+    :be_back_by(time) => "Be back by {clock(time)}"
+    :due_back_by(time) => "Due back by {clock(time)}"
+    :appointment if slot.start == desk.now => "Held until {clock(try card.held_until())}"
+    :appointment | :take_a_seat => none
   }
 }
 

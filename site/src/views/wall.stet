@@ -1,9 +1,10 @@
 // The Waiting room tab, which is for customers to read from across the shop.
 import ../desk
-import ../rules/advice { cost_of_offer, quote, sooner_with_anyone, time_to_be_back }
+import ../rules/advice { cost_of_offer, quote, sooner_with_anyone }
 import ../rules/card { Card }
 import ../rules/forecast { slot_of }
 import ../rules/planner { Slot }
+import ../rules/summons { summons_for }
 import ../wording { barber_name, clock, length, quoted_wait, short_list, tint }
 
 // A screen on the wall has room for this many customers, and counts the rest. A phone lists them
@@ -121,11 +122,9 @@ view TurnRow(card: Card, slot: Slot, is_extra: Bool) {
 }
 
 fn advice(card: Card, slot: Slot) -> Text {
-  match card.stage {
-    :stepped_out(back_by) if back_by >= desk.now => "Be back by {clock(back_by)}"
-    // After the return time, only an appointment still has a place.
-    :booked | :stepped_out(_) => "Appointment"
-    _ if slot.start == desk.now => "Take a seat"
-    else => "Be back by {clock(time_to_be_back(slot, desk.now))}"
+  match summons_for(card, slot, desk.now) {
+    :take_a_seat => "Take a seat"
+    :be_back_by(time) | :due_back_by(time) => "Be back by {clock(time)}"
+    :appointment => "Appointment"
   }
 }

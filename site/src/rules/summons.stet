@@ -1,0 +1,36 @@
+// When a customer who has a slot is asked to be in the shop. Their card and the wall both go by it.
+import ./advice { time_to_be_back }
+import ./card { Card }
+import ./planner { Minute, Slot }
+import ./turns { has_place }
+
+pub type Summons =
+  | take_a_seat
+  // They're in the shop, and could step out until then.
+  | be_back_by(Minute)
+  // They're out, and have agreed on this time.
+  | due_back_by(Minute)
+  // They aren't in the shop, and are only given the time of their slot.
+  | appointment
+
+pub fn summons_for(card: Card, slot: Slot, now: Minute) -> Summons {
+  // Whoever comes at the time that they're given, which is still to come, has kept their place.
+  claim if has_place(card, now) and slot.start >= now {
+    time_given(result, slot) >= now and has_place(card, time_given(result, slot))
+  }
+
+  match card.stage {
+    :stepped_out(back_by) if back_by >= now => :due_back_by(back_by)
+    // After the return time, only an appointment still has a place.
+    :booked | :stepped_out(_) => :appointment
+    _ if slot.start == now => :take_a_seat
+    else => :be_back_by(time_to_be_back(slot, now))
+  }
+}
+
+spec fn time_given(summons: Summons, slot: Slot) -> Minute {
+  match summons {
+    :be_back_by(time) | :due_back_by(time) => time
+    :take_a_seat | :appointment => slot.start
+  }
+}
