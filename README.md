@@ -42,6 +42,9 @@ open form follows another window's changes to the fields that you've left alone.
   midnight. Someone who's still waiting at midnight is planned for the new day's start.
 - **The board can't tell that a barber has left.** Whoever wants them keeps a time until you switch
   off "In today".
+- **An appointment is only held for ten minutes, even if its barber is later than that.** Until
+  they arrive, their card then also says "Held until 9:25 AM", and the wall says "Be here by 9:25 AM".
+  **Step out…** holds an appointment for longer, and both show the agreed time instead until it passes.
 - **Someone who's early is only suggested for the barber they're planned with,** even if they take
   anyone and another chair is free. You can still seat them there by hand.
 
@@ -154,6 +157,9 @@ Whether a move delays anyone is judged by the forecast of the minute in which it
   They get the barber and the time that were quoted in that minute, change nobody's slot, and keep no
   barber later. Stepping out until the time to be back changes no slot either, and leaves their quote
   as it was.
+- **The time to come.** Whoever comes by the time that their card and the wall give them still has
+  their place. An appointment that's away, with no agreed return time to come, is told to be here by
+  the end of its hold just when it's planned for later than that.
 - **Suggestions.** A customer in the shop is suggested whenever they're planned for this minute, and
   is the one whom that chair shows. Seating them leaves every slot just as it was.
 - **Early starts** are only suggested for someone who's in Waiting, for the barber they're planned

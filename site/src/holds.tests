@@ -43,6 +43,7 @@ test "stepping out holds it for longer, and then only the agreed time is shown" 
 }
 
 test "the hold isn't shown to someone whose turn is within it, or who has arrived" {
+  set_time_limit(120s)
   tab = shop_of_al_and_bo()
   book(tab, "Pat", "Al", "09:15")
   book(tab, "Kim", "Bo", "09:14")

@@ -73,6 +73,7 @@ fn return_line(card: Card, slot: Slot) -> Text? {
   match summons_for(card, slot, desk.now) {
     :be_back_by(time) => "Be back by {clock(time)}"
     :due_back_by(time) => "Due back by {clock(time)}"
+    :be_here_by(time) => "Held until {clock(time)}"
     :appointment if slot.start == desk.now => "Held until {clock(try card.held_until())}"
     :appointment | :take_a_seat => none
   }

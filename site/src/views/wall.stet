@@ -126,5 +126,6 @@ fn advice(card: Card, slot: Slot) -> Text {
     :take_a_seat => "Take a seat"
     :be_back_by(time) | :due_back_by(time) => "Be back by {clock(time)}"
     :appointment => "Appointment"
+    :be_here_by(time) => "Be here by {clock(time)}"
   }
 }
