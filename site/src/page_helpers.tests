@@ -143,3 +143,13 @@ pub fn in_a_sentence(items: [Text]) -> Text {
   if items.size <= 2 { return items.join(" and ") }
   "{items[..items.size - 1].join(", ")}, and {items[items.size - 1]}"
 }
+
+// Backspaces over these parts of a time field, which are the hour, the minute, and AM or PM.
+pub fn erase_parts(tab: BrowserTab, field: Str, parts: [Int]) {
+  tab.focus(field)
+  for _ in 0..2 { tab.press("left") }
+  for part in 0..=(parts.max() else 0) {
+    if part > 0 { tab.press("right") }
+    if parts.has(part) { tab.press("backspace") }
+  }
+}

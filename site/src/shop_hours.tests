@@ -1,7 +1,7 @@
 // The opening hours on the Shop tab.
 import test_tabs { css, open_tab }
 import time
-import ./page_helpers { set_shop_hours, shop_of_al_and_bo, today_field }
+import ./page_helpers { erase_parts, set_shop_hours, shop_of_al_and_bo, today_field }
 
 with test_tabs
 
@@ -41,4 +41,30 @@ test "a closing time that isn't after the opening is refused, and its field is p
   tab.press("enter")
   expect tab.is_visible("The finish has to be later than the start.")
   expect (tab.value(today_field("opens")), tab.value(today_field("closes"))) == ("09:30", "17:00")
+}
+
+test "a half-typed closing time leaves the saved one alone, and a cleared one is no limit" {
+  set_time_limit(120s)
+  tab = shop_of_al_and_bo()
+  set_shop_hours(tab, "", "09:15")
+  tab.click("Shop")
+  erase_parts(tab, today_field("closes"), [0])
+  tab.click("Board")
+  expect tab.texts(css(".quotes li"))[0] == "Haircut No time today"
+  tab.reload()
+  tab.click("Shop")
+  expect tab.value(today_field("closes")) == "09:15"
+  erase_parts(tab, today_field("closes"), [0, 1, 2])
+  tab.click("Board")
+  expect tab.texts(css(".quotes li"))[0] == "Haircut No wait"
+}
+
+test "so does a half-typed opening time, at Enter" {
+  tab = shop_of_al_and_bo()
+  set_shop_hours(tab, "09:30", "")
+  tab.click("Shop")
+  erase_parts(tab, today_field("opens"), [0])
+  tab.press("enter")
+  tab.click("Board")
+  expect tab.texts(css(".quotes li"))[0] == "Haircut 30 min"
 }
