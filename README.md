@@ -27,7 +27,9 @@ Shop tab changes only the window in which it's pressed, until that goes back or 
   It says what taking anyone would save, but not whom that would delay. When it's empty, it only
   says "Come on in" if there's time today for some service.
 - **Shop.** Barbers, services, the opening and closing time for each day of the week, and the pace
-  that has been learned. Switching off "In today" also drops that barber's breaks.
+  that has been learned. Switching off "In today" also drops that barber's breaks. A half-typed time
+  leaves the saved one alone, and the field goes back to that when you leave it. To have no limit,
+  clear the whole field.
 
 Press `?` for the keys. Everything is saved in this browser only, and its windows share one board. An
 open form follows another window's changes to the fields that you've left alone.
@@ -209,6 +211,7 @@ Whether a move delays anyone is judged by the forecast of the minute in which it
 - That a look at the sample changes nothing in a window that has the shop.
 - That a new day does clear yesterday's cards, and when a quote is replaced.
 - That each change on the Shop tab, or to a break, does what it says.
+- That a time or a number that the page rejects changes nothing that's saved.
 - All that's drawn, saved or undone, and that each button makes the move that it names.
 - Dragging, by mouse and by touch. That's tried in Chromium alone, with a simulated finger.
 

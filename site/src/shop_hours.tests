@@ -1,5 +1,5 @@
 // The opening hours on the Shop tab.
-import test_tabs { css, open_tab }
+import test_tabs { becomes_true, css, open_tab, role }
 import time
 import ./page_helpers { erase_parts, set_shop_hours, shop_of_al_and_bo, today_field }
 
@@ -67,4 +67,23 @@ test "so does a half-typed opening time, at Enter" {
   tab.press("enter")
   tab.click("Board")
   expect tab.texts(css(".quotes li"))[0] == "Haircut 30 min"
+}
+
+test "a half-typed time is put back once it's left, with a notice, and can still be changed" {
+  set_time_limit(120s)
+  tab = shop_of_al_and_bo()
+  field = today_field("closes")
+  set_shop_hours(tab, "", "09:15")
+  tab.click("Shop")
+  erase_parts(tab, field, [1])
+  tab.click(css("h1"))
+  expect becomes_true(1s, () => tab.value(field) == "09:15")
+  expect tab.has_text(role(:alert), "Monday closes")
+
+  // Enter leaves it half typed, so that it can be finished or cleared.
+  erase_parts(tab, field, [0])
+  tab.press("enter")
+  erase_parts(tab, field, [1, 2])
+  tab.click("Board")
+  expect tab.texts(css(".quotes li"))[0] == "Haircut No wait"
 }

@@ -1,4 +1,5 @@
 // The shop's opening and closing time for each day of the week.
+import browser
 import locale
 import time { TimeOfDay }
 import ../desk
@@ -60,11 +61,22 @@ view TimeField(label: Str, saved: ClockTime?, on.save: ClockTime?) {
     on.save(typed)
   }
 
+  // It waits a moment, in which the page says what was wrong with the entry.
+  fn put_back() {
+    await next_draw()
+    @entered = entry_for(saved)
+  }
+
   <input
     type="time"
     aria-label={label}
     value={edit @entered}
-    on.blur={save()}
-    on.keydown.enter={save()}
+    on.blur={if is_half_typed(event_of(event.handle)) { await put_back() } else { save() }}
+    on.keydown.enter={if not is_half_typed(event_of(event.handle)) { save() }}
   />
+}
+
+// A field's var is none for a half-typed time as for a blank, so only the browser can tell.
+fn is_half_typed(event: browser.Event?) -> Bool {
+  event?.target?.as<HTMLInputElement>() is some(field) and field.validity.bad_input
 }
