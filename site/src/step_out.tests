@@ -1,0 +1,59 @@
+// The Step out form, while another window or the clock changes the board.
+import test_tabs { BrowserTab, open_tab, wait }
+import ./page_helpers { shop_of_al_and_bo, ticket, walk_in }
+
+with test_tabs
+
+fn ask_for_new_time(tab: BrowserTab) {
+  tab.click("More for Ann")
+  tab.click("Agree on a new time…")
+}
+
+fn agree_on(tab: BrowserTab, time: Str) {
+  ask_for_new_time(tab)
+  tab.type("Back by", time)
+  tab.click("Hold their place")
+}
+
+// Ann is out until 9:10, and the first window has the form for a new time open.
+fn two_windows() -> (BrowserTab, BrowserTab) {
+  desk = shop_of_al_and_bo()
+  walk_in(desk, "Ann", "Al")
+  desk.click("More for Ann")
+  desk.click("Step out…")
+  desk.click("Hold their place")
+  ask_for_new_time(desk)
+  expect desk.value("Back by") == "09:10"
+  (desk, open_tab("/"))
+}
+
+test "a time that's left alone follows the one that another window agrees" {
+  set_time_limit(120s)
+  (desk, other) = two_windows()
+  agree_on(other, "09:45")
+  expect desk.value("Back by") == "09:45"
+  desk.click("Hold their place")
+  wait(11m)
+  expect ticket(desk, "Ann")[2] == "Al at 9:45 AM Due back by 9:45 AM"
+}
+
+test "a time that's typed or picked is kept, even if it's one that was agreed" {
+  set_time_limit(120s)
+  (is_typed, kept) = each((true, "20"), (false, "10"))
+  (desk, other) = two_windows()
+  if is_typed { desk.type("Back by", "09:20") } else { desk.click("In 10 min") }
+  for time in ["09:20", "09:45"] { agree_on(other, time) }
+  expect desk.value("Back by") == "09:{kept}"
+  desk.click("Hold their place")
+  expect ticket(other, "Ann")[2] == "Al at 9:{kept} AM Due back by 9:{kept} AM"
+}
+
+test "the clock alone doesn't change the time, whether it was agreed or offered" {
+  set_time_limit(120s)
+  (desk, other) = two_windows()
+  walk_in(other, "Ben", "Bo")
+  other.click("More for Ben")
+  other.click("Step out…")
+  wait(11m)
+  expect [desk, other].map(tab => tab.value("Back by")) == ["09:10", "09:10"]
+}
