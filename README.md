@@ -32,7 +32,9 @@ Shop tab changes only the window in which it's pressed, until that goes back or 
   clear the whole field.
 
 Press `?` for the keys. Everything is saved in this browser only, and its windows share one board. An
-open form follows another window's changes to the fields that you've left alone.
+open form follows another window's changes to the fields that you've left alone. In the Step out form,
+"Back by" follows a time that's agreed there, or starts afresh if the customer comes in there. A time
+that you type or pick is kept, and the clock alone doesn't change it.
 
 ## Limits
 
@@ -211,7 +213,8 @@ Whether a move delays anyone is judged by the forecast of the minute in which it
 - That a look at the sample changes nothing in a window that has the shop.
 - That a new day does clear yesterday's cards, and when a quote is replaced.
 - That each change on the Shop tab, or to a break, does what it says.
-- That a time or a number that the page rejects changes nothing that's saved.
+- That a time or a number that the page rejects changes nothing that's saved, and nor does a field
+  that was left alone while another window changed it.
 - All that's drawn, saved or undone, and that each button makes the move that it names.
 - Dragging, by mouse and by touch. That's tried in Chromium alone, with a simulated finger.
 

@@ -37,11 +37,22 @@ test "a time that's left alone follows the one that another window agrees" {
   expect ticket(desk, "Ann")[2] == "Al at 9:45 AM Due back by 9:45 AM"
 }
 
+test "it follows each change, even an Undo or the customer's return" {
+  set_time_limit(120s)
+  (desk, other) = two_windows()
+  for time in ["09:45", "09:30"] { agree_on(other, time) }
+  expect desk.value("Back by") == "09:30"
+  other.click("Undo")
+  expect desk.value("Back by") == "09:45"
+  other.click("Back: Ann")
+  expect desk.value("Back by") == "09:10"
+}
+
 test "a time that's typed or picked is kept, even if it's one that was agreed" {
   set_time_limit(120s)
-  (is_typed, kept) = each((true, "20"), (false, "10"))
+  (is_typed, kept) = each((true, "20"), (true, "10"), (false, "10"))
   (desk, other) = two_windows()
-  if is_typed { desk.type("Back by", "09:20") } else { desk.click("In 10 min") }
+  if is_typed { desk.type("Back by", "09:{kept}") } else { desk.click("In 10 min") }
   for time in ["09:20", "09:45"] { agree_on(other, time) }
   expect desk.value("Back by") == "09:{kept}"
   desk.click("Hold their place")

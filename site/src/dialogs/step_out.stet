@@ -21,7 +21,28 @@ fn first_offer(card: Card) -> Minute {
 
 pub view StepOutForm(card: Card) {
   var entered: TimeOfDay? = time_of_day(first_offer(card))
+  var is_left_alone = true
+  var seen = card.stage
+
   live back_by = @entered.map(it => coming(it, desk.now))
+
+  // Another window can agree on a time meanwhile, or have them back in. A field that's been left
+  // alone follows that, so that saving doesn't bring back the old time.
+  task follow_card {
+    restart on card.stage
+
+    if @is_left_alone and card.stage != @seen {
+      @entered =
+        time_of_day(if card.stage is :stepped_out(agreed) { agreed } else { first_offer(card) })
+    }
+
+    @seen = card.stage
+  }
+
+  fn pick(minutes: Int) {
+    @entered = time_of_day(desk.now + minutes)
+    @is_left_alone = false
+  }
 
   fn save() {
     until = @back_by else return
@@ -32,13 +53,17 @@ pub view StepOutForm(card: Card) {
     <h2 id="prompt-title">"{card.order.name} is stepping out"</h2>
     <label>
       "Back by"
-      <input type="time" required autofocus value={edit @entered}/>
+      <input
+        type="time"
+        required
+        autofocus
+        value={edit @entered}
+        on.input={@is_left_alone = false}
+      />
     </label>
     <div class="row">
       for minutes in [10, 20, 30, 45] {
-        <button type="button" class="small" on.click={@entered = time_of_day(desk.now + minutes)}>
-          "In {minutes} min"
-        </button>
+        <button type="button" class="small" on.click={pick(minutes)}>"In {minutes} min"</button>
       }
     </div>
     <p class="outcome" role="status">
