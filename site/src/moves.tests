@@ -117,7 +117,7 @@ test "when two barbers are free for a customer who'll take anyone, the board ask
 test "a missed appointment frees its slot, and joins the line if they turn up" {
   tab = open_tab("/")
   skip_ahead(tab, 60)
-  expect ticket(tab, "Mr. Okafor")[2].ends_with("Marco at 11:43 AM")
+  expect ticket(tab, "Mr. Okafor")[2] == "Marco at 11:43 AM Held until 11:40 AM"
   skip_ahead(tab, 5)
   expect ticket(tab, "Mr. Okafor").last()
     == "Held until 11:40 AM. They'll rejoin at the end of the line."
