@@ -1,7 +1,7 @@
-import test_tabs { BrowserTab, css, open_tab, role }
+import test_tabs { BrowserTab, css, open_tab, role, wait }
 import ./page_helpers {
   ask_to_book, book, chairs, edit_card, lane, plan_break, shop_of_al_and_bo, open_on, saved_day,
-  skip_ahead, ticket,
+  skip_ahead, ticket, planned, set_hours, suggested, walk_in,
 }
 import ./rules/days { busy_day, through_a_day }
 import ./rules/fixtures { small_shop }
@@ -33,6 +33,29 @@ test "a break is started from the chair, and ends by itself or when it's cut sho
   expect chairs(tab)[2] == "On a break until 10:45 AM"
   if is_cut_short { tab.click("End break") } else { skip_ahead(tab, 5) }
   expect tab.texts(css(".chairs button"))[2] == "Seat Sam"
+}
+
+// The break is fitted in ahead of both Pat and Kim, so Pat stays with Al although Bo is free.
+test "starting a break in its planned minute makes no walk-in or appointment later" {
+  set_time_limit(120s)
+  (name, turn) = each(("Ann", "Bo at 9:30 AM"), ("Lee", "Bo at 9:50 AM"))
+  tab = shop_of_al_and_bo()
+  book(tab, "Pat", "Anyone", "09:00")
+  book(tab, "Kim", "Al", "09:25")
+  if name == "Lee" { book(tab, "Lee", "Anyone", "09:50") }
+  for arrival in ["Pat", "Kim"] { tab.click("Arrived: {arrival}") }
+  set_hours(tab, "Al", start: "10:00")
+  plan_break(tab, "Al", "09:30")
+  wait(30m)
+  if name == "Ann" { walk_in(tab, "Ann", "Bo") }
+  promised: List<Text> = ["Al at 10:00 AM", "Al at 10:25 AM", turn]
+  expect planned(tab, ["Pat", "Kim", name]) == promised and suggested(tab)[0] == "Start break"
+  tab.click("Start break")
+  expect chairs(tab)[0] == "On a break until 10:00 AM"
+  expect planned(tab, ["Pat", "Kim", name]) == promised
+  wait(1m)
+  tab.reload()
+  expect planned(tab, ["Pat", "Kim"]) == promised[..2]
 }
 
 test "a break needs a length, and a time that's still to come" {
