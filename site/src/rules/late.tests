@@ -2,10 +2,13 @@
 import random
 import ./advice { hold_place, seat, suggested_barber, take_anyone, time_to_be_back }
 import ./card { Order }
+import ./chair { chair_of }
 import ./diary_days { day_that_falls_behind, three_chairs, through_a_day, turns_in, with_hours }
 import ./diary_model { Turn, is_over, play, stay }
 import ./forecast { forecast }
+import ./hours { ClockTime }
 import ./intake { take_order }
+import ./team { Length }
 
 // It's minute 20. The diary is overbooked, as it is after long cuts, and some customers are out.
 fn crowded_shop(seed: Int) -> Shop {
@@ -107,6 +110,38 @@ test "seating whoever is suggested, or letting them out until it's time, changes
       expect forecast(out, now) == slots
       seat(edit seated, card.id, suggested_barber(shop, card, slots, now) else continue, now)
       expect Set.of(forecast(seated, now)) == Set.of(slots)
+    }
+  })
+}
+
+// The same days, with one more break that's due about now. Its barber may not have started yet.
+fn with_a_break_due(seed: Int, check: fn(Shop, Minute)) {
+  var rng = random.new(seed)
+  on_late_days(seed, (shop, now) => {
+    for barber in shop.team.barbers.filter(it => it.is_in) {
+      var after = copy shop
+      minutes = Length(5 * rng.between(1, 4))
+      after.plan_break(barber.id, max(0, now - 5 * rng.below(3)), minutes, 0)
+      if rng.chance(0.5) {
+        after.set_own_hours(barber.id, ClockTime(now + 20), none, now)
+      }
+
+      check(after, now)
+    }
+  })
+}
+
+test "starting a break that a chair suggests changes no slot, and agrees with the model" (
+  seed: u32,
+) {
+  with_a_break_due(seed, (shop, now) => {
+    slots = forecast(shop, now)
+    for barber in shop.team.barbers {
+      :break_due(id) = chair_of(shop, barber.id, slots, now) else continue
+      var after = copy shop
+      after.start_break(id, now)
+      expect Set.of(forecast(after, now)) == Set.of(slots)
+      expect turns_in(after, now + 1) == play(after, after.cards, now + 1).turns
     }
   })
 }

@@ -176,6 +176,18 @@ pub fn suggestion_delays_nobody(shop: Shop, place: Size, now: Minute) -> ProofOn
   proof_only(every slot in slots { again.has(slot) })
 }
 
+// So does starting the break that a chair suggests.
+pub fn starting_a_break_delays_nobody(shop: Shop, barber: Int, now: Minute) -> ProofOnly<Bool> {
+  claim succeeds and result
+
+  slots = forecast(shop, now)
+  :break_due(id) = chair_of(shop, barber, slots, now) else return proof_only(true)
+  var after = copy shop
+  after.start_break(id, now)
+  again = forecast(after, now)
+  proof_only(every slot in slots { again.has(slot) })
+}
+
 // Whoever is suggested early is in the shop, and is planned with that barber. Seating them makes no
 // customer or break later, costs nobody their slot, and keeps no barber later.
 pub fn early_start_costs_nothing(shop: Shop, barber: Int, now: Minute) -> ProofOnly<Bool> {
