@@ -85,7 +85,8 @@ and no break, later. If it would run past its barber's finish, a start that's ju
   slot at its barber's start, while someone who's due no sooner has been fitted in ahead of both it
   and another who waits behind it. That other could move up and take the gap. It stays until whoever
   was fitted in is done, or else seating them would change the others' times. If they sit down
-  before their booked time, they stop counting then.
+  before their booked time, they stop counting then. A break that's fitted in counts in the same
+  way, by the time at which it was due, until it's over.
 - One that changes to anyone starts out with the barber that it had asked for. The others are first
   penciled in, as for a booking, so that it can't take an opening that one of them has moved to.
 - If its barber goes out for the day, or stops offering the service, it gets the best gap with any
@@ -107,7 +108,8 @@ one, with its time before and after.
   be refused. Someone who's late takes any opening by themselves, so they may be the second.
 - Each booking pencils in the barbers who are then planned for the appointments that take anyone.
   Whoever had moved stays with the new barber, and behind those whom they were to follow. Seating
-  whoever is suggested does the same, but only where someone's slot would otherwise change.
+  whoever is suggested, or starting a break, does the same, but only where someone's slot would
+  otherwise change.
 
 An appointment is *early* if its card is in Waiting, and its booked time is still to come. A chair
 that would read "Free" or "Free until" suggests one who's planned with its barber, and reads "Pat is
@@ -165,7 +167,8 @@ Whether a move delays anyone is judged by the forecast of the minute in which it
   their place. An appointment that's away, with no agreed return time to come, is told to be here by
   the end of its hold just when it's planned for later than that.
 - **Suggestions.** A customer in the shop is suggested whenever they're planned for this minute, and
-  is the one whom that chair shows. Seating them leaves every slot just as it was.
+  is the one whom that chair shows. Seating them leaves every slot just as it was. So does starting
+  the break that a chair suggests.
 - **Early starts** are only suggested for someone who's in Waiting, for the barber they're planned
   with, at an empty chair that has nothing due. That barber has started and not yet finished for the
   day, though the cut may end past their finish. The minutes are counted to the booked time.

@@ -11,6 +11,7 @@ import ./turns { Need, Rank, day_of, has_time_for, is_turn }
 
 part promises
 part proofs/advice
+part proofs/breaks
 
 // Someone who would sit down later because of a change.
 pub data Delay { key id: Int, minutes: Int }
@@ -117,6 +118,26 @@ pub fn seat_as_suggested(edit shop: Shop, id: Int, barber: Int, now: Minute) {
 
   shop = before.shop
   shop.seat(id, barber, now)
+}
+
+// Starts the break that a chair suggests. As when someone's seated, those who are late are penciled
+// in first if they'd sort themselves differently afterward.
+pub fn start_break(edit shop: Shop, id: Int, now: Minute) {
+  claim every rest in (old shop).breaks {
+    was = settle(old shop, now)
+    if rest.id == id and not rest.has_started and is_free(old shop, rest.barber, now) {
+      succeeds
+        and ((every slot in was.slots { forecast(shop, now).has(slot) })
+          or has_begun(was.shop, shop, id, rest.barber, now))
+    }
+  }
+
+  before = settle(shop, now)
+  shop.start_break(id, now)
+  slots = forecast(shop, now)
+  if before.slots.all(slot => slots.has(slot)) { return }
+  shop = before.shop
+  shop.start_break(id, now)
 }
 
 spec fn can_sit_down(shop: Shop, id: Int, barber: Int) -> Bool {

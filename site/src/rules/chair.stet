@@ -27,6 +27,13 @@ pub fn chair_of(shop: Shop, barber: Int, slots: [Slot], now: Minute) -> Chair {
     if suggested_barber(shop, card, slots, now) == barber { result is :ready_for(_) }
   }
 
+  // A break is only suggested for an empty chair, once its turn has come.
+  claim if result is :break_due(id) {
+    is_free(shop, barber, now) and any slot in slots {
+      (slot.job, slot.barber) == (:rest(id), barber) and slot.start <= now
+    }
+  }
+
   // Only a chair that would be free suggests anyone early, and it does whenever it can.
   claim (result is :early(..) | :free(_)) == is_idle(shop, barber, slots, now)
   claim if result is :free(_) { is_first_early(none, shop, barber, slots, now) }

@@ -1,7 +1,7 @@
 // Tries bookings on generated diaries, against a slow model of when one fits.
 import json
 import random
-import ./advice { seat }
+import ./advice { seat, start_break }
 import ./card { Card, Order }
 import ./chair { chair_of, minutes_left }
 import ./diary_days {
@@ -291,7 +291,7 @@ fn work_until(edit shop: Shop, from: Minute, end: Minute, early: Int) {
     for barber in 1..=3 {
       match chair_of(shop, barber, forecast(shop, now), now) {
         :ready_for(card) => seat(edit shop, card.id, barber, now)
-        :break_due(id) => shop.start_break(id, now)
+        :break_due(id) => start_break(edit shop, id, now)
         else => {}
       }
     }

@@ -162,8 +162,9 @@ fn holds_a_gap(diary: Diary, own: Turn) -> Bool {
   false
 }
 
-// Whether someone is ahead of this entry and of another behind it, who are both due no later.
-fn has_been_passed(shop: Shop, diary: Diary, entry: Entry) -> Bool {
+// Whether a cut or a break is ahead of this entry and of another behind it, who are both due no
+// later.
+fn has_been_passed(shop: Shop, diary: Diary, entry: Entry, now: Minute) -> Bool {
   own = diary.turns[entry.id]
   lane = diary.entries.filter(it => diary.turns[it.id].barber == own.barber)
   var ahead = lane.filter(it => diary.turns[it.id].start < own.start).map(it => it.at)
@@ -171,6 +172,10 @@ fn has_been_passed(shop: Shop, diary: Diary, entry: Entry) -> Bool {
     (:in_chair(barber, since), some(booked)) = (card.stage, card.order.appointment) else continue
     if barber != own.barber or since < booked { continue }
     ahead.push(if own_barber(shop, card) is none { booked } else { card.turn else booked })
+  }
+
+  for rest in shop.breaks.filter(it => it.barber == own.barber and now < it.at + it.minutes) {
+    if rest.was_due is some(at) { ahead.push(at) }
   }
 
   lane.any(it => diary.turns[it.id].start > own.start and ahead.any(at => entry.at <= it.at <= at))
@@ -190,7 +195,7 @@ fn after_a_move(shop: Shop, diary: Diary, now: Minute) -> List<Card>? {
         else continue
       if holds_a_gap(diary, own) { continue }
       is_for_hours = start == own.start or with_own.opens == own.start
-      if is_for_hours and has_been_passed(shop, diary, entry) { continue }
+      if is_for_hours and has_been_passed(shop, diary, entry, now) { continue }
       return moved(diary, card.id, Turn { barber: option.barber, start })
     }
   }

@@ -1,5 +1,5 @@
 // Works through generated days as the board says, to see that its times come true.
-import ./advice { seat }
+import ./advice { seat, start_break }
 import ./chair { chair_of }
 import ./days { Step, through_a_day }
 import ./fixtures { al, bo, haircut, trim }
@@ -37,7 +37,7 @@ fn work_through(before: Shop, from: Minute) {
     for barber in [al, bo] {
       match chair_of(shop, barber, forecast(shop, now), now) {
         :ready_for(card) => seat(edit shop, card.id, barber, now)
-        :break_due(id) => shop.start_break(id, now)
+        :break_due(id) => start_break(edit shop, id, now)
         else => {}
       }
     }

@@ -218,8 +218,15 @@ fn could_cost_a_gap(gap: Slot, own: Slot, diary: [Slot], shop: Shop, now: Minute
   })
 }
 
-// An appointment that sits down keeps its time here, so that seating it lets nobody else move.
+// An appointment that sits down, or a break that starts, keeps its time here, so that this lets
+// nobody else move.
 fn turn_time(shop: Shop, job: Job) -> Minute? {
+  if job is :rest(id)
+      and shop.breaks.first_where(it => it.id == id) is some(rest)
+      and rest.has_started {
+    return rest.was_due
+  }
+
   if job is :cut(id) and shop.card(id) is some(card) and card.stage is :in_chair(_, since) {
     if since < try card.order.appointment { return none }
     return Card { ..card, stage: :waiting }.diary_time(shop.team)

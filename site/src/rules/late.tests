@@ -1,6 +1,6 @@
 // What becomes of late appointments that take anyone, on generated diaries.
 import random
-import ./advice { hold_place, seat, suggested_barber, take_anyone, time_to_be_back }
+import ./advice { hold_place, seat, start_break, suggested_barber, take_anyone, time_to_be_back }
 import ./card { Order }
 import ./chair { chair_of }
 import ./diary_days { day_that_falls_behind, three_chairs, through_a_day, turns_in, with_hours }
@@ -139,7 +139,7 @@ test "starting a break that a chair suggests changes no slot, and agrees with th
     for barber in shop.team.barbers {
       :break_due(id) = chair_of(shop, barber.id, slots, now) else continue
       var after = copy shop
-      after.start_break(id, now)
+      start_break(edit after, id, now)
       expect Set.of(forecast(after, now)) == Set.of(slots)
       expect turns_in(after, now + 1) == play(after, after.cards, now + 1).turns
     }
@@ -159,6 +159,27 @@ test "seating someone who has moved doesn't reshuffle those whose barber has gon
     == [Turn { barber: 3, start: 30 }, Turn { barber: 3, start: 40 }]
   seat(edit shop, pat, 3, 30)
   expect turns_in(shop, 30)[kim] == Turn { barber: 3, start: 40 }
+}
+
+// Both would run past their barber's finish. Unless they were penciled in, the break would put Pat
+// behind it, and they'd leave in another order.
+test "nor does starting a break reshuffle those who have moved" {
+  var shop = three_chairs()
+  ids = [(1, 0), (2, 15)].map(((barber, at)) => {
+    id = shop.add(Order { name: "Pat", service: 1, appointment: at }, 0)
+    shop.pencil_in(id, barber)
+    id
+  })
+
+  shop.set_own_hours(1, none, 15, 0)
+  shop.set_own_hours(2, none, 35, 0)
+  shop.set_own_hours(3, 5, none, 0)
+  rest = shop.plan_break(1, 0, 5, 0)
+  promised = ids.map(id => turns_in(shop, 0)[id])
+  expect promised == [Turn { barber: 2, start: 0 }, Turn { barber: 3, start: 15 }]
+  expect chair_of(shop, 1, forecast(shop, 0), 0) == :break_due(rest)
+  start_break(edit shop, rest, 0)
+  expect ids.map(id => turns_in(shop, 0)[id]) == promised
 }
 
 test "someone stays with their barber, if leaving would cost another their gap there" {

@@ -55,7 +55,7 @@ pub spec fn is_better_gap(gap: Slot, diary: [Slot], day: Day) -> Bool {
     }
 }
 
-// A job's time in the diary. Sitting down when it's suggested doesn't change that.
+// A job's time in the diary. Starting when it's suggested doesn't change that.
 pub spec fn time_of_turn(job: Job, day: Day) -> Int? {
   need = try day.need(job)
   if need.rank.round == turns.diary { need.rank.at } else { need.was_at }

@@ -1,7 +1,7 @@
 // Plays the sample forward by itself. Customers come and go by chance, cuts run a little short or
 // long, and the barbers do whatever the board suggests.
 import random { Rng }
-import ./advice { hold_place, quote, record_quotes, seat, time_to_be_back }
+import ./advice { hold_place, quote, record_quotes, seat, start_break, time_to_be_back }
 import ./card { Card, Order }
 import ./chair { chair_of, minutes_left }
 import ./forecast { forecast, slot_of }
@@ -30,7 +30,7 @@ pub fn play_minute(edit sample: Sample) {
   for barber in sample.shop.team.barbers.map(it => it.id) {
     match chair_of(sample.shop, barber, forecast(sample.shop, now), now) {
       :ready_for(card) | :early(card, _) => seat(edit sample.shop, card.id, barber, now)
-      :break_due(id) => sample.shop.start_break(id, now)
+      :break_due(id) => start_break(edit sample.shop, id, now)
       else => {}
     }
   }

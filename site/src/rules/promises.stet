@@ -182,9 +182,17 @@ pub fn starting_a_break_delays_nobody(shop: Shop, barber: Int, now: Minute) -> P
 
   slots = forecast(shop, now)
   :break_due(id) = chair_of(shop, barber, slots, now) else return proof_only(true)
+  own = slots.first_where(slot => slot.job == :rest(id)) else return proof_only(false)
+  before = settle(shop, now)
+  proof due_break_is_waiting(shop, before, own, barber, now)
   var after = copy shop
-  after.start_break(id, now)
+  start_break(edit after, id, now)
   again = forecast(after, now)
+  (stayed, settled) = (as_penciled(after, now), settle(after, now))
+  proof if has_begun(before.shop, after, id, barber, now) {
+    break_moves_nobody(shop, before, after, own, stayed, settled, now)
+  }
+
   proof_only(every slot in slots { again.has(slot) })
 }
 

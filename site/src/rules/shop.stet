@@ -6,8 +6,16 @@ import ./team { Length, Team, has_learned }
 
 part setup
 
-// A break is due at `at`. Once it has started, `at` is when it did.
-pub data Break is Json { key id: Int, barber: Int, at: Minute, minutes: Length, has_started: Bool }
+// A break is due at `at`. Once it has started, `at` is when it did, and `was_due` is when it was
+// due.
+pub data Break is Json {
+  key id: Int,
+  barber: Int,
+  at: Minute,
+  minutes: Length,
+  has_started: Bool,
+  was_due: Minute? = none,
+}
 
 pub table Refusal | reason: Str {
   gone            | "That's no longer on the board."
@@ -388,14 +396,40 @@ pub fn Shop.plan_break(
   @next_id - 1
 }
 
+pub spec fn started(rest: Break, now: Minute) -> Break {
+  Break { ..rest, at: now, has_started: true, was_due: rest.at }
+}
+
+// Whether this barber's break has just started, any that they'd started before is gone, and nothing
+// else has changed.
+pub spec fn has_begun(shop: Shop, after: Shop, id: Int, barber: Int, now: Minute) -> Bool {
+  identical(after.team, shop.team)
+    and identical(after.cards, shop.cards)
+    and (any rest in shop.breaks {
+      rest.id == id and rest.barber == barber and not rest.has_started
+    })
+    and identical(
+      after.breaks,
+      shop.breaks
+        .map(it => if it.id == id { started(it, now) } else { it })
+        .filter(it => it.id == id or it.barber != barber or not it.has_started),
+    )
+}
+
 // A break runs for its whole length, however late it starts.
 pub fn Shop.start_break(edit self, id: Int, now: Minute) {
   claim identical(@cards, old @cards)
+  claim every rest in old @breaks {
+    if rest.id == id and not rest.has_started and old @customer_of(rest.barber) is none {
+      succeeds and has_begun(old self, self, id, rest.barber, now)
+    }
+  }
 
   at = @breaks.find_where(it => it.id == id and not it.has_started) else fail Refusal.gone
   barber = @breaks[at].barber
   if @customer_of(barber) is not none { fail Refusal.chair_taken }
-  @breaks[at] = Break { ..@breaks[at], at: now, has_started: true }
+  @breaks[at] = Break { ..@breaks[at], at: now, has_started: true, was_due: @breaks[at].at }
+  prove identical(@breaks, (old @breaks).map(it => if it.id == id { started(it, now) } else { it }))
   @breaks.retain(it => it.id == id or it.barber != barber or not it.has_started)
 }
 

@@ -1,3 +1,4 @@
+import json
 import ./fixtures { al, bo, haircut, join, small_shop, trim }
 
 fn ids(shop: Shop) -> List<Int> { shop.cards.map(card => card.id) }
@@ -77,6 +78,14 @@ test "a break waits for the chair to empty, and then runs in full" {
   shop.finish(id, 30)
   shop.start_break(lunch, 30)
   expect shop.breaks[0].is_running(44) and not shop.breaks[0].is_running(45)
+}
+
+test "a break keeps the time at which it was due, but one that was saved without it still runs" {
+  var shop = small_shop()
+  shop.start_break(shop.plan_break(al, 10, 15, 0), 12)
+  expect json.decode<Shop>(json.encode(shop)).breaks[0].was_due == 10
+  earlier = json.decode<Shop>(json.encode(shop).replace(`,"was_due":10`, ""))
+  expect earlier.breaks[0].was_due is none and earlier.breaks[0].is_running(26)
 }
 
 test "a barber can't leave, or drop a service, in the middle of it" {

@@ -31,8 +31,8 @@ pub spec fn outranks(a: Rank, b: Rank) -> Bool {
 pub spec type Work = service(id: Int, now: Minute) | minutes(count: Int)
 
 // What a job needs. A `barber` of none means anyone, and an appointment that takes anyone
-// `is_movable` from the one who's penciled in. An appointment that's in the chair, and didn't sit
-// down early, `was_at` its time in the diary.
+// `is_movable` from the one who's penciled in. A break that's under way `was_at` its time in the
+// diary, and so was an appointment that's in the chair, unless it sat down early.
 pub spec data Need {
   rank: Rank,
   ready: Int,
@@ -135,6 +135,7 @@ pub spec fn need_of_break(rest: Break, place: Int, now: Minute) -> Need? {
     ready: now,
     work: :minutes(rest.at + rest.minutes - now),
     barber: rest.barber,
+    was_at: rest.was_due,
   }
 }
 

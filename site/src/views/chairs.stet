@@ -1,6 +1,7 @@
 // Each barber's chair, with a button for what they should do next.
 import avatar { Avatar }
 import ../desk
+import ../rules/advice { start_break }
 import ../rules/chair { Chair }
 import ../rules/team { Barber }
 import ../wording { clock, length, tint }
@@ -57,7 +58,7 @@ view NextMove(barber: Barber, chair: Chair) {
     </button>
     :break_due(id) => <button
       class="small next go"
-      on.click={desk.change(it => it.start_break(id, desk.now))}
+      on.click={desk.change(it => start_break(edit it, id, desk.now))}
     >
       "Start break"
     </button>

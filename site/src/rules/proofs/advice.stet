@@ -251,7 +251,26 @@ spec fn has_gone_to(stage: Stage, shop: Shop, after: Shop, place: Size) -> Bool 
     }
 }
 
-// In the chair, they're planned ahead of those whom they passed, but for the same gap.
+// Once it's under way, a job is planned ahead of those that it passed, but for the same gap.
+proof fn starting_keeps_slots(own: Slot, slots: [Slot], was: Day, again: [Slot], day: Day) {
+  require is_forecast(slots, was) and is_forecast(again, day) and identical(day.team, was.team)
+  require slots.has(own) and every job: Job { job == own.job or day.need(job) == was.need(job) }
+  require was.need(own.job) is some(need) and need.rank.round >= turns.diary
+  require day.need(own.job) is some(need)
+    and pins(need, own, day.team)
+    and need.rank.round < turns.diary
+
+  claim every slot in slots { again.has(slot) }
+
+  prove every slot in slots {
+    slot == own or (slot.job != own.job and is_clear_of(own, slot.barber, slot.start, slot.end))
+  }
+
+  prove leaves_room(own, slots.size, slots, was, day)
+
+  gap_is_filled(own, slots.size, slots, was, again, day)
+}
+
 proof fn seating_keeps_slots(
   shop: Shop,
   after: Shop,
@@ -276,12 +295,7 @@ proof fn seating_keeps_slots(
   prove day.need(gap.job) is some(need)
     and pins(need, gap, day.team)
     and need.rank.round == turns.cuts_under_way
-  prove every at, slot in slots {
-    at == turn or (slot.job != gap.job and is_clear_of(gap, slot.barber, slot.start, slot.end))
-  }
-
-  prove leaves_room(gap, slots.size, slots, was, day)
-  gap_is_filled(gap, slots.size, slots, was, again, day)
+  starting_keeps_slots(gap, slots, was, again, day)
 }
 
 // Nobody had an opening, and sitting down makes none.
