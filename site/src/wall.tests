@@ -1,5 +1,5 @@
 import test_tabs { BoundingBox, BrowserTab, css, open_tab, wait }
-import ./page_helpers { open_on, set_shop_hours, shop_of_al_and_bo, skip_ahead }
+import ./page_helpers { book, open_on, set_shop_hours, shop_of_al_and_bo, skip_ahead, walk_in }
 import ./rules/card { Order }
 import ./rules/sample { Sample, saturday }
 import ./rules/team { Name }
@@ -57,6 +57,19 @@ test "nor does it say so when no barber is in" {
   tab.click("Use it for my shop")
   tab.click("Waiting room")
   expect greeting(tab) == ["Nobody is waiting."]
+}
+
+test "someone whose barber has gone home is still waiting, but a no-show isn't" {
+  set_time_limit(120s)
+  desk = shop_of_al_and_bo()
+  wall = wall_tab()
+  walk_in(desk, "Ann", "Al")
+  for button in ["Shop", "Al is in today", "Board"] { desk.click(button) }
+  expect greeting(wall) == ["Ann: please see us at the desk."]
+  for button in ["More for Ann", "Remove from the board"] { desk.click(button) }
+  book(desk, "Pat", "Bo", "09:05")
+  wait(16m)
+  expect greeting(wall) == ["Nobody is waiting. Come on in.", "Pat: please see us at the desk."]
 }
 
 fn named(text: Str) -> Name { Name.of(text) else panic("that's no name") }
