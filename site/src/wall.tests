@@ -1,6 +1,8 @@
+import json
 import test_tabs { BoundingBox, BrowserTab, css, open_tab, wait }
 import ./page_helpers { book, open_on, set_shop_hours, shop_of_al_and_bo, skip_ahead, walk_in }
 import ./rules/card { Order }
+import ./rules/fixtures { al, bo, haircut, join, small_shop }
 import ./rules/sample { Sample, saturday }
 import ./rules/team { Name }
 
@@ -70,6 +72,50 @@ test "someone whose barber has gone home is still waiting, but a no-show isn't" 
   book(desk, "Pat", "Bo", "09:05")
   wait(16m)
   expect greeting(wall) == ["Nobody is waiting. Come on in.", "Pat: please see us at the desk."]
+}
+
+type Customer = waiting | arrived | out | late_back | booked | no_show | in_chair | done
+type Upset = no_upset | gone_home | not_offered | all_gone_home | closed
+
+// It's minute 30, and the only customer wanted Al.
+fn day_with(customer: Customer, upset: Upset) -> Sample {
+  var shop = small_shop()
+  booked = match customer {
+    :arrived | :booked => some(40)
+    :no_show => some(5)
+    else => none
+  }
+
+  id = join(edit shop, haircut, wanted: al, booked: booked)
+  match customer {
+    :arrived => shop.wait(id, 0)
+    :out => shop.step_out(id, 40, 0)
+    :late_back => shop.step_out(id, 5, 0)
+    :in_chair | :done => shop.seat(id, bo, 0)
+    :waiting | :booked | :no_show => {}
+  }
+
+  if customer is :done { shop.finish(id, 30) }
+  if upset is :gone_home | :all_gone_home { shop.set_in(al, false) }
+  if upset is :all_gone_home and customer is not :in_chair { shop.set_in(bo, false) }
+  if upset is :not_offered { shop.set_offer(al, haircut, false) }
+  if upset is :closed { shop.set_shop_hours(0, none, 20) }
+  Sample { shop, now: 30 }
+}
+
+test "whoever is on the board, the wall says nobody is waiting just when none is, or is coming up" {
+  set_time_limit(120s)
+  tab = wall_tab()
+  for customer in Customer.all {
+    for upset in Upset.all {
+      tab.store(:local, "sample", json.encode(day_with(customer, upset)))
+      is_coming = customer is :out | :booked and upset is :no_upset | :closed
+      is_empty = customer is not :waiting | :arrived and not is_coming
+      words = greeting(tab).join(" ")
+      expect words.contains("Nobody is waiting.") == is_empty
+      if not is_empty { expect not words.contains("Come on in.") }
+    }
+  }
 }
 
 fn named(text: Str) -> Name { Name.of(text) else panic("that's no name") }
