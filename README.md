@@ -24,8 +24,9 @@ Shop tab changes only the window in which it's pressed, until that goes back or 
 - **Waiting room.** The same times in large type. Open it in a second window for the wall. In a
   window of at least 1600 by 800 it never scrolls: it shows the soonest 20 and counts the rest, and
   the type shrinks as the line grows or a name is long. A smaller window lists everyone, and scrolls.
-  It says what taking anyone would save, but not whom that would delay. When it's empty, it only
-  says "Come on in" if there's time today for some service.
+  It says what taking anyone would save, but not whom that would delay. It says "Nobody is waiting"
+  when nobody has a time and no card is in Waiting, and only adds "Come on in" if there's time today
+  for some service.
 - **Shop.** Barbers, services, the opening and closing time for each day of the week, and the pace
   that has been learned. Switching off "In today" also drops that barber's breaks. A half-typed time
   leaves the saved one alone, and the field goes back to that when you leave it. To have no limit,
@@ -208,7 +209,7 @@ Whether a move delays anyone is judged by the forecast of the minute in which it
   turn, or who's out already.
 - Whether a chair is held or due for a break, and whom a card says that it goes before.
 - That others move up after an early start, and that whoever had changed barber is penciled in first.
-- When an empty wall says "Come on in".
+- When the wall says "Nobody is waiting", and "Come on in".
 - That the form only says "Fits" of a choice that does, and that each form names all whom it delays
   or keeps later. So is that a booking's form names the breaks that it then puts back.
 - That a booking whose barber has gone home can change to anyone outside the others' hours.

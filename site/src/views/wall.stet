@@ -36,7 +36,7 @@ pub view Wall() {
   <div class="wall dark">
     <section aria-label="Coming up">
       <h2>"Coming up"</h2>
-      if @coming.is_empty() {
+      if @coming.is_empty() and not desk.shop.cards.any(card => card.stage is :waiting) {
         <p class="note">
           if has_time() { "Nobody is waiting. Come on in." } else { "Nobody is waiting." }
         </p>
