@@ -71,6 +71,20 @@ test "a break needs a length, and a time that's still to come" {
   expect tab.count(css(".breaks li")) == 1
 }
 
+test "an open form plans no break for a barber whom another window has switched off" {
+  set_time_limit(120s)
+  desk = shop_of_al_and_bo()
+  other = open_tab("/")
+  desk.click(role(:button, "Break"))
+  for button in ["Shop", "Al is in today"] { other.click(button) }
+  expect outcome(desk) == "That barber isn't in today."
+  desk.click("Plan the break")
+  expect desk.count(css(".breaks li")) == 0
+  desk.click(role(:radio, "Bo"))
+  desk.click("Plan the break")
+  expect desk.texts(css(".breaks li")) == ["Bo: 15 min at 9:00 AM"]
+}
+
 test "a canceled break leaves the forecast" {
   tab = open_tab("/")
   expect lane(tab, "Dee").last() == "Break, 12:00 PM to 12:30 PM"
