@@ -75,6 +75,11 @@ pub type Shop {
   }
   // Only a finished cut changes the times that a barber's pace comes from.
   claim every method except [finish] { keeps_timings(old @team, @team) }
+  // No change leaves a break with a barber who isn't in. A shop that was saved earlier may have
+  // one.
+  claim every method {
+    if are_all_in(old @breaks, old @team) { are_all_in(@breaks, @team) }
+  }
 
 pub Shop is Json
 
@@ -123,6 +128,12 @@ spec fn keeps_timings(before: Team, after: Team) -> Bool {
     every barber in after.barbers {
       barber.id != was.id or identical(barber.timings, was.timings)
     }
+  }
+}
+
+spec fn are_all_in(breaks: [Break], team: Team) -> Bool {
+  every rest in breaks {
+    any barber in team.barbers { barber.id == rest.barber and barber.is_in }
   }
 }
 
