@@ -28,9 +28,9 @@ Shop tab changes only the window in which it's pressed, until that goes back or 
   when nobody has a time and no card is in Waiting, and only adds "Come on in" if there's time today
   for some service.
 - **Shop.** Barbers, services, the opening and closing time for each day of the week, and the pace
-  that has been learned. Switching off "In today" also drops that barber's breaks. A half-typed time
-  leaves the saved one alone, and the field goes back to that when you leave it. To have no limit,
-  clear the whole field.
+  that has been learned. Switching off "In today" also drops that barber's breaks, and none can
+  be planned until they're back. A half-typed time leaves the saved one alone, and the field goes
+  back to that when you leave it. To have no limit, clear the whole field.
 
 Press `?` for the keys. Everything is saved in this browser only, and its windows share one board. An
 open form follows another window's changes to the fields that you've left alone. In the Step out form,
@@ -154,6 +154,7 @@ Whether a move delays anyone is judged by the forecast of the minute in which it
   its order, though an appointment, or a walk-in who fits a gap, may sit down out of that order.
 - **Starting a new day** keeps everyone who's booked or stepped out and still has their place. It also
   keeps all who were added, booked for, due back or seated today, or in the last six hours.
+- **Breaks.** No change leaves a break with a barber who isn't in.
 - **Moves.** Anyone who isn't done can go to Waiting. A card that's moved reaches its new stage, and
   no other card changes, but for being penciled in as above. They keep all that they asked for, but a
   lost place ends an appointment. Seating puts a customer in the chair that's chosen, whenever that's

@@ -20,6 +20,7 @@ pub data Break is Json {
 pub table Refusal | reason: Str {
   gone            | "That's no longer on the board."
   not_offered     | "No barber who's in today matches that card."
+  not_in          | "That barber isn't in today."
   chair_taken     | "That barber already has someone in the chair."
   already_seated  | "That customer has already sat down."
   not_seated      | "Only someone who's in the chair can be done."
@@ -400,7 +401,8 @@ pub fn Shop.plan_break(
 ) -> ignorable Int {
   claim identical(@cards, old @cards)
 
-  if @team.barber(barber) is none { fail Refusal.gone }
+  is_in = @team.barber(barber)?.is_in else fail Refusal.gone
+  if not is_in { fail Refusal.not_in }
   if at < now { fail Refusal.time_passed }
   @breaks.push(Break { id: @next_id, barber, at, minutes, has_started: false })
   @next_id += 1
