@@ -33,9 +33,9 @@ Shop tab changes only the window in which it's pressed, until that goes back or 
   back to that when you leave it. To have no limit, clear the whole field.
 
 Press `?` for the keys. Everything is saved in this browser only, and its windows share one board. An
-open form follows another window's changes to the fields that you've left alone. In the Step out form,
-"Back by" follows a time that's agreed there, or starts afresh if the customer comes in there. A time
-that you type or pick is kept, and the clock alone doesn't change it.
+open form follows another window's changes to the fields that you've left alone. So "Back by"
+follows a time that's agreed in another window, and starts afresh if that has the customer back in. A
+time that you type or pick is kept, and the clock alone doesn't change it.
 
 ## Limits
 
@@ -47,9 +47,10 @@ that you type or pick is kept, and the clock alone doesn't change it.
   midnight. Someone who's still waiting at midnight is planned for the new day's start.
 - **The board can't tell that a barber has left.** Whoever wants them keeps a time until you switch
   off "In today".
-- **An appointment is only held for ten minutes, even if its barber is later than that.** Until
-  they arrive, their card then also says "Held until 9:25 AM", and the wall says "Be here by 9:25 AM".
-  **Step out…** holds an appointment for longer, and both show the agreed time instead until it passes.
+- **An appointment is only held for ten minutes, even if its barber is later than that.** If
+  they aren't in the shop, their card then also says "Held until 9:25 AM", and the wall says "Be here
+  by 9:25 AM". **Step out…** holds an appointment for longer, and until the agreed time has passed,
+  both show that instead.
 - **Someone who's early is only suggested for the barber they're planned with,** even if they take
   anyone and another chair is free. You can still seat them there by hand.
 
@@ -98,7 +99,9 @@ appointment later and keeps no barber later. It may put back a break, and the fo
 one, with its time before and after.
 
 - A booking can be renamed, or changed only to anyone, even outside hours. If its barber has gone
-  home, it still needs a gap at its time, or at another's start, that delays no appointment.
+  home, it still needs a gap at its time, or at another's start, that delays no appointment. That's
+  only so until its time has passed, when it may change to anyone once the form has named whom that
+  delays.
 - With anyone, it fits whenever it would with some barber by name, and gets the one that it had asked
   for, or else the first who's listed. But a late one that only gives up its barber stays late rather
   than put back a break.
@@ -165,7 +168,7 @@ Whether a move delays anyone is judged by the forecast of the minute in which it
   They get the barber and the time that were quoted in that minute, change nobody's slot, and keep no
   barber later. Stepping out until the time to be back changes no slot either, and leaves their quote
   as it was.
-- **The time to come.** Whoever comes by the time that their card and the wall give them still has
+- **The time to come.** Whoever comes at the time that their card and the wall give them still has
   their place. An appointment that's away, with no agreed return time to come, is told to be here by
   the end of its hold just when it's planned for later than that.
 - **Suggestions.** A customer in the shop is suggested whenever they're planned for this minute, and
@@ -205,7 +208,7 @@ Whether a move delays anyone is judged by the forecast of the minute in which it
 - That a booking moves nobody who's late at the cost of a break.
 - That changing to anyone in the form puts back no break, and no appointment once its own time has
   passed. That's only tested while their barber is in. If they've gone home it can do both, and the
-  form says so first (bug 2 in REVIEWS.md).
+  form says so first.
 - That the Step out form holds a place until the agreed time, for someone who'll be back after their
   turn, or who's out already.
 - Whether a chair is held or due for a break, and whom a card says that it goes before.
@@ -235,13 +238,15 @@ Whether a move delays anyone is judged by the forecast of the minute in which it
   barber, lose their place, or choose to stay out beyond both it and their turn.
 - **An appointment** is for today, and is held for ten minutes. After that they're a walk-in.
   Stepping out never shortens that.
-- **A booking that's running late** can be renamed, or changed to anyone, which makes no appointment
-  or break later. Once its time has passed, a change books nothing, and the form only says whom it
-  delays or keeps later. A choice that can be saved reads "Running late" if it wouldn't start on time,
-  or "After hours" if it would run past the finish.
+- **A booking that's running late** can be renamed, or changed to anyone. While its barber is in,
+  that makes no appointment or break later, but if they've gone home it may. Once its time has passed,
+  a change books nothing, and the form only says whom it delays or keeps later. A choice that can be
+  saved reads "Running late" if it wouldn't start on time, or "After hours" if it would run past the
+  finish.
 - **A barber's own hours** replace both of the shop's times until midnight, so a later change on the
   Shop tab doesn't reach them. Saving the shop's own times for them makes them follow it again.
-- **A walk-in who's on the board** can be edited to run past a finish, and the form says so first.
+- **A walk-in who's on the board** can be edited to run past a finish. The form only warns of that
+  when it keeps a barber later, so not if they already have a cut that ends as late.
 - **The line can't be reordered by dragging.** The shop can still seat anyone, book an appointment
   or plan a break, and is first shown every customer whom that delays.
 - **A break** waits for the chair to empty, is started by its button, and then runs in full.
@@ -252,9 +257,9 @@ Whether a move delays anyone is judged by the forecast of the minute in which it
 site/src/rules has the rules, with no page in them: start with planner.stet and forecast.stet.
 late.stet moves those who have an opening, and intake.stet and room.stet fit a booking in. hours.stet
 has the starts and finishes, and overtime.stet finds who's kept later. early.stet finds who can start
-early. turns.stet, openings.stet, promises.stet and booking_promises.stet state what's proved about
-forecasts, and proofs/ has the lemmas. None of those runs. desk.stet has the state, and views/ and
-dialogs/ draw it.
+early, and summons.stet says when a customer is told to come. turns.stet, openings.stet, promises.stet
+and booking_promises.stet state what's proved about forecasts, and proofs/ has the lemmas. None of
+those runs. desk.stet has the state, and views/ and dialogs/ draw it.
 
 It uses Stet's look, sortable, data_table, undo, avatar, icons, dialog, toasts, tabs, menus, tooltips
 and shortcuts. It leaves combobox, since services and barbers are few enough to show all at once, and

@@ -1,5 +1,8 @@
 # Reviews
 
+Bugs 1, 3, 4, 5 and 7 below have been fixed, and an appointment is now shown its hold. The owner has
+settled bugs 2 and 6, and the other questions, as the board works. README.md says what holds today.
+
 ## 2027-01-09, at 45c03d2
 
 Three bugs, none of them in early starts or in a proved rule. Each case was seen in Chromium. It

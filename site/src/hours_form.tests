@@ -1,8 +1,8 @@
 // The Hours form, and what other forms say when they'd keep a barber later.
 import test_tabs { BrowserTab, css, open_tab, role, wait }
 import ./page_helpers {
-  ask_for_hours, edit_card, outcome, planned, seat_by_hand, set_hours, set_shop_hours,
-  shop_of_al_and_bo, walk_in,
+  ask_for_hours, book, edit_card, outcome, planned, seat_by_hand, set_hours, set_shop_hours,
+  shop_of_al_and_bo, ticket, walk_in,
 }
 
 with test_tabs
@@ -75,6 +75,20 @@ test "so may stepping out, a longer service, or seating someone by hand" {
   tab.click("Seat with…")
   expect tab.texts(css("dialog .good-news")) == ["Delays nobody."]
   expect tab.texts(css("dialog .bad-news")) == ["Delays nobody. Keeps Bo until 9:25 AM."]
+}
+
+test "an edit that takes a walk-in past the finish only warns if it keeps the barber later" {
+  set_time_limit(120s)
+  (has_later_cut, warning) = each((false, " Keeps Al until 9:35 AM."), (true, ""))
+  tab = shop_of_al_and_bo()
+  if has_later_cut { book(tab, "Pat", "Al", "11:00") }
+  set_hours(tab, "Al", finish: "09:30")
+  walk_in(tab, "Ann", "Al")
+  edit_card(tab, "Ann")
+  tab.click(role(:radio, "Skin fade"))
+  expect outcome(tab) == "They'd sit down at 9:00 AM with Al.{warning}"
+  tab.click("Save")
+  expect ticket(tab, "Ann").has("Ends 5 min after Al finishes")
 }
 
 test "an offer that keeps a barber later says so, and isn't green on the board or the wall" {

@@ -1,7 +1,8 @@
 // Where an appointment that takes anyone goes when its barber is behind.
 import test_tabs { BrowserTab, css, role, wait }
 import ./page_helpers {
-  book, edit_card, plan_break, planned, seat_by_hand, shop_of_al_and_bo, suggested, walk_in,
+  book, edit_card, outcome, plan_break, planned, seat_by_hand, shop_of_al_and_bo, suggested,
+  walk_in,
 }
 
 with test_tabs
@@ -100,6 +101,21 @@ test "an appointment that changes to anyone in the form starts out with the barb
   tab.click(role(:radio, "Anyone"))
   tab.click("Save")
   expect planned(tab, ["Sam"]) == ["Bo at 11:00 AM"]
+}
+
+test "a late booking whose barber has gone home can take anyone, once told whom that delays" {
+  set_time_limit(120s)
+  tab = shop_of_al_and_bo()
+  book(tab, "Pat", "Bo", "09:05")
+  book(tab, "Kim", "Al", "09:15")
+  arrive(tab, "Pat")
+  for button in ["Shop", "Bo is in today", "Board"] { tab.click(button) }
+  wait(6m)
+  edit_card(tab, "Pat")
+  tab.click(role(:radio, "Anyone"))
+  expect outcome(tab) == "They'd sit down at 9:06 AM with Al. Delays Kim by 16 min."
+  tab.click("Save")
+  expect planned(tab, ["Pat", "Kim"]) == ["Al at 9:06 AM", "Al at 9:31 AM"]
 }
 
 test "a card only offers an appointment a saving that delays no other" {
