@@ -266,8 +266,6 @@ proof fn starting_keeps_slots(own: Slot, slots: [Slot], was: Day, again: [Slot],
     slot == own or (slot.job != own.job and is_clear_of(own, slot.barber, slot.start, slot.end))
   }
 
-  prove leaves_room(own, slots.size, slots, was, day)
-
   gap_is_filled(own, slots.size, slots, was, again, day)
 }
 
@@ -290,11 +288,6 @@ proof fn seating_keeps_slots(
 
   gap = slots[turn]
   needs_by_card(was, day)
-  prove every job: Job { job == gap.job or day.need(job) == was.need(job) }
-  prove was.need(gap.job) is some(need) and need.rank.round >= turns.diary
-  prove day.need(gap.job) is some(need)
-    and pins(need, gap, day.team)
-    and need.rank.round == turns.cuts_under_way
   starting_keeps_slots(gap, slots, was, again, day)
 }
 

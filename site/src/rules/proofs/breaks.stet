@@ -61,9 +61,6 @@ proof fn due_break_is_waiting(shop: Shop, before: Settled, own: Slot, barber: In
   claim any rest in shop.breaks {
     own.job == :rest(rest.id) and rest.barber == barber and not rest.has_started
   }
-
-  needs_by_place(before.shop, now)
-  jobs_are_distinct(before.slots, day_of(before.shop, now))
 }
 
 proof fn break_moves_nobody(
