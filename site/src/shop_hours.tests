@@ -1,5 +1,5 @@
 // The opening hours on the Shop tab.
-import test_tabs { becomes_true, css, open_tab, role }
+import test_tabs { css, open_tab, role }
 import time
 import ./page_helpers { erase_parts, set_shop_hours, shop_of_al_and_bo, today_field }
 
@@ -77,7 +77,7 @@ test "a half-typed time is put back once it's left, with a notice, and can still
   tab.click("Shop")
   erase_parts(tab, field, [1])
   tab.click(css("h1"))
-  expect becomes_true(1s, () => tab.value(field) == "09:15")
+  expect tab.value(field) == "09:15"
   expect tab.has_text(role(:alert), "Monday closes")
 
   // Enter leaves it half typed, so that it can be finished or cleared.
