@@ -1,7 +1,7 @@
 // How bookings share out the barbers, when some of them take anyone.
 import test_tabs { BrowserTab, css, open_tab, role, wait }
 import ./page_helpers {
-  ask_to_book, book, edit_card, lane, open_on, saved_day, seat_by_hand, shop_of_al_and_bo,
+  add_and_seat, ask_to_book, book, edit_card, lane, open_on, outcome, saved_day, shop_of_al_and_bo,
 }
 import ./rules/advice { cost_of }
 import ./rules/days { busy_day, through_a_day }
@@ -28,7 +28,7 @@ test "a booking stays with the barber who was promised, after a reload and as th
   tab = shop_of_al_and_bo()
   book(tab, "Sam", "Al", "11:15")
   ask_to_book(tab, "Pat", "Anyone", "11:00")
-  expect tab.texts(css(".outcome")) == ["They'd sit down at 11:00 AM with Bo."]
+  expect outcome(tab) == "They'd sit down at 11:00 AM with Bo."
   tab.click("Add to the board")
   promised: List<Text> = ["Pat", "Bo at 11:00 AM", "Sam", "Al at 11:15 AM"]
   expect diary(tab) == promised
@@ -82,13 +82,13 @@ test "an edit moves someone over too, a new name leaves them there, and Undo mov
 fn shop_with_sam_running_late() -> BrowserTab {
   tab = shop_of_al_and_bo()
   book(tab, "Sam", "Al", "09:10")
-  seat_by_hand(tab, "Pat", "Al")
+  add_and_seat(tab, "Pat", "Al")
   tab
 }
 
 test "a booking that's running late can take anyone, even if no barber is free on time" {
   tab = shop_with_sam_running_late()
-  seat_by_hand(tab, "Lee", "Bo")
+  add_and_seat(tab, "Lee", "Bo")
   edit_card(tab, "Sam")
   expect tab.texts(css(".option")) == ["Anyone Running late", "Al Running late", "Bo Doesn't fit"]
   tab.click(role(:radio, "Anyone"))
@@ -115,7 +115,7 @@ test "once an appointment's time has passed, no barber is said to fit it" {
   wait(2m)
   edit_card(tab, "Sam")
   tab.click(role(:radio, "Bo"))
-  expect tab.texts(css(".outcome")) == ["They'd sit down at 9:02 AM with Bo. Delays Kim by 12 min."]
+  expect outcome(tab) == "They'd sit down at 9:02 AM with Bo. Delays Kim by 12 min."
   expect tab.texts(css(".option")) == ["Anyone Running late", "Al Running late", "Bo Running late"]
 }
 

@@ -1,7 +1,7 @@
 import test_tabs { BrowserTab, css, open_tab, role, wait }
 import ./page_helpers {
-  ask_to_book, book, chairs, edit_card, lane, plan_break, shop_of_al_and_bo, open_on, saved_day,
-  skip_ahead, ticket, planned, set_hours, suggested, walk_in,
+  ask_to_book, book, chairs, edit_card, lane, open_on, outcome, plan_break, planned, saved_day,
+  set_hours, shop_of_al_and_bo, skip_ahead, suggested, walk_in,
 }
 import ./rules/days { busy_day, through_a_day }
 import ./rules/fixtures { small_shop }
@@ -15,8 +15,7 @@ test "a break follows the cut that's under way, and says whom it delays" {
   tab = open_tab("/")
   tab.click(role(:button, "Break"))
   tab.type("Minutes", "5")
-  expect tab.texts(css(".outcome"))
-    == ["It would run from 10:54 AM to 10:59 AM. Delays Ben by 5 min."]
+  expect outcome(tab) == "It would run from 10:54 AM to 10:59 AM. Delays Ben by 5 min."
   tab.click("Plan the break")
   expect tab.texts(css(".breaks li")) == ["Marco: 5 min at 10:54 AM", "Dee: 30 min at 12:00 PM"]
   expect lane(tab, "Marco")[1..3] == ["Break, 10:54 AM to 10:59 AM", "Ben, 10:59 AM to 11:29 AM"]
@@ -67,7 +66,7 @@ test "a break needs a length, and a time that's still to come" {
   tab.click("As soon as the chair is free")
   tab.type("Time", "09:00")
   tab.click("Plan the break")
-  expect tab.texts(css(".outcome")) == ["That time has already passed."]
+  expect outcome(tab) == "That time has already passed."
   expect tab.count(css(".breaks li")) == 1
 }
 
@@ -91,8 +90,6 @@ test "a canceled break leaves the forecast" {
   tab.click("Cancel Dee's break at 12:00 PM")
   expect lane(tab, "Dee").last() == "Theo, 11:15 AM to 11:30 AM"
 }
-
-fn outcome(tab: BrowserTab) -> Text { tab.texts(css(".outcome"))[0] }
 
 test "a booking names the break that it would put back, and still fits" {
   tab = shop_of_al_and_bo()

@@ -1,7 +1,8 @@
 // Whom the forms say that a choice would delay.
 import test_tabs { BrowserTab, css }
 import ./page_helpers {
-  ask_to_book, book, in_a_sentence, open_on, put_back_since, shop_of_al_and_bo, walk_in,
+  ask_to_book, ask_to_seat, ask_to_step_out, book, in_a_sentence, open_on, outcome, put_back_since,
+  shop_of_al_and_bo, walk_in,
 }
 import ./rules/card { Order }
 import ./rules/fixtures { al, haircut, small_shop, trim }
@@ -16,7 +17,7 @@ test "a form names an appointment that it would make late, however many come bef
   book(tab, "Kim", "Al", "09:10")
   tab.press("b")
   tab.type("Minutes", "30")
-  expect tab.texts(css(".outcome"))[0].ends_with("D by 20 min, and Kim by 20 min.")
+  expect outcome(tab).ends_with("D by 20 min, and Kim by 20 min.")
 }
 
 // At 9:00 they all want Al, and only the last is there for a trim.
@@ -38,14 +39,8 @@ fn fill_in(tab: BrowserTab, form: Form) {
   match form {
     :booking => ask_to_book(tab, "Kim", "Al", "09:00")
     :plan_break => tab.press("b")
-    :seat => {
-      tab.click("More for Last")
-      tab.click("Seat with…")
-    }
-    :step_out => {
-      tab.click("More for Guest 0")
-      tab.click("Step out…")
-    }
+    :seat => { ask_to_seat(tab, "Last") }
+    :step_out => { ask_to_step_out(tab, "Guest 0") }
   }
 }
 

@@ -1,8 +1,8 @@
 // When a chair suggests an appointment that has come in ahead of its time.
 import test_tabs { BrowserTab, css, role, wait }
 import ./page_helpers {
-  book, chairs, lane, plan_break, planned, seat_by_hand, set_hours, shop_of_al_and_bo, suggested,
-  ticket, walk_in,
+  add_and_seat, book, chairs, lane, plan_break, planned, set_hours, shop_of_al_and_bo, step_out,
+  suggested, walk_in, wall_rows,
 }
 
 with test_tabs
@@ -10,13 +10,6 @@ with test_tabs
 fn comes_early(tab: BrowserTab, name: Str, barber: Str, time: Str) {
   book(tab, name, barber, time)
   tab.click("Arrived: {name}")
-}
-
-fn step_out(tab: BrowserTab, name: Str, back_by: Str) {
-  tab.click("More for {name}")
-  tab.click("Step out…")
-  tab.type("Back by", back_by)
-  tab.click(css("dialog .primary"))
 }
 
 // The green buttons on the chairs, and then those on this customer's card.
@@ -39,7 +32,7 @@ test "someone who's early is suggested, and keeps their time until they sit down
   expect planned(tab, ["Pat", "Ann"]) == ["Al at 9:20 AM", "Al at 9:45 AM"]
   expect lane(tab, "Al") == timeline
   tab.click("Waiting room")
-  expect tab.texts(css(".turns li"))[0] == "9:20 AM Pat with Al Be back by 9:20 AM"
+  expect wall_rows(tab)[0] == "9:20 AM Pat with Al Be back by 9:20 AM"
   tab.click("Board")
 
   tab.click("Seat Pat")
@@ -96,7 +89,7 @@ test "of several who are early, whoever is planned soonest comes first" {
 test "someone who takes anyone is only suggested early for the barber they're planned with" {
   set_time_limit(120s)
   tab = shop_of_al_and_bo()
-  seat_by_hand(tab, "Joe", "Al")
+  add_and_seat(tab, "Joe", "Al")
   comes_early(tab, "Pat", "Anyone", "09:30")
   expect planned(tab, ["Pat"]) == ["Al at 9:30 AM"]
   expect chairs(tab) == ["With Joe", "Free"] and nobody_is_suggested(tab)

@@ -1,7 +1,7 @@
 // No field changes what's saved while the page rejects it, or while it's left alone. These start
 // from the sample Saturday.
 import test_tabs { BrowserTab, css, open_tab, role }
-import ./page_helpers { edit_card, erase_parts, open_on, saved_day }
+import ./page_helpers { ask_for_new_time, edit_card, erase_parts, open_on, saved_day }
 import ./rules/sample { saturday }
 
 with test_tabs
@@ -33,10 +33,7 @@ fn go_to(tab: BrowserTab, entry: Entry) {
     :opens | :closes | :menu_length | :barber | :service => tab.click("Shop")
     :start | :finish => tab.click("Hours")
     :back_by => tab.click("Step out: Ben")
-    :new_back_by => {
-      tab.click("More for Tom")
-      tab.click("Agree on a new time…")
-    }
+    :new_back_by => { ask_for_new_time(tab, "Tom") }
     :booked_for | :customer => edit_card(tab, "Felix")
     :break_at | :break_length => {
       tab.click(role(:button, "Break"))

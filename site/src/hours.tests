@@ -1,8 +1,8 @@
 // What the board quotes, takes and shows when the barbers have hours.
 import test_tabs { BrowserTab, css, open_tab, role, wait }
 import ./page_helpers {
-  ask_for_hours, ask_to_book, book, chairs, edit_card, outcome, planned, seat_by_hand, set_hours,
-  set_shop_hours, shop_of_al_and_bo, suggested, ticket, today_field, walk_in,
+  add_and_seat, ask_for_hours, ask_to_book, book, chairs, edit_card, outcome, planned, seat_with,
+  set_hours, set_shop_hours, shop_of_al_and_bo, suggested, ticket, walk_in,
 }
 
 with test_tabs
@@ -114,16 +114,14 @@ test "nobody is planned, suggested or booked before their barber's start, but ca
   set_time_limit(120s)
   tab = shop_of_al_and_bo()
   set_hours(tab, "Bo", start: "09:30")
-  seat_by_hand(tab, "Joe", "Al")
+  add_and_seat(tab, "Joe", "Al")
   for name in ["Ann", "Ben"] { walk_in(tab, name, "Anyone") }
   expect planned(tab, ["Ann", "Ben"]) == ["Al at 9:25 AM", "Bo at 9:30 AM"]
   expect chairs(tab) == ["With Joe", "Starts at 9:30 AM"] and suggested(tab).is_empty()
   ask_to_book(tab, "Kim", "Bo", "09:15")
   expect tab.texts(css(".option"))[2] == "Bo Doesn't fit"
   tab.click("Cancel")
-  tab.click("More for Ben")
-  tab.click("Seat with…")
-  tab.click(css(".option", showing: "Bo"))
+  seat_with(tab, "Ben", "Bo")
   expect chairs(tab) == ["With Joe", "With Ben"]
 }
 
@@ -131,7 +129,7 @@ test "someone who's on the board keeps a time when the shop runs late, and their
   set_time_limit(120s)
   tab = shop_of_al_and_bo()
   set_hours(tab, "Al", finish: "09:50")
-  seat_by_hand(tab, "Joe", "Al")
+  add_and_seat(tab, "Joe", "Al")
   walk_in(tab, "Ann", "Al")
   expect planned(tab, ["Ann"]) == ["Al at 9:25 AM"] and tab.count(css(".alarm")) == 0
   wait(26m)
@@ -152,7 +150,7 @@ test "someone who takes anyone gets the gap that runs least past a finish" {
   tab = shop_of_al_and_bo()
   set_hours(tab, "Al", finish: "09:50")
   set_hours(tab, "Bo", finish: "10:30")
-  seat_by_hand(tab, "Joe", "Al")
+  add_and_seat(tab, "Joe", "Al")
   tab.click("Add walk-in")
   tab.type("Name", "Kim")
   tab.click(role(:radio, "Skin fade"))

@@ -1,8 +1,8 @@
 // The Hours form, and what other forms say when they'd keep a barber later.
 import test_tabs { BrowserTab, css, open_tab, role, wait }
 import ./page_helpers {
-  ask_for_hours, book, edit_card, outcome, planned, seat_by_hand, set_hours, set_shop_hours,
-  shop_of_al_and_bo, ticket, walk_in,
+  add_and_seat, ask_for_hours, ask_to_seat, ask_to_step_out, book, edit_card, outcome, planned,
+  set_hours, set_shop_hours, shop_of_al_and_bo, ticket, walk_in,
 }
 
 with test_tabs
@@ -62,8 +62,7 @@ test "a break may keep a barber later, and its form says so" {
 
 test "so may stepping out, a longer service, or seating someone by hand" {
   tab = full_morning()
-  tab.click("More for Ann")
-  tab.click("Step out…")
+  ask_to_step_out(tab, "Ann")
   expect outcome(tab).ends_with("Delays Ben by 10 min. Keeps Al until 10:00 AM.")
   tab.click("Cancel")
   edit_card(tab, "Ben")
@@ -71,8 +70,7 @@ test "so may stepping out, a longer service, or seating someone by hand" {
   expect outcome(tab).ends_with("would be 25 min sooner. Keeps Al until 10:00 AM.")
   tab.click("Save")
   set_hours(tab, "Bo", finish: "09:20")
-  tab.click("More for Ann")
-  tab.click("Seat with…")
+  ask_to_seat(tab, "Ann")
   expect tab.texts(css("dialog .good-news")) == ["Delays nobody."]
   expect tab.texts(css("dialog .bad-news")) == ["Delays nobody. Keeps Bo until 9:25 AM."]
 }
@@ -94,7 +92,7 @@ test "an edit that takes a walk-in past the finish only warns if it keeps the ba
 test "an offer that keeps a barber later says so, and isn't green on the board or the wall" {
   (finish, warnings) = each(("09:30", 0), ("09:29", 1))
   tab = shop_of_al_and_bo()
-  seat_by_hand(tab, "Joe", "Al")
+  add_and_seat(tab, "Joe", "Al")
   walk_in(tab, "Ann", "Al")
   set_hours(tab, "Al", finish: "09:30")
   set_hours(tab, "Bo", finish: finish)

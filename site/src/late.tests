@@ -1,18 +1,16 @@
 // Where an appointment that takes anyone goes when its barber is behind.
 import test_tabs { BrowserTab, css, role, wait }
 import ./page_helpers {
-  book, edit_card, outcome, plan_break, planned, seat_by_hand, shop_of_al_and_bo, suggested,
-  walk_in,
+  add_and_seat, ask_to_seat, book, edit_card, outcome, plan_break, planned, shop_of_al_and_bo,
+  suggested, walk_in,
 }
 
 with test_tabs
 
-fn arrive(tab: BrowserTab, name: Str) { tab.click("Arrived: {name}") }
-
 // Joe sits down with Al at 9:00, and Pat takes anyone at 9:25.
 fn shop_with_pat_after_joe() -> BrowserTab {
   tab = shop_of_al_and_bo()
-  seat_by_hand(tab, "Joe", "Al")
+  add_and_seat(tab, "Joe", "Al")
   book(tab, "Pat", "Anyone", "09:25")
   tab
 }
@@ -22,7 +20,7 @@ test "someone who takes anyone waits for their barber, if moving would delay an 
   tab = shop_with_pat_after_joe()
   book(tab, "Kim", "Bo", "09:30")
   wait(25m)
-  arrive(tab, "Pat")
+  tab.click("Arrived: Pat")
   expect planned(tab, ["Pat", "Kim"]) == ["Al at 9:28 AM", "Bo at 9:30 AM"]
   expect suggested(tab).is_empty()
   book(tab, "Lee", "Al", "15:00")
@@ -37,7 +35,7 @@ test "they move to a barber who's free, and a walk-in gives way" {
   wait(24m)
   walk_in(tab, "Lee", "Bo")
   wait(1m)
-  arrive(tab, "Pat")
+  tab.click("Arrived: Pat")
   expect planned(tab, ["Pat", "Lee"]) == ["Bo at 9:25 AM", "Bo at 9:50 AM"]
   expect suggested(tab) == ["Seat Pat"]
 }
@@ -47,7 +45,7 @@ test "they don't move if that would delay a break" {
   tab = shop_with_pat_after_joe()
   plan_break(tab, "Bo", "09:30")
   wait(25m)
-  arrive(tab, "Pat")
+  tab.click("Arrived: Pat")
   expect planned(tab, ["Pat"]) == ["Al at 9:28 AM"] and suggested(tab).is_empty()
   expect tab.texts(css(".breaks li")) == ["Bo: 30 min at 9:30 AM"]
 }
@@ -63,8 +61,7 @@ test "they can follow the other barber's appointment, and stay behind it once pe
   tab.type("Name", "Joe")
   tab.click(role(:radio, "Skin fade"))
   tab.click("Add to the board")
-  tab.click("More for Joe")
-  tab.click("Seat with…")
+  ask_to_seat(tab, "Joe")
   expect tab.texts(css("dialog .option small"))[0] == "Delays Pat by 30 min."
   tab.click(css(".option", showing: "Al"))
   if is_penciled_in {
@@ -74,9 +71,9 @@ test "they can follow the other barber's appointment, and stay behind it once pe
 
   expect planned(tab, ["Kim", "Pat"]) == ["Bo at 9:30 AM", "Bo at 9:55 AM"]
   wait(1m)
-  arrive(tab, "Pat")
+  tab.click("Arrived: Pat")
   wait(5m)
-  arrive(tab, "Kim")
+  tab.click("Arrived: Kim")
   expect suggested(tab) == ["Seat Kim"]
   tab.click("Seat Kim")
   expect planned(tab, ["Pat"]) == ["Bo at 9:55 AM"]
@@ -87,9 +84,9 @@ test "someone who was moved for a booking doesn't take their old barber back fro
   tab = shop_of_al_and_bo()
   book(tab, "Pat", "Anyone", "09:25")
   book(tab, "Sam", "Al", "09:25")
-  seat_by_hand(tab, "Joe", "Bo")
+  add_and_seat(tab, "Joe", "Bo")
   wait(25m)
-  for name in ["Pat", "Sam"] { arrive(tab, name) }
+  for name in ["Pat", "Sam"] { tab.click("Arrived: {name}") }
   expect planned(tab, ["Sam", "Pat"]) == ["Al at 9:25 AM", "Bo at 9:28 AM"]
   expect suggested(tab) == ["Seat Sam"]
 }
@@ -108,7 +105,7 @@ test "a late booking whose barber has gone home can take anyone, once told whom 
   tab = shop_of_al_and_bo()
   book(tab, "Pat", "Bo", "09:05")
   book(tab, "Kim", "Al", "09:15")
-  arrive(tab, "Pat")
+  tab.click("Arrived: Pat")
   for button in ["Shop", "Bo is in today", "Board"] { tab.click(button) }
   wait(6m)
   edit_card(tab, "Pat")
@@ -122,7 +119,7 @@ test "a card only offers an appointment a saving that delays no other" {
   set_time_limit(120s)
   has_kim = each(true, false)
   tab = shop_of_al_and_bo()
-  seat_by_hand(tab, "Joe", "Al")
+  add_and_seat(tab, "Joe", "Al")
   book(tab, "Sam", "Al", "09:25")
   if has_kim { book(tab, "Kim", "Bo", "09:30") }
   wait(26m)

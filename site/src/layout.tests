@@ -1,4 +1,5 @@
 import test_tabs { css, open_tab }
+import ./page_helpers { edit_card }
 
 with test_tabs
 
@@ -6,8 +7,7 @@ test "every screen fits a phone and a tablet, even with a long name on it" {
   width = each(360, 800, 1024)
   tab = open_tab("/")
   tab.resize(width, 800)
-  tab.click("More for Sam")
-  tab.click("Edit…")
+  edit_card(tab, "Sam")
   tab.type("Name", "W".repeat(30))
   expect not tab.overflows_horizontally(css("dialog"))
   tab.click("Save")

@@ -1,5 +1,7 @@
 import test_tabs { BrowserTab, css, open_tab, role }
-import ./page_helpers { chairs, names_in, skip_ahead, ticket }
+import ./page_helpers {
+  ask_for_new_time, ask_to_seat, chairs, choose_from_menu, names_in, outcome, skip_ahead, ticket,
+}
 
 with test_tabs
 
@@ -47,8 +49,7 @@ test "a drop whose dialog is dismissed leaves the card where it was" {
 
 test "seating out of turn shows the cost first" {
   tab = open_tab("/")
-  tab.click("More for Theo")
-  tab.click("Seat with…")
+  ask_to_seat(tab, "Theo")
   expect tab.texts(css(".option .words")) == [
     "Marco Doesn't offer this service.",
     "Dee Has someone in the chair.",
@@ -61,14 +62,14 @@ test "seating out of turn shows the cost first" {
 test "stepping out starts from the time to be back, and shows what a later one costs" {
   tab = open_tab("/")
   tab.click("Step out: Ben")
-  expect tab.texts(css(".outcome"))
-    == ["Their place is held until 10:50 AM. They'd sit down at 10:54 AM with Marco."]
+  expect outcome(tab)
+    == "Their place is held until 10:50 AM. They'd sit down at 10:54 AM with Marco."
   tab.type("Back by", "11:10")
-  expect tab.texts(css(".outcome"))
-    == ["Their place is held until 11:10 AM. They'd sit down at 12:00 PM with Marco."]
+  expect outcome(tab)
+    == "Their place is held until 11:10 AM. They'd sit down at 12:00 PM with Marco."
   tab.type("Back by", "10:30")
   tab.click("Hold their place")
-  expect tab.texts(css(".outcome")) == ["That time has already passed."]
+  expect outcome(tab) == "That time has already passed."
   expect names_in(tab, "stepped_out") == ["Tom"]
 }
 
@@ -84,15 +85,13 @@ test "someone who's back in time keeps their place, and someone who's late goes 
 test "a customer who was seated by mistake goes back to their place" {
   tab = open_tab("/")
   tab.click("Seat: Sam")
-  tab.click("More for Sam")
-  tab.click("Back to waiting")
+  choose_from_menu(tab, "Sam", "Back to waiting")
   expect names_in(tab, "waiting") == ["Ben", "Jay", "Omar", "Sam", "Theo"]
 }
 
 test "when someone leaves, those behind move up" {
   tab = open_tab("/")
-  tab.click("More for Ben")
-  tab.click("Remove from the board")
+  choose_from_menu(tab, "Ben", "Remove from the board")
   expect ticket(tab, "Omar")[0] == "in 14 min"
 }
 
@@ -128,8 +127,7 @@ test "a missed appointment frees its slot, and joins the line if they turn up" {
 
 test "a new time that's agreed in time keeps the place" {
   tab = open_tab("/")
-  tab.click("More for Tom")
-  tab.click("Agree on a new time…")
+  ask_for_new_time(tab, "Tom")
   expect tab.value("Back by") == "10:55"
   tab.click("In 30 min")
   tab.click("Hold their place")
@@ -142,5 +140,5 @@ test "stepping out past one's turn says whom that holds up" {
   tab = open_tab("/")
   tab.click("Step out: Jay")
   tab.click("In 10 min")
-  expect tab.texts(css(".outcome"))[0].ends_with("10:50 AM with Dee. Delays Theo by 5 min.")
+  expect outcome(tab).ends_with("10:50 AM with Dee. Delays Theo by 5 min.")
 }

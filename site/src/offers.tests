@@ -1,6 +1,9 @@
 // What "Take anyone" says that it would cost the others.
 import test_tabs { BrowserTab, css, open_tab, wait }
-import ./page_helpers { book, in_a_sentence, open_on, put_back_since, shop_of_al_and_bo, walk_in }
+import ./page_helpers {
+  ask_to_seat, book, choose_from_menu, in_a_sentence, open_on, put_back_since, shop_of_al_and_bo,
+  walk_in,
+}
 import ./rules/days { busy_day, through_a_day }
 import ./rules/fixtures { small_shop }
 import ./rules/sample { Sample }
@@ -55,10 +58,8 @@ test "an offer names everyone whom it would delay, however many" {
 
 test "a card can leave the line while it has an offer" {
   tab = open_tab("/")
-  tab.click("More for Omar")
-  tab.click("Remove from the board")
-  tab.click("More for Ben")
-  tab.click("Seat with…")
+  choose_from_menu(tab, "Omar", "Remove from the board")
+  ask_to_seat(tab, "Ben")
   tab.click(css(".option:enabled"))
 
   // Ben has taken the chair that Tom wants.

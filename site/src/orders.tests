@@ -1,5 +1,5 @@
 import test_tabs { css, open_tab, role }
-import ./page_helpers { lane, names_in, ticket }
+import ./page_helpers { edit_card, lane, names_in, outcome, ticket }
 
 with test_tabs
 
@@ -14,8 +14,8 @@ test "a walk-in is quoted for each barber, and gets the time that was quoted" {
   ]
   tab.type("Name", "  Ann ")
   tab.click(role(:radio, "Marco"))
-  expect tab.texts(css(".outcome"))
-    == ["They'd sit down at 12:30 PM with Marco. Taking anyone would be 1 h sooner."]
+  expect outcome(tab)
+    == "They'd sit down at 12:30 PM with Marco. Taking anyone would be 1 h sooner."
   tab.click("Add to the board")
   expect tab.is_visible("Ann: about 1 h 50 min. Be back by 12:30 PM.")
   expect lane(tab, "Marco").last() == "Ann, 12:30 PM to 1:00 PM"
@@ -49,13 +49,12 @@ test "an appointment that clashes is refused, and one that fits says whom it del
   expect tab.texts(css(".option"))
     == ["Anyone Fits", "Marco Doesn't fit", "Dee Fits", "Yusuf Doesn't fit"]
   tab.type("Time", "11:10")
-  expect tab.texts(css(".outcome")) == ["That would run into Mr. Okafor's appointment."]
+  expect outcome(tab) == "That would run into Mr. Okafor's appointment."
   tab.type("Time", "11:45")
   tab.click("Add to the board")
-  expect tab.texts(css(".outcome")) == ["Marco isn't free for that until 12:00 PM."]
+  expect outcome(tab) == "Marco isn't free for that until 12:00 PM."
   tab.type("Time", "12:00")
-  expect tab.texts(css(".outcome"))
-    == ["They'd sit down at 12:00 PM with Marco. Delays Omar by 30 min."]
+  expect outcome(tab) == "They'd sit down at 12:00 PM with Marco. Delays Omar by 30 min."
   tab.click("Add to the board")
   expect names_in(tab, "booked") == ["Mr. Okafor", "Felix", "Kim"]
   expect ticket(tab, "Omar").has("30 min later than quoted")
@@ -70,8 +69,7 @@ test "an appointment who arrives early waits for their own time" {
 
 test "an edited card keeps its place" {
   tab = open_tab("/")
-  tab.click("More for Omar")
-  tab.click("Edit…")
+  edit_card(tab, "Omar")
   tab.type("Name", "Omar K")
   tab.click(role(:radio, "Beard trim"))
   tab.click(role(:radio, "Anyone"))

@@ -1,6 +1,6 @@
 // The page's clock starts just after 9:00 in UTC.
 import test_tabs { BrowserTab, css, open_blank_tab, open_tab, role, wait }
-import ./page_helpers { book, chairs, names_in, ticket }
+import ./page_helpers { book, chairs, edit_card, names_in, ticket, walk_in }
 
 with test_tabs
 
@@ -11,12 +11,6 @@ fn shop_with_one_barber() -> BrowserTab {
   tab.click("Add barber")
   tab.click("Board")
   tab
-}
-
-fn add_walk_in(tab: BrowserTab, name: Str) {
-  tab.click("Add walk-in")
-  tab.type("Name", name)
-  tab.press("enter")
 }
 
 test "a new shop is empty, and asks for a barber before a customer" {
@@ -31,7 +25,7 @@ test "a new shop is empty, and asks for a barber before a customer" {
 
 test "the waits count down by the real clock, and the next quote uses the pace that was timed" {
   tab = shop_with_one_barber()
-  for name in ["Ann", "Bob"] { add_walk_in(tab, name) }
+  for name in ["Ann", "Bob"] { walk_in(tab, name, "Anyone") }
   expect tab.is_visible("Ann can sit down now with Gus.")
   tab.click("Seat Ann")
   expect ticket(tab, "Bob")[0] == "in 25 min"
@@ -51,7 +45,7 @@ test "the clock is in the shop's own time zone" {
 
 test "a look at the sample, and a reload, leave the shop's own board alone" {
   tab = shop_with_one_barber()
-  add_walk_in(tab, "Ann")
+  walk_in(tab, "Ann", "Anyone")
   tab.click("Shop")
   tab.click("Show the sample Saturday")
   expect tab.is_disabled("Undo")
@@ -64,7 +58,7 @@ test "a look at the sample, and a reload, leave the shop's own board alone" {
 
 test "the next morning, the board offers to clear what was left" {
   tab = shop_with_one_barber()
-  add_walk_in(tab, "Ann")
+  walk_in(tab, "Ann", "Anyone")
   tab.click("Seat Ann")
   expect not tab.is_visible("Start a new day")
   tab.close()
@@ -76,13 +70,12 @@ test "the next morning, the board offers to clear what was left" {
 
 test "a new day keeps yesterday's no-show, once they've been booked for today" {
   tab = shop_with_one_barber()
-  add_walk_in(tab, "Ann")
+  walk_in(tab, "Ann", "Anyone")
   book(tab, "Sam", "Gus", "15:00")
   tab.close()
   wait(24h)
   morning = open_tab("/")
-  morning.click("More for Sam")
-  morning.click("Edit…")
+  edit_card(morning, "Sam")
   morning.type("Time", "11:00")
   morning.click("Save")
   morning.click("Start a new day")
@@ -98,7 +91,7 @@ test "a save that can't be read is reported" {
 
 test "the first card of the day can be dropped on an empty column" {
   tab = shop_with_one_barber()
-  add_walk_in(tab, "Ann")
+  walk_in(tab, "Ann", "Anyone")
   for column in ["in_chair", "done"] {
     tab.drag(css(".ticket h3"), css(".column.{column} .pile"))
     expect names_in(tab, column) == ["Ann"]

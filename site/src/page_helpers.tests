@@ -65,7 +65,13 @@ pub fn set_hours(tab: BrowserTab, barber: Str, start: Str? = none, finish: Str? 
 }
 
 // What the open form says would happen.
-pub fn outcome(tab: BrowserTab) -> Text { tab.texts(css(".outcome")).join("") }
+pub fn outcome(tab: BrowserTab) -> Text {
+  [line] = tab.texts(css(".outcome")) else panic("an open form has one outcome")
+  line
+}
+
+// Each customer's row in the Waiting room, which has to be showing.
+pub fn wall_rows(tab: BrowserTab) -> List<Text> { tab.texts(css(".turns li")) }
 
 // With whom and when each of these customers is planned.
 pub fn planned(tab: BrowserTab, names: [Str]) -> List<Text> {
@@ -94,16 +100,47 @@ pub fn walk_in(tab: BrowserTab, name: Str, barber: Str) {
   tab.click("Add to the board")
 }
 
-pub fn seat_by_hand(tab: BrowserTab, name: Str, barber: Str) {
-  walk_in(tab, name, barber)
+pub fn choose_from_menu(tab: BrowserTab, name: Str, item: Str) {
   tab.click("More for {name}")
-  tab.click("Seat with…")
+  tab.click(item)
+}
+
+// Each of these opens a form from a card's menu, and leaves it open.
+pub fn edit_card(tab: BrowserTab, name: Str) { choose_from_menu(tab, name, "Edit…") }
+
+pub fn ask_to_seat(tab: BrowserTab, name: Str) { choose_from_menu(tab, name, "Seat with…") }
+
+pub fn ask_to_step_out(tab: BrowserTab, name: Str) { choose_from_menu(tab, name, "Step out…") }
+
+pub fn ask_for_new_time(tab: BrowserTab, name: Str) {
+  choose_from_menu(tab, name, "Agree on a new time…")
+}
+
+pub fn seat_with(tab: BrowserTab, name: Str, barber: Str) {
+  ask_to_seat(tab, name)
   tab.click(css(".option", showing: barber))
 }
 
-pub fn edit_card(tab: BrowserTab, name: Str) {
-  tab.click("More for {name}")
-  tab.click("Edit…")
+// Adds a walk-in who wants this barber, and seats them there by hand.
+pub fn add_and_seat(tab: BrowserTab, name: Str, barber: Str) {
+  walk_in(tab, name, barber)
+  seat_with(tab, name, barber)
+}
+
+fn hold_until(tab: BrowserTab, back_by: Str) {
+  tab.type("Back by", back_by)
+  tab.click("Hold their place")
+}
+
+pub fn step_out(tab: BrowserTab, name: Str, back_by: Str) {
+  ask_to_step_out(tab, name)
+  hold_until(tab, back_by)
+}
+
+// The same, for someone who's out already.
+pub fn agree_on(tab: BrowserTab, name: Str, back_by: Str) {
+  ask_for_new_time(tab, name)
+  hold_until(tab, back_by)
 }
 
 // The break is for 30 minutes.

@@ -4,7 +4,7 @@ import ./page_helpers { names_in, shop_of_al_and_bo, walk_in }
 
 with test_tabs
 
-fn on_the_wall(tab: BrowserTab) -> List<Text> { tab.texts(css(".turns .who b")) }
+fn names_on_the_wall(tab: BrowserTab) -> List<Text> { tab.texts(css(".turns .who b")) }
 
 fn is_on_sample(tab: BrowserTab) -> Bool { tab.is_visible("This is a sample Saturday.") }
 
@@ -21,9 +21,9 @@ test "the wall keeps the shop while the desk looks at the sample, and so does a 
   look_at_sample(desk)
   desk.click("+5 min")
   expect is_on_sample(desk) and desk.texts(css(".clock")) == ["10:45 AM"]
-  expect on_the_wall(wall) == ["Pat"] and not is_on_sample(wall)
+  expect names_on_the_wall(wall) == ["Pat"] and not is_on_sample(wall)
   wall.reload()
-  expect on_the_wall(wall) == ["Pat"] and not is_on_sample(wall)
+  expect names_on_the_wall(wall) == ["Pat"] and not is_on_sample(wall)
   expect names_in(open_tab("/"), "waiting") == ["Pat"]
   desk.reload()
   expect not is_on_sample(desk)

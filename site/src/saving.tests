@@ -1,5 +1,7 @@
 import test_tabs { BrowserTab, css, open_tab, role }
-import ./page_helpers { chairs, lane, names_in, saved_day, skip_ahead, ticket }
+import ./page_helpers {
+  ask_to_seat, ask_to_step_out, chairs, edit_card, lane, names_in, saved_day, skip_ahead, ticket,
+}
 import ./rules/card { Order }
 
 with test_tabs
@@ -13,8 +15,7 @@ test "the board and the learned pace outlast a reload" {
   expect tab.texts(css(".clock")) == ["11:00 AM"] and names_in(tab, "done")[0] == "Sam"
 
   // Yusuf took 20 minutes over a trim that the menu has as 10, so his pace is now 15.
-  tab.click("More for Theo")
-  tab.click("Edit…")
+  edit_card(tab, "Theo")
   tab.click(role(:radio, "Beard trim"))
   tab.click("Save")
   expect lane(tab, "Yusuf")[0] == "Theo, 11:00 AM to 11:15 AM"
@@ -47,16 +48,14 @@ test "two windows share the board, and neither can undo the other's move" {
 
 test "a dialog gives way when another window seats its customer" {
   (desk, back_room) = (open_tab("/"), open_tab("/"))
-  desk.click("More for Sam")
-  desk.click("Step out…")
+  ask_to_step_out(desk, "Sam")
   back_room.click("Seat: Sam")
   expect desk.is_visible("That customer is no longer waiting")
 }
 
 test "saving a new name doesn't take back what another window changed while the form was open" {
   (desk, back_room) = (open_tab("/"), open_tab("/"))
-  desk.click("More for Omar")
-  desk.click("Edit…")
+  edit_card(desk, "Omar")
   desk.type("Name", "Omar K")
   back_room.click("Take anyone: 45 min sooner, with Dee")
   desk.click("Save")
@@ -66,8 +65,7 @@ test "saving a new name doesn't take back what another window changed while the 
 type Field = name | time | service | barber
 
 fn change_felix(tab: BrowserTab, field: Field) {
-  tab.click("More for Felix")
-  tab.click("Edit…")
+  edit_card(tab, "Felix")
   match field {
     :name => tab.type("Name", "Felix R")
     :time => tab.type("Time", "14:00")
@@ -93,8 +91,7 @@ test "when two windows edit different parts of a card at once, both changes are 
 
 test "a window that missed a change catches up, and doesn't act on its old suggestion" {
   (desk, other) = (open_tab("/"), open_tab("/", browser: "other"))
-  other.click("More for Theo")
-  other.click("Seat with…")
+  ask_to_seat(other, "Theo")
   other.click(css(".option:enabled"))
   desk.store(:local, "sample", other.stored(:local, "sample"), is_heard: false)
   desk.click("Seat: Sam")

@@ -1,5 +1,5 @@
 import test_tabs { BrowserTab, css, open_tab }
-import ./page_helpers { lane, skip_ahead, ticket }
+import ./page_helpers { edit_card, lane, ticket }
 
 with test_tabs
 
@@ -26,8 +26,7 @@ test "when a barber goes home, whoever wanted them is flagged, and can choose ag
   tab.click("Yusuf is in today")
   tab.click("Board")
   expect ticket(tab, "Tom").last() == "No barber who's in matches this card. Edit it to get a time."
-  tab.click("More for Tom")
-  tab.click("Edit…")
+  edit_card(tab, "Tom")
   tab.click("Anyone")
   tab.click("Save")
   expect lane(tab, "Marco")[1] == "Tom, 10:55 AM to 11:25 AM"

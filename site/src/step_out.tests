@@ -1,28 +1,18 @@
 // The Step out form, while another window or the clock changes the board.
 import test_tabs { BrowserTab, open_tab, wait }
-import ./page_helpers { shop_of_al_and_bo, ticket, walk_in }
+import ./page_helpers {
+  agree_on, ask_for_new_time, ask_to_step_out, shop_of_al_and_bo, ticket, walk_in,
+}
 
 with test_tabs
-
-fn ask_for_new_time(tab: BrowserTab) {
-  tab.click("More for Ann")
-  tab.click("Agree on a new time…")
-}
-
-fn agree_on(tab: BrowserTab, time: Str) {
-  ask_for_new_time(tab)
-  tab.type("Back by", time)
-  tab.click("Hold their place")
-}
 
 // Ann is out until 9:10, and the first window has the form for a new time open.
 fn two_windows() -> (BrowserTab, BrowserTab) {
   desk = shop_of_al_and_bo()
   walk_in(desk, "Ann", "Al")
-  desk.click("More for Ann")
-  desk.click("Step out…")
+  ask_to_step_out(desk, "Ann")
   desk.click("Hold their place")
-  ask_for_new_time(desk)
+  ask_for_new_time(desk, "Ann")
   expect desk.value("Back by") == "09:10"
   (desk, open_tab("/"))
 }
@@ -30,7 +20,7 @@ fn two_windows() -> (BrowserTab, BrowserTab) {
 test "a time that's left alone follows the one that another window agrees" {
   set_time_limit(120s)
   (desk, other) = two_windows()
-  agree_on(other, "09:45")
+  agree_on(other, "Ann", "09:45")
   expect desk.value("Back by") == "09:45"
   desk.click("Hold their place")
   wait(11m)
@@ -40,7 +30,7 @@ test "a time that's left alone follows the one that another window agrees" {
 test "it follows each change, even an Undo or the customer's return" {
   set_time_limit(120s)
   (desk, other) = two_windows()
-  for time in ["09:45", "09:30"] { agree_on(other, time) }
+  for time in ["09:45", "09:30"] { agree_on(other, "Ann", time) }
   expect desk.value("Back by") == "09:30"
   other.click("Undo")
   expect desk.value("Back by") == "09:45"
@@ -53,7 +43,7 @@ test "a time that's typed or picked is kept, even if it's one that was agreed" {
   (is_typed, kept) = each((true, "20"), (true, "10"), (false, "10"))
   (desk, other) = two_windows()
   if is_typed { desk.type("Back by", "09:{kept}") } else { desk.click("In 10 min") }
-  for time in ["09:20", "09:45"] { agree_on(other, time) }
+  for time in ["09:20", "09:45"] { agree_on(other, "Ann", time) }
   expect desk.value("Back by") == "09:{kept}"
   desk.click("Hold their place")
   expect ticket(other, "Ann")[2] == "Al at 9:{kept} AM Due back by 9:{kept} AM"
@@ -63,8 +53,7 @@ test "the clock alone doesn't change the time, whether it was agreed or offered"
   set_time_limit(120s)
   (desk, other) = two_windows()
   walk_in(other, "Ben", "Bo")
-  other.click("More for Ben")
-  other.click("Step out…")
+  ask_to_step_out(other, "Ben")
   wait(11m)
   expect [desk, other].map(tab => tab.value("Back by")) == ["09:10", "09:10"]
 }

@@ -1,5 +1,5 @@
 import test_tabs { css, open_tab }
-import ./page_helpers { lane, names_in, open_on, skip_ahead, ticket }
+import ./page_helpers { lane, names_in, open_on, skip_ahead, step_out, ticket, wall_rows }
 import ./rules/fixtures { al, haircut, join, small_shop }
 import ./rules/sample { Sample }
 
@@ -77,9 +77,7 @@ test "a quote that the shop has missed is only replaced if the customer stays ou
   skip_ahead(tab, 10)
   expect ticket(tab, "Jay")[2..]
     == ["Dee at 10:53 AM Be back by 10:50 AM", "8 min later than quoted"]
-  tab.click("Step out: Jay")
-  tab.type("Back by", back_by)
-  tab.click("Hold their place")
+  step_out(tab, "Jay", back_by)
   tab.click("Back: Jay")
   skip_ahead(tab, 5)
   for button in ["Done: Luis", "Seat: Jay", "Done: Jay"] { tab.click(button) }
@@ -97,7 +95,7 @@ test "someone who's out past their return time, but early for their appointment,
   skip_ahead(tab, 5)
   expect ticket(tab, "Felix").last() == "Yusuf at 11:45 AM"
   tab.click("Waiting room")
-  expect tab.texts(css(".turns li")).has("11:45 AM Felix with Yusuf Appointment")
+  expect wall_rows(tab).has("11:45 AM Felix with Yusuf Appointment")
 }
 
 test "whoever is out, and however late, every time to be back is still to come" {

@@ -1,6 +1,9 @@
 import json
 import test_tabs { BoundingBox, BrowserTab, css, open_tab, wait }
-import ./page_helpers { book, open_on, set_shop_hours, shop_of_al_and_bo, skip_ahead, walk_in }
+import ./page_helpers {
+  book, choose_from_menu, open_on, set_shop_hours, shop_of_al_and_bo, skip_ahead, walk_in,
+  wall_rows,
+}
 import ./rules/card { Order }
 import ./rules/fixtures { al, bo, haircut, join, small_shop }
 import ./rules/sample { Sample, saturday }
@@ -16,7 +19,7 @@ fn wall_tab() -> BrowserTab {
 
 test "the wall lists customers in the order in which they'll sit down" {
   tab = wall_tab()
-  expect tab.texts(css(".turns li")) == [
+  expect wall_rows(tab) == [
     "Now Sam with Yusuf Take a seat",
     "10:45 AM Jay with Dee Be back by 10:45 AM",
     "10:54 AM Ben with Marco Be back by 10:50 AM 9 min sooner with anyone",
@@ -68,7 +71,7 @@ test "someone whose barber has gone home is still waiting, but a no-show isn't" 
   walk_in(desk, "Ann", "Al")
   for button in ["Shop", "Al is in today", "Board"] { desk.click(button) }
   expect greeting(wall) == ["Ann: please see us at the desk."]
-  for button in ["More for Ann", "Remove from the board"] { desk.click(button) }
+  choose_from_menu(desk, "Ann", "Remove from the board")
   book(desk, "Pat", "Bo", "09:05")
   wait(16m)
   expect greeting(wall) == ["Nobody is waiting. Come on in.", "Pat: please see us at the desk."]
@@ -143,7 +146,7 @@ fn bottom_of(tab: BrowserTab, selector: Str) -> F64 {
 
 test "a screen on the wall shows twenty customers, with no scrolling" {
   tab = wall_of(saturday_with(20))
-  rows = tab.texts(css(".turns li"))
+  rows = wall_rows(tab)
   expect rows.size == 20 and tab.texts(css(".more")).is_empty()
   expect rows[19] == "6:00 PM Guest 20 with Marco Be back by 6:00 PM 6 h 30 min sooner with anyone"
   expect tab.count(css(".menu li")) == 5
@@ -160,7 +163,7 @@ test "with more than twenty, the wall shows the soonest and counts the rest" {
 
 test "a phone lists everyone, and scrolls" {
   tab = wall_of(saturday_with(23), width: 390, height: 800)
-  expect tab.texts(css(".turns li")).size == 23 and tab.texts(css(".more")).is_empty()
+  expect wall_rows(tab).size == 23 and tab.texts(css(".more")).is_empty()
   expect bottom_of(tab, "html") > bottom_of(tab, ".turns li")
 }
 
@@ -199,7 +202,7 @@ test "whatever is on the wall is whole, in view and clear of the rest" {
   height = each(1080, 950)
   day = saturday_with(waiting)
   tab = wall_of(if is_crowded { crowded(day) } else { day }, height: height)
-  expect tab.texts(css(".turns li")).size == min(waiting, 20)
+  expect wall_rows(tab).size == min(waiting, 20)
   expect tab.texts(css(".more")) == if waiting > 20 { ["and {waiting - 20} more"] } else { [] }
   expect tab.texts(css(".menu li")).size == if is_crowded { 12 } else { 5 }
   expect bottom_of(tab, "html, .wall") <= F64(height)
