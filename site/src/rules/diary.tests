@@ -5,7 +5,7 @@ import ./advice { seat, start_break }
 import ./card { Card, Order }
 import ./chair { chair_of, minutes_left }
 import ./diary_days {
-  Ask, Day, Few, What, day_that_falls_behind, edited, order_for, three_chairs, through_a_day,
+  Ask, Day, UpToNine, What, day_that_falls_behind, edited, order_for, three_chairs, through_a_diary,
   turns_in, with_hours,
 }
 import ./diary_model { Fit, Turn, ways_to_fit }
@@ -94,7 +94,7 @@ test "a booking gets the first barber who'd do, and moves nobody without need" (
   steps: Day,
   ask: Ask,
 ) {
-  through_a_day(steps, (shop, now) => {
+  through_a_diary(steps, (shop, now) => {
     editing = edited(shop, ask)
 
     // Someone who takes anyone and is late may move to an opening, which this model can't
@@ -136,7 +136,7 @@ test "a booking fits just when some move makes room, even with customers running
   steps: Day,
   ask: Ask,
 ) {
-  through_a_day(steps, (shop, now) => {
+  through_a_diary(steps, (shop, now) => {
     for wanted in choices {
       compare_with_every_move(shop, edited(shop, ask), order_for(ask, wanted, now), now)
     }
@@ -160,11 +160,11 @@ test "a customer who's late doesn't take the barber whom an edit needs" {
 // Returns false if nobody who takes anyone ends up late.
 fn compare_every_booking(seed: Int) -> ignorable Bool {
   var last = three_chairs(), now = 0
-  through_a_day(day_that_falls_behind(seed), (shop, time) => { (last, now) = (shop, time) })
+  through_a_diary(day_that_falls_behind(seed), (shop, time) => { (last, now) = (shop, time) })
   if not has_late_anyone(last, now) { return false }
   for after in 0..=9 {
     for service in 1..=2 {
-      for editing in [none, some(Few(0)), 1, 2] {
+      for editing in [none, some(UpToNine(0)), 1, 2] {
         ask = Ask { service, after, editing }
         for wanted in choices {
           compare_with_every_move(last, edited(last, ask), order_for(ask, wanted, now), now)
@@ -196,7 +196,7 @@ test "a booking doesn't have to find a move that's there and back" {
 // A day that falls behind, and then gets hours and a line of walk-ins.
 fn day_near_closing(seed: Int) -> (Shop, Minute) {
   var shop = three_chairs(), now = 0, rng = random.new(seed)
-  through_a_day(day_that_falls_behind(seed), (last, time) => { (shop, now) = (last, time) })
+  through_a_diary(day_that_falls_behind(seed), (last, time) => { (shop, now) = (last, time) })
   for _ in 0..rng.below(4) {
     wanted = if rng.chance(0.5) { some(rng.between(1, 3)) } else { none }
     shop.add(Order { name: "Lee", service: 1, wanted }, now)
@@ -208,7 +208,7 @@ fn day_near_closing(seed: Int) -> (Shop, Minute) {
 fn compare_near_closing(seed: Int) {
   (shop, now) = day_near_closing(seed)
   for after in 0..=9 {
-    for editing in [none, some(Few(0))] {
+    for editing in [none, some(UpToNine(0))] {
       ask = Ask { service: What(1 + (seed + after) % 2), after, editing }
       id = edited(shop, ask)
       for wanted in choices {
@@ -248,7 +248,7 @@ test "if a barber fits, anyone fits, unless that's only a late booking left as i
   steps: Day,
   ask: Ask,
 ) {
-  through_a_day(steps, (shop, now) => {
+  through_a_diary(steps, (shop, now) => {
     editing = edited(shop, ask)
     if fitting(shop, editing, order_for(ask, none, now), now) is not none { return }
     for barber in 1..=3 {
@@ -261,7 +261,7 @@ test "if a barber fits, anyone fits, unless that's only a late booking left as i
 }
 
 test "a booking makes no appointment later, and changes nobody's order" (steps: Day, ask: Ask) {
-  through_a_day(steps, (shop, now) => {
+  through_a_diary(steps, (shop, now) => {
     editing = edited(shop, ask)
     for wanted in choices {
       trial = fitting(shop, editing, order_for(ask, wanted, now), now) else continue
@@ -301,9 +301,9 @@ fn work_until(edit shop: Shop, from: Minute, end: Minute, early: Int) {
 test "after a booking and a reload, everyone sits down as promised while no barber is behind" (
   steps: Day,
   ask: Ask,
-  early: Few,
+  early: UpToNine,
 ) {
-  through_a_day(steps, (shop, now) => {
+  through_a_diary(steps, (shop, now) => {
     trial = fitting(shop, none, order_for(ask, none, now), now) else return
     promised = diary(trial.shop, now)
     has_run_over = shop.cards.any(card => minutes_left(shop, card, now) is some(left) and left < 0)

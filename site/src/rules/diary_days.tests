@@ -27,21 +27,21 @@ pub fn three_chairs() -> Shop {
 
 pub type Who = Int where 1 <= it <= 3
 pub type What = Int where 1 <= it <= 2
-pub type Few = Int where 0 <= it <= 9
+pub type UpToNine = Int where 0 <= it <= 9
 
 // `after` counts five minutes at a time, and `editing` is a position among the appointments.
-pub data Ask { service: What, after: Few, editing: Few? }
+pub data Ask { service: What, after: UpToNine, editing: UpToNine? }
 
-pub type Step =
+pub type DiaryStep =
   | book(ask: Ask, wanted: Who)
   | book_anyone(ask: Ask)
-  | plan_break(barber: Who, after: Few)
+  | plan_break(barber: Who, after: UpToNine)
   | seat_walk_in(barber: Who)
-  | step_out(place: Few, after: Few)
-  | cancel(place: Few)
-  | pass(minutes: Few)
+  | step_out(place: UpToNine, after: UpToNine)
+  | cancel(place: UpToNine)
+  | pass(minutes: UpToNine)
 
-pub type Day = List<Step> where it.size <= 25
+pub type Day = List<DiaryStep> where it.size <= 25
 
 pub fn edited(shop: Shop, ask: Ask) -> Int? {
   shop.cards.filter(card => card.stage is :booked).get(try ask.editing)?.id
@@ -51,7 +51,7 @@ pub fn order_for(ask: Ask, wanted: Int?, now: Minute) -> Order {
   Order { name: "Pat", service: ask.service, wanted, appointment: now + ask.after * 5 }
 }
 
-fn take_step(edit shop: Shop, edit now: Minute, step: Step) {
+fn take_step(edit shop: Shop, edit now: Minute, step: DiaryStep) {
   match step {
     :book(ask, wanted) => take_order(edit shop, edited(shop, ask), order_for(ask, wanted, now), now)
     :book_anyone(ask) => take_order(edit shop, edited(shop, ask), order_for(ask, none, now), now)
@@ -66,7 +66,7 @@ fn take_step(edit shop: Shop, edit now: Minute, step: Step) {
 }
 
 // Checks the shop after each step that it allows.
-pub fn through_a_day(steps: [Step], check: fn(Shop, Minute)) {
+pub fn through_a_diary(steps: [DiaryStep], check: fn(Shop, Minute)) {
   var shop = three_chairs(), now = 0
   for step in steps {
     take_step(edit shop, edit now, step) catch _ { continue }
@@ -75,14 +75,14 @@ pub fn through_a_day(steps: [Step], check: fn(Shop, Minute)) {
 }
 
 // The diary fills up, and then walk-ins and breaks are put in its way.
-pub fn day_that_falls_behind(seed: Int) -> List<Step> {
+pub fn day_that_falls_behind(seed: Int) -> List<DiaryStep> {
   var rng = random.new(seed)
   (bookings, span) = (rng.between(2, 8), rng.between(2, 10))
   List.filled_by(bookings + rng.between(2, 8), i => {
-    (barber, few) = (Who(rng.between(1, 3)), Few(rng.below(span)))
-    ask = Ask { service: What(rng.between(1, 2)), after: Few(rng.below(span)), editing: none }
-    booking: Step = if rng.chance(0.7) { :book_anyone(ask) } else { :book(ask, barber) }
-    upsets: List<Step> = [
+    (barber, few) = (Who(rng.between(1, 3)), UpToNine(rng.below(span)))
+    ask = Ask { service: What(rng.between(1, 2)), after: UpToNine(rng.below(span)), editing: none }
+    booking: DiaryStep = if rng.chance(0.7) { :book_anyone(ask) } else { :book(ask, barber) }
+    upsets: List<DiaryStep> = [
       :seat_walk_in(barber),
       :seat_walk_in(barber),
       :plan_break(barber, few),

@@ -3,7 +3,7 @@ import ./advice { cost_of, later_breaks, seat }
 import ./card { Order }
 import ./chair { Chair, chair_of }
 import ./diary_days { three_chairs, with_hours }
-import ./fixtures { al, bo, haircut, join, small_shop, trim }
+import ./fixtures { al, bo, haircut, join, planned_for, small_shop, trim }
 import ./late { settle }
 
 fn arrives(edit shop: Shop, service: Int, wanted: Int?, booked: Minute) -> ignorable Int {
@@ -16,10 +16,6 @@ fn arrives(edit shop: Shop, service: Int, wanted: Int?, booked: Minute) -> ignor
 fn early_with(shop: Shop, barber: Int, now: Minute) -> Int? {
   :early(card, _) = chair_of(shop, barber, forecast(shop, now), now) else return none
   card.id
-}
-
-fn turn_of(shop: Shop, id: Int) -> (Int, Minute)? {
-  slot_of(forecast(shop, 0), id).map(slot => (slot.barber, slot.start))
 }
 
 test "someone who's too long for the gap doesn't hold up the next who's early" {
@@ -45,9 +41,9 @@ test "a cut can run into the slot of someone who takes anyone, if they're no lat
   out = join(edit shop, haircut)
   shop.step_out(out, 5, 0)
   pat = arrives(edit shop, trim, al, 60)
-  expect turn_of(shop, out) == (al, 5) and early_with(shop, al, 0) == pat
+  expect planned_for(shop, out, 0) == (al, 5) and early_with(shop, al, 0) == pat
   seat(edit shop, pat, al, 0)
-  expect turn_of(shop, out) == (bo, 5)
+  expect planned_for(shop, out, 0) == (bo, 5)
 }
 
 // The haircut would move from Bo into the time that's freed, and take the trim's gap.
@@ -60,7 +56,7 @@ test "a cut that fits the gap isn't suggested, if whoever moves up would delay a
   expect chair_of(shop, al, forecast(shop, 0), 0) == :free(20)
   var after = copy shop
   seat(edit after, pat, al, 0)
-  expect [shop, after].map(it => turn_of(it, last)) == [(al, 20), (al, 55)]
+  expect [shop, after].map(it => planned_for(it, last, 0)) == [(al, 20), (al, 55)]
 }
 
 // The walk-in would run 10 minutes past Bo's finish, and would rather run 5 past Al's.
@@ -81,9 +77,9 @@ test "whoever had moved to another barber stays there, as for any suggestion" {
   var shop = small_shop()
   pat = arrives(edit shop, trim, al, 10)
   kim = arrives(edit shop, haircut, none, 15)
-  expect turn_of(shop, kim) == (bo, 15) and early_with(shop, al, 0) == pat
+  expect planned_for(shop, kim, 0) == (bo, 15) and early_with(shop, al, 0) == pat
   seat(edit shop, pat, al, 0)
-  expect turn_of(shop, kim) == (bo, 15)
+  expect planned_for(shop, kim, 0) == (bo, 15)
 }
 
 // Pat stays past Al's finish only because Lee has been fitted in ahead of both Pat and Kim.
@@ -93,10 +89,10 @@ test "someone who was fitted in stops holding another back once they've sat down
   lee = arrives(edit shop, trim, al, 15)
   shop.step_out(pat, 30, 0)
   shop.set_own_hours(al, none, 35, 0)
-  expect [lee, pat, kim].map(id => turn_of(shop, id)) == [(al, 15), (al, 30), (al, 40)]
+  expect [lee, pat, kim].map(id => planned_for(shop, id, 0)) == [(al, 15), (al, 30), (al, 40)]
   expect early_with(shop, al, 0) == lee
   seat(edit shop, lee, al, 0)
-  expect [pat, kim].map(id => turn_of(shop, id)) == [(3, 30), (al, 10)]
+  expect [pat, kim].map(id => planned_for(shop, id, 0)) == [(3, 30), (al, 10)]
 }
 
 // It's minute 20. Most appointments are in the shop, and most walk-ins are out.

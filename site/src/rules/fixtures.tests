@@ -1,5 +1,6 @@
 // A small shop for the tests of the rules. Al does both services, and Bo only does haircuts.
 import ./card { Order }
+import ./forecast { forecast, slot_of }
 import ./planner { Minute }
 import ./shop { Shop }
 import ./team { Barber, Service, Team }
@@ -30,4 +31,9 @@ pub fn join(
   booked: Minute? = none,
 ) -> ignorable Int {
   shop.add(Order { name: "Pat", service, wanted, appointment: booked }, 0)
+}
+
+// The barber and the start that the forecast gives a card.
+pub fn planned_for(shop: Shop, id: Int, now: Minute) -> (Int, Minute)? {
+  slot_of(forecast(shop, now), id).map(slot => (slot.barber, slot.start))
 }

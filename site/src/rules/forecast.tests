@@ -1,10 +1,9 @@
-import ./fixtures { al, bo, haircut, join, small_shop, trim }
+import ./fixtures { al, bo, haircut, join, planned_for, small_shop, trim }
 import ./hours { ClockTime }
 
 // The barber and the start for each card, in the order of the line.
 fn starts(shop: Shop, now: Minute) -> List<(Int, Minute)?> {
-  slots = forecast(shop, now)
-  shop.cards.map(card => slot_of(slots, card.id).map(slot => (slot.barber, slot.start)))
+  shop.cards.map(card => planned_for(shop, card.id, now))
 }
 
 test "someone who'll take anyone passes those who are waiting for one barber" {

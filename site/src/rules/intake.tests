@@ -1,5 +1,5 @@
 import json
-import ./fixtures { al, bo, haircut, join, small_shop, trim }
+import ./fixtures { al, bo, haircut, join, planned_for, small_shop, trim }
 import ./team { Name }
 
 fn booking(at: Minute) -> Order {
@@ -31,10 +31,6 @@ test "an appointment that's running late can still be renamed" {
 }
 
 fn with_anyone(at: Minute) -> Order { Order { ..booking(at), wanted: none } }
-
-fn planned_for(shop: Shop, id: Int, now: Minute) -> (Int, Minute)? {
-  slot_of(forecast(shop, now), id).map(slot => (slot.barber, slot.start))
-}
 
 test "a booking with anyone takes a free barber before it moves someone" {
   var shop = small_shop()

@@ -3,7 +3,7 @@ import random
 import ./advice { hold_place, seat, start_break, suggested_barber, take_anyone, time_to_be_back }
 import ./card { Order }
 import ./chair { chair_of }
-import ./diary_days { day_that_falls_behind, three_chairs, through_a_day, turns_in, with_hours }
+import ./diary_days { day_that_falls_behind, three_chairs, through_a_diary, turns_in, with_hours }
 import ./diary_model { Turn, is_over, play, stay }
 import ./forecast { forecast }
 import ./hours { ClockTime }
@@ -43,7 +43,7 @@ fn crowded_shop(seed: Int) -> Shop {
 
 // Each is checked with no hours, and then with some.
 fn on_late_days(seed: Int, check: fn(Shop, Minute)) {
-  through_a_day(day_that_falls_behind(seed), (shop, now) => {
+  through_a_diary(day_that_falls_behind(seed), (shop, now) => {
     check(shop, now)
     check(with_hours(shop, seed, now), now)
   })
