@@ -1,7 +1,7 @@
 import test_tabs { BrowserTab, css, open_tab, role, wait }
 import ./page_helpers {
-  ask_to_book, book, chairs, edit_card, lane, open_on, outcome, plan_break, planned, saved_day,
-  set_hours, shop_of_al_and_bo, skip_ahead, suggested, walk_in,
+  ask_to_book, ask_to_seat, book, chairs, edit_card, lane, open_on, outcome, plan_break, planned,
+  saved_day, set_hours, shop_of_al_and_bo, skip_ahead, suggested, ticket, walk_in,
 }
 import ./rules/days { busy_day, through_a_day }
 import ./rules/fixtures { small_shop }
@@ -55,6 +55,42 @@ test "starting a break in its planned minute makes no walk-in or appointment lat
   wait(1m)
   tab.reload()
   expect planned(tab, ["Pat", "Kim"]) == promised[..2]
+}
+
+test "ending that break early lets whoever it held back move, and can delay another unasked" {
+  set_time_limit(120s)
+  tab = shop_of_al_and_bo()
+  book(tab, "Pat", "Anyone", "09:00")
+  book(tab, "Kim", "Al", "09:25")
+  for arrival in ["Pat", "Kim"] { tab.click("Arrived: {arrival}") }
+  set_hours(tab, "Al", start: "10:00")
+  plan_break(tab, "Al", "09:30")
+  wait(30m)
+  walk_in(tab, "Ann", "Bo")
+  tab.click("Start break")
+
+  // The next button is in the same place, so a quicker press would count as a double click.
+  wait(1s)
+  tab.click("End break")
+  expect planned(tab, ["Pat", "Ann", "Kim"]) == ["Bo at 9:30 AM", "Bo at 9:55 AM", "Al at 10:00 AM"]
+}
+
+test "seating someone by hand ends the barber's break, and their card counts down to the end" {
+  set_time_limit(120s)
+  tab = shop_of_al_and_bo()
+  plan_break(tab, "Al", "09:00")
+  expect chairs(tab)[0] == "Break is due"
+  tab.click("Start break")
+  walk_in(tab, "Ann", "Al")
+  expect planned(tab, ["Ann"]) == ["Al at 9:30 AM"]
+  ask_to_seat(tab, "Ann")
+  expect tab.texts(css(".option .words"))[0] == "Al Ends the break. Delays nobody."
+  tab.click(css(".option", showing: "Al"))
+  expect lane(tab, "Al") == ["Ann, 9:00 AM to 9:25 AM"]
+  wait(25m)
+  expect ticket(tab, "Ann")[0] == "Finishing"
+  wait(1m)
+  expect ticket(tab, "Ann")[0] == "1 min over"
 }
 
 test "a break needs a length, and a time that's still to come" {

@@ -1,8 +1,8 @@
 // When a chair suggests an appointment that has come in ahead of its time.
 import test_tabs { BrowserTab, css, role, wait }
 import ./page_helpers {
-  add_and_seat, book, chairs, lane, plan_break, planned, set_hours, shop_of_al_and_bo, step_out,
-  suggested, walk_in, wall_rows,
+  add_and_seat, ask_to_seat, book, chairs, choose_from_menu, lane, plan_break, planned, set_hours,
+  shop_of_al_and_bo, step_out, suggested, ticket, walk_in, wall_rows,
 }
 
 with test_tabs
@@ -122,6 +122,32 @@ test "once they've sat down, their time can be booked again" {
   tab.click("Seat Pat")
   book(tab, "Kim", "Al", "09:30")
   expect planned(tab, ["Kim"]) == ["Al at 9:30 AM"]
+}
+
+test "if they're then sent back to waiting, whoever was booked into their time is delayed unasked" {
+  set_time_limit(120s)
+  tab = shop_of_al_and_bo()
+  book(tab, "Pat", "Al", "09:30")
+  expect tab.is_visible("Pat is booked for 9:30 AM.")
+  tab.click("Arrived: Pat")
+  tab.click("Seat Pat")
+  book(tab, "Kim", "Al", "09:30")
+  choose_from_menu(tab, "Pat", "Back to waiting")
+  expect planned(tab, ["Pat"]) == ["Al at 9:30 AM"]
+  expect ticket(tab, "Kim")[2..4]
+    == ["Al at 9:55 AM Held until 9:40 AM", "25 min later than booked"]
+}
+
+test "seating someone early by hand doesn't name the break that it puts back" {
+  set_time_limit(120s)
+  tab = shop_of_al_and_bo()
+  plan_break(tab, "Al", "09:10")
+  comes_early(tab, "Pat", "Al", "10:00")
+  expect chairs(tab)[0] == "Free until 9:10 AM"
+  ask_to_seat(tab, "Pat")
+  expect tab.texts(css(".option .words"))[0] == "Al Delays nobody."
+  tab.click(css(".option", showing: "Al"))
+  expect lane(tab, "Al") == ["Pat, 9:00 AM to 9:25 AM", "Break, 9:25 AM to 9:55 AM"]
 }
 
 test "a long name doesn't hide how early they are" {

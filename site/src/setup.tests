@@ -1,5 +1,5 @@
 import test_tabs { BrowserTab, css, open_tab }
-import ./page_helpers { edit_card, lane, ticket }
+import ./page_helpers { chairs, edit_card, lane, shop_of_al_and_bo, ticket, walk_in }
 
 with test_tabs
 
@@ -59,4 +59,27 @@ test "a new time on the menu changes the plan, and a new service gets a quote" {
   tab.click("Board")
   expect lane(tab, "Yusuf")[0] == "Sam, 10:40 AM to 10:52 AM"
   expect tab.texts(css(".quotes li")).last() == "Line-up 44 min"
+}
+
+test "a barber or a service is only removed if no card needs it, and a new name reaches the cards" {
+  set_time_limit(120s)
+  tab = shop_of_al_and_bo()
+  walk_in(tab, "Ann", "Al")
+  tab.click("Shop")
+  for needed in ["Al", "Haircut"] {
+    // Each refusal has to bring a notice of its own.
+    tab.reload()
+    tab.click("Remove {needed}")
+    expect tab.is_visible("A customer on the board still needs that.")
+  }
+
+  tab.click("Remove Bo")
+  tab.click("Remove Hot shave")
+  tab.type("Al's name", "Alf")
+  tab.press("enter")
+  tab.click("Board")
+  expect chairs(tab).size == 1
+  expect ticket(tab, "Ann")[1..] == ["Haircut, wants Alf", "Alf at 9:00 AM"]
+  expect tab.texts(css(".quotes li"))
+    == ["Haircut 25 min", "Skin fade 25 min", "Beard trim 25 min", "Kid's cut 25 min"]
 }

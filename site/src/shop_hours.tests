@@ -43,6 +43,14 @@ test "a closing time that isn't after the opening is refused, and its field is p
   expect (tab.value(today_field("opens")), tab.value(today_field("closes"))) == ("09:30", "17:00")
 }
 
+test "a closing time of 12:00 AM is the start of the day, and 11:59 PM is its end" {
+  tab = shop_of_al_and_bo()
+  set_shop_hours(tab, "", "00:00")
+  expect tab.texts(css(".quotes b")) == List.filled(5, "No time today")
+  set_shop_hours(tab, "", "23:59")
+  expect tab.texts(css(".quotes b")) == List.filled(5, "No wait")
+}
+
 test "a half-typed closing time leaves the saved one alone, and a cleared one is no limit" {
   set_time_limit(120s)
   tab = shop_of_al_and_bo()

@@ -1,7 +1,8 @@
 // The Step out form, while another window or the clock changes the board.
 import test_tabs { BrowserTab, open_tab, wait }
 import ./page_helpers {
-  agree_on, ask_for_new_time, ask_to_step_out, shop_of_al_and_bo, ticket, walk_in,
+  agree_on, ask_for_new_time, ask_to_step_out, edit_card, outcome, planned, shop_of_al_and_bo,
+  step_out, ticket, walk_in,
 }
 
 with test_tabs
@@ -56,4 +57,22 @@ test "the clock alone doesn't change the time, whether it was agreed or offered"
   ask_to_step_out(other, "Ben")
   wait(11m)
   expect [desk, other].map(tab => tab.value("Back by")) == ["09:10", "09:10"]
+}
+
+test "someone who has lost their place can agree on a new one, at the end of the line" {
+  set_time_limit(120s)
+  tab = shop_of_al_and_bo()
+  walk_in(tab, "Ann", "Al")
+  step_out(tab, "Ann", "09:05")
+  walk_in(tab, "Ben", "Al")
+  wait(6m)
+  edit_card(tab, "Ann")
+  expect outcome(tab) == "They've lost their place, and get a time when they come in."
+  tab.click("Cancel")
+  ask_for_new_time(tab, "Ann")
+  tab.type("Back by", "09:10")
+  expect outcome(tab)
+    == "A new place at the end of the line is held until 9:10 AM. They'd sit down at 9:31 AM with Al."
+  tab.click("Hold their place")
+  expect planned(tab, ["Ben", "Ann"]) == ["Al at 9:06 AM", "Al at 9:31 AM"]
 }

@@ -77,6 +77,22 @@ test "someone whose barber has gone home is still waiting, but a no-show isn't" 
   expect greeting(wall) == ["Nobody is waiting. Come on in.", "Pat: please see us at the desk."]
 }
 
+test "no-shows can crowd someone who's waiting out of the call to the desk" {
+  set_time_limit(120s)
+  desk = shop_of_al_and_bo()
+  book(desk, "Pat", "Al", "09:05")
+  book(desk, "Kim", "Bo", "09:05")
+  book(desk, "Lee", "Al", "09:30")
+  book(desk, "Sam", "Bo", "09:30")
+  wait(45m)
+  walk_in(desk, "Ann", "Al")
+  for button in ["Shop", "Al is in today", "Board"] { desk.click(button) }
+  wall = wall_tab()
+  expect greeting(wall) == ["Pat, Kim, Lee, and 2 others: please see us at the desk."]
+  choose_from_menu(desk, "Pat", "Remove from the board")
+  expect greeting(wall) == ["Kim, Lee, Sam, and Ann: please see us at the desk."]
+}
+
 type Customer = waiting | arrived | out | late_back | booked | no_show | in_chair | done
 type Upset = no_upset | gone_home | not_offered | all_gone_home | closed
 
