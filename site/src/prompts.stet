@@ -2,7 +2,6 @@
 import unicode
 import widgets/toasts
 import ./desk
-import ./rules/advice { is_free }
 import ./rules/card { Card, Order }
 import ./rules/columns { Column, column_of }
 import ./rules/planner { Minute }
@@ -92,7 +91,7 @@ fn bring_in(card: Card) {
 // There's nothing to ask if the suggested barber is the one they want, or the only one who's free.
 fn seat(card: Card) {
   free = desk.shop.team.choices(card.order.service, card.order.wanted)
-    .count(choice => { is_free(desk.shop, choice.barber, desk.now) })
+    .count(choice => desk.shop.is_chair_free(choice.barber, desk.now))
   if desk.suggestion_for(card.id) is some(barber) and free == 1 {
     desk.seat(card.id, barber)
   } else {

@@ -21,16 +21,12 @@ pub data Cost { delayed: List<Delay>, kept: List<Slot> }
 
 pub fn Cost.is_nothing(self) -> Bool { @delayed.is_empty() and @kept.is_empty() }
 
-pub fn is_free(shop: Shop, barber: Int, now: Minute) -> Bool {
-  shop.customer_of(barber) is none and shop.running_break(barber, now) is none
-}
-
 // The barber whom this customer should sit down with, if their turn has come. That's only ever what
 // the forecast has planned for this minute, so a later walk-in comes first only in a gap that was
 // left over. early.stet has the suggestions that are ahead of the forecast.
 pub fn suggested_barber(shop: Shop, card: Card, slots: [Slot], now: Minute) -> Int? {
   slot = try slot_of(slots, card.id)
-  if card.stage is :waiting and slot.start == now and is_free(shop, slot.barber, now) {
+  if card.stage is :waiting and slot.start == now and shop.is_chair_free(slot.barber, now) {
     slot.barber
   } else {
     none
@@ -73,7 +69,7 @@ fn is_suggested(shop: Shop, id: Int, barber: Int, now: Minute) -> Bool {
   claim every card in shop.cards {
     if card.id == id {
       if result {
-        card.stage is :waiting and is_free(shop, barber, now)
+        card.stage is :waiting and shop.is_chair_free(barber, now)
       } else {
         suggested_barber(shop, card, forecast(shop, now), now) != barber
       }
@@ -93,7 +89,10 @@ pub fn seat_as_suggested(edit shop: Shop, id: Int, barber: Int, now: Minute) {
   claim succeeds == can_sit_down(old shop, id, barber)
   claim if fails { identical(shop, old shop) }
   claim every card in (old shop).cards {
-    if succeeds and card.id == id and card.stage is :waiting and is_free(old shop, barber, now) {
+    if succeeds
+        and card.id == id
+        and card.stage is :waiting
+        and (old shop).is_chair_free(barber, now) {
       has_sat_down(old shop, shop, id, barber, now)
     }
   }
@@ -125,7 +124,7 @@ pub fn seat_as_suggested(edit shop: Shop, id: Int, barber: Int, now: Minute) {
 pub fn start_break(edit shop: Shop, id: Int, now: Minute) {
   claim every rest in (old shop).breaks {
     was = settle(old shop, now)
-    if rest.id == id and not rest.has_started and is_free(old shop, rest.barber, now) {
+    if rest.id == id and not rest.has_started and (old shop).is_chair_free(rest.barber, now) {
       succeeds
         and ((every slot in was.slots { forecast(shop, now).has(slot) })
           or has_begun(was.shop, shop, id, rest.barber, now))

@@ -1,5 +1,5 @@
 // What's happening at one barber's chair, and what they should do next.
-import ./advice { is_free, suggested_barber }
+import ./advice { suggested_barber }
 import ./card { Card }
 import ./early { early_for, is_early_for, is_first_early }
 import ./planner { Minute, Slot }
@@ -29,7 +29,7 @@ pub fn chair_of(shop: Shop, barber: Int, slots: [Slot], now: Minute) -> Chair {
 
   // A break is only suggested for an empty chair, once its turn has come.
   claim if result is :break_due(id) {
-    is_free(shop, barber, now) and any slot in slots {
+    shop.is_chair_free(barber, now) and any slot in slots {
       (slot.job, slot.barber) == (:rest(id), barber) and slot.start <= now
     }
   }
@@ -64,7 +64,7 @@ pub fn chair_of(shop: Shop, barber: Int, slots: [Slot], now: Minute) -> Chair {
 
 // Whether the barber is within their hours, and has nothing under way or planned for this minute.
 spec fn is_idle(shop: Shop, barber: Int, slots: [Slot], now: Minute) -> Bool {
-  is_free(shop, barber, now)
+  shop.is_chair_free(barber, now)
     and (every slot in slots { slot.barber != barber or slot.start > now })
     and (shop.team.start_of(barber, now) else now) <= now
     and now < (shop.team.finish_of(barber, now) else now + 1)

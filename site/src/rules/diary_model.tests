@@ -89,7 +89,7 @@ fn entries(shop: Shop, cards: [Card], now: Minute) -> List<Entry> {
   found.sorted_by(entry => entry.at)
 }
 
-fn is_free(option: Option, start: Minute, busy: [Busy]) -> Bool {
+fn has_gap_at(option: Option, start: Minute, busy: [Busy]) -> Bool {
   start >= (option.opens else start)
     and busy.all(
       it => it.barber != option.barber or it.until <= start or start + option.minutes <= it.from
@@ -100,7 +100,7 @@ fn is_free(option: Option, start: Minute, busy: [Busy]) -> Bool {
 fn best_gap(options: [Option], ready: Minute, busy: [Busy]) -> Busy? {
   gaps = options.map(option => {
     var start = ready
-    while not is_free(option, start, busy) { start += 1 }
+    while not has_gap_at(option, start, busy) { start += 1 }
     (option, start)
   })
 
@@ -191,7 +191,7 @@ fn after_a_move(shop: Shop, diary: Diary, now: Minute) -> List<Card>? {
       with_own = options_for(shop, card.order.service, own.barber)[0]
       if start == own.start and minutes_over(with_own, start) == 0 { continue }
       option = options_for(shop, card.order.service, none)
-          .first_where(it => is_free(it, start, diary.busy) and minutes_over(it, start) == 0)
+          .first_where(it => has_gap_at(it, start, diary.busy) and minutes_over(it, start) == 0)
         else continue
       if holds_a_gap(diary, own) { continue }
       is_for_hours = start == own.start or with_own.opens == own.start

@@ -247,7 +247,7 @@ pub fn as_penciled(shop: Shop, now: Minute) -> List<Slot> {
   asking = requests(shop, now)
   slots = plan(asking)
   proof plan_is_forecast(slots, asking, day_of(shop, now))
-  proof diary_comes_first(slots, shop, now)
+  proof slots_have_their_ranks(slots, shop, now)
   slots
 }
 

@@ -123,7 +123,7 @@ fn first_opening(shop: Shop, slots: [Slot], now: Minute) -> Slot? {
   }
 
   diary = diary_in(slots, shop)
-  proof diary_comes_first(diary, slots, shop, now)
+  proof diary_ends_at_walk_ins(diary, slots, shop, now)
   proof forecast_has_diary(slots, day)
   var best: Slot? = none
   for at, own in diary {

@@ -2,8 +2,13 @@ part of shop
 
 // Changes to the barbers, the hours and the services, and clearing the board for a new day.
 import unicode
-import ./hours { ClockTime, Hours, OwnHours, Weekday, are_in_order, day_number, weekday }
+import ./hours {
+  ClockTime, Hours, OwnHours, Weekday, are_in_order, day_number, minutes_a_day, weekday,
+}
 import ./team { Barber, Name, Service }
+
+// A new day keeps whatever is this recent, since the shop may still be open after midnight.
+const recent_minutes = 6 * 60
 
 fn is_same_name(a: Str, b: Str) -> Bool { unicode.name_key(a) == unicode.name_key(b) }
 
@@ -140,8 +145,10 @@ pub fn Shop.remove_service(edit self, id: Int) {
   @team.services.retain(it => it.id != id)
 }
 
-// What was there before midnight is left over, unless it's so recent that the shop is still open.
-fn day_start(now: Minute) -> Minute { min(now - now.floor_mod(24 * 60), now - 6 * 60) }
+// What was there before midnight is left over, unless it's recent.
+fn day_start(now: Minute) -> Minute {
+  min(now - now.floor_mod(minutes_a_day), now - recent_minutes)
+}
 
 pub fn Shop.has_leftovers(self, now: Minute) -> Bool {
   @cards.any(card => card.latest_time() < day_start(now))

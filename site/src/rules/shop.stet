@@ -103,6 +103,11 @@ pub fn Shop.running_break(self, barber: Int, now: Minute) -> read Break? {
   @breaks.first_where(it => it.barber == barber and it.is_running(now))
 }
 
+// Whether the barber has nobody in the chair, and isn't on a break.
+pub fn Shop.is_chair_free(self, barber: Int, now: Minute) -> Bool {
+  @customer_of(barber) is none and @running_break(barber, now) is none
+}
+
 fn Shop.position(self, id: Int) -> Size {
   @cards.find_where(card => card.id == id) else fail Refusal.gone
 }
@@ -269,8 +274,6 @@ fn Shop.rejoin_if_late(edit self, at: Size, now: Minute) -> Size {
 
 // Moves a card to Waiting, when a customer comes back, checks in, or was seated by mistake.
 pub fn Shop.wait(edit self, id: Int, now: Minute) {
-  claim if is_held(old @cards, id, now) { line(@cards) == line(old @cards) }
-  claim if succeeds and not is_held(old @cards, id, now) { @cards.last()?.id == id }
   claim if succeeds { keeps_line(old @cards, @cards, id, now) } else { identical(self, old self) }
   claim succeeds == any card in old @cards { card.id == id and card.stage is not :done(..) }
   claim if succeeds { has_moved(old @cards, @cards, id, :waiting, now) }
@@ -283,7 +286,6 @@ pub fn Shop.wait(edit self, id: Int, now: Minute) {
 
 // Holds a customer's place until `back_by`. If they're out already, this agrees on a new time.
 pub fn Shop.step_out(edit self, id: Int, back_by: Minute, now: Minute) {
-  claim if is_held(old @cards, id, now) { line(@cards) == line(old @cards) }
   claim if succeeds { keeps_line(old @cards, @cards, id, now) } else { identical(self, old self) }
   claim if succeeds {
     has_moved(old @cards, @cards, id, :stepped_out(back_by), now)
@@ -320,7 +322,6 @@ pub fn Shop.seat(edit self, id: Int, barber: Int, now: Minute) {
     identical(@breaks, (old @breaks).filter(rest => rest.id != ended.id))
   }
 
-  claim if is_held(old @cards, id, now) { line(@cards) == line(old @cards) }
   claim if succeeds { keeps_line(old @cards, @cards, id, now) } else { identical(self, old self) }
   claim if succeeds {
     has_moved(old @cards, @cards, id, :in_chair(barber, now), now)

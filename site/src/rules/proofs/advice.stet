@@ -3,7 +3,7 @@ part of advice
 // The proofs of promises.stet.
 import ../card { Stage }
 import ../late {
-  Settled, diary_comes_first, is_up_to_walk_ins, forecast_has_diary, has_settled, is_booked_in,
+  Settled, diary_ends_at_walk_ins, is_up_to_walk_ins, forecast_has_diary, has_settled, is_booked_in,
   is_first_gap, keeps_barber, kept_barber_keeps_slots, only_pencils_differ,
 }
 import ../openings {
@@ -164,7 +164,7 @@ proof fn appointment_is_in_diary(
 
   claim diary == diary_of(before.slots, day) and is_booked_in(card, own, diary, day)
 
-  diary_comes_first(diary, before.slots, before.shop, now)
+  diary_ends_at_walk_ins(diary, before.slots, before.shop, now)
   needs_by_place(before.shop, now)
   forecast_has_diary(before.slots, day)
 }

@@ -31,7 +31,7 @@ pub spec fn is_up_to_walk_ins(diary: [Slot], slots: [Slot], shop: Shop) -> Bool 
     and (diary.size == slots.size or is_for_walk_in(slots[diary.size], shop))
 }
 
-pub proof fn diary_comes_first(diary: [Slot], slots: [Slot], shop: Shop, now: Minute) {
+pub proof fn diary_ends_at_walk_ins(diary: [Slot], slots: [Slot], shop: Shop, now: Minute) {
   spec day = day_of(shop, now)
 
   require is_forecast(slots, day) and is_up_to_walk_ins(diary, slots, shop)

@@ -204,7 +204,7 @@ proof fn rounds_join(
   claim are_in_order(cuts + rests + diary + line, day)
 }
 
-proof fn diary_comes_first(slots: [Slot], shop: Shop, now: Minute) {
+proof fn slots_have_their_ranks(slots: [Slot], shop: Shop, now: Minute) {
   spec day = day_of(shop, now)
 
   require is_forecast(slots, day)
