@@ -3,7 +3,7 @@ import ./card { Card, Order }
 import ./chair { chair_of }
 import ./early { with_early_start }
 import ./forecast { as_penciled, forecast, next_turn, slot_of }
-import ./late { diary_in, is_for_walk_in, opening_for, ready_for_edit, settle }
+import ./late { diary_in, is_for_walk_in, may_have_opening, ready_for_edit, settle }
 import ./overtime { are_kept_later, is_within_hours, keeps_nobody_later, kept_later }
 import ./planner { Minute, Slot }
 import ./shop { Shop, keeps_line }
@@ -192,8 +192,8 @@ pub fn sooner_with_anyone(shop: Shop, card: Card, slots: [Slot], now: Minute) ->
     flexible = Card { ..card, order: Order { ..card.order, wanted: none } }
     try next_turn(flexible, shop.team, slots[..place], now)
   } else {
-    // Most have no opening, and that's much quicker to see than a forecast is to make.
-    if opening_for(card, slots[place], diary_in(slots, shop), shop.team, now) is none {
+    // Most have no opening, and so need no forecast.
+    if not may_have_opening(card, slots[place], diary_in(slots, shop), shop.team, now) {
       return none
     }
 

@@ -151,11 +151,11 @@ fn moved(diary: Diary, id: Int, to: Turn) -> List<Card> {
 }
 
 // Whether someone behind this turn has a gap ahead of two back to back who outrank them.
-fn holds_a_gap(diary: Diary, own: Turn) -> Bool {
+fn shields_from_a_pair(diary: Diary, own: Turn) -> Bool {
   lane = diary.busy.filter(it => it.barber == own.barber and it.from > own.start)
-  for place, early in lane {
-    for first in lane[..place] {
-      if first.from > early.from and lane[..place].any(it => it.from == first.until) { return true }
+  for place, fitted_in in lane {
+    for leader in lane[..place] {
+      if leader.from > fitted_in.from and lane[..place].any(it => it.from == leader.until) { return true }
     }
   }
 
@@ -193,7 +193,7 @@ fn after_a_move(shop: Shop, diary: Diary, now: Minute) -> List<Card>? {
       option = options_for(shop, card.order.service, none)
           .first_where(it => has_gap_at(it, start, diary.busy) and minutes_over(it, start) == 0)
         else continue
-      if holds_a_gap(diary, own) { continue }
+      if shields_from_a_pair(diary, own) { continue }
       is_for_hours = start == own.start or with_own.opens == own.start
       if is_for_hours and has_been_passed(shop, diary, entry, now) { continue }
       return moved(diary, card.id, Turn { barber: option.barber, start })

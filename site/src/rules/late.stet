@@ -1,11 +1,11 @@
 // Moves an appointment that takes anyone to another barber, when that's sooner or gets it within
-// hours, and makes no other appointment or break later.
+// hours, and makes no other appointment or break later. `has_to_stay` has the two exceptions.
 import ./card { Card, Order }
 import ./forecast { as_penciled, next_turn, ready_at, slot_of }
 import ./openings {
-  Draft, Drafts, are_drafts, diary_of, follows, guards_a_gap, has_moved_to, has_no_opening,
-  is_first_opening, is_for_hours, is_opening, is_passed, is_penciled_in, is_better_gap,
-  is_taken_before, settles,
+  Draft, Drafts, are_drafts, diary_of, follows, is_back_to_back_exception, has_moved_to,
+  has_no_opening, is_first_opening, is_for_hours, is_opening, is_passed, is_penciled_in,
+  is_better_gap, is_taken_before, settles,
 }
 import ./planner { Job, Minute, Slot }
 import ./shop { Shop }
@@ -131,15 +131,15 @@ fn first_opening(shop: Shop, slots: [Slot], now: Minute) -> Slot? {
 
     found = if shop.cards.first_where(it => own.job == :cut(it.id)) is some(card)
         and card.is_movable() {
-      opening_for(card, own, diary, shop.team, now)
+      better_gap(card, own, diary, shop.team, now)
     } else {
       none
     }
 
-    is_risky = found is some(gap) and could_cost_a_gap(gap, own, diary, shop, now)
-    proof first_of_more(best, found, is_risky, at, diary, day)
+    stays = found is some(gap) and has_to_stay(own, gap, diary, shop, now)
+    proof first_of_more(best, found, stays, at, diary, day)
     gap = found else continue
-    if is_risky { continue }
+    if stays { continue }
     if best is some(first) and first.start <= gap.start { continue }
     best = gap
   }
@@ -147,12 +147,24 @@ fn first_opening(shop: Shop, slots: [Slot], now: Minute) -> Slot? {
   best
 }
 
-// The soonest gap within hours for an appointment whose slot is `own`, if it would gain by going
-// there and nobody after it would lose theirs.
-pub fn opening_for(card: Card, own: Slot, diary: [Slot], team: Team, now: Minute) -> Slot? {
+// Whether an appointment might have an opening if it took anyone. This is much quicker to see than
+// a forecast is to make. It leaves out the hours exception, which needs everyone penciled in.
+pub fn may_have_opening(card: Card, own: Slot, diary: [Slot], team: Team, now: Minute) -> Bool {
   claim every day: Day {
     if is_booked_in(card, own, diary, day) and identical(day.team, team) and day.now == now {
-      is_first_gap(result, own.job, diary, day)
+      result != is_first_gap(none, own.job, diary, day)
+    }
+  }
+
+  better_gap(card, own, diary, team, now) is not none and not shields_from_back_to_back(own, diary)
+}
+
+// The soonest gap within hours for an appointment whose slot is `own`, if it would gain by going
+// there. It's an opening unless the appointment has to stay.
+fn better_gap(card: Card, own: Slot, diary: [Slot], team: Team, now: Minute) -> Slot? {
+  claim every day: Day {
+    if is_booked_in(card, own, diary, day) and identical(day.team, team) and day.now == now {
+      is_first_gap(unless_back_to_back(result, own, diary, day), own.job, diary, day)
     }
   }
 
@@ -162,10 +174,10 @@ pub fn opening_for(card: Card, own: Slot, diary: [Slot], team: Team, now: Minute
   gap = try next_turn(with_anyone, team, diary, now)
   gains = team.overtime(gap, now) == 0
     and (gap.start < own.start or (gap.start == own.start and runs_over))
-  found = if gains and not holds_a_gap(own, diary) { some(gap) } else { none }
+  found = if gains { some(gap) } else { none }
   prove every day: Day {
     if is_booked_in(card, own, diary, day) and identical(day.team, team) and day.now == now {
-      is_first_gap(found, own.job, diary, day)
+      is_first_gap(unless_back_to_back(found, own, diary, day), own.job, diary, day)
     }
   } by {
     if need_of_card(with_anyone, 0, team, now) is some(open) {
@@ -176,45 +188,59 @@ pub fn opening_for(card: Card, own: Slot, diary: [Slot], team: Team, now: Minute
   found
 }
 
-// Whether someone behind `own` has a gap ahead of two back to back who outrank them. The second of
-// those may only have been too long for the gap, and would take it if `own` left and it grew.
-fn holds_a_gap(own: Slot, diary: [Slot]) -> Bool {
-  claim every day: Day {
-    if is_diary(diary, day) { result == guards_a_gap(own, diary, day) }
+// The two exceptions, in which an appointment doesn't leave `own` for a better gap. In both,
+// leaving could cost someone who has been fitted in their gap.
+fn has_to_stay(own: Slot, gap: Slot, diary: [Slot], shop: Shop, now: Minute) -> Bool {
+  spec day = day_of(shop, now)
+  claim if is_diary(diary, day)
+      and diary.has(own)
+      and day.need(own.job)?.work is some(:service(..)) {
+    result
+      == (is_back_to_back_exception(own, diary, day)
+        or (is_for_hours(gap, own, day) and is_passed(own, diary, day)))
   }
 
-  for at, early in diary {
-    if early.barber != own.barber or early.start <= own.start { continue }
-    passed = diary[..at].filter(it => it.barber == own.barber and it.start > early.start)
-    if passed.any(first => passed.any(second => first.end == second.start)) { return true }
+  proof times_are_turns(shop, now)
+  shields_from_back_to_back(own, diary)
+    or (would_leave_for_hours(own, gap, shop.team, now) and is_overtaken(own, diary, shop))
+}
+
+// The back-to-back exception: someone behind `own` is fitted in ahead of two back to back who
+// outrank them. The follower may only have been too long for that gap, and would take it if `own`
+// left and it grew.
+fn shields_from_back_to_back(own: Slot, diary: [Slot]) -> Bool {
+  claim every day: Day {
+    if is_diary(diary, day) { result == is_back_to_back_exception(own, diary, day) }
+  }
+
+  for at, fitted_in in diary {
+    if fitted_in.barber != own.barber or fitted_in.start <= own.start { continue }
+    passed = diary[..at].filter(it => it.barber == own.barber and it.start > fitted_in.start)
+    if passed.any(leader => passed.any(follower => leader.end == follower.start)) { return true }
   }
 
   false
 }
 
-// Someone who leaves because of hours may have nobody just ahead of them. Whoever is behind them
-// could then move up past their slot, and take the gap of someone who's been fitted in there.
-fn could_cost_a_gap(gap: Slot, own: Slot, diary: [Slot], shop: Shop, now: Minute) -> Bool {
-  spec day = day_of(shop, now)
-  claim if is_diary(diary, day)
-      and diary.has(own)
-      and day.need(own.job)?.work is some(:service(..)) {
-    result == (is_for_hours(gap, own, day) and is_passed(own, diary, day))
-  }
+// The hours exception is for someone who'd take a start that's only as soon, or would leave the
+// slot at their barber's start. They may have nobody just ahead of them.
+fn would_leave_for_hours(own: Slot, gap: Slot, team: Team, now: Minute) -> Bool {
+  own.start == gap.start or own.start == team.workday(own.barber, now).start
+}
 
-  proof times_are_turns(shop, now)
-  if own.start != gap.start and own.start != shop.team.workday(own.barber, now).start {
-    return false
-  }
-
-  first = turn_time(shop, own.job) else return false
+// It applies if someone who ranks no sooner is fitted in ahead of both `own` and another behind it.
+// That other could move up past the slot that's left, and take the gap.
+fn is_overtaken(own: Slot, diary: [Slot], shop: Shop) -> Bool {
+  own_rank = turn_time(shop, own.job) else return false
   lane = diary.filter(slot => slot.barber == own.barber)
-  lane.any(early => {
-    early.start < own.start and turn_time(shop, early.job) is some(third) and lane.any(later => {
-      later.start > own.start
-        and turn_time(shop, later.job) is some(second)
-        and first <= second <= third
-    })
+  lane.any(fitted_in => {
+    fitted_in.start < own.start
+      and turn_time(shop, fitted_in.job) is some(fitted_in_rank)
+      and lane.any(behind => {
+        behind.start > own.start
+          and turn_time(shop, behind.job) is some(behind_rank)
+          and own_rank <= behind_rank <= fitted_in_rank
+      })
   })
 }
 

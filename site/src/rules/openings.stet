@@ -15,17 +15,18 @@ pub spec fn diary_of(slots: [Slot], day: Day) -> [Slot] {
   slots.filter(slot => is_firm(slot.job, day))
 }
 
-// Whether someone behind `own` has a gap ahead of two back to back who have priority over them.
-pub spec fn guards_a_gap(own: Slot, diary: [Slot], day: Day) -> Bool {
-  any early in diary {
-    any first in diary {
-      any second in diary {
-        own.barber == early.barber == first.barber == second.barber
-          and own.start < early.start < first.start
-          and early.start < second.start
-          and first.end == second.start
-          and day.goes_before(first.job, early.job)
-          and day.goes_before(second.job, early.job)
+// The back-to-back exception: someone behind `own` is fitted in ahead of two back to back who have
+// priority over them.
+pub spec fn is_back_to_back_exception(own: Slot, diary: [Slot], day: Day) -> Bool {
+  any fitted_in in diary {
+    any leader in diary {
+      any follower in diary {
+        own.barber == fitted_in.barber == leader.barber == follower.barber
+          and own.start < fitted_in.start < leader.start
+          and fitted_in.start < follower.start
+          and leader.end == follower.start
+          and day.goes_before(leader.job, fitted_in.job)
+          and day.goes_before(follower.job, fitted_in.job)
       }
     }
   }
@@ -51,7 +52,7 @@ pub spec fn is_better_gap(gap: Slot, diary: [Slot], day: Day) -> Bool {
     and not runs_over(gap, day)
     and is_free(diary, gap.barber, gap.start, gap.end)
     and any own in diary {
-      own.job == gap.job and improves_on(gap, own, day) and not guards_a_gap(own, diary, day)
+      own.job == gap.job and improves_on(gap, own, day) and not is_back_to_back_exception(own, diary, day)
     }
 }
 
@@ -63,14 +64,14 @@ pub spec fn time_of_turn(job: Job, day: Day) -> Int? {
 
 // Whether someone has been fitted in ahead of `own` and another, who are due no later than them.
 pub spec fn is_passed(own: Slot, diary: [Slot], day: Day) -> Bool {
-  any early in diary {
-    any later in diary {
-      own.barber == early.barber == later.barber
-        and early.start < own.start < later.start
-        and time_of_turn(own.job, day) is some(first)
-        and time_of_turn(later.job, day) is some(second)
-        and time_of_turn(early.job, day) is some(third)
-        and first <= second <= third
+  any fitted_in in diary {
+    any behind in diary {
+      own.barber == fitted_in.barber == behind.barber
+        and fitted_in.start < own.start < behind.start
+        and time_of_turn(own.job, day) is some(own_rank)
+        and time_of_turn(behind.job, day) is some(behind_rank)
+        and time_of_turn(fitted_in.job, day) is some(fitted_in_rank)
+        and own_rank <= behind_rank <= fitted_in_rank
     }
   }
 }
@@ -81,8 +82,9 @@ pub spec fn is_for_hours(gap: Slot, own: Slot, day: Day) -> Bool {
     or (day.need(own.job) is some(need) and start_for(need.work, own.barber, day.team) == own.start)
 }
 
-// Such a customer may have nobody just ahead of them, so leaving could open up an earlier gap too.
-pub spec fn risks_a_gap(gap: Slot, diary: [Slot], day: Day) -> Bool {
+// The hours exception: such a customer may have nobody just ahead of them, so leaving could open up
+// an earlier gap too.
+pub spec fn is_hours_exception(gap: Slot, diary: [Slot], day: Day) -> Bool {
   any own in diary {
     own.job == gap.job and is_for_hours(gap, own, day) and is_passed(own, diary, day)
   }
@@ -92,7 +94,7 @@ pub spec fn is_opening(gap: Slot, diary: [Slot], day: Day) -> Bool {
   day.need(gap.job) is some(need)
     and need.is_movable
     and is_better_gap(gap, diary, day)
-    and not risks_a_gap(gap, diary, day)
+    and not is_hours_exception(gap, diary, day)
 }
 
 // The soonest start goes first, then whoever has priority, and then the barber who's listed first.
@@ -225,7 +227,7 @@ pub proof fn no_hours_change_nothing(slot: Slot, need: Need, taken: [Slot], day:
           and team.pace_of(slot.barber, service) == slot.end - slot.start
           and need.ready <= slot.start < own.start
           and is_free(taken, slot.barber, slot.start, slot.end)
-          and not guards_a_gap(own, taken, day))
+          and not is_back_to_back_exception(own, taken, day))
     }
   }
 }

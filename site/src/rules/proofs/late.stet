@@ -1,7 +1,9 @@
 part of late
 
 // The proof that the code moves those whom openings.stet says to.
-import ../openings { improves_on, is_firm, risks_a_gap, runs_over, time_behind, time_of_turn }
+import ../openings {
+  improves_on, is_firm, is_hours_exception, runs_over, time_behind, time_of_turn,
+}
 import ../turns { Need, Rank, is_free, is_turn, need_of_card, takes }
 import ./changes { forecast_stays, jobs_are_distinct, keeps_need, needs_by_card, needs_by_place }
 
@@ -53,6 +55,10 @@ pub spec fn is_first_gap(found: Slot?, job: Job, diary: [Slot], day: Day) -> Boo
     }
 }
 
+spec fn unless_back_to_back(found: Slot?, own: Slot, diary: [Slot], day: Day) -> Slot? {
+  if is_back_to_back_exception(own, diary, day) { none } else { found }
+}
+
 // Whether `own` is this card's slot in the day's diary.
 pub spec fn is_booked_in(card: Card, own: Slot, diary: [Slot], day: Day) -> Bool {
   is_diary(diary, day)
@@ -73,7 +79,7 @@ proof fn turn_is_first_gap(gap: Slot, own: Slot, need: Need, diary: [Slot], day:
   claim is_first_gap(
     if not runs_over(gap, day)
         and improves_on(gap, own, day)
-        and not guards_a_gap(own, diary, day) {
+        and not is_back_to_back_exception(own, diary, day) {
       some(gap)
     } else {
       none
@@ -96,29 +102,20 @@ spec fn is_first_among(found: Slot?, owners: [Slot], diary: [Slot], day: Day) ->
     }
 }
 
-proof fn first_of_more(
-  best: Slot?,
-  found: Slot?,
-  is_risky: Bool,
-  at: Size,
-  diary: [Slot],
-  day: Day,
-) {
+proof fn first_of_more(best: Slot?, found: Slot?, stays: Bool, at: Size, diary: [Slot], day: Day) {
   require is_diary(diary, day) and at < diary.size and is_first_among(best, diary[..at], diary, day)
   require if day.need(diary[at].job) is some(need) and need.is_movable {
-    is_first_gap(found, diary[at].job, diary, day)
+    is_first_gap(unless_back_to_back(found, diary[at], diary, day), diary[at].job, diary, day)
   } else {
     found is none
   }
 
-  require is_risky
+  require stays
     == (found is some(gap)
-      and is_for_hours(gap, diary[at], day)
-      and is_passed(diary[at], diary, day))
+      and (is_back_to_back_exception(diary[at], diary, day)
+        or (is_for_hours(gap, diary[at], day) and is_passed(diary[at], diary, day))))
   claim is_first_among(
-    if found is some(gap)
-        and not is_risky
-        and (if best is some(first) { gap.start < first.start }) {
+    if found is some(gap) and not stays and (if best is some(first) { gap.start < first.start }) {
       found
     } else {
       best

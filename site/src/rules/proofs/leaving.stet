@@ -1,6 +1,6 @@
 // The proof that taking an opening makes no appointment or break later. None of this file runs.
 import ../openings {
-  delays_only_walk_ins, diary_of, guards_a_gap, has_moved_to, improves_on, is_firm, is_for_hours,
+  delays_only_walk_ins, diary_of, is_back_to_back_exception, has_moved_to, improves_on, is_firm, is_for_hours,
   is_opening, is_passed, time_behind,
 }
 import ../planner { Job, Minute, Slot, is_clear_of }
@@ -119,7 +119,7 @@ spec fn Leaving.is_fair(self) -> Bool {
           and (slot.start >= @gap.start or @day.goes_before(slot.job, @gap.job))
       }
     })
-    and not guards_a_gap(@own, diary_of(@before, @was), @was)
+    and not is_back_to_back_exception(@own, diary_of(@before, @was), @was)
 }
 
 // Whether the slot is the gap, or is as it was, or has moved up into the time that was left.
@@ -190,7 +190,7 @@ proof fn old_slot_is_free(it: Leaving, old_slot: Slot, other: Slot) {
 
   prove it.was.goes_before(first.job, old_slot.job) and old_slot.start < first.start
   prove diary.has(old_slot) and diary.has(first) and diary.has(second)
-  prove guards_a_gap(it.own, diary, it.was)
+  prove is_back_to_back_exception(it.own, diary, it.was)
 }
 
 // Only the time that was left is new, and it can't be reached from before what held up its owner.

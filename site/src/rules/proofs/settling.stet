@@ -1,8 +1,8 @@
 // What follows from taking one opening after another. None of this file runs.
 import ../openings {
-  Draft, Drafts, are_drafts, delays_only_walk_ins, diary_of, follows, guards_a_gap, has_moved_to,
+  Draft, Drafts, are_drafts, delays_only_walk_ins, diary_of, follows, is_back_to_back_exception, has_moved_to,
   has_no_opening, improves_on, is_firm, is_first_opening, is_opening, is_passed, is_penciled_in,
-  is_better_gap, risks_a_gap, settles, time_behind, time_of_turn,
+  is_better_gap, is_hours_exception, settles, time_behind, time_of_turn,
 }
 import ../planner { Job, Slot }
 import ../turns { Day, Need, Rank, is_forecast }
@@ -138,8 +138,8 @@ pub proof fn gap_was_there(gap: Slot, before: [Slot], was: Day, after: [Slot], d
     and earlier.work == need.work
     and earlier.ready <= gap.start
   claim is_better_gap(gap, diary_of(before, was), was)
-  claim if risks_a_gap(gap, diary_of(before, was), was) {
-    risks_a_gap(gap, diary_of(after, day), day)
+  claim if is_hours_exception(gap, diary_of(before, was), was) {
+    is_hours_exception(gap, diary_of(after, day), day)
   }
 
   (old_diary, diary) = (diary_of(before, was), diary_of(after, day))
@@ -152,9 +152,9 @@ pub proof fn gap_was_there(gap: Slot, before: [Slot], was: Day, after: [Slot], d
   }
 
   own = diary.first_where(
-    it => it.job == gap.job and improves_on(gap, it, day) and not guards_a_gap(it, diary, day)
+    it => it.job == gap.job and improves_on(gap, it, day) and not is_back_to_back_exception(it, diary, day)
   ) else return
-  prove old_diary.has(own) and not guards_a_gap(own, old_diary, was)
+  prove old_diary.has(own) and not is_back_to_back_exception(own, old_diary, was)
 }
 
 // Whether the days differ only in their walk-ins, and in return times that these slots allow.
