@@ -2,7 +2,7 @@
 import ./card { Card, Order }
 import ./chair { chair_of }
 import ./early { with_early_start }
-import ./forecast { as_penciled, forecast, next_turn, slot_of }
+import ./forecast { as_penciled, forecast, next_slot, slot_of }
 import ./late { diary_in, is_for_walk_in, may_have_opening, ready_for_edit, settle }
 import ./overtime { are_kept_later, is_within_hours, keeps_nobody_later, kept_later }
 import ./planner { Minute, Slot }
@@ -164,7 +164,7 @@ spec fn has_sat_down(shop: Shop, after: Shop, id: Int, barber: Int, now: Minute)
             and card.stage == :in_chair(barber, now)
             and card.order == Order { ..was.order, appointment }
         } else if was.is_movable() {
-          card == Card { ..was, penciled: card.penciled, turn: card.turn }
+          card == Card { ..was, penciled: card.penciled, penciled_rank: card.penciled_rank }
         } else {
           card == was
         }
@@ -190,7 +190,7 @@ pub fn sooner_with_anyone(shop: Shop, card: Card, slots: [Slot], now: Minute) ->
   place = try slots.find_where(slot => slot.job == :cut(card.id))
   offer = if card.order.appointment is none {
     flexible = Card { ..card, order: Order { ..card.order, wanted: none } }
-    try next_turn(flexible, shop.team, slots[..place], now)
+    try next_slot(flexible, shop.team, slots[..place], now)
   } else {
     // Most have no opening, and so need no forecast.
     if not may_have_opening(card, slots[place], diary_in(slots, shop), shop.team, now) {
@@ -241,7 +241,7 @@ spec fn has_taken_anyone(shop: Shop, after: Shop, place: Size) -> Bool {
           order: Order { ..card.order, wanted: none },
           quoted: after.cards[at].quoted,
           penciled: if card.order.appointment is none { none } else { card.order.wanted },
-          turn: none,
+          penciled_rank: none,
         })
       } else {
         identical(after.cards[at], card)
@@ -269,11 +269,11 @@ pub fn quote(shop: Shop, service: Int, wanted: Int?, slots: [Slot], now: Minute)
     if shop.team.finish_of(choice.barber, now) is none { result is not none }
   }
 
-  slot = try turn_at_the_end(shop, service, wanted, slots, now)
+  slot = try slot_at_the_end(shop, service, wanted, slots, now)
   if shop.team.overtime(slot, now) == 0 { slot } else { none }
 }
 
-fn turn_at_the_end(shop: Shop, service: Int, wanted: Int?, slots: [Slot], now: Minute) -> Slot? {
+fn slot_at_the_end(shop: Shop, service: Int, wanted: Int?, slots: [Slot], now: Minute) -> Slot? {
   claim (result is none) == shop.team.choices(service, wanted).is_empty()
   claim if result is some(slot) {
     is_turn(slot, walk_in_need(shop, service, wanted, now), shop.team, slots)
@@ -286,7 +286,7 @@ fn turn_at_the_end(shop: Shop, service: Int, wanted: Int?, slots: [Slot], now: M
     added: now,
   }
 
-  next_turn(newcomer, shop.team, slots, now)
+  next_slot(newcomer, shop.team, slots, now)
 }
 
 spec fn walk_in_need(shop: Shop, service: Int, wanted: Int?, now: Minute) -> Need {

@@ -25,16 +25,19 @@ pub Stage is Json
 
 // `quoted` is the time at which a walk-in was told that they'd sit down. `penciled` is the barber
 // whom an appointment that takes anyone is with. If it came to them behind something that's booked
-// for later, `turn` is the time that keeps it behind.
-pub data Card is Json {
+// for later, `penciled_rank` is the rank that keeps it behind.
+pub data Card {
   key id: Int,
   order: Order,
   stage: Stage,
   added: Minute,
   quoted: Minute? = none,
   penciled: Int? = none,
-  turn: Minute? = none,
+  penciled_rank: Minute? = none,
 }
+
+// Shops were saved with this name.
+pub Card is Json { penciled_rank as "turn" }
 
 // Whether they've yet to sit down.
 pub fn Card.is_pending(self) -> Bool { @stage is :booked | :waiting | :stepped_out(_) }
@@ -60,10 +63,11 @@ pub fn Card.planned_with(self, team: Team) -> Int? {
   if @order.wanted is none { @penciled_with(team) } else { @order.wanted }
 }
 
-// The time by which an appointment takes its turn among the others, and the breaks.
-pub fn Card.diary_time(self, team: Team) -> Minute? {
+// Appointments and breaks are planned in order of their ranks, which are minutes. An appointment's
+// is its booked time, unless it has been penciled in behind something later.
+pub fn Card.diary_rank(self, team: Team) -> Minute? {
   at = try @order.appointment
-  if @penciled_with(team) is none { at } else { max(at, @turn else at) }
+  if @penciled_with(team) is none { at } else { max(at, @penciled_rank else at) }
 }
 
 // The barber whose chair they're in.

@@ -76,7 +76,7 @@ fn entries(shop: Shop, cards: [Card], now: Minute) -> List<Entry> {
     }
 
     barber = own_barber(shop, card)
-    at = if barber is none { booked } else { card.turn else booked }
+    at = if barber is none { booked } else { card.penciled_rank else booked }
     options = options_for(shop, card.order.service, barber)
     if not options.is_empty() { found.push(Entry { id: card.id, at, ready, options }) }
   }
@@ -124,7 +124,7 @@ pub fn stay(shop: Shop, cards: [Card], now: Minute) -> Diary {
   penciled = cards.map(card => {
     turn = turns.get(card.id) else return card
     if own_barber(shop, card) is none {
-      Card { ..card, penciled: turn.barber, turn: none }
+      Card { ..card, penciled: turn.barber, penciled_rank: none }
     } else {
       card
     }
@@ -135,7 +135,7 @@ pub fn stay(shop: Shop, cards: [Card], now: Minute) -> Diary {
 
 // The cards once this one has gone to another barber, behind all that starts there before `to`.
 fn moved(diary: Diary, id: Int, to: Turn) -> List<Card> {
-  turn = diary.entries
+  rank = diary.entries
     .filter_map(entry => {
       other = diary.turns[entry.id]
       if entry.id == id { return entry.at }
@@ -144,7 +144,7 @@ fn moved(diary: Diary, id: Int, to: Turn) -> List<Card> {
     .max()
 
   diary.cards.map(card => if card.id == id {
-    Card { ..card, penciled: to.barber, turn }
+    Card { ..card, penciled: to.barber, penciled_rank: rank }
   } else {
     card
   })
@@ -171,7 +171,7 @@ fn has_been_passed(shop: Shop, diary: Diary, entry: Entry, now: Minute) -> Bool 
   for card in diary.cards {
     (:in_chair(barber, since), some(booked)) = (card.stage, card.order.appointment) else continue
     if barber != own.barber or since < booked { continue }
-    ahead.push(if own_barber(shop, card) is none { booked } else { card.turn else booked })
+    ahead.push(if own_barber(shop, card) is none { booked } else { card.penciled_rank else booked })
   }
 
   for rest in shop.breaks.filter(it => it.barber == own.barber and now < it.at + it.minutes) {

@@ -13,18 +13,18 @@ pub fn early_for(shop: Shop, barber: Int, slots: [Slot], now: Minute) -> Card? {
 
   early =
     shop.cards.filter(card => card.is_early(now) and slot_of(slots, card.id)?.barber == barber)
-  in_turn = early.sorted_by(card => slot_of(slots, card.id)?.start else now)
-  prove every card in in_turn {
+  in_order = early.sorted_by(card => slot_of(slots, card.id)?.start else now)
+  prove every card in in_order {
     shop.cards.has(card) and is_early_for(card, barber, slots, now)
   }
 
   prove every card in shop.cards {
     if is_early_for(card, barber, slots, now) {
-      any same in in_turn { identical(same, card) }
+      any same in in_order { identical(same, card) }
     }
   }
 
-  in_turn.first_where(card => costs_nothing(shop, card.id, barber, now))
+  in_order.first_where(card => costs_nothing(shop, card.id, barber, now))
 }
 
 // Whether they're in the shop before their booked time, and are planned with this barber.

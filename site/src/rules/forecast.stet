@@ -1,7 +1,7 @@
 // Plays the queue forward. What's under way is planned first, then appointments and breaks by their
 // times, and then the walk-ins in the order of the line. late.stet says who then changes barber.
 import ./card { Card }
-import ./late { Settled, diary_time, settle }
+import ./late { Settled, pending_rank, settle }
 import ./openings { delays_only_walk_ins, has_no_opening, settles }
 import ./planner {
   Choice, Job, Minute, Request, Slot, best_slot, has_no_clash, is_plan, plan, planned,
@@ -39,7 +39,7 @@ pub fn request_for(card: Card, team: Team, now: Minute) -> Request {
 }
 
 // The slot that a card would get, if it were planned next.
-pub fn next_turn(card: Card, team: Team, taken: [Slot], now: Minute) -> Slot? {
+pub fn next_slot(card: Card, team: Team, taken: [Slot], now: Minute) -> Slot? {
   claim (result is none) == team.choices(card.order.service, card.planned_with(team)).is_empty()
   claim if result is some(slot) { slot.job == :cut(card.id) }
   claim every place: Size {
@@ -83,7 +83,7 @@ fn break_under_way(rest: Break, now: Minute) -> Request? {
 
 fn appointment(card: Card, team: Team, now: Minute) -> (Minute, Request)? {
   if not is_in_line(card, now) { return none }
-  (try card.diary_time(team), request_for(card, team, now))
+  (try card.diary_rank(team), request_for(card, team, now))
 }
 
 fn coming_break(rest: Break, now: Minute) -> (Minute, Request)? {
@@ -237,9 +237,9 @@ pub fn as_penciled(shop: Shop, now: Minute) -> List<Slot> {
   // An appointment or a break is never planned after a walk-in, or after one that's for later.
   claim every later in 0..result.size {
     every earlier in 0..later {
-      if diary_time(shop, result[later].job) is some(at)
+      if pending_rank(shop, result[later].job) is some(at)
           and not is_under_way(shop, result[earlier].job) {
-        diary_time(shop, result[earlier].job) is some(sooner) and sooner <= at
+        pending_rank(shop, result[earlier].job) is some(sooner) and sooner <= at
       }
     }
   }

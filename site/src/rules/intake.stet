@@ -270,7 +270,7 @@ spec fn has_placed(shop: Shop, after: Shop, id: Int, order: Order) -> Bool {
         and (card.id == id or identical(after.cards[at], Card {
           ..card,
           penciled: after.cards[at].penciled,
-          turn: after.cards[at].turn,
+          penciled_rank: after.cards[at].penciled_rank,
         }))
     })
     and (every card in after.cards[shop.cards.size..] { card.id == id })

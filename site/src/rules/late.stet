@@ -1,7 +1,7 @@
 // Moves an appointment that takes anyone to another barber, when that's sooner or gets it within
 // hours, and makes no other appointment or break later. `has_to_stay` has the two exceptions.
 import ./card { Card, Order }
-import ./forecast { as_penciled, next_turn, ready_at, slot_of }
+import ./forecast { as_penciled, next_slot, ready_at, slot_of }
 import ./openings {
   Draft, Drafts, are_drafts, diary_of, follows, is_back_to_back_exception, has_moved_to,
   has_no_opening, is_first_opening, is_for_hours, is_opening, is_passed, is_penciled_in,
@@ -33,11 +33,11 @@ pub fn settle(shop: Shop, now: Minute) -> Settled {
     invariant have_reached(drafts, day_of(shop, now), day_of(settled, now), slots)
 
     spec (last, last_slots) = (settled, slots)
-    turn = turn_behind(gap, slots, settled)
-    move_to(edit settled, gap, turn)
+    rank = rank_behind(gap, slots, settled)
+    move_to(edit settled, gap, rank)
     slots = as_penciled(settled, now)
     spec draft = Draft { day: day_of(settled, now), slots, taken: gap }
-    proof move_follows_rules(last, settled, gap, turn, last_slots, now)
+    proof move_follows_rules(last, settled, gap, rank, last_slots, now)
     proof one_more_draft(drafts, day_of(shop, now), day_of(last, now), last_slots, draft)
     spec drafts = Drafts { all: drafts.all + [draft] }
   }
@@ -61,7 +61,7 @@ pub spec fn only_pencils_differ(before: Shop, after: Shop) -> Bool {
       identical(
         same,
         if card.is_movable() {
-          Card { ..card, penciled: same.penciled, turn: same.turn }
+          Card { ..card, penciled: same.penciled, penciled_rank: same.penciled_rank }
         } else {
           card
         },
@@ -171,7 +171,7 @@ fn better_gap(card: Card, own: Slot, diary: [Slot], team: Team, now: Minute) -> 
   runs_over = team.overtime(own, now) > 0
   if own.start == ready_at(card, now) and not runs_over { return none }
   with_anyone = Card { ..card, order: Order { ..card.order, wanted: none }, penciled: none }
-  gap = try next_turn(with_anyone, team, diary, now)
+  gap = try next_slot(with_anyone, team, diary, now)
   gains = team.overtime(gap, now) == 0
     and (gap.start < own.start or (gap.start == own.start and runs_over))
   found = if gains { some(gap) } else { none }
@@ -200,7 +200,7 @@ fn has_to_stay(own: Slot, gap: Slot, diary: [Slot], shop: Shop, now: Minute) -> 
         or (is_for_hours(gap, own, day) and is_passed(own, diary, day)))
   }
 
-  proof times_are_turns(shop, now)
+  proof started_jobs_keep_ranks(shop, now)
   shields_from_back_to_back(own, diary)
     or (would_leave_for_hours(own, gap, shop.team, now) and is_overtaken(own, diary, shop))
 }
@@ -231,22 +231,31 @@ fn would_leave_for_hours(own: Slot, gap: Slot, team: Team, now: Minute) -> Bool 
 // It applies if someone who ranks no sooner is fitted in ahead of both `own` and another behind it.
 // That other could move up past the slot that's left, and take the gap.
 fn is_overtaken(own: Slot, diary: [Slot], shop: Shop) -> Bool {
-  own_rank = turn_time(shop, own.job) else return false
+  own_rank = rank_even_if_started(shop, own.job) else return false
   lane = diary.filter(slot => slot.barber == own.barber)
   lane.any(fitted_in => {
     fitted_in.start < own.start
-      and turn_time(shop, fitted_in.job) is some(fitted_in_rank)
+      and rank_even_if_started(shop, fitted_in.job) is some(fitted_in_rank)
       and lane.any(behind => {
         behind.start > own.start
-          and turn_time(shop, behind.job) is some(behind_rank)
+          and rank_even_if_started(shop, behind.job) is some(behind_rank)
           and own_rank <= behind_rank <= fitted_in_rank
       })
   })
 }
 
-// An appointment that sits down, or a break that starts, keeps its time here, so that this lets
-// nobody else move.
-fn turn_time(shop: Shop, job: Job) -> Minute? {
+// The rank of an appointment or a break that has yet to start. A break ranks by when it's due.
+pub fn pending_rank(shop: Shop, job: Job) -> Minute? {
+  match job {
+    :cut(id) =>
+      (try shop.cards.first_where(it => it.id == id and it.is_pending())).diary_rank(shop.team)
+    :rest(id) => shop.breaks.first_where(it => it.id == id and not it.has_started)?.at
+  }
+}
+
+// The same, but an appointment that has sat down, or a break that has started, keeps the rank that
+// it had, so that starting it lets nobody else move. One who sat down early has none.
+fn rank_even_if_started(shop: Shop, job: Job) -> Minute? {
   if job is :rest(id)
       and shop.breaks.first_where(it => it.id == id) is some(rest)
       and rest.has_started {
@@ -255,36 +264,27 @@ fn turn_time(shop: Shop, job: Job) -> Minute? {
 
   if job is :cut(id) and shop.card(id) is some(card) and card.stage is :in_chair(_, since) {
     if since < try card.order.appointment { return none }
-    return Card { ..card, stage: :waiting }.diary_time(shop.team)
+    return Card { ..card, stage: :waiting }.diary_rank(shop.team)
   }
 
-  diary_time(shop, job)
+  pending_rank(shop, job)
 }
 
-// The time in the diary that would put the gap's customer behind all that starts before the gap.
-pub fn turn_behind(gap: Slot, slots: [Slot], shop: Shop) -> Minute {
+// The rank that would put the gap's customer behind all that starts before the gap.
+pub fn rank_behind(gap: Slot, slots: [Slot], shop: Shop) -> Minute {
   claim is_behind(result, gap, slots, shop)
 
-  var turn = diary_time(shop, gap.job) else panic("only an appointment is moved")
+  var rank = pending_rank(shop, gap.job) else panic("only an appointment is moved")
   for slot in slots {
     if slot.barber != gap.barber or slot.start >= gap.start { continue }
-    if diary_time(shop, slot.job) is some(at) { turn = max(turn, at + 1) }
+    if pending_rank(shop, slot.job) is some(at) { rank = max(rank, at + 1) }
   }
 
-  turn
+  rank
 }
 
-pub fn move_to(edit shop: Shop, gap: Slot, turn: Minute) {
-  claim only_pencils_differ(old shop, shop) and is_moved(old shop, shop, gap, turn)
+pub fn move_to(edit shop: Shop, gap: Slot, rank: Minute) {
+  claim only_pencils_differ(old shop, shop) and is_moved(old shop, shop, gap, rank)
 
-  if gap.job is :cut(id) { shop.pencil_in(id, gap.barber, turn: turn) }
-}
-
-// The time by which an appointment or a break that has yet to start takes its turn.
-pub fn diary_time(shop: Shop, job: Job) -> Minute? {
-  match job {
-    :cut(id) =>
-      (try shop.cards.first_where(it => it.id == id and it.is_pending())).diary_time(shop.team)
-    :rest(id) => shop.breaks.first_where(it => it.id == id and not it.has_started)?.at
-  }
+  if gap.job is :cut(id) { shop.pencil_in(id, gap.barber, rank: rank) }
 }

@@ -57,7 +57,7 @@ pub spec fn is_better_gap(gap: Slot, diary: [Slot], day: Day) -> Bool {
 }
 
 // A job's time in the diary. Starting when it's suggested doesn't change that.
-pub spec fn time_of_turn(job: Job, day: Day) -> Int? {
+pub spec fn lasting_rank(job: Job, day: Day) -> Int? {
   need = try day.need(job)
   if need.rank.round == turns.diary { need.rank.at } else { need.was_at }
 }
@@ -68,9 +68,9 @@ pub spec fn is_passed(own: Slot, diary: [Slot], day: Day) -> Bool {
     any behind in diary {
       own.barber == fitted_in.barber == behind.barber
         and fitted_in.start < own.start < behind.start
-        and time_of_turn(own.job, day) is some(own_rank)
-        and time_of_turn(behind.job, day) is some(behind_rank)
-        and time_of_turn(fitted_in.job, day) is some(fitted_in_rank)
+        and lasting_rank(own.job, day) is some(own_rank)
+        and lasting_rank(behind.job, day) is some(behind_rank)
+        and lasting_rank(fitted_in.job, day) is some(fitted_in_rank)
         and own_rank <= behind_rank <= fitted_in_rank
     }
   }

@@ -17,12 +17,12 @@ pub fn newcomer_gets_quote(shop: Shop, order: Order, now: Minute) -> ProofOnly<B
   // This is where they'd be planned, whatever the hours.
   trial = try_order(shop, none, order, now) catch _ { return proof_only(quoted is none) }
   last =
-    turn_at_the_end(shop, order.service, order.wanted, slots, now) else return proof_only(false)
-  turn = Slot { ..last, job: :cut(trial.id) }
+    slot_at_the_end(shop, order.service, order.wanted, slots, now) else return proof_only(false)
+  planned = Slot { ..last, job: :cut(trial.id) }
   (before, placed) = (settle(shop, now), settle(trial.shop, now))
-  proof newcomer_goes_last(shop, trial.shop, order, now, before, turn, placed)
-  prove forecast(trial.shop, now) == slots + [turn]
-  prove trial.slot == turn
+  proof newcomer_goes_last(shop, trial.shop, order, now, before, planned, placed)
+  prove forecast(trial.shop, now) == slots + [planned]
+  prove trial.slot == planned
 
   var after = copy shop
   id = take_order(edit after, none, order, now) catch _ { return proof_only(quoted is none) }
@@ -52,27 +52,27 @@ pub fn taking_anyone_saves_the_offer(shop: Shop, place: Size, now: Minute) -> Pr
 
   card = shop.cards[place]
   slots = forecast(shop, now)
-  turn = slots.find_where(slot => slot.job == :cut(card.id)) else return proof_only(true)
+  position = slots.find_where(slot => slot.job == :cut(card.id)) else return proof_only(true)
   if not card.is_pending() or card.order.wanted is none or card.order.appointment is not none {
     return proof_only(true)
   }
 
   offer = sooner_with_anyone(shop, card, slots, now)
-  prove shop.team.pace_of(slots[turn].barber, card.order.service) is not none
+  prove shop.team.pace_of(slots[position].barber, card.order.service) is not none
   prove shop.team.can_serve(card.order.service, none)
   flexible = Card { ..card, order: Order { ..card.order, wanted: none } }
-  best = next_turn(flexible, shop.team, slots[..turn], now) else return proof_only(false)
+  best = next_slot(flexible, shop.team, slots[..position], now) else return proof_only(false)
   var after = copy shop
   take_anyone(edit after, card, now)
   again = forecast(after, now)
   own = slot_of(again, card.id)
-  proof anyone_gets_next_turn(
+  proof anyone_gets_next_slot(
     shop,
     after,
     place,
     now,
     settle(shop, now),
-    turn,
+    position,
     flexible,
     best,
     settle(after, now),
@@ -80,12 +80,13 @@ pub fn taking_anyone_saves_the_offer(shop: Shop, place: Size, now: Minute) -> Pr
   proof_only(
     own is some(slot)
       and (if offer is none {
-        slot.start == slots[turn].start
-          or (slot.start > slots[turn].start and not is_within_hours(slots[turn], shop.team, now))
+        slot.start == slots[position].start
+          or (slot.start > slots[position].start
+            and not is_within_hours(slots[position], shop.team, now))
       } else {
-        offer == slot and slot.start < slots[turn].start
+        offer == slot and slot.start < slots[position].start
       })
-      and every ahead in slots[..turn] { again.has(ahead) }
+      and every ahead in slots[..position] { again.has(ahead) }
   )
 }
 
@@ -163,14 +164,14 @@ pub fn suggestion_delays_nobody(shop: Shop, place: Size, now: Minute) -> ProofOn
   card = shop.cards[place]
   slots = forecast(shop, now)
   barber = suggested_barber(shop, card, slots, now) else return proof_only(true)
-  turn = slots.find_where(slot => slot.job == :cut(card.id)) else return proof_only(false)
+  position = slots.find_where(slot => slot.job == :cut(card.id)) else return proof_only(false)
   before = settle(shop, now)
   var after = copy shop
   seat(edit after, card.id, barber, now)
   again = forecast(after, now)
   (stayed, settled) = (as_penciled(after, now), settle(after, now))
   proof if has_gone_to(:in_chair(barber, now), before.shop, after, place) {
-    seating_moves_nobody(shop, before, after, place, turn, stayed, settled, now)
+    seating_moves_nobody(shop, before, after, place, position, stayed, settled, now)
   }
 
   proof_only(every slot in slots { again.has(slot) })

@@ -2,7 +2,7 @@ part of intake
 
 // Making room for a booking, by choosing the barbers who are penciled in for those who take anyone.
 import ./advice { later_breaks }
-import ./late { move_to, turn_behind }
+import ./late { move_to, rank_behind }
 import ./planner { Choice }
 
 // `editing` is as in `try_order`, and `id` is the id that the card has or will get.
@@ -179,7 +179,7 @@ fn try_way(before: Settled, booking: Booking, order: Order, move: Slot?, now: Mi
   var shop = copy before.shop
   if move is some(slot) {
     others = before.slots.filter(it => it.job != :cut(booking.id))
-    move_to(edit shop, slot, turn_behind(slot, others, before.shop))
+    move_to(edit shop, slot, rank_behind(slot, others, before.shop))
   }
 
   (placed, _) = with_order(shop, booking.editing, order, now) catch _ { return none }

@@ -184,7 +184,7 @@ pub fn Shop.amend(edit self, id: Int, order: Order, now: Minute) {
   }
 
   if (order.wanted, order.appointment) != (earlier.wanted, earlier.appointment) {
-    @cards[at].turn = none
+    @cards[at].penciled_rank = none
   }
 
   if (order.service, order.wanted) != (earlier.service, earlier.wanted) { @cards[at].quoted = none }
@@ -208,15 +208,19 @@ pub fn Shop.set_quote(edit self, id: Int, start: Minute?) {
 }
 
 // Pencils in a barber for an appointment that takes anyone. Any other card is left alone.
-pub fn Shop.pencil_in(edit self, id: Int, barber: Int, turn: Minute? = none) {
+pub fn Shop.pencil_in(edit self, id: Int, barber: Int, rank: Minute? = none) {
   claim identical(@team, old @team) and identical(@breaks, old @breaks)
   claim @coming_id() == old @coming_id()
   claim identical(@cards, (old @cards).map(card => {
-    if card.id == id and card.is_movable() { Card { ..card, penciled: barber, turn } } else { card }
+    if card.id == id and card.is_movable() {
+      Card { ..card, penciled: barber, penciled_rank: rank }
+    } else {
+      card
+    }
   }))
 
   if edit @cards.first_where(card => card.id == id and card.is_movable()) is some(card) {
-    (card.penciled, card.turn) = (barber, turn)
+    (card.penciled, card.penciled_rank) = (barber, rank)
   }
 }
 
@@ -266,7 +270,7 @@ fn Shop.rejoin_if_late(edit self, at: Size, now: Minute) -> Size {
     stage: :waiting,
     added: now,
     penciled: none,
-    turn: none,
+    penciled_rank: none,
   })
 
   @cards.size - 1

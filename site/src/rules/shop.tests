@@ -88,6 +88,14 @@ test "a break keeps the time at which it was due, but one that was saved without
   expect earlier.breaks[0].was_due is none and earlier.breaks[0].is_running(26)
 }
 
+test "a penciled rank is still saved, and read, under its first name" {
+  var shop = small_shop()
+  shop.pencil_in(join(edit shop, haircut, booked: 10), bo, rank: 25)
+  saved = json.encode(shop)
+  expect saved.contains(`"penciled":2,"turn":25`)
+  expect json.decode<Shop>(saved).cards[0].diary_rank(shop.team) == 25
+}
+
 test "a barber can't leave, or drop a service, in the middle of it" {
   var shop = small_shop()
   shop.seat(join(edit shop, trim), al, 0)

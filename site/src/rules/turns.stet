@@ -66,8 +66,8 @@ spec fn pencil_of(card: Card, team: Team) -> Int? {
 }
 
 spec fn time_in_diary(card: Card, booked: Int, team: Team) -> Int {
-  if pencil_of(card, team) is not none and card.turn is some(turn) {
-    max(booked, turn)
+  if pencil_of(card, team) is not none and card.penciled_rank is some(rank) {
+    max(booked, rank)
   } else {
     booked
   }

@@ -11,14 +11,14 @@ import ../wording { barber_name, clock, length, quoted_wait, short_list, tint }
 // all.
 const most_rows = 20
 
-data Turn { key id: Int, card: Card, slot: Slot }
+data Row { key id: Int, card: Card, slot: Slot }
 
 // Everyone who has a time, in the order in which they'll sit down.
-fn turns() -> List<Turn> {
+fn coming_up() -> List<Row> {
   desk.shop.cards
     .filter(card => card.is_pending())
-    .filter_map(card => slot_of(desk.slots, card.id).map(slot => Turn { id: card.id, card, slot }))
-    .sorted_by(turn => turn.slot.start)
+    .filter_map(card => slot_of(desk.slots, card.id).map(slot => Row { id: card.id, card, slot }))
+    .sorted_by(row => row.slot.start)
 }
 
 // Whether a walk-in could still be taken today, for any service.
@@ -29,7 +29,7 @@ fn has_time() -> Bool {
 }
 
 pub view Wall() {
-  live coming = turns()
+  live coming = coming_up()
   live unplanned =
     desk.shop.cards.filter(card => card.is_pending() and slot_of(desk.slots, card.id) is none)
 
@@ -42,8 +42,8 @@ pub view Wall() {
         </p>
       }
       <ol class="turns">
-        for place, turn in @coming {
-          <TurnRow card={turn.card} slot={turn.slot} is_extra={place >= most_rows}/>
+        for place, row in @coming {
+          <CustomerRow card={row.card} slot={row.slot} is_extra={place >= most_rows}/>
         }
       </ol>
       if @coming.size > most_rows { <p class="more">"and {@coming.size - most_rows} more"</p> }
@@ -91,7 +91,7 @@ fn width_in_ems(text: Str) -> F64 {
   width
 }
 
-view TurnRow(card: Card, slot: Slot, is_extra: Bool) {
+view CustomerRow(card: Card, slot: Slot, is_extra: Bool) {
   live with_barber = "with {barber_name(desk.shop, slot.barber)}"
 
   <li

@@ -8,7 +8,7 @@ import ../late {
 }
 import ../openings {
   delays_only_walk_ins, diary_of, has_no_opening, is_firm, is_opening, is_better_gap, runs_over,
-  time_of_turn,
+  lasting_rank,
 }
 import ../planner { Job, is_clear_of }
 import ../turns { Day, is_forecast, need_of_card, takes }
@@ -82,13 +82,13 @@ proof fn quotes_are_ignored(shop: Shop, after: Shop, now: Minute, before: Settle
   forecasts_agree(again.slots, before.slots, day)
 }
 
-proof fn anyone_gets_next_turn(
+proof fn anyone_gets_next_slot(
   shop: Shop,
   after: Shop,
   place: Size,
   now: Minute,
   before: Settled,
-  turn: Size,
+  position: Size,
   flexible: Card,
   best: Slot,
   again: Settled,
@@ -97,18 +97,18 @@ proof fn anyone_gets_next_turn(
 
   require has_settled(before, shop, now) and has_settled(again, after, now)
   require has_taken_anyone(shop, after, place) and shop.cards[place].order.appointment is none
-  require turn < slots.size
-    and slots[turn].job == :cut(shop.cards[place].id)
-    and best.job == slots[turn].job
+  require position < slots.size
+    and slots[position].job == :cut(shop.cards[place].id)
+    and best.job == slots[position].job
   require identical(flexible, Card { ..shop.cards[place], order: after.cards[place].order })
   require if turns.has_place(flexible, now)
       and need_of_card(flexible, place, shop.team, now) is some(need) {
-    is_turn(best, need, shop.team, slots[..turn])
+    is_turn(best, need, shop.team, slots[..position])
   }
 
-  claim best.start <= slots[turn].start or not is_within_hours(slots[turn], shop.team, now)
+  claim best.start <= slots[position].start or not is_within_hours(slots[position], shop.team, now)
   claim again.slots.has(best) and every slot in again.slots { slot.job != best.job or slot == best }
-  claim every slot in slots[..turn] { again.slots.has(slot) }
+  claim every slot in slots[..position] { again.slots.has(slot) }
 
   (first, second) = (day_of(shop, now), day_of(after, now))
   needs_by_card(first, second)
@@ -117,31 +117,31 @@ proof fn anyone_gets_next_turn(
   alike_days_settle_alike(first, was, slots, second, day, again.slots)
   prove was.need(best.job) == first.need(best.job) and day.need(best.job) == second.need(best.job)
   prove was.need(best.job) is some(need) and day.need(best.job) == Need { ..need, barber: none }
-  walk_in_gets_turn(best, turn, slots, was, again.slots, day)
+  walk_in_gets_turn(best, position, slots, was, again.slots, day)
 }
 
 proof fn walk_in_gets_turn(
   best: Slot,
-  turn: Size,
+  position: Size,
   slots: [Slot],
   was: Day,
   again: [Slot],
   day: Day,
 ) {
   require is_forecast(slots, was) and is_forecast(again, day) and identical(day.team, was.team)
-  require turn < slots.size and slots[turn].job == best.job
+  require position < slots.size and slots[position].job == best.job
   require every job: Job { job == best.job or day.need(job) == was.need(job) }
   require was.need(best.job) is some(need) and day.need(best.job) == Need { ..need, barber: none }
-  require day.need(best.job) is some(need) and is_turn(best, need, day.team, slots[..turn])
+  require day.need(best.job) is some(need) and is_turn(best, need, day.team, slots[..position])
 
-  claim best.start <= slots[turn].start or runs_over(slots[turn], was)
+  claim best.start <= slots[position].start or runs_over(slots[position], was)
   claim again.has(best) and every slot in again { slot.job != best.job or slot == best }
-  claim every slot in slots[..turn] { again.has(slot) }
+  claim every slot in slots[..position] { again.has(slot) }
 
-  prove leaves_room(best, turn, slots, was, day)
+  prove leaves_room(best, position, slots, was, day)
 
-  filter_all(slots[..turn], slot => day.goes_before(slot.job, best.job))
-  gap_is_filled(best, turn, slots, was, again, day)
+  filter_all(slots[..position], slot => day.goes_before(slot.job, best.job))
+  gap_is_filled(best, position, slots, was, again, day)
 }
 
 proof fn appointment_is_in_diary(
@@ -275,18 +275,19 @@ proof fn seating_keeps_slots(
   place: Size,
   now: Minute,
   slots: [Slot],
-  turn: Size,
+  position: Size,
   again: [Slot],
 ) {
   spec (was, day) = (day_of(shop, now), day_of(after, now))
 
   require is_forecast(slots, was) and is_forecast(again, day)
-  require turn < slots.size and has_gone_to(:in_chair(slots[turn].barber, now), shop, after, place)
-  require slots[turn].job == :cut(shop.cards[place].id) and slots[turn].start == now
+  require position < slots.size
+    and has_gone_to(:in_chair(slots[position].barber, now), shop, after, place)
+  require slots[position].job == :cut(shop.cards[place].id) and slots[position].start == now
 
   claim every slot in slots { again.has(slot) }
 
-  gap = slots[turn]
+  gap = slots[position]
   needs_by_card(was, day)
   starting_keeps_slots(gap, slots, was, again, day)
 }
@@ -297,7 +298,7 @@ proof fn seating_moves_nobody(
   before: Settled,
   seated: Shop,
   place: Size,
-  turn: Size,
+  position: Size,
   stayed: [Slot],
   again: Settled,
   now: Minute,
@@ -307,19 +308,19 @@ proof fn seating_moves_nobody(
   require has_settled(before, shop, now)
     and has_settled(again, seated, now)
     and is_forecast(stayed, day)
-  require turn < slots.size
-    and has_gone_to(:in_chair(slots[turn].barber, now), before.shop, seated, place)
-  require slots[turn].job == :cut(shop.cards[place].id) and slots[turn].start == now
+  require position < slots.size
+    and has_gone_to(:in_chair(slots[position].barber, now), before.shop, seated, place)
+  require slots[position].job == :cut(shop.cards[place].id) and slots[position].start == now
 
   claim every slot in slots { again.slots.has(slot) }
 
-  seating_keeps_slots(before.shop, seated, place, now, slots, turn, stayed)
+  seating_keeps_slots(before.shop, seated, place, now, slots, position, stayed)
   needs_by_card(was, day)
-  prove day.need(slots[turn].job) is some(need)
+  prove day.need(slots[position].job) is some(need)
     and need.rank.round == turns.cuts_under_way
     and not need.is_movable
 
-  no_opening_is_made(slots[turn], slots, was, stayed, day, now)
+  no_opening_is_made(slots[position], slots, was, stayed, day, now)
   settling_delays_nobody(stayed, day, day_of(again.shop, now), again.slots)
 }
 
@@ -336,7 +337,7 @@ proof fn no_opening_is_made(
   require slots.has(own) and own.start == now
   require every job: Job { job == own.job or day.need(job) == was.need(job) }
   require day.need(own.job) is some(need) and is_firm(own.job, day) and not need.is_movable
-  require if is_firm(own.job, was) { time_of_turn(own.job, day) == time_of_turn(own.job, was) }
+  require if is_firm(own.job, was) { lasting_rank(own.job, day) == lasting_rank(own.job, was) }
   require every job: Job {
     if day.need(job) is some(need) { need.ready >= now }
   }

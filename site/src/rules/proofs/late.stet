@@ -2,7 +2,7 @@ part of late
 
 // The proof that the code moves those whom openings.stet says to.
 import ../openings {
-  improves_on, is_firm, is_hours_exception, runs_over, time_behind, time_of_turn,
+  improves_on, is_firm, is_hours_exception, runs_over, time_behind, lasting_rank,
 }
 import ../turns { Need, Rank, is_free, is_turn, need_of_card, takes }
 import ./changes { forecast_stays, jobs_are_distinct, keeps_need, needs_by_card, needs_by_place }
@@ -129,7 +129,7 @@ proof fn first_of_more(best: Slot?, found: Slot?, stays: Bool, at: Size, diary: 
 spec fn with_barber(card: Card, team: Team, slots: [Slot]) -> Card {
   if not card.is_movable() or card.penciled_with(team) is not none { return card }
   slot = slots.first_where(it => it.job == :cut(card.id)) else return card
-  Card { ..card, penciled: slot.barber, turn: none }
+  Card { ..card, penciled: slot.barber, penciled_rank: none }
 }
 
 proof fn strays_keep_forecast(shop: Shop, after: Shop, slots: [Slot], now: Minute) {
@@ -160,25 +160,25 @@ proof fn strays_keep_forecast(shop: Shop, after: Shop, slots: [Slot], now: Minut
 
 spec fn time_to_follow(slot: Slot, gap: Slot, shop: Shop) -> Int? {
   if slot.barber != gap.barber or slot.start >= gap.start { return none }
-  (try diary_time(shop, slot.job)) + 1
+  (try pending_rank(shop, slot.job)) + 1
 }
 
-// Whether the gap's customer is penciled in for it, with a turn that's just late enough.
-spec fn is_behind(turn: Minute, gap: Slot, slots: [Slot], shop: Shop) -> Bool {
-  diary_time(shop, gap.job) is some(own)
-    and turn >= own
+// Whether the gap's customer is penciled in for it, with a rank that's just late enough.
+spec fn is_behind(rank: Minute, gap: Slot, slots: [Slot], shop: Shop) -> Bool {
+  pending_rank(shop, gap.job) is some(own)
+    and rank >= own
     and (every slot in slots {
-      if time_to_follow(slot, gap, shop) is some(at) { turn >= at }
+      if time_to_follow(slot, gap, shop) is some(at) { rank >= at }
     })
-    and (turn == own or any slot in slots { time_to_follow(slot, gap, shop) == turn })
+    and (rank == own or any slot in slots { time_to_follow(slot, gap, shop) == rank })
 }
 
-spec fn is_moved(shop: Shop, after: Shop, gap: Slot, turn: Minute) -> Bool {
+spec fn is_moved(shop: Shop, after: Shop, gap: Slot, rank: Minute) -> Bool {
   every at, card in shop.cards {
     identical(
       after.cards[at],
       if gap.job == :cut(card.id) and card.is_movable() {
-        Card { ..card, penciled: gap.barber, turn }
+        Card { ..card, penciled: gap.barber, penciled_rank: rank }
       } else {
         card
       },
@@ -186,19 +186,19 @@ spec fn is_moved(shop: Shop, after: Shop, gap: Slot, turn: Minute) -> Bool {
   }
 }
 
-proof fn times_are_ranks(shop: Shop, now: Minute) {
+proof fn pending_jobs_have_ranks(shop: Shop, now: Minute) {
   claim every job: Job {
     if day_of(shop, now).need(job) is some(need) {
-      diary_time(shop, job)
+      pending_rank(shop, job)
         == if need.rank.round == turns.diary { some(need.rank.at) } else { none }
     }
   }
 }
 
-proof fn times_are_turns(shop: Shop, now: Minute) {
+proof fn started_jobs_keep_ranks(shop: Shop, now: Minute) {
   claim every job: Job {
     if day_of(shop, now).need(job) is some(need) {
-      turn_time(shop, job) == time_of_turn(job, day_of(shop, now))
+      rank_even_if_started(shop, job) == lasting_rank(job, day_of(shop, now))
         and if need.work is :service(_, today) { today == now }
     }
   }
@@ -208,27 +208,27 @@ proof fn move_follows_rules(
   shop: Shop,
   after: Shop,
   gap: Slot,
-  turn: Minute,
+  rank: Minute,
   slots: [Slot],
   now: Minute,
 ) {
   spec (was, day) = (day_of(shop, now), day_of(after, now))
 
   require is_forecast(slots, was) and is_opening(gap, diary_of(slots, was), was)
-  require only_pencils_differ(shop, after) and is_moved(shop, after, gap, turn)
-  require is_behind(turn, gap, slots, shop)
+  require only_pencils_differ(shop, after) and is_moved(shop, after, gap, rank)
+  require is_behind(rank, gap, slots, shop)
 
   claim has_moved_to(gap, diary_of(slots, was), was, day)
 
   needs_by_card(was, day)
   needs_by_place(shop, now)
-  times_are_ranks(shop, now)
+  pending_jobs_have_ranks(shop, now)
   place = shop.cards.find_where(card => gap.job == :cut(card.id)) else return
   card = shop.cards[place]
   prove card.is_movable() and shop.team.can_do(gap.barber, card.order.service)
   prove was.need(gap.job) is some(need)
     and day.need(gap.job)
-      == Need { ..need, barber: gap.barber, rank: Rank { ..need.rank, at: turn } }
+      == Need { ..need, barber: gap.barber, rank: Rank { ..need.rank, at: rank } }
   prove every slot in slots {
     time_to_follow(slot, gap, shop) == time_behind(slot, gap, was)
   }
@@ -270,7 +270,7 @@ pub spec fn keeps_barber(shop: Shop, after: Shop, id: Int) -> Bool {
         ..named,
         order: Order { ..named.order, wanted: none },
         penciled: card.order.wanted,
-        turn: none,
+        penciled_rank: none,
       }
 
       if card.id != id {

@@ -212,7 +212,7 @@ proof fn slots_have_their_ranks(slots: [Slot], shop: Shop, now: Minute) {
   claim every slot in slots {
     day.need(slot.job) is some(need)
       and is_under_way(shop, slot.job) == (need.rank.round < turns.diary)
-      and diary_time(shop, slot.job)
+      and pending_rank(shop, slot.job)
         == if need.rank.round == turns.diary { some(need.rank.at) } else { none }
   }
 }

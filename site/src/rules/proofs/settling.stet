@@ -2,7 +2,7 @@
 import ../openings {
   Draft, Drafts, are_drafts, delays_only_walk_ins, diary_of, follows, is_back_to_back_exception, has_moved_to,
   has_no_opening, improves_on, is_firm, is_first_opening, is_opening, is_passed, is_penciled_in,
-  is_better_gap, is_hours_exception, settles, time_behind, time_of_turn,
+  is_better_gap, is_hours_exception, settles, time_behind, lasting_rank,
 }
 import ../planner { Job, Slot }
 import ../turns { Day, Need, Rank, is_forecast }
@@ -111,7 +111,7 @@ pub spec fn share_a_diary(before: [Slot], was: Day, after: [Slot], day: Day, now
       not is_firm(slot.job, was)
         or (after.has(slot)
           and is_firm(slot.job, day)
-          and time_of_turn(slot.job, day) == time_of_turn(slot.job, was))
+          and lasting_rank(slot.job, day) == lasting_rank(slot.job, was))
     })
     and every a in before {
       every b in before {
@@ -144,7 +144,7 @@ pub proof fn gap_was_there(gap: Slot, before: [Slot], was: Day, after: [Slot], d
 
   (old_diary, diary) = (diary_of(before, was), diary_of(after, day))
   prove every slot in old_diary {
-    diary.has(slot) and time_of_turn(slot.job, day) == time_of_turn(slot.job, was)
+    diary.has(slot) and lasting_rank(slot.job, day) == lasting_rank(slot.job, was)
   }
 
   prove every slot in old_diary {
