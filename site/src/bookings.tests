@@ -3,7 +3,7 @@ import test_tabs { BrowserTab, css, open_tab, role, wait }
 import ./page_helpers {
   add_and_seat, ask_to_book, book, edit_card, lane, open_on, outcome, saved_day, shop_of_al_and_bo,
 }
-import ./rules/advice { cost_of }
+import ./rules/cost { cost_of }
 import ./rules/days { busy_day, through_a_day }
 import ./rules/fixtures { small_shop }
 import ./rules/forecast { forecast, slot_of }

@@ -1,7 +1,7 @@
 // How times and names are put into words.
 import locale
 import time { TimeOfDay }
-import ./rules/advice { Cost, Delay }
+import ./rules/cost { Cost, Delay }
 import ./rules/hours { ClockTime, minutes_a_day }
 import ./rules/planner { Minute, Slot }
 import ./rules/shop { Shop }

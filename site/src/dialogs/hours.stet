@@ -2,7 +2,7 @@
 import time { TimeOfDay }
 import ../desk
 import ../prompts
-import ../rules/advice { cost_of }
+import ../rules/cost { cost_of }
 import ../rules/hours { ClockTime }
 import ../wording { clock_time, cost_sentence, entry_for }
 import ./barber_chips { BarberChips }

@@ -2,7 +2,7 @@
 import time { TimeOfDay }
 import ../desk
 import ../prompts
-import ../rules/advice { cost_of }
+import ../rules/cost { cost_of }
 import ../rules/forecast { forecast }
 import ../rules/planner { Minute }
 import ../rules/team { Length }

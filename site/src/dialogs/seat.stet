@@ -2,8 +2,9 @@
 import avatar { Avatar }
 import ../desk
 import ../prompts
-import ../rules/advice { cost_of, seat }
+import ../rules/advice { seat }
 import ../rules/card { Card }
+import ../rules/cost { cost_of }
 import ../rules/team { Barber }
 import ../wording { barber_name, cost_sentence, service_name, tint }
 

@@ -2,8 +2,9 @@
 import time { TimeOfDay }
 import ../desk
 import ../prompts
-import ../rules/advice { cost_of, hold_place, time_to_be_back }
+import ../rules/advice { hold_place, time_to_be_back }
 import ../rules/card { Card }
+import ../rules/cost { cost_of }
 import ../rules/forecast { forecast, slot_of }
 import ../rules/planner { Minute }
 import ../wording { barber_name, clock, coming, cost_to_others, time_of_day }

@@ -1,25 +1,19 @@
 // What the board tells the shop, from the forecast: whom to seat, and what a choice would change.
 import ./card { Card, Order }
 import ./chair { chair_of }
+import ./cost { Cost, cost_of }
 import ./early { with_early_start }
-import ./forecast { as_penciled, forecast, next_slot, slot_of }
-import ./late { diary_in, is_for_walk_in, may_have_opening, ready_for_edit, settle }
-import ./overtime { are_kept_later, is_within_hours, keeps_nobody_later, kept_later }
+import ./forecast { forecast, next_slot, slot_of }
+import ./late { diary_in, may_have_opening, ready_for_edit, settle }
+import ./overtime { is_within_hours }
 import ./planner { Minute, Slot }
-import ./shop { Shop, keeps_line }
+import ./proofs/changes { jobs_are_distinct }
+import ./shop { Shop, has_begun, keeps_line }
 import ./turns { Need, Rank, day_of, has_time_for, is_turn }
 
 part promises
 part proofs/advice
 part proofs/breaks
-
-// Someone who would sit down later because of a change.
-pub data Delay { key id: Int, minutes: Int }
-
-// Whom a change would delay, and the last cut of each barber whom it would keep later.
-pub data Cost { delayed: List<Delay>, kept: List<Slot> }
-
-pub fn Cost.is_nothing(self) -> Bool { @delayed.is_empty() and @kept.is_empty() }
 
 // The barber whom this customer should sit down with, if their turn has come. That's only ever what
 // the forecast has planned for this minute, so a later walk-in comes first only in a gap that was
@@ -332,70 +326,6 @@ spec fn only_quotes_differ(before: Shop, after: Shop) -> Bool {
     and every at, card in before.cards {
       identical(after.cards[at], Card { ..card, quoted: after.cards[at].quoted })
     }
-}
-
-// Someone is delayed if they've yet to sit down in `after`, and would do so later than in `before`.
-pub fn cost_of(before: Shop, after: Shop, now: Minute) -> Cost {
-  claim are_delays(result.delayed, after.cards, forecast(before, now), forecast(after, now))
-  claim are_kept_later(
-    result.kept,
-    before.team,
-    forecast(before, now),
-    after.team,
-    forecast(after, now),
-    now,
-  )
-
-  (old_slots, new_slots) = (forecast(before, now), forecast(after, now))
-  delayed = after.cards.filter(card => card.is_pending()).filter_map(card => {
-    minutes = (try slot_of(new_slots, card.id)).start - (try slot_of(old_slots, card.id)).start
-    if minutes > 0 { Delay { id: card.id, minutes } } else { none }
-  })
-
-  Cost { delayed, kept: kept_later(before.team, old_slots, after.team, new_slots, now) }
-}
-
-spec fn are_delays(named: [Delay], cards: [Card], before: [Slot], after: [Slot]) -> Bool {
-  (every delay in named {
-    delay.minutes > 0 and any card in cards {
-      card.id == delay.id and delay_of(card, before, after) == delay.minutes
-    }
-  })
-    and every card in cards {
-      if delay_of(card, before, after) > 0 {
-        any delay in named { delay.id == card.id }
-      }
-    }
-}
-
-spec fn delay_of(card: Card, before: [Slot], after: [Slot]) -> Int {
-  if card.is_pending()
-      and slot_of(before, card.id) is some(was)
-      and slot_of(after, card.id) is some(slot) {
-    slot.start - was.start
-  } else {
-    0
-  }
-}
-
-// A break that a change would put back, with its start before and after.
-pub data LaterBreak { barber: Int, from: Minute, to: Minute }
-
-pub fn later_breaks(before: [Slot], after: [Slot]) -> List<LaterBreak> {
-  // Each break that starts later is named, and nothing else is.
-  claim every named: LaterBreak {
-    result.has(named) == any was in before {
-      was.job is :rest(_)
-        and (named.barber, named.from) == (was.barber, was.start)
-        and after.first_where(slot => slot.job == was.job)?.start == named.to
-        and named.to > named.from
-    }
-  }
-
-  before.filter(was => was.job is :rest(_)).filter_map(was => {
-    to = (try after.first_where(slot => slot.job == was.job)).start
-    if to > was.start { LaterBreak { barber: was.barber, from: was.start, to } } else { none }
-  })
 }
 
 // When to be back for a slot. It's rounded down to five minutes, which is easier to remember.

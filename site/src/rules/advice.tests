@@ -24,16 +24,6 @@ test "nobody who's out of the shop is suggested" {
   expect suggestions(shop, 0) == [none, none]
 }
 
-test "seating someone out of turn names whom it delays, and by how much" {
-  var shop = small_shop()
-  first = join(edit shop, haircut, wanted: al)
-  join(edit shop, haircut, wanted: bo)
-  last = join(edit shop, trim)
-  var after = copy shop
-  after.seat(last, al, 0)
-  expect cost_of(shop, after, 0).delayed == [Delay { id: first, minutes: 10 }]
-}
-
 test "accepting anyone is offered only when it's sooner" {
   var shop = small_shop()
   for _ in 0..2 { join(edit shop, haircut, wanted: al) }

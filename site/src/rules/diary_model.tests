@@ -155,7 +155,9 @@ fn shields_from_a_pair(diary: Diary, own: Turn) -> Bool {
   lane = diary.busy.filter(it => it.barber == own.barber and it.from > own.start)
   for place, fitted_in in lane {
     for leader in lane[..place] {
-      if leader.from > fitted_in.from and lane[..place].any(it => it.from == leader.until) { return true }
+      if leader.from > fitted_in.from and lane[..place].any(it => it.from == leader.until) {
+        return true
+      }
     }
   }
 

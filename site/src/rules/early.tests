@@ -1,7 +1,8 @@
 import random
-import ./advice { cost_of, later_breaks, seat }
+import ./advice { seat }
 import ./card { Order }
 import ./chair { Chair, chair_of }
+import ./cost { cost_of, later_breaks }
 import ./diary_days { three_chairs, with_hours }
 import ./fixtures { al, bo, haircut, join, planned_for, small_shop, trim }
 import ./late { settle }

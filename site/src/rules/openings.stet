@@ -52,7 +52,9 @@ pub spec fn is_better_gap(gap: Slot, diary: [Slot], day: Day) -> Bool {
     and not runs_over(gap, day)
     and is_free(diary, gap.barber, gap.start, gap.end)
     and any own in diary {
-      own.job == gap.job and improves_on(gap, own, day) and not is_back_to_back_exception(own, diary, day)
+      own.job == gap.job
+        and improves_on(gap, own, day)
+        and not is_back_to_back_exception(own, diary, day)
     }
 }
 

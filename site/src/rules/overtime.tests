@@ -1,4 +1,4 @@
-import ./advice { cost_of }
+import ./cost { cost_of }
 import ./fixtures { al, bo, haircut, join, small_shop, trim }
 import ./shop { Shop }
 

@@ -2,8 +2,12 @@ part of advice
 
 // What the board's advice promises. Each function follows the advice on a copy of the shop, as the
 // page would, and is proved to find the promise kept. The page never calls them.
+import ./cost { are_delays }
 import ./early { is_early_for, is_no_worse }
+import ./forecast { as_penciled }
 import ./intake { take_order, try_order }
+import ./late { is_for_walk_in }
+import ./overtime { are_kept_later, keeps_nobody_later }
 
 // A walk-in gets the barber and the time that they were quoted, and nobody else's slot changes.
 // They're turned away just when there was no quote, and keep no barber later.

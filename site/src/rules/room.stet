@@ -1,7 +1,7 @@
 part of intake
 
 // Making room for a booking, by choosing the barbers who are penciled in for those who take anyone.
-import ./advice { later_breaks }
+import ./cost { later_breaks }
 import ./late { move_to, rank_behind }
 import ./planner { Choice }
 

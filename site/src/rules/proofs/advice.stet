@@ -3,18 +3,17 @@ part of advice
 // The proofs of promises.stet.
 import ../card { Stage }
 import ../late {
-  Settled, diary_ends_at_walk_ins, is_up_to_walk_ins, forecast_has_diary, has_settled, is_booked_in,
-  is_first_gap, keeps_barber, kept_barber_keeps_slots, only_pencils_differ,
+  Settled, diary_ends_at_walk_ins, forecast_has_diary, has_settled, is_booked_in, is_first_gap,
+  is_up_to_walk_ins, kept_barber_keeps_slots,
 }
 import ../openings {
-  delays_only_walk_ins, diary_of, has_no_opening, is_firm, is_opening, is_better_gap, runs_over,
-  lasting_rank,
+  diary_of, has_no_opening, is_better_gap, is_firm, is_opening, lasting_rank, runs_over,
 }
 import ../planner { Job, is_clear_of }
 import ../turns { Day, is_forecast, need_of_card, takes }
 import ./changes {
-  ahead_of, forecast_stays, forecasts_agree, gap_is_filled, jobs_are_distinct, keeps_need,
-  leaves_room, needs_by_card, needs_by_place, pins,
+  forecast_stays, forecasts_agree, gap_is_filled, keeps_need, leaves_room, needs_by_card,
+  needs_by_place, pins,
 }
 import ./leaving { needs_are_sound }
 import ./settling {

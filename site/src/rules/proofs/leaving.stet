@@ -1,7 +1,7 @@
 // The proof that taking an opening makes no appointment or break later. None of this file runs.
 import ../openings {
-  delays_only_walk_ins, diary_of, is_back_to_back_exception, has_moved_to, improves_on, is_firm, is_for_hours,
-  is_opening, is_passed, time_behind,
+  delays_only_walk_ins, diary_of, is_back_to_back_exception, has_moved_to, improves_on, is_firm,
+  is_for_hours, is_opening, is_passed, time_behind,
 }
 import ../planner { Job, Minute, Slot, is_clear_of }
 import ../turns { Day, Need, is_forecast, is_free, is_turn, may_start, start_for, takes }

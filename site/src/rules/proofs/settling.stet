@@ -1,8 +1,8 @@
 // What follows from taking one opening after another. None of this file runs.
 import ../openings {
-  Draft, Drafts, are_drafts, delays_only_walk_ins, diary_of, follows, is_back_to_back_exception, has_moved_to,
-  has_no_opening, improves_on, is_firm, is_first_opening, is_opening, is_passed, is_penciled_in,
-  is_better_gap, is_hours_exception, settles, time_behind, lasting_rank,
+  Draft, Drafts, are_drafts, delays_only_walk_ins, diary_of, follows, is_back_to_back_exception,
+  has_moved_to, has_no_opening, improves_on, is_firm, is_first_opening, is_opening, is_passed,
+  is_penciled_in, is_better_gap, is_hours_exception, settles, time_behind, lasting_rank,
 }
 import ../planner { Job, Slot }
 import ../turns { Day, Need, Rank, is_forecast }
@@ -152,7 +152,9 @@ pub proof fn gap_was_there(gap: Slot, before: [Slot], was: Day, after: [Slot], d
   }
 
   own = diary.first_where(
-    it => it.job == gap.job and improves_on(gap, it, day) and not is_back_to_back_exception(it, diary, day)
+    it => it.job == gap.job
+      and improves_on(gap, it, day)
+      and not is_back_to_back_exception(it, diary, day)
   ) else return
   prove old_diary.has(own) and not is_back_to_back_exception(own, old_diary, was)
 }
