@@ -3,14 +3,15 @@ import locale
 import storage
 import extra/undo
 import widgets/toasts
-import ./rules/advice { record_quotes }
 import ./rules/chair { Chair, chair_of }
 import ./rules/forecast { forecast }
 import ./rules/planner { Minute }
 import ./rules/playback
+import ./rules/quotes { record_quotes }
 import ./rules/sample { Sample }
 import ./rules/shop { Refusal, Shop }
 import ./rules/team { Team }
+import ./rules/advice
 
 const undo_steps = 100
 

@@ -5,11 +5,10 @@ import ./cost { Cost, cost_of }
 import ./early { with_early_start }
 import ./forecast { forecast, next_slot, slot_of }
 import ./late { diary_in, may_have_opening, ready_for_edit, settle }
-import ./overtime { is_within_hours }
 import ./planner { Minute, Slot }
 import ./proofs/changes { jobs_are_distinct }
 import ./shop { Shop, has_begun, keeps_line }
-import ./turns { Need, Rank, day_of, has_time_for, is_turn }
+import ./turns { day_of }
 
 part promises
 part proofs/advice
@@ -246,86 +245,6 @@ spec fn has_taken_anyone(shop: Shop, after: Shop, place: Size) -> Bool {
 // What it would cost, if a customer who has an offer from `sooner_with_anyone` took it.
 pub fn cost_of_offer(shop: Shop, card: Card, now: Minute) -> Cost {
   cost_of(shop, with_anyone(shop, card, now), now)
-}
-
-// The slot that a walk-in would get by joining the end of the line now, if that's within hours.
-pub fn quote(shop: Shop, service: Int, wanted: Int?, slots: [Slot], now: Minute) -> Slot? {
-  claim if result is some(slot) {
-    is_turn(slot, walk_in_need(shop, service, wanted, now), shop.team, slots)
-      and is_within_hours(slot, shop.team, now)
-  }
-
-  claim (result is not none)
-    == has_time_for(walk_in_need(shop, service, wanted, now), shop.team, slots)
-
-  // A barber who has no finish always has time.
-  claim every choice in shop.team.choices(service, wanted) {
-    if shop.team.finish_of(choice.barber, now) is none { result is not none }
-  }
-
-  slot = try slot_at_the_end(shop, service, wanted, slots, now)
-  if shop.team.overtime(slot, now) == 0 { slot } else { none }
-}
-
-fn slot_at_the_end(shop: Shop, service: Int, wanted: Int?, slots: [Slot], now: Minute) -> Slot? {
-  claim (result is none) == shop.team.choices(service, wanted).is_empty()
-  claim if result is some(slot) {
-    is_turn(slot, walk_in_need(shop, service, wanted, now), shop.team, slots)
-  }
-
-  newcomer = Card {
-    id: 0,
-    order: Order { name: "Next", service, wanted },
-    stage: :waiting,
-    added: now,
-  }
-
-  next_slot(newcomer, shop.team, slots, now)
-}
-
-spec fn walk_in_need(shop: Shop, service: Int, wanted: Int?, now: Minute) -> Need {
-  Need {
-    rank: Rank { round: turns.walk_ins, at: 0, is_break: false, place: shop.cards.size },
-    ready: now,
-    work: :service(service, now),
-    barber: wanted,
-  }
-}
-
-// Notes the time that the board is giving each new walk-in, to compare with what happens.
-pub fn record_quotes(edit shop: Shop, now: Minute) {
-  claim only_quotes_differ(old shop, shop)
-
-  // A quote that has been given stands, and a new one is the time in the forecast.
-  claim every at, card in (old shop).cards {
-    shop.cards[at].quoted == quote_to_note(card, forecast(old shop, now))
-  }
-
-  slots = forecast(shop, now)
-  for done, card in copy shop.cards {
-    invariant every at, was in (old shop).cards {
-      shop.cards[at].quoted == if at < done { quote_to_note(was, slots) } else { was.quoted }
-    }
-
-    if not card.is_pending() or card.order.appointment is not none { continue }
-    if card.quoted is none and slot_of(slots, card.id) is some(slot) {
-      shop.set_quote(card.id, slot.start)
-    }
-  }
-}
-
-spec fn quote_to_note(card: Card, slots: [Slot]) -> Minute? {
-  is_new = card.quoted is none and card.is_pending() and card.order.appointment is none
-  if is_new { slot_of(slots, card.id)?.start } else { card.quoted }
-}
-
-spec fn only_quotes_differ(before: Shop, after: Shop) -> Bool {
-  identical(after.team, before.team)
-    and identical(after.breaks, before.breaks)
-    and after.cards.size == before.cards.size
-    and every at, card in before.cards {
-      identical(after.cards[at], Card { ..card, quoted: after.cards[at].quoted })
-    }
 }
 
 // When to be back for a slot. It's rounded down to five minutes, which is easier to remember.

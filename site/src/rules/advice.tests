@@ -1,8 +1,5 @@
-import ./days { Step, through_a_day }
+import ./days { LongDay, Step, through_a_day }
 import ./fixtures { al, bo, haircut, join, small_shop, trim }
-
-// For the tests that make a forecast for each card after each step.
-type LongDay = List<Step> where it.size <= 150
 
 fn suggestions(shop: Shop, now: Minute) -> List<Int?> {
   shop.cards.map(card => suggested_barber(shop, card, forecast(shop, now), now))
@@ -33,21 +30,6 @@ test "accepting anyone is offered only when it's sooner" {
   expect offers.map(offer => offer.map(it => (it.barber, it.start))) == [none, (bo, 0), none]
 }
 
-test "a quote stands until the customer asks for something else" {
-  var shop = small_shop()
-  join(edit shop, haircut, wanted: al)
-  id = join(edit shop, haircut, wanted: al)
-  record_quotes(edit shop, 0)
-  record_quotes(edit shop, 5)
-  expect shop.cards[1].quoted == 30
-  shop.amend(id, Order { name: "Pat", service: haircut }, 5)
-  record_quotes(edit shop, 5)
-  expect shop.cards[1].quoted == 5
-  hold_place(edit shop, id, 45, 5)
-  record_quotes(edit shop, 5)
-  expect shop.cards[1].quoted == 45
-}
-
 test "following a suggestion delays nobody" (steps: List<Step>) {
   through_a_day(steps, (shop, now) => {
     for place, suggestion in suggestions(shop, now) {
@@ -55,28 +37,6 @@ test "following a suggestion delays nobody" (steps: List<Step>) {
       seat(edit after, shop.cards[place].id, suggestion else continue, now)
       expect cost_of(shop, after, now).delayed == []
     }
-  })
-}
-
-test "a newcomer gets the time that they were quoted, and costs nobody anything" (
-  steps: List<Step>,
-) {
-  wanted = each(none, some(al))
-  through_a_day(steps, (shop, now) => {
-    quoted = quote(shop, haircut, wanted, forecast(shop, now), now)
-    var after = copy shop
-    id = take_order(
-      edit after,
-      none,
-      Order { name: "Pat", service: haircut, wanted },
-      now,
-    ) catch _ {
-      expect quoted is none and shop.team.workday(al, now).finish is not none
-      return
-    }
-
-    expect quoted?.start == slot_of(forecast(after, now), id)?.start
-    expect cost_of(shop, after, now).is_nothing()
   })
 }
 

@@ -26,6 +26,9 @@ pub type Step =
   | pass(minutes: Few)
   | set_hours(barber: Pair, start: Few?, finish: Minutes?)
 
+// For the tests that make a forecast for each card after each step.
+pub type LongDay = List<Step> where it.size <= 150
+
 fn time_in(minutes: Int?, now: Minute) -> ClockTime? { ClockTime.of(now + try minutes) }
 
 fn take_step(edit shop: Shop, edit now: Minute, step: Step) {

@@ -1,11 +1,12 @@
 // Plays the sample forward by itself. Customers come and go by chance, cuts run a little short or
 // long, and the barbers do whatever the board suggests.
 import random { Rng }
-import ./advice { hold_place, quote, record_quotes, seat, start_break, time_to_be_back }
+import ./advice { hold_place, seat, start_break, time_to_be_back }
 import ./card { Card, Order }
 import ./chair { chair_of, minutes_left }
 import ./forecast { forecast, slot_of }
 import ./planner { Minute }
+import ./quotes { quote, record_quotes }
 import ./sample { Sample }
 import ./shop { Shop }
 

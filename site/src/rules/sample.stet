@@ -1,9 +1,10 @@
 // A made-up Saturday, for trying the board. It's built by the same moves that a shop would make.
 import json { Json }
-import ./advice { hold_place, record_quotes }
+import ./advice { hold_place }
 import ./card { Order }
 import ./hours { weekday }
 import ./planner { Minute }
+import ./quotes { record_quotes }
 import ./shop { Shop }
 import ./team { Barber, Name, Service, Team }
 

@@ -2,7 +2,7 @@
 import icons { Icon }
 import ../desk
 import ../prompts
-import ../rules/advice { quote }
+import ../rules/quotes { quote }
 import ../screens
 import ../wording { quoted_wait }
 import ./chairs { Chairs }

@@ -1,9 +1,10 @@
 // The Waiting room tab, which is for customers to read from across the shop.
 import ../desk
-import ../rules/advice { cost_of_offer, quote, sooner_with_anyone }
+import ../rules/advice { cost_of_offer, sooner_with_anyone }
 import ../rules/card { Card }
 import ../rules/forecast { slot_of }
 import ../rules/planner { Slot }
+import ../rules/quotes { quote }
 import ../rules/summons { summons_for }
 import ../wording { barber_name, clock, length, quoted_wait, short_list, tint }
 

@@ -10,75 +10,15 @@ import ../openings {
   diary_of, has_no_opening, is_better_gap, is_firm, is_opening, lasting_rank, runs_over,
 }
 import ../planner { Job, is_clear_of }
-import ../turns { Day, is_forecast, need_of_card, takes }
+import ../turns { Day, Need, is_forecast, is_turn, need_of_card, takes }
 import ./changes {
   forecast_stays, forecasts_agree, gap_is_filled, keeps_need, leaves_room, needs_by_card,
   needs_by_place, pins,
 }
 import ./leaving { needs_are_sound }
 import ./settling {
-  alike_days_settle_alike, are_alike, gap_was_there, settling_delays_nobody, settling_pencils_in,
-}
-
-proof fn newcomer_goes_last(
-  shop: Shop,
-  after: Shop,
-  order: Order,
-  now: Minute,
-  before: Settled,
-  slot: Slot,
-  again: Settled,
-) {
-  spec (was, day, slots) = (day_of(before.shop, now), day_of(again.shop, now), before.slots)
-
-  require has_settled(before, shop, now) and has_settled(again, after, now)
-  require identical(after.team, shop.team) and identical(after.breaks, shop.breaks)
-  require slot.job is :cut(id)
-    and identical(after.cards, shop.cards + [Card { id, order, stage: :waiting, added: now }])
-  require order.appointment is none
-  require is_turn(slot, walk_in_need(shop, order.service, order.wanted, now), shop.team, slots)
-
-  claim again.slots == slots + [slot]
-  claim every other in slots { other.job != slot.job }
-
-  (first, second) = (day_of(shop, now), day_of(after, now))
-  prove second.need(slot.job) == walk_in_need(shop, order.service, order.wanted, now)
-  same_needs_are_alike(shop, after, before, now)
-  alike_days_settle_alike(first, was, slots, second, day, again.slots)
-  prove every job: Job { job == slot.job or day.need(job) == was.need(job) }
-  prove every other in slots {
-    other.job != slot.job and day.goes_before(other.job, slot.job)
-  }
-
-  // The old slots and the quote are a forecast for the new day, which has only one.
-  prove is_forecast(slots + [slot], day)
-  forecasts_agree(again.slots, slots + [slot], day)
-}
-
-proof fn same_needs_are_alike(shop: Shop, after: Shop, before: Settled, now: Minute) {
-  spec (first, second) = (day_of(shop, now), day_of(after, now))
-
-  require has_settled(before, shop, now) and identical(after.team, shop.team)
-  require every job: Job {
-    second.need(job) == first.need(job) or not (is_firm(job, first) or is_firm(job, second))
-  }
-
-  claim are_alike(first, second, before.slots)
-}
-
-proof fn quotes_are_ignored(shop: Shop, after: Shop, now: Minute, before: Settled, again: Settled) {
-  spec (was, day) = (day_of(before.shop, now), day_of(again.shop, now))
-
-  require has_settled(before, shop, now) and has_settled(again, after, now)
-  require only_quotes_differ(shop, after)
-
-  claim again.slots == before.slots
-
-  (first, second) = (day_of(shop, now), day_of(after, now))
-  prove every job: Job { second.need(job) == first.need(job) }
-  alike_days_settle_alike(first, was, before.slots, second, day, again.slots)
-  prove every job: Job { day.need(job) == was.need(job) }
-  forecasts_agree(again.slots, before.slots, day)
+  alike_days_settle_alike, gap_was_there, same_needs_are_alike, settling_delays_nobody,
+  settling_pencils_in,
 }
 
 proof fn anyone_gets_next_slot(

@@ -1,11 +1,13 @@
 // What follows from taking one opening after another. None of this file runs.
+import ../late { Settled, has_settled }
 import ../openings {
   Draft, Drafts, are_drafts, delays_only_walk_ins, diary_of, follows, is_back_to_back_exception,
   has_moved_to, has_no_opening, improves_on, is_firm, is_first_opening, is_opening, is_passed,
   is_penciled_in, is_better_gap, is_hours_exception, settles, time_behind, lasting_rank,
 }
-import ../planner { Job, Slot }
-import ../turns { Day, Need, Rank, is_forecast }
+import ../planner { Job, Minute, Slot }
+import ../shop { Shop }
+import ../turns { Day, Need, Rank, day_of, is_forecast }
 import ./changes {
   ahead_of, forecasts_agree, is_settled, jobs_are_distinct, keeps_turn, settled_slots_stay,
 }
@@ -357,4 +359,15 @@ pub proof fn day_settles_one_way(was: Day, a: Day, slots: [Slot], b: Day, again:
   settling_pencils_in(was, a, slots)
   alike_days_settle_alike(was, a, slots, was, b, again)
   forecasts_agree(again, slots, b)
+}
+
+pub proof fn same_needs_are_alike(shop: Shop, after: Shop, before: Settled, now: Minute) {
+  spec (first, second) = (day_of(shop, now), day_of(after, now))
+
+  require has_settled(before, shop, now) and identical(after.team, shop.team)
+  require every job: Job {
+    second.need(job) == first.need(job) or not (is_firm(job, first) or is_firm(job, second))
+  }
+
+  claim are_alike(first, second, before.slots)
 }
