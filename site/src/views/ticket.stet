@@ -1,13 +1,12 @@
 // One customer's card on the board.
 import icons { Icon }
 import ../desk
-import ../rules/advice {
-  cost_of_offer, passed_by, sooner_with_anyone, suggested_barber, take_anyone,
-}
+import ../rules/advice { passed_by, suggested_barber }
 import ../rules/card { Card }
 import ../rules/chair { minutes_left }
 import ../rules/columns { quote_error }
 import ../rules/forecast { slot_of }
+import ../rules/offers { cost_of_offer, sooner_with_anyone, take_anyone }
 import ../rules/planner { Slot }
 import ../rules/summons { summons_for }
 import ../wording { barber_name, clock, cost_sentence, length, service_name, short_list, tint }

@@ -1,8 +1,8 @@
 // The Waiting room tab, which is for customers to read from across the shop.
 import ../desk
-import ../rules/advice { cost_of_offer, sooner_with_anyone }
 import ../rules/card { Card }
 import ../rules/forecast { slot_of }
+import ../rules/offers { cost_of_offer, sooner_with_anyone }
 import ../rules/planner { Slot }
 import ../rules/quotes { quote }
 import ../rules/summons { summons_for }
