@@ -1,11 +1,11 @@
 // What the order form says about an order, while it's being chosen and once it's been taken.
 import widgets/toasts
 import ../desk
-import ../rules/advice { time_to_be_back }
 import ../rules/card { Order }
 import ../rules/cost { cost_of, later_breaks }
 import ../rules/forecast { forecast, slot_of }
 import ../rules/intake { Trial, try_order }
+import ../rules/stepping_out { time_to_be_back }
 import ../wording { barber_name, clock, cost_to_others, length, no_time, tint, wait }
 
 fn trial_of(order: Order, editing: Int?) -> Trial? {

@@ -2,11 +2,11 @@
 import time { TimeOfDay }
 import ../desk
 import ../prompts
-import ../rules/advice { hold_place, time_to_be_back }
 import ../rules/card { Card }
 import ../rules/cost { cost_of }
 import ../rules/forecast { forecast, slot_of }
 import ../rules/planner { Minute }
+import ../rules/stepping_out { hold_place, time_to_be_back }
 import ../wording { barber_name, clock, coming, cost_to_others, time_of_day }
 
 // For someone whose turn is now, or who has none, the time starts out this many minutes away.

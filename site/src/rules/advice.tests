@@ -1,5 +1,5 @@
 import ./cost { cost_of }
-import ./days { LongDay, Step, through_a_day }
+import ./days { Step, through_a_day }
 import ./fixtures { al, haircut, join, small_shop, trim }
 
 fn suggestions(shop: Shop, now: Minute) -> List<Int?> {
@@ -28,17 +28,6 @@ test "following a suggestion delays nobody" (steps: List<Step>) {
       var after = copy shop
       seat(edit after, shop.cards[place].id, suggestion else continue, now)
       expect cost_of(shop, after, now).delayed == []
-    }
-  })
-}
-
-test "stepping out until the time to be back changes nobody's slot" (steps: LongDay) {
-  through_a_day(steps, (shop, now) => {
-    slots = forecast(shop, now)
-    for card in shop.cards.filter(it => it.stage is :waiting) {
-      var after = copy shop
-      after.step_out(card.id, time_to_be_back(slot_of(slots, card.id) else continue, now), now)
-      expect forecast(after, now) == slots
     }
   })
 }

@@ -1,7 +1,7 @@
 // Plays the sample forward by itself. Customers come and go by chance, cuts run a little short or
 // long, and the barbers do whatever the board suggests.
 import random { Rng }
-import ./advice { hold_place, seat, start_break, time_to_be_back }
+import ./advice { seat, start_break }
 import ./card { Card, Order }
 import ./chair { chair_of, minutes_left }
 import ./forecast { forecast, slot_of }
@@ -9,6 +9,7 @@ import ./planner { Minute }
 import ./quotes { quote, record_quotes }
 import ./sample { Sample }
 import ./shop { Shop }
+import ./stepping_out { hold_place, time_to_be_back }
 
 const last_walk_in = 16 * 60
 const longest_line = 7

@@ -74,29 +74,3 @@ pub fn whoever_is_due_is_suggested(shop: Shop, place: Size, now: Minute) -> Proo
   chair = chair_of(shop, slot.barber, slots, now)
   proof_only(suggestion == slot.barber and chair is :ready_for(shown) and shown.id == card.id)
 }
-
-// Stepping out until the time to be back changes nobody's slot, and that includes their own. Their
-// quote stands too, however far behind it the shop is.
-pub fn time_to_be_back_keeps_the_slot(shop: Shop, place: Size, now: Minute) -> ProofOnly<Bool> {
-  require place < shop.cards.size and shop.cards[place].stage is :waiting
-  claim succeeds and result
-
-  card = shop.cards[place]
-  slots = forecast(shop, now)
-  slot = slot_of(slots, card.id) else return proof_only(true)
-  back_by = time_to_be_back(slot, now)
-  var after = copy shop
-  hold_place(edit after, card.id, back_by, now)
-  again = forecast(after, now)
-  proof stepping_out_keeps_slots(
-    shop,
-    after,
-    place,
-    back_by,
-    now,
-    settle(shop, now),
-    slot,
-    settle(after, now),
-  )
-  proof_only(again == slots and after.cards[place].quoted == card.quoted)
-}

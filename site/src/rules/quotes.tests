@@ -1,7 +1,7 @@
-import ./advice { hold_place }
 import ./cost { cost_of }
 import ./days { Step, through_a_day }
 import ./fixtures { al, haircut, join, small_shop }
+import ./stepping_out { hold_place }
 
 test "a quote stands until the customer asks for something else" {
   var shop = small_shop()

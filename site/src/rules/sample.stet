@@ -1,11 +1,11 @@
 // A made-up Saturday, for trying the board. It's built by the same moves that a shop would make.
 import json { Json }
-import ./advice { hold_place }
 import ./card { Order }
 import ./hours { weekday }
 import ./planner { Minute }
 import ./quotes { record_quotes }
 import ./shop { Shop }
+import ./stepping_out { hold_place }
 import ./team { Barber, Name, Service, Team }
 
 // The sample has a clock of its own, which only moves when it's told to.

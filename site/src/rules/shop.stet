@@ -250,6 +250,18 @@ spec fn has_moved(before: [Card], after: [Card], id: Int, stage: card.Stage, now
   }
 }
 
+// Whether the card at `place` has gone from waiting to this stage, and nothing else has changed.
+pub spec fn has_gone_to(stage: card.Stage, shop: Shop, after: Shop, place: Size) -> Bool {
+  place < shop.cards.size
+    and shop.cards[place].stage is :waiting
+    and identical(after.team, shop.team)
+    and identical(after.breaks, shop.breaks)
+    and after.cards.size == shop.cards.size
+    and every at, card in shop.cards {
+      identical(after.cards[at], if at == place { Card { ..card, stage } } else { card })
+    }
+}
+
 proof fn without_one(cards: [Card], at: Size) {
   require at < cards.size and every place, card in cards { place == at or card.id != cards[at].id }
   claim identical(without(cards, cards[at].id), cards[..at] + cards[at + 1..])

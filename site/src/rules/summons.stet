@@ -1,7 +1,7 @@
 // When a customer who has a slot is asked to be in the shop. Their card and the wall both go by it.
-import ./advice { time_to_be_back }
 import ./card { Card }
 import ./planner { Minute, Slot }
+import ./stepping_out { time_to_be_back }
 import ./turns { has_place }
 
 pub type Summons =

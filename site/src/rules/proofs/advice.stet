@@ -1,30 +1,12 @@
 part of advice
 
 // The proofs of promises.stet.
-import ../card { Stage }
 import ../late { Settled, has_settled }
 import ../openings { diary_of, has_no_opening, is_firm, is_opening, lasting_rank }
 import ../planner { Job, is_clear_of }
-import ../turns { Day, Need, is_forecast, takes }
-import ./changes {
-  forecast_stays, forecasts_agree, gap_is_filled, keeps_need, needs_by_card, needs_by_place, pins,
-}
-import ./leaving { needs_are_sound }
-import ./settling {
-  alike_days_settle_alike, gap_was_there, settling_delays_nobody, settling_pencils_in,
-}
-
-// Whether the card at `place` has gone from waiting to this stage, and nothing else has changed.
-spec fn has_gone_to(stage: Stage, shop: Shop, after: Shop, place: Size) -> Bool {
-  place < shop.cards.size
-    and shop.cards[place].stage is :waiting
-    and identical(after.team, shop.team)
-    and identical(after.breaks, shop.breaks)
-    and after.cards.size == shop.cards.size
-    and every at, card in shop.cards {
-      identical(after.cards[at], if at == place { Card { ..card, stage } } else { card })
-    }
-}
+import ../turns { Day, is_forecast, takes }
+import ./changes { gap_is_filled, needs_by_card, needs_by_place, pins }
+import ./settling { gap_was_there, settling_delays_nobody }
 
 // Once it's under way, a job is planned ahead of those that it passed, but for the same gap.
 proof fn starting_keeps_slots(own: Slot, slots: [Slot], was: Day, again: [Slot], day: Day) {
@@ -127,41 +109,6 @@ proof fn no_opening_is_made(
   } by {
     gap_was_there(gap, slots, was, stayed, day)
   }
-}
-
-proof fn stepping_out_keeps_slots(
-  shop: Shop,
-  after: Shop,
-  place: Size,
-  back_by: Minute,
-  now: Minute,
-  before: Settled,
-  own: Slot,
-  again: Settled,
-) {
-  spec (was, day, slots) = (day_of(before.shop, now), day_of(again.shop, now), before.slots)
-
-  require has_settled(before, shop, now) and has_settled(again, after, now)
-  require has_gone_to(:stepped_out(back_by), shop, after, place)
-  require slots.has(own) and own.job == :cut(shop.cards[place].id) and now <= back_by <= own.start
-
-  claim again.slots == slots
-
-  (first, second) = (day_of(shop, now), day_of(after, now))
-  needs_by_card(first, second)
-  jobs_are_distinct(slots, was)
-  settling_pencils_in(first, was, slots)
-  prove every job: Job { job == own.job or second.need(job) == first.need(job) }
-  prove first.need(own.job) is some(need)
-    and second.need(own.job) is some(later)
-    and later == Need { ..need, ready: later.ready }
-    and need.ready <= later.ready <= own.start
-  alike_days_settle_alike(first, was, slots, second, day, again.slots)
-  prove every job: Job { job == own.job or day.need(job) == was.need(job) }
-  needs_are_sound(first)
-  prove keeps_need(own, was, day)
-  forecast_stays(slots, was, day)
-  forecasts_agree(again.slots, slots, day)
 }
 
 // Anything that's under way at a chair would have it from this minute.

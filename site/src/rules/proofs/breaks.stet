@@ -2,7 +2,7 @@ part of advice
 
 // The proof that starting a break in its planned minute changes no slot.
 import ../shop { started }
-import ../turns { Rank }
+import ../turns { Need, Rank }
 
 // Whether the days differ only in the numbers of their jobs' places, and not in their order.
 spec fn are_in_same_order(was: Day, day: Day) -> Bool {
