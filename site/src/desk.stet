@@ -9,9 +9,9 @@ import ./rules/planner { Minute }
 import ./rules/playback
 import ./rules/quotes { record_quotes }
 import ./rules/sample { Sample }
+import ./rules/seating
 import ./rules/shop { Refusal, Shop }
 import ./rules/team { Team }
-import ./rules/advice
 
 const undo_steps = 100
 
@@ -150,7 +150,7 @@ pub fn suggestion_for(id: Int) -> Int? {
 }
 
 pub fn seat(id: Int, barber: Int) -> ignorable Bool {
-  change(it => advice.seat(edit it, id, barber, @now))
+  change(it => seating.seat(edit it, id, barber, @now))
 }
 
 pub fn finish(id: Int) { change(it => it.finish(id, @now)) }

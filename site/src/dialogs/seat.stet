@@ -2,9 +2,9 @@
 import avatar { Avatar }
 import ../desk
 import ../prompts
-import ../rules/advice { seat }
 import ../rules/card { Card }
 import ../rules/cost { cost_of }
+import ../rules/seating { seat }
 import ../rules/team { Barber }
 import ../wording { barber_name, cost_sentence, service_name, tint }
 

@@ -1,9 +1,9 @@
 // What's happening at one barber's chair, and what they should do next.
-import ./advice { suggested_barber }
 import ./card { Card }
 import ./early { early_for, is_early_for, is_first_early }
 import ./planner { Minute, Slot }
 import ./shop { Shop }
+import ./suggestions { suggested_barber }
 
 pub type Chair =
   | cutting(card: Card)

@@ -1,7 +1,6 @@
 // Tries bookings on generated diaries, against a slow model of when one fits.
 import json
 import random
-import ./advice { seat, start_break }
 import ./card { Card, Order }
 import ./chair { chair_of, minutes_left }
 import ./diary_days {
@@ -12,6 +11,7 @@ import ./diary_model { Fit, Turn, ways_to_fit }
 import ./forecast { forecast, slot_of }
 import ./intake { Trial, take_order, try_order }
 import ./planner { Minute, Slot }
+import ./seating { seat, start_break }
 import ./shop { Shop }
 
 data Entry { card: Card, slot: Slot }

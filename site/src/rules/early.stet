@@ -1,10 +1,10 @@
 // Which appointment an empty chair could start ahead of its time.
-import ./advice { seat_as_suggested }
 import ./card { Card }
 import ./forecast { forecast, slot_of }
 import ./overtime { keeps_nobody_later, kept_later }
 import ./planner { Minute, Slot }
 import ./shop { Shop }
+import ./suggestions { seat_as_suggested }
 
 // Of those who are early for this barber, the one who's planned soonest and would cost nothing. The
 // chair has to be empty.

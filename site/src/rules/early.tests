@@ -1,11 +1,11 @@
 import random
-import ./advice { seat }
 import ./card { Order }
 import ./chair { Chair, chair_of }
 import ./cost { cost_of, later_breaks }
 import ./diary_days { three_chairs, with_hours }
 import ./fixtures { al, bo, haircut, join, planned_for, small_shop, trim }
 import ./late { settle }
+import ./seating { seat }
 
 fn arrives(edit shop: Shop, service: Int, wanted: Int?, booked: Minute) -> ignorable Int {
   id = join(edit shop, service, wanted: wanted, booked: booked)

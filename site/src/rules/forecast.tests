@@ -1,3 +1,4 @@
+import ./days { Step, through_a_day }
 import ./fixtures { al, bo, haircut, join, planned_for, small_shop, trim }
 import ./hours { ClockTime }
 
@@ -84,4 +85,13 @@ test "past the finish, the gap that runs least over wins, then the soonest, then
   expect starts(shop, 0) == [expected]
   shop.set_own_hours(bo, 10, 30, 0)
   expect starts(shop, 0) == [(al, 10)] and starts(shop, 500) == [(al, 500)]
+}
+
+test "whoever is in a chair has it from this minute" (steps: List<Step>) {
+  through_a_day(steps, (shop, now) => {
+    for card in shop.cards {
+      barber = card.chair() else continue
+      expect planned_for(shop, card.id, now) == (barber, now)
+    }
+  })
 }

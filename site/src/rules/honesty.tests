@@ -1,10 +1,10 @@
 // Works through generated days as the board says, to see that its times come true.
-import ./advice { seat, start_break }
 import ./chair { chair_of }
 import ./days { Step, through_a_day }
 import ./fixtures { al, bo, haircut, trim }
 import ./forecast { forecast, slot_of }
 import ./planner { Choice, Minute, Slot }
+import ./seating { seat, start_break }
 import ./shop { Shop }
 
 type Day = List<Step> where it.size <= 25

@@ -8,8 +8,8 @@ import ./planner { Minute, Slot }
 import ./shop { Refusal, Shop }
 import ./team { Team }
 
-part booking_promises
 part room
+part promises/bookings
 part proofs/bookings
 
 // Why an order doesn't fit: it couldn't start on time, would hold up the appointment with this id,
@@ -25,7 +25,7 @@ pub data Trial { shop: Shop, id: Int, slot: Slot?, clash: Clash? }
 
 // `editing` is the id of the card whose order this replaces, or none for a new card.
 pub fn try_order(shop: Shop, editing: Int?, order: Order, now: Minute) -> Trial {
-  // A booking fits if one of its ways has room. booking_promises.stet says what follows from that.
+  // A booking fits if one of its ways has room. promises/bookings.stet says what follows.
   claim if succeeds and is_booking(shop, editing, order, now) and order.appointment is some(at) {
     (before, booking) = (settle(shop, now), Booking { id: result.id, editing, at })
     ways = ways_to_try(before, booking, order, now)
@@ -217,7 +217,7 @@ pub fn take_order(edit shop: Shop, editing: Int?, order: Order, now: Minute) -> 
   // The card has the order, the line is as it was, and a new card is at its end.
   claim if succeeds { has_placed(old shop, shop, result, order) } else { identical(shop, old shop) }
 
-  // An order is only taken if a barber could serve it. promises.stet says when a walk-in is.
+  // An order is only taken if a barber could serve it. promises/quotes.stet says when a walk-in is.
   claim if succeeds { is_valid(old shop, editing, order, now) }
 
   // What the form shows as fitting is taken, just as it was shown.

@@ -1,6 +1,5 @@
 // What becomes of late appointments that take anyone, on generated diaries.
 import random
-import ./advice { seat, start_break, suggested_barber }
 import ./card { Order }
 import ./chair { chair_of }
 import ./diary_days { day_that_falls_behind, three_chairs, through_a_diary, turns_in, with_hours }
@@ -9,7 +8,9 @@ import ./forecast { forecast }
 import ./hours { ClockTime }
 import ./intake { take_order }
 import ./offers { take_anyone }
+import ./seating { seat, start_break }
 import ./stepping_out { hold_place, time_to_be_back }
+import ./suggestions { suggested_barber }
 import ./team { Length }
 
 // It's minute 20. The diary is overbooked, as it is after long cuts, and some customers are out.

@@ -1,13 +1,13 @@
 // Plays the sample forward by itself. Customers come and go by chance, cuts run a little short or
 // long, and the barbers do whatever the board suggests.
 import random { Rng }
-import ./advice { seat, start_break }
 import ./card { Card, Order }
 import ./chair { chair_of, minutes_left }
 import ./forecast { forecast, slot_of }
 import ./planner { Minute }
 import ./quotes { quote, record_quotes }
 import ./sample { Sample }
+import ./seating { seat, start_break }
 import ./shop { Shop }
 import ./stepping_out { hold_place, time_to_be_back }
 

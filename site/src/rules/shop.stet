@@ -300,7 +300,8 @@ pub fn Shop.wait(edit self, id: Int, now: Minute) {
   @cards[place].stage = :waiting
 }
 
-// Holds a customer's place until `back_by`. If they're out already, this agrees on a new time.
+// Holds a customer's place until `back_by`. If they're out already, this agrees on a new time. The
+// page has to call `hold_place` in stepping_out.stet instead, which also sees to their quote.
 pub fn Shop.step_out(edit self, id: Int, back_by: Minute, now: Minute) {
   claim if succeeds { keeps_line(old @cards, @cards, id, now) } else { identical(self, old self) }
   claim if succeeds {
@@ -326,7 +327,8 @@ pub fn Shop.step_out(edit self, id: Int, back_by: Minute, now: Minute) {
   @cards[place].stage = :stepped_out(back_by)
 }
 
-// Seats a customer with any barber who can serve them, which ends that barber's break.
+// Seats a customer with any barber who can serve them, which ends that barber's break. The page
+// has to call `seat` in seating.stet instead, or following a suggestion could change others' slots.
 pub fn Shop.seat(edit self, id: Int, barber: Int, now: Minute) {
   claim succeeds
     == (old @customer_of(barber) is none and any card in old @cards {
@@ -446,7 +448,8 @@ pub spec fn has_begun(shop: Shop, after: Shop, id: Int, barber: Int, now: Minute
     )
 }
 
-// A break runs for its whole length, however late it starts.
+// A break runs for its whole length, however late it starts. The page has to call `start_break` in
+// seating.stet instead, or starting a break could change others' slots.
 pub fn Shop.start_break(edit self, id: Int, now: Minute) {
   claim identical(@cards, old @cards)
   claim every rest in old @breaks {

@@ -1,8 +1,8 @@
 // Each barber's chair, with a button for what they should do next.
 import avatar { Avatar }
 import ../desk
-import ../rules/advice { start_break }
 import ../rules/chair { Chair }
+import ../rules/seating { start_break }
 import ../rules/team { Barber }
 import ../wording { clock, length, tint }
 

@@ -1,13 +1,13 @@
 // One customer's card on the board.
 import icons { Icon }
 import ../desk
-import ../rules/advice { passed_by, suggested_barber }
 import ../rules/card { Card }
 import ../rules/chair { minutes_left }
 import ../rules/columns { quote_error }
 import ../rules/forecast { slot_of }
 import ../rules/offers { cost_of_offer, sooner_with_anyone, take_anyone }
 import ../rules/planner { Slot }
+import ../rules/suggestions { passed_by, suggested_barber }
 import ../rules/summons { summons_for }
 import ../wording { barber_name, clock, cost_sentence, length, service_name, short_list, tint }
 import ./card_actions { CardActions }

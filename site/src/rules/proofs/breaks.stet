@@ -1,4 +1,4 @@
-part of advice
+part of seating
 
 // The proof that starting a break in its planned minute changes no slot.
 import ../shop { started }

@@ -1,9 +1,11 @@
-part of advice
+part of seating
 
-// What the board's advice promises. Each function follows the advice on a copy of the shop, as the
-// page would, and is proved to find the promise kept. The page never calls them.
-import ./early { is_early_for, is_no_worse }
-import ./forecast { as_penciled }
+// What a suggestion promises. Each function follows one on a copy of the shop, as the page
+// would, and is proved to find the promise kept. The page never calls them.
+import ../early { is_early_for, is_no_worse }
+import ../forecast { as_penciled, slot_of }
+import ../early { is_early_for, is_no_worse }
+import ../forecast { as_penciled }
 
 // Seating whoever is suggested in their turn, a walk-in or an appointment, leaves every slot just
 // as it was. So a later walk-in who's suggested first delays nobody.

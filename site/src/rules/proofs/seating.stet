@@ -1,11 +1,11 @@
-part of advice
+part of seating
 
-// The proofs of promises.stet.
+// The proofs of promises/seating.stet.
 import ../late { Settled, has_settled }
 import ../openings { diary_of, has_no_opening, is_firm, is_opening, lasting_rank }
-import ../planner { Job, is_clear_of }
-import ../turns { Day, is_forecast, takes }
-import ./changes { gap_is_filled, needs_by_card, needs_by_place, pins }
+import ../planner { Job, Slot, is_clear_of }
+import ../turns { Day, day_of, is_forecast, takes }
+import ./changes { gap_is_filled, jobs_are_distinct, needs_by_card, needs_by_place, pins }
 import ./settling { gap_was_there, settling_delays_nobody }
 
 // Once it's under way, a job is planned ahead of those that it passed, but for the same gap.

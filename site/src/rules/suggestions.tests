@@ -1,5 +1,3 @@
-import ./cost { cost_of }
-import ./days { Step, through_a_day }
 import ./fixtures { al, haircut, join, small_shop, trim }
 
 fn suggestions(shop: Shop, now: Minute) -> List<Int?> {
@@ -20,23 +18,4 @@ test "nobody who's out of the shop is suggested" {
   shop.step_out(join(edit shop, haircut), 0, 0)
   join(edit shop, haircut, booked: 0)
   expect suggestions(shop, 0) == [none, none]
-}
-
-test "following a suggestion delays nobody" (steps: List<Step>) {
-  through_a_day(steps, (shop, now) => {
-    for place, suggestion in suggestions(shop, now) {
-      var after = copy shop
-      seat(edit after, shop.cards[place].id, suggestion else continue, now)
-      expect cost_of(shop, after, now).delayed == []
-    }
-  })
-}
-
-test "whoever is in a chair has it from this minute" (steps: List<Step>) {
-  through_a_day(steps, (shop, now) => {
-    for card in shop.cards {
-      barber = card.chair() else continue
-      expect slot_of(forecast(shop, now), card.id).map(it => (it.barber, it.start)) == (barber, now)
-    }
-  })
 }

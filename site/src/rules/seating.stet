@@ -1,0 +1,84 @@
+// Seating a customer, and starting a break. The page calls these, and not Shop's own methods.
+import ./chair { chair_of }
+import ./early { with_early_start }
+import ./forecast { forecast }
+import ./late { settle }
+import ./planner { Minute }
+import ./shop { Shop, has_begun, has_gone_to }
+import ./suggestions { can_sit_down, has_sat_down, seat_as_suggested, suggested_barber }
+
+part promises/seating
+part proofs/seating
+part proofs/breaks
+
+// Seats a customer with any barber who can serve them. Those who are late would sometimes sort
+// themselves differently afterward. If the board suggested it, they're then penciled in first.
+pub fn seat(edit shop: Shop, id: Int, barber: Int, now: Minute) {
+  claim succeeds == can_sit_down(old shop, id, barber)
+  claim if succeeds {
+    has_sat_down(old shop, shop, id, barber, now)
+  } else {
+    identical(shop, old shop)
+  }
+
+  // If their turn had come, either every slot has stayed, or everyone's been penciled in first.
+  claim every place, card in (old shop).cards {
+    was = settle(old shop, now)
+    if succeeds and card.id == id and suggested_barber(old shop, card, was.slots, now) == barber {
+      (every slot in was.slots { forecast(shop, now).has(slot) })
+        or has_gone_to(:in_chair(barber, now), was.shop, shop, place)
+    }
+  }
+
+  // An early start is the very move that was tried before it was suggested.
+  claim if chair_of(old shop, barber, forecast(old shop, now), now) is :early(card, _)
+      and card.id == id {
+    succeeds and identical(shop, with_early_start(old shop, id, barber, now))
+  }
+
+  if is_suggested(shop, id, barber, now) {
+    seat_as_suggested(edit shop, id, barber, now)
+  } else {
+    shop.seat(id, barber, now)
+  }
+}
+
+fn is_suggested(shop: Shop, id: Int, barber: Int, now: Minute) -> Bool {
+  claim every card in shop.cards {
+    if card.id == id {
+      if result {
+        card.stage is :waiting and shop.is_chair_free(barber, now)
+      } else {
+        suggested_barber(shop, card, forecast(shop, now), now) != barber
+      }
+    }
+  }
+
+  claim if chair_of(shop, barber, forecast(shop, now), now) is :early(card, _) and card.id == id {
+    result
+  }
+
+  slots = forecast(shop, now)
+  (chair_of(shop, barber, slots, now) is :early(first, _) and first.id == id)
+    or (shop.card(id) is some(card) and suggested_barber(shop, card, slots, now) == barber)
+}
+
+// Starts the break that a chair suggests. As when someone's seated, those who are late are penciled
+// in first if they'd sort themselves differently afterward.
+pub fn start_break(edit shop: Shop, id: Int, now: Minute) {
+  claim every rest in (old shop).breaks {
+    was = settle(old shop, now)
+    if rest.id == id and not rest.has_started and (old shop).is_chair_free(rest.barber, now) {
+      succeeds
+        and ((every slot in was.slots { forecast(shop, now).has(slot) })
+          or has_begun(was.shop, shop, id, rest.barber, now))
+    }
+  }
+
+  before = settle(shop, now)
+  shop.start_break(id, now)
+  slots = forecast(shop, now)
+  if before.slots.all(slot => slots.has(slot)) { return }
+  shop = before.shop
+  shop.start_break(id, now)
+}
