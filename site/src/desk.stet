@@ -143,7 +143,7 @@ pub fn refuse(refusal: Refusal) { toasts.show(refusal.reason, kind: :warning) }
 // The barber whose chair suggests this customer.
 pub fn suggestion_for(id: Int) -> Int? {
   for barber, chair in @chairs {
-    if chair is :ready_for(card) | :early(card, _) and card.id == id { return barber }
+    if chair.suggests(id) { return barber }
   }
 
   none

@@ -19,6 +19,11 @@ pub type Chair =
   | starts(at: Minute)
   | finished(at: Minute)
 
+// Whether the chair's next move is to seat the customer with this id.
+pub fn Chair.suggests(self, id: Int) -> Bool {
+  self is :ready_for(card) | :early(card, _) and card.id == id
+}
+
 pub fn chair_of(shop: Shop, barber: Int, slots: [Slot], now: Minute) -> Chair {
   claim if result is :ready_for(card) { suggested_barber(shop, card, slots, now) == barber }
 

@@ -4,15 +4,18 @@ import ./early { with_early_start }
 import ./forecast { forecast }
 import ./late { settle }
 import ./planner { Minute }
-import ./shop { Shop, has_begun, has_gone_to }
-import ./suggestions { can_sit_down, has_sat_down, seat_as_suggested, suggested_barber }
+import ./shop { Shop, has_begun }
+import ./suggestions {
+  can_sit_down, follow_suggestion, has_sat_down, seat_as_suggested, spares_the_others,
+  suggested_barber,
+}
 
 part promises/seating
 part proofs/seating
 part proofs/breaks
 
-// Seats a customer with any barber who can serve them. Those who are late would sometimes sort
-// themselves differently afterward. If the board suggested it, they're then penciled in first.
+// Seats a customer with any barber who can serve them. If that barber's chair suggests them, it's
+// done in the way that makes nobody later.
 pub fn seat(edit shop: Shop, id: Int, barber: Int, now: Minute) {
   claim succeeds == can_sit_down(old shop, id, barber)
   claim if succeeds {
@@ -21,14 +24,7 @@ pub fn seat(edit shop: Shop, id: Int, barber: Int, now: Minute) {
     identical(shop, old shop)
   }
 
-  // If their turn had come, either every slot has stayed, or everyone's been penciled in first.
-  claim every place, card in (old shop).cards {
-    was = settle(old shop, now)
-    if succeeds and card.id == id and suggested_barber(old shop, card, was.slots, now) == barber {
-      (every slot in was.slots { forecast(shop, now).has(slot) })
-        or has_gone_to(:in_chair(barber, now), was.shop, shop, place)
-    }
-  }
+  claim if succeeds { spares_the_others(old shop, shop, id, barber, now) }
 
   // An early start is the very move that was tried before it was suggested.
   claim if chair_of(old shop, barber, forecast(old shop, now), now) is :early(card, _)
@@ -58,13 +54,10 @@ fn is_suggested(shop: Shop, id: Int, barber: Int, now: Minute) -> Bool {
     result
   }
 
-  slots = forecast(shop, now)
-  (chair_of(shop, barber, slots, now) is :early(first, _) and first.id == id)
-    or (shop.card(id) is some(card) and suggested_barber(shop, card, slots, now) == barber)
+  chair_of(shop, barber, forecast(shop, now), now).suggests(id)
 }
 
-// Starts the break that a chair suggests. As when someone's seated, those who are late are penciled
-// in first if they'd sort themselves differently afterward.
+// Starts the break that a chair suggests, so that no slot changes.
 pub fn start_break(edit shop: Shop, id: Int, now: Minute) {
   claim every rest in (old shop).breaks {
     was = settle(old shop, now)
@@ -75,10 +68,5 @@ pub fn start_break(edit shop: Shop, id: Int, now: Minute) {
     }
   }
 
-  before = settle(shop, now)
-  shop.start_break(id, now)
-  slots = forecast(shop, now)
-  if before.slots.all(slot => slots.has(slot)) { return }
-  shop = before.shop
-  shop.start_break(id, now)
+  follow_suggestion(edit shop, none, now, it => it.start_break(id, now))
 }

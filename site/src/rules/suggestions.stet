@@ -2,9 +2,9 @@
 import ./card { Card, Order }
 import ./forecast { forecast, slot_of }
 import ./late { settle }
-import ./planner { Minute, Slot }
+import ./planner { Job, Minute, Slot }
 import ./proofs/changes { jobs_are_distinct }
-import ./shop { Shop, has_gone_to, keeps_line }
+import ./shop { Refusal, Shop, has_gone_to, keeps_line }
 import ./turns { day_of }
 
 // The barber whom this customer should sit down with, if their turn has come. That's only ever what
@@ -31,6 +31,27 @@ pub fn passed_by(shop: Shop, card: Card, slots: [Slot]) -> List<Card> {
   })
 }
 
+// Makes a move that the board suggested. Those who are late would sometimes sort themselves
+// differently afterward, and then they're penciled in first. `may_be_early` is a job that the move
+// may start ahead of its slot, which is bound to change that slot, and so doesn't count.
+pub fn follow_suggestion(
+  edit shop: Shop,
+  may_be_early: Job?,
+  now: Minute,
+  make_move: fn(edit Shop) fails Refusal,
+) {
+  before = settle(shop, now)
+  make_move(edit shop)
+  slots = forecast(shop, now)
+  if before.slots.all(slot => slots.has(slot) or (slot.job == may_be_early and slot.start > now)) {
+    return
+  }
+
+  shop = before.shop
+  make_move(edit shop)
+}
+
+// Seats someone whose turn has come, or who's early.
 pub fn seat_as_suggested(edit shop: Shop, id: Int, barber: Int, now: Minute) {
   claim succeeds == can_sit_down(old shop, id, barber)
   claim if fails { identical(shop, old shop) }
@@ -43,26 +64,22 @@ pub fn seat_as_suggested(edit shop: Shop, id: Int, barber: Int, now: Minute) {
     }
   }
 
-  claim every place, card in (old shop).cards {
-    was = settle(old shop, now)
-    if succeeds and card.id == id and suggested_barber(old shop, card, was.slots, now) == barber {
-      (every slot in was.slots { forecast(shop, now).has(slot) })
-        or has_gone_to(:in_chair(barber, now), was.shop, shop, place)
+  claim if succeeds { spares_the_others(old shop, shop, id, barber, now) }
+
+  proof jobs_are_distinct(settle(shop, now).slots, day_of(settle(shop, now).shop, now))
+  follow_suggestion(edit shop, some(:cut(id)), now, it => it.seat(id, barber, now))
+}
+
+// If this customer's turn had come with that barber, either every slot has stayed, or everyone was
+// penciled in before they sat down.
+pub spec fn spares_the_others(shop: Shop, after: Shop, id: Int, barber: Int, now: Minute) -> Bool {
+  was = settle(shop, now)
+  every place, card in shop.cards {
+    if card.id == id and suggested_barber(shop, card, was.slots, now) == barber {
+      (every slot in was.slots { forecast(after, now).has(slot) })
+        or has_gone_to(:in_chair(barber, now), was.shop, after, place)
     }
   }
-
-  before = settle(shop, now)
-  proof jobs_are_distinct(before.slots, day_of(before.shop, now))
-  shop.seat(id, barber, now)
-  slots = forecast(shop, now)
-
-  // The slot of someone who's early is bound to change, so that one doesn't count.
-  if before.slots.all(slot => slots.has(slot) or (slot.job == :cut(id) and slot.start > now)) {
-    return
-  }
-
-  shop = before.shop
-  shop.seat(id, barber, now)
 }
 
 pub spec fn can_sit_down(shop: Shop, id: Int, barber: Int) -> Bool {

@@ -4,8 +4,7 @@ part of seating
 // would, and is proved to find the promise kept. The page never calls them.
 import ../early { is_early_for, is_no_worse }
 import ../forecast { as_penciled, slot_of }
-import ../early { is_early_for, is_no_worse }
-import ../forecast { as_penciled }
+import ../shop { has_gone_to }
 
 // Seating whoever is suggested in their turn, a walk-in or an appointment, leaves every slot just
 // as it was. So a later walk-in who's suggested first delays nobody.
