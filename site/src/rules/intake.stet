@@ -2,13 +2,14 @@
 // customer has to be within hours.
 import ./card { Card, Order }
 import ./forecast { as_penciled, card_is_due, forecast, slot_of }
-import ./late { Settled, is_for_walk_in, ready_for_edit, settle }
+import ./late { Settled, is_for_walk_in, settle }
 import ./overtime { keeps_nobody_later, kept_later }
 import ./planner { Minute, Slot }
 import ./shop { Refusal, Shop }
 import ./team { Team }
 
 part room
+part to_anyone
 part promises/bookings
 part proofs/bookings
 
@@ -77,16 +78,8 @@ pub fn try_order(shop: Shop, editing: Int?, order: Order, now: Minute) -> Trial 
   slots = forecast(after.shop, now)
   prove slots == after.slots
 
-  // Someone who's running late, and only gives up their barber, just has to be no later for it. If
-  // theirs has gone home, they may wait for another's start.
-  is_giving_up = gives_up_barber(before.shop, id, order)
-  opens = if is_giving_up and slot_of(slots, id) is some(own) {
-    shop.team.workday(own.barber, now).start
-  } else {
-    none
-  }
-
-  due = slot_given_up(before, id, order)?.start else max(at, opens else at)
+  terms = terms_for(before, id, order)
+  due = terms.latest_start(at, slot_of(slots, id), shop.team, now)
   clash = find_clash(after.shop, id, due, before.slots, slots)
   proof needs_by_place(before.shop, now)
   prove due >= at
@@ -94,25 +87,13 @@ pub fn try_order(shop: Shop, editing: Int?, order: Order, now: Minute) -> Trial 
     no_clash_is_no_later(shop, before, after, id, order, due, now)
   }
 
-  reason = if clash is none and not is_giving_up {
+  reason = if clash is none and terms.mind_hours() {
     clash_with_hours(shop.team, id, before.slots, slots, now)
   } else {
     clash
   }
 
   Trial { shop: after.shop, id, slot: slot_of(slots, id), clash: reason }
-}
-
-// Whether this order only changes a card's barber to anyone, and perhaps its name.
-fn gives_up_barber(shop: Shop, id: Int, order: Order) -> Bool {
-  claim result == only_takes_anyone(shop, id, order)
-
-  shop.card(id) is some(card) and order == Order { ..card.order, name: order.name, wanted: none }
-}
-
-// The slot that a card has, if this order only gives up its barber.
-fn slot_given_up(before: Settled, id: Int, order: Order) -> Slot? {
-  if gives_up_barber(before.shop, id, order) { slot_of(before.slots, id) } else { none }
 }
 
 // The shop with the order on its card, and that card's id.

@@ -69,17 +69,6 @@ pub spec fn only_pencils_differ(before: Shop, after: Shop) -> Bool {
     }
 }
 
-// The shop in which to give a card a new order. An appointment that gives up its barber could take
-// the opening that another has moved to, so then the others are penciled in first.
-pub fn ready_for_edit(shop: Shop, id: Int, order: Order, now: Minute) -> Shop {
-  claim only_pencils_differ(shop, result)
-
-  is_giving_up = order.appointment is not none
-    and order.wanted is none
-    and shop.card(id)?.order.wanted is not none
-  if is_giving_up { settle(shop, now).shop } else { shop }
-}
-
 // Someone who has no barber, as when theirs has gone home, starts out with the one who's planned.
 fn pencil_in_strays(edit shop: Shop, slots: [Slot]) {
   claim only_pencils_differ(old shop, shop)

@@ -3,7 +3,8 @@
 import ./card { Card, Order }
 import ./cost { Cost, cost_of }
 import ./forecast { forecast, next_slot, slot_of }
-import ./late { diary_in, may_have_opening, ready_for_edit }
+import ./intake { ready_for_edit }
+import ./late { diary_in, may_have_opening }
 import ./planner { Minute, Slot }
 import ./shop { Shop }
 

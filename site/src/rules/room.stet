@@ -31,10 +31,10 @@ fn make_room(ways: [Way], before: Settled, booking: Booking, order: Order, now: 
     (if order.wanted is not none and fits and is_in_hours {
       has_way(ways, before, booking, order, now)
     })
-      and if slot_given_up(before, booking.id, order) is some(was) {
+      and if terms_for(before, booking.id, order) is :has_slot(was) {
         is_clash_free(cards, booking.id, max(booking.at, was.start), before.slots, result.slots)
       } else {
-        (fits and (is_in_hours or gives_up_barber(before.shop, booking.id, order)))
+        (fits and (is_in_hours or terms_for(before, booking.id, order) is :stranded))
           or not has_way(ways, before, booking, order, now)
       }
   }
@@ -54,7 +54,7 @@ fn make_room(ways: [Way], before: Settled, booking: Booking, order: Order, now: 
 
   placed = with_order(before.shop, booking.editing, order, now).0
   after = settle(placed, now)
-  proof if slot_given_up(before, booking.id, order) is not none {
+  proof if terms_for(before, booking.id, order) is :has_slot(_) {
     kept_barber_is_no_later(before, placed, after, booking.id, now)
   }
 
@@ -111,8 +111,7 @@ spec fn is_found(
   now: Minute,
 ) -> Bool {
   (if room.breaks_hours {
-    gives_up_barber(before.shop, booking.id, order)
-      and slot_given_up(before, booking.id, order) is none
+    terms_for(before, booking.id, order) is :stranded
   } else {
     has_way(ways, before, booking, order, now)
   })
@@ -127,15 +126,11 @@ fn best_room(ways: [Way], before: Settled, booking: Booking, order: Order, now: 
   claim if result is some(room) {
     is_found(room, ways, before, booking, order, now)
   } else {
-    slot_given_up(before, booking.id, order) is not none
+    terms_for(before, booking.id, order) is :has_slot(_)
       or every way in ways { is_closed(way, before, booking, order, now) }
   }
 
-  // Someone who only gives up their barber can stay with them, and so may not put back a break.
-  spares_breaks = slot_given_up(before, booking.id, order) is not none
-
-  // If they have no time with that barber, hours mustn't stop them from getting one with another.
-  may_break_hours = gives_up_barber(before.shop, booking.id, order) and not spares_breaks
+  terms = terms_for(before, booking.id, order)
   asked_for = before.shop.card(booking.id)?.order.wanted
   in_order = ways.sorted_by(way => way.barber != asked_for)
   var best: Room? = none
@@ -143,14 +138,13 @@ fn best_room(ways: [Way], before: Settled, booking: Booking, order: Order, now: 
     invariant if best is some(found) {
       is_found(found, ways, before, booking, order, now)
     } else {
-      spares_breaks
+      terms is :has_slot(_)
         or every other in in_order[..tried] { is_closed(other, before, booking, order, now) }
     }
 
     room =
       try_way(before, booking, Order { ..order, wanted: way.barber }, way.move, now) else continue
-    if spares_breaks and not later_breaks(before.slots, room.settled.slots).is_empty() { continue }
-    if room.breaks_hours and not may_break_hours { continue }
+    if not terms.allow(room, before.slots) { continue }
     if room.moved == 0 and not room.breaks_hours { return room }
     if best is some(found) and found.cost() <= room.cost() { continue }
     best = room
