@@ -26,49 +26,61 @@ pub data Trial { shop: Shop, id: Int, slot: Slot?, clash: Clash? }
 
 // `editing` is the id of the card whose order this replaces, or none for a new card.
 pub fn try_order(shop: Shop, editing: Int?, order: Order, now: Minute) -> Trial {
-  // A booking fits if one of its ways has room. promises/bookings.stet says what follows.
-  claim if succeeds and is_booking(shop, editing, order, now) and order.appointment is some(at) {
-    (before, booking) = (settle(shop, now), Booking { id: result.id, editing, at })
-    ways = ways_to_try(before, booking, order, now)
-    (if has_way(ways, before, booking, order, now) { result.clash is none })
-      and if order.wanted is not none and result.clash is none {
-        has_way(ways, before, booking, order, now)
-      }
-  }
-
   claim succeeds == is_valid(shop, editing, order, now)
+  claim if succeeds { is_trial_of(result, shop, editing, order, now) }
   claim if succeeds and not is_booking(shop, editing, order, now) {
     (result.clash is none) == (editing is not none or ends_by_finish(result.slot, shop.team, now))
   }
 
-  claim if succeeds { has_placed(shop, result.shop, result.id, order) }
-  claim if succeeds {
-    result.slot == slot_of(forecast(result.shop, now), result.id)
+  claim if succeeds and is_booking(shop, editing, order, now) {
+    fits_if_it_has_a_way(result, shop, editing, order, now)
+      and is_sound_if_it_fits(result, shop, order, now)
   }
 
-  claim if succeeds { result.id == (editing else shop.coming_id()) }
-  claim if succeeds and result.clash is none and is_booking(shop, editing, order, now) {
-    is_kept(shop, result.id, order, forecast(shop, now), forecast(result.shop, now), now)
-      and (only_takes_anyone(shop, result.id, order)
-        or minds_hours(shop.team, result.id, forecast(shop, now), forecast(result.shop, now), now))
-  }
+  claim if succeeds { lets_them_take_anyone(result, shop, order, now) }
 
-  // Whoever has a time can always change to anyone.
-  claim if succeeds
-      and only_takes_anyone(shop, result.id, order)
-      and slot_of(forecast(shop, now), result.id) is not none {
-    result.clash is none
+  if booked_time(shop, editing, order, now) is some(at) {
+    try_booking(shop, editing, order, at, now)
+  } else if editing is some(id) {
+    try_plain_edit(shop, id, order, now)
+  } else {
+    try_walk_in(shop, order, now)
   }
+}
 
-  base = if editing is some(id) { ready_for_edit(shop, id, order, now) } else { shop }
-  (placed, id) = with_order(base, editing, order, now)
-  earlier = shop.card(id).map(card => Order { ..card.order, name: order.name })
-  at = booked_time(earlier, order, now) else {
-    slot = slot_of(forecast(placed, now), id)
-    clash = if editing is none { past_finish(shop.team, slot, now) } else { none }
-    return Trial { shop: placed, id, slot, clash }
-  }
+// The time that an order books. A new name books nothing, and nor does a change to an appointment
+// that's already overdue.
+fn booked_time(shop: Shop, editing: Int?, order: Order, now: Minute) -> Minute? {
+  at = try order.appointment
+  is_only_renamed = editing is some(id)
+    and shop.card(id) is some(card)
+    and order == Order { ..card.order, name: order.name }
+  if at >= now and not is_only_renamed { at } else { none }
+}
 
+// A new card whose appointment has passed comes here too, and is refused by the shop.
+fn try_walk_in(shop: Shop, order: Order, now: Minute) -> Trial {
+  (placed, id) = with_order(shop, none, order, now)
+  slot = slot_of(forecast(placed, now), id)
+  Trial { shop: placed, id, slot, clash: past_finish(shop.team, slot, now) }
+}
+
+// An edit that books nothing has nothing to clash with.
+fn try_plain_edit(shop: Shop, id: Int, order: Order, now: Minute) -> Trial {
+  (placed, _) = with_order(ready_for_edit(shop, id, order, now), id, order, now)
+  Trial { shop: placed, id, slot: slot_of(forecast(placed, now), id), clash: none }
+}
+
+fn try_booking(shop: Shop, editing: Int?, order: Order, at: Minute, now: Minute) -> Trial {
+  proved require is_booking(shop, editing, order, now) and order.appointment == at
+  claim succeeds == is_valid(shop, editing, order, now)
+  claim if succeeds { is_trial_of(result, shop, editing, order, now) }
+  claim if succeeds { fits_if_it_has_a_way(result, shop, editing, order, now) }
+  claim if succeeds { is_sound_if_it_fits(result, shop, order, now) }
+  claim if succeeds { lets_them_take_anyone(result, shop, order, now) }
+
+  // This fails if the shop would refuse the order however much room there was.
+  (_, id) = with_order(shop, editing, order, now)
   before = settle(shop, now)
   proof settles_to_rest(before, shop, now)
   booking = Booking { id, editing, at }
@@ -77,7 +89,6 @@ pub fn try_order(shop: Shop, editing: Int?, order: Order, now: Minute) -> Trial 
 
   slots = forecast(after.shop, now)
   prove slots == after.slots
-
   terms = terms_for(before, id, order)
   due = terms.latest_start(at, slot_of(slots, id), shop.team, now)
   clash = find_clash(after.shop, id, due, before.slots, slots)
@@ -143,13 +154,6 @@ fn with_order(shop: Shop, editing: Int?, order: Order, now: Minute) -> (Shop, In
 spec fn keeps_to(earlier: Order, order: Order) -> Bool {
   order == Order { ..earlier, name: order.name, wanted: order.wanted }
     and (order.wanted is none or order.wanted == earlier.wanted)
-}
-
-// The time that an order books. A new name books nothing, and nor does a change to an appointment
-// that's already overdue.
-fn booked_time(earlier: Order?, order: Order, now: Minute) -> Minute? {
-  at = try order.appointment
-  if at >= now and earlier != order { at } else { none }
 }
 
 // Where another appointment was planned before a booking, and where it is with it.
@@ -237,6 +241,50 @@ spec fn is_valid(shop: Shop, editing: Int?, order: Order, now: Minute) -> Bool {
 spec fn is_booking(shop: Shop, editing: Int?, order: Order, now: Minute) -> Bool {
   order.appointment is some(at) and at >= now and every card in shop.cards {
     card.id != editing or Order { ..card.order, name: order.name } != order
+  }
+}
+
+// Whether the trial's shop has the order on the right card, and its slot is that card's.
+spec fn is_trial_of(trial: Trial, shop: Shop, editing: Int?, order: Order, now: Minute) -> Bool {
+  trial.id == (editing else shop.coming_id())
+    and has_placed(shop, trial.shop, trial.id, order)
+    and trial.slot == slot_of(forecast(trial.shop, now), trial.id)
+}
+
+// A booking fits if one of its ways has room, and with a barber by name only then.
+// promises/bookings.stet says what follows from that.
+spec fn fits_if_it_has_a_way(
+  trial: Trial,
+  shop: Shop,
+  editing: Int?,
+  order: Order,
+  now: Minute,
+) -> Bool {
+  if order.appointment is some(at) {
+    (before, booking) = (settle(shop, now), Booking { id: trial.id, editing, at })
+    ways = ways_to_try(before, booking, order, now)
+    (if has_way(ways, before, booking, order, now) { trial.clash is none })
+      and if order.wanted is not none and trial.clash is none {
+        has_way(ways, before, booking, order, now)
+      }
+  }
+}
+
+// A booking that fits starts on time and makes no appointment later. It also minds the hours,
+// unless it only changes to anyone.
+spec fn is_sound_if_it_fits(trial: Trial, shop: Shop, order: Order, now: Minute) -> Bool {
+  if trial.clash is none {
+    is_kept(shop, trial.id, order, forecast(shop, now), forecast(trial.shop, now), now)
+      and (only_takes_anyone(shop, trial.id, order)
+        or minds_hours(shop.team, trial.id, forecast(shop, now), forecast(trial.shop, now), now))
+  }
+}
+
+// Whoever has a time can always change to anyone.
+spec fn lets_them_take_anyone(trial: Trial, shop: Shop, order: Order, now: Minute) -> Bool {
+  if only_takes_anyone(shop, trial.id, order)
+      and slot_of(forecast(shop, now), trial.id) is not none {
+    trial.clash is none
   }
 }
 
