@@ -112,11 +112,11 @@ pub fn redo_last() {
 
 pub type Outcome = allowed(Shop) | refused(Refusal)
 
-// What a move would do, without making it.
+// What a move would do, without making it. The forms try their moves here. New
+// quotes aren't noted, since that takes a forecast and changes no slot.
 pub fn preview(make_move: fn(edit Shop) fails Refusal) -> Outcome {
   var changed = copy @shop
   make_move(edit changed) catch refusal { return :refused(refusal) }
-  record_quotes(edit changed, @now)
   :allowed(changed)
 }
 
@@ -129,7 +129,11 @@ pub fn change(make_move: fn(edit Shop) fails Refusal) -> ignorable Bool {
     return false
   }
 
-  outcome = preview(make_move)
+  outcome = preview(it => {
+    make_move(edit it)
+    record_quotes(edit it, @now)
+  })
+
   match outcome {
     :allowed(changed) => commit(Snapshot { shop: changed, now: @now })
     :refused(refusal) => refuse(refusal)

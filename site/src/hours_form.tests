@@ -48,6 +48,20 @@ test "the form follows another window's change to the field that was left alone"
   expect (desk.value("Start"), desk.value("Finish")) == ("09:30", "12:00")
 }
 
+test "a field that was changed and put back counts as left alone" {
+  set_time_limit(120s)
+  desk = shop_of_al_and_bo()
+  other = open_tab("/")
+  set_hours(desk, "Al", finish: "12:00")
+  ask_for_hours(desk, "Al", finish: "13:00")
+  desk.type("Finish", "12:00")
+
+  // A time field goes on showing what was typed until the cursor leaves it.
+  desk.focus("Start")
+  set_hours(other, "Al", finish: "14:00")
+  expect desk.value("Finish") == "14:00"
+}
+
 test "a break may keep a barber later, and its form says so" {
   tab = full_morning()
   tab.click(role(:button, "Break"))

@@ -62,6 +62,15 @@ test "saving a new name doesn't take back what another window changed while the 
   expect ticket(desk, "Omar K")[..2] == ["in 35 min", "Haircut, takes anyone"]
 }
 
+test "a field of the Edit form that was changed and put back counts as left alone" {
+  (desk, back_room) = (open_tab("/"), open_tab("/"))
+  for tab in [desk, back_room] { edit_card(tab, "Omar") }
+  for name in ["Omar K", "Omar"] { desk.type("Name", name) }
+  back_room.type("Name", "Omar R")
+  back_room.click("Save")
+  expect desk.value("Name") == "Omar R"
+}
+
 type Field = name | time | service | barber
 
 fn change_felix(tab: BrowserTab, field: Field) {

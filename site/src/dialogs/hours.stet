@@ -25,7 +25,8 @@ view BarberHours(barber: Int) {
   live from = @start.map(clock_time)
   live until = @finish.map(clock_time)
 
-  // A field that's been left alone follows another window's change, as in the order form.
+  // A field that still matches the saved hours follows another window's change, as in the order
+  // form, even if it was typed in and put back.
   task follow_shop {
     restart on @saved
 
@@ -53,7 +54,8 @@ view BarberHours(barber: Int) {
 }
 
 fn outcome(barber: Int, start: ClockTime?, finish: ClockTime?) -> Text {
-  var after = copy desk.shop
-  after.set_own_hours(barber, start, finish, desk.now) catch refusal { return refusal.reason }
-  cost_sentence(after, cost_of(desk.shop, after, desk.now))
+  match desk.preview(it => it.set_own_hours(barber, start, finish, desk.now)) {
+    :allowed(after) => cost_sentence(after, cost_of(desk.shop, after, desk.now))
+    :refused(refusal) => refusal.reason
+  }
 }

@@ -48,8 +48,12 @@ pub view BreakForm(first_barber: Int) {
 }
 
 fn outcome(barber: Int, at: Minute, minutes: Length) -> Text {
-  var after = copy desk.shop
-  id = after.plan_break(barber, at, minutes, desk.now) catch refusal { return refusal.reason }
+  after = match desk.preview(it => it.plan_break(barber, at, minutes, desk.now)) {
+    :allowed(shop) => shop
+    :refused(refusal) => return refusal.reason
+  }
+
+  id = after.breaks.last()?.id else panic("the new break is the last")
   slot = forecast(after, desk.now).first_where(it => it.job == :rest(id)) else return ""
   cost = cost_of(desk.shop, after, desk.now)
   "It would run from {clock(slot.start)} to {clock(slot.end)}. {cost_sentence(after, cost)}"
