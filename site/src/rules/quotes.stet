@@ -4,6 +4,7 @@ import ./forecast { forecast, next_slot, slot_of }
 import ./overtime { is_within_hours }
 import ./planner { Minute, Slot }
 import ./shop { Shop }
+import ./team { Name }
 import ./turns { Need, Rank, has_time_for, is_turn }
 
 part promises/quotes
@@ -51,6 +52,21 @@ spec fn walk_in_need(shop: Shop, service: Int, wanted: Int?, now: Minute) -> Nee
     work: :service(service, now),
     barber: wanted,
   }
+}
+
+// A service, and the slot that a walk-in who takes anyone is quoted for it, if there's time today.
+pub data MenuQuote { key id: Int, name: Name, slot: Slot? }
+
+// It leaves out the services that no barber who's in offers.
+pub fn menu_quotes(shop: Shop, slots: [Slot], now: Minute) -> List<MenuQuote> {
+  shop.team.services.filter_map(service => {
+    if shop.team.choices(service.id, none).is_empty() { return none }
+    MenuQuote {
+      id: service.id,
+      name: service.name,
+      slot: quote(shop, service.id, none, slots, now),
+    }
+  })
 }
 
 // Notes the time that the board is giving each new walk-in, to compare with what happens.

@@ -1,7 +1,15 @@
 import ./cost { cost_of }
 import ./days { Step, through_a_day }
-import ./fixtures { al, haircut, join, small_shop }
+import ./fixtures { al, haircut, join, small_shop, trim }
 import ./stepping_out { hold_place }
+
+test "the menu quotes what's offered, even with no time for it, and leaves out what isn't" {
+  var shop = small_shop()
+  shop.set_shop_hours(0, none, 20)
+  expect menu_quotes(shop, [], 0).map(it => (it.id, it.slot?.start)) == [(haircut, none), (trim, 0)]
+  shop.set_in(al, false)
+  expect menu_quotes(shop, [], 0).map(it => it.id) == [haircut]
+}
 
 test "a quote stands until the customer asks for something else" {
   var shop = small_shop()

@@ -14,10 +14,7 @@ pub view Chairs(barbers: [Barber]) {
         <Avatar name={barber.name} aria-hidden="true"/>
         <div class="about" class.early={chair is :early(..)}>
           <b>{barber.name}</b>
-          <small class="doing">
-            if chair is :early(card, _) { <span class="who">{card.order.name}</span> " " }
-            <span class="state">{describe(chair)}</span>
-          </small>
+          <small class="doing"><Doing chair={chair}/></small>
         </div>
         <NextMove barber={barber} chair={chair}/>
       </li>
@@ -25,13 +22,17 @@ pub view Chairs(barbers: [Barber]) {
   </ul>
 }
 
-// The name of someone who's early is drawn apart, in front of this.
-fn describe(chair: Chair) -> Text {
+view Doing(chair: Chair) {
   match chair {
     :cutting(card) => "With {card.order.name}"
     :resting(_, until) => "On a break until {clock(until)}"
     :ready_for(_) => "Chair is free"
-    :early(_, minutes) => "is {length(minutes)} early"
+    :early(card, minutes) => {
+      // The name has its own span, so that a long one is cut short and the rest still shows.
+      <span class="who">{card.order.name}</span>
+      " "
+      <span class="state">"is {length(minutes)} early"</span>
+    }
     :break_due(_) => "Break is due"
     :held_for(card, until) => "Held for {card.order.name} until {clock(until)}"
     :free(some(until)) => "Free until {clock(until)}"

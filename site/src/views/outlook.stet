@@ -2,7 +2,7 @@
 import icons { Icon }
 import ../desk
 import ../prompts
-import ../rules/quotes { quote }
+import ../rules/quotes { menu_quotes }
 import ../screens
 import ../wording { quoted_wait }
 import ./chairs { Chairs }
@@ -10,17 +10,16 @@ import ./timeline { Timeline }
 
 pub view Outlook() {
   live barbers = desk.shop.team.barbers.filter(barber => barber.is_in)
+  live menu = menu_quotes(desk.shop, desk.slots, desk.now)
 
   <section class="outlook" aria-label="Outlook">
     <header>
       <h2>"How long will it be?"</h2>
       <ul class="quotes">
-        for service in desk.shop.team.services {
-          if desk.shop.team.choices(service.id, none).is_empty() { continue }
-          slot = quote(desk.shop, service.id, none, desk.slots, desk.now)
+        for service in @menu {
           <li>
             <button class="small" on.click={prompts.add_card(service: service.id)}>
-              "{service.name} " <b>{quoted_wait(slot, desk.now)}</b>
+              "{service.name} " <b>{quoted_wait(service.slot, desk.now)}</b>
             </button>
           </li>
         }

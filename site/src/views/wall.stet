@@ -4,7 +4,7 @@ import ../rules/card { Card }
 import ../rules/forecast { slot_of }
 import ../rules/offers { cost_of_offer, sooner_with_anyone }
 import ../rules/planner { Slot }
-import ../rules/quotes { quote }
+import ../rules/quotes { menu_quotes }
 import ../rules/summons { summons_for }
 import ../wording { barber_name, clock, length, quoted_wait, short_list, tint }
 
@@ -22,15 +22,10 @@ fn coming_up() -> List<Row> {
     .sorted_by(row => row.slot.start)
 }
 
-// Whether a walk-in could still be taken today, for any service.
-fn has_time() -> Bool {
-  desk.shop.team.services.any(
-    service => quote(desk.shop, service.id, none, desk.slots, desk.now) is not none
-  )
-}
-
 pub view Wall() {
   live coming = coming_up()
+  live menu = menu_quotes(desk.shop, desk.slots, desk.now)
+  live has_time = @menu.any(service => service.slot is not none)
   live unplanned =
     desk.shop.cards.filter(card => card.is_pending() and slot_of(desk.slots, card.id) is none)
 
@@ -39,7 +34,7 @@ pub view Wall() {
       <h2>"Coming up"</h2>
       if @coming.is_empty() and not desk.shop.cards.any(card => card.stage is :waiting) {
         <p class="note">
-          if has_time() { "Nobody is waiting. Come on in." } else { "Nobody is waiting." }
+          if @has_time { "Nobody is waiting. Come on in." } else { "Nobody is waiting." }
         </p>
       }
       <ol class="turns">
@@ -57,15 +52,13 @@ pub view Wall() {
     <section aria-label="Walk in now">
       <h2>"Walk in now"</h2>
       <ul class="menu">
-        for service in desk.shop.team.services {
-          if desk.shop.team.choices(service.id, none).is_empty() { continue }
-          slot = quote(desk.shop, service.id, none, desk.slots, desk.now)
+        for service in @menu {
           <li>
             <span class="service" style.--ems={width_in_ems(service.name)}>
               <span>{service.name}</span>
             </span>
             " "
-            <b>{quoted_wait(slot, desk.now)}</b>
+            <b>{quoted_wait(service.slot, desk.now)}</b>
           </li>
         }
       </ul>
