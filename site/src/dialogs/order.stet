@@ -29,8 +29,9 @@ pub view OrderForm(start: Order, editing: Int?) {
   live has_time = not @is_booking or @entered is not none
 
   // Another window can change the card meanwhile. A field that's been left alone follows it, so
-  // that saving doesn't take that change back. Each field starts out as the card has it, so one that
-  // still matches the card has no change of its own to lose, even if it was typed in and put back.
+  // that saving doesn't take that change back. Each field starts out as the card has it, so one
+  // that still matches the card has no change of its own to lose, even if it was typed in and put
+  // back.
   task follow_card {
     restart on start
 

@@ -29,9 +29,9 @@ pub view StepOutForm(card: Card) {
 
   // Another window can agree on a time meanwhile, or have them back in. A field that's been left
   // alone follows that, so that saving doesn't bring back the old time. The order and Hours forms
-  // tell that by comparing with what's saved, but this one needs a flag. Its time may start out as an
-  // offer, which isn't saved, and one that's typed or picked has been said to the customer, so it's
-  // kept even if it matches the one that was agreed.
+  // tell that by comparing with what's saved, but this one needs a flag. Its time may start out as
+  // an offer, which isn't saved, and one that's typed or picked has been said to the customer, so
+  // it's kept even if it matches the one that was agreed.
   task follow_card {
     restart on card.stage
 

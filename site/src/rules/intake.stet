@@ -92,7 +92,7 @@ fn try_booking(shop: Shop, editing: Int?, order: Order, at: Minute, now: Minute)
   terms = terms_for(before, id, order)
   due = terms.latest_start(at, slot_of(slots, id), shop.team, now)
   clash = find_clash(after.shop, id, due, before.slots, slots)
-  proof needs_by_place(before.shop, now)
+  proof slot_is_not_early(before, id, at, now)
   prove due >= at
   proof if clash is none {
     no_clash_is_no_later(shop, before, after, id, order, due, now)

@@ -54,7 +54,9 @@ fn is_suggested(shop: Shop, id: Int, barber: Int, now: Minute) -> Bool {
     result
   }
 
-  chair_of(shop, barber, forecast(shop, now), now).suggests(id)
+  slots = forecast(shop, now)
+  proof no_two_start_together(settle(shop, now).shop, slots, now)
+  chair_of(shop, barber, slots, now).suggests(id)
 }
 
 // Starts the break that a chair suggests, so that no slot changes.

@@ -71,6 +71,7 @@ pub fn whoever_is_due_is_suggested(shop: Shop, place: Size, now: Minute) -> Proo
   slot = slot_of(slots, card.id) else return proof_only(true)
   if slot.start != now { return proof_only(true) }
   proof planned_barber_is_free(settle(shop, now).shop, place, now, slots, slot)
+  proof no_two_start_together(settle(shop, now).shop, slots, now)
   suggestion = suggested_barber(shop, card, slots, now)
   chair = chair_of(shop, slot.barber, slots, now)
   proof_only(suggestion == slot.barber and chair is :ready_for(shown) and shown.id == card.id)

@@ -16,6 +16,7 @@ pub fn time_to_be_back_keeps_the_slot(shop: Shop, place: Size, now: Minute) -> P
   back_by = time_to_be_back(slot, now)
   var after = copy shop
   hold_place(edit after, card.id, back_by, now)
+  prove has_gone_to(:stepped_out(back_by), shop, after, place)
   again = forecast(after, now)
   proof stepping_out_keeps_slots(
     shop,

@@ -36,6 +36,20 @@ proof fn booking_has_slot(shop: Shop, after: Settled, id: Int, order: Order, now
   }
 }
 
+proof fn slot_is_not_early(settled: Settled, id: Int, at: Minute, now: Minute) {
+  require is_at_rest(settled, now)
+  claim every card in settled.shop.cards {
+    if card.id == id
+        and card.is_pending()
+        and card.order.appointment == at
+        and slot_of(settled.slots, id) is some(slot) {
+      slot.start >= at
+    }
+  }
+
+  needs_by_place(settled.shop, now)
+}
+
 // Whoever had a slot still has one.
 proof fn keeps_a_slot(
   before: Settled,

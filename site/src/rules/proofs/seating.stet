@@ -154,3 +154,14 @@ proof fn nothing_is_under_way(slots: [Slot], own: Slot, day: Day) {
     }
   }
 }
+
+// This is why a chair has at most one customer whose turn has come.
+proof fn no_two_start_together(shop: Shop, slots: [Slot], now: Minute) {
+  require is_forecast(slots, day_of(shop, now))
+  claim every a in slots {
+    every b in slots { a == b or (a.barber, a.start) != (b.barber, b.start) }
+  }
+
+  needs_by_place(shop, now)
+  prove every slot in slots { slot.start < slot.end }
+}
