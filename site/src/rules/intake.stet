@@ -82,7 +82,6 @@ fn try_booking(shop: Shop, editing: Int?, order: Order, at: Minute, now: Minute)
   // This fails if the shop would refuse the order however much room there was.
   (_, id) = with_order(shop, editing, order, now)
   before = settle(shop, now)
-  proof settles_to_rest(before, shop, now)
   booking = Booking { id, editing, at }
   after = make_room(ways_to_try(before, booking, order, now), before, booking, order, now)
   proof booking_has_slot(before.shop, after, id, order, now)

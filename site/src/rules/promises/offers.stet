@@ -65,8 +65,6 @@ pub fn appointment_takes_anyone(shop: Shop, place: Size, now: Minute) -> ProofOn
   was = slot_of(slots, card.id) else return proof_only(true)
   if not card.is_pending() or card.order.wanted is none { return proof_only(true) }
   offer = sooner_with_anyone(shop, card, slots, now)
-  prove shop.team.pace_of(was.barber, card.order.service) is not none
-  prove shop.team.can_serve(card.order.service, none)
   var after = copy shop
   take_anyone(edit after, card, now)
   again = forecast(after, now)
@@ -75,8 +73,6 @@ pub fn appointment_takes_anyone(shop: Shop, place: Size, now: Minute) -> ProofOn
   proof anyone_takes_opening(shop, settle(shop, now), after, place, settle(after, now), now)
   proof jobs_are_distinct(again, day_of(settle(after, now).shop, now))
   prove own is some(slot) and slot.start <= was.start
-  prove if offer is not none { offer == own and offer?.start != was.start }
-  prove if offer is none { own?.start == was.start }
   proof_only(
     own is some(slot)
       and (if offer is none {

@@ -22,8 +22,9 @@ pub fn newcomer_gets_quote(shop: Shop, order: Order, now: Minute) -> ProofOnly<B
   planned = Slot { ..last, job: :cut(trial.id) }
   (before, placed) = (settle(shop, now), settle(trial.shop, now))
   proof newcomer_goes_last(shop, trial.shop, order, now, before, planned, placed)
+
+  // They go last, so every other slot stays.
   prove forecast(trial.shop, now) == slots + [planned]
-  prove trial.slot == planned
 
   var after = copy shop
   id = take_order(edit after, none, order, now) catch _ { return proof_only(quoted is none) }

@@ -46,8 +46,6 @@ proof fn slot_is_not_early(settled: Settled, id: Int, at: Minute, now: Minute) {
       slot.start >= at
     }
   }
-
-  needs_by_place(settled.shop, now)
 }
 
 // Whoever had a slot still has one.

@@ -162,6 +162,6 @@ proof fn no_two_start_together(shop: Shop, slots: [Slot], now: Minute) {
     every b in slots { a == b or (a.barber, a.start) != (b.barber, b.start) }
   }
 
-  needs_by_place(shop, now)
+  // Every job takes some time, so two that started together would clash.
   prove every slot in slots { slot.start < slot.end }
 }
