@@ -21,6 +21,23 @@ test "a walk-in is quoted for each barber, and gets the time that was quoted" {
   expect lane(tab, "Marco").last() == "Ann, 12:30 PM to 1:00 PM"
 }
 
+test "README.md's example runs as it's shown" {
+  tab = open_tab("/")
+  tab.click("Start over")
+  expect tab.is_visible("How long will it be?") and tab.texts(css(".clock")) == ["10:40 AM"]
+  expect tab.texts(css(".quotes li"))[0] == "Haircut 50 min"
+  tab.click("Add walk-in")
+  tab.type("Name", "Ann")
+  expect tab.texts(css(".option"))[..2] == ["Anyone 11:30 AM 50 min", "Marco 12:30 PM 1 h 50 min"]
+  tab.click(role(:radio, "Marco"))
+  expect outcome(tab)
+    == "They'd sit down at 12:30 PM with Marco. Taking anyone would be 1 h sooner."
+  tab.click("Add to the board")
+  expect tab.is_visible("Ann: about 1 h 50 min. Be back by 12:30 PM.")
+  tab.click("Take anyone: 1 h sooner, with Dee")
+  expect ticket(tab, "Ann")[2] == "Dee at 11:30 AM Be back by 11:30 AM"
+}
+
 test "a barber can't stay chosen for a service that they don't offer" {
   tab = open_tab("/")
   tab.click("Skin fade 50 min")
