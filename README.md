@@ -20,8 +20,8 @@ anything, press **Start over**.
 1. Look under "How long will it be?", which says "Haircut 50 min".
 2. Press **Add walk-in**, and type the name Ann. The form quotes 50 min for Anyone, and 1 h 50 min
    for Marco.
-3. Choose **Marco**. The form says "They'd sit down at 12:30 PM with Marco. Taking anyone would be 1
-   h sooner."
+3. Choose **Marco**. The form says "They'd sit down at 12:30 PM with Marco. Taking anyone would be
+   1 h sooner."
 4. Press **Add to the board**. The page says "Ann: about 1 h 50 min. Be back by 12:30 PM."
 5. On Ann's card, press **Take anyone: 1 h sooner, with Dee**. The card now reads "Dee at 11:30 AM"
    and "Be back by 11:30 AM".
